@@ -1,0 +1,24 @@
+# Notes
+
+## Open questions
+- **Is a reading whose age equals its lifetime still good?** The spec says both "within its allowed
+  age" and "before the previous sample expires". Here a sample taken at tick s with lifetime L serves
+  ticks s to s + L - 1, and its replacement is ready for tick s + L. So the greatest age may equal
+  the lifetime, but no tick uses a stale reading. For a tick of margin, give a lifetime one shorter.
+- **How does the controller start?** The spec doesn't say. Here every reading has just been sampled
+  at tick 0. After a cold start the same schedule works, but a reading is missing until its first
+  update finishes, which is within one lifetime.
+- **For how long must a schedule be valid?** A deferred schedule needn't repeat soon, so "valid"
+  covers the ticks that the report names, and a longer run may still find a sensor with no release.
+- **When do fixed periods work "better"?** Here: when deferring finds no release or outgrows its
+  window, or when they leave strictly more free ticks.
+
+## Rules that must always hold
+1. If the report says valid, every update finishes before the previous sample expires.
+2. A reading's greatest age is exact, and counts from sampling, even if the update is preempted.
+3. Every tick goes to one update or is free, and the report's free time is what's really left.
+4. A deferred update is released as late as the more urgent updates allow.
+5. When no release can be found, the report names the sensor and the updates in its way.
+6. No more bookings are held than the window allows, however long the run.
+7. If only one of deferring and fixed periods works, I get that one. If both do, I get the one that
+   leaves more free time.
