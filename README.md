@@ -1,0 +1,3 @@
+# refresh
+
+Schedules sensor updates as late as their lifetimes allow. See SPEC.md.

@@ -1,0 +1,66 @@
+// The list of sensors, and the order of urgency that every schedule follows.
+
+// Any two times or durations add up to an Int.
+pub const max_ticks = 1_000_000_000_000_000_000
+
+// A point in time. Tick t is the unit of work between the times t and t + 1.
+pub type Time = Int where 0 <= it <= max_ticks
+
+// A length of time.
+pub type Ticks = Int where 1 <= it <= max_ticks
+
+// A sample may be used for `lifetime` ticks, and an update takes `cost` ticks of processor time.
+pub data Sensor { name: Text, lifetime: Ticks, cost: Ticks }
+
+// A sensor's position in the list that `parse` returns. Rank 0 is the most urgent.
+pub type Rank = Size
+
+pub table Mistake | message: Str {
+  not_utf8        | "the line isn't UTF-8"
+  wrong_fields    | "expected a name, a lifetime and a cost"
+  unprintable     | "the name has a character that can't be printed"
+  repeated_name   | "an earlier sensor has the same name"
+  bad_lifetime    | "the lifetime must be a whole number of ticks from 1 to 10^18"
+  bad_cost        | "the cost must be a whole number of ticks from 1 to 10^18"
+}
+
+pub type InputError = no_sensors | bad_line(Int, Mistake)
+
+pub type Sensors = List<Sensor> where it.size > 0
+
+// Reads lines of the form `NAME LIFETIME COST`, and returns the sensors with the most urgent first.
+pub fn parse(input: [u8]) -> Sensors {
+  var sensors = List<Sensor>(), names = Set<Text>(), line_number = 0
+  for line in (input.strip_prefix("\u{feff}") else input).split('\n') {
+    line_number += 1
+    (content, _) = line.cut('#')
+    if content.trim().is_empty() { continue }
+
+    sensor = parse_sensor(content) catch mistake { fail InputError.bad_line(line_number, mistake) }
+    if names.has(sensor.name) { fail InputError.bad_line(line_number, :repeated_name) }
+    names.add(sensor.name)
+    sensors.push(sensor)
+  }
+
+  Sensors.of(by_urgency(sensors)) else fail InputError.no_sensors
+}
+
+// A shorter lifetime is more urgent. Among equals, the costlier update has less room to move, so it
+// comes first. Any tie that's left keeps its order.
+pub fn by_urgency(sensors: [Sensor]) -> List<Sensor> {
+  sensors.sorted_by(sensor => (sensor.lifetime, -sensor.cost))
+}
+
+fn parse_sensor(line: [u8]) -> Sensor {
+  text = line.utf8() else fail Mistake.not_utf8
+  [name, lifetime, cost] = text.words().list() else fail Mistake.wrong_fields
+  if name.char_list().any(char => char.is_unsafe_to_print()) { fail Mistake.unprintable }
+
+  Sensor {
+    name,
+    lifetime: parse_ticks(lifetime) else fail Mistake.bad_lifetime,
+    cost: parse_ticks(cost) else fail Mistake.bad_cost,
+  }
+}
+
+fn parse_ticks(word: Str) -> Ticks? { Ticks.of(try word.parse_digits(10)) }

@@ -1,0 +1,31 @@
+fn names_in(input: Str) -> Text { parse(input).map(sensor => sensor.name).join(" ") }
+
+test "reads sensors among comments, blank lines and Windows line ends" {
+  expect parse("\u{feff}# Room 1\r\n\r\n  hood\t10  2 # fast\r\ndüse 30 4") == [
+    Sensor { name: "hood", lifetime: 10, cost: 2 },
+    Sensor { name: "düse", lifetime: 30, cost: 4 },
+  ]
+}
+
+test "orders by lifetime, then by greater cost, then as given" {
+  expect names_in("slow 30 9\nz 10 1\na 10 1\ncostly 10 2") == "costly z a slow"
+}
+
+test "a number is a whole count of ticks from 1 to 10^18" {
+  expect parse("a {max_ticks} {max_ticks}")[0].cost == max_ticks
+
+  number = each("0", "-1", "+1", "1.5", "1e3", "x", "{max_ticks + 1}", "99999999999999999999999")
+  expect parse("a {number} 1") fails :bad_line(1, :bad_lifetime)
+  expect parse("a 9 {number}") fails :bad_line(1, :bad_cost)
+}
+
+test "names the line that's wrong" {
+  expect parse("a 9 1\n\nb 9") fails :bad_line(3, :wrong_fields)
+  expect parse("a 9 1 1") fails :bad_line(1, :wrong_fields)
+  expect parse("a 9 1\na 8 1") fails :bad_line(2, :repeated_name)
+  expect parse("a\u{1b}[2J 9 1") fails :bad_line(1, :unprintable)
+  expect parse(concat([[0xff], " 9 1"])) fails :bad_line(1, :not_utf8)
+}
+
+expect parse("") fails :no_sensors
+expect parse("# only a comment\n") fails :no_sensors
