@@ -1,0 +1,58 @@
+// A preemptive processor that always runs the most urgent update that has been released. It knows
+// nothing about how releases are chosen, so replaying a schedule here is an independent check.
+import ./readings { Reading, Update }
+import ./sensors { Rank, Sensor, Time }
+
+// The moment when a sensor is sampled and its update may begin.
+pub data Release { at: Time, rank: Rank }
+
+pub type Processor {
+  pub readonly now: Time = 0,
+  pub readonly free_ticks: Time = 0,
+  pub readonly readings: List<Reading>,
+  ready: Heap<Rank> = Heap(),
+}
+  claim @free_ticks + @readings.sum(reading => reading.ticks_used) == @now
+
+pub fn Processor.new(sensors: [Sensor]) -> Processor {
+  Processor { readings: sensors.map(sensor => Reading.new(sensor.lifetime, sensor.cost)) }
+}
+
+// Runs up to the release, and then starts its update. The sensor's previous one must have finished.
+pub fn Processor.release<E>(edit self, release: Release, on_finish: fn(Rank, Update) fails E) {
+  require @now <= release.at
+
+  @run_until(release.at, on_finish)
+  @readings[release.rank].release(@now)
+  @ready.push(release.rank, is_more_urgent)
+}
+
+pub fn Processor.run_until<E>(edit self, until: Time, on_finish: fn(Rank, Update) fails E) {
+  require @now <= until
+  claim if succeeds { @now == until }
+
+  while @now < until {
+    rank = copy @ready.peek() else {
+      @free_ticks += until - @now
+      @now = until
+      return
+    }
+
+    stop = min(@now + @readings[rank].ticks_needed, until)
+    @readings[rank].work(@now, stop)
+    @now = stop
+    if @readings[rank].ticks_needed == 0 {
+      @ready.pop(is_more_urgent)
+      on_finish(rank, @readings[rank].latest)
+    }
+  }
+}
+
+// Whether every reading has stayed within its lifetime, and no update is left unfinished.
+pub fn Processor.is_valid(self) -> Bool {
+  @readings.all(reading => {
+    reading.ticks_needed == 0 and reading.greatest_age_by(@now) <= reading.lifetime
+  })
+}
+
+fn is_more_urgent(a: Rank, b: Rank) -> Bool { a < b }

@@ -1,0 +1,39 @@
+// Replays (time, rank) pairs on an urgent sensor that costs 2 and another that costs 3.
+fn replayed(releases: [(Int, Int)], until: Time) -> Processor {
+  var processor = Processor.new([
+    Sensor { name: "urgent", lifetime: 10, cost: 2 },
+    Sensor { name: "slow", lifetime: 12, cost: 3 },
+  ])
+  for (at, rank) in releases {
+    processor.release(Release { at, rank }, (_, _) => {})
+  }
+
+  processor.run_until(until, (_, _) => {})
+  processor
+}
+
+test "a preempted update ages from its sampling" {
+  // The slow update samples at 1, is preempted from 2 to 4, and finishes at 6.
+  processor = replayed([(1, 1), (2, 0), (9, 0)], 13)
+  slow = processor.readings[1]
+  expect slow.latest == Update { sampled_at: 1, finished_at: 6 }
+  expect slow.greatest_age == 6 and slow.greatest_age_by(13) == 12
+  expect processor.free_ticks == 6 and processor.is_valid()
+}
+
+test "an update that waits for its first tick ages from its release" {
+  expect replayed([(1, 0), (2, 1)], 8).readings[1].latest
+    == Update { sampled_at: 2, finished_at: 6 }
+}
+
+test "an update may finish as the sample expires, but not a tick later" {
+  expect replayed([(0, 1), (8, 0)], 12).is_valid()
+  expect not replayed([(0, 1), (9, 0)], 12).is_valid()
+}
+
+test "a reading that's never updated goes stale" {
+  expect replayed([], 10).is_valid()
+  expect not replayed([], 11).is_valid()
+}
+
+test "an unfinished update isn't valid" { expect not replayed([(4, 1)], 6).is_valid() }

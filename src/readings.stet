@@ -1,0 +1,77 @@
+// One shared reading, and the record of how old it got. Every age in a report comes from here.
+import ./sensors { Ticks, Time }
+
+// A finished update. Its sample is the shared reading from `finished_at` until the next one
+// finishes.
+pub data Update { sampled_at: Time, finished_at: Time }
+
+pub type Reading {
+  pub readonly lifetime: Ticks,
+  pub readonly cost: Ticks,
+  pub readonly latest: Update,
+  pub readonly greatest_age: Time = 0,
+  pub readonly update_count: Time = 0,
+
+  // The processor time that this reading's updates have had, including one that's under way.
+  pub readonly ticks_used: Time = 0,
+
+  // The update under way needs this many more ticks. It's 0 if there's none.
+  pub readonly ticks_needed: Time = 0,
+  pub readonly next_sampled_at: Time = 0,
+
+  // The sample at tick 0, and then every finished update.
+  pub readonly history: ProofOnly<List<Update>>,
+}
+  claim @history.size == @update_count + 1 and @history[@update_count] == @latest
+  claim @history[0] == Update { sampled_at: 0, finished_at: 0 }
+  claim @ticks_used + @ticks_needed == (@update_count + Int(@ticks_needed > 0)) * @cost
+
+  // No sample was older than the greatest age when it was replaced.
+  claim every i in 1..@history.size {
+    @history[i].finished_at - @history[i - 1].sampled_at <= @greatest_age
+  }
+
+// A reading that has just been sampled, at tick 0.
+pub fn Reading.new(lifetime: Ticks, cost: Ticks) -> Reading {
+  first = Update { sampled_at: 0, finished_at: 0 }
+  Reading { lifetime, cost, latest: first, history: proof_only([first]) }
+}
+
+// Takes a sample, which isn't shared until the update has had all of its ticks.
+pub fn Reading.release(edit self, now: Time) {
+  require @ticks_needed == 0
+  claim identical(self, Reading { ..old self, next_sampled_at: now, ticks_needed: @cost })
+
+  @next_sampled_at = now
+  @ticks_needed = @cost
+}
+
+// Works on the update under way for the ticks in `from..until`.
+pub fn Reading.work(edit self, from: Time, until: Time) {
+  require from < until, until - from <= @ticks_needed
+  claim @ticks_needed == old @ticks_needed - (until - from)
+  claim @ticks_used == old @ticks_used + (until - from)
+
+  // Being preempted neither shares the sample early nor makes it any younger.
+  claim @next_sampled_at == old @next_sampled_at
+  claim if @ticks_needed > 0 {
+    @history == old @history and @greatest_age == old @greatest_age
+  } else {
+    @history == old @history + [Update { sampled_at: @next_sampled_at, finished_at: until }]
+      and @greatest_age == max(old @greatest_age, until - (old @latest).sampled_at)
+  }
+
+  @ticks_used += until - from
+  @ticks_needed -= until - from
+  if @ticks_needed > 0 { return }
+
+  @greatest_age = max(@greatest_age, until - @latest.sampled_at)
+  @latest = Update { sampled_at: @next_sampled_at, finished_at: until }
+  @update_count += 1
+  @history = proof_only(@history + [@latest])
+}
+
+// The greatest age up to `now`, which counts the sample that's still in use.
+pub fn Reading.greatest_age_by(self, now: Time) -> Time {
+  max(@greatest_age, now - @latest.sampled_at)
+}
