@@ -1,6 +1,6 @@
 // A preemptive processor that always runs the most urgent update that has been released. It knows
 // nothing about how releases are chosen, so replaying a schedule here is an independent check.
-import ./readings { Reading, Update }
+import ./readings { Reading, Update, is_fresh_in }
 import ./sensors { Rank, Sensor, Time }
 
 // The moment when a sensor is sampled and its update may begin.
@@ -50,9 +50,28 @@ pub fn Processor.run_until<E>(edit self, until: Time, on_finish: fn(Rank, Update
 
 // Whether every reading has stayed within its lifetime, and no update is left unfinished.
 pub fn Processor.is_valid(self) -> Bool {
-  @readings.all(reading => {
-    reading.ticks_needed == 0 and reading.greatest_age_by(@now) <= reading.lifetime
-  })
+  // Every update finished by the time that the previous sample expired.
+  claim if result {
+    every reading in @readings {
+      every i in 1..reading.history.size {
+        reading.history[i].finished_at <= reading.history[i - 1].sampled_at + reading.lifetime
+      }
+    }
+  }
+
+  // Whenever the controller looked, there was a reading that it could trust.
+  claim if result {
+    every reading in @readings {
+      every tick in 0..@now { is_fresh_in(reading.history, reading.lifetime, tick) }
+    }
+  }
+
+  // The free time is exactly what the updates left.
+  claim if result {
+    @free_ticks == @now - @readings.sum(reading => reading.update_count * reading.cost)
+  }
+
+  @readings.all(reading => reading.ticks_needed == 0 and reading.was_fresh_until(@now))
 }
 
 fn is_more_urgent(a: Rank, b: Rank) -> Bool { a < b }

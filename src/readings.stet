@@ -26,10 +26,20 @@ pub type Reading {
   claim @history[0] == Update { sampled_at: 0, finished_at: 0 }
   claim @ticks_used + @ticks_needed == (@update_count + Int(@ticks_needed > 0)) * @cost
 
-  // No sample was older than the greatest age when it was replaced.
-  claim every i in 1..@history.size {
-    @history[i].finished_at - @history[i - 1].sampled_at <= @greatest_age
-  }
+  // The greatest age is exact: no sample was older when it was replaced, and one was that old.
+  claim every i in 1..@history.size { age_replaced(@history, i) <= @greatest_age }
+  claim @greatest_age == 0
+    or any i in 1..@history.size { age_replaced(@history, i) == @greatest_age }
+
+// The age that the previous sample had reached when update i finished.
+spec fn age_replaced(history: [Update], i: Int) -> Int {
+  history[i].finished_at - history[i - 1].sampled_at
+}
+
+// Whether some update had finished by this tick, with a sample that hadn't expired.
+pub spec fn is_fresh_in(history: [Update], lifetime: Int, tick: Int) -> Bool {
+  any update in history { update.finished_at <= tick < update.sampled_at + lifetime }
+}
 
 // A reading that has just been sampled, at tick 0.
 pub fn Reading.new(lifetime: Ticks, cost: Ticks) -> Reading {
@@ -74,4 +84,27 @@ pub fn Reading.work(edit self, from: Time, until: Time) {
 // The greatest age up to `now`, which counts the sample that's still in use.
 pub fn Reading.greatest_age_by(self, now: Time) -> Time {
   max(@greatest_age, now - @latest.sampled_at)
+}
+
+pub fn Reading.was_fresh_until(self, now: Time) -> Bool {
+  claim if result {
+    every tick in 0..now { is_fresh_in(@history, @lifetime, tick) }
+  }
+
+  proof fresh_until_expiry(self, @update_count)
+  @greatest_age_by(now) <= @lifetime
+}
+
+proof fn fresh_until_expiry(reading: Reading, i: Int) {
+  require 0 <= i < reading.history.size
+  claim if reading.greatest_age <= reading.lifetime {
+    every tick in 0..reading.history[i].sampled_at + reading.lifetime {
+      is_fresh_in(reading.history, reading.lifetime, tick)
+    }
+  }
+
+  if i > 0 {
+    fresh_until_expiry(reading, i - 1)
+    prove age_replaced(reading.history, i) <= reading.greatest_age
+  }
 }
