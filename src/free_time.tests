@@ -1,0 +1,49 @@
+const horizon = 40
+
+type Instant = Int where 0 <= it <= horizon
+type Wanted = Int where 1 <= it <= 6
+data Request { from: Instant, until: Instant, wanted: Wanted }
+
+fn FreeTime.ticks(self) -> List<Int> {
+  var ticks = List<Int>()
+  for gap in @gaps {
+    for tick in gap.start..gap.end { ticks.push(tick) }
+  }
+
+  ticks
+}
+
+test "agrees with a plain list of free ticks" (requests: List<Request>) {
+  var free = FreeTime.new(horizon), model = List.filled_by(horizon, tick => tick)
+  for request in requests {
+    (from, until) = (min(request.from, request.until), max(request.from, request.until))
+    expected = copy model.filter(tick => from <= tick < until).last_items(request.wanted)
+    room = free.latest_room(from, until, request.wanted)
+    expect room == Room { start: expected.first() else until, found: expected.size }
+
+    if expected.last() is some(last) {
+      expect free.book(room.start, until) == last + 1
+      model.retain(tick => not expected.has(tick))
+    }
+
+    expect free.ticks() == model
+    expect free.gaps.all(gap => gap.start < gap.end)
+  }
+}
+
+test "a booking can reach across others" {
+  var free = FreeTime.new(12)
+  expect free.book(4, 6) == 6 and free.book(8, 10) == 10
+  expect free.latest_room(0, 9, 3) == Room { start: 3, found: 3 }
+  expect free.book(3, 9) == 8
+  expect free.ticks() == [0, 1, 2, 10, 11]
+}
+
+test "forgets only the gaps that are over" {
+  var free = FreeTime.new(6)
+  _ = free.book(2, 4)
+  free.forget_before(1)
+  expect free.ticks() == [0, 1, 4, 5]
+  free.forget_before(2)
+  expect free.ticks() == [4, 5]
+}
