@@ -64,3 +64,10 @@ fn parse_sensor(line: [u8]) -> Sensor {
 }
 
 fn parse_ticks(word: Str) -> Ticks? { Ticks.of(try word.parse_digits(10)) }
+
+// The updates per tick if each took no time. Real schedules have up to about twice as many.
+pub fn update_rate(sensors: [Sensor]) -> F64 {
+  var rate = 0.0
+  for sensor in sensors { rate += 1.0 / F64(sensor.lifetime) }
+  rate
+}

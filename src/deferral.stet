@@ -1,0 +1,130 @@
+// Deferrable scheduling. Each update takes the last free ticks before the previous sample expires,
+// once the more urgent updates have taken theirs, and is released at the first of those ticks.
+//
+// Booking one sensor for the whole run and then the next would be simpler, but would keep every
+// booking. So the planner moves in strides. In each, the most urgent sensor books up to a new edge.
+// Its next update is still unbooked, and at worst will take the last `cost` free ticks before that
+// edge, so the next sensor may book only up to where those begin, and so on down. Nothing can
+// change before the last sensor's edge, so the releases there are handed out and forgotten.
+import ./free_time { FreeTime }
+import ./processor { Release }
+import ./sensors { Rank, Sensor, Sensors, Ticks, Time, max_ticks, update_rate }
+
+// Of the ticks in `earliest..expiry`, only `free_ticks` were left, which is less than the update's
+// cost. `earliest` is when the sensor's previous update finished.
+pub data Miss { rank: Rank, earliest: Time, expiry: Time, free_ticks: Time }
+
+pub type Outcome = planned(most_held: Size) | missed(Miss) | window_full
+
+// A sensor's next update. `expiry` is none if there's nothing more to book.
+data Pending { lifetime: Ticks, cost: Ticks, earliest: Time, expiry: Time? }
+
+type Planner {
+  horizon: Ticks,
+  window: Size,
+  pending: List<Pending>,
+  free: FreeTime,
+  held: List<Release> = [],
+  first_miss: Miss? = none,
+}
+
+type WindowFull {}
+
+// Books an update for every sample that expires by `horizon`, and passes the releases to `emit` in
+// order of time. At most `window` of them are held at once.
+//
+// A sensor that misses books nothing more. The miss with the earliest expiry is the one returned,
+// after all the releases before that expiry.
+pub fn plan<E>(
+  sensors: Sensors,
+  horizon: Ticks,
+  window: Size,
+  emit: fn(Release) fails E,
+) -> Outcome {
+  var planner = Planner.new(sensors, horizon, window)
+  var edge: Time = 0, most_held = 0, due = List<Release>()
+  rate = update_rate(sensors)
+  loop {
+    edge = min(edge + planner.stride(rate), horizon)
+    settled = planner.book_until(edge) catch WindowFull { return :window_full }
+    most_held = max(most_held, planner.held.size)
+
+    end = planner.first_miss?.expiry else horizon
+    planner.take_releases_before(min(settled, end), edit due)
+    for release in due { emit(release) }
+    if settled >= end { break }
+  }
+
+  if planner.first_miss is some(miss) { :missed(miss) } else { :planned(most_held) }
+}
+
+fn Planner.new(sensors: [Sensor], horizon: Ticks, window: Size) -> Planner {
+  pending = sensors.map(sensor => Pending {
+    lifetime: sensor.lifetime,
+    cost: sensor.cost,
+    earliest: 0,
+    expiry: expiry_within(horizon, 0, sensor.lifetime),
+  })
+
+  Planner { horizon, window, pending, free: FreeTime.new(horizon) }
+}
+
+fn expiry_within(horizon: Ticks, sampled_at: Time, lifetime: Ticks) -> Time? {
+  if sampled_at + lifetime <= horizon { sampled_at + lifetime } else { none }
+}
+
+// How far to move the edge. A stride visits every sensor and every held booking, so it should book
+// enough updates to pay for that, but it shrinks as the window fills. It never changes a release.
+fn Planner.stride(self, updates_per_tick: F64) -> Ticks {
+  worthwhile = max(@pending.size, 64) + 8 * @held.size.isqrt()
+  updates = max(min(worthwhile, (@window - @held.size) / 4), 1)
+  (F64(updates) / updates_per_tick).to_int_clamped(1, max_ticks)
+}
+
+// Books all that can be decided from the ticks before `edge`. Returns the time before which no
+// later booking can reach.
+fn Planner.book_until(edit self, edge: Time) -> Time {
+  var settled = edge
+  for rank in 0..@pending.size {
+    while @pending[rank].expiry is some(expiry) and expiry <= settled { @book(rank, expiry) }
+
+    next = @pending[rank]
+    if next.expiry is not none {
+      settled = @free.latest_room(next.earliest, settled, next.cost).start
+    }
+  }
+
+  settled
+}
+
+fn Planner.book(edit self, rank: Rank, expiry: Time) {
+  edit next = @pending[rank]
+  room = @free.latest_room(next.earliest, expiry, next.cost)
+  if room.found < next.cost {
+    next.expiry = none
+    @note_miss(Miss { rank, earliest: next.earliest, expiry, free_ticks: room.found })
+    return
+  }
+
+  if @held.size >= @window { fail WindowFull {} }
+  @held.push(Release { at: room.start, rank })
+  next.earliest = @free.book(room.start, expiry)
+  next.expiry = expiry_within(@horizon, room.start, next.lifetime)
+}
+
+fn Planner.note_miss(edit self, miss: Miss) {
+  if @first_miss is some(first) and (first.expiry, first.rank) < (miss.expiry, miss.rank) { return }
+  @first_miss = miss
+}
+
+// Moves the releases before `time` from the window to `due`, in order of time.
+fn Planner.take_releases_before(edit self, time: Time, edit due: List<Release>) {
+  due.clear()
+  for release in @held {
+    if release.at < time { due.push(release) }
+  }
+
+  due.sort_by_int(release => release.at)
+  @held.retain(release => release.at >= time)
+  @free.forget_before(time)
+}

@@ -1,0 +1,97 @@
+import ./model { random_sensors, sensors_of }
+
+const roomy = 1_000_000
+
+fn planned(sensors: Sensors, horizon: Ticks, window: Size) -> (Outcome, List<Release>) {
+  var releases = List<Release>()
+  outcome = plan(sensors, horizon, window, release => releases.push(release))
+  (outcome, releases)
+}
+
+fn times_of(releases: [Release], rank: Rank) -> List<Time> {
+  releases.filter(release => release.rank == rank).map(release => release.at)
+}
+
+// Returns false if the window was too short to finish. What came out until then must still be
+// right.
+fn check_against_model(sensors: Sensors, horizon: Ticks, window: Size) -> Bool {
+  schedule = model.deferred(sensors, horizon)
+  end = schedule.shortfall?.expiry else horizon
+  expected = schedule.bookings
+    .filter(booking => booking.release < end)
+    .map(booking => Release { at: booking.release, rank: booking.rank })
+
+  (outcome, releases) = planned(sensors, horizon, window)
+  if outcome is :window_full {
+    expect releases == expected.first_items(releases.size)
+    expect schedule.bookings.size > window
+    return false
+  }
+
+  expect releases == expected
+  if schedule.shortfall is some(short) {
+    expect outcome == :missed(Miss {
+      rank: short.rank,
+      earliest: short.earliest,
+      expiry: short.expiry,
+      free_ticks: short.free_ticks,
+    })
+  } else {
+    expect outcome is :planned(most_held) and most_held <= window
+  }
+
+  true
+}
+
+test "works backward from each expiry, around the more urgent updates" {
+  (outcome, releases) = planned(sensors_of([(5, 1), (10, 2), (20, 2)]), 30, roomy)
+  expect outcome is :planned(_)
+  expect times_of(releases, 0) == [4, 8, 12, 16, 20, 24, 28]
+  expect times_of(releases, 1) == [7, 14, 22]  // The first is preempted at 8.
+  expect times_of(releases, 2) == [18]
+}
+
+test "matches the model, however the window cuts the run into strides" {
+  seed = each(0..150)
+  sensors = random_sensors(u64(seed), 8)
+  expect check_against_model(sensors, 300 + seed, roomy)
+  for window in [0, 3, 8, 20, 50] { _ = check_against_model(sensors, 300 + seed, window) }
+}
+
+test "matches the model on new sensors" (seed: u64, horizon: u8, window: u8) {
+  sensors = random_sensors(seed, 20)
+  expect check_against_model(sensors, 1 + 4 * Int(horizon), roomy)
+  _ = check_against_model(sensors, 1 + 4 * Int(horizon), window)
+}
+
+test "an update that costs more than its lifetime misses at once" {
+  expect planned(sensors_of([(3, 4)]), 100, roomy).0
+    == :missed(Miss { rank: 0, earliest: 0, expiry: 3, free_ticks: 3 })
+}
+
+test "a starved sensor is a miss, if the window can see as far as its expiry" {
+  // Only tick 0 is free, so whether to release there depends on everything up to tick 5000.
+  sensors = sensors_of([(2, 1), (5000, 2)])
+  expect planned(sensors, 10_000, roomy).0
+    == :missed(Miss { rank: 1, earliest: 0, expiry: 5000, free_ticks: 1 })
+  expect planned(sensors, 10_000, 16).0 == :window_full
+}
+
+test "a short window is enough for a long run" {
+  (outcome, releases) = planned(sensors_of([(5, 1), (10, 2), (20, 2)]), 20_000, 12)
+  expect outcome is :planned(_) and releases.size > 8000
+}
+
+test "a long update needs a window for all that may preempt it" {
+  sensors = sensors_of([(3, 1), (400, 50)])
+  expect planned(sensors, 1000, 40).0 == :window_full
+  expect planned(sensors, 1000, 60).0 is :planned(_)
+}
+
+test "times stay exact at the largest size" {
+  half = max_ticks / 2
+  (outcome, releases) = planned(sensors_of([(half, 1), (max_ticks, 3)]), max_ticks, roomy)
+  expect outcome is :planned(_)
+  expect times_of(releases, 0) == [half - 1, max_ticks - 2]
+  expect times_of(releases, 1) == [max_ticks - 4]
+}

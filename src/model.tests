@@ -1,0 +1,57 @@
+// A slow and obvious version of the rules, a tick at a time. It calls none of the program's code.
+import random
+import ./sensors { Sensor, Sensors }
+
+pub data Booking { rank: Int, release: Int, finish: Int }
+pub data Shortfall { expiry: Int, rank: Int, earliest: Int, free_ticks: Int }
+
+pub data Schedule {
+  owners: List<Int?>,            // The rank that has each tick.
+  bookings: List<Booking> = [],  // In order of release.
+  shortfall: Shortfall? = none,
+}
+
+// Books each sensor in turn for the whole run, on the last ticks that are free before each expiry.
+pub fn deferred(sensors: [Sensor], horizon: Size) -> Schedule {
+  var schedule = Schedule { owners: List.filled(horizon, none) }, shortfalls = List<Shortfall>()
+  for rank, sensor in sensors {
+    var expiry: Int = sensor.lifetime, earliest = 0
+    while expiry <= horizon {
+      var free = List<Int>()
+      for tick in earliest..expiry {
+        if schedule.owners[tick] is none { free.push(tick) }
+      }
+
+      if free.size < sensor.cost {
+        shortfalls.push(Shortfall { expiry, rank, earliest, free_ticks: free.size })
+        break
+      }
+
+      ticks = free.last_items(sensor.cost)
+      for tick in ticks { schedule.owners[tick] = rank }
+      earliest = ticks[ticks.size - 1] + 1
+      schedule.bookings.push(Booking { rank, release: ticks[0], finish: earliest })
+      expiry = ticks[0] + sensor.lifetime
+    }
+  }
+
+  schedule.bookings.sort_by(booking => booking.release)
+  schedule.shortfall = shortfalls.min_by(shortfall => (shortfall.expiry, shortfall.rank))
+  schedule
+}
+
+// Sensors s0, s1 and so on from (lifetime, cost) pairs, in the order given.
+pub fn sensors_of(pairs: [(Int, Int)]) -> Sensors {
+  List.filled_by(pairs.size, i => Sensor { name: "s{i}", lifetime: pairs[i].0, cost: pairs[i].1 })
+}
+
+// Up to `most` sensors in order of urgency, with a load that ranges from light to impossible.
+pub fn random_sensors(seed: u64, most: Int) -> Sensors {
+  var rng = random.new(seed)
+  count = 1 + rng.below(most)
+  top_cost = 1 + rng.below(6)
+  shortest = 2 + rng.below(count * (top_cost + 1))
+  spread = 1 + rng.below(4 * shortest)
+  pairs = List.filled_by(count, _ => (shortest + rng.below(spread), 1 + rng.below(top_cost)))
+  sensors_of(pairs.sorted_by(pair => (pair.0, -pair.1)))
+}
