@@ -1,19 +1,26 @@
 // refresh [FILE]
 //
-// Reads a list of sensors, and prints their names in order of urgency.
+// Reads a list of sensors, schedules their updates, and reports on the result.
 import cli
 import io
 import system
-import ./sensors { Sensors }
+import ./report
+import ./schedule { Problem }
+import ./sensors { Sensors, Ticks }
 
+const exit_no_schedule: u8 = 1
 const exit_bad_input: u8 = 2
 const exit_lost_output: u8 = 3
 
 // Schedules each sensor's updates as late as its lifetime allows. FILE, or standard input, has a
 // line for each sensor: NAME LIFETIME COST, in ticks.
-data Options { file: cli.FileOrDash? }
+data Options {
+  file: cli.FileOrDash?,
+  ticks: Ticks?,          // how long to run (default: 100 of the longest lifetime)
+  window: Size = 65_536,  // the most future bookings to hold at once
+}
 
-Options is cli.Cli { file as "FILE" }
+Options is cli.Cli { file as "FILE", ticks as "--ticks N", window as "--window N" }
 
 type Failure = bad_input(Text) | lost_output(Text)
 
@@ -27,13 +34,25 @@ fn read_sensors(file: cli.FileOrDash?) -> Sensors {
   }
 }
 
-fn run(options: Options) -> u8 {
+fn read_problem(options: Options) -> Problem {
   by_rank = read_sensors(options.file)
-  io.with_stdout(print => for sensor in by_rank { print("{sensor.name}\n") }) catch e {
+  horizon = options.ticks
+    else schedule.default_horizon(by_rank)
+    else fail Failure.bad_input(
+      "100 of the longest lifetime is too long a run; choose one with --ticks"
+    )
+
+  Problem { sensors: by_rank, horizon, window: options.window }
+}
+
+fn run(options: Options) -> u8 {
+  problem = read_problem(options)
+  deferred = schedule.defer(problem, (_, _) => {})
+  io.with_stdout(print => print(report.text(problem, deferred))) catch e {
     fail Failure.lost_output("the output is incomplete: {e}")
   }
 
-  0
+  if deferred is :valid(_, _) { 0 } else { exit_no_schedule }
 }
 
 fn report_error(exit_code: u8, message: Str) -> u8 {

@@ -10,17 +10,53 @@ fn refused(message: Str) -> CommandResult {
   CommandResult { exit_code: 2, stderr: "refresh: {message}\n" }
 }
 
-test "reads a file or standard input" with scenarios {
+test "reports each reading's greatest age and the time left" with scenarios {
+  report = """
+    Valid for 30 ticks, with deferred updates.
+    The window held at most 11 bookings.
+
+    sensor  lifetime  cost  updates  greatest age
+    hood           5     1        7             5
+    duct          10     2        3            10
+    room          20     2        1            20
+
+    Left for other work: 15 ticks (50.00%).
+
+    """
+
   with_tool(() => {
-    expect run_command("lab") == CommandResult { stdout: "hood\nduct\nroom\n" }
-    expect run_command("", input: "a 9 1") == CommandResult { stdout: "a\n" }
-    expect run_command("-", input: "a 9 1") == CommandResult { stdout: "a\n" }
+    expect run_command("lab --ticks 30") == CommandResult { stdout: report }
+    expect run_command(each("--ticks 30", "- --ticks 30"), input: "room 20 2\nhood 5 1\nduct 10 2")
+      == CommandResult { stdout: report }
+  })
+}
+
+test "runs for a hundred lifetimes, unless that would take too long" with scenarios {
+  with_tool(() => {
+    expect run_command("lab").stdout.starts_with("Valid for 2000 ticks")
+    expect run_command("", input: each("a 10 1\nb 1000000000 1", "a 1000000000000000000 1"))
+      == refused("100 of the longest lifetime is too long a run; choose one with --ticks")
+  })
+}
+
+test "says when a run is too short to try a sensor" with scenarios {
+  with_tool(() => {
+    expect run_command("lab --ticks 19").stdout.ends_with("need any update of 1 sensor.\n")
+    expect not run_command("lab --ticks 20").stdout.contains("too short")
+  })
+}
+
+test "an impossible load exits with 1" with scenarios {
+  with_tool(() => {
+    expect run_command("", input: "a 3 4")
+      == CommandResult { exit_code: 1, stdout: "No valid schedule.\n\nThere's no release for a.\n" }
   })
 }
 
 test "bad input exits with 2" with scenarios {
   with_tool(() => {
     expect run_command("x") == refused("\"x\": no such file or folder")
+    expect run_command(each("lab --ticks 0", "lab --window -1")).exit_code == 2
     expect run_command("", input: "") == refused("there are no sensors")
     expect run_command("", input: "a 9 1\nb 9")
       == refused("line 2: expected a name, a lifetime and a cost")

@@ -74,4 +74,9 @@ pub fn Processor.is_valid(self) -> Bool {
   @readings.all(reading => reading.ticks_needed == 0 and reading.was_fresh_until(@now))
 }
 
+pub fn Processor.is_for(self, sensors: [Sensor]) -> Bool {
+  @readings.map(reading => (reading.lifetime, reading.cost))
+    == sensors.map(sensor => (sensor.lifetime, sensor.cost))
+}
+
 fn is_more_urgent(a: Rank, b: Rank) -> Bool { a < b }

@@ -19,9 +19,12 @@ expect_text() {
 }
 
 printf 'b 20 1\na 10 1\n' > in
-printf 'a\nb\n' > expected
 expect_exit 0 "$PROGRAM" in
-diff expected out
+expect_text out 'Valid for 2000 ticks'
+
+printf 'a 3 4\n' > overloaded
+expect_exit 1 "$PROGRAM" overloaded
+expect_text out 'No valid schedule'
 
 expect_exit 2 "$PROGRAM" missing
 expect_text err 'no such file or folder'

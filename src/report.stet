@@ -1,0 +1,75 @@
+// The words and tables of the report.
+import unicode
+import ./processor { Processor }
+import ./schedule { Deferred, Problem }
+
+pub fn text(problem: Problem, deferred: Deferred) -> Text {
+  match deferred {
+    :valid(run, most_held) => {
+      "Valid for {ticks(problem.horizon)}, with deferred updates.\n"
+        + "The window held at most {counted(most_held, "booking")}.\n\n"
+        + measurements(problem, run)
+    }
+    :missed(miss) =>
+      "No valid schedule.\n\nThere's no release for {problem.sensors[miss.rank].name}.\n"
+    :window_full =>
+      "No valid schedule.\n\nDeferring needs a window of more than {problem.window}.\n"
+  }
+}
+
+fn measurements(problem: Problem, run: Processor) -> Text {
+  var rows: List<List<Text>> = [["sensor", "lifetime", "cost", "updates", "greatest age"]]
+  for rank, reading in run.readings {
+    rows.push([
+      problem.sensors[rank].name,
+      "{reading.lifetime}",
+      "{reading.cost}",
+      "{reading.update_count}",
+      "{reading.greatest_age_by(run.now)}",
+    ])
+  }
+
+  var text = name_and_numbers(rows)
+  text.add(
+    "\nLeft for other work: {ticks(run.free_ticks)} ({percent(run.free_ticks, problem.horizon)}).\n"
+  )
+
+  unplanned = problem.sensors.count(sensor => sensor.lifetime > problem.horizon)
+  if unplanned > 0 {
+    text.add("The run is too short to need any update of {counted(unplanned, "sensor")}.\n")
+  }
+
+  text
+}
+
+// A table whose first column is a name, and whose others are numbers.
+fn name_and_numbers(rows: [List<Text>]) -> Text {
+  alignments = List.filled_by(rows[0].size, column => {
+    if column == 0 { unicode.Align.left } else { unicode.Align.right }
+  })
+
+  unicode.format_table(rows, alignments)
+}
+
+fn ticks(count: Int) -> Text { counted(count, "tick") }
+
+// Numbers have no commas, so that they can be pasted into an option.
+fn counted(count: Int, noun: Str) -> Text {
+  if count == 1 { "1 {noun}" } else { "{count} {noun}s" }
+}
+
+// Rounds down, so that it never promises time that isn't there.
+fn percent(part: Int, whole: Int) -> Text {
+  require 0 <= part <= whole, whole > 0
+
+  hundredths = 10_000.mul_div(part, whole, :floor) else never
+  "{hundredths / 100}.{(hundredths % 100).zero_pad(2)}%"
+}
+
+test percent {
+  0, 7                   => "0.00%"
+  2, 3                   => "66.66%"
+  1, 2000                => "0.05%"
+  (1 << 60) - 1, 1 << 60 => "99.99%"
+  7, 7                   => "100.00%"
+}
