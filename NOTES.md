@@ -5,9 +5,9 @@
   age" and "before the previous sample expires". Here a sample taken at tick s with lifetime L serves
   ticks s to s + L - 1, and its replacement is ready for tick s + L. So the greatest age may equal
   the lifetime, but no tick uses a stale reading. For a tick of margin, give a lifetime one shorter.
-- **How does the controller start?** The spec doesn't say. Here every reading has just been sampled
-  at tick 0. After a cold start the same schedule works, but a reading is missing until its first
-  update finishes, which is within one lifetime.
+- **How does the controller start?** The spec doesn't say. Here there are no readings at tick 0. Each
+  sensor's first update runs as early as the more urgent ones allow, and must finish within one
+  lifetime. Only the later updates are deferred.
 - **For how long must a schedule be valid?** A deferred schedule needn't repeat soon, so "valid"
   covers the ticks that the report names, and a longer run may still find a sensor with no release.
 - **When do fixed periods work "better"?** Here: when deferring finds no release or outgrows its

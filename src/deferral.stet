@@ -1,5 +1,6 @@
 // Deferrable scheduling. Each update takes the last free ticks before the previous sample expires,
-// once the more urgent updates have taken theirs, and is released at the first of those ticks.
+// once the more urgent updates have taken theirs, and is released at the first of those ticks. A
+// sensor's first update has no sample to wait for, so it takes the first free ticks instead.
 //
 // Booking one sensor for the whole run and then the next would be simpler, but would keep every
 // booking. So the planner moves in strides. In each, the most urgent sensor books up to a new edge.
@@ -11,13 +12,16 @@ import ./processor { Release }
 import ./sensors { Rank, Sensor, Sensors, Ticks, Time, max_ticks, update_rate }
 
 // Of the ticks in `earliest..expiry`, only `free_ticks` were left, which is less than the update's
-// cost. `earliest` is when the sensor's previous update finished.
+// cost. `earliest` is when the sensor's previous update finished. For a first update it's 0, and
+// `expiry` is one lifetime.
 pub data Miss { rank: Rank, earliest: Time, expiry: Time, free_ticks: Time }
 
 pub type Outcome = planned(most_held: Size) | missed(Miss) | window_full
 
 // A sensor's next update. `expiry` is none if there's nothing more to book.
 data Pending { lifetime: Ticks, cost: Ticks, earliest: Time, expiry: Time? }
+
+fn Pending.is_first(self) -> Bool { @earliest == 0 }
 
 type Planner {
   horizon: Ticks,
@@ -30,8 +34,8 @@ type Planner {
 
 type WindowFull {}
 
-// Books an update for every sample that expires by `horizon`, and passes the releases to `emit` in
-// order of time. At most `window` of them are held at once.
+// Books each sensor's first update, and one for every sample that expires by `horizon`. It passes
+// the releases to `emit` in order of time. At most `window` of them are held at once.
 //
 // A sensor that misses books nothing more. The miss with the earliest expiry is the one returned,
 // after all the releases before that expiry.
@@ -41,6 +45,8 @@ pub fn plan<E>(
   window: Size,
   emit: fn(Release) fails E,
 ) -> Outcome {
+  require sensors.all(sensor => sensor.lifetime <= horizon)
+
   var planner = Planner.new(sensors, horizon, window)
   var edge: Time = 0, most_held = 0, due = List<Release>()
   rate = update_rate(sensors)
@@ -63,14 +69,10 @@ fn Planner.new(sensors: [Sensor], horizon: Ticks, window: Size) -> Planner {
     lifetime: sensor.lifetime,
     cost: sensor.cost,
     earliest: 0,
-    expiry: expiry_within(horizon, 0, sensor.lifetime),
+    expiry: sensor.lifetime,
   })
 
   Planner { horizon, window, pending, free: FreeTime.new(horizon) }
-}
-
-fn expiry_within(horizon: Ticks, sampled_at: Time, lifetime: Ticks) -> Time? {
-  if sampled_at + lifetime <= horizon { sampled_at + lifetime } else { none }
 }
 
 // How far to move the edge. A stride visits every sensor and every held booking, so it should book
@@ -86,7 +88,7 @@ fn Planner.stride(self, updates_per_tick: F64) -> Ticks {
 fn Planner.book_until(edit self, edge: Time) -> Time {
   var settled = edge
   for rank in 0..@pending.size {
-    while @pending[rank].expiry is some(expiry) and expiry <= settled { @book(rank, expiry) }
+    while @deadline_within(rank, settled) is some(deadline) { @book(rank, deadline) }
 
     next = @pending[rank]
     if next.expiry is not none {
@@ -97,19 +99,31 @@ fn Planner.book_until(edit self, edge: Time) -> Time {
   settled
 }
 
-fn Planner.book(edit self, rank: Rank, expiry: Time) {
+// The time to book the sensor's next update back from, if the ticks before `settled` decide it.
+fn Planner.deadline_within(self, rank: Rank, settled: Time) -> Time? {
+  next = @pending[rank]
+  expiry = try next.expiry
+  if next.is_first() and @free.earliest_finish(min(expiry, settled), next.cost) is some(finish) {
+    return finish
+  }
+
+  if expiry <= settled { expiry } else { none }
+}
+
+fn Planner.book(edit self, rank: Rank, deadline: Time) {
   edit next = @pending[rank]
-  room = @free.latest_room(next.earliest, expiry, next.cost)
+  room = @free.latest_room(next.earliest, deadline, next.cost)
   if room.found < next.cost {
     next.expiry = none
-    @note_miss(Miss { rank, earliest: next.earliest, expiry, free_ticks: room.found })
+    @note_miss(Miss { rank, earliest: next.earliest, expiry: deadline, free_ticks: room.found })
     return
   }
 
   if @held.size >= @window { fail WindowFull {} }
   @held.push(Release { at: room.start, rank })
-  next.earliest = @free.book(room.start, expiry)
-  next.expiry = expiry_within(@horizon, room.start, next.lifetime)
+  next.earliest = @free.book(room.start, deadline)
+  next_expiry = room.start + next.lifetime
+  next.expiry = if next_expiry <= @horizon { next_expiry } else { none }
 }
 
 fn Planner.note_miss(edit self, miss: Miss) {

@@ -46,9 +46,9 @@ fn check_against_model(sensors: Sensors, horizon: Ticks, window: Size) -> Bool {
 test "works backward from each expiry, around the more urgent updates" {
   (outcome, releases) = planned(sensors_of([(5, 1), (10, 2), (20, 2)]), 30, roomy)
   expect outcome is :planned(_)
-  expect times_of(releases, 0) == [4, 8, 12, 16, 20, 24, 28]
-  expect times_of(releases, 1) == [7, 14, 22]  // The first is preempted at 8.
-  expect times_of(releases, 2) == [18]
+  expect times_of(releases, 0) == [0, 4, 8, 12, 16, 20, 24, 28]
+  expect times_of(releases, 1) == [1, 9, 17, 25]
+  expect times_of(releases, 2) == [3, 21]  // The first is preempted at 4.
 }
 
 test "matches the model, however the window cuts the run into strides" {
@@ -60,8 +60,9 @@ test "matches the model, however the window cuts the run into strides" {
 
 test "matches the model on new sensors" (seed: u64, horizon: u8, window: u8) {
   sensors = random_sensors(seed, 20)
-  expect check_against_model(sensors, 1 + 4 * Int(horizon), roomy)
-  _ = check_against_model(sensors, 1 + 4 * Int(horizon), window)
+  ticks = sensors[sensors.size - 1].lifetime + 4 * Int(horizon)
+  expect check_against_model(sensors, ticks, roomy)
+  _ = check_against_model(sensors, ticks, window)
 }
 
 test "an update that costs more than its lifetime misses at once" {
@@ -69,12 +70,9 @@ test "an update that costs more than its lifetime misses at once" {
     == :missed(Miss { rank: 0, earliest: 0, expiry: 3, free_ticks: 3 })
 }
 
-test "a starved sensor is a miss, if the window can see as far as its expiry" {
-  // Only tick 0 is free, so whether to release there depends on everything up to tick 5000.
-  sensors = sensors_of([(2, 1), (5000, 2)])
-  expect planned(sensors, 10_000, roomy).0
-    == :missed(Miss { rank: 1, earliest: 0, expiry: 5000, free_ticks: 1 })
-  expect planned(sensors, 10_000, 16).0 == :window_full
+test "a starved sensor is a miss, and doesn't fill the window" {
+  expect planned(sensors_of([(2, 1), (5000, 2)]), 10_000, 16).0
+    == :missed(Miss { rank: 1, earliest: 0, expiry: 5000, free_ticks: 0 })
 }
 
 test "a short window is enough for a long run" {
@@ -90,8 +88,8 @@ test "a long update needs a window for all that may preempt it" {
 
 test "times stay exact at the largest size" {
   half = max_ticks / 2
-  (outcome, releases) = planned(sensors_of([(half, 1), (max_ticks, 3)]), max_ticks, roomy)
+  (outcome, releases) = planned(sensors_of([(half, 1), (max_ticks - 1, 3)]), max_ticks, roomy)
   expect outcome is :planned(_)
-  expect times_of(releases, 0) == [half - 1, max_ticks - 2]
-  expect times_of(releases, 1) == [max_ticks - 4]
+  expect times_of(releases, 0) == [0, half - 1, max_ticks - 2]
+  expect times_of(releases, 1) == [1, max_ticks - 4]
 }

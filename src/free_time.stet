@@ -31,6 +31,18 @@ pub fn FreeTime.latest_room(self, from: Time, until: Time, wanted: Ticks) -> Roo
   room
 }
 
+// The time by which the first `wanted` free ticks have passed, or none if that's after `until`.
+pub fn FreeTime.earliest_finish(self, until: Time, wanted: Ticks) -> Time? {
+  var left: Int = wanted
+  for gap in @gaps {
+    if gap.start + left > until { return none }
+    if gap.start + left <= gap.end { return gap.start + left }
+    left -= gap.end - gap.start
+  }
+
+  none
+}
+
 // Books every free tick in `start..until`, and returns the time when the last of them ends. The
 // tick at `start` must be free.
 pub fn FreeTime.book(edit self, start: Time, until: Time) -> Time {

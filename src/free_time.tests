@@ -20,6 +20,8 @@ test "agrees with a plain list of free ticks" (requests: List<Request>) {
     expected = copy model.filter(tick => from <= tick < until).last_items(request.wanted)
     room = free.latest_room(from, until, request.wanted)
     expect room == Room { start: expected.first() else until, found: expected.size }
+    expect free.earliest_finish(until, request.wanted)
+      == model.filter(tick => tick < until).get(request.wanted - 1).map(tick => tick + 1)
 
     if expected.last() is some(last) {
       expect free.book(room.start, until) == last + 1

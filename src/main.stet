@@ -42,6 +42,12 @@ fn read_problem(options: Options) -> Problem {
       "100 of the longest lifetime is too long a run; choose one with --ticks"
     )
 
+  // A shorter run could be called valid without ever trying that sensor.
+  longest = sensors.longest_lifetime(by_rank)
+  if horizon < longest {
+    fail Failure.bad_input("--ticks is below the longest lifetime, {longest}")
+  }
+
   Problem { sensors: by_rank, horizon, window: options.window }
 }
 

@@ -13,14 +13,15 @@ fn refused(message: Str) -> CommandResult {
 test "reports each reading's greatest age and the time left" with scenarios {
   report = """
     Valid for 30 ticks, with deferred updates.
-    The window held at most 11 bookings.
+    The window held at most 14 bookings.
 
     sensor  lifetime  cost  updates  greatest age
-    hood           5     1        7             5
-    duct          10     2        3            10
-    room          20     2        1            20
+    hood           5     1        8             5
+    duct          10     2        4            10
+    room          20     2        2            20
 
-    Left for other work: 15 ticks (50.00%).
+    Every reading has its first sample by tick 6.
+    Left for other work: 10 ticks (33.33%).
 
     """
 
@@ -39,10 +40,10 @@ test "runs for a hundred lifetimes, unless that would take too long" with scenar
   })
 }
 
-test "says when a run is too short to try a sensor" with scenarios {
+test "a run must be long enough to try every sensor" with scenarios {
   with_tool(() => {
-    expect run_command("lab --ticks 19").stdout.ends_with("need any update of 1 sensor.\n")
-    expect not run_command("lab --ticks 20").stdout.contains("too short")
+    expect run_command("lab --ticks 19") == refused("--ticks is below the longest lifetime, 20")
+    expect run_command("lab --ticks 20").exit_code == 0
   })
 }
 

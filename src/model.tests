@@ -12,6 +12,7 @@ pub data Schedule {
 }
 
 // Books each sensor in turn for the whole run, on the last ticks that are free before each expiry.
+// Its first update takes the first ones.
 pub fn deferred(sensors: [Sensor], horizon: Size) -> Schedule {
   var schedule = Schedule { owners: List.filled(horizon, none) }, shortfalls = List<Shortfall>()
   for rank, sensor in sensors {
@@ -27,7 +28,8 @@ pub fn deferred(sensors: [Sensor], horizon: Size) -> Schedule {
         break
       }
 
-      ticks = free.last_items(sensor.cost)
+      is_first = not schedule.bookings.any(booking => booking.rank == rank)
+      ticks = if is_first { free.first_items(sensor.cost) } else { free.last_items(sensor.cost) }
       for tick in ticks { schedule.owners[tick] = rank }
       earliest = ticks[ticks.size - 1] + 1
       schedule.bookings.push(Booking { rank, release: ticks[0], finish: earliest })

@@ -43,7 +43,7 @@ pub fn Processor.run_until<E>(edit self, until: Time, on_finish: fn(Rank, Update
     @now = stop
     if @readings[rank].ticks_needed == 0 {
       @ready.pop(is_more_urgent)
-      on_finish(rank, @readings[rank].latest)
+      on_finish(rank, Update { sampled_at: @readings[rank].next_sampled_at, finished_at: stop })
     }
   }
 }
@@ -59,10 +59,12 @@ pub fn Processor.is_valid(self) -> Bool {
     }
   }
 
-  // Whenever the controller looked, there was a reading that it could trust.
+  // Whenever the controller looked after the first sample, there was a reading that it could trust.
   claim if result {
     every reading in @readings {
-      every tick in 0..@now { is_fresh_in(reading.history, reading.lifetime, tick) }
+      reading.first_ready_at is some(ready_at)
+        and ready_at <= reading.lifetime
+        and every tick in ready_at..@now { is_fresh_in(reading.history, reading.lifetime, tick) }
     }
   }
 

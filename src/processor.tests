@@ -16,8 +16,8 @@ test "a preempted update ages from its sampling" {
   // The slow update samples at 1, is preempted from 2 to 4, and finishes at 6.
   processor = replayed([(1, 1), (2, 0), (9, 0)], 13)
   slow = processor.readings[1]
-  expect slow.latest == Update { sampled_at: 1, finished_at: 6 }
-  expect slow.greatest_age == 6 and slow.greatest_age_by(13) == 12
+  expect slow.latest == Update { sampled_at: 1, finished_at: 6 } and slow.first_ready_at == 6
+  expect slow.greatest_age_by(13) == 12 and processor.readings[0].greatest_age == 9
   expect processor.free_ticks == 6 and processor.is_valid()
 }
 
@@ -27,13 +27,21 @@ test "an update that waits for its first tick ages from its release" {
 }
 
 test "an update may finish as the sample expires, but not a tick later" {
-  expect replayed([(0, 1), (8, 0)], 12).is_valid()
-  expect not replayed([(0, 1), (9, 0)], 12).is_valid()
+  expect replayed([(0, 0), (2, 1), (8, 0)], 12).is_valid()
+  expect not replayed([(0, 0), (2, 1), (9, 0)], 12).is_valid()
 }
 
-test "a reading that's never updated goes stale" {
-  expect replayed([], 10).is_valid()
-  expect not replayed([], 11).is_valid()
+test "a reading that's never updated again goes stale" {
+  expect replayed([(0, 0), (2, 1)], 10).is_valid()
+  expect not replayed([(0, 0), (2, 1)], 11).is_valid()
 }
 
-test "an unfinished update isn't valid" { expect not replayed([(4, 1)], 6).is_valid() }
+test "the first sample must be ready within one lifetime" {
+  expect replayed([(2, 1), (8, 0)], 12).is_valid()
+  expect not replayed([(2, 1), (9, 0)], 12).is_valid()
+  expect not replayed([(2, 1)], 12).is_valid()
+}
+
+test "an unfinished update isn't valid" {
+  expect not replayed([(0, 0), (2, 1), (7, 1)], 9).is_valid()
+}

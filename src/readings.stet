@@ -8,7 +8,11 @@ pub data Update { sampled_at: Time, finished_at: Time }
 pub type Reading {
   pub readonly lifetime: Ticks,
   pub readonly cost: Ticks,
-  pub readonly latest: Update,
+
+  // Both are none until the first update finishes.
+  pub readonly first_ready_at: Time? = none,
+  pub readonly latest: Update? = none,
+
   pub readonly greatest_age: Time = 0,
   pub readonly update_count: Time = 0,
 
@@ -19,11 +23,11 @@ pub type Reading {
   pub readonly ticks_needed: Time = 0,
   pub readonly next_sampled_at: Time = 0,
 
-  // The sample at tick 0, and then every finished update.
-  pub readonly history: ProofOnly<List<Update>>,
+  // Every finished update.
+  pub readonly history: ProofOnly<List<Update>> = proof_only([]),
 }
-  claim @history.size == @update_count + 1 and @history[@update_count] == @latest
-  claim @history[0] == Update { sampled_at: 0, finished_at: 0 }
+  claim @history.size == @update_count and @latest == @history.last()
+  claim @first_ready_at == @history.first()?.finished_at
   claim @ticks_used + @ticks_needed == (@update_count + Int(@ticks_needed > 0)) * @cost
 
   // The greatest age is exact: no sample was older when it was replaced, and one was that old.
@@ -41,11 +45,7 @@ pub spec fn is_fresh_in(history: [Update], lifetime: Int, tick: Int) -> Bool {
   any update in history { update.finished_at <= tick < update.sampled_at + lifetime }
 }
 
-// A reading that has just been sampled, at tick 0.
-pub fn Reading.new(lifetime: Ticks, cost: Ticks) -> Reading {
-  first = Update { sampled_at: 0, finished_at: 0 }
-  Reading { lifetime, cost, latest: first, history: proof_only([first]) }
-}
+pub fn Reading.new(lifetime: Ticks, cost: Ticks) -> Reading { Reading { lifetime, cost } }
 
 // Takes a sample, which isn't shared until the update has had all of its ticks.
 pub fn Reading.release(edit self, now: Time) {
@@ -64,41 +64,52 @@ pub fn Reading.work(edit self, from: Time, until: Time) {
 
   // Being preempted neither shares the sample early nor makes it any younger.
   claim @next_sampled_at == old @next_sampled_at
-  claim if @ticks_needed > 0 {
-    @history == old @history and @greatest_age == old @greatest_age
-  } else {
-    @history == old @history + [Update { sampled_at: @next_sampled_at, finished_at: until }]
-      and @greatest_age == max(old @greatest_age, until - (old @latest).sampled_at)
-  }
+  claim @history
+    == if @ticks_needed > 0 {
+      old @history
+    } else {
+      old @history + [Update { sampled_at: @next_sampled_at, finished_at: until }]
+    }
 
   @ticks_used += until - from
   @ticks_needed -= until - from
   if @ticks_needed > 0 { return }
 
-  @greatest_age = max(@greatest_age, until - @latest.sampled_at)
-  @latest = Update { sampled_at: @next_sampled_at, finished_at: until }
+  update = Update { sampled_at: @next_sampled_at, finished_at: until }
+  if @latest is some(previous) {
+    @greatest_age = max(@greatest_age, until - previous.sampled_at)
+  } else {
+    @first_ready_at = until
+  }
+
+  @latest = update
   @update_count += 1
-  @history = proof_only(@history + [@latest])
+  @history = proof_only(@history + [update])
 }
 
 // The greatest age up to `now`, which counts the sample that's still in use.
 pub fn Reading.greatest_age_by(self, now: Time) -> Time {
-  max(@greatest_age, now - @latest.sampled_at)
+  latest = @latest else return @greatest_age
+  max(@greatest_age, now - latest.sampled_at)
 }
 
+// Whether the first sample was ready within one lifetime, and none has gone stale since.
 pub fn Reading.was_fresh_until(self, now: Time) -> Bool {
   claim if result {
-    every tick in 0..now { is_fresh_in(@history, @lifetime, tick) }
+    @first_ready_at is some(ready_at)
+      and ready_at <= @lifetime
+      and every tick in ready_at..now { is_fresh_in(@history, @lifetime, tick) }
   }
 
-  proof fresh_until_expiry(self, @update_count)
-  @greatest_age_by(now) <= @lifetime
+  ready_at = @first_ready_at else return false
+  proof fresh_until_expiry(self, @update_count - 1)
+  ready_at <= @lifetime and @greatest_age_by(now) <= @lifetime
 }
 
 proof fn fresh_until_expiry(reading: Reading, i: Int) {
   require 0 <= i < reading.history.size
   claim if reading.greatest_age <= reading.lifetime {
-    every tick in 0..reading.history[i].sampled_at + reading.lifetime {
+    every tick in reading.history[0].finished_at..reading.history[i].sampled_at + reading.lifetime {
       is_fresh_in(reading.history, reading.lifetime, tick)
     }
   }

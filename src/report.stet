@@ -29,17 +29,13 @@ fn measurements(problem: Problem, run: Processor) -> Text {
     ])
   }
 
-  var text = name_and_numbers(rows)
-  text.add(
-    "\nLeft for other work: {ticks(run.free_ticks)} ({percent(run.free_ticks, problem.horizon)}).\n"
-  )
-
-  unplanned = problem.sensors.count(sensor => sensor.lifetime > problem.horizon)
-  if unplanned > 0 {
-    text.add("The run is too short to need any update of {counted(unplanned, "sensor")}.\n")
+  ready_at = run.readings.filter_map(reading => reading.first_ready_at).max() else {
+    panic("a valid run has samples")
   }
 
-  text
+  name_and_numbers(rows)
+    + "\nEvery reading has its first sample by tick {ready_at}.\n"
+    + "Left for other work: {ticks(run.free_ticks)} ({percent(run.free_ticks, problem.horizon)}).\n"
 }
 
 // A table whose first column is a name, and whose others are numbers.

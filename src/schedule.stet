@@ -2,10 +2,11 @@
 import ./deferral { Miss }
 import ./processor { Processor, Release }
 import ./readings { Update }
-import ./sensors { Rank, Sensors, Ticks, max_ticks, update_rate }
+import ./sensors { Rank, Sensors, Ticks, longest_lifetime, update_rate }
 
 // A run covers the ticks before `horizon`, and holds at most `window` bookings at once.
 pub data Problem { sensors: Sensors, horizon: Ticks, window: Size }
+  where longest_lifetime(sensors) <= horizon
 
 // What came of deferring. A valid schedule comes with the processor that ran it.
 pub type Deferred = valid(run: Processor, most_held: Size) | missed(Miss) | window_full
@@ -15,8 +16,7 @@ const most_default_updates = 1e9
 
 // A hundred of the longest lifetime. It's none if that would keep the user waiting for minutes.
 pub fn default_horizon(sensors: Sensors) -> Ticks? {
-  longest = sensors[sensors.size - 1].lifetime
-  horizon = try Ticks.of(try longest.checked_mul(default_lifetimes))
+  horizon = try Ticks.of(try longest_lifetime(sensors).checked_mul(default_lifetimes))
   if F64(horizon) * update_rate(sensors) > most_default_updates { none } else { horizon }
 }
 
