@@ -47,10 +47,31 @@ test "a run must be long enough to try every sensor" with scenarios {
   })
 }
 
-test "an impossible load exits with 1" with scenarios {
+test "names the sensor with no release, and the updates in its way" with scenarios {
+  report = """
+    No valid schedule.
+
+    Deferring finds no release for room.
+    Its next update needs 3 ticks between 11 and 16, and can have only 1.
+
+    competing sensor  updates  first released  ticks taken
+    hood                    2              12            2
+    duct                    1              13            2
+
+    """
+
   with_tool(() => {
-    expect run_command("", input: "a 3 4")
-      == CommandResult { exit_code: 1, stdout: "No valid schedule.\n\nThere's no release for a.\n" }
+    expect run_command("", input: "hood 4 1\nduct 8 2\nroom 12 3")
+      == CommandResult { exit_code: 1, stdout: report }
+  })
+}
+
+test "a sensor that can't keep up with itself has no competitors" with scenarios {
+  with_tool(() => {
+    expect run_command("", input: "a 3 2").stdout.ends_with(
+      "Its next update needs 2 ticks between 2 and 3, and can have only 1.\n"
+        + "No other update is in its way.\n"
+    )
   })
 }
 

@@ -42,6 +42,34 @@ pub fn deferred(sensors: [Sensor], horizon: Size) -> Schedule {
   schedule
 }
 
+// Each more urgent sensor that has a tick in the way: (rank, updates, first release, ticks).
+pub fn Schedule.competitors(self, short: Shortfall) -> List<(Int, Int, Int, Int)> {
+  var rows = List<(Int, Int, Int, Int)>()
+  for rank in 0..short.rank {
+    ticks = @owners[short.earliest..short.expiry].count(owner => owner == rank)
+    updates = @bookings.filter(booking => {
+      booking.rank == rank and booking.release < short.expiry and booking.finish > short.earliest
+    })
+
+    if ticks > 0 { rows.push((rank, updates.size, updates[0].release, ticks)) }
+  }
+
+  rows
+}
+
+// Looks at the shared reading in every tick, and takes its age at the end of that tick.
+pub fn greatest_age(bookings: [Booking], rank: Int, horizon: Int) -> Int {
+  own = bookings.filter(booking => booking.rank == rank)
+  var greatest = 0
+  for tick in 0..horizon {
+    if own.last_where(booking => booking.finish <= tick) is some(shared) {
+      greatest = max(greatest, tick + 1 - shared.release)
+    }
+  }
+
+  greatest
+}
+
 // Sensors s0, s1 and so on from (lifetime, cost) pairs, in the order given.
 pub fn sensors_of(pairs: [(Int, Int)]) -> Sensors {
   List.filled_by(pairs.size, i => Sensor { name: "s{i}", lifetime: pairs[i].0, cost: pairs[i].1 })

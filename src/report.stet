@@ -1,5 +1,6 @@
 // The words and tables of the report.
 import unicode
+import ./conflict { Conflict }
 import ./processor { Processor }
 import ./schedule { Deferred, Problem }
 
@@ -10,8 +11,7 @@ pub fn text(problem: Problem, deferred: Deferred) -> Text {
         + "The window held at most {counted(most_held, "booking")}.\n\n"
         + measurements(problem, run)
     }
-    :missed(miss) =>
-      "No valid schedule.\n\nThere's no release for {problem.sensors[miss.rank].name}.\n"
+    :missed(found) => "No valid schedule.\n\nDeferring finds " + no_release(problem, found)
     :window_full =>
       "No valid schedule.\n\nDeferring needs a window of more than {problem.window}.\n"
   }
@@ -36,6 +36,27 @@ fn measurements(problem: Problem, run: Processor) -> Text {
   name_and_numbers(rows)
     + "\nEvery reading has its first sample by tick {ready_at}.\n"
     + "Left for other work: {ticks(run.free_ticks)} ({percent(run.free_ticks, problem.horizon)}).\n"
+}
+
+fn no_release(problem: Problem, found: Conflict) -> Text {
+  sensor = problem.sensors[found.rank]
+  update = if found.from == 0 { "first" } else { "next" }
+  summary = "no release for {sensor.name}.\n"
+    + "Its {update} update needs {ticks(sensor.cost)} between {found.from} and {found.until}, "
+    + "and can have only {found.free_ticks()}.\n"
+  if found.competitors.is_empty() { return summary + "No other update is in its way.\n" }
+
+  var rows: List<List<Text>> = [["competing sensor", "updates", "first released", "ticks taken"]]
+  for competitor in found.competitors {
+    rows.push([
+      problem.sensors[competitor.rank].name,
+      "{competitor.updates}",
+      "{competitor.first_release}",
+      "{competitor.ticks}",
+    ])
+  }
+
+  summary + "\n" + name_and_numbers(rows)
 }
 
 // A table whose first column is a name, and whose others are numbers.

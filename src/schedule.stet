@@ -1,4 +1,5 @@
 // Plans a schedule, and replays it to measure it.
+import ./conflict { Conflict, Observer }
 import ./deferral { Miss }
 import ./processor { Processor, Release }
 import ./readings { Update }
@@ -9,7 +10,7 @@ pub data Problem { sensors: Sensors, horizon: Ticks, window: Size }
   where longest_lifetime(sensors) <= horizon
 
 // What came of deferring. A valid schedule comes with the processor that ran it.
-pub type Deferred = valid(run: Processor, most_held: Size) | missed(Miss) | window_full
+pub type Deferred = valid(run: Processor, most_held: Size) | missed(Conflict) | window_full
 
 const default_lifetimes = 100
 const most_default_updates = 1e9
@@ -30,9 +31,20 @@ pub fn defer<E>(problem: Problem, on_finish: fn(Rank, Update) fails E) -> Deferr
 
   match outcome {
     :planned(most_held) => :valid(run: finished(run, problem, on_finish), most_held: most_held)
-    :missed(miss) => :missed(miss)
+    :missed(miss) => :missed(explain_miss(problem, miss))
     :window_full => :window_full
   }
+}
+
+fn explain_miss(problem: Problem, miss: Miss) -> Conflict {
+  var observer = Observer.new(problem.sensors, miss.rank, miss.earliest, miss.expiry)
+  _ = deferral.plan(
+    problem.sensors,
+    problem.horizon,
+    problem.window,
+    release => observer.see(release),
+  )
+  observer.conflict()
 }
 
 // The planners aren't proved, so every schedule has to pass this check before it's called valid.
