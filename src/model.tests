@@ -42,6 +42,28 @@ pub fn deferred(sensors: [Sensor], horizon: Size) -> Schedule {
   schedule
 }
 
+// Runs (time, rank) releases, giving each tick to the most urgent update that's waiting. Its
+// bookings are the updates that finished.
+pub fn dispatched(sensors: [Sensor], releases: [(Int, Int)], horizon: Size) -> Schedule {
+  var schedule = Schedule { owners: List.filled(horizon, none) }
+  var needed = List.filled(sensors.size, 0), released_at = List.filled(sensors.size, 0)
+  for tick in 0..horizon {
+    for (at, rank) in releases {
+      if at == tick { (needed[rank], released_at[rank]) = (sensors[rank].cost, at) }
+    }
+
+    rank = needed.find_where(ticks => ticks > 0) else continue
+    schedule.owners[tick] = rank
+    needed[rank] -= 1
+    if needed[rank] == 0 {
+      schedule.bookings.push(Booking { rank, release: released_at[rank], finish: tick + 1 })
+    }
+  }
+
+  schedule.bookings.sort_by(booking => booking.release)
+  schedule
+}
+
 // Each more urgent sensor that has a tick in the way: (rank, updates, first release, ticks).
 pub fn Schedule.competitors(self, short: Shortfall) -> List<(Int, Int, Int, Int)> {
   var rows = List<(Int, Int, Int, Int)>()

@@ -1,0 +1,125 @@
+// Fixed periods, which need no bookings. Each period is a multiple of all the more urgent ones, so
+// an update meets the same preemptions every time, and can be given the same ticks in each period.
+// That can fit a load that deferring can't, since deferred updates drift into each other's way.
+import ./processor { Release }
+import ./sensors { Rank, Sensor, Sensors, Ticks, Time }
+
+// A sensor is released at `offset`, and then once in each period.
+pub data Slot { offset: Time, period: Ticks }
+
+// `slots` is in order of rank. A failure has the slots of the sensors before the one with no room.
+pub type Fit = fits(slots: List<Slot>, free_ticks: Time) | no_room(slots: List<Slot>)
+
+// The sensors that share a period. Of the ticks that shorter periods leave in it, they have the
+// first `used`, and `free` are left.
+data Tier { period: Ticks, used: Time, free: Time }
+
+const most_bases = 256
+
+// Tries a range of shortest periods, and keeps the one that leaves the most free ticks before
+// `horizon`. If none fits, it keeps the one that got furthest.
+pub fn fit(sensors: Sensors, horizon: Ticks) -> Fit {
+  require sensors.all(sensor => sensor.lifetime <= horizon)
+
+  // Anything under half of the longest would just be doubled.
+  longest = sensors[0].lifetime - sensors[0].cost
+  choices = max(longest, 0).ceil_div(2)
+  step = max(choices.ceil_div(most_bases), 1)
+
+  var best = Fit.no_room(slots: [])
+  for shortening in 0..choices by step {
+    slots = place_all(sensors, longest - shortening)
+    candidate: Fit = if slots.size < sensors.size {
+      :no_room(slots: slots)
+    } else {
+      :fits(slots: slots, free_ticks: horizon - busy_ticks(sensors, slots, horizon))
+    }
+
+    if candidate.merit() > best.merit() { best = candidate }
+  }
+
+  best
+}
+
+// Passes the releases to `emit` in order of time. As with deferring, they stop when a sample lasts
+// beyond `horizon`.
+pub fn each_release<E>(
+  sensors: [Sensor],
+  slots: [Slot],
+  horizon: Ticks,
+  emit: fn(Release) fails E,
+) {
+  firsts = List.filled_by(slots.size, rank => Release { at: slots[rank].offset, rank })
+  var upcoming = Heap.of(firsts, is_earlier)
+  while upcoming.peek() is some(release) {
+    (at, rank) = (release.at, release.rank)
+    emit(release)
+    if at + sensors[rank].lifetime <= horizon {
+      upcoming.replace_first(Release { at: at + slots[rank].period, rank }, is_earlier)
+    } else {
+      upcoming.pop(is_earlier)
+    }
+  }
+}
+
+fn is_earlier(a: Release, b: Release) -> Bool { a.at < b.at }
+
+fn Fit.merit(self) -> (Int, Int) {
+  match self {
+    :fits(slots, free_ticks) => (slots.size, free_ticks)
+    :no_room(slots) => (slots.size, 0)
+  }
+}
+
+// Places sensors until one has no room. Every period is a multiple of `base`.
+fn place_all(sensors: [Sensor], base: Ticks) -> List<Slot> {
+  var tiers: List<Tier> = [Tier { period: base, used: 0, free: base }], slots = List<Slot>()
+  for sensor in sensors { slots.push(place(edit tiers, sensor) else break) }
+  slots
+}
+
+// Gives the sensor the first ticks that are still free, and the longest period that keeps it fresh.
+fn place(edit tiers: List<Tier>, sensor: Sensor) -> Slot? {
+  last = tiers[tiers.size - 1]
+  if sensor.cost > sensor.lifetime / last.period * last.free { return none }
+
+  offset = nth_free_tick(tiers, 0)
+  finish = nth_free_tick(tiers, sensor.cost - 1) + 1
+
+  // A sample has to last for a whole period, and then until the next update finishes.
+  multiple = (sensor.lifetime - (finish - offset)) / last.period
+  period = multiple * last.period
+  if finish > period { return none }
+
+  if multiple > 1 {
+    tiers.push(Tier { period, used: 0, free: multiple * last.free })
+  }
+
+  edit tier = tiers[tiers.size - 1]
+  tier.used += sensor.cost
+  tier.free -= sensor.cost
+  Slot { offset, period }
+}
+
+// Counts from 0. Each tier skips its whole periods, and asks the tier below for the rest.
+fn nth_free_tick(tiers: [Tier], n: Int) -> Time {
+  var time = 0, index = n
+  for tier in reverse tiers {
+    time += index / tier.free * tier.period
+    index = tier.used + index % tier.free
+  }
+
+  time + index
+}
+
+// What `each_release` costs in all, without running it.
+fn busy_ticks(sensors: [Sensor], slots: [Slot], horizon: Ticks) -> Time {
+  var busy = 0
+  for rank, sensor in sensors {
+    first_expiry = slots[rank].offset + sensor.lifetime
+    expiries = (horizon - first_expiry).floor_div(slots[rank].period) + 1
+    busy += (1 + expiries) * sensor.cost
+  }
+
+  busy
+}
