@@ -53,12 +53,12 @@ fn read_problem(options: Options) -> Problem {
 
 fn run(options: Options) -> u8 {
   problem = read_problem(options)
-  deferred = schedule.defer(problem, (_, _) => {})
-  io.with_stdout(print => print(report.text(problem, deferred))) catch e {
+  solution = schedule.solve(problem)
+  io.with_stdout(print => print(report.text(problem, solution))) catch e {
     fail Failure.lost_output("the output is incomplete: {e}")
   }
 
-  if deferred is :valid(_, _) { 0 } else { exit_no_schedule }
+  if solution.choice is :neither { exit_no_schedule } else { 0 }
 }
 
 fn report_error(exit_code: u8, message: Str) -> u8 {

@@ -13,7 +13,6 @@ fn refused(message: Str) -> CommandResult {
 test "reports each reading's greatest age and the time left" with scenarios {
   report = """
     Valid for 30 ticks, with deferred updates.
-    The window held at most 14 bookings.
 
     sensor  lifetime  cost  updates  greatest age
     hood           5     1        8             5
@@ -22,6 +21,9 @@ test "reports each reading's greatest age and the time left" with scenarios {
 
     Every reading has its first sample by tick 6.
     Left for other work: 10 ticks (33.33%).
+
+    Deferring leaves 10 ticks (33.33%), and holds at most 14 bookings at once.
+    Fixed periods leave 10 ticks (33.33%).
 
     """
 
@@ -49,7 +51,7 @@ test "a run must be long enough to try every sensor" with scenarios {
 
 test "names the sensor with no release, and the updates in its way" with scenarios {
   report = """
-    No valid schedule.
+    No valid schedule was found.
 
     Deferring finds no release for room.
     Its next update needs 3 ticks between 11 and 16, and can have only 1.
@@ -57,6 +59,8 @@ test "names the sensor with no release, and the updates in its way" with scenari
     competing sensor  updates  first released  ticks taken
     hood                    2              12            2
     duct                    1              13            2
+
+    Fixed periods find no release for room.
 
     """
 
@@ -68,10 +72,57 @@ test "names the sensor with no release, and the updates in its way" with scenari
 
 test "a sensor that can't keep up with itself has no competitors" with scenarios {
   with_tool(() => {
-    expect run_command("", input: "a 3 2").stdout.ends_with(
+    expect run_command("", input: "a 3 2").stdout.contains(
       "Its next update needs 2 ticks between 2 and 3, and can have only 1.\n"
         + "No other update is in its way.\n"
     )
+  })
+}
+
+test "falls back to fixed periods when deferring finds no release" with scenarios {
+  with_tool(() => {
+    result = run_command("", input: "hood 11 3\nduct 14 3\nroom 30 4")
+    expect result.exit_code == 0
+    expect result.stdout.starts_with("""
+      Valid for 3000 ticks, with fixed periods.
+
+      sensor  lifetime  cost  updates  greatest age  offset  period
+      hood          11     3      375            11       0       8
+      duct          14     3      374            13       3       8
+      room          30     4      187            26       6      16
+
+      Every reading has its first sample by tick 16.
+      Left for other work: 5 ticks (0.16%).
+
+      Deferring finds no release for room.
+      """)
+  })
+}
+
+test "falls back to fixed periods when the window is too short" with scenarios {
+  with_tool(() => {
+    result = run_command("lab --window 0")
+    expect result.exit_code == 0 and result.stdout.contains("with fixed periods")
+    expect result.stdout.contains("Deferring outgrows the window of 0 bookings.\n")
+  })
+}
+
+test "still names the competitors when the window is too short to find them" with scenarios {
+  report = """
+    No valid schedule was found.
+
+    Deferring outgrows the window of 1 booking.
+    Fixed periods find no release for room.
+
+    competing sensor  cost  offset  period
+    hood                 1       0       3
+    duct                 2       1       6
+
+    """
+
+  with_tool(() => {
+    expect run_command("--window 1", input: "hood 4 1\nduct 8 2\nroom 12 3")
+      == CommandResult { exit_code: 1, stdout: report }
   })
 }
 

@@ -1,41 +1,71 @@
 // The words and tables of the report.
 import unicode
 import ./conflict { Conflict }
+import ./periods { Fit, Slot }
 import ./processor { Processor }
-import ./schedule { Deferred, Problem }
+import ./schedule { Deferred, Problem, Solution }
 
-pub fn text(problem: Problem, deferred: Deferred) -> Text {
-  match deferred {
-    :valid(run, most_held) => {
-      "Valid for {ticks(problem.horizon)}, with deferred updates.\n"
-        + "The window held at most {counted(most_held, "booking")}.\n\n"
-        + measurements(problem, run)
-    }
-    :missed(found) => "No valid schedule.\n\nDeferring finds " + no_release(problem, found)
-    :window_full =>
-      "No valid schedule.\n\nDeferring needs a window of more than {problem.window}.\n"
+// The verdict and its measurements come first, and then what became of each method.
+pub fn text(problem: Problem, solution: Solution) -> Text {
+  verdict = match solution.choice {
+    :deferred(run) => measurements(problem, "deferred updates", run, none)
+    :fixed(run, slots) => measurements(problem, "fixed periods", run, slots)
+    :neither => "No valid schedule was found.\n"
   }
+
+  var text =
+    "{verdict}\n{deferral_outcome(problem, solution.deferred)}{fit_outcome(problem, solution.fit)}"
+
+  // If there's no schedule, one method or the other has to name the updates in the way.
+  if solution.deferred is :window_full
+      and solution.fit is :no_room(slots)
+      and not slots.is_empty() {
+    text.add("\n{competing_periods(problem, slots)}")
+  }
+
+  text
 }
 
-fn measurements(problem: Problem, run: Processor) -> Text {
+fn measurements(problem: Problem, method: Str, run: Processor, slots: [Slot]?) -> Text {
   var rows: List<List<Text>> = [["sensor", "lifetime", "cost", "updates", "greatest age"]]
+  if slots is not none { rows[0].append(["offset", "period"]) }
   for rank, reading in run.readings {
-    rows.push([
+    var row: List<Text> = [
       problem.sensors[rank].name,
       "{reading.lifetime}",
       "{reading.cost}",
       "{reading.update_count}",
       "{reading.greatest_age_by(run.now)}",
-    ])
+    ]
+    if slots is some(all) { row.append(["{all[rank].offset}", "{all[rank].period}"]) }
+    rows.push(row)
   }
 
   ready_at = run.readings.filter_map(reading => reading.first_ready_at).max() else {
     panic("a valid run has samples")
   }
 
-  name_and_numbers(rows)
-    + "\nEvery reading has its first sample by tick {ready_at}.\n"
-    + "Left for other work: {ticks(run.free_ticks)} ({percent(run.free_ticks, problem.horizon)}).\n"
+  "Valid for {ticks(problem.horizon)}, with {method}.\n\n{name_and_numbers(rows)}\n"
+    + "Every reading has its first sample by tick {ready_at}.\n"
+    + "Left for other work: {share(run.free_ticks, problem)}.\n"
+}
+
+fn deferral_outcome(problem: Problem, deferred: Deferred) -> Text {
+  match deferred {
+    :valid(run, most_held) => {
+      "Deferring leaves {share(run.free_ticks, problem)}, "
+        + "and holds at most {counted(most_held, "booking")} at once.\n"
+    }
+    :missed(found) => "Deferring finds {no_release(problem, found)}\n"
+    :window_full => "Deferring outgrows the window of {counted(problem.window, "booking")}.\n"
+  }
+}
+
+fn fit_outcome(problem: Problem, fit: Fit) -> Text {
+  match fit {
+    :fits(_, free_ticks) => "Fixed periods leave {share(free_ticks, problem)}.\n"
+    :no_room(slots) => "Fixed periods find no release for {problem.sensors[slots.size].name}.\n"
+  }
 }
 
 fn no_release(problem: Problem, found: Conflict) -> Text {
@@ -59,6 +89,16 @@ fn no_release(problem: Problem, found: Conflict) -> Text {
   summary + "\n" + name_and_numbers(rows)
 }
 
+fn competing_periods(problem: Problem, slots: [Slot]) -> Text {
+  var rows: List<List<Text>> = [["competing sensor", "cost", "offset", "period"]]
+  for rank, slot in slots {
+    sensor = problem.sensors[rank]
+    rows.push([sensor.name, "{sensor.cost}", "{slot.offset}", "{slot.period}"])
+  }
+
+  name_and_numbers(rows)
+}
+
 // A table whose first column is a name, and whose others are numbers.
 fn name_and_numbers(rows: [List<Text>]) -> Text {
   alignments = List.filled_by(rows[0].size, column => {
@@ -67,6 +107,8 @@ fn name_and_numbers(rows: [List<Text>]) -> Text {
 
   unicode.format_table(rows, alignments)
 }
+
+fn share(part: Int, problem: Problem) -> Text { "{ticks(part)} ({percent(part, problem.horizon)})" }
 
 fn ticks(count: Int) -> Text { counted(count, "tick") }
 

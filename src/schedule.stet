@@ -1,6 +1,7 @@
-// Plans a schedule, and replays it to measure it.
+// Plans with both methods, chooses between them, and replays the schedule to measure it.
 import ./conflict { Conflict, Observer }
 import ./deferral { Miss }
+import ./periods { Fit, Slot }
 import ./processor { Processor, Release }
 import ./readings { Update }
 import ./sensors { Rank, Sensors, Ticks, longest_lifetime, update_rate }
@@ -12,6 +13,11 @@ pub data Problem { sensors: Sensors, horizon: Ticks, window: Size }
 // What came of deferring. A valid schedule comes with the processor that ran it.
 pub type Deferred = valid(run: Processor, most_held: Size) | missed(Conflict) | window_full
 
+pub type Choice = deferred(Processor) | fixed(run: Processor, slots: List<Slot>) | neither
+
+// The choice, and what each method came to.
+pub data Solution { choice: Choice, deferred: Deferred, fit: Fit }
+
 const default_lifetimes = 100
 const most_default_updates = 1e9
 
@@ -21,7 +27,43 @@ pub fn default_horizon(sensors: Sensors) -> Ticks? {
   if F64(horizon) * update_rate(sensors) > most_default_updates { none } else { horizon }
 }
 
-pub fn defer<E>(problem: Problem, on_finish: fn(Rank, Update) fails E) -> Deferred {
+pub fn solve(problem: Problem) -> Solution {
+  // Whichever schedule is chosen has passed its replay.
+  claim if result.choice.run() is some(run) { is_complete(run, problem) }
+
+  // If a method worked, there's a schedule, and it leaves at least as much free time.
+  claim if result.deferred is :valid(other, _) {
+    result.choice.run() is some(run) and run.free_ticks >= other.free_ticks
+  }
+
+  claim if result.fit is :fits(_, free_ticks) {
+    result.choice.run() is some(run) and run.free_ticks >= free_ticks
+  }
+
+  deferred = defer(problem, (_, _) => {})
+  fit = periods.fit(problem.sensors, problem.horizon)
+  if fit is :fits(slots, free_ticks) and not deferred.leaves_at_least(free_ticks) {
+    run = run_fixed(problem, slots, (_, _) => {})
+    if run.free_ticks != free_ticks { panic("the fixed periods' free time was miscounted") }
+    return Solution { choice: :fixed(run: run, slots: slots), deferred, fit }
+  }
+
+  choice: Choice = if deferred is :valid(run, _) { :deferred(run) } else { :neither }
+  Solution { choice, deferred, fit }
+}
+
+pub fn Choice.run(self) -> read Processor? {
+  match self {
+    :deferred(run) | :fixed(run, _) => run
+    :neither => none
+  }
+}
+
+fn Deferred.leaves_at_least(self, free_ticks: Int) -> Bool {
+  self is :valid(run, _) and run.free_ticks >= free_ticks
+}
+
+fn defer<E>(problem: Problem, on_finish: fn(Rank, Update) fails E) -> Deferred {
   claim if succeeds and result is :valid(run, _) { is_complete(run, problem) }
 
   var run = Processor.new(problem.sensors)
@@ -34,6 +76,15 @@ pub fn defer<E>(problem: Problem, on_finish: fn(Rank, Update) fails E) -> Deferr
     :missed(miss) => :missed(explain_miss(problem, miss))
     :window_full => :window_full
   }
+}
+
+fn run_fixed<E>(problem: Problem, slots: [Slot], on_finish: fn(Rank, Update) fails E) -> Processor {
+  var run = Processor.new(problem.sensors)
+  periods.each_release(problem.sensors, slots, problem.horizon, release => {
+    run.release(release, on_finish)
+  })
+
+  finished(run, problem, on_finish)
 }
 
 fn explain_miss(problem: Problem, miss: Miss) -> Conflict {
@@ -61,6 +112,6 @@ fn finished<E>(
 }
 
 // Whether the run kept these very sensors fresh, for the whole horizon.
-pub fn is_complete(run: Processor, problem: Problem) -> Bool {
+fn is_complete(run: Processor, problem: Problem) -> Bool {
   run.now == problem.horizon and run.is_for(problem.sensors) and run.is_valid()
 }

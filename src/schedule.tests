@@ -25,3 +25,28 @@ test "the measurements and the competitors are the model's" {
     }
   }
 }
+
+fn method_for(pairs: [(Int, Int)]) -> Str {
+  match solve(Problem { sensors: model.sensors_of(pairs), horizon: 3000, window: 1000 }).choice {
+    :deferred(_) => "deferred"
+    :fixed(_, _) => "fixed"
+    :neither => "neither"
+  }
+}
+
+test method_for {
+  [(20, 3), (27, 1), (28, 2)] => "deferred"  // It leaves more time.
+  [(7, 2), (11, 3), (30, 2)]  => "deferred"  // No fixed periods fit.
+  [(10, 1)]                   => "deferred"  // It's a tie.
+  [(11, 3), (18, 4), (20, 2)] => "fixed"     // They leave more time.
+  [(11, 3), (14, 3), (30, 4)] => "fixed"     // Deferring misses.
+  [(4, 2), (8, 3)]            => "neither"
+}
+
+test "whatever is chosen passes its replay" (seed: u64, extra_ticks: u8, window: u8) {
+  sensors = random_sensors(seed, 20)
+  problem = Problem { sensors, horizon: longest_lifetime(sensors) + 8 * Int(extra_ticks), window }
+  solution = solve(problem)
+  expect (solution.choice is :neither)
+    == (solution.deferred is not :valid(_, _) and solution.fit is :no_room(_))
+}
