@@ -5,7 +5,7 @@ import cli
 import io
 import system
 import ./report
-import ./schedule { Problem }
+import ./schedule { Problem, Solution }
 import ./sensors { Sensors, Ticks }
 
 const exit_no_schedule: u8 = 1
@@ -18,6 +18,7 @@ data Options {
   file: cli.FileOrDash?,
   ticks: Ticks?,          // how long to run (default: 100 of the longest lifetime)
   window: Size = 65_536,  // the most future bookings to hold at once
+  list: Bool,             // print each update (sensor, release, finish) in place of the report
 }
 
 Options is cli.Cli { file as "FILE", ticks as "--ticks N", window as "--window N" }
@@ -54,11 +55,24 @@ fn read_problem(options: Options) -> Problem {
 fn run(options: Options) -> u8 {
   problem = read_problem(options)
   solution = schedule.solve(problem)
-  io.with_stdout(print => print(report.text(problem, solution))) catch e {
+  print_result(problem, solution, options.list) catch e {
     fail Failure.lost_output("the output is incomplete: {e}")
   }
 
   if solution.choice is :neither { exit_no_schedule } else { 0 }
+}
+
+fn print_result(problem: Problem, solution: Solution, as_list: Bool) {
+  if not as_list {
+    io.with_stdout(print => print(report.text(problem, solution)))
+  } else if solution.choice is :neither {
+    // Whatever reads the list mustn't take the report for one.
+    io.print_error(report.text(problem, solution).trim_end())
+  } else {
+    io.with_stdout(print => schedule.each_update(problem, solution.choice, (rank, update) => {
+      print("{problem.sensors[rank].name} {update.sampled_at} {update.finished_at}\n")
+    }))
+  }
 }
 
 fn report_error(exit_code: u8, message: Str) -> u8 {

@@ -126,6 +126,26 @@ test "still names the competitors when the window is too short to find them" wit
   })
 }
 
+test "lists the chosen schedule's updates as they finish" with scenarios {
+  with_tool(() => {
+    expect run_command("lab --list --ticks 20") == CommandResult {
+      stdout: "hood 0 1\nduct 1 3\nhood 4 5\nroom 3 6\nhood 8 9\nduct 9 11\n"
+        + "hood 12 13\nhood 16 17\nduct 17 19\n",
+    }
+
+    // Deferring would release duct at 1 and 10.
+    expect run_command("--list --ticks 11 --window 0", input: "hood 5 1\nduct 10 1")
+      == CommandResult { stdout: "hood 0 1\nduct 1 2\nhood 4 5\nhood 8 9\nduct 9 10\n" }
+  })
+}
+
+test "with no schedule to list, the report goes to standard error" with scenarios {
+  with_tool(() => {
+    expect run_command("--list", input: "a 3 2")
+      == CommandResult { exit_code: 1, stderr: run_command("", input: "a 3 2").stdout }
+  })
+}
+
 test "bad input exits with 2" with scenarios {
   with_tool(() => {
     expect run_command("x") == refused("\"x\": no such file or folder")

@@ -52,6 +52,16 @@ pub fn solve(problem: Problem) -> Solution {
   Solution { choice, deferred, fit }
 }
 
+// Passes each update of the chosen schedule to `on_finish`, as it finishes. Nothing was stored, so
+// this runs the schedule again.
+pub fn each_update<E>(problem: Problem, choice: Choice, on_finish: fn(Rank, Update) fails E) {
+  match choice {
+    :deferred(_) => _ = defer(problem, on_finish)
+    :fixed(_, slots) => _ = run_fixed(problem, slots, on_finish)
+    :neither => {}
+  }
+}
+
 pub fn Choice.run(self) -> read Processor? {
   match self {
     :deferred(run) | :fixed(run, _) => run
