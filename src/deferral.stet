@@ -121,7 +121,7 @@ fn Planner.book(edit self, rank: Rank, deadline: Time) {
 
   if @held.size >= @window { fail WindowFull {} }
   @held.push(Release { at: room.start, rank })
-  next.earliest = @free.book(room.start, deadline)
+  next.earliest = @free.book(room)
   next_expiry = room.start + next.lifetime
   next.expiry = if next_expiry <= @horizon { next_expiry } else { none }
 }

@@ -7,9 +7,16 @@ data Gap { start: Time, end: Time }
 
 pub type FreeTime { gaps: List<Gap> }
 
-// There are `found` free ticks between `start` and the end of a search. If there are any, `start`
-// is one of them.
-pub data Room { start: Time, found: Time }
+// There are `found` free ticks in `start..until`. If there are any, `start` is one of them.
+pub type Room {
+  pub readonly start: Time,
+  pub readonly found: Time,
+  until: Time,
+
+  // The ticks are in `gaps[first_gap..end_gap]`, so booking them needs no second search.
+  first_gap: Size,
+  end_gap: Size,
+}
 
 pub fn FreeTime.new(horizon: Ticks) -> FreeTime {
   FreeTime { gaps: [Gap { start: 0, end: horizon }] }
@@ -18,17 +25,19 @@ pub fn FreeTime.new(horizon: Ticks) -> FreeTime {
 // Works backward from `until` to find the last `wanted` free ticks that aren't before `from`. If
 // there are fewer, it finds them all.
 pub fn FreeTime.latest_room(self, from: Time, until: Time, wanted: Ticks) -> Room {
-  var room = Room { start: until, found: 0 }
-  for gap in reverse @gaps[..@count_starting_before(until)] {
+  end_gap = @gaps.partition_point(gap => gap.start < until)
+  var start = until, found = 0, first_gap = end_gap
+  while found < wanted and first_gap > 0 {
+    gap = @gaps[first_gap - 1]
     end = min(gap.end, until)
     if end <= from { break }
 
-    taken = min(end - max(gap.start, from), wanted - room.found)
-    room = Room { start: end - taken, found: room.found + taken }
-    if room.found == wanted { break }
+    start = max(gap.start, max(from, end - (wanted - found)))
+    found += end - start
+    first_gap -= 1
   }
 
-  room
+  Room { start, found, until, first_gap, end_gap }
 }
 
 // The time by which the first `wanted` free ticks have passed, or none if that's after `until`.
@@ -43,18 +52,15 @@ pub fn FreeTime.earliest_finish(self, until: Time, wanted: Ticks) -> Time? {
   none
 }
 
-// Books every free tick in `start..until`, and returns the time when the last of them ends. The
-// tick at `start` must be free.
-pub fn FreeTime.book(edit self, start: Time, until: Time) -> Time {
-  require start < until
+// Books the ticks that were just found, and returns the time when the last of them ends.
+pub fn FreeTime.book(edit self, room: Room) -> Time {
+  require room.found > 0
 
-  last = @count_starting_before(until) - 1
-  var first = last
-  while @gaps[first].start > start { first -= 1 }
+  (first, last) = (room.first_gap, room.end_gap - 1)
 
   // What's left of the gaps at the two ends. Either may be empty.
-  before = Gap { start: @gaps[first].start, end: start }
-  finish = min(@gaps[last].end, until)
+  before = Gap { start: @gaps[first].start, end: room.start }
+  finish = min(@gaps[last].end, room.until)
   after = Gap { start: finish, end: @gaps[last].end }
 
   var next = first
@@ -78,8 +84,4 @@ pub fn FreeTime.book(edit self, start: Time, until: Time) -> Time {
 // Drops the gaps that are over by `time`.
 pub fn FreeTime.forget_before(edit self, time: Time) {
   @gaps.remove_range(0, @gaps.partition_point(gap => gap.end <= time))
-}
-
-fn FreeTime.count_starting_before(self, time: Time) -> Size {
-  @gaps.partition_point(gap => gap.start < time)
 }

@@ -19,12 +19,12 @@ test "agrees with a plain list of free ticks" (requests: List<Request>) {
     (from, until) = (min(request.from, request.until), max(request.from, request.until))
     expected = copy model.filter(tick => from <= tick < until).last_items(request.wanted)
     room = free.latest_room(from, until, request.wanted)
-    expect room == Room { start: expected.first() else until, found: expected.size }
+    expect room.start == (expected.first() else until) and room.found == expected.size
     expect free.earliest_finish(until, request.wanted)
       == model.filter(tick => tick < until).get(request.wanted - 1).map(tick => tick + 1)
 
     if expected.last() is some(last) {
-      expect free.book(room.start, until) == last + 1
+      expect free.book(room) == last + 1
       model.retain(tick => not expected.has(tick))
     }
 
@@ -35,15 +35,16 @@ test "agrees with a plain list of free ticks" (requests: List<Request>) {
 
 test "a booking can reach across others" {
   var free = FreeTime.new(12)
-  expect free.book(4, 6) == 6 and free.book(8, 10) == 10
-  expect free.latest_room(0, 9, 3) == Room { start: 3, found: 3 }
-  expect free.book(3, 9) == 8
+  expect free.book(free.latest_room(0, 6, 2)) == 6 and free.book(free.latest_room(0, 10, 2)) == 10
+  room = free.latest_room(0, 9, 3)
+  expect room.start == 3 and room.found == 3
+  expect free.book(room) == 8
   expect free.ticks() == [0, 1, 2, 10, 11]
 }
 
 test "forgets only the gaps that are over" {
   var free = FreeTime.new(6)
-  _ = free.book(2, 4)
+  _ = free.book(free.latest_room(0, 4, 2))
   free.forget_before(1)
   expect free.ticks() == [0, 1, 4, 5]
   free.forget_before(2)
