@@ -31,6 +31,7 @@ type Planner {
   held: List<Release> = [],
   first_miss: Miss? = none,
 }
+  claim @held.size <= @window
 
 type WindowFull {}
 

@@ -19,9 +19,10 @@ pub type Choice = deferred(Processor) | fixed(run: Processor, slots: List<Slot>)
 pub data Solution { choice: Choice, deferred: Deferred, fit: Fit }
 
 const default_lifetimes = 100
-const most_default_updates = 1e9
+const most_default_updates = 1e8
 
-// A hundred of the longest lifetime. It's none if that would keep the user waiting for minutes.
+// A hundred of the longest lifetime. It's none if that would keep the user waiting, which should
+// be their choice.
 pub fn default_horizon(sensors: Sensors) -> Ticks? {
   horizon = try Ticks.of(try longest_lifetime(sensors).checked_mul(default_lifetimes))
   if F64(horizon) * update_rate(sensors) > most_default_updates { none } else { horizon }
