@@ -22,3 +22,20 @@
 6. No more bookings are held than the window allows, however long the run.
 7. If only one of deferring and fixed periods works, I get that one. If both do, I get the one that
    leaves more free time.
+
+## Other rules
+- Among equal lifetimes the costlier sensor is more urgent, and then the one that's listed first.
+  Reports list sensors in that order.
+- Lifetimes, costs and `--ticks` are whole numbers from 1 to 10^18. Names are unique and printable.
+- A cost that's too large for its own lifetime is a sensor with no release, and not bad input.
+- Without `--ticks`, a run of more than about 10^8 updates or 10^18 ticks is refused with a request
+  for `--ticks`.
+- A run has the first updates, and one for each sample that expires by its end. Later updates aren't
+  planned, so a short run's last releases can differ from a longer run's.
+- A sample that's in use when the run ends counts toward the greatest age.
+- Of several misses, the one with the earliest expiry is reported, and then the most urgent.
+- The planner books ahead in batches, so the bookings that it held are no minimum: a smaller
+  `--window` may do. The window's size never changes a deferred release.
+- Fixed periods try up to 256 values of the shortest period, and keep the one with the most free time.
+- Percentages are rounded down.
+- With `--list` and no schedule, the report goes to standard error.
