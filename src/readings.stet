@@ -114,8 +114,5 @@ proof fn fresh_until_expiry(reading: Reading, i: Int) {
     }
   }
 
-  if i > 0 {
-    fresh_until_expiry(reading, i - 1)
-    prove age_replaced(reading.history, i) <= reading.greatest_age
-  }
+  if i > 0 { fresh_until_expiry(reading, i - 1) }
 }
