@@ -77,6 +77,12 @@ pub fn Processor.is_valid(self) -> Bool {
 }
 
 pub fn Processor.is_for(self, sensors: [Sensor]) -> Bool {
+  claim if result {
+    @readings.size == sensors.size and every rank, sensor in sensors {
+      @readings[rank].lifetime == sensor.lifetime and @readings[rank].cost == sensor.cost
+    }
+  }
+
   @readings.map(reading => (reading.lifetime, reading.cost))
     == sensors.map(sensor => (sensor.lifetime, sensor.cost))
 }

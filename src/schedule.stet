@@ -30,7 +30,9 @@ pub fn default_horizon(sensors: Sensors) -> Ticks? {
 
 pub fn solve(problem: Problem) -> Solution {
   // Whichever schedule is chosen has passed its replay.
-  claim if result.choice.run() is some(run) { is_complete(run, problem) }
+  claim if result.choice.run() is some(run) {
+    run.now == problem.horizon and run.is_for(problem.sensors) and run.is_valid()
+  }
 
   // If a method worked, there's a schedule, and it leaves at least as much free time.
   claim if result.deferred is :valid(other, _) {
