@@ -42,6 +42,44 @@ pub fn deferred(sensors: [Sensor], horizon: Size) -> Schedule {
   schedule
 }
 
+// The (offset, period) of each sensor that fits, if every period is a multiple of `base` and of the
+// one before. Each takes the first free ticks, and the longest period that keeps it fresh.
+pub fn fixed(sensors: [Sensor], base: Int) -> List<(Int, Int)> {
+  var slots = List<(Int, Int)>(), is_busy = List.filled(base, false)
+  for sensor in sensors {
+    var ticks = List<Int>()
+    for tick in 0..sensor.lifetime {
+      if ticks.size < sensor.cost and not is_busy[tick % is_busy.size] { ticks.push(tick) }
+    }
+
+    if ticks.size < sensor.cost { break }
+    (offset, finish) = (ticks[0], ticks[ticks.size - 1] + 1)
+    var period = 0
+    while period + is_busy.size + finish <= offset + sensor.lifetime { period += is_busy.size }
+    if period < finish { break }
+
+    is_busy = List.filled_by(period, tick => is_busy[tick % is_busy.size] or ticks.has(tick))
+    slots.push((offset, period))
+  }
+
+  slots
+}
+
+// The ticks that are left if each sensor is updated in its slot until a sample outlasts the run.
+pub fn left_by_fixed(sensors: [Sensor], slots: [(Int, Int)], horizon: Int) -> Int {
+  var left = horizon
+  for rank, (offset, period) in slots {
+    var at = offset
+    left -= sensors[rank].cost
+    while at + sensors[rank].lifetime <= horizon {
+      at += period
+      left -= sensors[rank].cost
+    }
+  }
+
+  left
+}
+
 // Runs (time, rank) releases, giving each tick to the most urgent update that's waiting. Its
 // bookings are the updates that finished.
 pub fn dispatched(sensors: [Sensor], releases: [(Int, Int)], horizon: Size) -> Schedule {

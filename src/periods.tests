@@ -49,3 +49,46 @@ test "a timetable that fits keeps every reading fresh, in a plain run" {
     }
   }
 }
+
+// The model's best over these bases: the most sensors placed, and then the most free ticks.
+fn check_is_best(sensors: Sensors, horizon: Ticks, bases: [Int]) {
+  timetables = bases.map(base => model.fixed(sensors, base))
+  complete = timetables.filter(slots => slots.size == sensors.size)
+  match fit(sensors, horizon) {
+    :fits(slots, free_ticks) => {
+      expect complete.map(each => model.left_by_fixed(sensors, each, horizon)).max() == free_ticks
+      expect complete.any(each => slots_of(each) == slots)
+    }
+    :no_room(slots) => {
+      expect timetables.map(each => each.size).max() == slots.size
+      expect timetables.any(each => slots_of(each) == slots)
+    }
+  }
+}
+
+test "with short lifetimes, no shortest period at all does better" (seed: u64, extra_ticks: u8) {
+  sensors = random_sensors(seed, 8)
+  horizon = sensors[sensors.size - 1].lifetime + 8 * Int(extra_ticks)
+  check_is_best(sensors, horizon, List.filled_by(sensors[0].lifetime, i => i + 1))
+}
+
+test "the longest period that fits needn't leave the most time" {
+  lab = sensors_of([(20, 3), (33, 4), (50, 6), (170, 9)])
+  expect model.left_by_fixed(lab, model.fixed(lab, 17), 17_000) < 6190
+  expect fit(lab, 17_000) is :fits(_, 6190)
+  check_is_best(lab, 17_000, List.filled_by(20, i => i + 1))
+}
+
+test "tries each of 256 shortest periods" {
+  // The second sensor is costly, and can skip every other period only if that's at most `base`.
+  base = each(260, 261, 300, 385, 511)
+  expect fit(sensors_of([(513, 1), (2 * base + 100, 100)]), 1_000_000) is :fits(slots, _)
+    and slots == slots_of([(0, base), (1, 2 * base)])
+}
+
+test "spreads the 256 evenly when there are more to choose from" {
+  // The shortest period could be anything from 2560 down to 1281.
+  lifetime = each(2700, 3333, 4321)
+  sensors = sensors_of([(2561, 1), (lifetime, 100)])
+  check_is_best(sensors, 1_000_000, List.filled_by(256, i => 2560 - 5 * i))
+}
