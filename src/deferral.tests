@@ -65,6 +65,14 @@ test "matches the model on new sensors" (seed: u64, horizon: u8, window: u8) {
   _ = check_against_model(sensors, ticks, window)
 }
 
+test "matches the model on hundreds of sensors, in long strides and short ones" {
+  percent = each(30, 75, 93, 96, 110)
+  sensors = model.controller_sensors(u64(percent), percent)
+  horizon = 6 * sensors[sensors.size - 1].lifetime
+  expect check_against_model(sensors, horizon, roomy)
+  _ = check_against_model(sensors, horizon, each(1, 2) * sensors.size)
+}
+
 test "an update that costs more than its lifetime misses at once" {
   expect planned(sensors_of([(3, 4)]), 100, roomy).0
     == :missed(Miss { rank: 0, earliest: 0, expiry: 3, free_ticks: 3 })

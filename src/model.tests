@@ -145,3 +145,13 @@ pub fn random_sensors(seed: u64, most: Int) -> Sensors {
   pairs = List.filled_by(count, _ => (shortest + rng.below(spread), 1 + rng.below(top_cost)))
   sensors_of(pairs.sorted_by(pair => (pair.0, -pair.1)))
 }
+
+// 200 to 400 sensors in order of urgency, whose updates would take about `percent` of the processor
+// if each ran once in a lifetime.
+pub fn controller_sensors(seed: u64, percent: Int) -> Sensors {
+  var rng = random.new(seed)
+  count = 200 + rng.below(201)
+  shortest = 139 * count / percent
+  pairs = List.filled_by(count, _ => (shortest + rng.below(shortest), 1 + rng.below(3)))
+  sensors_of(pairs.sorted_by(pair => (pair.0, -pair.1)))
+}

@@ -1,3 +1,4 @@
+import random
 import ./model { random_sensors, sensors_of }
 import ./sensors { max_ticks }
 
@@ -27,19 +28,14 @@ test "huge numbers don't overflow" {
   expect fit(sensors_of([(3, 1), (max_ticks, max_ticks / 8)]), max_ticks) is :fits(_, _)
 }
 
-test "a timetable that fits keeps every reading fresh, in a plain run" {
-  seed = each(0..300)
-  sensors = random_sensors(u64(seed), 8)
-  horizon = 300 + seed
-  :fits(slots, free_ticks) = fit(sensors, horizon) else return
-
+// Runs the timetable on the model's processor.
+fn check_plain_run(sensors: Sensors, slots: [Slot], horizon: Ticks) -> model.Schedule {
   var releases = List<(Int, Int)>()
   each_release(sensors, slots, horizon, release => releases.push((release.at, release.rank)))
   expect releases.is_sorted()
 
   run = model.dispatched(sensors, releases, horizon)
   expect run.bookings.size == releases.size
-  expect run.owners.count(owner => owner is none) == free_ticks
   for rank, sensor in sensors {
     own = run.bookings.filter(booking => booking.rank == rank)
     expect own[0].finish <= sensor.lifetime
@@ -48,6 +44,32 @@ test "a timetable that fits keeps every reading fresh, in a plain run" {
       expect booking.release == slots[rank].offset + i * slots[rank].period
     }
   }
+
+  run
+}
+
+test "a timetable that fits keeps every reading fresh, in a plain run" {
+  seed = each(0..300)
+  sensors = random_sensors(u64(seed), 8)
+  horizon = 300 + seed
+  :fits(slots, free_ticks) = fit(sensors, horizon) else return
+  expect check_plain_run(sensors, slots, horizon).owners.count(owner => owner is none) == free_ticks
+}
+
+test "a timetable from the shortest run repeats exactly, long after that run" {
+  // These lifetimes are far enough apart to need three or four different periods.
+  var rng = random.new(u64(each(0..40)))
+  sensors = sensors_of([8, 12, 40, 50, 150, 400].map(low => {
+    (low + rng.below(low / 4), 1 + rng.below(low / 10 + 1))
+  }))
+
+  longest = sensors[sensors.size - 1].lifetime
+  :fits(slots, _) = fit(sensors, longest) else panic("expected a fit")
+
+  // A run's last lifetime leaves out the updates that it doesn't need.
+  owners = check_plain_run(sensors, slots, 5 * longest).owners[..4 * longest]
+  cycle = slots[slots.size - 1].period
+  expect owners[cycle..] == owners[..owners.size - cycle]
 }
 
 // The model's best over these bases: the most sensors placed, and then the most free ticks.

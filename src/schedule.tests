@@ -1,8 +1,7 @@
 import ./model { random_sensors }
 
-test "the measurements and the competitors are the model's" {
-  seed = each(0..200)
-  problem = Problem { sensors: random_sensors(u64(seed), 8), horizon: 300 + seed, window: 10_000 }
+// Returns whether deferring was valid.
+fn check_against_model(problem: Problem) -> Bool {
   expected = model.deferred(problem.sensors, problem.horizon)
 
   var updates = List<model.Booking>()
@@ -24,6 +23,21 @@ test "the measurements and the competitors are the model's" {
       expect reading.greatest_age_by(run.now) == model.greatest_age(updates, rank, problem.horizon)
     }
   }
+
+  deferred is :valid(_, _)
+}
+
+test "the measurements and the competitors are the model's" {
+  seed = each(0..200)
+  sensors = random_sensors(u64(seed), 8)
+  _ = check_against_model(Problem { sensors, horizon: 300 + seed, window: 10_000 })
+}
+
+test "they're the model's for hundreds of sensors too" {
+  (percent, is_valid) = each((30, true), (90, true), (96, false), (110, false))
+  sensors = model.controller_sensors(u64(percent), percent)
+  problem = Problem { sensors, horizon: 6 * longest_lifetime(sensors), window: 10_000 }
+  expect check_against_model(problem) == is_valid
 }
 
 fn method_for(pairs: [(Int, Int)]) -> Str {
@@ -49,4 +63,23 @@ test "whatever is chosen passes its replay" (seed: u64, extra_ticks: u8, window:
   solution = solve(problem)
   expect (solution.choice is :neither)
     == (solution.deferred is not :valid(_, _) and solution.fit is :no_room(_))
+}
+
+test "fixed periods for hundreds of sensors last far beyond the run that chose them" {
+  percent = each(20, 35, 50)
+  sensors = model.controller_sensors(u64(percent), percent)
+  longest = longest_lifetime(sensors)
+  :fixed(_, slots) = solve(Problem { sensors, horizon: longest, window: 0 }).choice else {
+    panic("expected fixed periods")
+  }
+
+  var lengths = List<Int?>.filled(sensors.size, none)
+  horizon = 200 * longest
+  run = run_fixed(Problem { sensors, horizon, window: 0 }, slots, (rank, update) => {
+    length = update.finished_at - update.sampled_at
+    if lengths[rank] is none { lengths[rank] = length }
+    expect lengths[rank] == length or update.finished_at > horizon - longest
+  })
+
+  expect run.is_valid()
 }
