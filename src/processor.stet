@@ -1,6 +1,6 @@
 // A preemptive processor that always runs the most urgent update that has been released. It knows
 // nothing about how releases are chosen, so replaying a schedule here is an independent check.
-import ./readings { Reading, Update, is_fresh_in }
+import ./readings { Reading, Update, is_fresh_in, is_kept_fresh }
 import ./sensors { Rank, Sensor, Time }
 
 // The moment when a sensor is sampled and its update may begin.
@@ -73,15 +73,19 @@ pub fn Processor.is_valid(self) -> Bool {
     @free_ticks == @now - @readings.sum(reading => reading.update_count * reading.cost)
   }
 
+  // It refuses nothing that keeps the rules.
+  claim result == every reading in @readings {
+    reading.ticks_needed == 0 and is_kept_fresh(reading.history, reading.lifetime, @now)
+  }
+
   @readings.all(reading => reading.ticks_needed == 0 and reading.was_fresh_until(@now))
 }
 
 pub fn Processor.is_for(self, sensors: [Sensor]) -> Bool {
-  claim if result {
-    @readings.size == sensors.size and every rank, sensor in sensors {
+  claim result
+    == (@readings.size == sensors.size and every rank, sensor in sensors {
       @readings[rank].lifetime == sensor.lifetime and @readings[rank].cost == sensor.cost
-    }
-  }
+    })
 
   @readings.map(reading => (reading.lifetime, reading.cost))
     == sensors.map(sensor => (sensor.lifetime, sensor.cost))

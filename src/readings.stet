@@ -45,6 +45,19 @@ pub spec fn is_fresh_in(history: [Update], lifetime: Int, tick: Int) -> Bool {
   any update in history { update.finished_at <= tick < update.sampled_at + lifetime }
 }
 
+// The age that update i's sample had reached when it was replaced, or by `now` if it's still in
+// use.
+pub spec fn age_reached(history: [Update], i: Int, now: Int) -> Int {
+  (history.get(i + 1)?.finished_at else now) - (history.get(i)?.sampled_at else now)
+}
+
+// Whether the first update finished within one lifetime, and no sample outlived its own.
+pub spec fn is_kept_fresh(history: [Update], lifetime: Int, now: Int) -> Bool {
+  history.size > 0
+    and history[0].finished_at <= lifetime
+    and every i in 0..history.size { age_reached(history, i, now) <= lifetime }
+}
+
 pub fn Reading.new(lifetime: Ticks, cost: Ticks) -> Reading { Reading { lifetime, cost } }
 
 // Takes a sample, which isn't shared until the update has had all of its ticks.
@@ -89,6 +102,10 @@ pub fn Reading.work(edit self, from: Time, until: Time) {
 
 // The greatest age up to `now`, which counts the sample that's still in use.
 pub fn Reading.greatest_age_by(self, now: Time) -> Time {
+  // No sample got older than this, and one got this old.
+  claim every i in 0..@history.size { age_reached(@history, i, now) <= result }
+  claim result == 0 or any i in 0..@history.size { age_reached(@history, i, now) == result }
+
   latest = @latest else return @greatest_age
   max(@greatest_age, now - latest.sampled_at)
 }
@@ -100,6 +117,9 @@ pub fn Reading.was_fresh_until(self, now: Time) -> Bool {
       and ready_at <= @lifetime
       and every tick in ready_at..now { is_fresh_in(@history, @lifetime, tick) }
   }
+
+  // It refuses nothing that keeps the rules.
+  claim result == is_kept_fresh(@history, @lifetime, now)
 
   ready_at = @first_ready_at else return false
   proof fresh_until_expiry(self, @update_count - 1)
