@@ -1,7 +1,12 @@
 // A preemptive processor that always runs the most urgent update that has been released. It knows
 // nothing about how releases are chosen, so replaying a schedule here is an independent check.
 import ./readings { Reading, Update, is_fresh_in, is_kept_fresh }
-import ./sensors { Rank, Sensor, Time }
+import ./sensors { Rank, Sensor, Time, max_ticks }
+import ./timeline {
+  Timeline, idle, is_during, is_in_order, no_ticks, all_ticks, split_ticks, same_ticks,
+}
+
+part proofs/processor
 
 // The moment when a sensor is sampled and its update may begin.
 pub data Release { at: Time, rank: Rank }
@@ -11,41 +16,114 @@ pub type Processor {
   pub readonly free_ticks: Time = 0,
   pub readonly readings: List<Reading>,
   ready: Heap<Rank> = Heap(),
+
+  // Every release that it was given, and what it did in each tick.
+  pub readonly releases: ProofOnly<List<Release>> = proof_only([]),
+  pub readonly timeline: ProofOnly<Timeline> = proof_only(Timeline.new()),
 }
   claim @free_ticks + @readings.sum(reading => reading.ticks_used) == @now
+  claim @free_ticks == @timeline.ticks_of(idle, 0, @now)
+  claim every tick in 0..max_ticks {
+    @timeline.owner(tick) == idle or (tick < @now and 0 <= @timeline.owner(tick) < @readings.size)
+  }
+
+  // Each reading's record is true to the timeline, and its samples are from the times of release.
+  claim every rank, reading in @readings { is_true_record(reading, rank, @timeline, @now) }
+  claim every release: Release {
+    @releases.has(release)
+      == (release.rank < @readings.size and was_sampled_at(@readings[release.rank], release.at))
+  }
+
+  claim is_heap(@ready.items(), is_more_urgent)
+  claim every rank: Rank {
+    @ready.items().count_of(rank) == Int(rank < @readings.size and @readings[rank].ticks_needed > 0)
+  }
+
+// Whether the sensor's updates ran when the reading says, in order of urgency, and at no other
+// time.
+pub spec fn is_true_record(reading: Reading, rank: Int, timeline: Timeline, now: Int) -> Bool {
+  // When the update that's under way began, or `now` if there's none.
+  since = if reading.ticks_needed > 0 { reading.next_sampled_at } else { now }
+  since <= now
+    and is_in_order(reading.history)
+    and (every update in reading.history {
+      update.finished_at <= since and timeline.ran(rank, reading.cost, update)
+    })
+    and (every tick in 0..since {
+      if timeline.owner(tick) == rank { is_during(reading.history, tick) }
+    })
+    and timeline.is_held_for(rank, since, now)
+    and (reading.ticks_needed == 0
+      or timeline.ticks_of(rank, since, now) == reading.cost - reading.ticks_needed)
+    and reading.ticks_used == timeline.ticks_of(rank, 0, now)
+}
+
+pub spec fn was_sampled_at(reading: Reading, time: Int) -> Bool {
+  (reading.ticks_needed > 0 and reading.next_sampled_at == time)
+    or any update in reading.history { update.sampled_at == time }
+}
 
 pub fn Processor.new(sensors: [Sensor]) -> Processor {
+  claim result.now == 0 and result.releases.is_empty() and result.is_for(sensors)
+
   Processor { readings: sensors.map(sensor => Reading.new(sensor.lifetime, sensor.cost)) }
 }
 
 // Runs up to the release, and then starts its update. The sensor's previous one must have finished.
 pub fn Processor.release<E>(edit self, release: Release, on_finish: fn(Rank, Update) fails E) {
   require @now <= release.at
+  claim has_same_sensors(@readings, old @readings)
+  claim if succeeds {
+    @now == release.at and @releases == old @releases + [release]
+  }
 
   @run_until(release.at, on_finish)
   @readings[release.rank].release(@now)
   @ready.push(release.rank, is_more_urgent)
+  @releases = proof_only(@releases + [release])
 }
 
 pub fn Processor.run_until<E>(edit self, until: Time, on_finish: fn(Rank, Update) fails E) {
   require @now <= until
   claim if succeeds { @now == until }
+  claim @releases == old @releases and has_same_sensors(@readings, old @readings)
 
   while @now < until {
-    rank = copy @ready.peek() else {
-      @free_ticks += until - @now
-      @now = until
-      return
-    }
+    invariant @releases == old @releases and has_same_sensors(@readings, old @readings)
 
-    stop = min(@now + @readings[rank].ticks_needed, until)
-    @readings[rank].work(@now, stop)
-    @now = stop
+    rank = copy @ready.peek() else return @rest_until(until)
+    @work_on(rank, min(@now + @readings[rank].ticks_needed, until))
     if @readings[rank].ticks_needed == 0 {
-      @ready.pop(is_more_urgent)
-      on_finish(rank, Update { sampled_at: @readings[rank].next_sampled_at, finished_at: stop })
+      on_finish(rank, Update { sampled_at: @readings[rank].next_sampled_at, finished_at: @now })
     }
   }
+}
+
+inline fn Processor.rest_until(edit self, until: Time) {
+  proved require @now <= until and @ready.is_empty()
+  claim @now == until and @releases == old @releases and identical(@readings, old @readings)
+
+  proof every_record_after_rest(self, until)
+  @free_ticks += until - @now
+  @now = until
+}
+
+inline fn Processor.work_on(edit self, rank: Rank, stop: Time) {
+  proved require @ready.peek() == rank
+  claim @now == stop and @releases == old @releases and has_same_sensors(@readings, old @readings)
+
+  spec before = self
+  proof first_is_most_urgent(self)
+  @readings[rank].work(@now, stop)
+  @timeline = proof_only(@timeline.given(rank, @now, stop))
+  @now = stop
+  if @readings[rank].ticks_needed == 0 { @ready.pop(is_more_urgent) }
+  proof every_record_after_work(before, rank, stop, @readings[rank])
+}
+
+pub spec fn has_same_sensors(a: [Reading], b: [Reading]) -> Bool {
+  a.size == b.size
+    and every i in 0..a.size { a[i].lifetime == b[i].lifetime and a[i].cost == b[i].cost }
 }
 
 // Whether every reading has stayed within its lifetime, and no update is left unfinished.
