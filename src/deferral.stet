@@ -32,6 +32,7 @@ type Planner {
   first_miss: Miss? = none,
 }
   claim @held.size <= @window
+  claim @free.horizon == @horizon
 
 type WindowFull {}
 
@@ -87,6 +88,8 @@ fn Planner.stride(self, updates_per_tick: F64) -> Ticks {
 // Books all that can be decided from the ticks before `edge`. Returns the time before which no
 // later booking can reach.
 fn Planner.book_until(edit self, edge: Time) -> Time {
+  proved require edge <= @horizon
+
   var settled = edge
   for rank in 0..@pending.size {
     while @deadline_within(rank, settled) is some(deadline) { @book(rank, deadline) }
@@ -102,6 +105,8 @@ fn Planner.book_until(edit self, edge: Time) -> Time {
 
 // The time to book the sensor's next update back from, if the ticks before `settled` decide it.
 fn Planner.deadline_within(self, rank: Rank, settled: Time) -> Time? {
+  proved require settled <= @horizon
+
   next = @pending[rank]
   expiry = try next.expiry
   if next.is_first() and @free.earliest_finish(min(expiry, settled), next.cost) is some(finish) {
@@ -112,6 +117,8 @@ fn Planner.deadline_within(self, rank: Rank, settled: Time) -> Time? {
 }
 
 fn Planner.book(edit self, rank: Rank, deadline: Time) {
+  proved require deadline <= @horizon
+
   edit next = @pending[rank]
   room = @free.latest_room(next.earliest, deadline, next.cost)
   if room.found < next.cost {
@@ -122,7 +129,7 @@ fn Planner.book(edit self, rank: Rank, deadline: Time) {
 
   if @held.size >= @window { fail WindowFull {} }
   @held.push(Release { at: room.start, rank })
-  next.earliest = @free.book(room)
+  next.earliest = @free.book(room, proof_only(rank))
   next_expiry = room.start + next.lifetime
   next.expiry = if next_expiry <= @horizon { next_expiry } else { none }
 }

@@ -4,6 +4,8 @@ type Instant = Int where 0 <= it <= horizon
 type Wanted = Int where 1 <= it <= 6
 data Request { from: Instant, until: Instant, wanted: Wanted }
 
+fn anyone() -> ProofOnly<Rank> { proof_only(0) }
+
 fn FreeTime.ticks(self) -> List<Int> {
   var ticks = List<Int>()
   for gap in @gaps {
@@ -24,7 +26,7 @@ test "agrees with a plain list of free ticks" (requests: List<Request>) {
       == model.filter(tick => tick < until).get(request.wanted - 1).map(tick => tick + 1)
 
     if expected.last() is some(last) {
-      expect free.book(room) == last + 1
+      expect free.book(room, anyone()) == last + 1
       model.retain(tick => not expected.has(tick))
     }
 
@@ -35,16 +37,17 @@ test "agrees with a plain list of free ticks" (requests: List<Request>) {
 
 test "a booking can reach across others" {
   var free = FreeTime.new(12)
-  expect free.book(free.latest_room(0, 6, 2)) == 6 and free.book(free.latest_room(0, 10, 2)) == 10
+  expect free.book(free.latest_room(0, 6, 2), anyone()) == 6
+    and free.book(free.latest_room(0, 10, 2), anyone()) == 10
   room = free.latest_room(0, 9, 3)
   expect room.start == 3 and room.found == 3
-  expect free.book(room) == 8
+  expect free.book(room, anyone()) == 8
   expect free.ticks() == [0, 1, 2, 10, 11]
 }
 
 test "forgets only the gaps that are over" {
   var free = FreeTime.new(6)
-  _ = free.book(free.latest_room(0, 4, 2))
+  _ = free.book(free.latest_room(0, 4, 2), anyone())
   free.forget_before(1)
   expect free.ticks() == [0, 1, 4, 5]
   free.forget_before(2)
