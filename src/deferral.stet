@@ -31,8 +31,14 @@ type Planner {
   held: List<Release> = [],
   first_miss: Miss? = none,
 }
-  claim @held.size <= @window
   claim @free.horizon == @horizon
+
+  // What it keeps is bounded by the window, however long the run. Each gap but the last ends at a
+  // booking that's still held.
+  claim @held.size <= @window and @free.gaps.size <= @held.size + 1
+  claim every gap in @free.gaps {
+    gap.end == @horizon or @held.any(release => release.at == gap.end)
+  }
 
 type WindowFull {}
 
@@ -141,12 +147,17 @@ fn Planner.note_miss(edit self, miss: Miss) {
 
 // Moves the releases before `time` from the window to `due`, in order of time.
 fn Planner.take_releases_before(edit self, time: Time, edit due: List<Release>) {
+  claim due.size <= @window
+
   due.clear()
-  for release in @held {
+  for i, release in @held {
+    invariant due == @held[..i].filter(each => each.at < time)
+
     if release.at < time { due.push(release) }
   }
 
   due.sort_by_int(release => release.at)
   @held.retain(release => release.at >= time)
   @free.forget_before(time)
+  proof pigeonhole(@free.gaps, gap => gap.end, @held.map(release => release.at) + [@horizon])
 }

@@ -160,6 +160,7 @@ pub fn FreeTime.book(edit self, room: Room, owner: ProofOnly<Rank>) -> Time {
   claim every tick in result..room.until { (old @timeline).owner(tick) != idle }
 
   // The only new place where a gap can end is the start of the booking.
+  claim @gaps.size <= old @gaps.size + 1
   claim every gap in @gaps {
     gap.end == room.start or any was in old @gaps { was.end == gap.end }
   }

@@ -34,6 +34,7 @@ pub type Processor {
       == (release.rank < @readings.size and was_sampled_at(@readings[release.rank], release.at))
   }
 
+  claim @ready.size == @readings.count(reading => reading.ticks_needed > 0)
   claim is_heap(@ready.items(), is_more_urgent)
   claim every rank: Rank {
     @ready.items().count_of(rank) == Int(rank < @readings.size and @readings[rank].ticks_needed > 0)
