@@ -23,11 +23,16 @@ data Pending { lifetime: Ticks, cost: Ticks, earliest: Time, expiry: Time? }
 
 fn Pending.is_first(self) -> Bool { @earliest == 0 }
 
-type Planner {
+// Books each sensor's first update, and one for every sample that expires by `horizon`. At most
+// `window` of them are held at once.
+pub type Planner {
   horizon: Ticks,
   window: Size,
+  updates_per_tick: F64,
   pending: List<Pending>,
   free: FreeTime,
+  edge: Time = 0,
+  most_held: Size = 0,
   held: List<Release> = [],
   first_miss: Miss? = none,
 }
@@ -42,37 +47,9 @@ type Planner {
 
 type WindowFull {}
 
-// Books each sensor's first update, and one for every sample that expires by `horizon`. It passes
-// the releases to `emit` in order of time. At most `window` of them are held at once.
-//
-// A sensor that misses books nothing more. The miss with the earliest expiry is the one returned,
-// after all the releases before that expiry.
-pub fn plan<E>(
-  sensors: Sensors,
-  horizon: Ticks,
-  window: Size,
-  emit: fn(Release) fails E,
-) -> Outcome {
+pub fn Planner.new(sensors: Sensors, horizon: Ticks, window: Size) -> Planner {
   require sensors.all(sensor => sensor.lifetime <= horizon)
 
-  var planner = Planner.new(sensors, horizon, window)
-  var edge: Time = 0, most_held = 0, due = List<Release>()
-  rate = update_rate(sensors)
-  loop {
-    edge = min(edge + planner.stride(rate), horizon)
-    settled = planner.book_until(edge) catch WindowFull { return :window_full }
-    most_held = max(most_held, planner.held.size)
-
-    end = planner.first_miss?.expiry else horizon
-    planner.take_releases_before(min(settled, end), edit due)
-    for release in due { emit(release) }
-    if settled >= end { break }
-  }
-
-  if planner.first_miss is some(miss) { :missed(miss) } else { :planned(most_held) }
-}
-
-fn Planner.new(sensors: [Sensor], horizon: Ticks, window: Size) -> Planner {
   pending = sensors.map(sensor => Pending {
     lifetime: sensor.lifetime,
     cost: sensor.cost,
@@ -80,15 +57,35 @@ fn Planner.new(sensors: [Sensor], horizon: Ticks, window: Size) -> Planner {
     expiry: sensor.lifetime,
   })
 
-  Planner { horizon, window, pending, free: FreeTime.new(horizon) }
+  updates_per_tick = update_rate(sensors)
+  Planner { horizon, window, updates_per_tick, pending, free: FreeTime.new(horizon) }
+}
+
+// Takes one stride, and replaces `due` with the next releases, in order of time. Returns none if
+// there are more to come.
+//
+// A sensor that misses books nothing more. The miss with the earliest expiry is the one returned,
+// along with the last releases before that expiry.
+pub fn Planner.advance(edit self, edit due: List<Release>) -> Outcome? {
+  claim due.size <= @window
+
+  due.clear()
+  @edge = min(@edge + @stride(), @horizon)
+  settled = @book_until(@edge) catch WindowFull { return :window_full }
+  @most_held = max(@most_held, @held.size)
+
+  end = @first_miss?.expiry else @horizon
+  @take_releases_before(min(settled, end), edit due)
+  if settled < end { return none }
+  if @first_miss is some(miss) { :missed(miss) } else { :planned(@most_held) }
 }
 
 // How far to move the edge. A stride visits every sensor and every held booking, so it should book
 // enough updates to pay for that, but it shrinks as the window fills. It never changes a release.
-fn Planner.stride(self, updates_per_tick: F64) -> Ticks {
+fn Planner.stride(self) -> Ticks {
   worthwhile = max(@pending.size, 64) + 8 * @held.size.isqrt()
   updates = max(min(worthwhile, (@window - @held.size) / 4), 1)
-  (F64(updates) / updates_per_tick).to_int_clamped(1, max_ticks)
+  (F64(updates) / @updates_per_tick).to_int_clamped(1, max_ticks)
 }
 
 // Books all that can be decided from the ticks before `edge`. Returns the time before which no
@@ -147,9 +144,9 @@ fn Planner.note_miss(edit self, miss: Miss) {
 
 // Moves the releases before `time` from the window to `due`, in order of time.
 fn Planner.take_releases_before(edit self, time: Time, edit due: List<Release>) {
+  proved require due.is_empty()
   claim due.size <= @window
 
-  due.clear()
   for i, release in @held {
     invariant due == @held[..i].filter(each => each.at < time)
 

@@ -3,9 +3,13 @@ import ./model { random_sensors, sensors_of }
 const roomy = 1_000_000
 
 fn planned(sensors: Sensors, horizon: Ticks, window: Size) -> (Outcome, List<Release>) {
-  var releases = List<Release>()
-  outcome = plan(sensors, horizon, window, release => releases.push(release))
-  (outcome, releases)
+  var planner = Planner.new(sensors, horizon, window)
+  var releases = List<Release>(), due = List<Release>()
+  loop {
+    outcome = planner.advance(edit due)
+    releases.extend(due)
+    if outcome is some(last) { return (last, releases) }
+  }
 }
 
 fn times_of(releases: [Release], rank: Rank) -> List<Time> {

@@ -1,6 +1,6 @@
 // Plans with both methods, chooses between them, and replays the schedule to measure it.
 import ./conflict { Conflict, Observer }
-import ./deferral { Miss }
+import ./deferral { Miss, Outcome, Planner }
 import ./periods { Fit, Slot }
 import ./processor { Processor, Release }
 import ./readings { Update }
@@ -80,11 +80,14 @@ fn defer<E>(problem: Problem, on_finish: fn(Rank, Update) fails E) -> Deferred {
   claim if succeeds and result is :valid(run, _) { is_complete(run, problem) }
 
   var run = Processor.new(problem.sensors)
-  outcome = deferral.plan(problem.sensors, problem.horizon, problem.window, release => {
-    run.release(release, on_finish)
-  })
+  var planner = Planner.new(problem.sensors, problem.horizon, problem.window)
+  var outcome: Outcome? = none, due = List<Release>()
+  while outcome is none {
+    outcome = planner.advance(edit due)
+    for release in due { run.release(release, on_finish) }
+  }
 
-  match outcome {
+  match outcome else never {
     :planned(most_held) => :valid(run: finished(run, problem, on_finish), most_held: most_held)
     :missed(miss) => :missed(explain_miss(problem, miss))
     :window_full => :window_full
@@ -102,12 +105,13 @@ fn run_fixed<E>(problem: Problem, slots: [Slot], on_finish: fn(Rank, Update) fai
 
 fn explain_miss(problem: Problem, miss: Miss) -> Conflict {
   var observer = Observer.new(problem.sensors, miss.rank, miss.earliest, miss.expiry)
-  _ = deferral.plan(
-    problem.sensors,
-    problem.horizon,
-    problem.window,
-    release => observer.see(release),
-  )
+  var planner = Planner.new(problem.sensors, problem.horizon, problem.window)
+  var outcome: Outcome? = none, due = List<Release>()
+  while outcome is none {
+    outcome = planner.advance(edit due)
+    for release in due { observer.see(release) }
+  }
+
   observer.conflict()
 }
 
