@@ -7,9 +7,16 @@
 // Its next update is still unbooked, and at worst will take the last `cost` free ticks before that
 // edge, so the next sensor may book only up to where those begin, and so on down. Nothing can
 // change before the last sensor's edge, so the releases there are handed out and forgotten.
-import ./free_time { FreeTime }
+import ./free_time { FreeTime, Room }
 import ./processor { Release }
+import ./readings { Update }
+import ./rules { has_run, is_deferred, last_finish, next_expiry }
 import ./sensors { Rank, Sensor, Sensors, Ticks, Time, max_ticks, update_rate }
+import ./timeline {
+  Timeline, idle, is_during, no_ticks, only_ticks_left, same_ticks, same_ticks_left, split_ticks,
+}
+
+part proofs/deferral
 
 // Of the ticks in `earliest..expiry`, only `free_ticks` were left, which is less than the update's
 // cost. `earliest` is when the sensor's previous update finished. For a first update it's 0, and
@@ -26,17 +33,26 @@ fn Pending.is_first(self) -> Bool { @earliest == 0 }
 // Books each sensor's first update, and one for every sample that expires by `horizon`. At most
 // `window` of them are held at once.
 pub type Planner {
-  horizon: Ticks,
-  window: Size,
+  pub readonly horizon: Ticks,
+  pub readonly window: Size,
   updates_per_tick: F64,
   pending: List<Pending>,
-  free: FreeTime,
+  pub readonly free: FreeTime,
   edge: Time = 0,
   most_held: Size = 0,
   held: List<Release> = [],
   first_miss: Miss? = none,
+
+  // The sensors, and every update that each has booked.
+  pub readonly sensors: ProofOnly<List<Sensor>>,
+  pub readonly booked: ProofOnly<List<List<Update>>>,
+
+  // The more urgent sensors will book nothing more before `edges[rank]`, and `rank` has booked
+  // nothing after it. There's one more for the end of the list.
+  edges: ProofOnly<List<Time>>,
 }
   claim @free.horizon == @horizon
+  claim @pending.size == @sensors.size == @booked.size == @edges.size - 1
 
   // What it keeps is bounded by the window, however long the run. Each gap but the last ends at a
   // booking that's still held.
@@ -45,10 +61,51 @@ pub type Planner {
     gap.end == @horizon or @held.any(release => release.at == gap.end)
   }
 
+  // Every booking is as late as the more urgent ones allow, and a miss really had no room.
+  claim every rank, sensor in @sensors {
+    is_deferred(@free.timeline, rank, sensor, @booked[rank], @horizon)
+  }
+  claim if @first_miss is some(miss) { @is_true_miss(miss) }
+
+  // Why no later booking can undo those.
+  claim @has_sound_edges()
+  claim every rank in 0..@pending.size { @is_pending_right(rank) }
+  claim every rank in 0..@pending.size { @is_reserved(rank) }
+
+  claim every method {
+    @sensors == old @sensors and @horizon == old @horizon and @window == old @window
+  }
+
+// Whether the more urgent sensors left too few ticks for the update after the last one booked.
+pub spec fn Planner.is_true_miss(self, miss: Miss) -> Bool {
+  miss.rank < @sensors.size
+    and miss.rank < @booked.size
+    and miss.earliest == last_finish(@booked[miss.rank])
+    and miss.expiry == next_expiry(@sensors[miss.rank], @booked[miss.rank])
+    and miss.expiry <= @horizon
+    and miss.free_ticks == @free.timeline.ticks_left_for(miss.rank, miss.earliest, miss.expiry)
+    and miss.free_ticks < @sensors[miss.rank].cost
+}
+
+// Whether no sensor lacks an update that's due before this miss's, or as soon and more urgent.
+pub spec fn Planner.is_earliest_miss(self, miss: Miss) -> Bool {
+  @sensors.size == @booked.size and every rank, sensor in @sensors {
+    expiry = next_expiry(sensor, @booked[rank])
+    miss.expiry < expiry or (miss.expiry == expiry and miss.rank <= rank)
+  }
+}
+
+// Whether every sensor's last sample outlasts the run.
+pub spec fn Planner.is_complete(self) -> Bool {
+  @sensors.size == @booked.size
+    and every rank, sensor in @sensors { next_expiry(sensor, @booked[rank]) > @horizon }
+}
+
 type WindowFull {}
 
 pub fn Planner.new(sensors: Sensors, horizon: Ticks, window: Size) -> Planner {
   require sensors.all(sensor => sensor.lifetime <= horizon)
+  claim result.sensors == sensors and result.horizon == horizon and result.window == window
 
   pending = sensors.map(sensor => Pending {
     lifetime: sensor.lifetime,
@@ -57,8 +114,16 @@ pub fn Planner.new(sensors: Sensors, horizon: Ticks, window: Size) -> Planner {
     expiry: sensor.lifetime,
   })
 
-  updates_per_tick = update_rate(sensors)
-  Planner { horizon, window, updates_per_tick, pending, free: FreeTime.new(horizon) }
+  Planner {
+    horizon,
+    window,
+    updates_per_tick: update_rate(sensors),
+    pending,
+    free: FreeTime.new(horizon),
+    sensors: proof_only(sensors),
+    booked: proof_only(sensors.map(_ => List<Update>())),
+    edges: proof_only(sensors.map(_ => Time(0)) + [0]),
+  }
 }
 
 // Takes one stride, and replaces `due` with the next releases, in order of time. Returns none if
@@ -68,10 +133,12 @@ pub fn Planner.new(sensors: Sensors, horizon: Ticks, window: Size) -> Planner {
 // along with the last releases before that expiry.
 pub fn Planner.advance(edit self, edit due: List<Release>) -> Outcome? {
   claim due.size <= @window
+  claim if result is some(:planned(_)) { @is_complete() }
+  claim if result is some(:missed(miss)) { @is_true_miss(miss) and @is_earliest_miss(miss) }
 
   due.clear()
-  @edge = min(@edge + @stride(), @horizon)
-  settled = @book_until(@edge) catch WindowFull { return :window_full }
+  edge = min(@edge + @stride(), @horizon)
+  settled = @book_until(edge) catch WindowFull { return :window_full }
   @most_held = max(@most_held, @held.size)
 
   end = @first_miss?.expiry else @horizon
@@ -91,27 +158,57 @@ fn Planner.stride(self) -> Ticks {
 // Books all that can be decided from the ticks before `edge`. Returns the time before which no
 // later booking can reach.
 fn Planner.book_until(edit self, edge: Time) -> Time {
-  proved require edge <= @horizon
+  proved require @edge <= edge <= @horizon
+  claim if succeeds { result == @edges[@pending.size] }
+
+  proof later_edge_keeps_more(self, 0, edge)
+  @edge = edge
+  @edges = proof_only(@edges.with_item_at(0, edge))
 
   var settled = edge
   for rank in 0..@pending.size {
-    while @deadline_within(rank, settled) is some(deadline) { @book(rank, deadline) }
+    invariant settled == @edges[rank]
 
-    next = @pending[rank]
-    if next.expiry is not none {
-      settled = @free.latest_room(next.earliest, settled, next.cost).start
+    while @deadline_within(rank, settled) is some(deadline) {
+      invariant settled == @edges[rank]
+
+      @book(rank, deadline)
     }
+
+    settled = @reserve(rank, settled)
   }
 
   settled
 }
 
+// Returns the time up to which the next sensor may book, which spares the last ticks before
+// `settled` that this one could need.
+inline fn Planner.reserve(edit self, rank: Rank, settled: Time) -> Time {
+  proved require rank < @pending.size and settled == @edges[rank] and @is_waiting(rank)
+  claim result == @edges[rank + 1]
+
+  next = @pending[rank]
+  var edge = settled
+  if next.expiry is not none {
+    room = @free.latest_room(next.earliest, settled, next.cost)
+    proof room_is_beyond_next_edge(self, rank, room)
+    proof if next.earliest == 0 { split_ticks(@free.timeline, idle, 0, room.start, settled) }
+    edge = room.start
+  }
+
+  proof later_edge_keeps_more(self, rank + 1, edge)
+  @edges = proof_only(@edges.with_item_at(rank + 1, edge))
+  edge
+}
+
 // The time to book the sensor's next update back from, if the ticks before `settled` decide it.
 fn Planner.deadline_within(self, rank: Rank, settled: Time) -> Time? {
-  proved require settled <= @horizon
+  proved require rank < @pending.size and settled == @edges[rank]
+  claim if result is some(deadline) { @is_due(rank, deadline) } else { @is_waiting(rank) }
 
   next = @pending[rank]
   expiry = try next.expiry
+  prove @is_reserved(rank) and @is_pending_right(rank)
   if next.is_first() and @free.earliest_finish(min(expiry, settled), next.cost) is some(finish) {
     return finish
   }
@@ -120,32 +217,48 @@ fn Planner.deadline_within(self, rank: Rank, settled: Time) -> Time? {
 }
 
 fn Planner.book(edit self, rank: Rank, deadline: Time) {
-  proved require deadline <= @horizon
+  proved require rank < @pending.size and @is_due(rank, deadline)
+  claim @edges == old @edges
 
+  spec before = self
   edit next = @pending[rank]
   room = @free.latest_room(next.earliest, deadline, next.cost)
   if room.found < next.cost {
+    proof miss_is_true(before, rank, room)
     next.expiry = none
-    @note_miss(Miss { rank, earliest: next.earliest, expiry: deadline, free_ticks: room.found })
+    miss = Miss { rank, earliest: next.earliest, expiry: deadline, free_ticks: room.found }
+    @first_miss = earlier(@first_miss, miss)
     return
   }
 
   if @held.size >= @window { fail WindowFull {} }
   @held.push(Release { at: room.start, rank })
-  next.earliest = @free.book(room, proof_only(rank))
-  next_expiry = room.start + next.lifetime
-  next.expiry = if next_expiry <= @horizon { next_expiry } else { none }
+  finish = @free.book(room, proof_only(rank))
+  next.earliest = finish
+  expiry = room.start + next.lifetime
+  next.expiry = if expiry <= @horizon { expiry } else { none }
+
+  spec update = Update { sampled_at: room.start, finished_at: finish }
+  @booked = proof_only(@booked.with_item_at(rank, @booked[rank] + [update]))
+  proof {
+    booking_is_deferred(before, rank, room, finish)
+    booking_spares_others(before, rank, room)
+  }
 }
 
-fn Planner.note_miss(edit self, miss: Miss) {
-  if @first_miss is some(first) and (first.expiry, first.rank) < (miss.expiry, miss.rank) { return }
-  @first_miss = miss
+fn earlier(first: Miss?, miss: Miss) -> Miss {
+  if first is some(known) and (known.expiry, known.rank) < (miss.expiry, miss.rank) {
+    known
+  } else {
+    miss
+  }
 }
 
 // Moves the releases before `time` from the window to `due`, in order of time.
 fn Planner.take_releases_before(edit self, time: Time, edit due: List<Release>) {
-  proved require due.is_empty()
+  proved require due.is_empty() and time <= @edges[@pending.size]
   claim due.size <= @window
+  claim @edges == old @edges and @first_miss == old @first_miss
 
   for i, release in @held {
     invariant due == @held[..i].filter(each => each.at < time)

@@ -37,6 +37,16 @@ pub spec fn Timeline.ticks_of(self, owner: Int, from: Int, until: Int) -> Int {
   @ticks_of(owner, from, until - 1) + Int(@owner(until - 1) == owner)
 }
 
+// How many of these ticks no sensor that's more urgent than `rank` has.
+pub spec fn Timeline.ticks_left_for(self, rank: Int, from: Int, until: Int) -> Int {
+  opaque
+
+  decreases until - from
+
+  if until <= from { return 0 }
+  @ticks_left_for(rank, from, until - 1) + Int(@owner(until - 1) >= rank)
+}
+
 // Whether each of these ticks went to `rank` or to a more urgent sensor.
 pub spec fn Timeline.is_held_for(self, rank: Int, from: Int, until: Int) -> Bool {
   every tick in from..until { @owner(tick) <= rank }
@@ -103,6 +113,25 @@ pub proof fn same_ticks(a: Timeline, in_a: Int, b: Timeline, in_b: Int, from: In
   claim a.ticks_of(in_a, from, until) == b.ticks_of(in_b, from, until)
 
   if from < until { same_ticks(a, in_a, b, in_b, from, until - 1) }
+}
+
+pub proof fn only_ticks_left(timeline: Timeline, rank: Int, owner: Int, from: Int, until: Int) {
+  require every tick in from..until {
+    (timeline.owner(tick) >= rank) == (timeline.owner(tick) == owner)
+  }
+
+  decreases until - from
+  claim timeline.ticks_left_for(rank, from, until) == timeline.ticks_of(owner, from, until)
+
+  if from < until { only_ticks_left(timeline, rank, owner, from, until - 1) }
+}
+
+pub proof fn same_ticks_left(a: Timeline, b: Timeline, rank: Int, from: Int, until: Int) {
+  require every tick in from..until { (a.owner(tick) >= rank) == (b.owner(tick) >= rank) }
+  decreases until - from
+  claim a.ticks_left_for(rank, from, until) == b.ticks_left_for(rank, from, until)
+
+  if from < until { same_ticks_left(a, b, rank, from, until - 1) }
 }
 
 // Giving out ticks doesn't change how many any other sensor has.

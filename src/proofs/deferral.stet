@@ -1,0 +1,269 @@
+// Why booking in strides gives the same updates as booking one sensor at a time would. A less
+// urgent sensor never takes a tick that a more urgent one will want, since those lie beyond its
+// edge.
+part of deferral
+
+spec fn Planner.has_sound_edges(self) -> Bool {
+  @edges.size == @pending.size + 1
+    and @edges[0] == @edge <= @horizon
+    and @free.forgotten <= @edges[@pending.size]
+    and (every j in 0..@edges.size {
+      every i in 0..j { @edges[j] <= @edges[i] }
+    })
+    and (every tick in 0..max_ticks {
+      owner = @free.timeline.owner(tick)
+      owner == idle or (0 <= owner < @pending.size and tick < @edges[owner])
+    })
+    and if @first_miss is some(miss) {
+      miss.rank < @pending.size
+        and @pending[miss.rank].expiry is none
+        and miss.expiry <= @edges[miss.rank]
+    }
+}
+
+spec fn Planner.has_rank(self, rank: Int) -> Bool {
+  0 <= rank < @pending.size and @pending.size == @sensors.size == @booked.size == @edges.size - 1
+}
+
+// A sensor stops only when its sample outlasts the run, or it misses.
+spec fn Planner.is_pending_right(self, rank: Int) -> Bool {
+  if not @has_rank(rank) { return false }
+
+  next = @pending[rank]
+  expiry = next_expiry(@sensors[rank], @booked[rank])
+  next.lifetime == @sensors[rank].lifetime <= @horizon
+    and next.cost == @sensors[rank].cost
+    and next.earliest == last_finish(@booked[rank])
+    and if next.expiry is some(time) {
+      time == expiry <= @horizon
+    } else {
+      expiry > @horizon
+        or (@first_miss is some(miss)
+          and (miss.expiry < expiry or (miss.expiry == expiry and miss.rank <= rank)))
+    }
+}
+
+// The sensor's next update can't reach back past the next edge. Either there's nothing there for
+// it, or there's enough for it later.
+spec fn Planner.is_reserved(self, rank: Int) -> Bool {
+  if not @has_rank(rank) { return false }
+
+  next = @pending[rank]
+  expiry = next.expiry else return true
+  next_edge = @edges[rank + 1]
+  next_edge < expiry
+    and (@free.timeline.is_held_for(rank - 1, next.earliest, next_edge)
+      or (0 < next.earliest <= next_edge
+        and @free.timeline.ticks_of(idle, next_edge, min(@edges[rank], expiry)) >= next.cost))
+}
+
+// The ticks before the sensor's edge don't yet decide its next update.
+spec fn Planner.is_waiting(self, rank: Int) -> Bool {
+  if not @has_rank(rank) { return false }
+
+  next = @pending[rank]
+  expiry = next.expiry else return true
+  expiry > @edges[rank]
+    and (next.earliest > 0 or @free.timeline.ticks_of(idle, 0, @edges[rank]) < next.cost)
+}
+
+// They do decide it, and it's to be booked back from `deadline`.
+spec fn Planner.is_due(self, rank: Int, deadline: Int) -> Bool {
+  if not @has_rank(rank) { return false }
+
+  next = @pending[rank]
+  expiry = next.expiry else return false
+  found = @free.timeline.ticks_of(idle, 0, deadline)
+  deadline <= min(@edges[rank], expiry)
+    and if next.earliest == 0 and found >= next.cost {
+      found == next.cost and @free.timeline.owner(deadline - 1) == idle
+    } else {
+      deadline == expiry
+    }
+}
+
+// What `latest_room` finds for the sensor's next update.
+spec fn Planner.is_room_for(self, rank: Int, room: Room) -> Bool {
+  if not @has_rank(rank) { return false }
+
+  (next, timeline) = (@pending[rank], @free.timeline)
+  room.found <= next.cost
+    and room.found == timeline.ticks_of(idle, room.start, room.until)
+    and (if room.found == 0 {
+      room.start == room.until
+    } else {
+      next.earliest <= room.start < room.until and timeline.owner(room.start) == idle
+    })
+    and if room.found < next.cost {
+      every tick in max(next.earliest, @free.forgotten)..room.start { timeline.owner(tick) != idle }
+    }
+}
+
+// Moving a sensor's edge forward only adds to the ticks that are kept for it.
+proof fn later_edge_keeps_more(planner: Planner, rank: Rank, edge: Time) {
+  require rank < planner.edges.size, planner.edges[rank] <= edge
+
+  spec timeline = planner.free.timeline
+  claim if rank < planner.pending.size and planner.pending[rank].expiry is some(expiry) {
+    timeline.ticks_of(idle, planner.edges[rank + 1], min(planner.edges[rank], expiry))
+      <= timeline.ticks_of(idle, planner.edges[rank + 1], min(edge, expiry))
+  }
+
+  if rank < planner.pending.size and planner.pending[rank].expiry is some(expiry) {
+    prove planner.is_reserved(rank)
+    split_ticks(
+      timeline,
+      idle,
+      planner.edges[rank + 1],
+      min(planner.edges[rank], expiry),
+      min(edge, expiry),
+    )
+  }
+}
+
+// So the only ticks in the update's way are those of more urgent sensors.
+proof fn room_is_beyond_next_edge(planner: Planner, rank: Rank, room: Room) {
+  require planner.is_room_for(rank, room), planner.pending[rank].expiry is not none
+  require room.until == planner.edges[rank] or planner.is_due(rank, room.until)
+
+  spec next = planner.pending[rank]
+  spec timeline = planner.free.timeline
+  claim room.start >= planner.edges[rank + 1]
+  claim every tick in room.start..room.until {
+    timeline.owner(tick) == idle or timeline.owner(tick) < rank
+  }
+
+  claim if room.found < next.cost { timeline.is_held_for(rank - 1, next.earliest, room.start) }
+  claim every tick in next.earliest..max_ticks { timeline.owner(tick) != rank }
+
+  prove planner.is_pending_right(rank) and planner.is_reserved(rank)
+  prove has_run(timeline, rank, planner.sensors[rank], planner.booked[rank])
+  prove every update in planner.booked[rank] { update.finished_at <= next.earliest }
+  prove every tick in next.earliest..max_ticks { timeline.owner(tick) != rank }
+
+  next_edge = planner.edges[rank + 1]
+  if not timeline.is_held_for(rank - 1, next.earliest, next_edge) {
+    reserved_until = min(planner.edges[rank], next.expiry else 0)
+    split_ticks(timeline, idle, next_edge, reserved_until, room.until)
+    if room.start < next_edge {
+      no_ticks(timeline, idle, room.start, next_edge)
+      split_ticks(timeline, idle, room.start, next_edge, room.until)
+    } else if room.found < next.cost {
+      no_ticks(timeline, idle, next_edge, room.start)
+      split_ticks(timeline, idle, next_edge, room.start, room.until)
+      prove false
+    }
+  }
+}
+
+proof fn miss_is_true(planner: Planner, rank: Rank, room: Room) {
+  require planner.is_room_for(rank, room), planner.is_due(rank, room.until)
+
+  spec next = planner.pending[rank]
+  spec timeline = planner.free.timeline
+
+  require room.found < next.cost
+
+  claim next.expiry == room.until
+  claim room.found == timeline.ticks_left_for(rank, next.earliest, room.until)
+
+  prove planner.is_pending_right(rank)
+  room_is_beyond_next_edge(planner, rank, room)
+  if next.earliest <= room.start {
+    no_ticks(timeline, idle, next.earliest, room.start)
+    split_ticks(timeline, idle, next.earliest, room.start, room.until)
+  }
+
+  only_ticks_left(timeline, rank, idle, next.earliest, room.until)
+}
+
+proof fn booking_is_deferred(planner: Planner, rank: Rank, room: Room, finish: Time) {
+  require planner.is_room_for(rank, room), planner.is_due(rank, room.until)
+
+  spec next = planner.pending[rank]
+  spec before = planner.free.timeline
+  spec after = before.given(rank, room.start, room.until)
+  spec update = Update { sampled_at: room.start, finished_at: finish }
+  spec sensor = planner.sensors[rank]
+  spec updates = planner.booked[rank]
+
+  require room.found == next.cost
+  require room.start < finish <= room.until, before.owner(finish - 1) == idle
+  require every tick in finish..room.until { before.owner(tick) != idle }
+
+  claim is_deferred(after, rank, sensor, updates + [update], planner.horizon)
+  claim room.start >= planner.edges[rank + 1]
+
+  prove planner.is_pending_right(rank) and planner.is_reserved(rank)
+  prove is_deferred(before, rank, sensor, updates, planner.horizon)
+  room_is_beyond_next_edge(planner, rank, room)
+  no_ticks(before, idle, finish, room.until)
+  split_ticks(before, idle, room.start, finish, room.until)
+  same_ticks(before, idle, after, rank, room.start, finish)
+  prove after.ran(rank, sensor.cost, update)
+  prove every each in updates { each.finished_at <= room.start }
+  prove every each in updates { after.ran(rank, sensor.cost, each) }
+  prove has_run(after, rank, sensor, updates + [update])
+  prove (next.earliest == 0) == updates.is_empty()
+  if next.earliest == 0 {
+    split_ticks(before, idle, 0, room.start, room.until)
+    no_ticks(before, idle, 0, room.start)
+    prove after.is_held_for(rank - 1, 0, room.start)
+  } else {
+    prove after.is_held_for(rank - 1, finish, room.until)
+  }
+}
+
+proof fn still_deferred(
+  before: Timeline,
+  giver: Rank,
+  from: Int,
+  until: Int,
+  rank: Rank,
+  sensor: Sensor,
+  updates: [Update],
+  horizon: Int,
+) {
+  require is_deferred(before, rank, sensor, updates, horizon), giver != rank
+  claim is_deferred(before.given(giver, from, until), rank, sensor, updates, horizon)
+
+  prove has_run(before.given(giver, from, until), rank, sensor, updates)
+}
+
+proof fn booking_spares_others(planner: Planner, rank: Rank, room: Room) {
+  require planner.has_rank(rank), planner.pending[rank].expiry is not none
+  require planner.edges[rank + 1] <= room.start, room.until <= planner.edges[rank]
+
+  spec before = planner.free.timeline
+  spec after = before.given(rank, room.start, room.until)
+  claim every other, sensor in planner.sensors {
+    if other != rank {
+      is_deferred(after, other, sensor, planner.booked[other], planner.horizon)
+    }
+  }
+
+  claim if planner.first_miss is some(miss) {
+    miss.free_ticks == after.ticks_left_for(miss.rank, miss.earliest, miss.expiry)
+  }
+
+  prove every other, sensor in planner.sensors {
+    if other != rank {
+      is_deferred(after, other, sensor, planner.booked[other], planner.horizon)
+    }
+  } by {
+    still_deferred(
+      before,
+      rank,
+      room.start,
+      room.until,
+      other,
+      sensor,
+      planner.booked[other],
+      planner.horizon,
+    )
+  }
+
+  if planner.first_miss is some(miss) {
+    same_ticks_left(before, after, miss.rank, miss.earliest, miss.expiry)
+  }
+}
