@@ -38,14 +38,17 @@ pub type Planner {
   updates_per_tick: F64,
   pending: List<Pending>,
   pub readonly free: FreeTime,
-  edge: Time = 0,
+  pub readonly edge: Time = 0,
   most_held: Size = 0,
-  held: List<Release> = [],
+  pub readonly held: List<Release> = [],
   first_miss: Miss? = none,
 
   // The sensors, and every update that each has booked.
   pub readonly sensors: ProofOnly<List<Sensor>>,
   pub readonly booked: ProofOnly<List<List<Update>>>,
+
+  // The releases that `advance` has returned.
+  pub readonly handed_out: ProofOnly<List<Release>> = proof_only([]),
 
   // The more urgent sensors will book nothing more before `edges[rank]`, and `rank` has booked
   // nothing after it. There's one more for the end of the list.
@@ -67,6 +70,14 @@ pub type Planner {
   }
   claim if @first_miss is some(miss) { @is_true_miss(miss) }
 
+  // No booking is lost or handed out twice, and they're handed out in order of time.
+  claim every release: Release {
+    @is_booked(release) == (@held.has(release) or @handed_out.has(release))
+  }
+  claim every release in @held { release.at >= @free.forgotten }
+  claim every release in @handed_out { release.at < @free.forgotten }
+  claim @held.all_distinct(release => release.at) and is_rising(@handed_out)
+
   // Why no later booking can undo those.
   claim @has_sound_edges()
   claim every rank in 0..@pending.size { @is_pending_right(rank) }
@@ -75,6 +86,17 @@ pub type Planner {
   claim every method {
     @sensors == old @sensors and @horizon == old @horizon and @window == old @window
   }
+
+pub spec fn Planner.is_booked(self, release: Release) -> Bool {
+  release.rank < @booked.size
+    and any update in @booked[release.rank] { update.sampled_at == release.at }
+}
+
+pub spec fn is_rising(releases: [Release]) -> Bool {
+  every j in 0..releases.size {
+    every i in 0..j { releases[i].at < releases[j].at }
+  }
+}
 
 // Whether the more urgent sensors left too few ticks for the update after the last one booked.
 pub spec fn Planner.is_true_miss(self, miss: Miss) -> Bool {
@@ -106,6 +128,7 @@ type WindowFull {}
 pub fn Planner.new(sensors: Sensors, horizon: Ticks, window: Size) -> Planner {
   require sensors.all(sensor => sensor.lifetime <= horizon)
   claim result.sensors == sensors and result.horizon == horizon and result.window == window
+  claim result.handed_out.is_empty()
 
   pending = sensors.map(sensor => Pending {
     lifetime: sensor.lifetime,
@@ -132,9 +155,16 @@ pub fn Planner.new(sensors: Sensors, horizon: Ticks, window: Size) -> Planner {
 // A sensor that misses books nothing more. The miss with the earliest expiry is the one returned,
 // along with the last releases before that expiry.
 pub fn Planner.advance(edit self, edit due: List<Release>) -> Outcome? {
-  claim due.size <= @window
-  claim if result is some(:planned(_)) { @is_complete() }
-  claim if result is some(:missed(miss)) { @is_true_miss(miss) and @is_earliest_miss(miss) }
+  claim @handed_out == old @handed_out + due and due.size <= @window
+  claim if result is some(:planned(_)) { @is_complete() and @free.forgotten >= @horizon }
+  claim if result is some(:missed(miss)) {
+    @is_true_miss(miss) and @is_earliest_miss(miss) and @free.forgotten >= miss.expiry
+  }
+
+  // It gives up only when the window is full of real bookings, and it comes to an end.
+  claim if result is some(:window_full) { @held.size == @window < @horizon }
+  claim if result is none { old @edge < @edge < @horizon }
+  claim terminates
 
   due.clear()
   edge = min(@edge + @stride(), @horizon)
@@ -159,7 +189,12 @@ fn Planner.stride(self) -> Ticks {
 // later booking can reach.
 fn Planner.book_until(edit self, edge: Time) -> Time {
   proved require @edge <= edge <= @horizon
-  claim if succeeds { result == @edges[@pending.size] }
+  claim @edge == edge and @handed_out == old @handed_out
+  claim if succeeds {
+    result == @edges[@pending.size] and (edge < @horizon or result == edge)
+  }
+
+  claim if fails { @held.size == @window < @horizon }
 
   proof later_edge_keeps_more(self, 0, edge)
   @edge = edge
@@ -167,10 +202,17 @@ fn Planner.book_until(edit self, edge: Time) -> Time {
 
   var settled = edge
   for rank in 0..@pending.size {
-    invariant settled == @edges[rank]
+    invariant settled == @edges[rank] and (edge < @horizon or settled == edge)
+    invariant @edge == edge and @handed_out == old @handed_out
 
     while @deadline_within(rank, settled) is some(deadline) {
-      invariant settled == @edges[rank]
+      invariant settled == @edges[rank] and (edge < @horizon or settled == edge)
+      invariant @edge == edge and @handed_out == old @handed_out
+      decreases if @pending[rank].expiry is none {
+        0
+      } else {
+        max_ticks + 1 - @pending[rank].earliest
+      }
 
       @book(rank, deadline)
     }
@@ -185,7 +227,7 @@ fn Planner.book_until(edit self, edge: Time) -> Time {
 // `settled` that this one could need.
 inline fn Planner.reserve(edit self, rank: Rank, settled: Time) -> Time {
   proved require rank < @pending.size and settled == @edges[rank] and @is_waiting(rank)
-  claim result == @edges[rank + 1]
+  claim result == @edges[rank + 1] and (settled < @horizon or result == settled)
 
   next = @pending[rank]
   var edge = settled
@@ -218,7 +260,12 @@ fn Planner.deadline_within(self, rank: Rank, settled: Time) -> Time? {
 
 fn Planner.book(edit self, rank: Rank, deadline: Time) {
   proved require rank < @pending.size and @is_due(rank, deadline)
-  claim @edges == old @edges
+  claim @edges == old @edges and @handed_out == old @handed_out
+  claim if succeeds {
+    @pending[rank].expiry is none or @pending[rank].earliest > old @pending[rank].earliest
+  }
+
+  claim if fails { @held.size == @window < @horizon }
 
   spec before = self
   edit next = @pending[rank]
@@ -231,6 +278,7 @@ fn Planner.book(edit self, rank: Rank, deadline: Time) {
     return
   }
 
+  proof room_for_another(before, room.start)
   if @held.size >= @window { fail WindowFull {} }
   @held.push(Release { at: room.start, rank })
   finish = @free.book(room, proof_only(rank))
@@ -259,6 +307,7 @@ fn Planner.take_releases_before(edit self, time: Time, edit due: List<Release>) 
   proved require due.is_empty() and time <= @edges[@pending.size]
   claim due.size <= @window
   claim @edges == old @edges and @first_miss == old @first_miss
+  claim @handed_out == old @handed_out + due and @free.forgotten >= time
 
   for i, release in @held {
     invariant due == @held[..i].filter(each => each.at < time)
@@ -268,6 +317,7 @@ fn Planner.take_releases_before(edit self, time: Time, edit due: List<Release>) 
 
   due.sort_by_int(release => release.at)
   @held.retain(release => release.at >= time)
+  @handed_out = proof_only(@handed_out + due)
   @free.forget_before(time)
   proof pigeonhole(@free.gaps, gap => gap.end, @held.map(release => release.at) + [@horizon])
 }

@@ -267,3 +267,21 @@ proof fn booking_spares_others(planner: Planner, rank: Rank, room: Room) {
     same_ticks_left(before, after, miss.rank, miss.earliest, miss.expiry)
   }
 }
+
+// Each held booking starts at a tick of its own, so none starts at an idle one.
+proof fn room_for_another(planner: Planner, tick: Time) {
+  require tick < planner.horizon, planner.free.timeline.owner(tick) == idle
+  claim every release in planner.held { release.at != tick }
+  claim planner.held.size < planner.horizon
+
+  prove every release in planner.held { release.at != tick and release.at < planner.horizon } by {
+    release_owns_its_tick(planner, release)
+  }
+
+  pigeonhole_in_range(planner.held, release => release.at, 0, planner.horizon)
+}
+
+pub proof fn release_owns_its_tick(planner: Planner, release: Release) {
+  require planner.is_booked(release)
+  claim planner.free.timeline.owner(release.at) == release.rank and release.at < planner.horizon
+}
