@@ -79,9 +79,17 @@ pub fn Processor.release<E>(edit self, release: Release, on_finish: fn(Rank, Upd
   }
 
   @run_until(release.at, on_finish)
-  @readings[release.rank].release(@now)
-  @ready.push(release.rank, is_more_urgent)
-  @releases = proof_only(@releases + [release])
+  @start(release.rank)
+}
+
+// Releases the sensor's update now.
+pub inline fn Processor.start(edit self, rank: Rank) {
+  claim @now == old @now and has_same_sensors(@readings, old @readings)
+  claim @releases == old @releases + [Release { at: @now, rank }]
+
+  @readings[rank].release(@now)
+  @ready.push(rank, is_more_urgent)
+  @releases = proof_only(@releases + [Release { at: @now, rank }])
 }
 
 pub fn Processor.run_until<E>(edit self, until: Time, on_finish: fn(Rank, Update) fails E) {
@@ -168,6 +176,45 @@ pub fn Processor.is_for(self, sensors: [Sensor]) -> Bool {
 
   @readings.map(reading => (reading.lifetime, reading.cost))
     == sensors.map(sensor => (sensor.lifetime, sensor.cost))
+}
+
+// Whether the update had been released by this tick, and hadn't yet had its whole cost.
+pub spec fn Processor.is_waiting(self, release: Release, tick: Int) -> Bool {
+  @releases.has(release)
+    and release.rank < @readings.size
+    and release.at <= tick
+    and @timeline.ticks_of(release.rank, release.at, tick) < @readings[release.rank].cost
+}
+
+// No tick is idle, or goes to a less urgent sensor, while an update is waiting.
+pub proof fn runs_the_most_urgent(run: Processor, release: Release, tick: Time) {
+  require run.is_waiting(release, tick), tick < run.now
+  claim run.timeline.owner(tick) <= release.rank
+
+  reading = run.readings[release.rank]
+  prove is_true_record(reading, release.rank, run.timeline, run.now)
+  if reading.history.first_where(update => update.sampled_at == release.at) is some(update) {
+    if update.finished_at <= tick {
+      split_ticks(run.timeline, release.rank, release.at, update.finished_at, tick)
+    }
+  }
+}
+
+// And a tick only goes to an update that's waiting.
+pub proof fn runs_only_what_waits(run: Processor, tick: Time) {
+  require tick < run.now, run.timeline.owner(tick) != idle
+
+  spec rank = run.timeline.owner(tick)
+  claim any release in run.releases { release.rank == rank and run.is_waiting(release, tick) }
+
+  reading = run.readings[rank]
+  prove is_true_record(reading, rank, run.timeline, run.now)
+  under_way = Update { sampled_at: reading.next_sampled_at, finished_at: run.now }
+  update =
+    reading.history.first_where(each => each.sampled_at <= tick < each.finished_at) else under_way
+  no_ticks(run.timeline, rank, tick, update.finished_at)
+  split_ticks(run.timeline, rank, update.sampled_at, tick, update.finished_at)
+  prove run.is_waiting(Release { at: update.sampled_at, rank }, tick)
 }
 
 fn is_more_urgent(a: Rank, b: Rank) -> Bool { a < b }

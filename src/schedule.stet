@@ -1,10 +1,17 @@
 // Plans with both methods, chooses between them, and replays the schedule to measure it.
 import ./conflict { Conflict, Observer }
-import ./deferral { Miss, Outcome, Planner }
+import ./deferral { Miss, Outcome, Planner, is_rising, release_owns_its_tick }
 import ./periods { Fit, Slot }
-import ./processor { Processor, Release }
-import ./readings { Update }
-import ./sensors { Rank, Sensors, Ticks, longest_lifetime, update_rate }
+import ./processor {
+  Processor, Release, has_same_sensors, is_true_record, runs_only_what_waits, runs_the_most_urgent,
+  was_sampled_at,
+}
+import ./readings { Update, is_kept_fresh }
+import ./rules { has_run, is_deferred, next_expiry }
+import ./sensors { Rank, Sensor, Sensors, Ticks, Time, longest_lifetime, max_ticks, update_rate }
+import ./timeline { Timeline, idle, no_ticks, same_ticks, split_ticks }
+
+part proofs/schedule
 
 // A run covers the ticks before `horizon`, and holds at most `window` bookings at once.
 pub data Problem { sensors: Sensors, horizon: Ticks, window: Size }
@@ -33,6 +40,10 @@ pub fn solve(problem: Problem) -> Solution {
   claim if result.choice.run() is some(run) {
     run.now == problem.horizon and run.is_for(problem.sensors) and run.is_valid()
   }
+
+  // In the replay of a deferred schedule, every update is as late as the more urgent ones allow.
+  claim if result.deferred is :valid(run, _) { is_all_deferred(run, problem) }
+  claim if result.choice is :deferred(run) { is_all_deferred(run, problem) }
 
   // If a method worked, there's a schedule, and it leaves at least as much free time.
   claim if result.deferred is :valid(other, _) {
@@ -77,20 +88,59 @@ fn Deferred.leaves_at_least(self, free_ticks: Int) -> Bool {
 }
 
 fn defer<E>(problem: Problem, on_finish: fn(Rank, Update) fails E) -> Deferred {
-  claim if succeeds and result is :valid(run, _) { is_complete(run, problem) }
+  claim if succeeds and result is :valid(run, _) {
+    is_complete(run, problem) and is_all_deferred(run, problem)
+  }
+
+  claim if succeeds and result is :window_full { problem.window < problem.horizon }
 
   var run = Processor.new(problem.sensors)
   var planner = Planner.new(problem.sensors, problem.horizon, problem.window)
   var outcome: Outcome? = none, due = List<Release>()
   while outcome is none {
+    invariant is_planner_for(planner, problem) and has_come_to(planner, outcome)
+    invariant run.is_for(problem.sensors)
+    invariant run.releases == planner.handed_out and is_at_last_release(run)
+    decreases if outcome is none { max_ticks + 1 - planner.edge } else { 0 }
+
     outcome = planner.advance(edit due)
-    for release in due { run.release(release, on_finish) }
+    replay(edit run, due, on_finish, proof_only(planner))
   }
 
   match outcome else never {
-    :planned(most_held) => :valid(run: finished(run, problem, on_finish), most_held: most_held)
+    :planned(most_held) => {
+      run.run_until(problem.horizon, on_finish)
+      proof replay_is_valid(run, planner)
+      prove is_complete(run, problem)  // So the check can't fail.
+      :valid(run: checked(run, problem), most_held: most_held)
+    }
     :missed(miss) => :missed(explain_miss(problem, miss))
     :window_full => :window_full
+  }
+}
+
+// Runs the releases that the planner has just handed out.
+fn replay<E>(
+  edit run: Processor,
+  due: [Release],
+  on_finish: fn(Rank, Update) fails E,
+  planner: ProofOnly<Planner>,
+) {
+  proved require run.releases + due == planner.handed_out and is_at_last_release(run)
+  proved require has_first_sensors(run, planner) and run.readings.size == planner.sensors.size
+  claim has_same_sensors(run.readings, old run.readings)
+  claim if succeeds {
+    run.releases == planner.handed_out and is_at_last_release(run)
+  }
+
+  for i, release in due {
+    invariant run.releases == old run.releases + due[..i] and is_at_last_release(run)
+    invariant has_same_sensors(run.readings, old run.readings)
+
+    prove release == planner.handed_out[run.releases.size]
+    run.run_until(release.at, on_finish)
+    proof ready_for_next_release(run, planner)
+    run.start(release.rank)
   }
 }
 
@@ -100,7 +150,8 @@ fn run_fixed<E>(problem: Problem, slots: [Slot], on_finish: fn(Rank, Update) fai
     run.release(release, on_finish)
   })
 
-  finished(run, problem, on_finish)
+  run.run_until(problem.horizon, on_finish)
+  checked(run, problem)
 }
 
 fn explain_miss(problem: Problem, miss: Miss) -> Conflict {
@@ -115,15 +166,10 @@ fn explain_miss(problem: Problem, miss: Miss) -> Conflict {
   observer.conflict()
 }
 
-// The planners aren't proved, so every schedule has to pass this check before it's called valid.
-fn finished<E>(
-  take run: Processor,
-  problem: Problem,
-  on_finish: fn(Rank, Update) fails E,
-) -> Processor {
-  claim if succeeds { is_complete(result, problem) }
+// Every schedule has to pass this check before it's called valid.
+fn checked(take run: Processor, problem: Problem) -> Processor {
+  claim identical(result, old run) and is_complete(result, problem)
 
-  run.run_until(problem.horizon, on_finish)
   if not is_complete(run, problem) { panic("the planned schedule failed its replay") }
   run
 }
@@ -131,4 +177,10 @@ fn finished<E>(
 // Whether the run kept these very sensors fresh, for the whole horizon.
 fn is_complete(run: Processor, problem: Problem) -> Bool {
   run.now == problem.horizon and run.is_for(problem.sensors) and run.is_valid()
+}
+
+pub spec fn is_all_deferred(run: Processor, problem: Problem) -> Bool {
+  run.readings.size == problem.sensors.size and every rank, sensor in problem.sensors {
+    is_deferred(run.timeline, rank, sensor, run.readings[rank].history, problem.horizon)
+  }
 }
