@@ -1,5 +1,5 @@
 // Plans with both methods, chooses between them, and replays the schedule to measure it.
-import ./conflict { Conflict, Observer }
+import ./conflict { Conflict, Observer, is_in_the_way }
 import ./deferral { Miss, Outcome, Planner, is_rising, release_owns_its_tick }
 import ./periods { Fit, Slot }
 import ./processor {
@@ -9,7 +9,7 @@ import ./processor {
 import ./readings { Update, is_kept_fresh }
 import ./rules { has_run, is_deferred, next_expiry }
 import ./sensors { Rank, Sensor, Sensors, Ticks, Time, longest_lifetime, max_ticks, update_rate }
-import ./timeline { Timeline, idle, no_ticks, same_ticks, split_ticks }
+import ./timeline { Timeline, idle, all_ticks, no_ticks, same_ticks, split_ticks }
 
 part proofs/schedule
 
@@ -44,6 +44,10 @@ pub fn solve(problem: Problem) -> Solution {
   // In the replay of a deferred schedule, every update is as late as the more urgent ones allow.
   claim if result.deferred is :valid(run, _) { is_all_deferred(run, problem) }
   claim if result.choice is :deferred(run) { is_all_deferred(run, problem) }
+
+  // Deferring gives up only if an update really has no room, or the window could be too short.
+  claim if result.deferred is :missed(found) { is_true_conflict(found, problem) }
+  claim if result.deferred is :window_full { problem.window < problem.horizon }
 
   // If a method worked, there's a schedule, and it leaves at least as much free time.
   claim if result.deferred is :valid(other, _) {
@@ -92,6 +96,7 @@ fn defer<E>(problem: Problem, on_finish: fn(Rank, Update) fails E) -> Deferred {
     is_complete(run, problem) and is_all_deferred(run, problem)
   }
 
+  claim if succeeds and result is :missed(found) { is_true_conflict(found, problem) }
   claim if succeeds and result is :window_full { problem.window < problem.horizon }
 
   var run = Processor.new(problem.sensors)
@@ -155,15 +160,31 @@ fn run_fixed<E>(problem: Problem, slots: [Slot], on_finish: fn(Rank, Update) fai
 }
 
 fn explain_miss(problem: Problem, miss: Miss) -> Conflict {
+  claim is_true_conflict(result, problem)
+
   var observer = Observer.new(problem.sensors, miss.rank, miss.earliest, miss.expiry)
   var planner = Planner.new(problem.sensors, problem.horizon, problem.window)
   var outcome: Outcome? = none, due = List<Release>()
   while outcome is none {
+    invariant is_planner_for(planner, problem) and has_come_to(planner, outcome)
+    invariant is_observer_of(observer, miss, planner.handed_out)
+    invariant has_first_sensors(observer.run, planner)
+    decreases if outcome is none { max_ticks + 1 - planner.edge } else { 0 }
+
+    spec seen = planner.handed_out
     outcome = planner.advance(edit due)
-    for release in due { observer.see(release) }
+    for i, release in due {
+      invariant is_observer_of(observer, miss, seen + due[..i])
+      invariant has_first_sensors(observer.run, planner)
+
+      observer.see(release)
+    }
   }
 
-  observer.conflict()
+  if outcome != :missed(miss) { panic("planning again didn't find the same miss") }
+  conflict = observer.conflict()
+  proof conflict_is_true(conflict, observer, planner, miss)
+  conflict
 }
 
 // Every schedule has to pass this check before it's called valid.
@@ -183,4 +204,31 @@ pub spec fn is_all_deferred(run: Processor, problem: Problem) -> Bool {
   run.readings.size == problem.sensors.size and every rank, sensor in problem.sensors {
     is_deferred(run.timeline, rank, sensor, run.readings[rank].history, problem.horizon)
   }
+}
+
+// Whether it describes the earliest miss in a plan for this problem. A Planner's own claims say
+// that all its bookings are as late as they can be.
+pub spec fn is_true_conflict(conflict: Conflict, problem: Problem) -> Bool {
+  any planner: Planner {
+    planner.sensors == problem.sensors and planner.horizon == problem.horizon and any miss: Miss {
+      planner.is_true_miss(miss)
+        and planner.is_earliest_miss(miss)
+        and describes(conflict, miss, planner)
+    }
+  }
+}
+
+// Whether the competitors had the ticks that are given, and those are all that the update lacked.
+pub spec fn describes(conflict: Conflict, miss: Miss, planner: Planner) -> Bool {
+  (rank, from, until) = (miss.rank, miss.earliest, miss.expiry)
+  in_the_way = planner.handed_out.filter(release => is_in_the_way(release, rank, from, until))
+  (conflict.rank, conflict.from, conflict.until) == (rank, from, until)
+    and planner.free.forgotten >= until
+    and until - from - conflict.competitors.sum(competitor => competitor.ticks) == miss.free_ticks
+    and conflict.competitors.all_distinct(competitor => competitor.rank)
+    and every competitor in conflict.competitors {
+      competitor.rank < rank
+        and competitor.ticks == planner.free.timeline.ticks_of(competitor.rank, from, until)
+        and competitor.is_summary_of(in_the_way)
+    }
 }

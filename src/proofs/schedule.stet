@@ -270,3 +270,67 @@ proof fn replay_is_valid(run: Processor, planner: Planner) {
     deferred_is_fresh(plan, rank, sensor, reading.history, planner.horizon)
   }
 }
+
+spec fn is_observer_of(observer: Observer, miss: Miss, seen: [Release]) -> Bool {
+  (observer.rank, observer.from, observer.until) == (miss.rank, miss.earliest, miss.expiry)
+    and observer.run.releases
+      == seen.filter(release => is_in_the_way(release, miss.rank, miss.earliest, miss.expiry))
+}
+
+// The interval begins as the sensor's own update finishes, so nothing more urgent is under way.
+proof fn interval_starts_clear(planner: Planner, miss: Miss) {
+  require planner.is_true_miss(miss)
+  claim miss.earliest <= miss.expiry
+  claim miss.earliest == 0 or planner.free.timeline.owner(miss.earliest - 1) == miss.rank
+
+  rank = miss.rank
+  prove is_deferred(
+    planner.free.timeline,
+    rank,
+    planner.sensors[rank],
+    planner.booked[rank],
+    planner.horizon,
+  )
+}
+
+proof fn idle_before_first_release(run: Processor, from: Time) {
+  require from <= run.now, every release in run.releases { release.at >= from }
+  claim every tick in 0..from { run.timeline.owner(tick) == idle }
+
+  prove every tick in 0..from { run.timeline.owner(tick) == idle } by {
+    if run.timeline.owner(tick) != idle { runs_only_what_waits(run, tick) }
+  }
+}
+
+proof fn idle_is_what_is_left(run: Processor, planner: Planner, from: Int, until: Int) {
+  require agrees(run, planner, from, until)
+  decreases until - from
+  claim run.timeline.ticks_of(idle, from, until)
+    == planner.free.timeline.ticks_left_for(run.readings.size, from, until)
+
+  if from < until { idle_is_what_is_left(run, planner, from, until - 1) }
+}
+
+proof fn conflict_is_true(conflict: Conflict, observer: Observer, planner: Planner, miss: Miss) {
+  require has_come_to(planner, :missed(miss)), is_observer_of(observer, miss, planner.handed_out)
+  require has_first_sensors(observer.run, planner), observer.run.now == miss.expiry
+  require conflict.is_summary_of(observer)
+  claim describes(conflict, miss, planner)
+
+  (run, plan, from, until) = (observer.run, planner.free.timeline, miss.earliest, miss.expiry)
+  interval_starts_clear(planner, miss)
+  prove is_replay_of(run, planner, from)
+  replay_agrees(run, planner, from, until)
+  idle_before_first_release(run, from)
+  idle_is_what_is_left(run, planner, from, until)
+  all_ticks(run.timeline, idle, 0, from)
+  split_ticks(run.timeline, idle, 0, from, until)
+  prove every rank, reading in run.readings {
+    reading.ticks_used == plan.ticks_of(rank, from, until)
+  } by {
+    prove is_true_record(reading, rank, run.timeline, run.now)
+    no_ticks(run.timeline, rank, 0, from)
+    split_ticks(run.timeline, rank, 0, from, until)
+    same_ticks(run.timeline, rank, plan, rank, from, until)
+  }
+}
