@@ -58,7 +58,7 @@ pub fn solve(problem: Problem) -> Solution {
     result.choice.run() is some(run) and run.free_ticks >= free_ticks
   }
 
-  deferred = defer(problem, (_, _) => {})
+  deferred = defer(problem)
   fit = periods.fit(problem.sensors, problem.horizon)
   if fit is :fits(slots, free_ticks) and not deferred.leaves_at_least(free_ticks) {
     run = run_fixed(problem, slots, (_, _) => {})
@@ -74,7 +74,7 @@ pub fn solve(problem: Problem) -> Solution {
 // this runs the schedule again.
 pub fn each_update<E>(problem: Problem, choice: Choice, on_finish: fn(Rank, Update) fails E) {
   match choice {
-    :deferred(_) => _ = defer(problem, on_finish)
+    :deferred(_) => _ = run_deferred(problem, on_finish)
     :fixed(_, slots) => _ = run_fixed(problem, slots, on_finish)
     :neither => {}
   }
@@ -91,36 +91,52 @@ fn Deferred.leaves_at_least(self, free_ticks: Int) -> Bool {
   self is :valid(run, _) and run.free_ticks >= free_ticks
 }
 
-fn defer<E>(problem: Problem, on_finish: fn(Rank, Update) fails E) -> Deferred {
-  claim if succeeds and result is :valid(run, _) {
+fn defer(problem: Problem) -> Deferred {
+  claim if result is :valid(run, _) { is_complete(run, problem) and is_all_deferred(run, problem) }
+  claim if result is :missed(found) { is_true_conflict(found, problem) }
+  claim if result is :window_full { problem.window < problem.horizon }
+
+  (outcome, run) = try_deferring(problem)
+  match outcome {
+    :planned(most_held) => :valid(run: run, most_held: most_held)
+    :missed(miss) => :missed(explain_miss(problem, miss))
+    :window_full => :window_full
+  }
+}
+
+// Deferring always comes to an answer, and its schedule never fails the replay. These claims can't
+// go on `run_deferred`, where they'd have to hold of printing a list too.
+fn try_deferring(problem: Problem) -> (Outcome, Processor) {
+  claim never panics
+  claim terminates
+
+  run_deferred(problem, (_, _) => {})
+}
+
+fn run_deferred<E>(problem: Problem, on_finish: fn(Rank, Update) fails E) -> (Outcome, Processor) {
+  claim if succeeds and result is (:planned(_), run) {
     is_complete(run, problem) and is_all_deferred(run, problem)
   }
 
-  claim if succeeds and result is :missed(found) { is_true_conflict(found, problem) }
-  claim if succeeds and result is :window_full { problem.window < problem.horizon }
+  claim if succeeds and result.0 is :window_full { problem.window < problem.horizon }
 
   var run = Processor.new(problem.sensors)
   var planner = Planner.new(problem.sensors, problem.horizon, problem.window)
-  var outcome: Outcome? = none, due = List<Release>()
-  while outcome is none {
-    invariant is_planner_for(planner, problem) and has_come_to(planner, outcome)
-    invariant run.is_for(problem.sensors)
+  var due = List<Release>()
+  loop {
+    invariant is_planner_for(planner, problem) and run.is_for(problem.sensors)
     invariant run.releases == planner.handed_out and is_at_last_release(run)
-    decreases if outcome is none { max_ticks + 1 - planner.edge } else { 0 }
+    decreases max_ticks - planner.edge
 
-    outcome = planner.advance(edit due)
+    progress = planner.advance(edit due)
     replay(edit run, due, on_finish, proof_only(planner))
-  }
+    outcome = progress else continue
+    if outcome is not :planned(_) { return (outcome, run) }
 
-  match outcome else never {
-    :planned(most_held) => {
-      run.run_until(problem.horizon, on_finish)
-      proof replay_is_valid(run, planner)
-      prove is_complete(run, problem)  // So the check can't fail.
-      :valid(run: checked(run, problem), most_held: most_held)
-    }
-    :missed(miss) => :missed(explain_miss(problem, miss))
-    :window_full => :window_full
+    proof if run.releases.last() is some(last) { release_owns_its_tick(planner, last) }
+    run.run_until(problem.horizon, on_finish)
+    proof replay_is_valid(run, planner)
+    return (outcome, checked(run, problem))
   }
 }
 

@@ -5,10 +5,11 @@ fn check_against_model(problem: Problem) -> Bool {
   expected = model.deferred(problem.sensors, problem.horizon)
 
   var updates = List<model.Booking>()
-  deferred = defer(problem, (rank, update) => {
+  _ = run_deferred(problem, (rank, update) => {
     updates.push(model.Booking { rank, release: update.sampled_at, finish: update.finished_at })
   })
 
+  deferred = defer(problem)
   if expected.shortfall is some(short) {
     :missed(found) = deferred else panic("expected a miss")
     expect (found.rank, found.from, found.until) == (short.rank, short.earliest, short.expiry)
