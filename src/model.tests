@@ -42,10 +42,11 @@ pub fn deferred(sensors: [Sensor], horizon: Size) -> Schedule {
   schedule
 }
 
-// The (offset, period) of each sensor that fits, if every period is a multiple of `base` and of the
-// one before. Each takes the first free ticks, and the longest period that keeps it fresh.
-pub fn fixed(sensors: [Sensor], base: Int) -> List<(Int, Int)> {
-  var slots = List<(Int, Int)>(), is_busy = List.filled(base, false)
+// The (offset, finish, period) of each sensor that fits, if every period is a multiple of `base`
+// and of the one before. Each takes the first free ticks, and the longest period that keeps it
+// fresh.
+pub fn fixed(sensors: [Sensor], base: Int) -> List<(Int, Int, Int)> {
+  var slots = List<(Int, Int, Int)>(), is_busy = List.filled(base, false)
   for sensor in sensors {
     var ticks = List<Int>()
     for tick in 0..sensor.lifetime {
@@ -59,16 +60,16 @@ pub fn fixed(sensors: [Sensor], base: Int) -> List<(Int, Int)> {
     if period < finish { break }
 
     is_busy = List.filled_by(period, tick => is_busy[tick % is_busy.size] or ticks.has(tick))
-    slots.push((offset, period))
+    slots.push((offset, finish, period))
   }
 
   slots
 }
 
 // The ticks that are left if each sensor is updated in its slot until a sample outlasts the run.
-pub fn left_by_fixed(sensors: [Sensor], slots: [(Int, Int)], horizon: Int) -> Int {
+pub fn left_by_fixed(sensors: [Sensor], slots: [(Int, Int, Int)], horizon: Int) -> Int {
   var left = horizon
-  for rank, (offset, period) in slots {
+  for rank, (offset, _, period) in slots {
     var at = offset
     left -= sensors[rank].cost
     while at + sensors[rank].lifetime <= horizon {

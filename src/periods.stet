@@ -3,9 +3,12 @@
 // That can fit a load that deferring can't, since deferred updates drift into each other's way.
 import ./processor { Release }
 import ./sensors { Rank, Sensor, Sensors, Ticks, Time }
+import ./timetable {
+  Slot, can_follow, free_in, free_in_periods, free_repeats, free_tick_counts, is_free, is_timetable,
+  multiples_repeat, none_free, repeats_after, same_free, split_free, tick_repeats,
+}
 
-// A sensor is released at `offset`, and then once in each period.
-pub data Slot { offset: Time, period: Ticks }
+part proofs/periods
 
 // `slots` is in order of rank. A failure has the slots of the sensors before the one with no room.
 pub type Fit = fits(slots: List<Slot>, free_ticks: Time) | no_room(slots: List<Slot>)
@@ -73,13 +76,49 @@ fn Fit.merit(self) -> (Int, Int) {
 
 // Places sensors until one has no room. Every period is a multiple of `base`.
 fn place_all(sensors: [Sensor], base: Ticks) -> List<Slot> {
+  claim is_timetable(result, sensors)
+  claim result.size == sensors.size or every slot: Slot {
+    not (can_follow(result, sensors[result.size], slot)
+      and slot.period % (result.last()?.period else base) == 0)
+  }
+
+  proof first_tier(base)
   var tiers: List<Tier> = [Tier { period: base, used: 0, free: base }], slots = List<Slot>()
-  for sensor in sensors { slots.push(place(edit tiers, sensor) else break) }
+  for rank, sensor in sensors {
+    invariant slots.size == rank and is_timetable(slots, sensors) and stands_for(tiers, slots)
+    invariant tiers[tiers.size - 1].period == (slots.last()?.period else base)
+
+    slot = place(edit tiers, sensor, proof_only(slots)) else break
+    slots.push(slot)
+  }
+
   slots
 }
 
 // Gives the sensor the first ticks that are still free, and the longest period that keeps it fresh.
-fn place(edit tiers: List<Tier>, sensor: Sensor) -> Slot? {
+fn place(edit tiers: List<Tier>, sensor: Sensor, slots: ProofOnly<List<Slot>>) -> Slot? {
+  proved require stands_for(tiers, slots)
+  spec shortest = (old tiers)[old tiers.size - 1].period
+  claim if result is some(slot) {
+    can_follow(slots, sensor, slot) and stands_for(tiers, slots + [slot])
+  }
+
+  // If any slot would do, it finds one, with at least as long a period.
+  claim every other: Slot {
+    if can_follow(slots, sensor, other) and other.period % shortest == 0 {
+      result is some(slot) and slot.period >= other.period
+    }
+  }
+
+  spec before = tiers
+  prove every other: Slot {
+    if can_follow(slots, sensor, other) and other.period % shortest == 0 {
+      is_within_reach(tiers, sensor, other)
+    }
+  } by {
+    only_the_period_can_vary(tiers, slots, sensor, other)
+  }
+
   last = tiers[tiers.size - 1]
   if sensor.cost > sensor.lifetime / last.period * last.free { return none }
 
@@ -98,13 +137,23 @@ fn place(edit tiers: List<Tier>, sensor: Sensor) -> Slot? {
   edit tier = tiers[tiers.size - 1]
   tier.used += sensor.cost
   tier.free -= sensor.cost
-  Slot { offset, period }
+  slot = Slot { offset, finish, period }
+  proof {
+    found_slot_can_follow(before, slots, sensor, slot, multiple)
+    tiers_after_slot(before, slots, sensor, slot, multiple, tiers)
+  }
+
+  slot
 }
 
 // Counts from 0. Each tier skips its whole periods, and asks the tier below for the rest.
 fn nth_free_tick(tiers: [Tier], n: Int) -> Time {
+  claim result == nth_free(tiers, n)
+
   var time = 0, index = n
-  for tier in reverse tiers {
+  for i, tier in reverse tiers {
+    invariant time + nth_free(tiers[..i], index) == nth_free(tiers, n)
+
     time += index / tier.free * tier.period
     index = tier.used + index % tier.free
   }

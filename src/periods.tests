@@ -2,24 +2,24 @@ import random
 import ./model { random_sensors, sensors_of }
 import ./sensors { max_ticks }
 
-fn slots_of(pairs: [(Int, Int)]) -> List<Slot> {
-  pairs.map(((offset, period)) => Slot { offset, period })
+fn slots_of(triples: [(Int, Int, Int)]) -> List<Slot> {
+  triples.map(((offset, finish, period)) => Slot { offset, finish, period })
 }
 
 test "fills the processor when the periods allow it" {
   expect fit(sensors_of([(3, 1), (5, 1), (5, 1)]), 8)
-    == :fits(slots: slots_of([(0, 2), (1, 4), (3, 4)]), free_ticks: 0)
+    == :fits(slots: slots_of([(0, 1, 2), (1, 2, 4), (3, 4, 4)]), free_ticks: 0)
 }
 
 test "shortens the most urgent period so that the others fit" {
   expect fit(sensors_of([(16, 5), (18, 5), (28, 1)]), 2800) is :fits(slots, _)
-    and slots == slots_of([(0, 11), (5, 11), (10, 22)])
+    and slots == slots_of([(0, 5, 11), (5, 10, 11), (10, 11, 22)])
   expect fit(sensors_of([(10, 1), (10, 1), (11, 4)]), 1000) is :fits(slots, _)
-    and slots == slots_of([(0, 7), (1, 7), (2, 7)])
+    and slots == slots_of([(0, 1, 7), (1, 2, 7), (2, 6, 7)])
 }
 
 test "a failure keeps the sensors that did fit" {
-  expect fit(sensors_of([(2, 1), (50, 1)]), 100) == :no_room(slots: slots_of([(0, 1)]))
+  expect fit(sensors_of([(2, 1), (50, 1)]), 100) == :no_room(slots: slots_of([(0, 1, 1)]))
   expect fit(sensors_of([(3, each(2, 3, 4))]), 100) == :no_room(slots: [])
 }
 
@@ -105,7 +105,7 @@ test "tries each of 256 shortest periods" {
   // The second sensor is costly, and can skip every other period only if that's at most `base`.
   base = each(260, 261, 300, 385, 511)
   expect fit(sensors_of([(513, 1), (2 * base + 100, 100)]), 1_000_000) is :fits(slots, _)
-    and slots == slots_of([(0, base), (1, 2 * base)])
+    and slots == slots_of([(0, 1, base), (1, 101, 2 * base)])
 }
 
 test "spreads the 256 evenly when there are more to choose from" {

@@ -1,9 +1,10 @@
 // The words and tables of the report.
 import unicode
 import ./conflict { Conflict }
-import ./periods { Fit, Slot }
+import ./periods { Fit }
 import ./processor { Processor }
 import ./schedule { Deferred, Problem, Solution }
+import ./timetable { Slot }
 
 // The verdict and its measurements come first, and then what became of each method.
 pub fn text(problem: Problem, solution: Solution) -> Text {

@@ -1,7 +1,7 @@
 // Plans with both methods, chooses between them, and replays the schedule to measure it.
 import ./conflict { Conflict, Observer, is_in_the_way }
 import ./deferral { Miss, Outcome, Planner, is_rising, release_owns_its_tick }
-import ./periods { Fit, Slot }
+import ./periods { Fit }
 import ./processor {
   Processor, Release, has_same_sensors, is_true_record, runs_only_what_waits, runs_the_most_urgent,
   was_sampled_at,
@@ -10,6 +10,7 @@ import ./readings { Update, is_kept_fresh }
 import ./rules { has_run, is_deferred, next_expiry }
 import ./sensors { Rank, Sensor, Sensors, Ticks, Time, longest_lifetime, max_ticks, update_rate }
 import ./timeline { Timeline, idle, all_ticks, no_ticks, same_ticks, split_ticks }
+import ./timetable { Slot }
 
 part proofs/schedule
 
