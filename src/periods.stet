@@ -5,7 +5,8 @@ import ./processor { Release }
 import ./sensors { Rank, Sensor, Sensors, Ticks, Time }
 import ./timetable {
   Slot, can_follow, free_in, free_in_periods, free_repeats, free_tick_counts, is_free, is_timetable,
-  multiples_repeat, none_free, repeats_after, same_free, split_free, tick_repeats,
+  multiples_repeat, needed_ticks, none_free, remainder_repeats, repeats_after, same_free,
+  split_free, tick_repeats,
 }
 
 part proofs/periods
@@ -23,15 +24,38 @@ const most_bases = 256
 // `horizon`. If none fits, it keeps the one that got furthest.
 pub fn fit(sensors: Sensors, horizon: Ticks) -> Fit {
   require sensors.all(sensor => sensor.lifetime <= horizon)
+  claim is_right(result, sensors, horizon)
+
+  // None of those that are tried does better.
+  claim every base: Ticks {
+    if is_tried(sensors[0], base) and place_all(sensors, base) returns slots {
+      is_no_worse(result, slots, sensors, horizon)
+    }
+  }
 
   // Anything under half of the longest would just be doubled.
   longest = sensors[0].lifetime - sensors[0].cost
   choices = max(longest, 0).ceil_div(2)
   step = max(choices.ceil_div(most_bases), 1)
 
+  proof first_slot_fits_alone(sensors[0])
+  prove step == max((longest + 511) / 512, 1)
   var best = Fit.no_room(slots: [])
   for shortening in 0..choices by step {
+    invariant shortening % step == 0
+    invariant shortening == 0 or is_right(best, sensors, horizon)
+    invariant shortening > 0 or best == :no_room(slots: [])
+    invariant every base: Ticks {
+      if is_tried(sensors[0], base)
+          and base > longest - shortening
+          and place_all(sensors, base) returns slots {
+        is_no_worse(best, slots, sensors, horizon)
+      }
+    }
+
+    proof nothing_is_skipped(sensors[0], step, shortening)
     slots = place_all(sensors, longest - shortening)
+    spec placed = slots
     candidate: Fit = if slots.size < sensors.size {
       :no_room(slots: slots)
     } else {
@@ -39,9 +63,51 @@ pub fn fit(sensors: Sensors, horizon: Ticks) -> Fit {
     }
 
     if candidate.merit() > best.merit() { best = candidate }
+    prove is_right(best, sensors, horizon) and is_no_worse(best, placed, sensors, horizon)
+    prove every base: Ticks {
+      if is_tried(sensors[0], base)
+          and base > longest - shortening - step
+          and place_all(sensors, base) returns other {
+        is_no_worse(best, other, sensors, horizon)
+      }
+    } by {
+      cases base == longest - shortening
+    }
   }
 
   best
+}
+
+// The shortest periods to try: every one in the upper half of those that the first sensor allows,
+// or evenly spaced ones if that's more than 256.
+pub spec fn is_tried(first: Sensor, base: Int) -> Bool {
+  longest = first.lifetime - first.cost
+  longest < 2 * base <= 2 * longest and (longest - base) % max((longest + 511) / 512, 1) == 0
+}
+
+// Whether its slots keep their sensors fresh, and any sensor that it gives up on has no slot left.
+pub spec fn is_right(fit: Fit, sensors: [Sensor], horizon: Int) -> Bool {
+  match fit {
+    :fits(slots, free_ticks) => {
+      slots.size == sensors.size
+        and is_timetable(slots, sensors)
+        and free_ticks == horizon - needed_ticks(slots, sensors, horizon)
+    }
+    :no_room(slots) => {
+      slots.size < sensors.size
+        and is_timetable(slots, sensors)
+        and every slot: Slot { not can_follow(slots, sensors[slots.size], slot) }
+    }
+  }
+}
+
+pub spec fn is_no_worse(fit: Fit, other: [Slot], sensors: [Sensor], horizon: Int) -> Bool {
+  match fit {
+    :fits(_, free_ticks) => {
+      other.size < sensors.size or free_ticks >= horizon - needed_ticks(other, sensors, horizon)
+    }
+    :no_room(slots) => slots.size >= other.size
+  }
 }
 
 // Passes the releases to `emit` in order of time. As with deferring, they stop when a sample lasts
@@ -163,8 +229,13 @@ fn nth_free_tick(tiers: [Tier], n: Int) -> Time {
 
 // What `each_release` costs in all, without running it.
 fn busy_ticks(sensors: [Sensor], slots: [Slot], horizon: Ticks) -> Time {
+  proved require slots.size == sensors.size
+  claim result == needed_ticks(slots, sensors, horizon)
+
   var busy = 0
   for rank, sensor in sensors {
+    invariant busy == needed_ticks(slots[..rank], sensors, horizon)
+
     first_expiry = slots[rank].offset + sensor.lifetime
     expiries = (horizon - first_expiry).floor_div(slots[rank].period) + 1
     busy += (1 + expiries) * sensor.cost

@@ -46,6 +46,18 @@ pub spec fn is_timetable(slots: [Slot], sensors: [Sensor]) -> Bool {
     and every rank, slot in slots { can_follow(slots[..rank], sensors[rank], slot) }
 }
 
+// A run has the first update, and one for each sample that expires by its end.
+pub spec fn needed_updates(slot: Slot, sensor: Sensor, horizon: Int) -> Int {
+  2 + (horizon - slot.offset - sensor.lifetime).floor_div(slot.period)
+}
+
+pub spec fn needed_ticks(slots: [Slot], sensors: [Sensor], horizon: Int) -> Int {
+  slot = slots.last() else return 0
+  sensor = sensors.get(slots.size - 1) else return 0
+  needed_ticks(slots[..slots.size - 1], sensors, horizon)
+    + needed_updates(slot, sensor, horizon) * sensor.cost
+}
+
 pub proof fn split_free(slots: [Slot], from: Int, middle: Int, until: Int) {
   require from <= middle <= until
   decreases until - middle

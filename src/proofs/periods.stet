@@ -177,3 +177,35 @@ proof fn tiers_after_slot(
     nth_after_slot(slots, sensor, slot, n, nth_free(lower, last.used + n))
   }
 }
+
+// The first sensor has a slot at the longest period, if it has one at all.
+proof fn first_slot_fits_alone(first: Sensor) {
+  claim if 2 * first.cost <= first.lifetime {
+    can_follow([], first, Slot {
+      offset: 0,
+      finish: first.cost,
+      period: first.lifetime - first.cost,
+    })
+  } else {
+    every slot: Slot { not can_follow([], first, slot) }
+  }
+
+  all_free_at_first(first.cost)
+}
+
+proof fn nothing_is_skipped(first: Sensor, step: Int, shortening: Int) {
+  spec longest = first.lifetime - first.cost
+
+  require step == max((longest + 511) / 512, 1), 0 <= shortening, shortening % step == 0
+
+  spec base = longest - shortening
+  claim every skipped: Ticks {
+    if base - step < skipped < base { not is_tried(first, skipped) }
+  }
+
+  prove every skipped: Ticks {
+    if base - step < skipped < base { not is_tried(first, skipped) }
+  } by {
+    remainder_repeats(base - skipped, shortening, step)
+  }
+}
