@@ -5,6 +5,8 @@ import ./sensors { Sensor, Ticks, Time }
 // A sensor is released at `offset` and finishes by `finish`, and then the same in each period.
 pub data Slot { offset: Time, finish: Time, period: Ticks }
 
+pub spec fn Slot.length(self) -> Int { @finish - @offset }
+
 pub spec fn Slot.covers(self, tick: Int) -> Bool { @offset <= tick % @period < @finish }
 
 pub spec fn is_free(slots: [Slot], tick: Int) -> Bool {

@@ -1,0 +1,95 @@
+// What the processor does with a timetable's releases, in a run of any length. This is all proof.
+import ./processor {
+  Processor, Release, is_true_record, runs_only_what_waits, runs_the_most_urgent, was_sampled_at,
+}
+import ./readings { Update, is_kept_fresh }
+import ./sensors { Rank, Sensor, Time }
+import ./timeline { Timeline, idle, split_ticks }
+import ./timetable {
+  Slot, can_follow, free_in, free_repeats, is_free, is_timetable, multiples_repeat, needed_ticks,
+  needed_updates, none_free, remainder_repeats, split_free, tick_repeats,
+}
+
+part proofs/fixed_runs
+
+// Whether the processor has these sensors, and has been given releases only at their slots' times.
+pub spec fn follows(run: Processor, slots: [Slot], sensors: [Sensor]) -> Bool {
+  run.readings.size == slots.size == sensors.size
+    and is_timetable(slots, sensors)
+    and (every rank, reading in run.readings {
+      reading.lifetime == sensors[rank].lifetime and reading.cost == sensors[rank].cost
+    })
+    and every release in run.releases { is_on_time(release, slots) }
+}
+
+pub spec fn is_on_time(release: Release, slots: [Slot]) -> Bool {
+  slots.get(release.rank) is some(slot) and release.at % slot.period == slot.offset
+}
+
+// Whether it's the sensor's first release, or replaces a sample that expires by `horizon`.
+pub spec fn is_needed(release: Release, slots: [Slot], sensors: [Sensor], horizon: Int) -> Bool {
+  is_on_time(release, slots)
+    and release.rank < sensors.size
+    and release.at - slots[release.rank].period + sensors[release.rank].lifetime <= horizon
+}
+
+// If no release is left out, each tick goes to the most urgent slot that covers it. So the run
+// repeats exactly, for as long as it lasts.
+pub proof fn repeats_exactly(run: Processor, slots: [Slot], sensors: [Sensor], until: Time) {
+  require follows(run, slots, sensors), until <= run.now
+  require every release: Release {
+    if is_on_time(release, slots) and release.at < until { run.releases.has(release) }
+  }
+
+  decreases until
+  claim every tick in 0..until { run.timeline.owner(tick) == slot_at(slots, tick) }
+
+  if until > 0 {
+    tick = until - 1
+    repeats_exactly(run, slots, sensors, tick)
+    stays_in_slots(run, slots, sensors, until)
+    if slot_at(slots, tick) != idle { slot_is_used(run, slots, sensors, tick) }
+  }
+}
+
+pub spec fn slot_at(slots: [Slot], tick: Int) -> Int {
+  slots.find_where(slot => slot.covers(tick)) else idle
+}
+
+// However long the run is, the releases that it needs keep every reading fresh.
+pub proof fn stays_fresh(run: Processor, slots: [Slot], sensors: [Sensor]) {
+  require follows(run, slots, sensors), every sensor in sensors { sensor.lifetime <= run.now }
+  require every release: Release {
+    run.releases.has(release) == is_needed(release, slots, sensors, run.now)
+  }
+
+  claim every reading in run.readings {
+    reading.ticks_needed == 0 and is_kept_fresh(reading.history, reading.lifetime, run.now)
+  }
+
+  claim run.free_ticks == run.now - needed_ticks(slots, sensors, run.now)
+
+  prove every rank, reading in run.readings {
+    reading.ticks_needed == 0
+      and is_kept_fresh(reading.history, reading.lifetime, run.now)
+      and reading.ticks_used
+        == needed_updates(slots[rank], sensors[rank], run.now) * sensors[rank].cost
+  } by {
+    reading_stays_fresh(run, slots, sensors, rank)
+  }
+
+  adds_up(run, slots, sensors, slots.size)
+}
+
+// An update is never still under way when its sensor's next release comes.
+pub proof fn is_ready_on_time(run: Processor, slots: [Slot], sensors: [Sensor], release: Release) {
+  require follows(run, slots, sensors), is_on_time(release, slots)
+  require release.at == run.now, not run.releases.has(release)
+  claim run.readings[release.rank].ticks_needed == 0
+
+  (reading, slot) = (run.readings[release.rank], slots[release.rank])
+  finishes_in_its_slot(run, slots, sensors, release.rank)
+  if reading.ticks_needed > 0 {
+    a_period_apart(reading.next_sampled_at, release.at, slot.period)
+  }
+}
