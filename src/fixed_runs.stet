@@ -6,8 +6,8 @@ import ./readings { Update, is_kept_fresh }
 import ./sensors { Rank, Sensor, Time }
 import ./timeline { Timeline, idle, split_ticks }
 import ./timetable {
-  Slot, can_follow, free_in, free_repeats, is_free, is_timetable, multiples_repeat, needed_ticks,
-  needed_updates, none_free, remainder_repeats, split_free, tick_repeats,
+  Slot, a_period_apart, can_follow, free_in, free_repeats, is_free, is_timetable, multiples_repeat,
+  needed_ticks, needed_updates, none_free, remainder_repeats, split_free, tick_repeats,
 }
 
 part proofs/fixed_runs

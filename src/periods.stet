@@ -1,8 +1,7 @@
 // Fixed periods, which need no bookings. Each period is a multiple of all the more urgent ones, so
 // an update meets the same preemptions every time, and can be given the same ticks in each period.
 // That can fit a load that deferring can't, since deferred updates drift into each other's way.
-import ./processor { Release }
-import ./sensors { Rank, Sensor, Sensors, Ticks, Time }
+import ./sensors { Sensor, Sensors, Ticks, Time }
 import ./timetable {
   Slot, can_follow, free_in, free_in_periods, free_repeats, free_tick_counts, is_free, is_timetable,
   multiples_repeat, needed_ticks, none_free, remainder_repeats, repeats_after, same_free,
@@ -110,29 +109,6 @@ pub spec fn is_no_worse(fit: Fit, other: [Slot], sensors: [Sensor], horizon: Int
   }
 }
 
-// Passes the releases to `emit` in order of time. As with deferring, they stop when a sample lasts
-// beyond `horizon`.
-pub fn each_release<E>(
-  sensors: [Sensor],
-  slots: [Slot],
-  horizon: Ticks,
-  emit: fn(Release) fails E,
-) {
-  firsts = List.filled_by(slots.size, rank => Release { at: slots[rank].offset, rank })
-  var upcoming = Heap.of(firsts, is_earlier)
-  while upcoming.peek() is some(release) {
-    (at, rank) = (release.at, release.rank)
-    emit(release)
-    if at + sensors[rank].lifetime <= horizon {
-      upcoming.replace_first(Release { at: at + slots[rank].period, rank }, is_earlier)
-    } else {
-      upcoming.pop(is_earlier)
-    }
-  }
-}
-
-fn is_earlier(a: Release, b: Release) -> Bool { a.at < b.at }
-
 fn Fit.merit(self) -> (Int, Int) {
   match self {
     :fits(slots, free_ticks) => (slots.size, free_ticks)
@@ -227,7 +203,7 @@ fn nth_free_tick(tiers: [Tier], n: Int) -> Time {
   time + index
 }
 
-// What `each_release` costs in all, without running it.
+// What a run's updates cost in all, without running them.
 fn busy_ticks(sensors: [Sensor], slots: [Slot], horizon: Ticks) -> Time {
   proved require slots.size == sensors.size
   claim result == needed_ticks(slots, sensors, horizon)

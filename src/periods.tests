@@ -1,4 +1,5 @@
 import random
+import ./fixed_releases { FixedReleases }
 import ./model { random_sensors, sensors_of }
 import ./sensors { max_ticks }
 
@@ -30,8 +31,8 @@ test "huge numbers don't overflow" {
 
 // Runs the timetable on the model's processor.
 fn check_plain_run(sensors: Sensors, slots: [Slot], horizon: Ticks) -> model.Schedule {
-  var releases = List<(Int, Int)>()
-  each_release(sensors, slots, horizon, release => releases.push((release.at, release.rank)))
+  var releases = List<(Int, Int)>(), source = FixedReleases.new(sensors, slots, horizon)
+  while source.next() is some(release) { releases.push((release.at, release.rank)) }
   expect releases.is_sorted()
 
   run = model.dispatched(sensors, releases, horizon)

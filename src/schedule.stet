@@ -1,7 +1,9 @@
 // Plans with both methods, chooses between them, and replays the schedule to measure it.
 import ./conflict { Conflict, Observer, is_in_the_way }
 import ./deferral { Miss, Outcome, Planner, is_rising, release_owns_its_tick }
-import ./periods { Fit }
+import ./fixed_releases { FixedReleases }
+import ./fixed_runs { follows, is_ready_on_time, stays_fresh }
+import ./periods { Fit, is_right }
 import ./processor {
   Processor, Release, has_same_sensors, is_true_record, runs_only_what_waits, runs_the_most_urgent,
   was_sampled_at,
@@ -10,7 +12,7 @@ import ./readings { Update, is_kept_fresh }
 import ./rules { has_run, is_deferred, next_expiry }
 import ./sensors { Rank, Sensor, Sensors, Ticks, Time, longest_lifetime, max_ticks, update_rate }
 import ./timeline { Timeline, idle, all_ticks, no_ticks, same_ticks, split_ticks }
-import ./timetable { Slot }
+import ./timetable { Slot, is_timetable, needed_ticks }
 
 part proofs/schedule
 
@@ -50,6 +52,10 @@ pub fn solve(problem: Problem) -> Solution {
   claim if result.deferred is :missed(found) { is_true_conflict(found, problem) }
   claim if result.deferred is :window_full { problem.window < problem.horizon }
 
+  // Fixed periods are a timetable, which holds for a run of any length.
+  claim is_right(result.fit, problem.sensors, problem.horizon)
+  claim if result.choice is :fixed(run, slots) { follows(run, slots, problem.sensors) }
+
   // If a method worked, there's a schedule, and it leaves at least as much free time.
   claim if result.deferred is :valid(other, _) {
     result.choice.run() is some(run) and run.free_ticks >= other.free_ticks
@@ -62,8 +68,7 @@ pub fn solve(problem: Problem) -> Solution {
   deferred = defer(problem)
   fit = periods.fit(problem.sensors, problem.horizon)
   if fit is :fits(slots, free_ticks) and not deferred.leaves_at_least(free_ticks) {
-    run = run_fixed(problem, slots, (_, _) => {})
-    if run.free_ticks != free_ticks { panic("the fixed periods' free time was miscounted") }
+    run = confirm_fit(problem, slots, free_ticks)
     return Solution { choice: :fixed(run: run, slots: slots), deferred, fit }
   }
 
@@ -166,13 +171,45 @@ fn replay<E>(
   }
 }
 
+// Fixed periods that fit never fail the replay, and leave the time that was worked out for them.
+fn confirm_fit(problem: Problem, slots: List<Slot>, free_ticks: Time) -> Processor {
+  proved require is_right(
+    :fits(slots: slots, free_ticks: free_ticks),
+    problem.sensors,
+    problem.horizon,
+  )
+  claim never panics
+  claim is_complete(result, problem) and follows(result, slots, problem.sensors)
+  claim result.free_ticks == free_ticks
+
+  run = run_fixed(problem, slots, (_, _) => {})
+  if run.free_ticks != free_ticks { panic("the fixed periods' free time was miscounted") }
+  run
+}
+
 fn run_fixed<E>(problem: Problem, slots: [Slot], on_finish: fn(Rank, Update) fails E) -> Processor {
+  spec is_sound = is_timetable(slots, problem.sensors)
+  claim if succeeds { is_complete(result, problem) }
+  claim if succeeds and is_sound {
+    follows(result, slots, problem.sensors)
+      and result.free_ticks
+        == problem.horizon - needed_ticks(slots, problem.sensors, problem.horizon)
+  }
+
   var run = Processor.new(problem.sensors)
-  periods.each_release(problem.sensors, slots, problem.horizon, release => {
-    run.release(release, on_finish)
-  })
+  var releases = FixedReleases.new(problem.sensors, slots, problem.horizon)
+  while releases.next() is some(release) {
+    invariant releases.sensors == problem.sensors and releases.slots == slots
+    invariant releases.horizon == problem.horizon and run.is_for(problem.sensors)
+    invariant run.releases == releases.handed_out and is_at_last_release(run)
+
+    run.run_until(release.at, on_finish)
+    proof if is_sound { is_ready_on_time(run, slots, problem.sensors, release) }
+    run.start(release.rank)
+  }
 
   run.run_until(problem.horizon, on_finish)
+  proof if is_sound { stays_fresh(run, slots, problem.sensors) }
   checked(run, problem)
 }
 

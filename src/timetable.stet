@@ -98,6 +98,13 @@ pub proof fn remainder_repeats(tick: Int, shift: Int, period: Int) {
   prove shift + tick == (shift / period + tick / period) * period + tick % period
 }
 
+pub proof fn a_period_apart(a: Int, b: Int, period: Int) {
+  require 0 <= a, 0 <= b, 0 < period, a % period == b % period
+  claim if a < b { a + period <= b }
+
+  prove b - a == (b / period - a / period) * period
+}
+
 pub proof fn multiples_repeat(slots: [Slot], period: Int, count: Int) {
   require repeats_after(slots, period), 0 <= period, 0 <= count
   decreases count

@@ -8,13 +8,6 @@ spec fn is_in_slots(run: Processor, slots: [Slot], until: Int) -> Bool {
   }
 }
 
-proof fn a_period_apart(a: Int, b: Int, period: Int) {
-  require 0 <= a, 0 <= b, 0 < period, a % period == b % period
-  claim if a < b { a + period <= b }
-
-  prove b - a == (b / period - a / period) * period
-}
-
 // Each period's slot is like the first one's.
 proof fn slot_repeats(urgent: [Slot], sensor: Sensor, slot: Slot, at: Time) {
   require can_follow(urgent, sensor, slot), at % slot.period == slot.offset
