@@ -48,6 +48,9 @@ pub fn parse(input: [u8]) -> Sensors {
 // A shorter lifetime is more urgent. Among equals, the costlier update has less room to move, so it
 // comes first. Any tie that's left keeps its order.
 pub fn by_urgency(sensors: [Sensor]) -> List<Sensor> {
+  claim is_permutation(result, sensors)
+  claim every i in 1..result.size { result[i - 1].lifetime <= result[i].lifetime }
+
   sensors.sorted_by(sensor => (sensor.lifetime, -sensor.cost))
 }
 
