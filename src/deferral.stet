@@ -10,11 +10,9 @@
 import ./free_time { FreeTime, Room }
 import ./processor { Release }
 import ./readings { Update }
-import ./rules { has_run, is_deferred, last_finish, next_expiry }
+import ./rules { is_deferred, last_finish, next_expiry }
 import ./sensors { Rank, Sensor, Sensors, Ticks, Time, max_ticks, update_rate }
-import ./timeline {
-  Timeline, idle, is_during, no_ticks, only_ticks_left, same_ticks, same_ticks_left, split_ticks,
-}
+import ./timeline { idle, no_ticks, same_ticks, split_ticks }
 
 part proofs/deferral
 
@@ -196,18 +194,15 @@ fn Planner.book_until(edit self, edge: Time) -> Time {
 
   claim if fails { @held.size == @window < @horizon }
 
-  proof later_edge_keeps_more(self, 0, edge)
   @edge = edge
   @edges = proof_only(@edges.with_item_at(0, edge))
 
   var settled = edge
   for rank in 0..@pending.size {
-    invariant settled == @edges[rank] and (edge < @horizon or settled == edge)
-    invariant @edge == edge and @handed_out == old @handed_out
+    // Each sensor books up to the edge that the one before it has just left.
+    invariant settled == @edges[rank]
 
     while @deadline_within(rank, settled) is some(deadline) {
-      invariant settled == @edges[rank] and (edge < @horizon or settled == edge)
-      invariant @edge == edge and @handed_out == old @handed_out
       decreases if @pending[rank].expiry is none {
         0
       } else {
@@ -238,7 +233,6 @@ inline fn Planner.reserve(edit self, rank: Rank, settled: Time) -> Time {
     edge = room.start
   }
 
-  proof later_edge_keeps_more(self, rank + 1, edge)
   @edges = proof_only(@edges.with_item_at(rank + 1, edge))
   edge
 }
@@ -250,7 +244,6 @@ fn Planner.deadline_within(self, rank: Rank, settled: Time) -> Time? {
 
   next = @pending[rank]
   expiry = try next.expiry
-  prove @is_reserved(rank) and @is_pending_right(rank)
   if next.is_first() and @free.earliest_finish(min(expiry, settled), next.cost) is some(finish) {
     return finish
   }

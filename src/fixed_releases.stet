@@ -3,7 +3,7 @@
 import ./fixed_runs { is_needed }
 import ./processor { Release }
 import ./sensors { Sensor, Ticks, Time }
-import ./timetable { Slot, a_period_apart, remainder_repeats }
+import ./timetable { Slot }
 
 pub type FixedReleases {
   pub readonly sensors: List<Sensor>,
@@ -77,9 +77,4 @@ proof fn next_time_of_slot(slot: Slot, at: Time) {
   require at % slot.period == slot.offset
   claim (at + slot.period) % slot.period == slot.offset
   claim every time in at + 1..at + slot.period { time % slot.period != slot.offset }
-
-  remainder_repeats(at, slot.period, slot.period)
-  prove every time in at + 1..at + slot.period { time % slot.period != slot.offset } by {
-    if time % slot.period == slot.offset { a_period_apart(at, time, slot.period) }
-  }
 }

@@ -6,8 +6,8 @@ import ./readings { Update, is_kept_fresh }
 import ./sensors { Rank, Sensor, Time }
 import ./timeline { Timeline, idle, split_ticks }
 import ./timetable {
-  Slot, a_period_apart, can_follow, free_in, free_repeats, is_free, is_timetable, multiples_repeat,
-  needed_ticks, needed_updates, none_free, remainder_repeats, split_free, tick_repeats,
+  Slot, a_period_apart, can_follow, free_in, is_free, is_timetable, multiples_repeat, needed_ticks,
+  needed_updates, remainder_repeats, split_free, tick_repeats,
 }
 
 part proofs/fixed_runs
@@ -77,8 +77,6 @@ pub proof fn stays_fresh(run: Processor, slots: [Slot], sensors: [Sensor]) {
   } by {
     reading_stays_fresh(run, slots, sensors, rank)
   }
-
-  adds_up(run, slots, sensors, slots.size)
 }
 
 // An update is never still under way when its sensor's next release comes.

@@ -74,10 +74,8 @@ pub fn FreeTime.latest_room(self, from: Time, until: Time, wanted: Ticks) -> Roo
   }
 
   end_gap = @gaps.partition_point(gap => gap.start < until)
-  prove every i, gap in @gaps { (gap.start < until) == (i < end_gap) }
   var start = until, found = 0, first_gap = end_gap
   while found < wanted and first_gap > 0 {
-    invariant 0 <= first_gap <= end_gap and 0 <= found <= wanted and start <= until
     invariant found == @timeline.ticks_of(idle, start, until)
     invariant if first_gap == end_gap {
       start == until and found == 0
@@ -92,12 +90,9 @@ pub fn FreeTime.latest_room(self, from: Time, until: Time, wanted: Ticks) -> Roo
     end = min(gap.end, until)
     if end <= from { break }
 
-    spec later = start
     start = max(gap.start, max(from, end - (wanted - found)))
     proof {
-      no_ticks(@timeline, idle, end, later)
       all_ticks(@timeline, idle, start, end)
-      split_ticks(@timeline, idle, end, later, until)
       split_ticks(@timeline, idle, start, end, until)
     }
 
@@ -128,23 +123,13 @@ pub fn FreeTime.earliest_finish(self, until: Time, wanted: Ticks) -> Time? {
       end = min(gap.start + left, gap.end)
       all_ticks(@timeline, idle, gap.start, end)
       split_ticks(@timeline, idle, 0, gap.start, end)
-      if until < gap.start {
-        split_ticks(@timeline, idle, 0, until, gap.start)
-      } else {
-        split_ticks(@timeline, idle, 0, gap.start, until)
-      }
+      if gap.start <= until { split_ticks(@timeline, idle, 0, gap.start, until) }
     }
 
     if gap.start + left > until { return none }
     if gap.start + left <= gap.end { return gap.start + left }
     left -= gap.end - gap.start
     spec passed = gap.end
-  }
-
-  proof {
-    no_ticks(@timeline, idle, passed, @horizon)
-    split_ticks(@timeline, idle, 0, passed, @horizon)
-    split_ticks(@timeline, idle, 0, until, @horizon)
   }
 
   none

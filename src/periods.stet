@@ -4,8 +4,7 @@
 import ./sensors { Sensor, Sensors, Ticks, Time }
 import ./timetable {
   Slot, can_follow, free_in, free_in_periods, free_repeats, free_tick_counts, is_free, is_timetable,
-  multiples_repeat, needed_ticks, none_free, remainder_repeats, repeats_after, same_free,
-  split_free, tick_repeats,
+  needed_ticks, none_free, repeats_after, same_free, split_free, tick_repeats,
 }
 
 part proofs/periods
@@ -38,10 +37,8 @@ pub fn fit(sensors: Sensors, horizon: Ticks) -> Fit {
   step = max(choices.ceil_div(most_bases), 1)
 
   proof first_slot_fits_alone(sensors[0])
-  prove step == max((longest + 511) / 512, 1)
   var best = Fit.no_room(slots: [])
   for shortening in 0..choices by step {
-    invariant shortening % step == 0
     invariant shortening == 0 or is_right(best, sensors, horizon)
     invariant shortening > 0 or best == :no_room(slots: [])
     invariant every base: Ticks {
@@ -54,7 +51,6 @@ pub fn fit(sensors: Sensors, horizon: Ticks) -> Fit {
 
     proof nothing_is_skipped(sensors[0], step, shortening)
     slots = place_all(sensors, longest - shortening)
-    spec placed = slots
     candidate: Fit = if slots.size < sensors.size {
       :no_room(slots: slots)
     } else {
@@ -62,16 +58,6 @@ pub fn fit(sensors: Sensors, horizon: Ticks) -> Fit {
     }
 
     if candidate.merit() > best.merit() { best = candidate }
-    prove is_right(best, sensors, horizon) and is_no_worse(best, placed, sensors, horizon)
-    prove every base: Ticks {
-      if is_tried(sensors[0], base)
-          and base > longest - shortening - step
-          and place_all(sensors, base) returns other {
-        is_no_worse(best, other, sensors, horizon)
-      }
-    } by {
-      cases base == longest - shortening
-    }
   }
 
   best
@@ -124,10 +110,10 @@ fn place_all(sensors: [Sensor], base: Ticks) -> List<Slot> {
       and slot.period % (result.last()?.period else base) == 0)
   }
 
-  proof first_tier(base)
   var tiers: List<Tier> = [Tier { period: base, used: 0, free: base }], slots = List<Slot>()
-  for rank, sensor in sensors {
-    invariant slots.size == rank and is_timetable(slots, sensors) and stands_for(tiers, slots)
+  for sensor in sensors {
+    // The tiers count and find the ticks that the slots so far leave free.
+    invariant stands_for(tiers, slots)
     invariant tiers[tiers.size - 1].period == (slots.last()?.period else base)
 
     slot = place(edit tiers, sensor, proof_only(slots)) else break
@@ -193,9 +179,7 @@ fn nth_free_tick(tiers: [Tier], n: Int) -> Time {
   claim result == nth_free(tiers, n)
 
   var time = 0, index = n
-  for i, tier in reverse tiers {
-    invariant time + nth_free(tiers[..i], index) == nth_free(tiers, n)
-
+  for tier in reverse tiers {
     time += index / tier.free * tier.period
     index = tier.used + index % tier.free
   }

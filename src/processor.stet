@@ -2,9 +2,7 @@
 // nothing about how releases are chosen, so replaying a schedule here is an independent check.
 import ./readings { Reading, Update, is_fresh_in, is_kept_fresh }
 import ./sensors { Rank, Sensor, Time, max_ticks }
-import ./timeline {
-  Timeline, idle, is_during, is_in_order, no_ticks, all_ticks, split_ticks, same_ticks,
-}
+import ./timeline { Timeline, idle, is_during, is_in_order, all_ticks, split_ticks, same_ticks }
 
 part proofs/processor
 
@@ -112,7 +110,6 @@ inline fn Processor.rest_until(edit self, until: Time) {
   proved require @now <= until and @ready.is_empty()
   claim @now == until and @releases == old @releases and identical(@readings, old @readings)
 
-  proof every_record_after_rest(self, until)
   @free_ticks += until - @now
   @now = until
 }
@@ -212,7 +209,6 @@ pub proof fn runs_only_what_waits(run: Processor, tick: Time) {
   under_way = Update { sampled_at: reading.next_sampled_at, finished_at: run.now }
   update =
     reading.history.first_where(each => each.sampled_at <= tick < each.finished_at) else under_way
-  no_ticks(run.timeline, rank, tick, update.finished_at)
   split_ticks(run.timeline, rank, update.sampled_at, tick, update.finished_at)
   prove run.is_waiting(Release { at: update.sampled_at, rank }, tick)
 }

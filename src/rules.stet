@@ -63,7 +63,6 @@ pub proof fn no_later_release_would_do(
   only_ticks_left(timeline, rank, rank, later, expiry)
   if later <= expiry {
     no_ticks(timeline, rank, start, later)
-    no_ticks(timeline, rank, finish, expiry)
     split_ticks(timeline, rank, start, finish, expiry)
     split_ticks(timeline, rank, start, later, expiry)
   }

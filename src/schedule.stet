@@ -1,6 +1,6 @@
 // Plans with both methods, chooses between them, and replays the schedule to measure it.
 import ./conflict { Conflict, Observer, is_in_the_way }
-import ./deferral { Miss, Outcome, Planner, is_rising, release_owns_its_tick }
+import ./deferral { Miss, Outcome, Planner, release_owns_its_tick }
 import ./fixed_releases { FixedReleases }
 import ./fixed_runs { follows, is_ready_on_time, stays_fresh }
 import ./periods { Fit, is_right }
@@ -9,9 +9,9 @@ import ./processor {
   was_sampled_at,
 }
 import ./readings { Update, is_kept_fresh }
-import ./rules { has_run, is_deferred, next_expiry }
+import ./rules { has_run, is_deferred }
 import ./sensors { Rank, Sensor, Sensors, Ticks, Time, longest_lifetime, max_ticks, update_rate }
-import ./timeline { Timeline, idle, all_ticks, no_ticks, same_ticks, split_ticks }
+import ./timeline { Timeline, idle, all_ticks, same_ticks, split_ticks }
 import ./timetable { Slot, is_timetable, needed_ticks }
 
 part proofs/schedule

@@ -126,14 +126,6 @@ pub proof fn only_ticks_left(timeline: Timeline, rank: Int, owner: Int, from: In
   if from < until { only_ticks_left(timeline, rank, owner, from, until - 1) }
 }
 
-pub proof fn same_ticks_left(a: Timeline, b: Timeline, rank: Int, from: Int, until: Int) {
-  require every tick in from..until { (a.owner(tick) >= rank) == (b.owner(tick) >= rank) }
-  decreases until - from
-  claim a.ticks_left_for(rank, from, until) == b.ticks_left_for(rank, from, until)
-
-  if from < until { same_ticks_left(a, b, rank, from, until - 1) }
-}
-
 // Giving out ticks doesn't change how many any other sensor has.
 pub proof fn others_keep_their_ticks(
   before: Timeline,
@@ -148,9 +140,5 @@ pub proof fn others_keep_their_ticks(
   claim if (other != rank and other != idle) or end <= from or until <= start {
     before.given(rank, from, until).ticks_of(other, start, end)
       == before.ticks_of(other, start, end)
-  }
-
-  if (other != rank and other != idle) or end <= from or until <= start {
-    same_ticks(before.given(rank, from, until), other, before, other, start, end)
   }
 }

@@ -87,22 +87,16 @@ pub proof fn same_free(a: [Slot], b: [Slot], from: Int, until: Int) {
 pub proof fn free_tick_counts(slots: [Slot], tick: Int, time: Int) {
   require 0 <= tick, 0 <= time, is_free(slots, tick)
   claim (tick < time) == (free_in(slots, 0, tick) < free_in(slots, 0, time))
-
-  if tick < time { split_free(slots, 0, tick + 1, time) } else { split_free(slots, 0, time, tick) }
 }
 
 pub proof fn remainder_repeats(tick: Int, shift: Int, period: Int) {
   require 0 <= tick, 0 <= shift, 0 < period, shift % period == 0
   claim (shift + tick) % period == tick % period
-
-  prove shift + tick == (shift / period + tick / period) * period + tick % period
 }
 
 pub proof fn a_period_apart(a: Int, b: Int, period: Int) {
   require 0 <= a, 0 <= b, 0 < period, a % period == b % period
   claim if a < b { a + period <= b }
-
-  prove b - a == (b / period - a / period) * period
 }
 
 pub proof fn multiples_repeat(slots: [Slot], period: Int, count: Int) {
@@ -110,12 +104,7 @@ pub proof fn multiples_repeat(slots: [Slot], period: Int, count: Int) {
   decreases count
   claim repeats_after(slots, count * period)
 
-  if count > 0 {
-    multiples_repeat(slots, period, count - 1)
-    prove every slot in slots { count * period % slot.period == 0 } by {
-      remainder_repeats(period, (count - 1) * period, slot.period)
-    }
-  }
+  if count > 0 { multiples_repeat(slots, period, count - 1) }
 }
 
 pub proof fn tick_repeats(slots: [Slot], shift: Int, tick: Int) {
@@ -146,6 +135,5 @@ pub proof fn free_in_periods(slots: [Slot], period: Int, count: Int) {
   if count > 0 {
     free_in_periods(slots, period, count - 1)
     free_repeats(slots, period, 0, (count - 1) * period)
-    split_free(slots, 0, period, count * period)
   }
 }

@@ -99,28 +99,6 @@ spec fn Planner.is_room_for(self, rank: Int, room: Room) -> Bool {
     }
 }
 
-// Moving a sensor's edge forward only adds to the ticks that are kept for it.
-proof fn later_edge_keeps_more(planner: Planner, rank: Rank, edge: Time) {
-  require rank < planner.edges.size, planner.edges[rank] <= edge
-
-  spec timeline = planner.free.timeline
-  claim if rank < planner.pending.size and planner.pending[rank].expiry is some(expiry) {
-    timeline.ticks_of(idle, planner.edges[rank + 1], min(planner.edges[rank], expiry))
-      <= timeline.ticks_of(idle, planner.edges[rank + 1], min(edge, expiry))
-  }
-
-  if rank < planner.pending.size and planner.pending[rank].expiry is some(expiry) {
-    prove planner.is_reserved(rank)
-    split_ticks(
-      timeline,
-      idle,
-      planner.edges[rank + 1],
-      min(planner.edges[rank], expiry),
-      min(edge, expiry),
-    )
-  }
-}
-
 // So the only ticks in the update's way are those of more urgent sensors.
 proof fn room_is_beyond_next_edge(planner: Planner, rank: Rank, room: Room) {
   require planner.is_room_for(rank, room), planner.pending[rank].expiry is not none
@@ -137,21 +115,16 @@ proof fn room_is_beyond_next_edge(planner: Planner, rank: Rank, room: Room) {
   claim every tick in next.earliest..max_ticks { timeline.owner(tick) != rank }
 
   prove planner.is_pending_right(rank) and planner.is_reserved(rank)
-  prove has_run(timeline, rank, planner.sensors[rank], planner.booked[rank])
-  prove every update in planner.booked[rank] { update.finished_at <= next.earliest }
-  prove every tick in next.earliest..max_ticks { timeline.owner(tick) != rank }
 
   next_edge = planner.edges[rank + 1]
   if not timeline.is_held_for(rank - 1, next.earliest, next_edge) {
     reserved_until = min(planner.edges[rank], next.expiry else 0)
     split_ticks(timeline, idle, next_edge, reserved_until, room.until)
     if room.start < next_edge {
-      no_ticks(timeline, idle, room.start, next_edge)
       split_ticks(timeline, idle, room.start, next_edge, room.until)
     } else if room.found < next.cost {
       no_ticks(timeline, idle, next_edge, room.start)
       split_ticks(timeline, idle, next_edge, room.start, room.until)
-      prove false
     }
   }
 }
@@ -167,14 +140,7 @@ proof fn miss_is_true(planner: Planner, rank: Rank, room: Room) {
   claim next.expiry == room.until
   claim room.found == timeline.ticks_left_for(rank, next.earliest, room.until)
 
-  prove planner.is_pending_right(rank)
   room_is_beyond_next_edge(planner, rank, room)
-  if next.earliest <= room.start {
-    no_ticks(timeline, idle, next.earliest, room.start)
-    split_ticks(timeline, idle, next.earliest, room.start, room.until)
-  }
-
-  only_ticks_left(timeline, rank, idle, next.earliest, room.until)
 }
 
 proof fn booking_is_deferred(planner: Planner, rank: Rank, room: Room, finish: Time) {
@@ -200,34 +166,12 @@ proof fn booking_is_deferred(planner: Planner, rank: Rank, room: Room, finish: T
   no_ticks(before, idle, finish, room.until)
   split_ticks(before, idle, room.start, finish, room.until)
   same_ticks(before, idle, after, rank, room.start, finish)
-  prove after.ran(rank, sensor.cost, update)
   prove every each in updates { each.finished_at <= room.start }
   prove every each in updates { after.ran(rank, sensor.cost, each) }
-  prove has_run(after, rank, sensor, updates + [update])
-  prove (next.earliest == 0) == updates.is_empty()
   if next.earliest == 0 {
     split_ticks(before, idle, 0, room.start, room.until)
     no_ticks(before, idle, 0, room.start)
-    prove after.is_held_for(rank - 1, 0, room.start)
-  } else {
-    prove after.is_held_for(rank - 1, finish, room.until)
   }
-}
-
-proof fn still_deferred(
-  before: Timeline,
-  giver: Rank,
-  from: Int,
-  until: Int,
-  rank: Rank,
-  sensor: Sensor,
-  updates: [Update],
-  horizon: Int,
-) {
-  require is_deferred(before, rank, sensor, updates, horizon), giver != rank
-  claim is_deferred(before.given(giver, from, until), rank, sensor, updates, horizon)
-
-  prove has_run(before.given(giver, from, until), rank, sensor, updates)
 }
 
 proof fn booking_spares_others(planner: Planner, rank: Rank, room: Room) {
@@ -245,27 +189,6 @@ proof fn booking_spares_others(planner: Planner, rank: Rank, room: Room) {
   claim if planner.first_miss is some(miss) {
     miss.free_ticks == after.ticks_left_for(miss.rank, miss.earliest, miss.expiry)
   }
-
-  prove every other, sensor in planner.sensors {
-    if other != rank {
-      is_deferred(after, other, sensor, planner.booked[other], planner.horizon)
-    }
-  } by {
-    still_deferred(
-      before,
-      rank,
-      room.start,
-      room.until,
-      other,
-      sensor,
-      planner.booked[other],
-      planner.horizon,
-    )
-  }
-
-  if planner.first_miss is some(miss) {
-    same_ticks_left(before, after, miss.rank, miss.earliest, miss.expiry)
-  }
 }
 
 // Each held booking starts at a tick of its own, so none starts at an idle one.
@@ -273,10 +196,6 @@ proof fn room_for_another(planner: Planner, tick: Time) {
   require tick < planner.horizon, planner.free.timeline.owner(tick) == idle
   claim every release in planner.held { release.at != tick }
   claim planner.held.size < planner.horizon
-
-  prove every release in planner.held { release.at != tick and release.at < planner.horizon } by {
-    release_owns_its_tick(planner, release)
-  }
 
   pigeonhole_in_range(planner.held, release => release.at, 0, planner.horizon)
 }

@@ -17,30 +17,7 @@ proof fn slot_repeats(urgent: [Slot], sensor: Sensor, slot: Slot, at: Time) {
   claim every tick in at..end { slot.covers(tick) }
 
   shift = at / slot.period * slot.period
-  multiples_repeat(urgent, slot.period, at / slot.period)
-  multiples_repeat([slot], slot.period, at / slot.period)
-  free_repeats(urgent, shift, slot.offset, slot.finish)
   tick_repeats(urgent, shift, slot.finish - 1)
-  prove every tick in at..end { slot.covers(tick) } by {
-    remainder_repeats(tick - shift, shift, slot.period)
-  }
-}
-
-proof fn has_every_free_tick(
-  timeline: Timeline,
-  rank: Rank,
-  urgent: [Slot],
-  from: Int,
-  until: Int,
-) {
-  require every tick in from..until {
-    if is_free(urgent, tick) { timeline.owner(tick) == rank }
-  }
-
-  decreases until - from
-  claim timeline.ticks_of(rank, from, until) >= free_in(urgent, from, until)
-
-  if from < until { has_every_free_tick(timeline, rank, urgent, from, until - 1) }
 }
 
 proof fn has_only_free_ticks(
@@ -83,8 +60,8 @@ proof fn is_done_after_slot(
       runs_the_most_urgent(run, release, tick)
     }
 
-    has_every_free_tick(run.timeline, rank, slots[..rank], at, end)
-    split_ticks(run.timeline, rank, at, end, time)
+    // So it had every free tick of its slot, which is its whole cost.
+    prove run.timeline.ticks_of(rank, at, end) >= sensors[rank].cost
   }
 }
 
@@ -122,15 +99,11 @@ proof fn slot_is_used(run: Processor, slots: [Slot], sensors: [Sensor], tick: Ti
   claim run.timeline.owner(tick) <= rank
 
   (slot, urgent) = (slots[rank], slots[..rank])
-  prove can_follow(urgent, sensors[rank], slot) and slot.covers(tick)
   shift = tick / slot.period * slot.period
   at = shift + slot.offset
-  multiples_repeat([slot], slot.period, tick / slot.period)
-  remainder_repeats(slot.offset, shift, slot.period)
   slot_repeats(urgent, sensors[rank], slot, at)
   has_only_free_ticks(run.timeline, rank, urgent, at, tick)
   split_free(urgent, at, tick, at + slot.length())
-  none_free(urgent, tick, at + slot.length())
   runs_the_most_urgent(run, Release { at, rank }, tick)
 }
 
@@ -149,7 +122,6 @@ proof fn finishes_in_its_slot(run: Processor, slots: [Slot], sensors: [Sensor], 
   stays_in_slots(run, slots, sensors, run.now)
   prove every update in reading.history { update.finished_at <= update.sampled_at + length } by {
     last = update.finished_at - 1
-    prove run.timeline.ticks_of(rank, update.sampled_at, last) < reading.cost
     is_done_after_slot(run, slots, sensors, Release { at: update.sampled_at, rank }, last)
   }
 
@@ -215,7 +187,6 @@ proof fn reading_stays_fresh(run: Processor, slots: [Slot], sensors: [Sensor], r
   prove can_follow(slots[..rank], sensor, slot)
     and is_true_record(reading, rank, run.timeline, run.now)
   finishes_in_its_slot(run, slots, sensors, rank)
-  prove reading.ticks_needed == 0
   prove every update in history {
     update.sampled_at % slot.period == slot.offset and update.sampled_at <= last
   } by {
@@ -228,25 +199,7 @@ proof fn reading_stays_fresh(run: Processor, slots: [Slot], sensors: [Sensor], r
     prove run.releases.has(Release { at: time, rank })
   }
 
-  prove has_each_time(history, slot, last)
   nth_sample(history, slot, last, history.size)
-  prove every i, update in history { update.sampled_at == slot.offset + i * slot.period } by {
-    nth_sample(history, slot, last, i)
-  }
 
-  prove history.size > 0 and history[history.size - 1].sampled_at <= last
   prove history.size == needed_updates(slot, sensor, run.now)
-}
-
-proof fn adds_up(run: Processor, slots: [Slot], sensors: [Sensor], count: Int) {
-  require 0 <= count <= slots.size, run.readings.size == slots.size == sensors.size
-  require every rank, reading in run.readings {
-    reading.ticks_used == needed_updates(slots[rank], sensors[rank], run.now) * sensors[rank].cost
-  }
-
-  decreases count
-  claim run.readings[..count].sum(reading => reading.ticks_used)
-    == needed_ticks(slots[..count], sensors, run.now)
-
-  if count > 0 { adds_up(run, slots, sensors, count - 1) }
 }

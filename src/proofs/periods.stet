@@ -23,21 +23,6 @@ spec fn stands_for(tiers: [Tier], slots: [Slot]) -> Bool {
     and every n in 0..last.free { is_nth_free(slots, n, nth_free(lower, last.used + n)) }
 }
 
-proof fn all_free_at_first(time: Int) {
-  require 0 <= time
-  decreases time
-  claim free_in([], 0, time) == time
-
-  if time > 0 { all_free_at_first(time - 1) }
-}
-
-proof fn first_tier(base: Ticks) {
-  claim stands_for([Tier { period: base, used: 0, free: base }], [])
-
-  all_free_at_first(base)
-  prove every n in 0..base { is_nth_free([], n, nth_free([], n)) } by { all_free_at_first(n) }
-}
-
 proof fn finds_nth_free(tiers: [Tier], slots: [Slot], n: Int) {
   require stands_for(tiers, slots), 0 <= n
 
@@ -50,8 +35,6 @@ proof fn finds_nth_free(tiers: [Tier], slots: [Slot], n: Int) {
   (periods, rest) = (n / last.free, n % last.free)
   within = nth_free(tiers[..tiers.size - 1], last.used + rest)
   shift = periods * last.period
-  prove is_nth_free(slots, rest, within) and nth_free(tiers, n) == shift + within
-  multiples_repeat(slots, last.period, periods)
   free_in_periods(slots, last.period, periods)
   tick_repeats(slots, shift, within)
   free_repeats(slots, shift, 0, within)
@@ -81,12 +64,10 @@ proof fn only_the_period_can_vary(tiers: [Tier], slots: [Slot], sensor: Sensor, 
   split_free(slots, 0, other.offset, other.finish)
   split_free(slots, 0, other.finish, other.period)
   prove sensor.cost <= multiple * last.free and last.free > 0
-  prove multiple <= (sensor.lifetime - (other.finish - other.offset)) / last.period
   prove multiple <= sensor.lifetime / last.period
 
   finds_nth_free(tiers, slots, 0)
   finds_nth_free(tiers, slots, sensor.cost - 1)
-  free_tick_counts(slots, other.offset, nth_free(tiers, 0))
   free_tick_counts(slots, nth_free(tiers, 0), other.offset)
   free_tick_counts(slots, other.finish - 1, nth_free(tiers, sensor.cost - 1))
   free_tick_counts(slots, nth_free(tiers, sensor.cost - 1), other.finish - 1)
@@ -109,9 +90,7 @@ proof fn found_slot_can_follow(
 
   claim can_follow(slots, sensor, slot)
 
-  finds_nth_free(tiers, slots, 0)
   finds_nth_free(tiers, slots, sensor.cost - 1)
-  multiples_repeat(slots, last.period, multiple)
   free_tick_counts(slots, slot.offset, slot.finish)
   split_free(slots, 0, slot.offset, slot.finish)
 }
@@ -127,8 +106,6 @@ proof fn free_after_slot(slots: [Slot], sensor: Sensor, slot: Slot, time: Int) {
   none_free(more, 0, slot.finish)
   same_free(slots, more, slot.finish, time)
   split_free(more, 0, slot.finish, time)
-  split_free(slots, 0, slot.offset, slot.finish)
-  split_free(slots, 0, slot.finish, time)
 }
 
 proof fn nth_after_slot(slots: [Slot], sensor: Sensor, slot: Slot, n: Int, tick: Int) {
@@ -138,9 +115,7 @@ proof fn nth_after_slot(slots: [Slot], sensor: Sensor, slot: Slot, n: Int, tick:
 
   split_free(slots, 0, slot.offset, slot.finish)
   free_tick_counts(slots, tick, slot.finish)
-  free_tick_counts(slots, tick, slot.period)
   free_after_slot(slots, sensor, slot, tick)
-  prove not slot.covers(tick)
 }
 
 proof fn tiers_after_slot(
@@ -173,7 +148,6 @@ proof fn tiers_after_slot(
     is_nth_free(slots + [slot], n, nth_free(lower, last.used + n))
   } by {
     finds_nth_free(before, slots, sensor.cost + n)
-    prove is_nth_free(slots, sensor.cost + n, nth_free(lower, last.used + n))
     nth_after_slot(slots, sensor, slot, n, nth_free(lower, last.used + n))
   }
 }
@@ -189,8 +163,6 @@ proof fn first_slot_fits_alone(first: Sensor) {
   } else {
     every slot: Slot { not can_follow([], first, slot) }
   }
-
-  all_free_at_first(first.cost)
 }
 
 proof fn nothing_is_skipped(first: Sensor, step: Int, shortening: Int) {
@@ -201,11 +173,5 @@ proof fn nothing_is_skipped(first: Sensor, step: Int, shortening: Int) {
   spec base = longest - shortening
   claim every skipped: Ticks {
     if base - step < skipped < base { not is_tried(first, skipped) }
-  }
-
-  prove every skipped: Ticks {
-    if base - step < skipped < base { not is_tried(first, skipped) }
-  } by {
-    remainder_repeats(base - skipped, shortening, step)
   }
 }

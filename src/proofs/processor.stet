@@ -7,8 +7,6 @@ proof fn first_is_most_urgent(run: Processor) {
       and run.readings[first].ticks_needed > 0
       and every rank in 0..first { run.readings[rank].ticks_needed == 0 }
   }
-
-  heap_root_is_minimum(run.ready.items(), is_more_urgent)
 }
 
 // A reading's record stays true while others run, as long as they don't keep it waiting unfairly.
@@ -27,29 +25,9 @@ proof fn record_after_waiting(
   claim is_true_record(reading, rank, after, until)
 
   since = if reading.ticks_needed > 0 { reading.next_sampled_at } else { now }
-  no_ticks(after, rank, now, until)
   same_ticks(before, rank, after, rank, 0, now)
-  same_ticks(before, rank, after, rank, since, now)
-  split_ticks(after, rank, 0, now, until)
   split_ticks(after, rank, since, now, until)
-  prove every update in reading.history { after.ran(rank, reading.cost, update) } by {
-    same_ticks(before, rank, after, rank, update.sampled_at, update.finished_at)
-  }
-}
-
-proof fn every_record_after_rest(run: Processor, until: Time) {
-  require run.now <= until, run.ready.is_empty()
-  claim every rank, reading in run.readings { is_true_record(reading, rank, run.timeline, until) }
-  claim run.timeline.ticks_of(idle, 0, until) == run.free_ticks + until - run.now
-
-  all_ticks(run.timeline, idle, run.now, until)
-  split_ticks(run.timeline, idle, 0, run.now, until)
-  prove every rank, reading in run.readings {
-    is_true_record(reading, rank, run.timeline, until)
-  } by {
-    prove run.ready.items().count_of(rank) == 0
-    record_after_waiting(reading, rank, run.timeline, run.now, run.timeline, until)
-  }
+  prove every update in reading.history { after.ran(rank, reading.cost, update) }
 }
 
 proof fn record_after_work(
@@ -68,8 +46,6 @@ proof fn record_after_work(
   all_ticks(after, rank, now, stop)
   split_ticks(after, rank, 0, now, stop)
   split_ticks(after, rank, reading.next_sampled_at, now, stop)
-  prove every update in reading.history { after.ran(rank, reading.cost, update) }
-  prove after.is_held_for(rank, reading.next_sampled_at, stop)
 }
 
 spec fn has_worked(reading: Reading, now: Time, stop: Time, worked: Reading) -> Bool {
@@ -98,8 +74,6 @@ proof fn every_record_after_work(run: Processor, rank: Rank, stop: Time, worked:
 
   claim after.ticks_of(idle, 0, stop) == run.free_ticks
 
-  no_ticks(after, idle, run.now, stop)
-  split_ticks(after, idle, 0, run.now, stop)
   record_after_work(run.readings[rank], rank, run.timeline, run.now, stop, worked)
   prove every other, reading in run.readings {
     if other != rank { is_true_record(reading, other, after, stop) }

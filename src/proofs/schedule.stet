@@ -89,9 +89,7 @@ proof fn runs_what_plan_has(run: Processor, planner: Planner, from: Time, tick: 
   update =
     planner.booked[rank].first_where(each => each.sampled_at <= tick < each.finished_at) else never
   release = Release { at: update.sampled_at, rank }
-  prove planner.is_booked(release) and release.at >= from
   same_ticks(run.timeline, rank, plan, rank, release.at, tick)
-  no_ticks(plan, rank, tick, update.finished_at)
   split_ticks(plan, rank, release.at, tick, update.finished_at)
   runs_the_most_urgent(run, release, tick)
 }
@@ -122,7 +120,6 @@ proof fn finishes_as_booked(run: Processor, planner: Planner, from: Time, rank: 
 
   if reading.ticks_needed > 0 {
     (plan, start) = (planner.free.timeline, reading.next_sampled_at)
-    prove is_true_record(reading, rank, run.timeline, run.now)
     prove has_run(plan, rank, planner.sensors[rank], planner.booked[rank])
     prove run.releases.has(Release { at: start, rank })
     update = planner.booked[rank].first_where(each => each.sampled_at == start) else never
@@ -154,7 +151,6 @@ proof fn ready_for_next_release(run: Processor, planner: Planner) {
 
   claim next.rank < run.readings.size and run.readings[next.rank].ticks_needed == 0
 
-  prove planner.is_booked(next)
   ready_for_release(run, planner, 0, next)
 }
 
@@ -180,9 +176,7 @@ proof fn same_finish(a: Timeline, b: Timeline, rank: Rank, cost: Int, x: Update,
   claim x == y
 
   (sooner, later) = (min(x.finished_at, y.finished_at), max(x.finished_at, y.finished_at))
-  same_ticks(a, rank, b, rank, y.sampled_at, y.finished_at)
   split_ticks(a, rank, x.sampled_at, sooner, later)
-  no_ticks(a, rank, sooner, later)
 }
 
 proof fn same_updates(run: Processor, planner: Planner, rank: Rank) {
@@ -195,9 +189,7 @@ proof fn same_updates(run: Processor, planner: Planner, rank: Rank) {
   same_timeline(run, planner)
   prove is_true_record(reading, rank, run.timeline, run.now)
   prove has_run(plan, rank, planner.sensors[rank], booked)
-  prove every update in booked { update.finished_at <= planner.horizon }
   finishes_as_booked(run, planner, 0, rank)
-  prove reading.ticks_needed == 0
 
   prove every update in reading.history { booked.has(update) } by {
     prove run.releases.has(Release { at: update.sampled_at, rank })
@@ -208,8 +200,6 @@ proof fn same_updates(run: Processor, planner: Planner, rank: Rank) {
   prove every update in booked { reading.history.has(update) } by {
     prove planner.is_booked(Release { at: update.sampled_at, rank })
     prove was_sampled_at(reading, update.sampled_at)
-    twin = reading.history.first_where(each => each.sampled_at == update.sampled_at) else never
-    same_finish(run.timeline, plan, rank, reading.cost, twin, update)
   }
 
   same_members_sorted(reading.history, booked, (a, b) => a.sampled_at < b.sampled_at)
@@ -226,24 +216,6 @@ proof fn deferred_in_both(
   require every tick in 0..max_ticks { a.owner(tick) == b.owner(tick) }
   require is_deferred(a, rank, sensor, updates, horizon)
   claim is_deferred(b, rank, sensor, updates, horizon)
-
-  prove every update in updates { b.ran(rank, sensor.cost, update) } by {
-    same_ticks(a, rank, b, rank, update.sampled_at, update.finished_at)
-  }
-
-  prove has_run(b, rank, sensor, updates)
-}
-
-proof fn deferred_is_fresh(
-  timeline: Timeline,
-  rank: Rank,
-  sensor: Sensor,
-  updates: [Update],
-  horizon: Ticks,
-) {
-  require is_deferred(timeline, rank, sensor, updates, horizon)
-  require sensor.lifetime <= horizon < next_expiry(sensor, updates)
-  claim is_kept_fresh(updates, sensor.lifetime, horizon)
 }
 
 proof fn replay_is_valid(run: Processor, planner: Planner) {
@@ -256,8 +228,6 @@ proof fn replay_is_valid(run: Processor, planner: Planner) {
       and is_deferred(run.timeline, rank, planner.sensors[rank], reading.history, run.now)
   }
 
-  prove is_whole_replay(run, planner)
-
   same_timeline(run, planner)
   prove every rank, reading in run.readings {
     reading.ticks_needed == 0
@@ -267,7 +237,6 @@ proof fn replay_is_valid(run: Processor, planner: Planner) {
     (plan, sensor) = (planner.free.timeline, planner.sensors[rank])
     same_updates(run, planner, rank)
     deferred_in_both(plan, run.timeline, rank, sensor, reading.history, planner.horizon)
-    deferred_is_fresh(plan, rank, sensor, reading.history, planner.horizon)
   }
 }
 
@@ -282,15 +251,6 @@ proof fn interval_starts_clear(planner: Planner, miss: Miss) {
   require planner.is_true_miss(miss)
   claim miss.earliest <= miss.expiry
   claim miss.earliest == 0 or planner.free.timeline.owner(miss.earliest - 1) == miss.rank
-
-  rank = miss.rank
-  prove is_deferred(
-    planner.free.timeline,
-    rank,
-    planner.sensors[rank],
-    planner.booked[rank],
-    planner.horizon,
-  )
 }
 
 proof fn idle_before_first_release(run: Processor, from: Time) {
@@ -302,15 +262,6 @@ proof fn idle_before_first_release(run: Processor, from: Time) {
   }
 }
 
-proof fn idle_is_what_is_left(run: Processor, planner: Planner, from: Int, until: Int) {
-  require agrees(run, planner, from, until)
-  decreases until - from
-  claim run.timeline.ticks_of(idle, from, until)
-    == planner.free.timeline.ticks_left_for(run.readings.size, from, until)
-
-  if from < until { idle_is_what_is_left(run, planner, from, until - 1) }
-}
-
 proof fn conflict_is_true(conflict: Conflict, observer: Observer, planner: Planner, miss: Miss) {
   require has_come_to(planner, :missed(miss)), is_observer_of(observer, miss, planner.handed_out)
   require has_first_sensors(observer.run, planner), observer.run.now == miss.expiry
@@ -319,17 +270,13 @@ proof fn conflict_is_true(conflict: Conflict, observer: Observer, planner: Plann
 
   (run, plan, from, until) = (observer.run, planner.free.timeline, miss.earliest, miss.expiry)
   interval_starts_clear(planner, miss)
-  prove is_replay_of(run, planner, from)
   replay_agrees(run, planner, from, until)
   idle_before_first_release(run, from)
-  idle_is_what_is_left(run, planner, from, until)
   all_ticks(run.timeline, idle, 0, from)
-  split_ticks(run.timeline, idle, 0, from, until)
   prove every rank, reading in run.readings {
     reading.ticks_used == plan.ticks_of(rank, from, until)
   } by {
     prove is_true_record(reading, rank, run.timeline, run.now)
-    no_ticks(run.timeline, rank, 0, from)
     split_ticks(run.timeline, rank, 0, from, until)
     same_ticks(run.timeline, rank, plan, rank, from, until)
   }
