@@ -4,10 +4,12 @@ const roomy = 1_000_000
 
 fn planned(sensors: Sensors, horizon: Ticks, window: Size) -> (Outcome, List<Release>) {
   var planner = Planner.new(sensors, horizon, window)
-  var releases = List<Release>(), due = List<Release>()
+  var releases = List<Release>(), due = List<Release>(), most_held = 0
   loop {
     outcome = planner.advance(edit due)
     releases.extend(due)
+    most_held = max(most_held, due.size + planner.held.size)
+    if outcome is some(:planned(reported)) { expect reported == most_held }
     if outcome is some(last) { return (last, releases) }
   }
 }
