@@ -19,9 +19,11 @@
 3. Every tick goes to one update or is free, and the report's free time is what's really left.
 4. A deferred update is released as late as the more urgent updates allow.
 5. When no release can be found, the report names the sensor and the updates in its way.
-6. No more bookings are held than the window allows, however long the run.
+6. No more bookings are held than the window allows, and nothing else that's kept grows with the
+   length of the run.
 7. If only one of deferring and fixed periods works, I get that one. If both do, I get the one that
    leaves more free time.
+8. Fixed periods that are reported as valid keep every reading fresh however long I run them.
 
 ## Other rules
 - Among equal lifetimes the costlier sensor is more urgent, and then the one that's listed first.

@@ -48,7 +48,8 @@ The exit code is 0 for a valid schedule, 1 if none was found, 2 for bad input, a
 
 **"Valid" covers only the ticks that it names.** Deferred updates drift, and a heavy load can miss
 after hundreds of lifetimes, so set `--ticks` to as long as the schedule has to last. Fixed periods
-repeat exactly.
+last for ever, if each sensor is released at its offset in every period. Their greatest ages may
+then be higher than a short run reports, but never higher than the lifetimes.
 
 ## How it works
 A shorter lifetime is more urgent, and preempts a longer one. A sensor is sampled when its update is
@@ -63,22 +64,49 @@ With 300 sensors, ten million updates take about a second and a megabyte. Tens o
 sensors work too, at 1 to 4 microseconds an update.
 
 ## What's proved, checked and tested
-**Checked on every run.** The planners aren't proved, so a schedule is called valid only after it
-passes the replay. One that failed would stop the program, as a bug.
+The proofs start from the list of sensors that was read, and end at the numbers that the report is
+given. They hold for any number of sensors and any length of run. `solve` in src/schedule.stet has
+the main claims, and src/rules.stet and src/timetable.stet define their terms.
 
-**Proved,** of the updates that the replay records:
-- The chosen schedule has passed the replay, for the given lifetimes and costs and the whole run.
-- In a replay that passes, every update finishes by the time the previous sample expires. Each
-  reading is ready within one lifetime, and isn't stale in any tick after that.
-- An update is shared only once it has had its whole cost, and preemption doesn't change when it was
-  sampled. The greatest age of the samples that were replaced is exact.
+**Proved of the replay:**
+- Each tick goes to the most urgent update that's waiting, and is free only if none is. The times
+  that it records for sampling and finishing are the true ones, even if the update is preempted.
+- It passes exactly when each reading is ready within one lifetime, no sample outlives its lifetime,
+  and no update is left unfinished. The chosen schedule has passed it, for the whole run.
+- A reading's greatest age is exact, and counts the sample that's in use when the run ends.
 - The free time is the run's length less the cost of every update.
 
-It's also proved that the planner never holds more bookings than the window allows, and that if
+**Proved of deferring:**
+- In the replay, each first update is as early as the more urgent updates allow, and each later one
+  is as late. Released a tick later, it couldn't finish before the previous sample expired.
+- Planning and replaying always come to an end, without a crash, in a schedule that passes the
+  replay, a miss or a full window.
+- A miss is real: the more urgent updates leave fewer ticks than the cost, between the previous
+  update's finish and the expiry. No other miss has an earlier expiry. Each competitor's updates,
+  first release and ticks are right, and together they account for every tick that's missing.
+- However long the run, the planner holds no more bookings than the window allows, and at most one
+  more stretch of free time than it has bookings. It gives up only when the window is full.
+
+**Proved of fixed periods:**
+- Periods that fit keep every reading fresh in a run of any length, and not just the one that was
+  named. If no release is left out, the processor does exactly the same in each longest period.
+- They never fail their replay, and leave the free time that's reported.
+- Of the timetables that are built from each shortest period that's tried, the one that's kept leaves
+  the most free time. If none fits, the sensor that's named has no slot after the ones before it: no
+  multiple of their periods would keep it fresh on the first ticks that they leave.
+
+It's also proved that ranking the sensors loses none and puts shorter lifetimes first, and that if
 either method reports a schedule, the chosen one leaves at least as much free time.
 
-**Only tested,** against a model that goes a tick at a time: that deferred releases are as late as
-they can be, that the replay runs the most urgent update and records the right times, the age of the
-sample that's in use when the run ends, the sensor and the competitors in a miss, and that fixed
-periods fit. Reading the input and printing the report are tested by examples. Neither method finds
-every schedule that exists.
+**Checked on every run.** A schedule is still called valid only after it passes the replay. A miss's
+competitors are found by planning again, and the program stops, as a bug, unless that finds the same
+miss.
+
+**Only tested,** mostly against a model that goes a tick at a time, on up to 400 sensors:
+- That a modest window is enough, and that its size changes no release. The proofs would allow a
+  planner that filled its window sooner than it had to.
+- That choosing fixed periods and finding a miss's competitors never crash, and that those and the
+  replay of fixed periods come to an end.
+- Reading the input, the order among equal lifetimes, the report, `--list` and the exit codes.
+
+Time and memory in bytes were measured by hand. Neither method finds every schedule that exists.
