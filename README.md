@@ -91,9 +91,9 @@ the main claims, and src/rules.stet and src/timetable.stet define their terms.
 - Periods that fit keep every reading fresh in a run of any length, and not just the one that was
   named. If no release is left out, the processor does exactly the same in each longest period.
 - They never fail their replay, and leave the free time that's reported.
-- Of the timetables that are built from each shortest period that's tried, the one that's kept leaves
-  the most free time. If none fits, the sensor that's named has no slot after the ones before it: no
-  multiple of their periods would keep it fresh on the first ticks that they leave.
+- Of the timetables that are built from each shortest period that's tried, the one that's kept
+  leaves the most free time. If none fits, the sensor that's named has no slot after the ones before
+  it: no multiple of their periods would keep it fresh on the first ticks that they leave.
 
 It's also proved that ranking the sensors loses none and puts shorter lifetimes first, and that if
 either method reports a schedule, the chosen one leaves at least as much free time.
