@@ -7,6 +7,10 @@ test "reads sensors among comments, blank lines and Windows line ends" {
   ]
 }
 
+test "a comment ends at a lone carriage return" {
+  expect names_in("hood 20 3 # fume hood\rduct 4 3 # main duct\r") == "duct hood"
+}
+
 test "orders by lifetime, then by greater cost, then as given" {
   expect names_in("slow 30 9\nz 10 1\na 10 1\ncostly 10 2") == "costly z a slow"
 }
