@@ -11,6 +11,27 @@ test "a comment ends at a lone carriage return" {
   expect names_in("hood 20 3 # fume hood\rduct 4 3 # main duct\r") == "duct hood"
 }
 
+type LineKind = sensor | noted_sensor | comment | blank
+
+test "every line is read and counted, however it ends" (lines: List<(LineKind, u8)>) {
+  ends: List<Text> = ["\n", "\r\n", "\r", "\u{85}", "\u{2028}", "\u{2029}"]
+  var input = "", names = List<Text>()
+  for i, (kind, end) in lines {
+    input.add(match kind {
+      :sensor => "s{i} 9 1"
+      :noted_sensor => "s{i} 9 1 # was 8 1"
+      :comment => "# s{i} 9 1"
+      :blank => " "
+    })
+
+    input.add(ends[end % ends.size])
+    if kind is :sensor | :noted_sensor { names.push("s{i}") }
+  }
+
+  expect names_in(input + "last 9 1") == (names + ["last"]).join(" ")
+  expect parse(input + "last 9") fails :bad_line(number, :wrong_fields) and number == lines.size + 1
+}
+
 test "orders by lifetime, then by greater cost, then as given" {
   expect names_in("slow 30 9\nz 10 1\na 10 1\ncostly 10 2") == "costly z a slow"
 }
