@@ -31,7 +31,7 @@ pub type Sensors = List<Sensor> where it.size > 0
 // Reads lines of the form `NAME LIFETIME COST`, and returns the sensors with the most urgent first.
 pub fn parse(input: [u8]) -> Sensors {
   var sensors = List<Sensor>(), names = Set<Text>(), line_number = 0
-  for line in (input.strip_prefix("\u{feff}") else input).split('\n') {
+  for line in with_plain_line_ends(input.strip_prefix("\u{feff}") else input).split('\n') {
     line_number += 1
     (content, _) = line.cut('#')
     if content.trim().is_empty() { continue }
@@ -43,6 +43,13 @@ pub fn parse(input: [u8]) -> Sensors {
   }
 
   Sensors.of(by_urgency(sensors)) else fail InputError.no_sensors
+}
+
+// A comment stops at any kind of line end, or it would hide the sensors after it.
+fn with_plain_line_ends(input: [u8]) -> List<u8> {
+  var plain = input.replace("\r\n", "\n")
+  for end in ["\r", "\u{85}", "\u{2028}", "\u{2029}"] { plain = plain.replace(end, "\n") }
+  plain
 }
 
 // A shorter lifetime is more urgent. Among equals, the costlier update has less room to move, so it
