@@ -52,5 +52,10 @@ test "names the line that's wrong" {
   expect parse(concat([[0xff], " 9 1"])) fails :bad_line(1, :not_utf8)
 }
 
+test "files that were joined can each begin with a byte-order mark" {
+  expect names_in("\u{feff}hood 20 3\n\u{feff}duct 30 3\n\u{feff}# Room 2\n") == "hood duct"
+  expect parse("hood 20 3\n\u{feff}hood 30 3") fails :bad_line(2, :repeated_name)
+}
+
 expect parse("") fails :no_sensors
 expect parse("# only a comment\n") fails :no_sensors
