@@ -57,5 +57,20 @@ test "files that were joined can each begin with a byte-order mark" {
   expect parse("hood 20 3\n\u{feff}hood 30 3") fails :bad_line(2, :repeated_name)
 }
 
+test "no name is blank in the report, or the same as another but for what can't be seen" {
+  hidden = each("\u{feff}", "\u{200b}", "\u{200d}", "\u{2060}", "\u{ad}", "\u{fe0f}")
+  space = each("", "\u{a0}", "\u{3000}")
+  (start, end) = each(("", "düse"), ("dü", "se"), ("düse", ""), ("du\u{308}", "se"))
+  twin = "{start}{hidden}{end}{space}"
+  expect parse("düse 9 1\n{twin} 8 1") fails :bad_line(2, :repeated_name)
+  expect parse("{twin} 9 1\ndüse 8 1") fails :bad_line(2, :repeated_name)
+  expect parse(" {hidden}{space} 9 1") fails :bad_line(1, :unprintable)
+}
+
+test "names that look different are kept as they were written" {
+  names: List<Text> = ["düse", "duse", "Düse", "du\u{308}sen", "温度", "ab\u{200c}c", "a\u{a0}bc"]
+  expect names_in(names.map(name => "{name} 9 1").join("\n")) == names.join(" ")
+}
+
 expect parse("") fails :no_sensors
 expect parse("# only a comment\n") fails :no_sensors
