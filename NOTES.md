@@ -28,8 +28,10 @@
 ## Other rules
 - Among equal lifetimes the costlier sensor is more urgent, and then the one that's listed first.
   Reports list sensors in that order.
-- Lifetimes, costs and `--ticks` are whole numbers from 1 to 10^18. Names are unique and printable.
-- A line ends at LF, CR LF, a lone CR, U+0085, U+2028 or U+2029.
+- Lifetimes, costs and `--ticks` are whole numbers from 1 to 10^18.
+- Names are printable and unique. Case counts, but invisible characters, spaces at either end and
+  the way that an accent is encoded don't make a name different.
+- A line ends at LF, CR LF, a lone CR, U+0085, U+2028 or U+2029. It may begin with a byte-order mark.
 - A cost that's too large for its own lifetime is a sensor with no release, and not bad input.
 - Without `--ticks`, a run of more than about 10^8 updates or 10^18 ticks is refused with a request
   for `--ticks`.

@@ -1,4 +1,5 @@
 // The list of sensors, and the order of urgency that every schedule follows.
+import unicode
 
 // Any two times or durations add up to an Int.
 pub const max_ticks = 1_000_000_000_000_000_000
@@ -31,14 +32,15 @@ pub type Sensors = List<Sensor> where it.size > 0
 // Reads lines of the form `NAME LIFETIME COST`, and returns the sensors with the most urgent first.
 pub fn parse(input: [u8]) -> Sensors {
   var sensors = List<Sensor>(), names = Set<Text>(), line_number = 0
-  for line in with_plain_line_ends(input.strip_prefix("\u{feff}") else input).split('\n') {
+  for line in with_plain_line_ends(input).split('\n') {
     line_number += 1
-    (content, _) = line.cut('#')
+
+    // Any line may have been the first of its file, and so have a byte-order mark.
+    (content, _) = (line.strip_prefix("\u{feff}") else line).cut('#')
     if content.trim().is_empty() { continue }
 
     sensor = parse_sensor(content) catch mistake { fail InputError.bad_line(line_number, mistake) }
-    if names.has(sensor.name) { fail InputError.bad_line(line_number, :repeated_name) }
-    names.add(sensor.name)
+    if not names.add(as_seen(sensor.name)) { fail InputError.bad_line(line_number, :repeated_name) }
     sensors.push(sensor)
   }
 
@@ -65,12 +67,23 @@ fn parse_sensor(line: [u8]) -> Sensor {
   text = line.utf8() else fail Mistake.not_utf8
   [name, lifetime, cost] = text.words().list() else fail Mistake.wrong_fields
   if name.char_list().any(char => char.is_unsafe_to_print()) { fail Mistake.unprintable }
+  if as_seen(name).is_empty() { fail Mistake.unprintable }
 
   Sensor {
     name,
     lifetime: parse_ticks(lifetime) else fail Mistake.bad_lifetime,
     cost: parse_ticks(cost) else fail Mistake.bad_cost,
   }
+}
+
+// What a reader sees of a name. Unlike `unicode.name_key`, this keeps "P1" and "p1" apart.
+fn as_seen(name: Str) -> Text {
+  var visible = ""
+  for char in name.chars {
+    if not unicode.is_default_ignorable(char) { visible.push_char(char) }
+  }
+
+  unicode.nfc(unicode.trim(visible))
 }
 
 fn parse_ticks(word: Str) -> Ticks? { Ticks.of(try word.parse_digits(10)) }
