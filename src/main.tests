@@ -126,6 +126,13 @@ test "still names the competitors when the window is too short to find them" wit
   })
 }
 
+test "a larger window doesn't lose a schedule that a smaller one found" with scenarios {
+  with_tool(() => {
+    result = run_command("--window {each(8, 9)}", input: "a 8 2\nb 9 2\nc 13 2\nd 13 1")
+    expect result.stdout.starts_with("Valid for 1300 ticks, with deferred updates.")
+  })
+}
+
 test "lists the chosen schedule's updates as they finish" with scenarios {
   with_tool(() => {
     expect run_command("lab --list --ticks 20") == CommandResult {
