@@ -159,8 +159,9 @@ pub fn Planner.advance(edit self, edit due: List<Release>) -> Outcome? {
     @is_true_miss(miss) and @is_earliest_miss(miss) and @free.forgotten >= miss.expiry
   }
 
-  // It gives up only when the window is full of real bookings, and it comes to an end.
+  // It gives up only when one more tick overfills the window, and it comes to an end.
   claim if result is some(:window_full) { @held.size == @window < @horizon }
+  claim if result is some(:window_full) { @edge <= old @edge + 1 }
   claim if result is none { old @edge < @edge < @horizon }
   claim terminates
 

@@ -76,7 +76,33 @@ test "matches the model on hundreds of sensors, in long strides and short ones" 
   sensors = model.controller_sensors(u64(percent), percent)
   horizon = 6 * sensors[sensors.size - 1].lifetime
   expect check_against_model(sensors, horizon, roomy)
+  expect check_against_model(sensors, horizon, least_window(sensors, horizon))
   _ = check_against_model(sensors, horizon, each(1, 2) * sensors.size)
+}
+
+// The most bookings that are held if the edge only ever moves by a tick.
+fn least_window(sensors: Sensors, horizon: Ticks) -> Size {
+  var planner = Planner.new(sensors, horizon, roomy), most_held = 0
+  for edge in 1..=horizon {
+    settled = planner.book_until(edge) catch WindowFull { panic("the window is roomy") }
+    most_held = max(most_held, planner.held.size)
+
+    end = planner.first_miss?.expiry else horizon
+    var due = List<Release>()
+    planner.take_releases_before(min(settled, end), edit due)
+    if settled >= end { break }
+  }
+
+  most_held
+}
+
+test "any window is enough that would be for a tick at a time" (seed: u64, spare: u8) {
+  sensors = random_sensors(seed, 20)
+  horizon = 3 * sensors[sensors.size - 1].lifetime
+  least = least_window(sensors, horizon)
+  for window in [least, least + 1, least + 2, least + spare] {
+    expect check_against_model(sensors, horizon, window)
+  }
 }
 
 test "an update that costs more than its lifetime misses at once" {
