@@ -40,7 +40,8 @@
 - A sample that's in use when the run ends counts toward the greatest age.
 - Of several misses, the one with the earliest expiry is reported, and then the most urgent.
 - The planner books ahead in batches, so the bookings that it held are no minimum: a smaller
-  `--window` may do. The window's size never changes a deferred release.
+  `--window` may do. If a window is enough, so is every larger one, and its size never changes a
+  deferred release.
 - Fixed periods try up to 256 values of the shortest period, and keep the one with the most free time.
 - Percentages are rounded down.
 - With `--list` and no schedule, the report goes to standard error.

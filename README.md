@@ -85,7 +85,8 @@ the main claims, and src/rules.stet and src/timetable.stet define their terms.
   update's finish and the expiry. No other miss has an earlier expiry. Each competitor's updates,
   first release and ticks are right, and together they account for every tick that's missing.
 - However long the run, the planner holds no more bookings than the window allows, and at most one
-  more stretch of free time than it has bookings. It gives up only when the window is full.
+  more stretch of free time than it has bookings. It gives up only when looking one more tick
+  ahead would overfill the window.
 
 **Proved of fixed periods:**
 - Periods that fit keep every reading fresh in a run of any length, and not just the one that was
@@ -103,8 +104,8 @@ competitors are found by planning again, and the program stops, as a bug, unless
 miss.
 
 **Only tested,** mostly against a model that goes a tick at a time, on up to 400 sensors:
-- That a modest window is enough, and that its size changes no release. The proofs would allow a
-  planner that filled its window sooner than it had to.
+- That a modest window is enough, that every larger one is too, and that its size changes no
+  release. The proofs would allow a planner that looked further ahead than it had to.
 - That choosing fixed periods and finding a miss's competitors never crash, and that those and the
   replay of fixed periods come to an end.
 - Reading the input, the order among equal lifetimes, the report, `--list` and the exit codes.

@@ -166,14 +166,38 @@ pub fn Planner.advance(edit self, edit due: List<Release>) -> Outcome? {
   claim terminates
 
   due.clear()
-  edge = min(@edge + @stride(), @horizon)
-  settled = @book_until(edge) catch WindowFull { return :window_full }
+  settled = @book_stride() catch WindowFull { return :window_full }
   @most_held = max(@most_held, @held.size)
 
   end = @first_miss?.expiry else @horizon
   @take_releases_before(min(settled, end), edit due)
   if settled < end { return none }
   if @first_miss is some(miss) { :missed(miss) } else { :planned(@most_held) }
+}
+
+// Books one stride. Its length is a guess, and updates come in bursts, so a stride that overfills
+// the window is undone and halved.
+fn Planner.book_stride(edit self) -> Time {
+  claim @handed_out == old @handed_out
+  claim if succeeds {
+    result == @edges[@pending.size] and (old @edge < @edge < @horizon or result == @horizon)
+  }
+
+  claim if fails { @held.size == @window < @horizon and @edge <= old @edge + 1 }
+
+  before = copy self
+  var length = min(@stride(), @horizon - @edge)
+  loop {
+    invariant identical(self, before) and (length > 0 or @edge == @horizon)
+    decreases length
+
+    return @book_until(@edge + length) catch WindowFull {
+      if length <= 1 { fail WindowFull {} }
+      self = before
+      length /= 2
+      continue
+    }
+  }
 }
 
 // How far to move the edge. A stride visits every sensor and every held booking, so it should book

@@ -105,6 +105,15 @@ test "any window is enough that would be for a tick at a time" (seed: u64, spare
   }
 }
 
+test "the least window is still enough when ticks are far shorter" {
+  sensors = random_sensors(u64(each(0..30)), 8)
+  horizon = 3 * sensors[sensors.size - 1].lifetime
+  scale = 1_000_000_000_000_003
+  finer = sensors_of(sensors.map(sensor => (sensor.lifetime * scale, sensor.cost * scale)))
+  expect planned(finer, horizon * scale, least_window(sensors, horizon)).1
+    == planned(finer, horizon * scale, roomy).1
+}
+
 test "an update that costs more than its lifetime misses at once" {
   expect planned(sensors_of([(3, 4)]), 100, roomy).0
     == :missed(Miss { rank: 0, earliest: 0, expiry: 3, free_ticks: 3 })
