@@ -126,6 +126,14 @@ test "still names the competitors when the window is too short to find them" wit
   })
 }
 
+test "a slow sensor doesn't hide a miss behind a full window" with scenarios {
+  with_tool(() => {
+    urgent = "hood 4 1\nduct 8 2\nroom 12 3\n"
+    expect run_command("--window 100", input: urgent + "log 10000 500")
+      == run_command("--window 100", input: urgent)
+  })
+}
+
 test "a larger window doesn't lose a schedule that a smaller one found" with scenarios {
   with_tool(() => {
     result = run_command("--window {each(8, 9)}", input: "a 8 2\nb 9 2\nc 13 2\nd 13 1")
