@@ -159,6 +159,9 @@ pub fn Planner.advance(edit self, edit due: List<Release>) -> Outcome? {
     @is_true_miss(miss) and @is_earliest_miss(miss) and @free.forgotten >= miss.expiry
   }
 
+  // It doesn't plan on past a miss that it knows to be the earliest.
+  claim if result is none and @first_miss is some(miss) { not @is_earliest_miss(miss) }
+
   // It gives up only when one more tick overfills the window, and it comes to an end.
   claim if result is some(:window_full) { @held.size == @window < @horizon }
   claim if result is some(:window_full) { @edge <= old @edge + 1 }

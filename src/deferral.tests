@@ -124,6 +124,19 @@ test "a starved sensor is a miss, and doesn't fill the window" {
     == :missed(Miss { rank: 1, earliest: 0, expiry: 5000, free_ticks: 0 })
 }
 
+test "a miss is found just the same with a slow sensor added" (seed: u64, share: u8) {
+  sensors = random_sensors(seed, 8)
+  horizon = 20_000
+  :missed(miss) = planned(sensors, horizon, roomy).0 else return
+
+  // The slow sensor's first update holds back every release, so leave room for those before the
+  // miss.
+  window = miss.expiry + 300
+  pairs = sensors.map(sensor => (Int(sensor.lifetime), Int(sensor.cost)))
+  with_slow = sensors_of(pairs + [(horizon, 1 + 50 * Int(share))])
+  expect planned(with_slow, horizon, window).0 == :missed(miss)
+}
+
 test "a short window is enough for a long run" {
   (outcome, releases) = planned(sensors_of([(5, 1), (10, 2), (20, 2)]), 20_000, 12)
   expect outcome is :planned(_) and releases.size > 8000
