@@ -86,7 +86,7 @@ the main claims, and src/rules.stet and src/timetable.stet define their terms.
   first release and ticks are right, and together they account for every tick that's missing.
 - However long the run, the planner holds no more bookings than the window allows, and at most one
   more stretch of free time than it has bookings. It gives up only when looking one more tick
-  ahead would overfill the window.
+  ahead would overfill the window, and it stops as soon as it knows the earliest miss.
 
 **Proved of fixed periods:**
 - Periods that fit keep every reading fresh in a run of any length, and not just the one that was

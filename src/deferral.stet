@@ -151,7 +151,7 @@ pub fn Planner.new(sensors: Sensors, horizon: Ticks, window: Size) -> Planner {
 // there are more to come.
 //
 // A sensor that misses books nothing more. The miss with the earliest expiry is the one returned,
-// along with the last releases before that expiry.
+// as soon as it's known, along with the booked releases before that expiry.
 pub fn Planner.advance(edit self, edit due: List<Release>) -> Outcome? {
   claim @handed_out == old @handed_out + due and due.size <= @window
   claim if result is some(:planned(_)) { @is_complete() and @free.forgotten >= @horizon }
@@ -169,7 +169,8 @@ pub fn Planner.advance(edit self, edit due: List<Release>) -> Outcome? {
   claim terminates
 
   due.clear()
-  settled = @book_stride() catch WindowFull { return :window_full }
+  var settled = @book_stride() catch WindowFull { return :window_full }
+  if @first_miss is some(miss) and @is_nothing_due_before(miss) { settled = @stop_booking() }
   @most_held = max(@most_held, @held.size)
 
   end = @first_miss?.expiry else @horizon
@@ -313,6 +314,30 @@ fn Planner.book(edit self, rank: Rank, deadline: Time) {
     booking_is_deferred(before, rank, room, finish)
     booking_spares_others(before, rank, room)
   }
+}
+
+fn Planner.is_nothing_due_before(self, miss: Miss) -> Bool {
+  proved require @first_miss == miss
+  claim result == @is_earliest_miss(miss)
+
+  for rank, next in @pending {
+    if next.expiry is some(expiry) and (expiry, rank) < (miss.expiry, miss.rank) { return false }
+  }
+
+  true
+}
+
+// Drops the updates that are due after the earliest miss, so that they hold back no releases.
+// Returns the time before which no later booking can reach.
+fn Planner.stop_booking(edit self) -> Time {
+  proved require @first_miss is some(miss) and @is_earliest_miss(miss)
+  claim result == @edges[@pending.size] == @edge == old @edge
+  claim @first_miss == old @first_miss and @booked == old @booked
+  claim @handed_out == old @handed_out
+
+  @pending = @pending.map(next => Pending { ..next, expiry: none })
+  @edges = proof_only(@edges.map(_ => @edge))
+  @edge
 }
 
 fn earlier(first: Miss?, miss: Miss) -> Miss {

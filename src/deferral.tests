@@ -18,6 +18,19 @@ fn times_of(releases: [Release], rank: Rank) -> List<Time> {
   releases.filter(release => release.rank == rank).map(release => release.at)
 }
 
+// After a miss, the planner needn't book less urgent updates that aren't due before it.
+fn needed(releases: [Release], sensors: Sensors, outcome: Outcome) -> List<Release> {
+  :missed(miss) = outcome else return releases
+
+  var kept = List<Release>(), expiries = sensors.map(sensor => Int(sensor.lifetime))
+  for release in releases {
+    if release.rank <= miss.rank or expiries[release.rank] < miss.expiry { kept.push(release) }
+    expiries[release.rank] = release.at + sensors[release.rank].lifetime
+  }
+
+  kept
+}
+
 // Returns false if the window was too short to finish. What came out until then must still be
 // right.
 fn check_against_model(sensors: Sensors, horizon: Ticks, window: Size) -> Bool {
@@ -34,7 +47,9 @@ fn check_against_model(sensors: Sensors, horizon: Ticks, window: Size) -> Bool {
     return false
   }
 
-  expect releases == expected
+  handed_out = Set.of(releases)
+  expect releases == expected.filter(release => handed_out.has(release))
+  expect needed(releases, sensors, outcome) == needed(expected, sensors, outcome)
   if schedule.shortfall is some(short) {
     expect outcome == :missed(Miss {
       rank: short.rank,
@@ -86,6 +101,7 @@ fn least_window(sensors: Sensors, horizon: Ticks) -> Size {
   for edge in 1..=horizon {
     settled = planner.book_until(edge) catch WindowFull { panic("the window is roomy") }
     most_held = max(most_held, planner.held.size)
+    if planner.first_miss is some(miss) and planner.is_nothing_due_before(miss) { break }
 
     end = planner.first_miss?.expiry else horizon
     var due = List<Release>()
@@ -110,8 +126,10 @@ test "the least window is still enough when ticks are far shorter" {
   horizon = 3 * sensors[sensors.size - 1].lifetime
   scale = 1_000_000_000_000_003
   finer = sensors_of(sensors.map(sensor => (sensor.lifetime * scale, sensor.cost * scale)))
-  expect planned(finer, horizon * scale, least_window(sensors, horizon)).1
-    == planned(finer, horizon * scale, roomy).1
+  (outcome, releases) = planned(finer, horizon * scale, least_window(sensors, horizon))
+  (roomy_outcome, roomy_releases) = planned(finer, horizon * scale, roomy)
+  expect outcome == roomy_outcome or (outcome, roomy_outcome) is (:planned(_), :planned(_))
+  expect needed(releases, finer, outcome) == needed(roomy_releases, finer, outcome)
 }
 
 test "an update that costs more than its lifetime misses at once" {
