@@ -48,6 +48,10 @@ check_schedule 'fixed periods' 4000000 light --window 50
 "$PROGRAM" light --ticks 100000000 --window 1000 > report
 grep -q 'with deferred updates' report
 
+# More sensors than the window has bookings, whose first updates all come in one burst.
+awk 'BEGIN { for (i = 0; i < 70000; i++) print "s" i, 10000000 + i * 7919 % 10000001, 1 + i % 20 }' > many
+check_schedule 'deferred updates' 200000000 many
+
 # This load holds for two million ticks before its updates drift together.
 sensors 480 > overloaded
 code=0
