@@ -91,10 +91,7 @@ pub fn FreeTime.latest_room(self, from: Time, until: Time, wanted: Ticks) -> Roo
     if end <= from { break }
 
     start = max(gap.start, max(from, end - (wanted - found)))
-    proof {
-      all_ticks(@timeline, idle, start, end)
-      split_ticks(@timeline, idle, start, end, until)
-    }
+    proof { all_ticks(@timeline, idle, start, end) }
 
     found += end - start
     first_gap -= 1

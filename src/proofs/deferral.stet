@@ -166,8 +166,6 @@ proof fn booking_is_deferred(planner: Planner, rank: Rank, room: Room, finish: T
   no_ticks(before, idle, finish, room.until)
   split_ticks(before, idle, room.start, finish, room.until)
   same_ticks(before, idle, after, rank, room.start, finish)
-  prove every each in updates { each.finished_at <= room.start }
-  prove every each in updates { after.ran(rank, sensor.cost, each) }
   if next.earliest == 0 {
     split_ticks(before, idle, 0, room.start, room.until)
     no_ticks(before, idle, 0, room.start)

@@ -184,8 +184,6 @@ proof fn reading_stays_fresh(run: Processor, slots: [Slot], sensors: [Sensor], r
 
   (slot, sensor, history) = (slots[rank], sensors[rank], reading.history)
   last = run.now + slot.period - sensor.lifetime
-  prove can_follow(slots[..rank], sensor, slot)
-    and is_true_record(reading, rank, run.timeline, run.now)
   finishes_in_its_slot(run, slots, sensors, rank)
   prove every update in history {
     update.sampled_at % slot.period == slot.offset and update.sampled_at <= last

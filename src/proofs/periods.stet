@@ -37,6 +37,8 @@ proof fn finds_nth_free(tiers: [Tier], slots: [Slot], n: Int) {
   shift = periods * last.period
   free_in_periods(slots, last.period, periods)
   tick_repeats(slots, shift, within)
+
+  // After whole periods, the rest has as many free ticks as it did in the first.
   free_repeats(slots, shift, 0, within)
   split_free(slots, 0, shift, shift + within)
 }
@@ -64,7 +66,6 @@ proof fn only_the_period_can_vary(tiers: [Tier], slots: [Slot], sensor: Sensor, 
   split_free(slots, 0, other.offset, other.finish)
   split_free(slots, 0, other.finish, other.period)
   prove sensor.cost <= multiple * last.free and last.free > 0
-  prove multiple <= sensor.lifetime / last.period
 
   finds_nth_free(tiers, slots, 0)
   finds_nth_free(tiers, slots, sensor.cost - 1)
@@ -102,7 +103,6 @@ proof fn free_after_slot(slots: [Slot], sensor: Sensor, slot: Slot, time: Int) {
 
   more = slots + [slot]
   none_free(slots, 0, slot.offset)
-  prove every tick in 0..slot.period { slot.covers(tick) == (slot.offset <= tick < slot.finish) }
   none_free(more, 0, slot.finish)
   same_free(slots, more, slot.finish, time)
   split_free(more, 0, slot.finish, time)

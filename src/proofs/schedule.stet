@@ -124,7 +124,6 @@ proof fn finishes_as_booked(run: Processor, planner: Planner, from: Time, rank: 
     prove run.releases.has(Release { at: start, rank })
     update = planner.booked[rank].first_where(each => each.sampled_at == start) else never
     replay_agrees(run, planner, from, run.now)
-    same_ticks(run.timeline, rank, plan, rank, start, run.now)
     if update.finished_at <= run.now { split_ticks(plan, rank, start, update.finished_at, run.now) }
   }
 }
@@ -276,8 +275,6 @@ proof fn conflict_is_true(conflict: Conflict, observer: Observer, planner: Plann
   prove every rank, reading in run.readings {
     reading.ticks_used == plan.ticks_of(rank, from, until)
   } by {
-    prove is_true_record(reading, rank, run.timeline, run.now)
-    split_ticks(run.timeline, rank, 0, from, until)
     same_ticks(run.timeline, rank, plan, rank, from, until)
   }
 }
