@@ -12,6 +12,19 @@
   covers the ticks that the report names, and a longer run may still find a sensor with no release.
 - **When do fixed periods work "better"?** Here: when deferring finds no release or outgrows its
   window, or when they leave strictly more free ticks.
+- **Does the controller stop when the run ends?** Here it does, so updates that the run doesn't need
+  aren't counted. `a 11 3`, `b 14 3`, `c 30 4` with `--ticks 30 --window 0` reports 16.66% left, of
+  periods that take every tick if they go on. `a 6 1`, `b 7 1`, `c 7 1`, `d 8 1`, `e 9 2` is valid
+  with `--ticks 20`, though a longer run misses at tick 20. The alternative is to plan past the end,
+  and count all that's released before it.
+- **Is it worth searching for fixed periods that only just fit?** Here at most 256 shortest periods
+  are tried. `a 9 2`, `b 10 4` has a schedule, and `a 9000 2000`, `b 10000 4000` gets none. Nearly
+  all that are lost this way would leave no time for other work. Trying more would find more of
+  them, and take longer in proportion.
+- **Should a window that's only just enough count as outgrown?** Here it doesn't, by rule 7, but the
+  planner then books a few updates at a time. `a 3 1`, `b 400000 65400` takes over a minute, and 3
+  seconds with `--window 131072`. The alternative is to give up when the window is, say, 99% full,
+  which is quick but loses those schedules.
 
 ## Rules that must always hold
 1. If the report says valid, every update finishes before the previous sample expires.
@@ -22,7 +35,7 @@
 6. No more bookings are held than the window allows, and nothing else that's kept grows with the
    length of the run.
 7. If only one of deferring and fixed periods works, I get that one. If both do, I get the one that
-   leaves more free time.
+   leaves more free time. Fixed periods "work" if one of those that are tried fits.
 8. Fixed periods that are reported as valid keep every reading fresh however long I run them.
 
 ## Other rules

@@ -51,6 +51,14 @@ after hundreds of lifetimes, so set `--ticks` to as long as the schedule has to 
 last for ever, if each sensor is released at its offset in every period. Their greatest ages may
 then be higher than a short run reports, but never higher than the lifetimes.
 
+**The time left is for that run alone.** A run leaves out the last updates that it doesn't need, so
+a controller that keeps going has less, by up to one update of each sensor. Fixed periods that take
+every tick can still show a few as left.
+
+**Leave the window some room.** It has to hold all the updates that may preempt a long one, and up
+to one for each sensor at the start. One that's only just enough gives the same schedule, but can
+take minutes in place of seconds. If a run is slow, double `--window`.
+
 ## How it works
 A shorter lifetime is more urgent, and preempts a longer one. A sensor is sampled when its update is
 released, and the sample is shared when the update finishes.
@@ -85,8 +93,9 @@ the main claims, and src/rules.stet and src/timetable.stet define their terms.
   update's finish and the expiry. No other miss has an earlier expiry. Each competitor's updates,
   first release and ticks are right, and together they account for every tick that's missing.
 - However long the run, the planner holds no more bookings than the window allows, and at most one
-  more stretch of free time than it has bookings. It gives up only when looking one more tick
-  ahead would overfill the window, and it stops as soon as it knows the earliest miss.
+  more stretch of free time than it has bookings. So does the one copy that it keeps to undo a step.
+- It gives up only when looking one more tick ahead would overfill the window, and it takes no
+  further step once it knows the earliest miss.
 
 **Proved of fixed periods:**
 - Periods that fit keep every reading fresh in a run of any length, and not just the one that was
@@ -108,6 +117,9 @@ miss.
   release. The proofs would allow a planner that looked further ahead than it had to.
 - That choosing fixed periods and finding a miss's competitors never crash, and that those and the
   replay of fixed periods come to an end.
+- The report's count of the most bookings held.
 - Reading the input, the order among equal lifetimes, the report, `--list` and the exit codes.
 
 Time and memory in bytes were measured by hand. Neither method finds every schedule that exists.
+With lifetimes above about 500 ticks only some fixed periods are tried, so a very heavy load can fit
+in milliseconds and not in microseconds.
