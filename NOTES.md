@@ -20,7 +20,7 @@
 - **Is it worth searching for fixed periods that only just fit?** Here at most 256 shortest periods
   are tried. `a 9 2`, `b 10 4` has a schedule, and `a 9000 2000`, `b 10000 4000` gets none. Nearly
   all that are lost this way would leave no time for other work. Trying more would find more of
-  them, and take longer in proportion.
+  them, and take longer in proportion. Until then, rule 7 covers only the periods that are tried.
 - **Should a window that's only just enough count as outgrown?** Here it doesn't, by rule 7, but the
   planner then books a few updates at a time. `a 3 1`, `b 400000 65400` takes over a minute, and 3
   seconds with `--window 131072`. The alternative is to give up when the window is, say, 99% full,
@@ -35,7 +35,7 @@
 6. No more bookings are held than the window allows, and nothing else that's kept grows with the
    length of the run.
 7. If only one of deferring and fixed periods works, I get that one. If both do, I get the one that
-   leaves more free time. Fixed periods "work" if one of those that are tried fits.
+   leaves more free time.
 8. Fixed periods that are reported as valid keep every reading fresh however long I run them.
 
 ## Other rules

@@ -52,12 +52,12 @@ last for ever, if each sensor is released at its offset in every period. Their g
 then be higher than a short run reports, but never higher than the lifetimes.
 
 **The time left is for that run alone.** A run leaves out the last updates that it doesn't need, so
-a controller that keeps going has less, by up to one update of each sensor. Fixed periods that take
+a controller that keeps going has less, by an update or two of each sensor. Fixed periods that take
 every tick can still show a few as left.
 
-**Leave the window some room.** It has to hold all the updates that may preempt a long one, and up
-to one for each sensor at the start. One that's only just enough gives the same schedule, but can
-take minutes in place of seconds. If a run is slow, double `--window`.
+**Leave the window some room.** It has to hold all the updates that may preempt a long one, and
+those of sensors that fall due together. One that's only just enough gives the same schedule, but
+can take minutes in place of seconds. If a run is slow, double `--window`.
 
 ## How it works
 A shorter lifetime is more urgent, and preempts a longer one. A sensor is sampled when its update is
