@@ -1,44 +1,56 @@
 # Notes
 
 ## Open questions
-- **Is a reading whose age equals its lifetime still good?** The spec says both "within its allowed
-  age" and "before the previous sample expires". Here a sample taken at tick s with lifetime L serves
-  ticks s to s + L - 1, and its replacement is ready for tick s + L. So the greatest age may equal
-  the lifetime, but no tick uses a stale reading. For a tick of margin, give a lifetime one shorter.
-- **How does the controller start?** The spec doesn't say. Here there are no readings at tick 0. Each
-  sensor's first update runs as early as the more urgent ones allow, and must finish within one
-  lifetime. Only the later updates are deferred.
-- **For how long must a schedule be valid?** A deferred schedule needn't repeat soon, so "valid"
-  covers the ticks that the report names, and a longer run may still find a sensor with no release.
-- **When do fixed periods work "better"?** Here: when deferring finds no release or outgrows its
-  window, or when they leave strictly more free ticks.
-- **Does the controller stop when the run ends?** Here it does, so updates that the run doesn't need
-  aren't counted. `a 11 3`, `b 14 3`, `c 30 4` with `--ticks 30 --window 0` reports 16.66% left, of
-  periods that take every tick if they go on. `a 6 1`, `b 7 1`, `c 7 1`, `d 8 1`, `e 9 2` is valid
-  with `--ticks 20`, though a longer run misses at tick 20. The alternative is to plan past the end,
-  and count all that's released before it.
-- **Is it worth searching for fixed periods that only just fit?** Here at most 256 shortest periods
-  are tried. `a 9 2`, `b 10 4` has a schedule, and `a 9000 2000`, `b 10000 4000` gets none. Nearly
-  all that are lost this way would leave no time for other work. Trying more would find more of
-  them, and take longer in proportion. Until then, rule 7 covers only the periods that are tried.
-- **Should a window that's only just enough count as outgrown?** Here it doesn't, by rule 7, but the
-  planner then books a few updates at a time. `a 3 1`, `b 400000 65400` takes over a minute, and 3
-  seconds with `--window 131072`. The alternative is to give up when the window is, say, 99% full,
-  which is quick but loses those schedules.
+None.
 
 ## Rules that must always hold
 1. If the report says valid, every update finishes before the previous sample expires.
 2. A reading's greatest age is exact, and counts from sampling, even if the update is preempted.
 3. Every tick goes to one update or is free, and the report's free time is what's really left.
-4. A deferred update is released as late as the more urgent updates allow.
+4. A deferred update is released as late as the more urgent updates allow. With `--repeat`, it also
+   has to finish within its round.
 5. When no release can be found, the report names the sensor and the updates in its way.
 6. No more bookings are held than the window allows, and nothing else that's kept grows with the
-   length of the run.
+   length of the run or the round, even with `--list`.
 7. If only one of deferring and fixed periods works, I get that one. If both do, I get the one that
-   leaves more free time.
+   leaves more free time. With `--repeat`, that's the greater share of its own round.
 8. Fixed periods that are reported as valid keep every reading fresh however long I run them.
+9. If I replay a table that's "Valid for ever" any number of times, no reading goes stale, even
+   across the join.
+10. Its greatest ages are exactly those of that endless replay, and every round leaves exactly the
+    free ticks reported.
 
 ## Other rules
+### Settled by the owner
+- A reading whose age equals its lifetime is still good. A sample taken at tick s with lifetime L
+  serves ticks s to s + L - 1. For a tick of margin, give a lifetime one shorter.
+- There are no readings at tick 0. Each sensor's first update runs as early as the more urgent ones
+  allow, and must finish within one lifetime. Only the later updates are deferred.
+- Without `--repeat`, "valid" covers the ticks that the report names, and a longer run may miss.
+- Fixed periods work "better" when deferring finds no release or outgrows its window, or when they
+  leave strictly more free time.
+- Without `--repeat`, the controller stops when the run ends, so updates that the run doesn't need
+  are neither planned nor counted.
+- At most 256 shortest periods are tried, and rule 7 covers only those. Warning: periods that only
+  just fit can go untried. `a 9 2`, `b 10 4` has a schedule, and `a 9000 2000`, `b 10000 4000` none.
+- A window that's only just enough isn't outgrown. Warning: it's slow. `a 3 1`, `b 400000 65400`
+  takes over a minute, and 3 seconds with `--window 131072`.
+
+### With `--repeat`
+- A deferred round is `--ticks` long. A sensor gets no more updates once a sample lasts until its
+  first update finishes in the next round.
+- Any other sample that expires at or after the round's end is replaced by a last update, on the
+  round's last ticks that more urgent updates leave. Less urgent updates work around it.
+- A last update's span runs to the round's end from the previous update's finish, or from the
+  earliest release that would last long enough if that's later. If it has too few ticks there, its
+  competitors are the updates that take any tick of the span, even if they were released before it.
+- All last updates fall due together, so the window has to hold them all at once.
+- A round of fixed periods is the longest period, whatever `--ticks` is, and has every release in
+  it. `--ticks` still has to be within its limits.
+- Free shares are compared exactly, and not as the percentages that are printed. Among timetables
+  that tie, the one whose shortest period is longest is kept. Between methods, deferring wins a tie.
+
+### In general
 - Among equal lifetimes the costlier sensor is more urgent, and then the one that's listed first.
   Reports list sensors in that order.
 - Lifetimes, costs and `--ticks` are whole numbers from 1 to 10^18.
@@ -48,13 +60,13 @@
 - A cost that's too large for its own lifetime is a sensor with no release, and not bad input.
 - Without `--ticks`, a run of more than about 10^8 updates or 10^18 ticks is refused with a request
   for `--ticks`.
-- A run has the first updates, and one for each sample that expires by its end. Later updates aren't
-  planned, so a short run's last releases can differ from a longer run's.
+- A run that stops has the first updates, and one for each sample that expires by its end. So a
+  short run's last releases can differ from a longer run's.
 - A sample that's in use when the run ends counts toward the greatest age.
-- Of several misses, the one with the earliest expiry is reported, and then the most urgent.
+- Of several misses, the one whose span ends first is reported, and then the most urgent.
 - The planner books ahead in batches, so the bookings that it held are no minimum: a smaller
   `--window` may do. If a window is enough, so is every larger one, and its size never changes a
   deferred release.
-- Fixed periods try up to 256 values of the shortest period, and keep the one with the most free time.
+- Of the fixed periods that are tried, those with the most free time are kept.
 - Percentages are rounded down.
 - With `--list` and no schedule, the report goes to standard error.
