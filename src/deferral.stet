@@ -16,15 +16,15 @@ import ./timeline { idle, no_ticks, same_ticks, split_ticks }
 
 part proofs/deferral
 
-// Of the ticks in `earliest..expiry`, only `free_ticks` were left, which is less than the update's
+// Of the ticks in `earliest..due_by`, only `free_ticks` were left, which is less than the update's
 // cost. `earliest` is when the sensor's previous update finished. For a first update it's 0, and
-// `expiry` is one lifetime.
-pub data Miss { rank: Rank, earliest: Time, expiry: Time, free_ticks: Time }
+// `due_by` is one lifetime.
+pub data Miss { rank: Rank, earliest: Time, due_by: Time, free_ticks: Time }
 
 pub type Outcome = planned(most_held: Size) | missed(Miss) | window_full
 
-// A sensor's next update. `expiry` is none if there's nothing more to book.
-data Pending { lifetime: Ticks, cost: Ticks, earliest: Time, expiry: Time? }
+// A sensor's next update. `due_by` is none if there's nothing more to book.
+data Pending { lifetime: Ticks, cost: Ticks, earliest: Time, due_by: Time? }
 
 fn Pending.is_first(self) -> Bool { @earliest == 0 }
 
@@ -101,9 +101,9 @@ pub spec fn Planner.is_true_miss(self, miss: Miss) -> Bool {
   miss.rank < @sensors.size
     and miss.rank < @booked.size
     and miss.earliest == last_finish(@booked[miss.rank])
-    and miss.expiry == next_expiry(@sensors[miss.rank], @booked[miss.rank])
-    and miss.expiry <= @horizon
-    and miss.free_ticks == @free.timeline.ticks_left_for(miss.rank, miss.earliest, miss.expiry)
+    and miss.due_by == next_expiry(@sensors[miss.rank], @booked[miss.rank])
+    and miss.due_by <= @horizon
+    and miss.free_ticks == @free.timeline.ticks_left_for(miss.rank, miss.earliest, miss.due_by)
     and miss.free_ticks < @sensors[miss.rank].cost
 }
 
@@ -111,7 +111,7 @@ pub spec fn Planner.is_true_miss(self, miss: Miss) -> Bool {
 pub spec fn Planner.is_earliest_miss(self, miss: Miss) -> Bool {
   @sensors.size == @booked.size and every rank, sensor in @sensors {
     expiry = next_expiry(sensor, @booked[rank])
-    miss.expiry < expiry or (miss.expiry == expiry and miss.rank <= rank)
+    miss.due_by < expiry or (miss.due_by == expiry and miss.rank <= rank)
   }
 }
 
@@ -132,7 +132,7 @@ pub fn Planner.new(sensors: Sensors, horizon: Ticks, window: Size) -> Planner {
     lifetime: sensor.lifetime,
     cost: sensor.cost,
     earliest: 0,
-    expiry: sensor.lifetime,
+    due_by: sensor.lifetime,
   })
 
   Planner {
@@ -156,7 +156,7 @@ pub fn Planner.advance(edit self, edit due: List<Release>) -> Outcome? {
   claim @handed_out == old @handed_out + due and due.size <= @window
   claim if result is some(:planned(_)) { @is_complete() and @free.forgotten >= @horizon }
   claim if result is some(:missed(miss)) {
-    @is_true_miss(miss) and @is_earliest_miss(miss) and @free.forgotten >= miss.expiry
+    @is_true_miss(miss) and @is_earliest_miss(miss) and @free.forgotten >= miss.due_by
   }
 
   // It doesn't plan on past a miss that it knows to be the earliest.
@@ -173,7 +173,7 @@ pub fn Planner.advance(edit self, edit due: List<Release>) -> Outcome? {
   if @first_miss is some(miss) and @is_nothing_due_before(miss) { settled = @stop_booking() }
   @most_held = max(@most_held, @held.size)
 
-  end = @first_miss?.expiry else @horizon
+  end = @first_miss?.due_by else @horizon
   @take_releases_before(min(settled, end), edit due)
   if settled < end { return none }
   if @first_miss is some(miss) { :missed(miss) } else { :planned(@most_held) }
@@ -232,7 +232,7 @@ fn Planner.book_until(edit self, edge: Time) -> Time {
     invariant settled == @edges[rank]
 
     while @deadline_within(rank, settled) is some(deadline) {
-      decreases if @pending[rank].expiry is none {
+      decreases if @pending[rank].due_by is none {
         0
       } else {
         max_ticks + 1 - @pending[rank].earliest
@@ -255,7 +255,7 @@ inline fn Planner.reserve(edit self, rank: Rank, settled: Time) -> Time {
 
   next = @pending[rank]
   var edge = settled
-  if next.expiry is not none {
+  if next.due_by is not none {
     room = @free.latest_room(next.earliest, settled, next.cost)
     proof room_is_beyond_next_edge(self, rank, room)
     proof if next.earliest == 0 { split_ticks(@free.timeline, idle, 0, room.start, settled) }
@@ -272,19 +272,19 @@ fn Planner.deadline_within(self, rank: Rank, settled: Time) -> Time? {
   claim if result is some(deadline) { @is_due(rank, deadline) } else { @is_waiting(rank) }
 
   next = @pending[rank]
-  expiry = try next.expiry
-  if next.is_first() and @free.earliest_finish(min(expiry, settled), next.cost) is some(finish) {
+  due_by = try next.due_by
+  if next.is_first() and @free.earliest_finish(min(due_by, settled), next.cost) is some(finish) {
     return finish
   }
 
-  if expiry <= settled { expiry } else { none }
+  if due_by <= settled { due_by } else { none }
 }
 
 fn Planner.book(edit self, rank: Rank, deadline: Time) {
   proved require rank < @pending.size and @is_due(rank, deadline)
   claim @edges == old @edges and @handed_out == old @handed_out
   claim if succeeds {
-    @pending[rank].expiry is none or @pending[rank].earliest > old @pending[rank].earliest
+    @pending[rank].due_by is none or @pending[rank].earliest > old @pending[rank].earliest
   }
 
   claim if fails { @held.size == @window < @horizon }
@@ -294,8 +294,8 @@ fn Planner.book(edit self, rank: Rank, deadline: Time) {
   room = @free.latest_room(next.earliest, deadline, next.cost)
   if room.found < next.cost {
     proof miss_is_true(before, rank, room)
-    next.expiry = none
-    miss = Miss { rank, earliest: next.earliest, expiry: deadline, free_ticks: room.found }
+    next.due_by = none
+    miss = Miss { rank, earliest: next.earliest, due_by: deadline, free_ticks: room.found }
     @first_miss = earlier(@first_miss, miss)
     return
   }
@@ -306,7 +306,7 @@ fn Planner.book(edit self, rank: Rank, deadline: Time) {
   finish = @free.book(room, proof_only(rank))
   next.earliest = finish
   expiry = room.start + next.lifetime
-  next.expiry = if expiry <= @horizon { expiry } else { none }
+  next.due_by = if expiry <= @horizon { expiry } else { none }
 
   spec update = Update { sampled_at: room.start, finished_at: finish }
   @booked = proof_only(@booked.with_item_at(rank, @booked[rank] + [update]))
@@ -321,7 +321,7 @@ fn Planner.is_nothing_due_before(self, miss: Miss) -> Bool {
   claim result == @is_earliest_miss(miss)
 
   for rank, next in @pending {
-    if next.expiry is some(expiry) and (expiry, rank) < (miss.expiry, miss.rank) { return false }
+    if next.due_by is some(due_by) and (due_by, rank) < (miss.due_by, miss.rank) { return false }
   }
 
   true
@@ -335,13 +335,13 @@ fn Planner.stop_booking(edit self) -> Time {
   claim @first_miss == old @first_miss and @booked == old @booked
   claim @handed_out == old @handed_out
 
-  @pending = @pending.map(next => Pending { ..next, expiry: none })
+  @pending = @pending.map(next => Pending { ..next, due_by: none })
   @edges = proof_only(@edges.map(_ => @edge))
   @edge
 }
 
 fn earlier(first: Miss?, miss: Miss) -> Miss {
-  if first is some(known) and (known.expiry, known.rank) < (miss.expiry, miss.rank) {
+  if first is some(known) and (known.due_by, known.rank) < (miss.due_by, miss.rank) {
     known
   } else {
     miss

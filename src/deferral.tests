@@ -24,7 +24,7 @@ fn needed(releases: [Release], sensors: Sensors, outcome: Outcome) -> List<Relea
 
   var kept = List<Release>(), expiries = sensors.map(sensor => Int(sensor.lifetime))
   for release in releases {
-    if release.rank <= miss.rank or expiries[release.rank] < miss.expiry { kept.push(release) }
+    if release.rank <= miss.rank or expiries[release.rank] < miss.due_by { kept.push(release) }
     expiries[release.rank] = release.at + sensors[release.rank].lifetime
   }
 
@@ -54,7 +54,7 @@ fn check_against_model(sensors: Sensors, horizon: Ticks, window: Size) -> Bool {
     expect outcome == :missed(Miss {
       rank: short.rank,
       earliest: short.earliest,
-      expiry: short.expiry,
+      due_by: short.expiry,
       free_ticks: short.free_ticks,
     })
   } else {
@@ -103,7 +103,7 @@ fn least_window(sensors: Sensors, horizon: Ticks) -> Size {
     most_held = max(most_held, planner.held.size)
     if planner.first_miss is some(miss) and planner.is_nothing_due_before(miss) { break }
 
-    end = planner.first_miss?.expiry else horizon
+    end = planner.first_miss?.due_by else horizon
     var due = List<Release>()
     planner.take_releases_before(min(settled, end), edit due)
     if settled >= end { break }
@@ -134,12 +134,12 @@ test "the least window is still enough when ticks are far shorter" {
 
 test "an update that costs more than its lifetime misses at once" {
   expect planned(sensors_of([(3, 4)]), 100, roomy).0
-    == :missed(Miss { rank: 0, earliest: 0, expiry: 3, free_ticks: 3 })
+    == :missed(Miss { rank: 0, earliest: 0, due_by: 3, free_ticks: 3 })
 }
 
 test "a starved sensor is a miss, and doesn't fill the window" {
   expect planned(sensors_of([(2, 1), (5000, 2)]), 10_000, 16).0
-    == :missed(Miss { rank: 1, earliest: 0, expiry: 5000, free_ticks: 0 })
+    == :missed(Miss { rank: 1, earliest: 0, due_by: 5000, free_ticks: 0 })
 }
 
 test "a miss is found just the same with a slow sensor added" (seed: u64, share: u8) {
@@ -149,7 +149,7 @@ test "a miss is found just the same with a slow sensor added" (seed: u64, share:
 
   // The slow sensor's first update holds back every release, so leave room for those before the
   // miss.
-  window = miss.expiry + 300
+  window = miss.due_by + 300
   pairs = sensors.map(sensor => (Int(sensor.lifetime), Int(sensor.cost)))
   with_slow = sensors_of(pairs + [(horizon, 1 + 50 * Int(share))])
   expect planned(with_slow, horizon, window).0 == :missed(miss)

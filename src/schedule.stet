@@ -216,7 +216,7 @@ fn run_fixed<E>(problem: Problem, slots: [Slot], on_finish: fn(Rank, Update) fai
 fn explain_miss(problem: Problem, miss: Miss) -> Conflict {
   claim is_true_conflict(result, problem)
 
-  var observer = Observer.new(problem.sensors, miss.rank, miss.earliest, miss.expiry)
+  var observer = Observer.new(problem.sensors, miss.rank, miss.earliest, miss.due_by)
   var planner = Planner.new(problem.sensors, problem.horizon, problem.window)
   var outcome: Outcome? = none, due = List<Release>()
   while outcome is none {
@@ -274,7 +274,7 @@ pub spec fn is_true_conflict(conflict: Conflict, problem: Problem) -> Bool {
 
 // Whether the competitors had the ticks that are given, and those are all that the update lacked.
 pub spec fn describes(conflict: Conflict, miss: Miss, planner: Planner) -> Bool {
-  (rank, from, until) = (miss.rank, miss.earliest, miss.expiry)
+  (rank, from, until) = (miss.rank, miss.earliest, miss.due_by)
   in_the_way = planner.handed_out.filter(release => is_in_the_way(release, rank, from, until))
   (conflict.rank, conflict.from, conflict.until) == (rank, from, until)
     and planner.free.forgotten >= until

@@ -16,8 +16,8 @@ spec fn Planner.has_sound_edges(self) -> Bool {
     })
     and if @first_miss is some(miss) {
       miss.rank < @pending.size
-        and @pending[miss.rank].expiry is none
-        and miss.expiry <= @edges[miss.rank]
+        and @pending[miss.rank].due_by is none
+        and miss.due_by <= @edges[miss.rank]
     }
 }
 
@@ -34,12 +34,12 @@ spec fn Planner.is_pending_right(self, rank: Int) -> Bool {
   next.lifetime == @sensors[rank].lifetime <= @horizon
     and next.cost == @sensors[rank].cost
     and next.earliest == last_finish(@booked[rank])
-    and if next.expiry is some(time) {
+    and if next.due_by is some(time) {
       time == expiry <= @horizon
     } else {
       expiry > @horizon
         or (@first_miss is some(miss)
-          and (miss.expiry < expiry or (miss.expiry == expiry and miss.rank <= rank)))
+          and (miss.due_by < expiry or (miss.due_by == expiry and miss.rank <= rank)))
     }
 }
 
@@ -49,12 +49,12 @@ spec fn Planner.is_reserved(self, rank: Int) -> Bool {
   if not @has_rank(rank) { return false }
 
   next = @pending[rank]
-  expiry = next.expiry else return true
+  due_by = next.due_by else return true
   next_edge = @edges[rank + 1]
-  next_edge < expiry
+  next_edge < due_by
     and (@free.timeline.is_held_for(rank - 1, next.earliest, next_edge)
       or (0 < next.earliest <= next_edge
-        and @free.timeline.ticks_of(idle, next_edge, min(@edges[rank], expiry)) >= next.cost))
+        and @free.timeline.ticks_of(idle, next_edge, min(@edges[rank], due_by)) >= next.cost))
 }
 
 // The ticks before the sensor's edge don't yet decide its next update.
@@ -62,8 +62,8 @@ spec fn Planner.is_waiting(self, rank: Int) -> Bool {
   if not @has_rank(rank) { return false }
 
   next = @pending[rank]
-  expiry = next.expiry else return true
-  expiry > @edges[rank]
+  due_by = next.due_by else return true
+  due_by > @edges[rank]
     and (next.earliest > 0 or @free.timeline.ticks_of(idle, 0, @edges[rank]) < next.cost)
 }
 
@@ -72,13 +72,13 @@ spec fn Planner.is_due(self, rank: Int, deadline: Int) -> Bool {
   if not @has_rank(rank) { return false }
 
   next = @pending[rank]
-  expiry = next.expiry else return false
+  due_by = next.due_by else return false
   found = @free.timeline.ticks_of(idle, 0, deadline)
-  deadline <= min(@edges[rank], expiry)
+  deadline <= min(@edges[rank], due_by)
     and if next.earliest == 0 and found >= next.cost {
       found == next.cost and @free.timeline.owner(deadline - 1) == idle
     } else {
-      deadline == expiry
+      deadline == due_by
     }
 }
 
@@ -101,7 +101,7 @@ spec fn Planner.is_room_for(self, rank: Int, room: Room) -> Bool {
 
 // So the only ticks in the update's way are those of more urgent sensors.
 proof fn room_is_beyond_next_edge(planner: Planner, rank: Rank, room: Room) {
-  require planner.is_room_for(rank, room), planner.pending[rank].expiry is not none
+  require planner.is_room_for(rank, room), planner.pending[rank].due_by is not none
   require room.until == planner.edges[rank] or planner.is_due(rank, room.until)
 
   spec next = planner.pending[rank]
@@ -118,7 +118,7 @@ proof fn room_is_beyond_next_edge(planner: Planner, rank: Rank, room: Room) {
 
   next_edge = planner.edges[rank + 1]
   if not timeline.is_held_for(rank - 1, next.earliest, next_edge) {
-    reserved_until = min(planner.edges[rank], next.expiry else 0)
+    reserved_until = min(planner.edges[rank], next.due_by else 0)
     split_ticks(timeline, idle, next_edge, reserved_until, room.until)
     if room.start < next_edge {
       split_ticks(timeline, idle, room.start, next_edge, room.until)
@@ -137,7 +137,7 @@ proof fn miss_is_true(planner: Planner, rank: Rank, room: Room) {
 
   require room.found < next.cost
 
-  claim next.expiry == room.until
+  claim next.due_by == room.until
   claim room.found == timeline.ticks_left_for(rank, next.earliest, room.until)
 
   room_is_beyond_next_edge(planner, rank, room)
@@ -173,7 +173,7 @@ proof fn booking_is_deferred(planner: Planner, rank: Rank, room: Room, finish: T
 }
 
 proof fn booking_spares_others(planner: Planner, rank: Rank, room: Room) {
-  require planner.has_rank(rank), planner.pending[rank].expiry is not none
+  require planner.has_rank(rank), planner.pending[rank].due_by is not none
   require planner.edges[rank + 1] <= room.start, room.until <= planner.edges[rank]
 
   spec before = planner.free.timeline
@@ -185,7 +185,7 @@ proof fn booking_spares_others(planner: Planner, rank: Rank, room: Room) {
   }
 
   claim if planner.first_miss is some(miss) {
-    miss.free_ticks == after.ticks_left_for(miss.rank, miss.earliest, miss.expiry)
+    miss.free_ticks == after.ticks_left_for(miss.rank, miss.earliest, miss.due_by)
   }
 }
 

@@ -15,7 +15,7 @@ spec fn has_come_to(planner: Planner, outcome: Outcome?) -> Bool {
     :missed(miss) => {
       planner.is_true_miss(miss)
         and planner.is_earliest_miss(miss)
-        and planner.free.forgotten >= miss.expiry
+        and planner.free.forgotten >= miss.due_by
     }
     :window_full => planner.window < planner.horizon
   }
@@ -240,15 +240,15 @@ proof fn replay_is_valid(run: Processor, planner: Planner) {
 }
 
 spec fn is_observer_of(observer: Observer, miss: Miss, seen: [Release]) -> Bool {
-  (observer.rank, observer.from, observer.until) == (miss.rank, miss.earliest, miss.expiry)
+  (observer.rank, observer.from, observer.until) == (miss.rank, miss.earliest, miss.due_by)
     and observer.run.releases
-      == seen.filter(release => is_in_the_way(release, miss.rank, miss.earliest, miss.expiry))
+      == seen.filter(release => is_in_the_way(release, miss.rank, miss.earliest, miss.due_by))
 }
 
 // The interval begins as the sensor's own update finishes, so nothing more urgent is under way.
 proof fn interval_starts_clear(planner: Planner, miss: Miss) {
   require planner.is_true_miss(miss)
-  claim miss.earliest <= miss.expiry
+  claim miss.earliest <= miss.due_by
   claim miss.earliest == 0 or planner.free.timeline.owner(miss.earliest - 1) == miss.rank
 }
 
@@ -263,11 +263,11 @@ proof fn idle_before_first_release(run: Processor, from: Time) {
 
 proof fn conflict_is_true(conflict: Conflict, observer: Observer, planner: Planner, miss: Miss) {
   require has_come_to(planner, :missed(miss)), is_observer_of(observer, miss, planner.handed_out)
-  require has_first_sensors(observer.run, planner), observer.run.now == miss.expiry
+  require has_first_sensors(observer.run, planner), observer.run.now == miss.due_by
   require conflict.is_summary_of(observer)
   claim describes(conflict, miss, planner)
 
-  (run, plan, from, until) = (observer.run, planner.free.timeline, miss.earliest, miss.expiry)
+  (run, plan, from, until) = (observer.run, planner.free.timeline, miss.earliest, miss.due_by)
   interval_starts_clear(planner, miss)
   replay_agrees(run, planner, from, until)
   idle_before_first_release(run, from)
