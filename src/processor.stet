@@ -1,6 +1,7 @@
 // A preemptive processor that always runs the most urgent update that has been released. It knows
 // nothing about how releases are chosen, so replaying a schedule here is an independent check.
-import ./readings { Reading, Update, is_fresh_in, is_kept_fresh }
+import ./readings { LongTime, Reading, Update, is_fresh_in, is_kept_fresh }
+import ./rounds { Ending }
 import ./sensors { Rank, Sensor, Time, max_ticks }
 import ./timeline { Timeline, idle, is_during, is_in_order, all_ticks, split_ticks, same_ticks }
 
@@ -163,6 +164,24 @@ pub fn Processor.is_valid(self) -> Bool {
   }
 
   @readings.all(reading => reading.ticks_needed == 0 and reading.was_fresh_until(@now))
+}
+
+// Whether the run is valid, and each last sample lasts until the next round replaces it.
+pub fn Processor.can_repeat(self) -> Bool {
+  claim result == every reading in @readings {
+    reading.ticks_needed == 0
+      and reading.history.first() is some(first)
+      and is_kept_fresh(reading.history, reading.lifetime, @now + first.finished_at)
+  }
+
+  @is_valid()
+    and @readings.all(reading => reading.was_fresh_until(reading.in_use_until(@now, :repeats)))
+}
+
+// The sensor's greatest age if the run ends now. For a round, it covers the join with the next.
+pub fn Processor.greatest_age(self, rank: Rank, ending: Ending) -> LongTime {
+  reading = @readings[rank]
+  reading.greatest_age_by(reading.in_use_until(@now, ending))
 }
 
 pub fn Processor.is_for(self, sensors: [Sensor]) -> Bool {

@@ -45,3 +45,22 @@ test "the first sample must be ready within one lifetime" {
 test "an unfinished update isn't valid" {
   expect not replayed([(0, 0), (2, 1), (7, 1)], 9).is_valid()
 }
+
+test "a round's last sample ages until the first update of the next one finishes" {
+  round = replayed([(0, 0), (2, 1), (6, 0)], 9)
+  expect round.greatest_age(1, :stops) == 7 and round.greatest_age(1, :repeats) == 12
+
+  // The urgent reading is oldest within the round.
+  expect round.greatest_age(0, :repeats) == 8
+}
+
+test "a round can repeat only if no reading goes stale across the join" {
+  expect replayed([(0, 0), (2, 1), (6, 0)], 9).can_repeat()
+
+  longer = replayed([(0, 0), (2, 1), (6, 0)], 10)
+  expect longer.is_valid() and not longer.can_repeat()
+}
+
+test "a round can't repeat if an update runs past its end" {
+  expect not replayed([(0, 0), (2, 1), (7, 0)], 8).can_repeat()
+}

@@ -1,5 +1,9 @@
 // One shared reading, and the record of how old it got. Every age in a report comes from here.
-import ./sensors { Ticks, Time }
+import ./rounds { Ending }
+import ./sensors { Ticks, Time, max_ticks }
+
+// A time or an age that may reach into the next round.
+pub type LongTime = Int where 0 <= it <= 2 * max_ticks
 
 // A finished update. Its sample is the shared reading from `finished_at` until the next one
 // finishes.
@@ -100,8 +104,14 @@ pub fn Reading.work(edit self, from: Time, until: Time) {
   @history = proof_only(@history + [update])
 }
 
+// When the latest sample goes out of use, if the run ends at `end`. In a round, that's when the
+// first update finishes again.
+pub fn Reading.in_use_until(self, end: Time, ending: Ending) -> LongTime {
+  if ending is :repeats and @first_ready_at is some(ready_at) { end + ready_at } else { end }
+}
+
 // The greatest age up to `now`, which counts the sample that's still in use.
-pub fn Reading.greatest_age_by(self, now: Time) -> Time {
+pub fn Reading.greatest_age_by(self, now: LongTime) -> LongTime {
   // No sample got older than this, and one got this old.
   claim every i in 0..@history.size { age_reached(@history, i, now) <= result }
   claim result == 0 or any i in 0..@history.size { age_reached(@history, i, now) == result }
@@ -111,7 +121,7 @@ pub fn Reading.greatest_age_by(self, now: Time) -> Time {
 }
 
 // Whether the first sample was ready within one lifetime, and none has gone stale since.
-pub fn Reading.was_fresh_until(self, now: Time) -> Bool {
+pub fn Reading.was_fresh_until(self, now: LongTime) -> Bool {
   claim if result {
     @first_ready_at is some(ready_at)
       and ready_at <= @lifetime
