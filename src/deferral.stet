@@ -1,6 +1,7 @@
 // Deferrable scheduling. Each update takes the last free ticks before the previous sample expires,
 // once the more urgent updates have taken theirs, and is released at the first of those ticks. A
-// sensor's first update has no sample to wait for, so it takes the first free ticks instead.
+// sensor's first update has no sample to wait for, so it takes the first free ticks instead. In a
+// round, its last update works back from the round's end.
 //
 // Booking one sensor for the whole run and then the next would be simpler, but would keep every
 // booking. So the planner moves in strides. In each, the most urgent sensor books up to a new edge.
@@ -10,29 +11,64 @@
 import ./free_time { FreeTime, Room }
 import ./processor { Release }
 import ./readings { Update }
-import ./rules { is_deferred, last_finish, next_expiry }
+import ./rounds { Ending }
+import ./rules { earliest_release, first_finish, is_deferred, is_last_next, last_finish, next_due }
 import ./sensors { Rank, Sensor, Sensors, Ticks, Time, max_ticks, update_rate }
 import ./timeline { idle, no_ticks, same_ticks, split_ticks }
 
 part proofs/deferral
 
 // Of the ticks in `earliest..due_by`, only `free_ticks` were left, which is less than the update's
-// cost. `earliest` is when the sensor's previous update finished. For a first update it's 0, and
-// `due_by` is one lifetime.
-pub data Miss { rank: Rank, earliest: Time, due_by: Time, free_ticks: Time }
+// cost. For a first update, that span is the first lifetime.
+pub data Miss {
+  rank: Rank,
+  earliest: Time,
+  due_by: Time,
+  free_ticks: Time,
+
+  // This is `earliest`, unless a last update had to be later for its sample to last.
+  previous_finish: Time = 0,
+
+  // For a last update, the tick of the next round that its sample had to last until.
+  lasts_until: Time? = none,
+}
 
 pub type Outcome = planned(most_held: Size) | missed(Miss) | window_full
 
-// A sensor's next update. `due_by` is none if there's nothing more to book.
-data Pending { lifetime: Ticks, cost: Ticks, earliest: Time, due_by: Time? }
+// A sensor's next update, which has to run in `earliest..due_by`.
+data Pending {
+  lifetime: Ticks,
+  cost: Ticks,
+  earliest: Time,
+  due_by: Time?,  // It's none if there's nothing more to book.
+  first_finish: Time = 0,
+  previous_finish: Time = 0,
+}
 
 fn Pending.is_first(self) -> Bool { @earliest == 0 }
 
-// Books each sensor's first update, and one for every sample that expires by `horizon`. At most
-// `window` of them are held at once.
+// Moves on to the update after this one, which has just been booked.
+inline fn Pending.follow(edit self, update: Update, horizon: Ticks, ending: Ending) {
+  if @is_first() { @first_finish = update.finished_at }
+  @previous_finish = update.finished_at
+  @earliest = update.finished_at
+
+  expiry = update.sampled_at + @lifetime
+  replaced_at = horizon + @first_finish
+  if ending is :repeats and horizon <= expiry < replaced_at {
+    @earliest = max(@earliest, replaced_at - @lifetime)
+    @due_by = horizon
+  } else {
+    @due_by = if expiry <= horizon { expiry } else { none }
+  }
+}
+
+// Books each sensor's first update, and one for every sample that expires by `horizon`, or before
+// the next round would replace it. At most `window` of them are held at once.
 pub type Planner {
   pub readonly horizon: Ticks,
   pub readonly window: Size,
+  pub readonly ending: Ending,
   updates_per_tick: F64,
   pending: List<Pending>,
   pub readonly free: FreeTime,
@@ -64,7 +100,7 @@ pub type Planner {
 
   // Every booking is as late as the more urgent ones allow, and a miss really had no room.
   claim every rank, sensor in @sensors {
-    is_deferred(@free.timeline, rank, sensor, @booked[rank], @horizon)
+    is_deferred(@free.timeline, rank, sensor, @booked[rank], @horizon, @ending)
   }
   claim if @first_miss is some(miss) { @is_true_miss(miss) }
 
@@ -82,7 +118,10 @@ pub type Planner {
   claim every rank in 0..@pending.size { @is_reserved(rank) }
 
   claim every method {
-    @sensors == old @sensors and @horizon == old @horizon and @window == old @window
+    @sensors == old @sensors
+      and @horizon == old @horizon
+      and @window == old @window
+      and @ending == old @ending
   }
 
 pub spec fn Planner.is_booked(self, release: Release) -> Bool {
@@ -98,35 +137,40 @@ pub spec fn is_rising(releases: [Release]) -> Bool {
 
 // Whether the more urgent sensors left too few ticks for the update after the last one booked.
 pub spec fn Planner.is_true_miss(self, miss: Miss) -> Bool {
-  miss.rank < @sensors.size
-    and miss.rank < @booked.size
-    and miss.earliest == last_finish(@booked[miss.rank])
-    and miss.due_by == next_expiry(@sensors[miss.rank], @booked[miss.rank])
-    and miss.due_by <= @horizon
+  if miss.rank >= @sensors.size or miss.rank >= @booked.size { return false }
+
+  (sensor, updates) = (@sensors[miss.rank], @booked[miss.rank])
+  miss.earliest == earliest_release(sensor, updates, @horizon, @ending)
+    and next_due(sensor, updates, @horizon, @ending) == Int(miss.due_by)
+    and miss.previous_finish == last_finish(updates)
+    and (miss.lasts_until is not none) == is_last_next(sensor, updates, @horizon, @ending)
+    and (if miss.lasts_until is some(tick) { tick == first_finish(updates) })
     and miss.free_ticks == @free.timeline.ticks_left_for(miss.rank, miss.earliest, miss.due_by)
-    and miss.free_ticks < @sensors[miss.rank].cost
+    and miss.free_ticks < sensor.cost
 }
 
 // Whether no sensor lacks an update that's due before this miss's, or as soon and more urgent.
 pub spec fn Planner.is_earliest_miss(self, miss: Miss) -> Bool {
   @sensors.size == @booked.size and every rank, sensor in @sensors {
-    expiry = next_expiry(sensor, @booked[rank])
-    miss.due_by < expiry or (miss.due_by == expiry and miss.rank <= rank)
+    if next_due(sensor, @booked[rank], @horizon, @ending) is some(due_by) {
+      miss.due_by < due_by or (miss.due_by == due_by and miss.rank <= rank)
+    }
   }
 }
 
-// Whether every sensor's last sample outlasts the run.
+// Whether every sensor's last sample lasts as long as it's needed.
 pub spec fn Planner.is_complete(self) -> Bool {
-  @sensors.size == @booked.size
-    and every rank, sensor in @sensors { next_expiry(sensor, @booked[rank]) > @horizon }
+  @sensors.size == @booked.size and every rank, sensor in @sensors {
+    next_due(sensor, @booked[rank], @horizon, @ending) is none
+  }
 }
 
 type WindowFull {}
 
-pub fn Planner.new(sensors: Sensors, horizon: Ticks, window: Size) -> Planner {
+pub fn Planner.new(sensors: Sensors, horizon: Ticks, window: Size, ending: Ending) -> Planner {
   require sensors.all(sensor => sensor.lifetime <= horizon)
   claim result.sensors == sensors and result.horizon == horizon and result.window == window
-  claim result.handed_out.is_empty()
+  claim result.ending == ending and result.handed_out.is_empty()
 
   pending = sensors.map(sensor => Pending {
     lifetime: sensor.lifetime,
@@ -138,6 +182,7 @@ pub fn Planner.new(sensors: Sensors, horizon: Ticks, window: Size) -> Planner {
   Planner {
     horizon,
     window,
+    ending,
     updates_per_tick: update_rate(sensors),
     pending,
     free: FreeTime.new(horizon),
@@ -150,8 +195,8 @@ pub fn Planner.new(sensors: Sensors, horizon: Ticks, window: Size) -> Planner {
 // Takes one stride, and replaces `due` with the next releases, in order of time. Returns none if
 // there are more to come.
 //
-// A sensor that misses books nothing more. The miss with the earliest expiry is the one returned,
-// as soon as it's known, along with the booked releases before that expiry.
+// A sensor that misses books nothing more. The miss that was due first is the one returned, as
+// soon as it's known, along with the booked releases before it was due.
 pub fn Planner.advance(edit self, edit due: List<Release>) -> Outcome? {
   claim @handed_out == old @handed_out + due and due.size <= @window
   claim if result is some(:planned(_)) { @is_complete() and @free.forgotten >= @horizon }
@@ -295,7 +340,16 @@ fn Planner.book(edit self, rank: Rank, deadline: Time) {
   if room.found < next.cost {
     proof miss_is_true(before, rank, room)
     next.due_by = none
-    miss = Miss { rank, earliest: next.earliest, due_by: deadline, free_ticks: room.found }
+    is_last = @ending is :repeats and deadline == @horizon and not next.is_first()
+    miss = Miss {
+      rank,
+      earliest: next.earliest,
+      due_by: deadline,
+      free_ticks: room.found,
+      previous_finish: next.previous_finish,
+      lasts_until: if is_last { next.first_finish } else { none },
+    }
+
     @first_miss = earlier(@first_miss, miss)
     return
   }
@@ -304,11 +358,9 @@ fn Planner.book(edit self, rank: Rank, deadline: Time) {
   if @held.size >= @window { fail WindowFull {} }
   @held.push(Release { at: room.start, rank })
   finish = @free.book(room, proof_only(rank))
-  next.earliest = finish
-  expiry = room.start + next.lifetime
-  next.due_by = if expiry <= @horizon { expiry } else { none }
+  update = Update { sampled_at: room.start, finished_at: finish }
+  next.follow(update, @horizon, @ending)
 
-  spec update = Update { sampled_at: room.start, finished_at: finish }
   @booked = proof_only(@booked.with_item_at(rank, @booked[rank] + [update]))
   proof {
     booking_is_deferred(before, rank, room, finish)

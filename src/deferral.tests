@@ -2,8 +2,13 @@ import ./model { random_sensors, sensors_of }
 
 const roomy = 1_000_000
 
-fn planned(sensors: Sensors, horizon: Ticks, window: Size) -> (Outcome, List<Release>) {
-  var planner = Planner.new(sensors, horizon, window)
+fn planned(
+  sensors: Sensors,
+  horizon: Ticks,
+  window: Size,
+  ending: Ending = :stops,
+) -> (Outcome, List<Release>) {
+  var planner = Planner.new(sensors, horizon, window, ending)
   var releases = List<Release>(), due = List<Release>(), most_held = 0
   loop {
     outcome = planner.advance(edit due)
@@ -33,14 +38,14 @@ fn needed(releases: [Release], sensors: Sensors, outcome: Outcome) -> List<Relea
 
 // Returns false if the window was too short to finish. What came out until then must still be
 // right.
-fn check_against_model(sensors: Sensors, horizon: Ticks, window: Size) -> Bool {
-  schedule = model.deferred(sensors, horizon)
-  end = schedule.shortfall?.expiry else horizon
+fn check_against_model(sensors: Sensors, horizon: Ticks, window: Size, ending: Ending) -> Bool {
+  schedule = model.deferred(sensors, horizon, ending)
+  end = schedule.shortfall?.due_by else horizon
   expected = schedule.bookings
     .filter(booking => booking.release < end)
     .map(booking => Release { at: booking.release, rank: booking.rank })
 
-  (outcome, releases) = planned(sensors, horizon, window)
+  (outcome, releases) = planned(sensors, horizon, window, ending)
   if outcome is :window_full {
     expect releases == expected.first_items(releases.size)
     expect schedule.bookings.size > window
@@ -54,8 +59,10 @@ fn check_against_model(sensors: Sensors, horizon: Ticks, window: Size) -> Bool {
     expect outcome == :missed(Miss {
       rank: short.rank,
       earliest: short.earliest,
-      due_by: short.expiry,
+      due_by: short.due_by,
       free_ticks: short.free_ticks,
+      previous_finish: short.previous_finish,
+      lasts_until: short.lasts_until.map(tick => Time(tick)),
     })
   } else {
     expect outcome is :planned(most_held) and most_held <= window
@@ -73,31 +80,34 @@ test "works backward from each expiry, around the more urgent updates" {
 }
 
 test "matches the model, however the window cuts the run into strides" {
-  seed = each(0..150)
+  (seed, ending) = (each(0..150), each(Ending.all))
   sensors = random_sensors(u64(seed), 8)
-  expect check_against_model(sensors, 300 + seed, roomy)
-  for window in [0, 3, 8, 20, 50] { _ = check_against_model(sensors, 300 + seed, window) }
+  expect check_against_model(sensors, 300 + seed, roomy, ending)
+  for window in [0, 3, 8, 20, 50] { _ = check_against_model(sensors, 300 + seed, window, ending) }
 }
 
 test "matches the model on new sensors" (seed: u64, horizon: u8, window: u8) {
   sensors = random_sensors(seed, 20)
   ticks = sensors[sensors.size - 1].lifetime + 4 * Int(horizon)
-  expect check_against_model(sensors, ticks, roomy)
-  _ = check_against_model(sensors, ticks, window)
+  for ending in Ending.all {
+    expect check_against_model(sensors, ticks, roomy, ending)
+    _ = check_against_model(sensors, ticks, window, ending)
+  }
 }
 
 test "matches the model on hundreds of sensors, in long strides and short ones" {
   percent = each(30, 75, 93, 96, 110)
   sensors = model.controller_sensors(u64(percent), percent)
   horizon = 6 * sensors[sensors.size - 1].lifetime
-  expect check_against_model(sensors, horizon, roomy)
-  expect check_against_model(sensors, horizon, least_window(sensors, horizon))
-  _ = check_against_model(sensors, horizon, each(1, 2) * sensors.size)
+  ending = each(Ending.all)
+  expect check_against_model(sensors, horizon, roomy, ending)
+  expect check_against_model(sensors, horizon, least_window(sensors, horizon, ending), ending)
+  _ = check_against_model(sensors, horizon, each(1, 2) * sensors.size, ending)
 }
 
 // The most bookings that are held if the edge only ever moves by a tick.
-fn least_window(sensors: Sensors, horizon: Ticks) -> Size {
-  var planner = Planner.new(sensors, horizon, roomy), most_held = 0
+fn least_window(sensors: Sensors, horizon: Ticks, ending: Ending) -> Size {
+  var planner = Planner.new(sensors, horizon, roomy, ending), most_held = 0
   for edge in 1..=horizon {
     settled = planner.book_until(edge) catch WindowFull { panic("the window is roomy") }
     most_held = max(most_held, planner.held.size)
@@ -115,9 +125,11 @@ fn least_window(sensors: Sensors, horizon: Ticks) -> Size {
 test "any window is enough that would be for a tick at a time" (seed: u64, spare: u8) {
   sensors = random_sensors(seed, 20)
   horizon = 3 * sensors[sensors.size - 1].lifetime
-  least = least_window(sensors, horizon)
-  for window in [least, least + 1, least + 2, least + spare] {
-    expect check_against_model(sensors, horizon, window)
+  for ending in Ending.all {
+    least = least_window(sensors, horizon, ending)
+    for window in [least, least + 1, least + 2, least + spare] {
+      expect check_against_model(sensors, horizon, window, ending)
+    }
   }
 }
 
@@ -126,8 +138,10 @@ test "the least window is still enough when ticks are far shorter" {
   horizon = 3 * sensors[sensors.size - 1].lifetime
   scale = 1_000_000_000_000_003
   finer = sensors_of(sensors.map(sensor => (sensor.lifetime * scale, sensor.cost * scale)))
-  (outcome, releases) = planned(finer, horizon * scale, least_window(sensors, horizon))
-  (roomy_outcome, roomy_releases) = planned(finer, horizon * scale, roomy)
+  ending = each(Ending.all)
+  least = least_window(sensors, horizon, ending)
+  (outcome, releases) = planned(finer, horizon * scale, least, ending)
+  (roomy_outcome, roomy_releases) = planned(finer, horizon * scale, roomy, ending)
   expect outcome == roomy_outcome or (outcome, roomy_outcome) is (:planned(_), :planned(_))
   expect needed(releases, finer, outcome) == needed(roomy_releases, finer, outcome)
 }
@@ -172,4 +186,35 @@ test "times stay exact at the largest size" {
   expect outcome is :planned(_)
   expect times_of(releases, 0) == [0, half - 1, max_ticks - 2]
   expect times_of(releases, 1) == [1, max_ticks - 4]
+}
+
+test "a round's last update takes its last ticks, and less urgent ones work around it" {
+  (outcome, releases) = planned(sensors_of([(11, 2), (13, 3), (18, 3)]), 24, roomy, :repeats)
+  expect outcome is :planned(_)
+  expect times_of(releases, 0) == [0, 9, 18]
+  expect times_of(releases, 1) == [2, 12, 21]  // The sample from 12 would expire at 25, before 29.
+  expect times_of(releases, 2) == [5, 16]
+}
+
+test "a sample that lasts just long enough gets no last update" {
+  sensors = sensors_of([(10, 2)])
+  expect times_of(planned(sensors, 16, roomy, :repeats).1, 0) == [0, 8]
+  expect times_of(planned(sensors, 17, roomy, :repeats).1, 0) == [0, 8, 15]
+  expect times_of(planned(sensors, 18, roomy, :repeats).1, 0) == [0, 8, 16]
+}
+
+test "a first update isn't a last one, even if it's due at the round's end" {
+  expect planned(sensors_of([(3, 4)]), 3, roomy, :repeats).0
+    == :missed(Miss { rank: 0, earliest: 0, due_by: 3, free_ticks: 3 })
+}
+
+test "a first update that takes a whole lifetime leaves no ticks for the last" {
+  expect planned(sensors_of([(3, 3)]), 3, roomy, :repeats).0 == :missed(Miss {
+    rank: 0,
+    earliest: 3,
+    due_by: 3,
+    free_ticks: 0,
+    previous_finish: 3,
+    lasts_until: 3,
+  })
 }

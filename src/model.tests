@@ -1,9 +1,18 @@
 // A slow and obvious version of the rules, a tick at a time. It calls none of the program's code.
 import random
+import ./rounds { Ending }
 import ./sensors { Sensor, Sensors }
 
 pub data Booking { rank: Int, release: Int, finish: Int }
-pub data Shortfall { expiry: Int, rank: Int, earliest: Int, free_ticks: Int }
+
+pub data Shortfall {
+  due_by: Int,
+  rank: Int,
+  earliest: Int,
+  free_ticks: Int,
+  previous_finish: Int,
+  lasts_until: Int?,
+}
 
 pub data Schedule {
   owners: List<Int?>,            // The rank that has each tick.
@@ -12,33 +21,50 @@ pub data Schedule {
 }
 
 // Books each sensor in turn for the whole run, on the last ticks that are free before each expiry.
-// Its first update takes the first ones.
-pub fn deferred(sensors: [Sensor], horizon: Size) -> Schedule {
+// Its first update takes the first ones. In a round, its last takes the last ones of all.
+pub fn deferred(sensors: [Sensor], horizon: Size, ending: Ending = :stops) -> Schedule {
   var schedule = Schedule { owners: List.filled(horizon, none) }, shortfalls = List<Shortfall>()
   for rank, sensor in sensors {
-    var expiry: Int = sensor.lifetime, earliest = 0
-    while expiry <= horizon {
+    var expiry: Int = sensor.lifetime, previous_finish = 0, first_finish: Int? = none
+    while ending is :repeats or expiry <= horizon {
+      var earliest = previous_finish, due_by = expiry, lasts_until: Int? = none
+      if ending is :repeats and first_finish is some(finish) and expiry >= horizon {
+        if expiry - horizon >= finish { break }
+        while earliest + sensor.lifetime - horizon < finish { earliest += 1 }
+        due_by = horizon
+        lasts_until = finish
+      }
+
       var free = List<Int>()
-      for tick in earliest..expiry {
+      for tick in earliest..due_by {
         if schedule.owners[tick] is none { free.push(tick) }
       }
 
       if free.size < sensor.cost {
-        shortfalls.push(Shortfall { expiry, rank, earliest, free_ticks: free.size })
+        shortfalls.push(Shortfall {
+          due_by,
+          rank,
+          earliest,
+          free_ticks: free.size,
+          previous_finish,
+          lasts_until,
+        })
+
         break
       }
 
       is_first = not schedule.bookings.any(booking => booking.rank == rank)
       ticks = if is_first { free.first_items(sensor.cost) } else { free.last_items(sensor.cost) }
       for tick in ticks { schedule.owners[tick] = rank }
-      earliest = ticks[ticks.size - 1] + 1
-      schedule.bookings.push(Booking { rank, release: ticks[0], finish: earliest })
+      previous_finish = ticks[ticks.size - 1] + 1
+      if is_first { first_finish = previous_finish }
+      schedule.bookings.push(Booking { rank, release: ticks[0], finish: previous_finish })
       expiry = ticks[0] + sensor.lifetime
     }
   }
 
   schedule.bookings.sort_by(booking => booking.release)
-  schedule.shortfall = shortfalls.min_by(shortfall => (shortfall.expiry, shortfall.rank))
+  schedule.shortfall = shortfalls.min_by(shortfall => (shortfall.due_by, shortfall.rank))
   schedule
 }
 
@@ -107,9 +133,9 @@ pub fn dispatched(sensors: [Sensor], releases: [(Int, Int)], horizon: Size) -> S
 pub fn Schedule.competitors(self, short: Shortfall) -> List<(Int, Int, Int, Int)> {
   var rows = List<(Int, Int, Int, Int)>()
   for rank in 0..short.rank {
-    ticks = @owners[short.earliest..short.expiry].count(owner => owner == rank)
+    ticks = @owners[short.earliest..short.due_by].count(owner => owner == rank)
     updates = @bookings.filter(booking => {
-      booking.rank == rank and booking.release < short.expiry and booking.finish > short.earliest
+      booking.rank == rank and booking.release < short.due_by and booking.finish > short.earliest
     })
 
     if ticks > 0 { rows.push((rank, updates.size, updates[0].release, ticks)) }

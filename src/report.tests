@@ -8,7 +8,7 @@ fn expected_miss(problem: Problem, plan: model.Schedule, short: model.Shortfall)
   sensor = problem.sensors[short.rank]
   update = if plan.bookings.any(booking => booking.rank == short.rank) { "next" } else { "first" }
   var expected = "Deferring finds no release for {sensor.name}.\n"
-    + "Its {update} update needs {ticks(sensor.cost)} between {short.earliest} and {short.expiry}, "
+    + "Its {update} update needs {ticks(sensor.cost)} between {short.earliest} and {short.due_by}, "
     + "and can have only {short.free_ticks}.\n"
 
   competitors = plan.competitors(short)

@@ -9,6 +9,7 @@ import ./processor {
   was_sampled_at,
 }
 import ./readings { Update, is_kept_fresh }
+import ./rounds { Ending }
 import ./rules { has_run, is_deferred }
 import ./sensors { Rank, Sensor, Sensors, Ticks, Time, longest_lifetime, max_ticks, update_rate }
 import ./timeline { Timeline, idle, all_ticks, same_ticks, split_ticks }
@@ -17,7 +18,7 @@ import ./timetable { Slot, is_timetable, needed_ticks }
 part proofs/schedule
 
 // A run covers the ticks before `horizon`, and holds at most `window` bookings at once.
-pub data Problem { sensors: Sensors, horizon: Ticks, window: Size }
+pub data Problem { sensors: Sensors, horizon: Ticks, window: Size, ending: Ending = :stops }
   where longest_lifetime(sensors) <= horizon
 
 // What came of deferring. A valid schedule comes with the processor that ran it.
@@ -127,7 +128,7 @@ fn run_deferred<E>(problem: Problem, on_finish: fn(Rank, Update) fails E) -> (Ou
   claim if succeeds and result.0 is :window_full { problem.window < problem.horizon }
 
   var run = Processor.new(problem.sensors)
-  var planner = Planner.new(problem.sensors, problem.horizon, problem.window)
+  var planner = Planner.new(problem.sensors, problem.horizon, problem.window, problem.ending)
   var due = List<Release>()
   loop {
     invariant is_planner_for(planner, problem) and run.is_for(problem.sensors)
@@ -217,7 +218,7 @@ fn explain_miss(problem: Problem, miss: Miss) -> Conflict {
   claim is_true_conflict(result, problem)
 
   var observer = Observer.new(problem.sensors, miss.rank, miss.earliest, miss.due_by)
-  var planner = Planner.new(problem.sensors, problem.horizon, problem.window)
+  var planner = Planner.new(problem.sensors, problem.horizon, problem.window, problem.ending)
   var outcome: Outcome? = none, due = List<Release>()
   while outcome is none {
     invariant is_planner_for(planner, problem) and has_come_to(planner, outcome)
@@ -249,14 +250,24 @@ fn checked(take run: Processor, problem: Problem) -> Processor {
   run
 }
 
-// Whether the run kept these very sensors fresh, for the whole horizon.
+// Whether the run kept these very sensors fresh, for the whole horizon and across any join.
 fn is_complete(run: Processor, problem: Problem) -> Bool {
-  run.now == problem.horizon and run.is_for(problem.sensors) and run.is_valid()
+  run.now == problem.horizon
+    and run.is_for(problem.sensors)
+    and run.is_valid()
+    and (problem.ending is :stops or run.can_repeat())
 }
 
 pub spec fn is_all_deferred(run: Processor, problem: Problem) -> Bool {
   run.readings.size == problem.sensors.size and every rank, sensor in problem.sensors {
-    is_deferred(run.timeline, rank, sensor, run.readings[rank].history, problem.horizon)
+    is_deferred(
+      run.timeline,
+      rank,
+      sensor,
+      run.readings[rank].history,
+      problem.horizon,
+      problem.ending,
+    )
   }
 }
 
@@ -264,11 +275,14 @@ pub spec fn is_all_deferred(run: Processor, problem: Problem) -> Bool {
 // that all its bookings are as late as they can be.
 pub spec fn is_true_conflict(conflict: Conflict, problem: Problem) -> Bool {
   any planner: Planner {
-    planner.sensors == problem.sensors and planner.horizon == problem.horizon and any miss: Miss {
-      planner.is_true_miss(miss)
-        and planner.is_earliest_miss(miss)
-        and describes(conflict, miss, planner)
-    }
+    planner.sensors == problem.sensors
+      and planner.horizon == problem.horizon
+      and planner.ending == problem.ending
+      and any miss: Miss {
+        planner.is_true_miss(miss)
+          and planner.is_earliest_miss(miss)
+          and describes(conflict, miss, planner)
+      }
   }
 }
 

@@ -12,7 +12,7 @@ fn check_against_model(problem: Problem) -> Bool {
   deferred = defer(problem)
   if expected.shortfall is some(short) {
     :missed(found) = deferred else panic("expected a miss")
-    expect (found.rank, found.from, found.until) == (short.rank, short.earliest, short.expiry)
+    expect (found.rank, found.from, found.until) == (short.rank, short.earliest, short.due_by)
     expect found.free_ticks() == short.free_ticks
     expect found.competitors.map(c => (Int(c.rank), c.updates, Int(c.first_release), Int(c.ticks)))
       == expected.competitors(short)

@@ -25,21 +25,24 @@ spec fn Planner.has_rank(self, rank: Int) -> Bool {
   0 <= rank < @pending.size and @pending.size == @sensors.size == @booked.size == @edges.size - 1
 }
 
-// A sensor stops only when its sample outlasts the run, or it misses.
+// A sensor stops only when its sample lasts long enough, or it misses.
 spec fn Planner.is_pending_right(self, rank: Int) -> Bool {
   if not @has_rank(rank) { return false }
 
-  next = @pending[rank]
-  expiry = next_expiry(@sensors[rank], @booked[rank])
-  next.lifetime == @sensors[rank].lifetime <= @horizon
-    and next.cost == @sensors[rank].cost
-    and next.earliest == last_finish(@booked[rank])
+  (next, sensor, updates) = (@pending[rank], @sensors[rank], @booked[rank])
+  due = next_due(sensor, updates, @horizon, @ending)
+  next.lifetime == sensor.lifetime <= @horizon
+    and next.cost == sensor.cost
+    and next.earliest == earliest_release(sensor, updates, @horizon, @ending)
+    and next.first_finish == first_finish(updates)
+    and next.previous_finish == last_finish(updates)
     and if next.due_by is some(time) {
-      time == expiry <= @horizon
+      due == Int(time)
+    } else if due is some(time) {
+      @first_miss is some(miss)
+        and (miss.due_by < time or (miss.due_by == time and miss.rank <= rank))
     } else {
-      expiry > @horizon
-        or (@first_miss is some(miss)
-          and (miss.due_by < expiry or (miss.due_by == expiry and miss.rank <= rank)))
+      true
     }
 }
 
@@ -157,11 +160,11 @@ proof fn booking_is_deferred(planner: Planner, rank: Rank, room: Room, finish: T
   require room.start < finish <= room.until, before.owner(finish - 1) == idle
   require every tick in finish..room.until { before.owner(tick) != idle }
 
-  claim is_deferred(after, rank, sensor, updates + [update], planner.horizon)
+  claim is_deferred(after, rank, sensor, updates + [update], planner.horizon, planner.ending)
   claim room.start >= planner.edges[rank + 1]
 
   prove planner.is_pending_right(rank) and planner.is_reserved(rank)
-  prove is_deferred(before, rank, sensor, updates, planner.horizon)
+  prove is_deferred(before, rank, sensor, updates, planner.horizon, planner.ending)
   room_is_beyond_next_edge(planner, rank, room)
   no_ticks(before, idle, finish, room.until)
   split_ticks(before, idle, room.start, finish, room.until)
@@ -180,7 +183,7 @@ proof fn booking_spares_others(planner: Planner, rank: Rank, room: Room) {
   spec after = before.given(rank, room.start, room.until)
   claim every other, sensor in planner.sensors {
     if other != rank {
-      is_deferred(after, other, sensor, planner.booked[other], planner.horizon)
+      is_deferred(after, other, sensor, planner.booked[other], planner.horizon, planner.ending)
     }
   }
 

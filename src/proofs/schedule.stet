@@ -5,6 +5,7 @@ spec fn is_planner_for(planner: Planner, problem: Problem) -> Bool {
   planner.sensors == problem.sensors
     and planner.horizon == problem.horizon
     and planner.window == problem.window
+    and planner.ending == problem.ending
 }
 
 // What `advance` says of its result.
@@ -211,10 +212,11 @@ proof fn deferred_in_both(
   sensor: Sensor,
   updates: [Update],
   horizon: Ticks,
+  ending: Ending,
 ) {
   require every tick in 0..max_ticks { a.owner(tick) == b.owner(tick) }
-  require is_deferred(a, rank, sensor, updates, horizon)
-  claim is_deferred(b, rank, sensor, updates, horizon)
+  require is_deferred(a, rank, sensor, updates, horizon, ending)
+  claim is_deferred(b, rank, sensor, updates, horizon, ending)
 }
 
 proof fn replay_is_valid(run: Processor, planner: Planner) {
@@ -224,18 +226,34 @@ proof fn replay_is_valid(run: Processor, planner: Planner) {
   claim every rank, reading in run.readings {
     reading.ticks_needed == 0
       and is_kept_fresh(reading.history, reading.lifetime, run.now)
-      and is_deferred(run.timeline, rank, planner.sensors[rank], reading.history, run.now)
+      and is_deferred(
+        run.timeline,
+        rank,
+        planner.sensors[rank],
+        reading.history,
+        run.now,
+        planner.ending,
+      )
   }
 
   same_timeline(run, planner)
   prove every rank, reading in run.readings {
     reading.ticks_needed == 0
       and is_kept_fresh(reading.history, reading.lifetime, run.now)
-      and is_deferred(run.timeline, rank, planner.sensors[rank], reading.history, run.now)
+      and is_deferred(
+        run.timeline,
+        rank,
+        planner.sensors[rank],
+        reading.history,
+        run.now,
+        planner.ending,
+      )
   } by {
     (plan, sensor) = (planner.free.timeline, planner.sensors[rank])
     same_updates(run, planner, rank)
-    deferred_in_both(plan, run.timeline, rank, sensor, reading.history, planner.horizon)
+    deferred_in_both(
+      plan, run.timeline, rank, sensor, reading.history, planner.horizon, planner.ending,
+    )
   }
 }
 
