@@ -1,13 +1,22 @@
 // Finds out which updates took the time that a sensor needed.
+import ./deferral { Miss }
 import ./processor { Processor, Release, has_same_sensors }
-import ./sensors { Rank, Sensors, Time }
+import ./sensors { Rank, Sensors, Ticks, Time }
 
 // A more urgent sensor, with its updates that ran in the interval and the ticks that they had
 // there.
 pub data Competitor { rank: Rank, updates: Int, first_release: Time, ticks: Time }
 
 // The sensor's update had to run in `from..until`, where too few ticks were left.
-pub data Conflict { rank: Rank, from: Time, until: Time, competitors: List<Competitor> }
+pub data Conflict {
+  rank: Rank,
+  from: Time,
+  until: Time,
+  competitors: List<Competitor>,
+
+  // For a last update, the tick of the next round that its sample had to last until.
+  lasts_until: Time?,
+}
 
 pub fn Conflict.free_ticks(self) -> Int {
   claim result + @competitors.sum(competitor => competitor.ticks) == @until - @from
@@ -16,58 +25,82 @@ pub fn Conflict.free_ticks(self) -> Int {
 }
 
 // The window keeps no past bookings, so the planner runs again and shows its releases to one of
-// these. No more urgent update may be under way at `from`.
+// these.
 pub type Observer {
-  pub readonly rank: Rank,
-  pub readonly from: Time,
-  pub readonly until: Time,
+  pub readonly miss: Miss,
+
+  // Both start as the sensor's previous update finishes, when no more urgent one is under way.
+  // `run` stops where the miss's span ends, and `lead_in` where it begins.
   pub readonly run: Processor,
+  pub readonly lead_in: Processor,
+
+  // These count only the releases within the span.
   competitors: List<Competitor?>,
 }
-  claim @run.readings.size == @rank == @competitors.size
+  claim @run.readings.size == @lead_in.readings.size == @miss.rank == @competitors.size
   claim every rank, seen in @competitors {
     if seen is some(competitor) {
-      competitor.rank == rank and competitor.is_summary_of(@run.releases)
+      competitor.rank == rank and competitor.is_summary_of(none, @run.releases, @miss.earliest)
     } else {
-      every release in @run.releases { release.rank != rank }
+      every release in @run.releases { release.rank != rank or release.at < @miss.earliest }
     }
   }
 
-  claim every method {
-    @rank == old @rank and @from == old @from and @until == old @until
-  }
+  claim every method { @miss == old @miss }
+  claim every method { has_same_sensors(@lead_in.readings, old @lead_in.readings) }
   claim every method { has_same_sensors(@run.readings, old @run.readings) }
 
-// Whether it has the number of its sensor's releases in this list, and the time of the first.
-pub spec fn Competitor.is_summary_of(self, releases: [Release]) -> Bool {
-  @updates == releases.count(release => release.rank == @rank)
-    and releases.first_where(release => release.rank == @rank)?.at == @first_release
+// Whether it has the number of its sensor's updates, and the first one's release. Those are the one
+// that was under way at `from`, if its release is given, and the ones in this list from then on.
+pub spec fn Competitor.is_summary_of(
+  self,
+  under_way: Time?,
+  releases: [Release],
+  from: Int,
+) -> Bool {
+  first = releases.first_where(release => release.rank == @rank and release.at >= from)?.at
+  later = releases.count(release => release.rank == @rank and release.at >= from)
+  @updates == Int(under_way is not none) + later and (under_way else first) == @first_release
 }
 
-pub spec fn is_in_the_way(release: Release, rank: Int, from: Int, until: Int) -> Bool {
-  release.rank < rank and from <= release.at < until
+pub spec fn is_in_the_way(release: Release, miss: Miss, until: Int) -> Bool {
+  release.rank < miss.rank and miss.previous_finish <= release.at < until
 }
 
-pub fn Observer.new(sensors: Sensors, rank: Rank, from: Time, until: Time) -> Observer {
-  claim result.rank == rank and result.from == from and result.until == until
+pub fn Observer.new(sensors: Sensors, miss: Miss) -> Observer {
+  claim result.miss == miss and identical(result.lead_in, result.run)
   claim result.run.now == 0
     and result.run.releases.is_empty()
-    and result.run.is_for(sensors[..rank])
+    and result.run.is_for(sensors[..miss.rank])
 
-  run = Processor.new(sensors[..rank])
-  Observer { rank, from, until, run, competitors: List.filled(rank, none) }
+  run = Processor.new(sensors[..miss.rank])
+  Observer { miss, run, lead_in: run, competitors: List.filled(miss.rank, none) }
 }
 
 pub fn Observer.see(edit self, release: Release) {
-  claim if is_in_the_way(release, @rank, @from, @until) {
+  claim if is_in_the_way(release, @miss, @miss.due_by) {
     @run.releases == old @run.releases + [release] and @run.now == release.at
   } else {
     identical(@run, old @run)
   }
 
-  if release.rank >= @rank or not (@from <= release.at < @until) { return }
+  claim if is_in_the_way(release, @miss, @miss.earliest) {
+    @lead_in.releases == old @lead_in.releases + [release]
+  } else {
+    identical(@lead_in, old @lead_in)
+  }
 
-  @run.release(release, (_, _) => {})
+  if release.rank >= @miss.rank or release.at < @miss.previous_finish { return }
+  if release.at < @miss.earliest {
+    @lead_in.release(release, (_, _) => {})
+  }
+
+  if release.at < @miss.due_by {
+    @run.release(release, (_, _) => {})
+  }
+
+  if not (@miss.earliest <= release.at < @miss.due_by) { return }
+
   if edit @competitors[release.rank] is some(competitor) {
     competitor.updates += 1
   } else {
@@ -82,52 +115,62 @@ pub fn Observer.see(edit self, release: Release) {
 
 // Runs to the end of the interval, and says what each competitor had of it.
 pub fn Observer.conflict(edit self) -> Conflict {
-  claim @run.now == @until and @run.releases == old @run.releases
+  claim @run.now == @miss.due_by and @run.releases == old @run.releases
+  claim @lead_in.now == @miss.earliest and @lead_in.releases == old @lead_in.releases
   claim result.is_summary_of(self)
 
-  @run.run_until(@until, (_, _) => {})
+  @lead_in.run_until(@miss.earliest, (_, _) => {})
+  @run.run_until(@miss.due_by, (_, _) => {})
 
   var competitors = List<Competitor>()
-  for rank, seen in @competitors {
+  for rank in 0..@miss.rank {
     invariant competitors.sum(each => each.ticks)
       == @run.readings[..rank].sum(each => each.ticks_used)
+        - @lead_in.readings[..rank].sum(each => each.ticks_used)
     invariant competitors.all_distinct(each => each.rank)
-    invariant every competitor in competitors {
-      competitor.rank < rank
-        and competitor.ticks == @run.readings[competitor.rank].ticks_used
-        and competitor.is_summary_of(@run.releases)
-    }
+    invariant every competitor in competitors { competitor.rank < rank and @has_seen(competitor) }
 
-    if seen is some(competitor) {
-      competitors.push(Competitor { ..competitor, ticks: @run.readings[rank].ticks_used })
-    } else {
-      proof unreleased_has_no_ticks(@run, rank)
-    }
+    ticks = @run.readings[rank].ticks_used - @lead_in.readings[rank].ticks_used
+    if ticks != 0 { competitors.push(@competitor(rank, ticks)) }
   }
 
-  Conflict { rank: @rank, from: @from, until: @until, competitors }
+  Conflict {
+    rank: @miss.rank,
+    from: @miss.earliest,
+    until: @miss.due_by,
+    competitors,
+    lasts_until: @miss.lasts_until,
+  }
 }
 
-// Whether the competitors are the observer's, and had all the ticks that its processor used.
+// An update that's under way as the span begins competes too, though it was released before.
+fn Observer.competitor(self, rank: Rank, ticks: Ticks) -> Competitor {
+  seen = @competitors[rank]
+  if @lead_in.readings[rank].under_way_since() is some(first_release) {
+    return Competitor { rank, updates: 1 + (seen?.updates else 0), first_release, ticks }
+  }
+
+  released = seen else panic("a sensor had ticks without an update")
+  Competitor { ..released, ticks }
+}
+
+pub spec fn Observer.has_seen(self, competitor: Competitor) -> Bool {
+  before = @lead_in.readings.get(competitor.rank) else return false
+  after = @run.readings.get(competitor.rank) else return false
+  competitor.ticks == after.ticks_used - before.ticks_used
+    and competitor.is_summary_of(before.under_way_since(), @run.releases, @miss.earliest)
+}
+
+pub spec fn Conflict.is_about(self, miss: Miss) -> Bool {
+  (@rank, @from, @until, @lasts_until) == (miss.rank, miss.earliest, miss.due_by, miss.lasts_until)
+}
+
+// Whether the competitors are the observer's, and had all the ticks that were used in the span.
 pub spec fn Conflict.is_summary_of(self, observer: Observer) -> Bool {
-  run = observer.run
-  (@rank, @from, @until) == (observer.rank, observer.from, observer.until)
-    and @competitors.sum(competitor => competitor.ticks) == run.now - run.free_ticks
+  (run, lead_in) = (observer.run, observer.lead_in)
+  @is_about(observer.miss)
+    and @competitors.sum(competitor => competitor.ticks)
+      == (run.now - run.free_ticks) - (lead_in.now - lead_in.free_ticks)
     and @competitors.all_distinct(competitor => competitor.rank)
-    and every competitor in @competitors {
-      competitor.rank < run.readings.size
-        and competitor.ticks == run.readings[competitor.rank].ticks_used
-        and competitor.is_summary_of(run.releases)
-    }
-}
-
-proof fn unreleased_has_no_ticks(run: Processor, rank: Rank) {
-  require rank < run.readings.size, every release in run.releases { release.rank != rank }
-  claim run.readings[rank].ticks_used == 0
-
-  reading = run.readings[rank]
-  prove not run.releases.has(Release { at: reading.next_sampled_at, rank })
-  if reading.latest is some(update) {
-    prove run.releases.has(Release { at: update.sampled_at, rank })
-  }
+    and every competitor in @competitors { observer.has_seen(competitor) }
 }

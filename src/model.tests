@@ -157,6 +157,18 @@ pub fn greatest_age(bookings: [Booking], rank: Int, horizon: Int) -> Int {
   greatest
 }
 
+// What happens when a controller makes this schedule's releases in each of several rounds.
+pub fn Schedule.repeated(self, sensors: [Sensor], rounds: Size) -> Schedule {
+  var releases = List<(Int, Int)>()
+  for round in 0..rounds {
+    for booking in @bookings {
+      releases.push((round * @owners.size + booking.release, booking.rank))
+    }
+  }
+
+  dispatched(sensors, releases, rounds * @owners.size)
+}
+
 // Sensors s0, s1 and so on from (lifetime, cost) pairs, in the order given.
 pub fn sensors_of(pairs: [(Int, Int)]) -> Sensors {
   List.filled_by(pairs.size, i => Sensor { name: "s{i}", lifetime: pairs[i].0, cost: pairs[i].1 })

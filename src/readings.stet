@@ -73,6 +73,11 @@ pub fn Reading.release(edit self, now: Time) {
   @ticks_needed = @cost
 }
 
+// When the update that's under way was released, if there is one.
+pub fn Reading.under_way_since(self) -> Time? {
+  if @ticks_needed > 0 { @next_sampled_at } else { none }
+}
+
 // Works on the update under way for the ticks in `from..until`.
 pub fn Reading.work(edit self, from: Time, until: Time) {
   require from < until, until - from <= @ticks_needed

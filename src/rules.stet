@@ -2,7 +2,7 @@
 // nothing of strides, gaps or windows.
 import ./readings { Update }
 import ./rounds { Ending }
-import ./sensors { Rank, Sensor, Ticks, max_ticks }
+import ./sensors { Rank, Sensor, Ticks, Time, max_ticks }
 import ./timeline { Timeline, is_during, is_in_order, no_ticks, only_ticks_left, split_ticks }
 
 // When the sensor's latest sample expires. Before the first, it has one lifetime.
@@ -41,6 +41,11 @@ pub spec fn earliest_release(
 ) -> Int {
   if not is_last_next(sensor, updates, horizon, ending) { return last_finish(updates) }
   max(last_finish(updates), needed_until(updates, horizon, ending) - sensor.lifetime)
+}
+
+// The release of the update that had begun by this time and not yet finished, if there is one.
+pub spec fn under_way_at(updates: [Update], time: Int) -> Time? {
+  updates.first_where(update => update.sampled_at < time < update.finished_at)?.sampled_at
 }
 
 // Whether these updates, and no others, had the sensor's ticks, and each began as it was released.

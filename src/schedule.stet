@@ -10,7 +10,7 @@ import ./processor {
 }
 import ./readings { Update, is_kept_fresh }
 import ./rounds { Ending }
-import ./rules { has_run, is_deferred }
+import ./rules { has_run, is_deferred, under_way_at }
 import ./sensors { Rank, Sensor, Sensors, Ticks, Time, longest_lifetime, max_ticks, update_rate }
 import ./timeline { Timeline, idle, all_ticks, same_ticks, split_ticks }
 import ./timetable { Slot, is_timetable, needed_ticks }
@@ -217,13 +217,14 @@ fn run_fixed<E>(problem: Problem, slots: [Slot], on_finish: fn(Rank, Update) fai
 fn explain_miss(problem: Problem, miss: Miss) -> Conflict {
   claim is_true_conflict(result, problem)
 
-  var observer = Observer.new(problem.sensors, miss.rank, miss.earliest, miss.due_by)
+  var observer = Observer.new(problem.sensors, miss)
   var planner = Planner.new(problem.sensors, problem.horizon, problem.window, problem.ending)
   var outcome: Outcome? = none, due = List<Release>()
   while outcome is none {
     invariant is_planner_for(planner, problem) and has_come_to(planner, outcome)
     invariant is_observer_of(observer, miss, planner.handed_out)
     invariant has_first_sensors(observer.run, planner)
+      and has_first_sensors(observer.lead_in, planner)
     decreases if outcome is none { max_ticks + 1 - planner.edge } else { 0 }
 
     spec seen = planner.handed_out
@@ -231,6 +232,7 @@ fn explain_miss(problem: Problem, miss: Miss) -> Conflict {
     for i, release in due {
       invariant is_observer_of(observer, miss, seen + due[..i])
       invariant has_first_sensors(observer.run, planner)
+        and has_first_sensors(observer.lead_in, planner)
 
       observer.see(release)
     }
@@ -289,14 +291,19 @@ pub spec fn is_true_conflict(conflict: Conflict, problem: Problem) -> Bool {
 // Whether the competitors had the ticks that are given, and those are all that the update lacked.
 pub spec fn describes(conflict: Conflict, miss: Miss, planner: Planner) -> Bool {
   (rank, from, until) = (miss.rank, miss.earliest, miss.due_by)
-  in_the_way = planner.handed_out.filter(release => is_in_the_way(release, rank, from, until))
-  (conflict.rank, conflict.from, conflict.until) == (rank, from, until)
+  in_the_way = planner.handed_out.filter(release => is_in_the_way(release, miss, until))
+  conflict.is_about(miss)
+    and rank < planner.booked.size
     and planner.free.forgotten >= until
     and until - from - conflict.competitors.sum(competitor => competitor.ticks) == miss.free_ticks
     and conflict.competitors.all_distinct(competitor => competitor.rank)
     and every competitor in conflict.competitors {
       competitor.rank < rank
         and competitor.ticks == planner.free.timeline.ticks_of(competitor.rank, from, until)
-        and competitor.is_summary_of(in_the_way)
+        and competitor.is_summary_of(
+          under_way_at(planner.booked[competitor.rank], from),
+          in_the_way,
+          from,
+        )
     }
 }

@@ -1,8 +1,21 @@
 import ./model { random_sensors }
 
+// Replays the round on the model's processor, and compares what `run` measured in just one.
+fn check_three_rounds(sensors: Sensors, round: model.Schedule, run: Processor) {
+  replayed = round.repeated(sensors, 3)
+  for owners in replayed.owners.chunks(run.now) {
+    expect owners.count(owner => owner is none) == run.free_ticks
+  }
+
+  for rank, sensor in sensors {
+    age = model.greatest_age(replayed.bookings, rank, 3 * run.now)
+    expect age <= sensor.lifetime and run.greatest_age(rank, :repeats) == age
+  }
+}
+
 // Returns whether deferring was valid.
 fn check_against_model(problem: Problem) -> Bool {
-  expected = model.deferred(problem.sensors, problem.horizon)
+  expected = model.deferred(problem.sensors, problem.horizon, problem.ending)
 
   var updates = List<model.Booking>()
   _ = run_deferred(problem, (rank, update) => {
@@ -14,6 +27,7 @@ fn check_against_model(problem: Problem) -> Bool {
     :missed(found) = deferred else panic("expected a miss")
     expect (found.rank, found.from, found.until) == (short.rank, short.earliest, short.due_by)
     expect found.free_ticks() == short.free_ticks
+    expect found.lasts_until.map(tick => Int(tick)) == short.lasts_until
     expect found.competitors.map(c => (Int(c.rank), c.updates, Int(c.first_release), Int(c.ticks)))
       == expected.competitors(short)
   } else {
@@ -23,6 +37,8 @@ fn check_against_model(problem: Problem) -> Bool {
     for rank, reading in run.readings {
       expect reading.greatest_age_by(run.now) == model.greatest_age(updates, rank, problem.horizon)
     }
+
+    if problem.ending is :repeats { check_three_rounds(problem.sensors, expected, run) }
   }
 
   deferred is :valid(_, _)
@@ -31,13 +47,44 @@ fn check_against_model(problem: Problem) -> Bool {
 test "the measurements and the competitors are the model's" {
   seed = each(0..200)
   sensors = random_sensors(u64(seed), 8)
-  _ = check_against_model(Problem { sensors, horizon: 300 + seed, window: 10_000 })
+  _ = check_against_model(Problem {
+    sensors,
+    horizon: 300 + seed,
+    window: 10_000,
+    ending: each(Ending.all),
+  })
+}
+
+test "they're the model's for every length of a short round" (seed: u64) {
+  sensors = random_sensors(seed, 5)
+  for extra_ticks in 0..12 {
+    horizon = longest_lifetime(sensors) + extra_ticks
+    _ = check_against_model(Problem { sensors, horizon, window: 10_000, ending: :repeats })
+  }
+}
+
+test "an update that was released before a last update's span still competes" {
+  sensors = model.sensors_of([(11, 3), (13, 3), (19, 3)])
+  expect defer(Problem { sensors, horizon: 24, window: 100, ending: :repeats }) is :missed(found)
+    and (found.from, found.until, found.lasts_until) == (17, 24, 12)
+    and found.competitors == [
+      conflict.Competitor { rank: 0, updates: 1, first_release: 16, ticks: 2 },
+      conflict.Competitor { rank: 1, updates: 1, first_release: 21, ticks: 3 },
+    ]
 }
 
 test "they're the model's for hundreds of sensors too" {
   (percent, is_valid) = each((30, true), (90, true), (96, false), (110, false))
   sensors = model.controller_sensors(u64(percent), percent)
   problem = Problem { sensors, horizon: 6 * longest_lifetime(sensors), window: 10_000 }
+  expect check_against_model(problem) == is_valid
+}
+
+test "and for a round of hundreds of sensors" {
+  (percent, is_valid) = each((30, true), (75, false), (110, false))
+  sensors = model.controller_sensors(u64(percent), percent)
+  horizon = 3 * longest_lifetime(sensors)
+  problem = Problem { sensors, horizon, window: 10_000, ending: :repeats }
   expect check_against_model(problem) == is_valid
 }
 

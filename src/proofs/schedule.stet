@@ -258,9 +258,10 @@ proof fn replay_is_valid(run: Processor, planner: Planner) {
 }
 
 spec fn is_observer_of(observer: Observer, miss: Miss, seen: [Release]) -> Bool {
-  (observer.rank, observer.from, observer.until) == (miss.rank, miss.earliest, miss.due_by)
-    and observer.run.releases
-      == seen.filter(release => is_in_the_way(release, miss.rank, miss.earliest, miss.due_by))
+  observer.miss == miss
+    and observer.run.releases == seen.filter(release => is_in_the_way(release, miss, miss.due_by))
+    and observer.lead_in.releases
+      == seen.filter(release => is_in_the_way(release, miss, miss.earliest))
 }
 
 // The interval begins as the sensor's own update finishes, so nothing more urgent is under way.
