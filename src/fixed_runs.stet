@@ -3,6 +3,7 @@ import ./processor {
   Processor, Release, is_true_record, runs_only_what_waits, runs_the_most_urgent, was_sampled_at,
 }
 import ./readings { Update, is_kept_fresh }
+import ./rounds { Ending }
 import ./sensors { Rank, Sensor, Time }
 import ./timeline { Timeline, idle, split_ticks }
 import ./timetable {
@@ -26,11 +27,27 @@ pub spec fn is_on_time(release: Release, slots: [Slot]) -> Bool {
   slots.get(release.rank) is some(slot) and release.at % slot.period == slot.offset
 }
 
-// Whether it's the sensor's first release, or replaces a sample that expires by `horizon`.
-pub spec fn is_needed(release: Release, slots: [Slot], sensors: [Sensor], horizon: Int) -> Bool {
+// Whether it's the sensor's first release, or replaces a sample that expires by `horizon`. A round
+// needs every release in it.
+pub spec fn is_needed(
+  release: Release,
+  slots: [Slot],
+  sensors: [Sensor],
+  horizon: Int,
+  ending: Ending,
+) -> Bool {
   is_on_time(release, slots)
     and release.rank < sensors.size
-    and release.at - slots[release.rank].period + sensors[release.rank].lifetime <= horizon
+    and release.at <= latest_needed(slots[release.rank], sensors[release.rank], horizon, ending)
+}
+
+pub spec fn latest_needed(slot: Slot, sensor: Sensor, horizon: Int, ending: Ending) -> Int {
+  if ending is :repeats { horizon - 1 } else { horizon + slot.period - sensor.lifetime }
+}
+
+// A run that stops has to try every sensor, and a round is a whole number of each period.
+pub spec fn can_end_at(slot: Slot, sensor: Sensor, end: Int, ending: Ending) -> Bool {
+  if ending is :repeats { end > 0 and end % slot.period == 0 } else { sensor.lifetime <= end }
 }
 
 // If no release is left out, each tick goes to the most urgent slot that covers it. So the run
@@ -57,25 +74,27 @@ pub spec fn slot_at(slots: [Slot], tick: Int) -> Int {
 }
 
 // However long the run is, the releases that it needs keep every reading fresh.
-pub proof fn stays_fresh(run: Processor, slots: [Slot], sensors: [Sensor]) {
-  require follows(run, slots, sensors), every sensor in sensors { sensor.lifetime <= run.now }
+pub proof fn stays_fresh(run: Processor, slots: [Slot], sensors: [Sensor], ending: Ending) {
+  require follows(run, slots, sensors)
+  require every rank, slot in slots { can_end_at(slot, sensors[rank], run.now, ending) }
   require every release: Release {
-    run.releases.has(release) == is_needed(release, slots, sensors, run.now)
+    run.releases.has(release) == is_needed(release, slots, sensors, run.now, ending)
   }
 
   claim every reading in run.readings {
-    reading.ticks_needed == 0 and is_kept_fresh(reading.history, reading.lifetime, run.now)
+    reading.ticks_needed == 0
+      and is_kept_fresh(reading.history, reading.lifetime, reading.in_use_until(run.now, ending))
   }
 
-  claim run.free_ticks == run.now - needed_ticks(slots, sensors, run.now)
+  claim run.free_ticks == run.now - needed_ticks(slots, sensors, run.now, ending)
 
   prove every rank, reading in run.readings {
     reading.ticks_needed == 0
-      and is_kept_fresh(reading.history, reading.lifetime, run.now)
+      and is_kept_fresh(reading.history, reading.lifetime, reading.in_use_until(run.now, ending))
       and reading.ticks_used
-        == needed_updates(slots[rank], sensors[rank], run.now) * sensors[rank].cost
+        == needed_updates(slots[rank], sensors[rank], run.now, ending) * sensors[rank].cost
   } by {
-    reading_stays_fresh(run, slots, sensors, rank)
+    reading_stays_fresh(run, slots, sensors, rank, ending)
   }
 }
 

@@ -107,6 +107,41 @@ pub fn left_by_fixed(sensors: [Sensor], slots: [(Int, Int, Int)], horizon: Int) 
   left
 }
 
+// The longest period, with every release in it.
+pub fn fixed_round(sensors: [Sensor], slots: [(Int, Int, Int)]) -> Schedule {
+  length = slots.map(slot => slot.2).max() else panic("expected a slot")
+  var releases = List<(Int, Int)>()
+  for rank, (offset, _, period) in slots {
+    for at in offset..length by period { releases.push((at, rank)) }
+  }
+
+  dispatched(sensors, releases, length)
+}
+
+// The slots whose round has the greatest free share, and then the longest shortest period. That
+// period is over half of the longest that the first sensor allows.
+pub fn best_round(sensors: [Sensor]) -> List<(Int, Int, Int)>? {
+  var best: List<(Int, Int, Int)>? = none, most = (0, 1)
+  longest = sensors[0].lifetime - sensors[0].cost
+  for base in max(longest, 0) / 2 + 1..=longest {
+    slots = fixed(sensors, base)
+    if slots.size < sensors.size { continue }
+
+    share = fixed_round(sensors, slots).free_share()
+    if share.0 * most.1 >= most.0 * share.1 {
+      best = slots
+      most = share
+    }
+  }
+
+  best
+}
+
+// The free ticks, and all the ticks.
+pub fn Schedule.free_share(self) -> (Int, Int) {
+  (@owners.count(owner => owner is none), @owners.size)
+}
+
 // Runs (time, rank) releases, giving each tick to the most urgent update that's waiting. Its
 // bookings are the updates that finished.
 pub fn dispatched(sensors: [Sensor], releases: [(Int, Int)], horizon: Size) -> Schedule {

@@ -1,16 +1,17 @@
 // Fixed periods, which need no bookings. Each period is a multiple of all the more urgent ones, so
 // an update meets the same preemptions every time, and can be given the same ticks in each period.
 // That can fit a load that deferring can't, since deferred updates drift into each other's way.
+import ./rounds { Ending, Share }
 import ./sensors { Sensor, Sensors, Ticks, Time }
 import ./timetable {
   Slot, can_follow, free_in, free_in_periods, free_repeats, free_tick_counts, is_free, is_timetable,
-  needed_ticks, none_free, repeats_after, same_free, split_free, tick_repeats,
+  needed_ticks, none_free, repeats_after, run_length, same_free, split_free, tick_repeats,
 }
 
 part proofs/periods
 
 // `slots` is in order of rank. A failure has the slots of the sensors before the one with no room.
-pub type Fit = fits(slots: List<Slot>, free_ticks: Time) | no_room(slots: List<Slot>)
+pub type Fit = fits(slots: List<Slot>, free: Share) | no_room(slots: List<Slot>)
 
 // The sensors that share a period. Of the ticks that shorter periods leave in it, they have the
 // first `used`, and `free` are left.
@@ -18,16 +19,17 @@ data Tier { period: Ticks, used: Time, free: Time }
 
 const most_bases = 256
 
-// Tries a range of shortest periods, and keeps the one that leaves the most free ticks before
-// `horizon`. If none fits, it keeps the one that got furthest.
-pub fn fit(sensors: Sensors, horizon: Ticks) -> Fit {
+// Tries a range of shortest periods, and keeps the one that leaves the greatest share of its run
+// free. A round's length doesn't depend on `horizon`. If none fits, it keeps the one that got
+// furthest.
+pub fn fit(sensors: Sensors, horizon: Ticks, ending: Ending) -> Fit {
   require sensors.all(sensor => sensor.lifetime <= horizon)
-  claim is_right(result, sensors, horizon)
+  claim is_right(result, sensors, horizon, ending)
 
   // None of those that are tried does better.
   claim every base: Ticks {
     if is_tried(sensors[0], base) and place_all(sensors, base) returns slots {
-      is_no_worse(result, slots, sensors, horizon)
+      is_no_worse(result, slots, sensors, horizon, ending)
     }
   }
 
@@ -39,13 +41,13 @@ pub fn fit(sensors: Sensors, horizon: Ticks) -> Fit {
   proof first_slot_fits_alone(sensors[0])
   var best = Fit.no_room(slots: [])
   for shortening in 0..choices by step {
-    invariant shortening == 0 or is_right(best, sensors, horizon)
+    invariant shortening == 0 or is_right(best, sensors, horizon, ending)
     invariant shortening > 0 or best == :no_room(slots: [])
     invariant every base: Ticks {
       if is_tried(sensors[0], base)
           and base > longest - shortening
           and place_all(sensors, base) returns slots {
-        is_no_worse(best, slots, sensors, horizon)
+        is_no_worse(best, slots, sensors, horizon, ending)
       }
     }
 
@@ -54,13 +56,23 @@ pub fn fit(sensors: Sensors, horizon: Ticks) -> Fit {
     candidate: Fit = if slots.size < sensors.size {
       :no_room(slots: slots)
     } else {
-      :fits(slots: slots, free_ticks: horizon - busy_ticks(sensors, slots, horizon))
+      length = length_of(slots, horizon, ending)
+      free = Share { ticks: length - busy_ticks(sensors, slots, length, ending), length }
+      :fits(slots: slots, free: free)
     }
 
-    if candidate.merit() > best.merit() { best = candidate }
+    if candidate.is_better_than(best) { best = candidate }
   }
 
   best
+}
+
+// How long a run of this timetable is. A round is its longest period.
+pub fn length_of(slots: [Slot], horizon: Ticks, ending: Ending) -> Ticks {
+  require not slots.is_empty()
+  claim result == run_length(slots, horizon, ending)
+
+  if ending is :repeats { slots[slots.size - 1].period } else { horizon }
 }
 
 // The shortest periods to try: every one in the upper half of those that the first sensor allows,
@@ -71,12 +83,13 @@ pub spec fn is_tried(first: Sensor, base: Int) -> Bool {
 }
 
 // Whether its slots keep their sensors fresh, and any sensor that it gives up on has no slot left.
-pub spec fn is_right(fit: Fit, sensors: [Sensor], horizon: Int) -> Bool {
+pub spec fn is_right(fit: Fit, sensors: [Sensor], horizon: Ticks, ending: Ending) -> Bool {
   match fit {
-    :fits(slots, free_ticks) => {
+    :fits(slots, free) => {
       slots.size == sensors.size
         and is_timetable(slots, sensors)
-        and free_ticks == horizon - needed_ticks(slots, sensors, horizon)
+        and free.length == run_length(slots, horizon, ending)
+        and free.ticks == free.length - needed_ticks(slots, sensors, free.length, ending)
     }
     :no_room(slots) => {
       slots.size < sensors.size
@@ -86,19 +99,31 @@ pub spec fn is_right(fit: Fit, sensors: [Sensor], horizon: Int) -> Bool {
   }
 }
 
-pub spec fn is_no_worse(fit: Fit, other: [Slot], sensors: [Sensor], horizon: Int) -> Bool {
+// Of two that leave the same share, the one whose shortest period is longer is better.
+pub spec fn is_no_worse(
+  fit: Fit,
+  other: [Slot],
+  sensors: [Sensor],
+  horizon: Ticks,
+  ending: Ending,
+) -> Bool {
   match fit {
-    :fits(_, free_ticks) => {
-      other.size < sensors.size or free_ticks >= horizon - needed_ticks(other, sensors, horizon)
+    :fits(slots, free) => {
+      length = run_length(other, horizon, ending)
+      left = length - needed_ticks(other, sensors, length, ending)
+      other.size < sensors.size
+        or free.ticks * length > left * free.length
+        or (free.ticks * length == left * free.length
+          and (slots.first()?.period else 0) >= (other.first()?.period else 0))
     }
     :no_room(slots) => slots.size >= other.size
   }
 }
 
-fn Fit.merit(self) -> (Int, Int) {
+fn Fit.is_better_than(self, best: Fit) -> Bool {
   match self {
-    :fits(slots, free_ticks) => (slots.size, free_ticks)
-    :no_room(slots) => (slots.size, 0)
+    :fits(_, free) => not (best is :fits(_, most) and most.is_at_least(free))
+    :no_room(slots) => best is :no_room(furthest) and slots.size > furthest.size
   }
 }
 
@@ -188,17 +213,18 @@ fn nth_free_tick(tiers: [Tier], n: Int) -> Time {
 }
 
 // What a run's updates cost in all, without running them.
-fn busy_ticks(sensors: [Sensor], slots: [Slot], horizon: Ticks) -> Time {
+fn busy_ticks(sensors: [Sensor], slots: [Slot], horizon: Ticks, ending: Ending) -> Time {
   proved require slots.size == sensors.size
-  claim result == needed_ticks(slots, sensors, horizon)
+  claim result == needed_ticks(slots, sensors, horizon, ending)
 
   var busy = 0
   for rank, sensor in sensors {
-    invariant busy == needed_ticks(slots[..rank], sensors, horizon)
+    invariant busy == needed_ticks(slots[..rank], sensors, horizon, ending)
 
     first_expiry = slots[rank].offset + sensor.lifetime
     expiries = (horizon - first_expiry).floor_div(slots[rank].period) + 1
-    busy += (1 + expiries) * sensor.cost
+    updates = if ending is :repeats { horizon / slots[rank].period } else { 1 + expiries }
+    busy += updates * sensor.cost
   }
 
   busy

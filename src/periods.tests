@@ -8,30 +8,33 @@ fn slots_of(triples: [(Int, Int, Int)]) -> List<Slot> {
 }
 
 test "fills the processor when the periods allow it" {
-  expect fit(sensors_of([(3, 1), (5, 1), (5, 1)]), 8)
-    == :fits(slots: slots_of([(0, 1, 2), (1, 2, 4), (3, 4, 4)]), free_ticks: 0)
+  expect fit(sensors_of([(3, 1), (5, 1), (5, 1)]), 8, :stops)
+    == :fits(slots: slots_of([(0, 1, 2), (1, 2, 4), (3, 4, 4)]), free: Share {
+      ticks: 0,
+      length: 8,
+    })
 }
 
 test "shortens the most urgent period so that the others fit" {
-  expect fit(sensors_of([(16, 5), (18, 5), (28, 1)]), 2800) is :fits(slots, _)
+  expect fit(sensors_of([(16, 5), (18, 5), (28, 1)]), 2800, :stops) is :fits(slots, _)
     and slots == slots_of([(0, 5, 11), (5, 10, 11), (10, 11, 22)])
-  expect fit(sensors_of([(10, 1), (10, 1), (11, 4)]), 1000) is :fits(slots, _)
+  expect fit(sensors_of([(10, 1), (10, 1), (11, 4)]), 1000, :stops) is :fits(slots, _)
     and slots == slots_of([(0, 1, 7), (1, 2, 7), (2, 6, 7)])
 }
 
 test "a failure keeps the sensors that did fit" {
-  expect fit(sensors_of([(2, 1), (50, 1)]), 100) == :no_room(slots: slots_of([(0, 1, 1)]))
-  expect fit(sensors_of([(3, each(2, 3, 4))]), 100) == :no_room(slots: [])
+  expect fit(sensors_of([(2, 1), (50, 1)]), 100, :stops) == :no_room(slots: slots_of([(0, 1, 1)]))
+  expect fit(sensors_of([(3, each(2, 3, 4))]), 100, :stops) == :no_room(slots: [])
 }
 
 test "huge numbers don't overflow" {
-  expect fit(sensors_of([(3, 1), (max_ticks, max_ticks)]), max_ticks) is :no_room(_)
-  expect fit(sensors_of([(3, 1), (max_ticks, max_ticks / 8)]), max_ticks) is :fits(_, _)
+  expect fit(sensors_of([(3, 1), (max_ticks, max_ticks)]), max_ticks, :stops) is :no_room(_)
+  expect fit(sensors_of([(3, 1), (max_ticks, max_ticks / 8)]), max_ticks, :stops) is :fits(_, _)
 }
 
 // Runs the timetable on the model's processor.
 fn check_plain_run(sensors: Sensors, slots: [Slot], horizon: Ticks) -> model.Schedule {
-  var releases = List<(Int, Int)>(), source = FixedReleases.new(sensors, slots, horizon)
+  var releases = List<(Int, Int)>(), source = FixedReleases.new(sensors, slots, horizon, :stops)
   while source.next() is some(release) { releases.push((release.at, release.rank)) }
   expect releases.is_sorted()
 
@@ -53,8 +56,8 @@ test "a timetable that fits keeps every reading fresh, in a plain run" {
   seed = each(0..300)
   sensors = random_sensors(u64(seed), 8)
   horizon = 300 + seed
-  :fits(slots, free_ticks) = fit(sensors, horizon) else return
-  expect check_plain_run(sensors, slots, horizon).owners.count(owner => owner is none) == free_ticks
+  :fits(slots, free) = fit(sensors, horizon, :stops) else return
+  expect check_plain_run(sensors, slots, horizon).owners.count(owner => owner is none) == free.ticks
 }
 
 test "a timetable from the shortest run repeats exactly, long after that run" {
@@ -65,7 +68,7 @@ test "a timetable from the shortest run repeats exactly, long after that run" {
   }))
 
   longest = sensors[sensors.size - 1].lifetime
-  :fits(slots, _) = fit(sensors, longest) else panic("expected a fit")
+  :fits(slots, _) = fit(sensors, longest, :stops) else panic("expected a fit")
 
   // A run's last lifetime leaves out the updates that it doesn't need.
   owners = check_plain_run(sensors, slots, 5 * longest).owners[..4 * longest]
@@ -77,9 +80,9 @@ test "a timetable from the shortest run repeats exactly, long after that run" {
 fn check_is_best(sensors: Sensors, horizon: Ticks, bases: [Int]) {
   timetables = bases.map(base => model.fixed(sensors, base))
   complete = timetables.filter(slots => slots.size == sensors.size)
-  match fit(sensors, horizon) {
-    :fits(slots, free_ticks) => {
-      expect complete.map(each => model.left_by_fixed(sensors, each, horizon)).max() == free_ticks
+  match fit(sensors, horizon, :stops) {
+    :fits(slots, free) => {
+      expect complete.map(each => model.left_by_fixed(sensors, each, horizon)).max() == free.ticks
       expect complete.any(each => slots_of(each) == slots)
     }
     :no_room(slots) => {
@@ -98,14 +101,14 @@ test "with short lifetimes, no shortest period at all does better" (seed: u64, e
 test "the longest period that fits needn't leave the most time" {
   lab = sensors_of([(20, 3), (33, 4), (50, 6), (170, 9)])
   expect model.left_by_fixed(lab, model.fixed(lab, 17), 17_000) < 6190
-  expect fit(lab, 17_000) is :fits(_, 6190)
+  expect fit(lab, 17_000, :stops) is :fits(_, Share { ticks: 6190, length: 17_000 })
   check_is_best(lab, 17_000, List.filled_by(20, i => i + 1))
 }
 
 test "tries each of 256 shortest periods" {
   // The second sensor is costly, and can skip every other period only if that's at most `base`.
   base = each(260, 261, 300, 385, 511)
-  expect fit(sensors_of([(513, 1), (2 * base + 100, 100)]), 1_000_000) is :fits(slots, _)
+  expect fit(sensors_of([(513, 1), (2 * base + 100, 100)]), 1_000_000, :stops) is :fits(slots, _)
     and slots == slots_of([(0, 1, base), (1, 101, 2 * base)])
 }
 
@@ -114,4 +117,22 @@ test "spreads the 256 evenly when there are more to choose from" {
   lifetime = each(2700, 3333, 4321)
   sensors = sensors_of([(2561, 1), (lifetime, 100)])
   check_is_best(sensors, 1_000_000, List.filled_by(256, i => 2560 - 5 * i))
+}
+
+test "a round has the greatest free share, and then the longest shortest period" {
+  seed = each(0..400)
+  sensors = random_sensors(u64(seed), 6)
+  found = fit(sensors, 300 + seed, :repeats)
+  if model.best_round(sensors) is some(best) {
+    (ticks, length) = model.fixed_round(sensors, best).free_share()
+    expect found == :fits(slots: slots_of(best), free: Share { ticks, length })
+  } else {
+    expect found is :no_room(_) and found == fit(sensors, 300 + seed, :stops)
+  }
+}
+
+test "of two rounds with the same share, the one with the longer shortest period is kept" {
+  // Periods of 4 and 4 leave half of the ticks, and so do 3 and 6.
+  expect fit(sensors_of([(5, 1), (7, 1)]), each(7, 700), :repeats)
+    == :fits(slots: slots_of([(0, 1, 4), (1, 2, 4)]), free: Share { ticks: 2, length: 4 })
 }

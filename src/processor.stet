@@ -1,7 +1,7 @@
 // A preemptive processor that always runs the most urgent update that has been released. It knows
 // nothing about how releases are chosen, so replaying a schedule here is an independent check.
 import ./readings { LongTime, Reading, Update, is_fresh_in, is_kept_fresh }
-import ./rounds { Ending }
+import ./rounds { Ending, Share }
 import ./sensors { Rank, Sensor, Time, max_ticks }
 import ./timeline { Timeline, idle, is_during, is_in_order, all_ticks, split_ticks, same_ticks }
 
@@ -182,6 +182,12 @@ pub fn Processor.can_repeat(self) -> Bool {
 pub fn Processor.greatest_age(self, rank: Rank, ending: Ending) -> LongTime {
   reading = @readings[rank]
   reading.greatest_age_by(reading.in_use_until(@now, ending))
+}
+
+pub fn Processor.free_share(self) -> Share {
+  require @now > 0
+
+  Share { ticks: @free_ticks, length: @now }
 }
 
 pub fn Processor.is_for(self, sensors: [Sensor]) -> Bool {

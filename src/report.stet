@@ -64,7 +64,7 @@ fn deferral_outcome(problem: Problem, deferred: Deferred) -> Text {
 
 fn fit_outcome(problem: Problem, fit: Fit) -> Text {
   match fit {
-    :fits(_, free_ticks) => "Fixed periods leave {share(free_ticks, problem)}.\n"
+    :fits(_, free) => "Fixed periods leave {share(free.ticks, problem)}.\n"
     :no_room(slots) => "Fixed periods find no release for {problem.sensors[slots.size].name}.\n"
   }
 }

@@ -9,11 +9,11 @@ import ./processor {
   was_sampled_at,
 }
 import ./readings { Update, is_kept_fresh }
-import ./rounds { Ending }
+import ./rounds { Ending, Share }
 import ./rules { has_run, is_deferred, under_way_at }
 import ./sensors { Rank, Sensor, Sensors, Ticks, Time, longest_lifetime, max_ticks, update_rate }
 import ./timeline { Timeline, idle, all_ticks, same_ticks, split_ticks }
-import ./timetable { Slot, is_timetable, needed_ticks }
+import ./timetable { Slot, is_timetable, needed_ticks, run_length }
 
 part proofs/schedule
 
@@ -40,9 +40,18 @@ pub fn default_horizon(sensors: Sensors) -> Ticks? {
 }
 
 pub fn solve(problem: Problem) -> Solution {
-  // Whichever schedule is chosen has passed its replay.
+  // Whichever schedule is chosen has passed its replay, and a round holds across the join too.
   claim if result.choice.run() is some(run) {
-    run.now == problem.horizon and run.is_for(problem.sensors) and run.is_valid()
+    run.is_for(problem.sensors)
+      and run.is_valid()
+      and (problem.ending is :stops or run.can_repeat())
+  }
+
+  // Only a round of fixed periods has a length of its own.
+  claim if result.choice is :deferred(run) { run.now == problem.horizon }
+  claim if result.deferred is :valid(run, _) { run.now == problem.horizon }
+  claim if result.choice is :fixed(run, slots) {
+    run.now == run_length(slots, problem.horizon, problem.ending)
   }
 
   // In the replay of a deferred schedule, every update is as late as the more urgent ones allow.
@@ -54,22 +63,27 @@ pub fn solve(problem: Problem) -> Solution {
   claim if result.deferred is :window_full { problem.window < problem.horizon }
 
   // Fixed periods are a timetable, which holds for a run of any length.
-  claim is_right(result.fit, problem.sensors, problem.horizon)
+  claim is_right(result.fit, problem.sensors, problem.horizon, problem.ending)
   claim if result.choice is :fixed(run, slots) { follows(run, slots, problem.sensors) }
 
-  // If a method worked, there's a schedule, and it leaves at least as much free time.
+  // If a method worked, there's a schedule, and at least as great a share of it is free.
   claim if result.deferred is :valid(other, _) {
-    result.choice.run() is some(run) and run.free_ticks >= other.free_ticks
+    result.choice.run() is some(run) and run.free_ticks * other.now >= other.free_ticks * run.now
   }
 
-  claim if result.fit is :fits(_, free_ticks) {
-    result.choice.run() is some(run) and run.free_ticks >= free_ticks
+  claim if result.fit is :fits(_, free) {
+    result.choice.run() is some(run) and run.free_ticks * free.length >= free.ticks * run.now
+  }
+
+  // A tie goes to deferring.
+  claim if result.deferred is :valid(other, _) and result.choice is :fixed(run, _) {
+    run.free_ticks * other.now > other.free_ticks * run.now
   }
 
   deferred = defer(problem)
-  fit = periods.fit(problem.sensors, problem.horizon)
-  if fit is :fits(slots, free_ticks) and not deferred.leaves_at_least(free_ticks) {
-    run = confirm_fit(problem, slots, free_ticks)
+  fit = periods.fit(problem.sensors, problem.horizon, problem.ending)
+  if fit is :fits(slots, free) and not deferred.leaves_at_least(free) {
+    run = confirm_fit(problem, slots, free)
     return Solution { choice: :fixed(run: run, slots: slots), deferred, fit }
   }
 
@@ -94,12 +108,15 @@ pub fn Choice.run(self) -> read Processor? {
   }
 }
 
-fn Deferred.leaves_at_least(self, free_ticks: Int) -> Bool {
-  self is :valid(run, _) and run.free_ticks >= free_ticks
+fn Deferred.leaves_at_least(self, free: Share) -> Bool {
+  self is :valid(run, _) and run.free_share().is_at_least(free)
 }
 
 fn defer(problem: Problem) -> Deferred {
-  claim if result is :valid(run, _) { is_complete(run, problem) and is_all_deferred(run, problem) }
+  claim if result is :valid(run, _) {
+    is_complete(run, problem, problem.horizon) and is_all_deferred(run, problem)
+  }
+
   claim if result is :missed(found) { is_true_conflict(found, problem) }
   claim if result is :window_full { problem.window < problem.horizon }
 
@@ -122,7 +139,7 @@ fn try_deferring(problem: Problem) -> (Outcome, Processor) {
 
 fn run_deferred<E>(problem: Problem, on_finish: fn(Rank, Update) fails E) -> (Outcome, Processor) {
   claim if succeeds and result is (:planned(_), run) {
-    is_complete(run, problem) and is_all_deferred(run, problem)
+    is_complete(run, problem, problem.horizon) and is_all_deferred(run, problem)
   }
 
   claim if succeeds and result.0 is :window_full { problem.window < problem.horizon }
@@ -143,7 +160,7 @@ fn run_deferred<E>(problem: Problem, on_finish: fn(Rank, Update) fails E) -> (Ou
     proof if run.releases.last() is some(last) { release_owns_its_tick(planner, last) }
     run.run_until(problem.horizon, on_finish)
     proof replay_is_valid(run, planner)
-    return (outcome, checked(run, problem))
+    return (outcome, checked(run, problem, problem.horizon))
   }
 }
 
@@ -173,35 +190,41 @@ fn replay<E>(
 }
 
 // Fixed periods that fit never fail the replay, and leave the time that was worked out for them.
-fn confirm_fit(problem: Problem, slots: List<Slot>, free_ticks: Time) -> Processor {
+fn confirm_fit(problem: Problem, slots: List<Slot>, free: Share) -> Processor {
   proved require is_right(
-    :fits(slots: slots, free_ticks: free_ticks),
+    :fits(slots: slots, free: free),
     problem.sensors,
     problem.horizon,
+    problem.ending,
   )
   claim never panics
-  claim is_complete(result, problem) and follows(result, slots, problem.sensors)
-  claim result.free_ticks == free_ticks
+  claim is_complete(result, problem, free.length) and follows(result, slots, problem.sensors)
+  claim result.free_ticks == free.ticks
 
   run = run_fixed(problem, slots, (_, _) => {})
-  if run.free_ticks != free_ticks { panic("the fixed periods' free time was miscounted") }
+  if run.free_ticks != free.ticks { panic("the fixed periods' free time was miscounted") }
   run
 }
 
 fn run_fixed<E>(problem: Problem, slots: [Slot], on_finish: fn(Rank, Update) fails E) -> Processor {
   spec is_sound = is_timetable(slots, problem.sensors)
-  claim if succeeds { is_complete(result, problem) }
+  claim if succeeds {
+    is_complete(result, problem, run_length(slots, problem.horizon, problem.ending))
+  }
+
   claim if succeeds and is_sound {
     follows(result, slots, problem.sensors)
       and result.free_ticks
-        == problem.horizon - needed_ticks(slots, problem.sensors, problem.horizon)
+        == result.now - needed_ticks(slots, problem.sensors, result.now, problem.ending)
   }
 
+  length = periods.length_of(slots, problem.horizon, problem.ending)
   var run = Processor.new(problem.sensors)
-  var releases = FixedReleases.new(problem.sensors, slots, problem.horizon)
+  var releases = FixedReleases.new(problem.sensors, slots, length, problem.ending)
   while releases.next() is some(release) {
     invariant releases.sensors == problem.sensors and releases.slots == slots
-    invariant releases.horizon == problem.horizon and run.is_for(problem.sensors)
+    invariant releases.horizon == length and releases.ending == problem.ending
+    invariant run.is_for(problem.sensors)
     invariant run.releases == releases.handed_out and is_at_last_release(run)
 
     run.run_until(release.at, on_finish)
@@ -209,9 +232,9 @@ fn run_fixed<E>(problem: Problem, slots: [Slot], on_finish: fn(Rank, Update) fai
     run.start(release.rank)
   }
 
-  run.run_until(problem.horizon, on_finish)
-  proof if is_sound { stays_fresh(run, slots, problem.sensors) }
-  checked(run, problem)
+  run.run_until(length, on_finish)
+  proof if is_sound { stays_fresh(run, slots, problem.sensors, problem.ending) }
+  checked(run, problem, length)
 }
 
 fn explain_miss(problem: Problem, miss: Miss) -> Conflict {
@@ -245,16 +268,16 @@ fn explain_miss(problem: Problem, miss: Miss) -> Conflict {
 }
 
 // Every schedule has to pass this check before it's called valid.
-fn checked(take run: Processor, problem: Problem) -> Processor {
-  claim identical(result, old run) and is_complete(result, problem)
+fn checked(take run: Processor, problem: Problem, length: Ticks) -> Processor {
+  claim identical(result, old run) and is_complete(result, problem, length)
 
-  if not is_complete(run, problem) { panic("the planned schedule failed its replay") }
+  if not is_complete(run, problem, length) { panic("the planned schedule failed its replay") }
   run
 }
 
-// Whether the run kept these very sensors fresh, for the whole horizon and across any join.
-fn is_complete(run: Processor, problem: Problem) -> Bool {
-  run.now == problem.horizon
+// Whether the run kept these very sensors fresh, for its whole length and across any join.
+fn is_complete(run: Processor, problem: Problem, length: Ticks) -> Bool {
+  run.now == length
     and run.is_for(problem.sensors)
     and run.is_valid()
     and (problem.ending is :stops or run.can_repeat())

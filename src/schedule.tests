@@ -131,3 +131,44 @@ test "fixed periods for hundreds of sensors last far beyond the run that chose t
 
   expect run.is_valid()
 }
+
+fn check_chosen_round(sensors: Sensors, extra_ticks: Int, window: Size) {
+  problem = Problem {
+    sensors,
+    horizon: longest_lifetime(sensors) + extra_ticks,
+    window,
+    ending: :repeats,
+  }
+
+  var expected = model.best_round(sensors).map(slots => model.fixed_round(sensors, slots))
+  deferred = model.deferred(sensors, problem.horizon, :repeats)
+  if window > 0 and deferred.shortfall is none {
+    (free, length) = expected.map(round => round.free_share()) else (0, 1)
+    if deferred.free_share().0 * length >= free * problem.horizon { expected = deferred }
+  }
+
+  choice = solve(problem).choice
+  expect (choice is :neither) == (expected is none)
+  round = expected else return
+  run = choice.run() else panic("expected a schedule")
+
+  var updates = List<model.Booking>()
+  each_update(problem, choice, (rank, update) => {
+    updates.push(model.Booking { rank, release: update.sampled_at, finish: update.finished_at })
+  })
+
+  expect updates == round.bookings.sorted_by(booking => booking.finish)
+  expect run.now == round.owners.size
+  check_three_rounds(sensors, round, run)
+}
+
+test "the round that's chosen is the model's, and replays as it was measured" {
+  seed = each(0..300)
+  check_chosen_round(random_sensors(u64(seed), 6), seed % 50, each(0, 10_000))
+}
+
+test "so is the round for new sensors" (seed: u64, extra_ticks: u8) {
+  for window in [0, 10_000] {
+    check_chosen_round(random_sensors(seed, 8), extra_ticks, window)
+  }
+}

@@ -1,5 +1,6 @@
 // What fixed periods have to come to. Only claims use these functions, and they know nothing of how
 // the slots were found.
+import ./rounds { Ending }
 import ./sensors { Sensor, Ticks, Time }
 
 // A sensor is released at `offset` and finishes by `finish`, and then the same in each period.
@@ -48,16 +49,23 @@ pub spec fn is_timetable(slots: [Slot], sensors: [Sensor]) -> Bool {
     and every rank, slot in slots { can_follow(slots[..rank], sensors[rank], slot) }
 }
 
-// A run has the first update, and one for each sample that expires by its end.
-pub spec fn needed_updates(slot: Slot, sensor: Sensor, horizon: Int) -> Int {
+// A round is the last slot's period, which is a multiple of all the others.
+pub spec fn run_length(slots: [Slot], horizon: Ticks, ending: Ending) -> Ticks {
+  if ending is :repeats and slots.last() is some(last) { last.period } else { horizon }
+}
+
+// A run that stops has the first update, and one for each sample that expires by its end. A round
+// has one for each period.
+pub spec fn needed_updates(slot: Slot, sensor: Sensor, horizon: Int, ending: Ending) -> Int {
+  if ending is :repeats { return horizon / slot.period }
   2 + (horizon - slot.offset - sensor.lifetime).floor_div(slot.period)
 }
 
-pub spec fn needed_ticks(slots: [Slot], sensors: [Sensor], horizon: Int) -> Int {
+pub spec fn needed_ticks(slots: [Slot], sensors: [Sensor], horizon: Int, ending: Ending) -> Int {
   slot = slots.last() else return 0
   sensor = sensors.get(slots.size - 1) else return 0
-  needed_ticks(slots[..slots.size - 1], sensors, horizon)
-    + needed_updates(slot, sensor, horizon) * sensor.cost
+  needed_ticks(slots[..slots.size - 1], sensors, horizon, ending)
+    + needed_updates(slot, sensor, horizon, ending) * sensor.cost
 }
 
 pub proof fn split_free(slots: [Slot], from: Int, middle: Int, until: Int) {

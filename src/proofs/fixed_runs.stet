@@ -171,19 +171,27 @@ proof fn nth_sample(history: [Update], slot: Slot, last: Time, i: Int) {
   }
 }
 
-proof fn reading_stays_fresh(run: Processor, slots: [Slot], sensors: [Sensor], rank: Rank) {
-  require follows(run, slots, sensors), rank < slots.size, sensors[rank].lifetime <= run.now
+proof fn reading_stays_fresh(
+  run: Processor,
+  slots: [Slot],
+  sensors: [Sensor],
+  rank: Rank,
+  ending: Ending,
+) {
+  require follows(run, slots, sensors), rank < slots.size
+  require can_end_at(slots[rank], sensors[rank], run.now, ending)
   require every release: Release {
-    run.releases.has(release) == is_needed(release, slots, sensors, run.now)
+    run.releases.has(release) == is_needed(release, slots, sensors, run.now, ending)
   }
 
   spec reading = run.readings[rank]
-  claim reading.ticks_needed == 0 and is_kept_fresh(reading.history, reading.lifetime, run.now)
+  claim reading.ticks_needed == 0
+    and is_kept_fresh(reading.history, reading.lifetime, reading.in_use_until(run.now, ending))
   claim reading.ticks_used
-    == needed_updates(slots[rank], sensors[rank], run.now) * sensors[rank].cost
+    == needed_updates(slots[rank], sensors[rank], run.now, ending) * sensors[rank].cost
 
   (slot, sensor, history) = (slots[rank], sensors[rank], reading.history)
-  last = run.now + slot.period - sensor.lifetime
+  last = latest_needed(slot, sensor, run.now, ending)
   finishes_in_its_slot(run, slots, sensors, rank)
   prove every update in history {
     update.sampled_at % slot.period == slot.offset and update.sampled_at <= last
@@ -199,5 +207,5 @@ proof fn reading_stays_fresh(run: Processor, slots: [Slot], sensors: [Sensor], r
 
   nth_sample(history, slot, last, history.size)
 
-  prove history.size == needed_updates(slot, sensor, run.now)
+  prove history.size == needed_updates(slot, sensor, run.now, ending)
 }

@@ -225,7 +225,11 @@ proof fn replay_is_valid(run: Processor, planner: Planner) {
   require planner.is_complete(), planner.free.forgotten >= planner.horizon
   claim every rank, reading in run.readings {
     reading.ticks_needed == 0
-      and is_kept_fresh(reading.history, reading.lifetime, run.now)
+      and is_kept_fresh(
+        reading.history,
+        reading.lifetime,
+        reading.in_use_until(run.now, planner.ending),
+      )
       and is_deferred(
         run.timeline,
         rank,
@@ -239,7 +243,11 @@ proof fn replay_is_valid(run: Processor, planner: Planner) {
   same_timeline(run, planner)
   prove every rank, reading in run.readings {
     reading.ticks_needed == 0
-      and is_kept_fresh(reading.history, reading.lifetime, run.now)
+      and is_kept_fresh(
+        reading.history,
+        reading.lifetime,
+        reading.in_use_until(run.now, planner.ending),
+      )
       and is_deferred(
         run.timeline,
         rank,
