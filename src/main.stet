@@ -5,6 +5,7 @@ import cli
 import io
 import system
 import ./report
+import ./rounds { Ending }
 import ./schedule { Problem, Solution }
 import ./sensors { Sensors, Ticks }
 
@@ -16,9 +17,10 @@ const exit_lost_output: u8 = 3
 // line for each sensor: NAME LIFETIME COST, in ticks.
 data Options {
   file: cli.FileOrDash?,
-  ticks: Ticks?,          // how long to run (default: 100 of the longest lifetime)
+  ticks: Ticks?,  // the length of a run or a deferred round (default: 100 of the longest lifetime)
   window: Size = 65_536,  // the most future bookings to hold at once
-  list: Bool,             // print each update (sensor, release, finish) in place of the report
+  repeat: Bool,  // make a table that can be replayed round after round
+  list: Bool,  // print each update (sensor, release, finish) in place of the report
 }
 
 Options is cli.Cli { file as "FILE", ticks as "--ticks N", window as "--window N" }
@@ -49,7 +51,8 @@ fn read_problem(options: Options) -> Problem {
     fail Failure.bad_input("--ticks is below the longest lifetime, {longest}")
   }
 
-  Problem { sensors: by_rank, horizon, window: options.window }
+  ending: Ending = if options.repeat { :repeats } else { :stops }
+  Problem { sensors: by_rank, horizon, window: options.window, ending }
 }
 
 fn run(options: Options) -> u8 {
@@ -65,13 +68,16 @@ fn run(options: Options) -> u8 {
 fn print_result(problem: Problem, solution: Solution, as_list: Bool) {
   if not as_list {
     io.with_stdout(print => print(report.text(problem, solution)))
-  } else if solution.choice is :neither {
+  } else if solution.choice.run() is some(chosen) {
+    io.with_stdout(print => {
+      if problem.ending is :repeats { print("# repeats every {report.ticks(chosen.now)}\n") }
+      schedule.each_update(problem, solution.choice, (rank, update) => {
+        print("{problem.sensors[rank].name} {update.sampled_at} {update.finished_at}\n")
+      })
+    })
+  } else {
     // Whatever reads the list mustn't take the report for one.
     io.print_error(report.text(problem, solution).trim_end())
-  } else {
-    io.with_stdout(print => schedule.each_update(problem, solution.choice, (rank, update) => {
-      print("{problem.sensors[rank].name} {update.sampled_at} {update.finished_at}\n")
-    }))
   }
 }
 

@@ -178,3 +178,228 @@ test "a reader that goes away ends the tool with 141" with scenarios {
     expect process.wait_for_exit(1m) == 141
   })
 }
+
+test "lists one round, under its length" with scenarios {
+  output = """
+    # repeats every 24 ticks
+    hood 0 2
+    duct 2 5
+    room 5 8
+    hood 9 11
+    duct 12 15
+    hood 18 20
+    room 16 21
+    duct 21 24
+
+    """
+
+  with_tool(() => {
+    expect run_command("--repeat --ticks 24 --list", input: "hood 11 2\nduct 13 3\nroom 18 3\n")
+      == CommandResult { stdout: output }
+  })
+}
+
+test "reports a deferred round" with scenarios {
+  output = """
+    Valid for ever, with deferred updates that repeat every 24 ticks.
+
+    sensor  lifetime  cost  updates  greatest age
+    hood           9     1        3             9
+    duct          14     1        2            14
+    room          15     2        2            15
+
+    Every reading has its first sample by tick 4.
+    Left for other work: 15 ticks in 24 (62.50%).
+
+    Deferring leaves 15 ticks in 24 (62.50%).
+    Fixed periods leave 7 ticks in 12 (58.33%).
+
+    """
+
+  with_tool(() => {
+    expect run_command("--repeat --ticks 24", input: "hood 9 1\nduct 14 1\nroom 15 2\n")
+      == CommandResult { stdout: output }
+  })
+}
+
+test "fixed periods win with a greater share of a shorter round" with scenarios {
+  output = """
+    Valid for ever, with fixed periods that repeat every 16 ticks.
+
+    sensor  lifetime  cost  updates  greatest age  offset  period
+    hood           7     2        4             6       0       4
+    duct          10     2        2            10       2       8
+    room          22     2        1            18       6      16
+
+    Every reading has its first sample by tick 8.
+    Left for other work: 2 ticks in 16 (12.50%).
+
+    Deferring leaves 2 ticks in 24 (8.33%).
+    Fixed periods leave 2 ticks in 16 (12.50%).
+
+    """
+
+  with_tool(() => {
+    expect run_command("--repeat --ticks 24", input: "hood 7 2\nduct 10 2\nroom 22 2\n")
+      == CommandResult { stdout: output }
+  })
+}
+
+test "a round of fixed periods is the longest period, with every release" with scenarios {
+  output = """
+    # repeats every 16 ticks
+    hood 0 3
+    duct 3 6
+    hood 8 11
+    duct 11 14
+    room 6 16
+
+    """
+
+  with_tool(() => {
+    expect run_command(
+      "--repeat --ticks 30 --window 0 --list",
+      input: "hood 11 3\nduct 14 3\nroom 30 4\n",
+    ) == CommandResult { stdout: output }
+  })
+}
+
+test "a last update's miss says how long its sample has to last" with scenarios {
+  output = """
+    No valid schedule was found.
+
+    Deferring finds no release for room.
+    Its last update needs 3 ticks between 17 and 24, and can have only 2.
+    That sample has to last until tick 12 of the next round.
+
+    competing sensor  updates  first released  ticks taken
+    hood                    1              16            2
+    duct                    1              21            3
+
+    Fixed periods find no release for room.
+
+    """
+
+  with_tool(() => {
+    expect run_command("--repeat --ticks 24", input: "hood 11 3\nduct 13 3\nroom 19 3\n")
+      == CommandResult { exit_code: 1, stdout: output }
+  })
+}
+
+test "falls back to fixed periods when a last update misses" with scenarios {
+  output = """
+    Valid for ever, with fixed periods that repeat every 6 ticks.
+
+    sensor  lifetime  cost  updates  greatest age  offset  period
+    hood           5     1        2             4       0       3
+    duct           8     2        1             8       1       6
+    room          10     2        1             8       4       6
+
+    Every reading has its first sample by tick 6.
+    Left for other work: 0 ticks in 6 (0.00%).
+
+    Deferring finds no release for room.
+    Its last update needs 2 ticks between 20 and 24, and can have only 1.
+    That sample has to last until tick 6 of the next round.
+
+    competing sensor  updates  first released  ticks taken
+    hood                    1              20            1
+    duct                    1              22            2
+
+    Fixed periods leave 0 ticks in 6 (0.00%).
+
+    """
+
+  with_tool(() => {
+    expect run_command("--repeat --ticks 24", input: "hood 5 1\nduct 8 2\nroom 10 2\n")
+      == CommandResult { stdout: output }
+  })
+}
+
+test "a tie between two rounds goes to deferring" with scenarios {
+  output = """
+    Valid for ever, with deferred updates that repeat every 16 ticks.
+
+    sensor  lifetime  cost  updates  greatest age
+    hood          10     2        2            10
+
+    Every reading has its first sample by tick 2.
+    Left for other work: 12 ticks in 16 (75.00%).
+
+    Deferring leaves 12 ticks in 16 (75.00%).
+    Fixed periods leave 6 ticks in 8 (75.00%).
+
+    """
+
+  with_tool(() => {
+    expect run_command("--repeat --ticks 16", input: "hood 10 2\n")
+      == CommandResult { stdout: output }
+  })
+}
+
+test "rounds are compared exactly when their ticks are many" with scenarios {
+  input = """
+    hood 110000000000000000 20000000000000000
+    duct 130000000000000000 30000000000000000
+    room 180000000000000000 30000000000000000
+    """
+
+  output = """
+    Valid for ever, with deferred updates that repeat every 240000000000000000 ticks.
+
+    sensor            lifetime               cost  updates        greatest age
+    hood    110000000000000000  20000000000000000        3  110000000000000000
+    duct    130000000000000000  30000000000000000        3  130000000000000000
+    room    180000000000000000  30000000000000000        2  160000000000000000
+
+    Every reading has its first sample by tick 80000000000000000.
+    Left for other work: 30000000000000000 ticks in 240000000000000000 (12.50%).
+
+    Deferring leaves 30000000000000000 ticks in 240000000000000000 (12.50%).
+    Fixed periods leave 10000000000000000 ticks in 90000000000000000 (11.11%).
+
+    """
+
+  with_tool(() => {
+    expect run_command("--repeat --ticks 240000000000000000", input: input)
+      == CommandResult { stdout: output }
+  })
+}
+
+test "a round of one tick is \"1 tick\"" with scenarios {
+  with_tool(() => {
+    expect run_command("--repeat --window 0 --list", input: "a 2 1")
+      == CommandResult { stdout: "# repeats every 1 tick\na 0 1\n" }
+    expect run_command("--repeat --window 0", input: "a 2 1").stdout
+      .starts_with("Valid for ever, with fixed periods that repeat every 1 tick.\n")
+    expect run_command("--repeat", input: "a 3 1").stdout
+      .ends_with("Fixed periods leave 1 tick in 2 (50.00%).\n")
+  })
+}
+
+test "a round has the default and the limits of a run" with scenarios {
+  with_tool(() => {
+    expect run_command("--repeat", input: "a 5 1").stdout.contains("repeat every 500 ticks.")
+    expect run_command("lab --repeat --window 0 --ticks 19")
+      == refused("--ticks is below the longest lifetime, 20")
+  })
+}
+
+test "with no round to list, not even its heading is printed" with scenarios {
+  report = """
+    No valid schedule was found.
+
+    Deferring finds no release for a.
+    Its last update needs 2 ticks between 2 and 3, and can have only 1.
+    That sample has to last until tick 2 of the next round.
+    No other update is in its way.
+
+    Fixed periods find no release for a.
+
+    """
+
+  with_tool(() => {
+    expect run_command("--repeat --ticks 3 --list", input: "a 3 2")
+      == CommandResult { exit_code: 1, stderr: report }
+  })
+}

@@ -3,6 +3,7 @@ import unicode
 import ./conflict { Conflict }
 import ./periods { Fit }
 import ./processor { Processor }
+import ./rounds { Ending, Share }
 import ./schedule { Deferred, Problem, Solution }
 import ./timetable { Slot }
 
@@ -36,7 +37,7 @@ fn measurements(problem: Problem, method: Str, run: Processor, slots: [Slot]?) -
       "{reading.lifetime}",
       "{reading.cost}",
       "{reading.update_count}",
-      "{reading.greatest_age_by(run.now)}",
+      "{run.greatest_age(rank, problem.ending)}",
     ]
     if slots is some(all) { row.append(["{all[rank].offset}", "{all[rank].period}"]) }
     rows.push(row)
@@ -46,16 +47,24 @@ fn measurements(problem: Problem, method: Str, run: Processor, slots: [Slot]?) -
     panic("a valid run has samples")
   }
 
-  "Valid for {ticks(problem.horizon)}, with {method}.\n\n{name_and_numbers(rows)}\n"
+  verdict = match problem.ending {
+    :stops => "Valid for {ticks(run.now)}, with {method}."
+    :repeats => "Valid for ever, with {method} that repeat every {ticks(run.now)}."
+  }
+
+  "{verdict}\n\n{name_and_numbers(rows)}\n"
     + "Every reading has its first sample by tick {ready_at}.\n"
-    + "Left for other work: {share(run.free_ticks, problem)}.\n"
+    + "Left for other work: {share(run.free_share(), problem.ending)}.\n"
 }
 
 fn deferral_outcome(problem: Problem, deferred: Deferred) -> Text {
   match deferred {
     :valid(run, most_held) => {
-      "Deferring leaves {share(run.free_ticks, problem)}, "
-        + "and holds at most {counted(most_held, "booking")} at once.\n"
+      leaves = "Deferring leaves {share(run.free_share(), problem.ending)}"
+      match problem.ending {
+        :stops => "{leaves}, and holds at most {counted(most_held, "booking")} at once.\n"
+        :repeats => "{leaves}.\n"
+      }
     }
     :missed(found) => "Deferring finds {no_release(problem, found)}\n"
     :window_full => "Deferring outgrows the window of {counted(problem.window, "booking")}.\n"
@@ -64,17 +73,28 @@ fn deferral_outcome(problem: Problem, deferred: Deferred) -> Text {
 
 fn fit_outcome(problem: Problem, fit: Fit) -> Text {
   match fit {
-    :fits(_, free) => "Fixed periods leave {share(free.ticks, problem)}.\n"
+    :fits(_, free) => "Fixed periods leave {share(free, problem.ending)}.\n"
     :no_room(slots) => "Fixed periods find no release for {problem.sensors[slots.size].name}.\n"
   }
 }
 
 fn no_release(problem: Problem, found: Conflict) -> Text {
   sensor = problem.sensors[found.rank]
-  update = if found.from == 0 { "first" } else { "next" }
-  summary = "no release for {sensor.name}.\n"
+  update = if found.from == 0 {
+    "first"
+  } else if found.lasts_until is none {
+    "next"
+  } else {
+    "last"
+  }
+
+  var summary = "no release for {sensor.name}.\n"
     + "Its {update} update needs {ticks(sensor.cost)} between {found.from} and {found.until}, "
     + "and can have only {found.free_ticks()}.\n"
+  if found.lasts_until is some(tick) {
+    summary.add("That sample has to last until tick {tick} of the next round.\n")
+  }
+
   if found.competitors.is_empty() { return summary + "No other update is in its way.\n" }
 
   var rows: List<List<Text>> = [["competing sensor", "updates", "first released", "ticks taken"]]
@@ -109,9 +129,12 @@ fn name_and_numbers(rows: [List<Text>]) -> Text {
   unicode.format_table(rows, alignments)
 }
 
-fn share(part: Int, problem: Problem) -> Text { "{ticks(part)} ({percent(part, problem.horizon)})" }
+fn share(free: Share, ending: Ending) -> Text {
+  of_round = if ending is :repeats { " in {free.length}" } else { "" }
+  "{ticks(free.ticks)}{of_round} ({percent(free.ticks, free.length)})"
+}
 
-fn ticks(count: Int) -> Text { counted(count, "tick") }
+pub fn ticks(count: Int) -> Text { counted(count, "tick") }
 
 // Numbers have no commas, so that they can be pasted into an option.
 fn counted(count: Int, noun: Str) -> Text {
