@@ -1,7 +1,7 @@
 // Fixed periods, which need no bookings. Each period is a multiple of all the more urgent ones, so
 // an update meets the same preemptions every time, and can be given the same ticks in each period.
 // That can fit a load that deferring can't, since deferred updates drift into each other's way.
-import ./rounds { Ending, Share }
+import ./rounds { Ending, Share, beats_lesser_share }
 import ./sensors { Sensor, Sensors, Ticks, Time }
 import ./timetable {
   Slot, can_follow, free_in, free_in_periods, free_repeats, free_tick_counts, is_free, is_timetable,
@@ -42,6 +42,7 @@ pub fn fit(sensors: Sensors, horizon: Ticks, ending: Ending) -> Fit {
   var best = Fit.no_room(slots: [])
   for shortening in 0..choices by step {
     invariant shortening == 0 or is_right(best, sensors, horizon, ending)
+    invariant if best is :fits(slots, _) { (slots.first()?.period else 0) > longest - shortening }
     invariant shortening > 0 or best == :no_room(slots: [])
     invariant every base: Ticks {
       if is_tried(sensors[0], base)
@@ -61,7 +62,13 @@ pub fn fit(sensors: Sensors, horizon: Ticks, ending: Ending) -> Fit {
       :fits(slots: slots, free: free)
     }
 
-    if candidate.is_better_than(best) { best = candidate }
+    if candidate.is_better_than(best) {
+      proof if best is :fits(_, _) {
+        better_is_no_worse(candidate, best, sensors, horizon, ending)
+      }
+
+      best = candidate
+    }
   }
 
   best
@@ -130,6 +137,7 @@ fn Fit.is_better_than(self, best: Fit) -> Bool {
 // Places sensors until one has no room. Every period is a multiple of `base`.
 fn place_all(sensors: [Sensor], base: Ticks) -> List<Slot> {
   claim is_timetable(result, sensors)
+  claim if result.size > 0 and is_tried(sensors[0], base) { result[0].period == base }
   claim result.size == sensors.size or every slot: Slot {
     not (can_follow(result, sensors[result.size], slot)
       and slot.period % (result.last()?.period else base) == 0)
@@ -139,6 +147,7 @@ fn place_all(sensors: [Sensor], base: Ticks) -> List<Slot> {
   for sensor in sensors {
     // The tiers count and find the ticks that the slots so far leave free.
     invariant stands_for(tiers, slots)
+    invariant if slots.size > 0 and is_tried(sensors[0], base) { slots[0].period == base }
     invariant tiers[tiers.size - 1].period == (slots.last()?.period else base)
 
     slot = place(edit tiers, sensor, proof_only(slots)) else break
@@ -153,7 +162,9 @@ fn place(edit tiers: List<Tier>, sensor: Sensor, slots: ProofOnly<List<Slot>>) -
   proved require stands_for(tiers, slots)
   spec shortest = (old tiers)[old tiers.size - 1].period
   claim if result is some(slot) {
-    can_follow(slots, sensor, slot) and stands_for(tiers, slots + [slot])
+    can_follow(slots, sensor, slot)
+      and slot.period % shortest == 0
+      and stands_for(tiers, slots + [slot])
   }
 
   // If any slot would do, it finds one, with at least as long a period.

@@ -175,3 +175,30 @@ proof fn nothing_is_skipped(first: Sensor, step: Int, shortening: Int) {
     if base - step < skipped < base { not is_tried(first, skipped) }
   }
 }
+
+proof fn better_is_no_worse(
+  better: Fit,
+  best: Fit,
+  sensors: [Sensor],
+  horizon: Ticks,
+  ending: Ending,
+) {
+  require better.is_better_than(best), best is :fits(_, _)
+  claim every other: List<Slot> {
+    if is_no_worse(best, other, sensors, horizon, ending) {
+      is_no_worse(better, other, sensors, horizon, ending)
+    }
+  }
+
+  (:fits(_, more), :fits(_, free)) = (better, best) else never
+  prove every other: List<Slot> {
+    if is_no_worse(best, other, sensors, horizon, ending) {
+      is_no_worse(better, other, sensors, horizon, ending)
+    }
+  } by {
+    if other.size >= sensors.size {
+      length = run_length(other, horizon, ending)
+      beats_lesser_share(more, free, length - needed_ticks(other, sensors, length, ending), length)
+    }
+  }
+}

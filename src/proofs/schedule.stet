@@ -272,11 +272,12 @@ spec fn is_observer_of(observer: Observer, miss: Miss, seen: [Release]) -> Bool 
       == seen.filter(release => is_in_the_way(release, miss, miss.earliest))
 }
 
-// The interval begins as the sensor's own update finishes, so nothing more urgent is under way.
+// The observer begins as the sensor's own update finishes, so nothing more urgent is under way.
 proof fn interval_starts_clear(planner: Planner, miss: Miss) {
   require planner.is_true_miss(miss)
-  claim miss.earliest <= miss.due_by
-  claim miss.earliest == 0 or planner.free.timeline.owner(miss.earliest - 1) == miss.rank
+  claim miss.previous_finish <= miss.earliest <= miss.due_by
+  claim miss.previous_finish == 0
+    or planner.free.timeline.owner(miss.previous_finish - 1) == miss.rank
 }
 
 proof fn idle_before_first_release(run: Processor, from: Time) {
@@ -288,20 +289,70 @@ proof fn idle_before_first_release(run: Processor, from: Time) {
   }
 }
 
+// A processor that joins a plan at `from` gives each sensor the ticks that it has from then on.
+proof fn uses_booked_ticks(run: Processor, planner: Planner, from: Time) {
+  require is_replay_of(run, planner, from), from <= run.now
+
+  spec plan = planner.free.timeline
+  claim every rank, reading in run.readings {
+    reading.ticks_used == plan.ticks_of(rank, from, run.now)
+  }
+
+  claim run.free_ticks == from + plan.ticks_left_for(run.readings.size, from, run.now)
+
+  replay_agrees(run, planner, from, run.now)
+  idle_before_first_release(run, from)
+  all_ticks(run.timeline, idle, 0, from)
+  split_ticks(run.timeline, idle, 0, from, run.now)
+  prove every rank, reading in run.readings {
+    reading.ticks_used == plan.ticks_of(rank, from, run.now)
+  } by {
+    same_ticks(run.timeline, rank, plan, rank, from, run.now)
+  }
+}
+
+proof fn is_under_way_as_booked(run: Processor, planner: Planner, from: Time, rank: Rank) {
+  require is_replay_of(run, planner, from), from <= run.now, rank < run.readings.size
+  require every release in run.releases { release.at < run.now }
+  claim run.readings[rank].under_way_since() == under_way_at(planner.booked[rank], run.now)
+
+  (plan, booked, reading) = (planner.free.timeline, planner.booked[rank], run.readings[rank])
+  finishes_as_booked(run, planner, from, rank)
+  prove has_run(plan, rank, planner.sensors[rank], booked)
+  if reading.ticks_needed > 0 {
+    prove run.releases.has(Release { at: reading.next_sampled_at, rank })
+  } else if booked.first_where(each => each.sampled_at < run.now < each.finished_at)
+      is some(update) {
+    start = update.sampled_at
+    prove planner.is_booked(Release { at: start, rank })
+    prove from <= start
+    prove was_sampled_at(reading, start)
+    prove is_true_record(reading, rank, run.timeline, run.now)
+    done = reading.history.first_where(each => each.sampled_at == start) else never
+    replay_agrees(run, planner, from, run.now)
+    same_ticks(run.timeline, rank, plan, rank, start, done.finished_at)
+    split_ticks(plan, rank, start, done.finished_at, update.finished_at)
+  }
+}
+
 proof fn conflict_is_true(conflict: Conflict, observer: Observer, planner: Planner, miss: Miss) {
   require has_come_to(planner, :missed(miss)), is_observer_of(observer, miss, planner.handed_out)
   require has_first_sensors(observer.run, planner), observer.run.now == miss.due_by
+  require has_first_sensors(observer.lead_in, planner), observer.lead_in.now == miss.earliest
   require conflict.is_summary_of(observer)
   claim describes(conflict, miss, planner)
 
-  (run, plan, from, until) = (observer.run, planner.free.timeline, miss.earliest, miss.due_by)
+  (run, lead_in, plan) = (observer.run, observer.lead_in, planner.free.timeline)
+  (start, from, until) = (miss.previous_finish, miss.earliest, miss.due_by)
   interval_starts_clear(planner, miss)
-  replay_agrees(run, planner, from, until)
-  idle_before_first_release(run, from)
-  all_ticks(run.timeline, idle, 0, from)
-  prove every rank, reading in run.readings {
-    reading.ticks_used == plan.ticks_of(rank, from, until)
+  uses_booked_ticks(run, planner, start)
+  uses_booked_ticks(lead_in, planner, start)
+  split_ticks_left(plan, miss.rank, start, from, until)
+  prove every rank, reading in lead_in.readings {
+    run.readings[rank].ticks_used - reading.ticks_used == plan.ticks_of(rank, from, until)
+      and reading.under_way_since() == under_way_at(planner.booked[rank], from)
   } by {
-    same_ticks(run.timeline, rank, plan, rank, from, until)
+    split_ticks(plan, rank, start, from, until)
+    is_under_way_as_booked(lead_in, planner, start, rank)
   }
 }
