@@ -38,6 +38,44 @@ check_schedule() {
   ' "$file" list report
 }
 
+# Gives three rounds of a table's releases to a plain processor, a tick at a time, and compares the
+# report's ages and free time.
+check_table() {
+  method=$1 file=$2
+  shift 2
+  "$PROGRAM" "$file" --repeat "$@" > report
+  grep -q "^Valid for ever, with $method that repeat" report
+  "$PROGRAM" "$file" --repeat "$@" --list > list
+  awk '
+    function fail(why) { print why; exit 1 }
+    FILENAME == "report" && /^Left for other work/ { free = $5; reported_round = $8 }
+    FILENAME == "report" && /^s[0-9]/ && !reported_round {
+      rank[$1] = ++sensors; lifetime[sensors] = $2; cost[sensors] = $3; age[sensors] = $5
+    }
+    FILENAME == "list" { if (FNR == 1) round = $4; else released[$2] = rank[$1] }
+    END {
+      if (!sensors || round != reported_round) fail("wrong rows or round")
+      s = sensors + 1
+      for (tick = 0; tick < 3 * round; tick++) {
+        if ((tick % round) in released) {
+          r = released[tick % round]
+          needed[r] = cost[r]; began[r] = tick
+          if (r < s) s = r
+        }
+        while (s <= sensors && !needed[s]) s++
+        if (s > sensors) { idle[int(tick / round)]++; continue }
+        if (--needed[s]) continue
+        if (s in sampled && tick + 1 - sampled[s] > greatest[s]) greatest[s] = tick + 1 - sampled[s]
+        sampled[s] = began[s]
+      }
+      for (n = 0; n < 3; n++) if (idle[n] != free) fail("wrong free time in round " n)
+      for (s = 1; s <= sensors; s++) {
+        if (greatest[s] != age[s] || age[s] > lifetime[s]) fail("wrong age in row " s)
+      }
+    }
+  ' report list
+}
+
 sensors 400 > tight
 check_schedule 'deferred updates' 4000000 tight
 
@@ -48,9 +86,21 @@ check_schedule 'fixed periods' 4000000 light --window 50
 "$PROGRAM" light --ticks 100000000 --window 1000 > report
 grep -q 'with deferred updates' report
 
+check_table 'deferred updates' light --ticks 200000
+check_table 'fixed periods' light --window 50
+
+# A last update misses here, so this falls back.
+check_table 'fixed periods' tight
+
+# A round of five million updates fits in a window of a thousand too.
+"$PROGRAM" light --repeat --ticks 100000000 --window 1000 > report
+grep -q 'with deferred updates that repeat' report
+
 # More sensors than the window has bookings, whose first updates all come in one burst.
 awk 'BEGIN { for (i = 0; i < 70000; i++) print "s" i, 10000000 + i * 7919 % 10000001, 1 + i % 20 }' > many
 check_schedule 'deferred updates' 200000000 many
+"$PROGRAM" many --repeat --ticks 200000000 > report
+grep -q 'with deferred updates that repeat' report
 
 # This load holds for two million ticks before its updates drift together.
 sensors 480 > overloaded
