@@ -40,31 +40,78 @@ When no release can be found, it says why:
 
 | Option | Meaning |
 |-|-|
-| `--ticks N` | How long to run. It's at least the longest lifetime, and by default 100 times that. |
+| `--ticks N` | The length of a run, or of a deferred round. It's at least the longest lifetime, and by default 100 times that. |
 | `--window N` | The most future bookings to hold at once, by default 65536. With 0 you get fixed periods. |
+| `--repeat` | Make a table that can be replayed round after round, for ever. |
 | `--list` | Print `sensor release finish` for each update as it finishes, in place of the report. |
 
 The exit code is 0 for a valid schedule, 1 if none was found, 2 for bad input, and 3 for lost output.
 
-**"Valid" covers only the ticks that it names.** Deferred updates drift, and a heavy load can miss
-after hundreds of lifetimes, so set `--ticks` to as long as the schedule has to last. Fixed periods
-last for ever, if each sensor is released at its offset in every period. Their greatest ages may
-then be higher than a short run reports, but never higher than the lifetimes.
+**Without `--repeat`, "valid" covers only the ticks that it names.** Deferred updates drift, and a
+heavy load can miss after hundreds of lifetimes, so set `--ticks` to as long as the schedule has to
+last. Fixed periods last for ever, if each sensor is released at its offset in every period. Their
+greatest ages may then be higher than a short run reports, but never higher than the lifetimes.
 
-**The time left is for that run alone.** A run leaves out the last updates that it doesn't need, so
+**The time left is for that run alone.** It leaves out the last updates that it doesn't need, so
 a controller that keeps going has less, by an update or two of each sensor. Fixed periods that take
 every tick can still show a few as left.
 
 **Leave the window some room.** It has to hold all the updates that may preempt a long one, and
-those of sensors that fall due together. One that's only just enough gives the same schedule, but
-can take minutes in place of seconds. If a run is slow, double `--window`.
+those of sensors that fall due together, as a round's last updates do. One that's only just enough
+gives the same schedule, but can take minutes in place of seconds. If a run is slow, double
+`--window`.
+
+## A table that repeats for ever
+With `--repeat`, the schedule is one round, and every update finishes within it. Updates are counted
+for one round, and the greatest ages cover all rounds, including the join between two.
+
+    $ tmp/main lab.txt --repeat --ticks 170
+    Valid for ever, with deferred updates that repeat every 170 ticks.
+
+    sensor         lifetime  cost  updates  greatest age
+    hood-airflow         20     3       10            20
+    duct-pressure        33     4        6            33
+    room-pressure        50     6        4            50
+    filter-drop         170     9        2           157
+
+    Every reading has its first sample by tick 25.
+    Left for other work: 74 ticks in 170 (43.52%).
+
+    Deferring leaves 74 ticks in 170 (43.52%).
+    Fixed periods leave 51 ticks in 140 (36.42%).
+
+A deferred round is `--ticks` long, and a round of fixed periods is their longest period. You get
+the one with the greater share of free ticks. Add `--list` for the table:
+
+    $ tmp/main lab.txt --repeat --ticks 170 --list
+    # repeats every 170 ticks
+    hood-airflow 0 3
+    duct-pressure 3 7
+    room-pressure 7 13
+    hood-airflow 17 20
+    filter-drop 13 25
+    ...
+
+To replay it:
+1. Take the round's length from the first line, since it needn't be `--ticks`.
+2. In every round, sample each line's sensor and release its update at the first number. The last
+   line above is released at 13, 183, 353 and so on. The lines are in order of finish, so sort them
+   if you need them in order of release.
+3. Give each tick to the waiting update whose sensor is highest in the report. Each then finishes at
+   its second number, when its sample can be shared.
+
+**Where a last update misses, another `--ticks` may fit.** A sensor's last sample has to last until
+its first update finishes in the next round, which can take one more update at the round's end.
+`hood 11 2`, `duct 13 3`, `room 18 3` has no room for that in a round of 22 or 28 ticks, but does in
+one of 24 or 30. Every round also begins with all the first updates, so a heavy load that can be
+deferred in a run that stops may have no deferred round at all.
 
 ## How it works
 A shorter lifetime is more urgent, and preempts a longer one. A sensor is sampled when its update is
 released, and the sample is shared when the update finishes.
 
 - **Deferring** (src/deferral.stet) gives each update the last ticks before the previous sample
-  expires that more urgent updates haven't taken.
+  expires, or the round ends, that more urgent updates haven't taken.
 - **Fixed periods** (src/periods.stet) are multiples of each other, so updates never drift together.
 - **A replay** (src/processor.stet) runs the chosen releases, and measures what the report shows.
 
@@ -84,16 +131,26 @@ the main claims, and src/rules.stet and src/timetable.stet define their terms.
 - A reading's greatest age is exact, and counts the sample that's in use when the run ends.
 - The free time is the run's length less the cost of every update.
 
+**Proved of a table that's "Valid for ever"** (src/repeated_runs.stet). If the processor is given its
+releases for any number of whole rounds, up to the 10^18 ticks that it can count:
+- No reading goes stale, even across a join.
+- From two rounds on, each reading's greatest age is exactly the one that the report is given.
+- Every round leaves exactly the free ticks that the report is given.
+
 **Proved of deferring:**
 - In the replay, each first update is as early as the more urgent updates allow, and each later one
-  is as late. Released a tick later, it couldn't finish before the previous sample expired.
+  is as late. Released a tick later, it couldn't finish before the previous sample expired or the
+  round ended.
 - Planning and replaying always come to an end, without a crash, in a schedule that passes the
   replay, a miss or a full window.
 - A miss is real: the more urgent updates leave fewer ticks than the cost, between the previous
-  update's finish and the expiry. No other miss has an earlier expiry. Each competitor's updates,
-  first release and ticks are right, and together they account for every tick that's missing.
-- However long the run, the planner holds no more bookings than the window allows, and at most one
-  more stretch of free time than it has bookings. So does the one copy that it keeps to undo a step.
+  update's finish and the expiry. For a last update, that span ends with the round, and begins no
+  sooner than a release that would last long enough. No other miss's span ends earlier. Each
+  competitor's updates, first release and ticks are right, even if it was released before the span,
+  and together they account for every tick that's missing.
+- However long the run or round, the planner holds no more bookings than the window allows, and at
+  most one more stretch of free time than it has bookings. So does the one copy that it keeps to
+  undo a step.
 - It gives up only when looking one more tick ahead would overfill the window, and it takes no
   further step once it knows the earliest miss.
 
@@ -102,11 +159,13 @@ the main claims, and src/rules.stet and src/timetable.stet define their terms.
   named. If no release is left out, the processor does exactly the same in each longest period.
 - They never fail their replay, and leave the free time that's reported.
 - Of the timetables that are built from each shortest period that's tried, the one that's kept
-  leaves the most free time. If none fits, the sensor that's named has no slot after the ones before
-  it: no multiple of their periods would keep it fresh on the first ticks that they leave.
+  leaves the greatest share of free time, and on a tie has the longest shortest period. If none
+  fits, the sensor that's named has no slot after the ones before it: no multiple of their periods
+  would keep it fresh on the first ticks that they leave.
 
 It's also proved that ranking the sensors loses none and puts shorter lifetimes first, and that if
-either method reports a schedule, the chosen one leaves at least as much free time.
+either method reports a schedule, the chosen one leaves at least as great a share of free time. A tie
+goes to deferring.
 
 **Checked on every run.** A schedule is still called valid only after it passes the replay. A miss's
 competitors are found by planning again, and the program stops, as a bug, unless that finds the same
@@ -120,6 +179,8 @@ miss.
 - The report's count of the most bookings held.
 - Reading the input, the order among equal lifetimes, the report, `--list` and the exit codes.
 
-Time and memory in bytes were measured by hand. Neither method finds every schedule that exists.
-With lifetimes above about 500 ticks only some fixed periods are tried, so a very heavy load can fit
-in milliseconds and not in microseconds.
+Time and memory in bytes were measured by hand. With 300 sensors, `--repeat --list` took a megabyte
+for a round of a million ticks, and for one of four billion.
+
+Neither method finds every schedule that exists. With lifetimes above about 500 ticks only some
+fixed periods are tried, so a very heavy load can fit in milliseconds and not in microseconds.
