@@ -1,7 +1,7 @@
 // Fixed periods, which need no bookings. Each period is a multiple of all the more urgent ones, so
 // an update meets the same preemptions every time, and can be given the same ticks in each period.
 // That can fit a load that deferring can't, since deferred updates drift into each other's way.
-import ./rounds { Ending, Share, beats_lesser_share }
+import ./rounds { Ending, Share }
 import ./sensors { Sensor, Sensors, Ticks, Time }
 import ./timetable {
   Slot, can_follow, free_in, free_in_periods, free_repeats, free_tick_counts, is_free, is_timetable,

@@ -5,7 +5,7 @@ import ./processor {
 }
 import ./readings { Update, age_reached, is_kept_fresh }
 import ./sensors { Rank, Time }
-import ./timeline { Timeline, idle, no_ticks, split_ticks }
+import ./timeline { Timeline, idle, split_ticks }
 
 part proofs/repeated_runs
 
@@ -31,6 +31,8 @@ pub proof fn never_goes_stale(run: Processor, round: Processor, count: Int) {
     reading.ticks_needed == 0 and is_kept_fresh(reading.history, reading.lifetime, run.now)
   } by {
     nothing_is_under_way(run, rank)
+
+    // Its first sample is ready as soon as the round's is.
     nth_round(run, round, count, 0)
     update_recurs(run, round, 0, rank, 0)
     is_never_older(run, round, count, rank)
@@ -58,5 +60,7 @@ pub proof fn leaves_the_same_ticks(run: Processor, round: Processor, count: Int,
 
   nth_round(run, round, count, n)
   same_owners(run, round, n * round.now, round.now)
+
+  // Each tick has the same owner, so as many are idle.
   shifted_ticks(run.timeline, round.timeline, n * round.now, idle, 0, round.now)
 }

@@ -14,16 +14,6 @@ pub fn Share.is_at_least(self, other: Share) -> Bool {
   i128(@ticks) * other.length >= i128(other.ticks) * @length
 }
 
-// A share that beats another beats all that the other is at least.
-pub proof fn beats_lesser_share(best: Share, next: Share, ticks: Int, length: Ticks) {
-  require best.ticks * next.length > next.ticks * best.length
-  require next.ticks * length >= ticks * next.length
-  claim best.ticks * length > ticks * best.length
-
-  prove best.ticks * next.length * length > next.ticks * best.length * length
-  prove next.ticks * length * best.length >= ticks * next.length * best.length
-}
-
 test "shares are compared exactly, at the largest size" {
   length = sensors.max_ticks
   more = Share { ticks: length - 1, length }

@@ -12,7 +12,7 @@ import ./readings { Update, is_kept_fresh }
 import ./rounds { Ending, Share }
 import ./rules { has_run, is_deferred, under_way_at }
 import ./sensors { Rank, Sensor, Sensors, Ticks, Time, longest_lifetime, max_ticks, update_rate }
-import ./timeline { Timeline, idle, all_ticks, same_ticks, split_ticks, split_ticks_left }
+import ./timeline { Timeline, idle, all_ticks, same_ticks, split_ticks }
 import ./timetable { Slot, is_timetable, needed_ticks, run_length }
 
 part proofs/schedule

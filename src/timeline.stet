@@ -91,15 +91,6 @@ pub proof fn split_ticks(timeline: Timeline, owner: Int, from: Int, middle: Int,
   if middle < until { split_ticks(timeline, owner, from, middle, until - 1) }
 }
 
-pub proof fn split_ticks_left(timeline: Timeline, rank: Int, from: Int, middle: Int, until: Int) {
-  require from <= middle <= until
-  decreases until - middle
-  claim timeline.ticks_left_for(rank, from, until)
-    == timeline.ticks_left_for(rank, from, middle) + timeline.ticks_left_for(rank, middle, until)
-
-  if middle < until { split_ticks_left(timeline, rank, from, middle, until - 1) }
-}
-
 pub proof fn no_ticks(timeline: Timeline, owner: Int, from: Int, until: Int) {
   decreases until - from
   claim (timeline.ticks_of(owner, from, until) == 0)

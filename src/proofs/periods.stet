@@ -189,16 +189,4 @@ proof fn better_is_no_worse(
       is_no_worse(better, other, sensors, horizon, ending)
     }
   }
-
-  (:fits(_, more), :fits(_, free)) = (better, best) else never
-  prove every other: List<Slot> {
-    if is_no_worse(best, other, sensors, horizon, ending) {
-      is_no_worse(better, other, sensors, horizon, ending)
-    }
-  } by {
-    if other.size >= sensors.size {
-      length = run_length(other, horizon, ending)
-      beats_lesser_share(more, free, length - needed_ticks(other, sensors, length, ending), length)
-    }
-  }
 }

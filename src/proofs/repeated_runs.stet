@@ -93,8 +93,6 @@ proof fn has_finished(run: Processor, rank: Rank, i: Int) {
   spec update = run.readings[rank].history[i]
   claim run.releases.has(Release { at: update.sampled_at, rank })
   claim update.finished_at <= run.now and run.timeline.ran(rank, run.readings[rank].cost, update)
-
-  prove is_true_record(run.readings[rank], rank, run.timeline, run.now)
 }
 
 proof fn ends_with_its_round(run: Processor, round: Processor, start: Time, release: Release) {
@@ -106,7 +104,6 @@ proof fn ends_with_its_round(run: Processor, round: Processor, start: Time, rele
   if release.at < start {
     split_ticks(run.timeline, rank, release.at, start, start + round.now)
   } else {
-    prove round.releases.has(Release { at, rank })
     history = round.readings[rank].history
     i = history.find_where(update => update.sampled_at == at) else never
     has_finished(round, rank, i)
@@ -114,12 +111,6 @@ proof fn ends_with_its_round(run: Processor, round: Processor, start: Time, rele
     same_owners(run, round, start, round.now)
     shifted_ticks(run.timeline, round.timeline, start, rank, at, round.now)
   }
-}
-
-proof fn time_within_round(length: Int, count: Int, n: Int) {
-  require 0 < length, 0 <= n < count
-  claim 0 <= n * length and n * length + length <= count * length
-  claim every time in n * length..n * length + length { time % length == time - n * length }
 }
 
 proof fn starts_clear(run: Processor, round: Processor, count: Int, n: Int) {
@@ -130,8 +121,6 @@ proof fn starts_clear(run: Processor, round: Processor, count: Int, n: Int) {
   if n > 0 {
     start = (n - 1) * round.now
     starts_clear(run, round, count, n - 1)
-    time_within_round(round.now, count, n - 1)
-    prove has_round_at(run, round, start)
     prove every release in run.releases {
       if release.at < start + round.now { not run.is_waiting(release, start + round.now) }
     } by {
@@ -145,7 +134,6 @@ proof fn nth_round(run: Processor, round: Processor, count: Int, n: Int) {
   claim 0 <= n * round.now <= run.now and has_round_at(run, round, n * round.now)
 
   starts_clear(run, round, count, n)
-  time_within_round(round.now, count, n)
 }
 
 proof fn nothing_is_under_way(run: Processor, rank: Rank) {
@@ -153,7 +141,6 @@ proof fn nothing_is_under_way(run: Processor, rank: Rank) {
   require every release in run.releases { release.at < run.now }
   claim run.readings[rank].ticks_needed == 0
 
-  prove is_true_record(run.readings[rank], rank, run.timeline, run.now)
   prove not run.is_waiting(Release { at: run.readings[rank].next_sampled_at, rank }, run.now)
 }
 
@@ -171,9 +158,6 @@ proof fn is_recorded(run: Processor, rank: Rank, update: Update) {
   if reading.history.first_where(each => each.sampled_at == at) is some(found) {
     (sooner, later) = (min(finish, found.finished_at), max(finish, found.finished_at))
     split_ticks(run.timeline, rank, at, sooner, later)
-    no_ticks(run.timeline, rank, sooner, later)
-  } else {
-    split_ticks(run.timeline, rank, at, finish, run.now)
   }
 }
 
@@ -203,7 +187,6 @@ proof fn update_is_a_copy(run: Processor, round: Processor, start: Time, rank: R
 
   at = later.sampled_at - start
   has_finished(run, rank, j)
-  prove round.releases.has(Release { at, rank })
   i = round.readings[rank].history.find_where(update => update.sampled_at == at) else never
   update_recurs(run, round, start, rank, i)
   updates_are_in_order(run, rank)
@@ -215,8 +198,6 @@ proof fn updates_are_in_order(run: Processor, rank: Rank) {
   spec history = run.readings[rank].history
   claim timeline.is_in_order(history)
   claim every update in history { update.sampled_at < update.finished_at <= run.now }
-
-  prove is_true_record(run.readings[rank], rank, run.timeline, run.now)
 }
 
 // A sample is replaced no later than its original is.
@@ -232,7 +213,6 @@ proof fn sample_is_no_older(run: Processor, round: Processor, start: Time, rank:
 
   updates = round.readings[rank].history
   updates_are_in_order(run, rank)
-  updates_are_in_order(round, rank)
   update_is_a_copy(run, round, start, rank, j)
   i = updates.find_where(update => is_copy(history[j], update, start)) else never
   if i + 1 < updates.size {
@@ -240,8 +220,6 @@ proof fn sample_is_no_older(run: Processor, round: Processor, start: Time, rank:
   } else if start + round.now < run.now {
     update_recurs(run, round, start + round.now, rank, 0)
   }
-
-  prove age_reached(history, j, run.now) <= age_in_round(round, rank, i)
 }
 
 proof fn round_of_time(run: Processor, round: Processor, count: Int, time: Time) {
@@ -253,7 +231,6 @@ proof fn round_of_time(run: Processor, round: Processor, count: Int, time: Time)
 
   n = time / round.now
   nth_round(run, round, count, n)
-  if n + 1 < count { nth_round(run, round, count, n + 1) }
 }
 
 proof fn is_never_older(run: Processor, round: Processor, count: Int, rank: Rank) {
@@ -264,7 +241,6 @@ proof fn is_never_older(run: Processor, round: Processor, count: Int, rank: Rank
     age_reached(history, j, run.now) <= round.greatest_age(rank, :repeats)
   } by {
     time = history[j].sampled_at
-    has_finished(run, rank, j)
     round_of_time(run, round, count, time)
     sample_is_no_older(run, round, time / round.now * round.now, rank, j)
   }
@@ -278,8 +254,6 @@ proof fn gets_as_old(run: Processor, round: Processor, count: Int, rank: Rank, i
 
   (history, updates) = (run.readings[rank].history, round.readings[rank].history)
   updates_are_in_order(run, rank)
-  updates_are_in_order(round, rank)
-  nth_round(run, round, count, 0)
   nth_round(run, round, count, 1)
   update_recurs(run, round, 0, rank, i)
   j = history.find_where(later => is_copy(later, updates[i], 0)) else never

@@ -303,7 +303,6 @@ proof fn uses_booked_ticks(run: Processor, planner: Planner, from: Time) {
   replay_agrees(run, planner, from, run.now)
   idle_before_first_release(run, from)
   all_ticks(run.timeline, idle, 0, from)
-  split_ticks(run.timeline, idle, 0, from, run.now)
   prove every rank, reading in run.readings {
     reading.ticks_used == plan.ticks_of(rank, from, run.now)
   } by {
@@ -347,7 +346,6 @@ proof fn conflict_is_true(conflict: Conflict, observer: Observer, planner: Plann
   interval_starts_clear(planner, miss)
   uses_booked_ticks(run, planner, start)
   uses_booked_ticks(lead_in, planner, start)
-  split_ticks_left(plan, miss.rank, start, from, until)
   prove every rank, reading in lead_in.readings {
     run.readings[rank].ticks_used - reading.ticks_used == plan.ticks_of(rank, from, until)
       and reading.under_way_since() == under_way_at(planner.booked[rank], from)
