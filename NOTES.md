@@ -11,7 +11,7 @@ None.
    has to finish within its round.
 5. When no release can be found, the report names the sensor and the updates in its way.
 6. No more bookings are held than the window allows, and nothing else that's kept grows with the
-   length of the run or the round, even with `--list`.
+   length of the run or the round, even with `--list` or `--by-release`.
 7. If only one of deferring and fixed periods works, I get that one. If both do, I get the one that
    leaves more free time. With `--repeat`, that's the greater share of its own round.
 8. Fixed periods that are reported as valid keep every reading fresh however long I run them.
@@ -19,6 +19,8 @@ None.
    across the join.
 10. Its greatest ages are exactly those of that endless replay, and every round leaves exactly the
     free ticks reported.
+11. `--by-release` gives me exactly the lines that `--list` gives, each once, and the same exit code.
+12. With `--by-release`, each line's release is later than the one before it.
 
 ## Other rules
 ### Settled by the owner
@@ -69,4 +71,5 @@ None.
   deferred release.
 - Of the fixed periods that are tried, those with the most free time are kept.
 - Percentages are rounded down.
-- With `--list` and no schedule, the report goes to standard error.
+- With `--list` or `--by-release` and no schedule, the report goes to standard error.
+- Giving both `--list` and `--by-release`, in either order, is the same as `--by-release` alone.
