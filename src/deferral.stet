@@ -33,6 +33,17 @@ pub data Miss {
   lasts_until: Time? = none,
 }
 
+// A planned update. No later booking can preempt it, so its finish is already known.
+pub data Booking { release: Release, finish: Time }
+
+pub spec fn Booking.update(self) -> Update {
+  Update { sampled_at: @release.at, finished_at: @finish }
+}
+
+pub spec fn releases_of(bookings: [Booking]) -> [Release] {
+  bookings.map(booking => booking.release)
+}
+
 pub type Outcome = planned(most_held: Size) | missed(Miss) | window_full
 
 // A sensor's next update, which has to run in `earliest..due_by`.
@@ -74,7 +85,7 @@ pub type Planner {
   pub readonly free: FreeTime,
   pub readonly edge: Time = 0,
   most_held: Size = 0,
-  pub readonly held: List<Release> = [],
+  pub readonly held: List<Booking> = [],
   first_miss: Miss? = none,
 
   // The sensors, and every update that each has booked.
@@ -95,7 +106,7 @@ pub type Planner {
   // booking that's still held.
   claim @held.size <= @window and @free.gaps.size <= @held.size + 1
   claim every gap in @free.gaps {
-    gap.end == @horizon or @held.any(release => release.at == gap.end)
+    gap.end == @horizon or @held.any(booking => booking.release.at == gap.end)
   }
 
   // Every booking is as late as the more urgent ones allow, and a miss really had no room.
@@ -106,11 +117,13 @@ pub type Planner {
 
   // No booking is lost or handed out twice, and they're handed out in order of time.
   claim every release: Release {
-    @is_booked(release) == (@held.has(release) or @handed_out.has(release))
+    @is_booked(release) == (releases_of(@held).has(release) or @handed_out.has(release))
   }
-  claim every release in @held { release.at >= @free.forgotten }
+  claim every booking in @held {
+    booking.release.at >= @free.forgotten and @has_booked(booking)
+  }
   claim every release in @handed_out { release.at < @free.forgotten }
-  claim @held.all_distinct(release => release.at) and is_rising(@handed_out)
+  claim @held.all_distinct(booking => booking.release.at) and is_rising(@handed_out)
 
   // Why no later booking can undo those.
   claim @has_sound_edges()
@@ -127,6 +140,10 @@ pub type Planner {
 pub spec fn Planner.is_booked(self, release: Release) -> Bool {
   release.rank < @booked.size
     and any update in @booked[release.rank] { update.sampled_at == release.at }
+}
+
+pub spec fn Planner.has_booked(self, booking: Booking) -> Bool {
+  booking.release.rank < @booked.size and @booked[booking.release.rank].has(booking.update())
 }
 
 pub spec fn is_rising(releases: [Release]) -> Bool {
@@ -192,13 +209,14 @@ pub fn Planner.new(sensors: Sensors, horizon: Ticks, window: Size, ending: Endin
   }
 }
 
-// Takes one stride, and replaces `due` with the next releases, in order of time. Returns none if
+// Takes one stride, and replaces `due` with the next bookings, in order of release. Returns none if
 // there are more to come.
 //
 // A sensor that misses books nothing more. The miss that was due first is the one returned, as
 // soon as it's known, along with the booked releases before it was due.
-pub fn Planner.advance(edit self, edit due: List<Release>) -> Outcome? {
-  claim @handed_out == old @handed_out + due and due.size <= @window
+pub fn Planner.advance(edit self, edit due: List<Booking>) -> Outcome? {
+  claim @handed_out == old @handed_out + releases_of(due) and due.size <= @window
+  claim every booking in due { @has_booked(booking) }
   claim if result is some(:planned(_)) { @is_complete() and @free.forgotten >= @horizon }
   claim if result is some(:missed(miss)) {
     @is_true_miss(miss) and @is_earliest_miss(miss) and @free.forgotten >= miss.due_by
@@ -356,8 +374,8 @@ fn Planner.book(edit self, rank: Rank, deadline: Time) {
 
   proof room_for_another(before, room.start)
   if @held.size >= @window { fail WindowFull {} }
-  @held.push(Release { at: room.start, rank })
   finish = @free.book(room, proof_only(rank))
+  @held.push(Booking { release: Release { at: room.start, rank }, finish })
   update = Update { sampled_at: room.start, finished_at: finish }
   next.follow(update, @horizon, @ending)
 
@@ -400,22 +418,23 @@ fn earlier(first: Miss?, miss: Miss) -> Miss {
   }
 }
 
-// Moves the releases before `time` from the window to `due`, in order of time.
-fn Planner.take_releases_before(edit self, time: Time, edit due: List<Release>) {
+// Moves the bookings that are released before `time` from the window to `due`, in order of time.
+fn Planner.take_releases_before(edit self, time: Time, edit due: List<Booking>) {
   proved require due.is_empty() and time <= @edges[@pending.size]
   claim due.size <= @window
   claim @edges == old @edges and @first_miss == old @first_miss
-  claim @handed_out == old @handed_out + due and @free.forgotten >= time
+  claim @handed_out == old @handed_out + releases_of(due) and @free.forgotten >= time
+  claim every booking in due { @has_booked(booking) }
 
-  for i, release in @held {
-    invariant due == @held[..i].filter(each => each.at < time)
+  for i, booking in @held {
+    invariant due == @held[..i].filter(each => each.release.at < time)
 
-    if release.at < time { due.push(release) }
+    if booking.release.at < time { due.push(booking) }
   }
 
-  due.sort_by_int(release => release.at)
-  @held.retain(release => release.at >= time)
-  @handed_out = proof_only(@handed_out + due)
+  due.sort_by_int(booking => booking.release.at)
+  @held.retain(booking => booking.release.at >= time)
+  @handed_out = proof_only(@handed_out + releases_of(due))
   @free.forget_before(time)
-  proof pigeonhole(@free.gaps, gap => gap.end, @held.map(release => release.at) + [@horizon])
+  proof pigeonhole(@free.gaps, gap => gap.end, @held.map(each => each.release.at) + [@horizon])
 }

@@ -7,29 +7,30 @@ fn planned(
   horizon: Ticks,
   window: Size,
   ending: Ending = :stops,
-) -> (Outcome, List<Release>) {
+) -> (Outcome, List<Booking>) {
   var planner = Planner.new(sensors, horizon, window, ending)
-  var releases = List<Release>(), due = List<Release>(), most_held = 0
+  var bookings = List<Booking>(), due = List<Booking>(), most_held = 0
   loop {
     outcome = planner.advance(edit due)
-    releases.extend(due)
+    bookings.extend(due)
     most_held = max(most_held, due.size + planner.held.size)
     if outcome is some(:planned(reported)) { expect reported == most_held }
-    if outcome is some(last) { return (last, releases) }
+    if outcome is some(last) { return (last, bookings) }
   }
 }
 
-fn times_of(releases: [Release], rank: Rank) -> List<Time> {
-  releases.filter(release => release.rank == rank).map(release => release.at)
+fn times_of(bookings: [Booking], rank: Rank) -> List<Time> {
+  bookings.filter(booking => booking.release.rank == rank).map(booking => booking.release.at)
 }
 
 // After a miss, the planner needn't book less urgent updates that aren't due before it.
-fn needed(releases: [Release], sensors: Sensors, outcome: Outcome) -> List<Release> {
-  :missed(miss) = outcome else return releases
+fn needed(bookings: [Booking], sensors: Sensors, outcome: Outcome) -> List<Booking> {
+  :missed(miss) = outcome else return bookings
 
-  var kept = List<Release>(), expiries = sensors.map(sensor => Int(sensor.lifetime))
-  for release in releases {
-    if release.rank <= miss.rank or expiries[release.rank] < miss.due_by { kept.push(release) }
+  var kept = List<Booking>(), expiries = sensors.map(sensor => Int(sensor.lifetime))
+  for booking in bookings {
+    release = booking.release
+    if release.rank <= miss.rank or expiries[release.rank] < miss.due_by { kept.push(booking) }
     expiries[release.rank] = release.at + sensors[release.rank].lifetime
   }
 
@@ -41,20 +42,21 @@ fn needed(releases: [Release], sensors: Sensors, outcome: Outcome) -> List<Relea
 fn check_against_model(sensors: Sensors, horizon: Ticks, window: Size, ending: Ending) -> Bool {
   schedule = model.deferred(sensors, horizon, ending)
   end = schedule.shortfall?.due_by else horizon
-  expected = schedule.bookings
-    .filter(booking => booking.release < end)
-    .map(booking => Release { at: booking.release, rank: booking.rank })
+  expected = schedule.bookings.filter(booking => booking.release < end).map(booking => Booking {
+    release: Release { at: booking.release, rank: booking.rank },
+    finish: booking.finish,
+  })
 
-  (outcome, releases) = planned(sensors, horizon, window, ending)
+  (outcome, bookings) = planned(sensors, horizon, window, ending)
   if outcome is :window_full {
-    expect releases == expected.first_items(releases.size)
+    expect bookings == expected.first_items(bookings.size)
     expect schedule.bookings.size > window
     return false
   }
 
-  handed_out = Set.of(releases)
-  expect releases == expected.filter(release => handed_out.has(release))
-  expect needed(releases, sensors, outcome) == needed(expected, sensors, outcome)
+  handed_out = Set.of(bookings)
+  expect bookings == expected.filter(booking => handed_out.has(booking))
+  expect needed(bookings, sensors, outcome) == needed(expected, sensors, outcome)
   if schedule.shortfall is some(short) {
     expect outcome == :missed(Miss {
       rank: short.rank,
@@ -72,11 +74,12 @@ fn check_against_model(sensors: Sensors, horizon: Ticks, window: Size, ending: E
 }
 
 test "works backward from each expiry, around the more urgent updates" {
-  (outcome, releases) = planned(sensors_of([(5, 1), (10, 2), (20, 2)]), 30, roomy)
+  (outcome, bookings) = planned(sensors_of([(5, 1), (10, 2), (20, 2)]), 30, roomy)
   expect outcome is :planned(_)
-  expect times_of(releases, 0) == [0, 4, 8, 12, 16, 20, 24, 28]
-  expect times_of(releases, 1) == [1, 9, 17, 25]
-  expect times_of(releases, 2) == [3, 21]  // The first is preempted at 4.
+  expect times_of(bookings, 0) == [0, 4, 8, 12, 16, 20, 24, 28]
+  expect times_of(bookings, 1) == [1, 9, 17, 25]
+  expect times_of(bookings, 2) == [3, 21]  // The first is preempted at 4.
+  expect bookings[2] == Booking { release: Release { at: 3, rank: 2 }, finish: 6 }
 }
 
 test "matches the model, however the window cuts the run into strides" {
@@ -114,7 +117,7 @@ fn least_window(sensors: Sensors, horizon: Ticks, ending: Ending) -> Size {
     if planner.first_miss is some(miss) and planner.is_nothing_due_before(miss) { break }
 
     end = planner.first_miss?.due_by else horizon
-    var due = List<Release>()
+    var due = List<Booking>()
     planner.take_releases_before(min(settled, end), edit due)
     if settled >= end { break }
   }
@@ -140,10 +143,10 @@ test "the least window is still enough when ticks are far shorter" {
   finer = sensors_of(sensors.map(sensor => (sensor.lifetime * scale, sensor.cost * scale)))
   ending = each(Ending.all)
   least = least_window(sensors, horizon, ending)
-  (outcome, releases) = planned(finer, horizon * scale, least, ending)
-  (roomy_outcome, roomy_releases) = planned(finer, horizon * scale, roomy, ending)
+  (outcome, bookings) = planned(finer, horizon * scale, least, ending)
+  (roomy_outcome, roomy_bookings) = planned(finer, horizon * scale, roomy, ending)
   expect outcome == roomy_outcome or (outcome, roomy_outcome) is (:planned(_), :planned(_))
-  expect needed(releases, finer, outcome) == needed(roomy_releases, finer, outcome)
+  expect needed(bookings, finer, outcome) == needed(roomy_bookings, finer, outcome)
 }
 
 test "an update that costs more than its lifetime misses at once" {
@@ -170,8 +173,8 @@ test "a miss is found just the same with a slow sensor added" (seed: u64, share:
 }
 
 test "a short window is enough for a long run" {
-  (outcome, releases) = planned(sensors_of([(5, 1), (10, 2), (20, 2)]), 20_000, 12)
-  expect outcome is :planned(_) and releases.size > 8000
+  (outcome, bookings) = planned(sensors_of([(5, 1), (10, 2), (20, 2)]), 20_000, 12)
+  expect outcome is :planned(_) and bookings.size > 8000
 }
 
 test "a long update needs a window for all that may preempt it" {
@@ -182,18 +185,18 @@ test "a long update needs a window for all that may preempt it" {
 
 test "times stay exact at the largest size" {
   half = max_ticks / 2
-  (outcome, releases) = planned(sensors_of([(half, 1), (max_ticks - 1, 3)]), max_ticks, roomy)
+  (outcome, bookings) = planned(sensors_of([(half, 1), (max_ticks - 1, 3)]), max_ticks, roomy)
   expect outcome is :planned(_)
-  expect times_of(releases, 0) == [0, half - 1, max_ticks - 2]
-  expect times_of(releases, 1) == [1, max_ticks - 4]
+  expect times_of(bookings, 0) == [0, half - 1, max_ticks - 2]
+  expect times_of(bookings, 1) == [1, max_ticks - 4]
 }
 
 test "a round's last update takes its last ticks, and less urgent ones work around it" {
-  (outcome, releases) = planned(sensors_of([(11, 2), (13, 3), (18, 3)]), 24, roomy, :repeats)
+  (outcome, bookings) = planned(sensors_of([(11, 2), (13, 3), (18, 3)]), 24, roomy, :repeats)
   expect outcome is :planned(_)
-  expect times_of(releases, 0) == [0, 9, 18]
-  expect times_of(releases, 1) == [2, 12, 21]  // The sample from 12 would expire at 25, before 29.
-  expect times_of(releases, 2) == [5, 16]
+  expect times_of(bookings, 0) == [0, 9, 18]
+  expect times_of(bookings, 1) == [2, 12, 21]  // The sample from 12 would expire at 25, before 29.
+  expect times_of(bookings, 2) == [5, 16]
 }
 
 test "a sample that lasts just long enough gets no last update" {

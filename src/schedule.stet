@@ -1,6 +1,6 @@
 // Plans with both methods, chooses between them, and replays the schedule to measure it.
 import ./conflict { Conflict, Observer, is_in_the_way }
-import ./deferral { Miss, Outcome, Planner, release_owns_its_tick }
+import ./deferral { Booking, Miss, Outcome, Planner, release_owns_its_tick, releases_of }
 import ./fixed_releases { FixedReleases }
 import ./fixed_runs { follows, is_ready_on_time, stays_fresh }
 import ./periods { Fit, is_right }
@@ -146,7 +146,7 @@ fn run_deferred<E>(problem: Problem, on_finish: fn(Rank, Update) fails E) -> (Ou
 
   var run = Processor.new(problem.sensors)
   var planner = Planner.new(problem.sensors, problem.horizon, problem.window, problem.ending)
-  var due = List<Release>()
+  var due = List<Booking>()
   loop {
     invariant is_planner_for(planner, problem) and run.is_for(problem.sensors)
     invariant run.releases == planner.handed_out and is_at_last_release(run)
@@ -167,21 +167,22 @@ fn run_deferred<E>(problem: Problem, on_finish: fn(Rank, Update) fails E) -> (Ou
 // Runs the releases that the planner has just handed out.
 fn replay<E>(
   edit run: Processor,
-  due: [Release],
+  due: [Booking],
   on_finish: fn(Rank, Update) fails E,
   planner: ProofOnly<Planner>,
 ) {
-  proved require run.releases + due == planner.handed_out and is_at_last_release(run)
+  proved require run.releases + releases_of(due) == planner.handed_out and is_at_last_release(run)
   proved require has_first_sensors(run, planner) and run.readings.size == planner.sensors.size
   claim has_same_sensors(run.readings, old run.readings)
   claim if succeeds {
     run.releases == planner.handed_out and is_at_last_release(run)
   }
 
-  for i, release in due {
-    invariant run.releases == old run.releases + due[..i] and is_at_last_release(run)
+  for i, booking in due {
+    invariant run.releases == old run.releases + releases_of(due[..i]) and is_at_last_release(run)
     invariant has_same_sensors(run.readings, old run.readings)
 
+    release = booking.release
     prove release == planner.handed_out[run.releases.size]
     run.run_until(release.at, on_finish)
     proof ready_for_next_release(run, planner)
@@ -242,7 +243,7 @@ fn explain_miss(problem: Problem, miss: Miss) -> Conflict {
 
   var observer = Observer.new(problem.sensors, miss)
   var planner = Planner.new(problem.sensors, problem.horizon, problem.window, problem.ending)
-  var outcome: Outcome? = none, due = List<Release>()
+  var outcome: Outcome? = none, due = List<Booking>()
   while outcome is none {
     invariant is_planner_for(planner, problem) and has_come_to(planner, outcome)
     invariant is_observer_of(observer, miss, planner.handed_out)
@@ -252,12 +253,12 @@ fn explain_miss(problem: Problem, miss: Miss) -> Conflict {
 
     spec seen = planner.handed_out
     outcome = planner.advance(edit due)
-    for i, release in due {
-      invariant is_observer_of(observer, miss, seen + due[..i])
+    for i, booking in due {
+      invariant is_observer_of(observer, miss, seen + releases_of(due[..i]))
       invariant has_first_sensors(observer.run, planner)
         and has_first_sensors(observer.lead_in, planner)
 
-      observer.see(release)
+      observer.see(booking.release)
     }
   }
 

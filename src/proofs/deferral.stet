@@ -195,10 +195,10 @@ proof fn booking_spares_others(planner: Planner, rank: Rank, room: Room) {
 // Each held booking starts at a tick of its own, so none starts at an idle one.
 proof fn room_for_another(planner: Planner, tick: Time) {
   require tick < planner.horizon, planner.free.timeline.owner(tick) == idle
-  claim every release in planner.held { release.at != tick }
+  claim every booking in planner.held { booking.release.at != tick }
   claim planner.held.size < planner.horizon
 
-  pigeonhole_in_range(planner.held, release => release.at, 0, planner.horizon)
+  pigeonhole_in_range(planner.held, booking => booking.release.at, 0, planner.horizon)
 }
 
 pub proof fn release_owns_its_tick(planner: Planner, release: Release) {
