@@ -44,6 +44,7 @@ When no release can be found, it says why:
 | `--window N` | The most future bookings to hold at once, by default 65536. With 0 you get fixed periods. |
 | `--repeat` | Make a table that can be replayed round after round, for ever. |
 | `--list` | Print `sensor release finish` for each update as it finishes, in place of the report. |
+| `--by-release` | Print the same list with the earliest release first. It doesn't need `--list`. |
 
 The exit code is 0 for a valid schedule, 1 if none was found, 2 for bad input, and 3 for lost output.
 
@@ -81,22 +82,21 @@ for one round, and the greatest ages cover all rounds, including the join betwee
     Fixed periods leave 51 ticks in 140 (36.42%).
 
 A deferred round is `--ticks` long, and a round of fixed periods is their longest period. You get
-the one with the greater share of free ticks. Add `--list` for the table:
+the one with the greater share of free ticks. Add `--by-release` for the table:
 
-    $ tmp/main lab.txt --repeat --ticks 170 --list
+    $ tmp/main lab.txt --repeat --ticks 170 --by-release
     # repeats every 170 ticks
     hood-airflow 0 3
     duct-pressure 3 7
     room-pressure 7 13
-    hood-airflow 17 20
     filter-drop 13 25
+    hood-airflow 17 20
     ...
 
 To replay it:
 1. Take the round's length from the first line, since it needn't be `--ticks`.
-2. In every round, sample each line's sensor and release its update at the first number. The last
-   line above is released at 13, 183, 353 and so on. The lines are in order of finish, so sort them
-   if you need them in order of release.
+2. In every round, sample each line's sensor and release its update at the first number. The lines
+   are in that order, and filter-drop's above is released at 13, 183, 353 and so on.
 3. Give each tick to the waiting update whose sensor is highest in the report. Each then finishes at
    its second number, when its sample can be shared.
 

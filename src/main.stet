@@ -4,10 +4,12 @@
 import cli
 import io
 import system
+import ./by_release
+import ./readings { Update }
 import ./report
 import ./rounds { Ending }
 import ./schedule { Problem, Solution }
-import ./sensors { Sensors, Ticks }
+import ./sensors { Sensor, Sensors, Ticks }
 
 const exit_no_schedule: u8 = 1
 const exit_bad_input: u8 = 2
@@ -21,6 +23,7 @@ data Options {
   window: Size = 65_536,  // the most future bookings to hold at once
   repeat: Bool,  // make a table that can be replayed round after round
   list: Bool,  // print each update (sensor, release, finish) in place of the report
+  by_release: Bool,  // print the list with the earliest release first (implies --list)
 }
 
 Options is cli.Cli { file as "FILE", ticks as "--ticks N", window as "--window N" }
@@ -58,27 +61,37 @@ fn read_problem(options: Options) -> Problem {
 fn run(options: Options) -> u8 {
   problem = read_problem(options)
   solution = schedule.solve(problem)
-  print_result(problem, solution, options.list) catch e {
+  print_result(problem, solution, options) catch e {
     fail Failure.lost_output("the output is incomplete: {e}")
   }
 
   if solution.choice is :neither { exit_no_schedule } else { 0 }
 }
 
-fn print_result(problem: Problem, solution: Solution, as_list: Bool) {
-  if not as_list {
+fn print_result(problem: Problem, solution: Solution, options: Options) {
+  if not (options.list or options.by_release) {
     io.with_stdout(print => print(report.text(problem, solution)))
   } else if solution.choice.run() is some(chosen) {
     io.with_stdout(print => {
       if problem.ending is :repeats { print("# repeats every {report.ticks(chosen.now)}\n") }
-      schedule.each_update(problem, solution.choice, (rank, update) => {
-        print("{problem.sensors[rank].name} {update.sampled_at} {update.finished_at}\n")
-      })
+      if options.by_release {
+        by_release.each_update(problem, solution.choice, (rank, update) => {
+          print_update(problem.sensors[rank], update, print)
+        })
+      } else {
+        schedule.each_update(problem, solution.choice, (rank, update) => {
+          print_update(problem.sensors[rank], update, print)
+        })
+      }
     })
   } else {
     // Whatever reads the list mustn't take the report for one.
     io.print_error(report.text(problem, solution).trim_end())
   }
+}
+
+inline fn print_update(sensor: Sensor, update: Update, print: fn([u8]) fails io.Error) {
+  print("{sensor.name} {update.sampled_at} {update.finished_at}\n")
 }
 
 fn report_error(exit_code: u8, message: Str) -> u8 {
