@@ -9,6 +9,14 @@ sensors() {
   }'
 }
 
+# Checks that --by-release gives the lines of the file list, with any heading first and then each
+# release later than the one before.
+check_by_release() {
+  "$PROGRAM" "$@" --by-release > by_release
+  { sed -n '/^#/p' list; grep -v '^#' list | LC_ALL=C sort -k2,2n; } | cmp - by_release
+  grep -v '^#' by_release | LC_ALL=C sort -c -u -k2,2n
+}
+
 # Works out the greatest ages and the free time from the list alone, and compares the report's.
 check_schedule() {
   method=$1 ticks=$2 file=$3
@@ -16,6 +24,7 @@ check_schedule() {
   "$PROGRAM" "$file" --ticks "$ticks" "$@" > report
   grep -qx "Valid for $ticks ticks, with $method." report
   "$PROGRAM" "$file" --ticks "$ticks" "$@" --list > list
+  check_by_release "$file" --ticks "$ticks" "$@"
   awk -v ticks="$ticks" -v file="$file" '
     function fail(why) { print why ": " $0; exit 1 }
     function note(name, age) { if (age > greatest[name]) greatest[name] = age }
@@ -46,6 +55,7 @@ check_table() {
   "$PROGRAM" "$file" --repeat "$@" > report
   grep -q "^Valid for ever, with $method that repeat" report
   "$PROGRAM" "$file" --repeat "$@" --list > list
+  check_by_release "$file" --repeat "$@"
   awk '
     function fail(why) { print why; exit 1 }
     FILENAME == "report" && /^Left for other work/ { free = $5; reported_round = $8 }
@@ -101,6 +111,11 @@ awk 'BEGIN { for (i = 0; i < 70000; i++) print "s" i, 10000000 + i * 7919 % 1000
 check_schedule 'deferred updates' 200000000 many
 "$PROGRAM" many --repeat --ticks 200000000 > report
 grep -q 'with deferred updates that repeat' report
+
+# One update is preempted about 300,000 times, with no window to hold any of those.
+printf 'fast 3 1\nslow 2000000 300000\n' > long
+"$PROGRAM" long --ticks 2000000 --window 0 --list > list
+check_by_release long --ticks 2000000 --window 0
 
 # This load holds for two million ticks before its updates drift together.
 sensors 480 > overloaded
