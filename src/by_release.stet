@@ -1,31 +1,57 @@
 // The chosen schedule's updates, in order of release. One update can be preempted for most of a
 // run, so sorting the replay's would keep most of them. Instead, each finish is worked out ahead.
-import ./deferral { Booking, Planner }
+import ./deferral { Booking, Planner, is_rising, releases_of }
 import ./fixed_releases { FixedReleases }
-import ./processor { Processor, Release }
+import ./fixed_runs { is_released_alone, takes_its_whole_slot }
+import ./processor { Processor, Release, is_true_record, was_sampled_at }
 import ./readings { Update }
-import ./schedule { Choice, Problem }
+import ./schedule { Choice, Problem, is_fixed_run }
 import ./sensors { Rank, Time }
 import ./timetable { Slot }
 
+part proofs/by_release
+
+// The updates that have been passed on, in order.
+pub type Listed = ProofOnly<List<Booking>>
+
+// Whether these are all the updates that the processor finished and no others, and each is released
+// later than the one before. So none is there twice.
+pub spec fn is_list_of(listed: [Booking], run: Processor) -> Bool {
+  is_rising(releases_of(listed))
+    and every booking: Booking { listed.has(booking) == has_finished(run, booking) }
+}
+
+pub spec fn has_finished(run: Processor, booking: Booking) -> Bool {
+  booking.release.rank < run.readings.size
+    and run.readings[booking.release.rank].history.has(booking.update())
+}
+
 // Passes each update to `on_release`. Nothing was stored, so this makes the releases again.
-pub fn each_update<E>(problem: Problem, choice: Choice, on_release: fn(Rank, Update) fails E) {
+pub fn each_update<E>(
+  problem: Problem,
+  choice: Choice,
+  on_release: fn(Rank, Update) fails E,
+) -> Listed {
+  claim if succeeds and choice is :fixed(run, slots) and is_fixed_run(run, slots, problem) {
+    is_list_of(result, run)
+  }
+
   match choice {
     :deferred(_) => each_deferred(problem, on_release)
     :fixed(run, slots) => each_fixed(problem, run, slots, on_release)
-    :neither => {}
+    :neither => proof_only([])
   }
 }
 
-fn each_deferred<E>(problem: Problem, on_release: fn(Rank, Update) fails E) {
+fn each_deferred<E>(problem: Problem, on_release: fn(Rank, Update) fails E) -> Listed {
   var planner = Planner.new(problem.sensors, problem.horizon, problem.window, problem.ending)
-  var due = List<Booking>()
+  var due = List<Booking>(), listed: Listed = proof_only([])
   loop {
     progress = planner.advance(edit due)
-    for booking in due { pass_on(booking, on_release) }
+    for booking in due { pass_on(booking, on_release, edit listed) }
     outcome = progress else continue
     if outcome is not :planned(_) { panic("planning again didn't find the same schedule") }
-    return
+    return listed
   }
 }
 
@@ -34,11 +60,25 @@ fn each_fixed<E>(
   run: Processor,
   slots: [Slot],
   on_release: fn(Rank, Update) fails E,
-) {
+) -> Listed {
+  spec is_sound = is_fixed_run(run, slots, problem)
+  claim if succeeds and is_sound { is_list_of(result, run) }
+
   var releases = FixedReleases.new(problem.sensors, slots, run.now, problem.ending)
+  var listed: Listed = proof_only([])
   while releases.next() is some(release) {
-    pass_on(Booking { release, finish: fixed_finish(run, slots, release) }, on_release)
+    invariant releases.sensors == problem.sensors and releases.slots == slots
+    invariant releases.horizon == run.now and releases.ending == problem.ending
+    invariant releases_of(listed) == releases.handed_out
+    invariant if is_sound { is_part_of(listed, run) }
+
+    booking = Booking { release, finish: fixed_finish(run, slots, release) }
+    proof if is_sound { comes_next(listed, booking, run, slots, problem) }
+    pass_on(booking, on_release, edit listed)
   }
+
+  proof if is_sound { is_whole(listed, run) }
+  listed
 }
 
 // An update takes its whole slot, unless it's the sensor's last. A run that stops can leave out
@@ -52,7 +92,9 @@ fn fixed_finish(run: Processor, slots: [Slot], release: Release) -> Time {
   release.at + slot.finish - slot.offset
 }
 
-fn pass_on<E>(booking: Booking, on_release: fn(Rank, Update) fails E) {
+// Claims can't name a closure's calls, so every update goes through here to be recorded.
+fn pass_on<E>(booking: Booking, on_release: fn(Rank, Update) fails E, edit listed: Listed) {
   release = booking.release
   on_release(release.rank, Update { sampled_at: release.at, finished_at: booking.finish })
+  listed = proof_only(listed + [booking])
 }

@@ -8,7 +8,7 @@ fn checked_list(problem: Problem) -> List<(Rank, Update)> {
   choice = schedule.solve(problem).choice
   var by_finish = List<(Rank, Update)>(), listed = List<(Rank, Update)>()
   schedule.each_update(problem, choice, (rank, update) => by_finish.push((rank, update)))
-  each_update(problem, choice, (rank, update) => listed.push((rank, update)))
+  _ = each_update(problem, choice, (rank, update) => listed.push((rank, update)))
 
   expect listed == by_finish.sorted_by(((_, update)) => update.sampled_at)
   for i in 1..listed.size { expect listed[i - 1].1.sampled_at < listed[i].1.sampled_at }

@@ -7,8 +7,9 @@ import ./rounds { Ending }
 import ./sensors { Rank, Sensor, Time }
 import ./timeline { Timeline, idle, split_ticks }
 import ./timetable {
-  Slot, a_period_apart, can_follow, free_in, is_free, is_timetable, multiples_repeat, needed_ticks,
-  needed_updates, remainder_repeats, split_free, tick_repeats,
+  Slot, a_period_apart, can_follow, free_in, has_long_periods, is_free, is_timetable,
+  multiples_repeat, needed_ticks, needed_updates, none_free, remainder_repeats, split_free,
+  tick_repeats,
 }
 
 part proofs/fixed_runs
@@ -109,4 +110,61 @@ pub proof fn is_ready_on_time(run: Processor, slots: [Slot], sensors: [Sensor], 
   if reading.ticks_needed > 0 {
     a_period_apart(reading.next_sampled_at, release.at, slot.period)
   }
+}
+
+// Whether the processor was given just the releases that a run of its length needs.
+pub spec fn has_needed_releases(
+  run: Processor,
+  slots: [Slot],
+  sensors: [Sensor],
+  ending: Ending,
+) -> Bool {
+  every release: Release {
+    run.releases.has(release) == is_needed(release, slots, sensors, run.now, ending)
+  }
+}
+
+// Only a sensor's last update can finish before its slot is over.
+pub proof fn takes_its_whole_slot(
+  run: Processor,
+  slots: [Slot],
+  sensors: [Sensor],
+  ending: Ending,
+  rank: Rank,
+  update: Update,
+  later: Release,
+) {
+  require follows(run, slots, sensors), has_long_periods(slots, sensors)
+  require has_needed_releases(run, slots, sensors, ending)
+  require rank < slots.size, run.readings[rank].history.has(update)
+  require run.releases.has(later), later.rank == rank, later.at > update.sampled_at
+  claim update.finished_at == update.sampled_at + slots[rank].length()
+
+  (at, finish, urgent) = (update.sampled_at, update.finished_at, slots[..rank])
+  end = at + slots[rank].length()
+  prove is_true_record(run.readings[rank], rank, run.timeline, run.now)
+  prove run.releases.has(Release { at, rank })
+  finishes_in_its_slot(run, slots, sensors, rank)
+  a_period_apart(at, later.at, slots[rank].period)
+  prove every release: Release {
+    if is_on_time(release, slots) and release.rank < rank and at < release.at < finish {
+      run.releases.has(release)
+    }
+  } by {
+    preempts_only_longer_periods(slots, sensors, Release { at, rank }, release)
+  }
+
+  gives_way_to_slots(run, slots, sensors, Release { at, rank }, finish)
+  slot_repeats(urgent, sensors[rank], slots[rank], at)
+  has_only_free_ticks(run.timeline, rank, urgent, at, finish)
+  split_free(urgent, at, finish, end)
+}
+
+// No two sensors are released at the same tick.
+pub proof fn is_released_alone(slots: [Slot], sensors: [Sensor], a: Release, b: Release) {
+  require is_timetable(slots, sensors), is_on_time(a, slots), is_on_time(b, slots)
+  claim if a.at == b.at { a == b }
+
+  starts_on_a_free_tick(slots, sensors, a)
+  starts_on_a_free_tick(slots, sensors, b)
 }

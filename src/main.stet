@@ -75,7 +75,7 @@ fn print_result(problem: Problem, solution: Solution, options: Options) {
     io.with_stdout(print => {
       if problem.ending is :repeats { print("# repeats every {report.ticks(chosen.now)}\n") }
       if options.by_release {
-        by_release.each_update(problem, solution.choice, (rank, update) => {
+        _ = by_release.each_update(problem, solution.choice, (rank, update) => {
           print_update(problem.sensors[rank], update, print)
         })
       } else {

@@ -2,7 +2,7 @@
 import ./conflict { Conflict, Observer, is_in_the_way }
 import ./deferral { Booking, Miss, Outcome, Planner, release_owns_its_tick, releases_of }
 import ./fixed_releases { FixedReleases }
-import ./fixed_runs { follows, is_ready_on_time, stays_fresh }
+import ./fixed_runs { follows, has_needed_releases, is_ready_on_time, stays_fresh }
 import ./periods { Fit, is_right }
 import ./processor {
   Processor, Release, has_same_sensors, is_true_record, runs_only_what_waits, runs_the_most_urgent,
@@ -13,7 +13,7 @@ import ./rounds { Ending, Share }
 import ./rules { has_run, is_deferred, under_way_at }
 import ./sensors { Rank, Sensor, Sensors, Ticks, Time, longest_lifetime, max_ticks, update_rate }
 import ./timeline { Timeline, idle, all_ticks, same_ticks, split_ticks }
-import ./timetable { Slot, is_timetable, needed_ticks, run_length }
+import ./timetable { Slot, has_long_periods, is_timetable, needed_ticks, run_length }
 
 part proofs/schedule
 
@@ -64,7 +64,7 @@ pub fn solve(problem: Problem) -> Solution {
 
   // Fixed periods are a timetable, which holds for a run of any length.
   claim is_right(result.fit, problem.sensors, problem.horizon, problem.ending)
-  claim if result.choice is :fixed(run, slots) { follows(run, slots, problem.sensors) }
+  claim if result.choice is :fixed(run, slots) { is_fixed_run(run, slots, problem) }
 
   // If a method worked, there's a schedule, and at least as great a share of it is free.
   claim if result.deferred is :valid(other, _) {
@@ -200,8 +200,10 @@ fn confirm_fit(problem: Problem, slots: List<Slot>, free: Share) -> Processor {
   )
   claim never panics
   claim is_complete(result, problem, free.length) and follows(result, slots, problem.sensors)
+  claim has_needed_releases(result, slots, problem.sensors, problem.ending)
   claim result.free_ticks == free.ticks
 
+  prove is_timetable(slots, problem.sensors)
   run = run_fixed(problem, slots, (_, _) => {})
   if run.free_ticks != free.ticks { panic("the fixed periods' free time was miscounted") }
   run
@@ -215,6 +217,7 @@ fn run_fixed<E>(problem: Problem, slots: [Slot], on_finish: fn(Rank, Update) fai
 
   claim if succeeds and is_sound {
     follows(result, slots, problem.sensors)
+      and has_needed_releases(result, slots, problem.sensors, problem.ending)
       and result.free_ticks
         == result.now - needed_ticks(slots, problem.sensors, result.now, problem.ending)
   }
@@ -295,6 +298,14 @@ pub spec fn is_all_deferred(run: Processor, problem: Problem) -> Bool {
       problem.ending,
     )
   }
+}
+
+// Whether the processor ran all that the timetable needs, and finished it.
+pub spec fn is_fixed_run(run: Processor, slots: [Slot], problem: Problem) -> Bool {
+  follows(run, slots, problem.sensors)
+    and has_long_periods(slots, problem.sensors)
+    and has_needed_releases(run, slots, problem.sensors, problem.ending)
+    and every reading in run.readings { reading.ticks_needed == 0 }
 }
 
 // Whether it describes the earliest miss in a plan for this problem. A Planner's own claims say

@@ -84,27 +84,107 @@ proof fn stays_in_slots(run: Processor, slots: [Slot], sensors: [Sensor], until:
   }
 }
 
+spec fn release_in_period(slot: Slot, tick: Int) -> Int {
+  tick / slot.period * slot.period + slot.offset
+}
+
+// Whether each of these ticks that a more urgent slot covers went to the most urgent such slot.
+spec fn gives_way(run: Processor, slots: [Slot], rank: Int, from: Int, until: Int) -> Bool {
+  every tick in from..until {
+    if slot_at(slots, tick) < rank { run.timeline.owner(tick) <= slot_at(slots, tick) }
+  }
+}
+
 proof fn slot_is_used(run: Processor, slots: [Slot], sensors: [Sensor], tick: Time) {
   require follows(run, slots, sensors), tick < run.now
-  require every release: Release {
-    if is_on_time(release, slots) and release.at <= tick { run.releases.has(release) }
-  }
-
-  require every earlier in 0..tick { run.timeline.owner(earlier) == slot_at(slots, earlier) }
 
   spec rank = slot_at(slots, tick)
 
   require rank != idle
 
+  spec at = release_in_period(slots[rank], tick)
+
+  require run.releases.has(Release { at, rank }), gives_way(run, slots, rank, at, tick)
+
   claim run.timeline.owner(tick) <= rank
 
   (slot, urgent) = (slots[rank], slots[..rank])
-  shift = tick / slot.period * slot.period
-  at = shift + slot.offset
   slot_repeats(urgent, sensors[rank], slot, at)
   has_only_free_ticks(run.timeline, rank, urgent, at, tick)
   split_free(urgent, at, tick, at + slot.length())
   runs_the_most_urgent(run, Release { at, rank }, tick)
+}
+
+proof fn starts_on_a_free_tick(slots: [Slot], sensors: [Sensor], release: Release) {
+  require is_timetable(slots, sensors), is_on_time(release, slots)
+
+  spec slot = slots[release.rank]
+  claim is_free(slots[..release.rank], release.at) and slot.covers(release.at)
+
+  periods = release.at / slot.period
+  prove can_follow(slots[..release.rank], sensors[release.rank], slot)
+  multiples_repeat(slots[..release.rank], slot.period, periods)
+  tick_repeats(slots[..release.rank], periods * slot.period, slot.offset)
+}
+
+// No more urgent slot spans a release, so only the releases that come after it matter.
+proof fn gives_way_to_slots(
+  run: Processor,
+  slots: [Slot],
+  sensors: [Sensor],
+  own: Release,
+  until: Time,
+) {
+  require follows(run, slots, sensors), is_on_time(own, slots), until <= run.now
+  require every release: Release {
+    if is_on_time(release, slots) and release.rank < own.rank and own.at < release.at < until {
+      run.releases.has(release)
+    }
+  }
+
+  decreases until
+  claim gives_way(run, slots, own.rank, own.at, until)
+
+  if own.at < until {
+    tick = until - 1
+    rank = slot_at(slots, tick)
+    gives_way_to_slots(run, slots, sensors, own, tick)
+    if rank < own.rank {
+      at = release_in_period(slots[rank], tick)
+      prove at % slots[rank].period == slots[rank].offset and at <= tick < at + slots[rank].length()
+      slot_repeats(slots[..rank], sensors[rank], slots[rank], at)
+      starts_on_a_free_tick(slots, sensors, own)
+      prove not slots[rank].covers(own.at)
+      prove own.at < at
+      slot_is_used(run, slots, sensors, tick)
+    }
+  }
+}
+
+// Sensors that share a period have their slots one after the other.
+proof fn preempts_only_longer_periods(
+  slots: [Slot],
+  sensors: [Sensor],
+  own: Release,
+  urgent: Release,
+) {
+  require is_timetable(slots, sensors), is_on_time(own, slots), is_on_time(urgent, slots)
+  require urgent.rank < own.rank, own.at < urgent.at < own.at + slots[own.rank].length()
+
+  spec slot = slots[own.rank]
+  spec other = slots[urgent.rank]
+  claim slot.period >= 2 * other.period
+
+  prove can_follow(slots[..own.rank], sensors[own.rank], slot)
+  prove can_follow(slots[..urgent.rank], sensors[urgent.rank], other)
+  prove slot.period % other.period == 0
+  none_free(slots[..urgent.rank], 0, other.offset)
+  prove is_free(slots[..urgent.rank], slot.offset)
+  prove other.offset <= slot.offset
+  slot_repeats(slots[..own.rank], sensors[own.rank], slot, own.at)
+  prove slot.covers(urgent.at)
+  if urgent.at % slot.period == slot.offset { a_period_apart(own.at, urgent.at, slot.period) }
+  prove slot.period != other.period
 }
 
 proof fn finishes_in_its_slot(run: Processor, slots: [Slot], sensors: [Sensor], rank: Rank) {
