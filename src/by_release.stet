@@ -1,12 +1,15 @@
 // The chosen schedule's updates, in order of release. One update can be preempted for most of a
 // run, so sorting the replay's would keep most of them. Instead, each finish is worked out ahead.
-import ./deferral { Booking, Planner, is_rising, releases_of }
+import ./deferral { Booking, Planner, is_rising, release_owns_its_tick, releases_of }
 import ./fixed_releases { FixedReleases }
 import ./fixed_runs { is_released_alone, takes_its_whole_slot }
 import ./processor { Processor, Release, is_true_record, was_sampled_at }
 import ./readings { Update }
-import ./schedule { Choice, Problem, is_fixed_run }
-import ./sensors { Rank, Time }
+import ./schedule { Choice, Problem, is_all_deferred, is_fixed_run, is_planner_for }
+import ./sensors { Rank, Sensor, Ticks, Time, max_ticks }
+import ./rounds { Ending }
+import ./rules { is_deferred, next_due }
+import ./timeline { Timeline, no_ticks, same_ticks, split_ticks }
 import ./timetable { Slot }
 
 part proofs/by_release
@@ -32,25 +35,46 @@ pub fn each_update<E>(
   choice: Choice,
   on_release: fn(Rank, Update) fails E,
 ) -> Listed {
+  // `solve` claims these conditions of whatever it chooses.
+  claim if succeeds and choice is :deferred(run) and is_all_deferred(run, problem) {
+    is_list_of(result, run)
+  }
+
   claim if succeeds and choice is :fixed(run, slots) and is_fixed_run(run, slots, problem) {
     is_list_of(result, run)
   }
 
   match choice {
-    :deferred(_) => each_deferred(problem, on_release)
+    :deferred(run) => each_deferred(problem, proof_only(run), on_release)
     :fixed(run, slots) => each_fixed(problem, run, slots, on_release)
     :neither => proof_only([])
   }
 }
 
-fn each_deferred<E>(problem: Problem, on_release: fn(Rank, Update) fails E) -> Listed {
+fn each_deferred<E>(
+  problem: Problem,
+  run: ProofOnly<Processor>,
+  on_release: fn(Rank, Update) fails E,
+) -> Listed {
+  claim if succeeds and is_all_deferred(run, problem) { is_list_of(result, run) }
+
   var planner = Planner.new(problem.sensors, problem.horizon, problem.window, problem.ending)
   var due = List<Booking>(), listed: Listed = proof_only([])
   loop {
+    invariant is_planner_for(planner, problem) and releases_of(listed) == planner.handed_out
+    invariant every booking in listed { planner.has_booked(booking) }
+
+    spec earlier = listed
     progress = planner.advance(edit due)
-    for booking in due { pass_on(booking, on_release, edit listed) }
+    for i, booking in due {
+      invariant listed == earlier + due[..i]
+
+      pass_on(booking, on_release, edit listed)
+    }
+
     outcome = progress else continue
     if outcome is not :planned(_) { panic("planning again didn't find the same schedule") }
+    proof if is_all_deferred(run, problem) { plan_is_list_of(listed, run, planner, problem) }
     return listed
   }
 }

@@ -137,6 +137,13 @@ pub type Planner {
       and @ending == old @ending
   }
 
+  // No booking is ever changed.
+  claim every method {
+    every booking: Booking {
+      if (old self).has_booked(booking) { @has_booked(booking) }
+    }
+  }
+
 pub spec fn Planner.is_booked(self, release: Release) -> Bool {
   release.rank < @booked.size
     and any update in @booked[release.rank] { update.sampled_at == release.at }

@@ -10,7 +10,7 @@ import ./processor {
 }
 import ./readings { Update, is_kept_fresh }
 import ./rounds { Ending, Share }
-import ./rules { has_run, is_deferred, under_way_at }
+import ./rules { has_run, is_deferred, next_due, under_way_at }
 import ./sensors { Rank, Sensor, Sensors, Ticks, Time, longest_lifetime, max_ticks, update_rate }
 import ./timeline { Timeline, idle, all_ticks, same_ticks, split_ticks }
 import ./timetable { Slot, has_long_periods, is_timetable, needed_ticks, run_length }
@@ -287,16 +287,12 @@ fn is_complete(run: Processor, problem: Problem, length: Ticks) -> Bool {
     and (problem.ending is :stops or run.can_repeat())
 }
 
+// Whether each sensor's updates are as late as they can be, and it needs no more.
 pub spec fn is_all_deferred(run: Processor, problem: Problem) -> Bool {
   run.readings.size == problem.sensors.size and every rank, sensor in problem.sensors {
-    is_deferred(
-      run.timeline,
-      rank,
-      sensor,
-      run.readings[rank].history,
-      problem.horizon,
-      problem.ending,
-    )
+    updates = run.readings[rank].history
+    is_deferred(run.timeline, rank, sensor, updates, problem.horizon, problem.ending)
+      and next_due(sensor, updates, problem.horizon, problem.ending) is none
   }
 }
 

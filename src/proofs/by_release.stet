@@ -7,8 +7,13 @@ spec fn is_part_of(listed: [Booking], run: Processor) -> Bool {
 
 // A release has only one finish, so a list that has every release has every update.
 proof fn is_whole(listed: [Booking], run: Processor) {
-  require is_part_of(listed, run),
-    every release in run.releases { releases_of(listed).has(release) }
+  require is_part_of(listed, run)
+  require every booking: Booking {
+    if has_finished(run, booking) and run.releases.has(booking.release) {
+      releases_of(listed).has(booking.release)
+    }
+  }
+
   claim is_list_of(listed, run)
 
   prove every booking: Booking {
@@ -58,4 +63,123 @@ proof fn comes_next(
     is_released_alone(slots, problem.sensors, previous.release, next.release)
     prove previous.release.at < at
   }
+}
+
+// Planning again gives the updates that were replayed, since the rules allow no others.
+proof fn plan_is_list_of(listed: [Booking], run: Processor, planner: Planner, problem: Problem) {
+  require is_all_deferred(run, problem), is_planner_for(planner, problem)
+  require planner.is_complete(), planner.free.forgotten >= planner.horizon
+  require releases_of(listed) == planner.handed_out
+  require every booking in listed { planner.has_booked(booking) }
+  claim is_list_of(listed, run)
+
+  same_plan(run, planner, problem, problem.sensors.size)
+  prove every booking: Booking {
+    if has_finished(run, booking) { releases_of(listed).has(booking.release) }
+  } by {
+    if has_finished(run, booking) {
+      prove planner.has_booked(booking)
+      prove planner.is_booked(booking.release)
+      release_owns_its_tick(planner, booking.release)
+    }
+  }
+
+  is_whole(listed, run)
+}
+
+// Whether the sensors that are more urgent than `rank` have the same ticks between them in both.
+spec fn leaves_the_same(a: Timeline, b: Timeline, rank: Int) -> Bool {
+  every tick in 0..max_ticks { (a.owner(tick) < rank) == (b.owner(tick) < rank) }
+}
+
+proof fn same_plan(run: Processor, planner: Planner, problem: Problem, count: Rank) {
+  require is_all_deferred(run, problem), is_planner_for(planner, problem), planner.is_complete()
+  require count <= problem.sensors.size
+  decreases count
+  claim every rank in 0..count { run.readings[rank].history == planner.booked[rank] }
+  claim leaves_the_same(run.timeline, planner.free.timeline, count)
+
+  if count > 0 {
+    rank = count - 1
+    same_plan(run, planner, problem, rank)
+    same_updates(
+      run.timeline,
+      planner.free.timeline,
+      rank,
+      problem.sensors[rank],
+      run.readings[rank].history,
+      planner.booked[rank],
+      problem.horizon,
+      problem.ending,
+    )
+  }
+}
+
+proof fn same_updates(
+  a: Timeline,
+  b: Timeline,
+  rank: Rank,
+  sensor: Sensor,
+  in_a: [Update],
+  in_b: [Update],
+  horizon: Ticks,
+  ending: Ending,
+) {
+  require leaves_the_same(a, b, rank)
+  require is_deferred(a, rank, sensor, in_a, horizon, ending),
+    next_due(sensor, in_a, horizon, ending) is none
+  require is_deferred(b, rank, sensor, in_b, horizon, ending),
+    next_due(sensor, in_b, horizon, ending) is none
+  claim in_a == in_b and leaves_the_same(a, b, rank + 1)
+
+  same_first_updates(a, b, rank, sensor, in_a, in_b, horizon, ending, min(in_a.size, in_b.size))
+  prove in_a[0] == in_b[0]
+  prove in_a.size == in_b.size
+  prove in_a == in_b
+}
+
+// First updates begin together, and later ones finish together.
+proof fn same_first_updates(
+  a: Timeline,
+  b: Timeline,
+  rank: Rank,
+  sensor: Sensor,
+  in_a: [Update],
+  in_b: [Update],
+  horizon: Ticks,
+  ending: Ending,
+  count: Int,
+) {
+  require leaves_the_same(a, b, rank), 0 <= count <= min(in_a.size, in_b.size)
+  require is_deferred(a, rank, sensor, in_a, horizon, ending)
+  require is_deferred(b, rank, sensor, in_b, horizon, ending)
+  decreases count
+  claim every i in 0..count { in_a[i] == in_b[i] }
+
+  if count > 0 {
+    (x, y) = (in_a[count - 1], in_b[count - 1])
+    same_first_updates(a, b, rank, sensor, in_a, in_b, horizon, ending, count - 1)
+    prove a.ran(rank, sensor.cost, x) and a.owner(x.sampled_at) == rank
+    prove b.ran(rank, sensor.cost, y) and b.owner(y.sampled_at) == rank
+    prove if count == 1 { x.sampled_at == y.sampled_at } else { x.finished_at == y.finished_at }
+    if x.sampled_at <= y.sampled_at and y.finished_at <= x.finished_at {
+      same_span(a, b, rank, sensor.cost, x, y)
+    } else {
+      same_span(b, a, rank, sensor.cost, y, x)
+    }
+  }
+}
+
+// The inner update has the whole cost, which leaves no tick for the outer one to be longer by.
+proof fn same_span(a: Timeline, b: Timeline, rank: Rank, cost: Int, outer: Update, inner: Update) {
+  require leaves_the_same(a, b, rank), a.ran(rank, cost, outer), b.ran(rank, cost, inner)
+  require a.owner(outer.sampled_at) == rank
+  require outer.sampled_at <= inner.sampled_at, inner.finished_at <= outer.finished_at
+  claim outer == inner
+
+  same_ticks(a, rank, b, rank, inner.sampled_at, inner.finished_at)
+  split_ticks(a, rank, outer.sampled_at, inner.sampled_at, outer.finished_at)
+  split_ticks(a, rank, inner.sampled_at, inner.finished_at, outer.finished_at)
+  no_ticks(a, rank, outer.sampled_at, inner.sampled_at)
+  no_ticks(a, rank, inner.finished_at, outer.finished_at)
 }

@@ -1,7 +1,7 @@
 // Why the processor, given only the releases, does in each tick what the planner booked.
 part of schedule
 
-spec fn is_planner_for(planner: Planner, problem: Problem) -> Bool {
+pub spec fn is_planner_for(planner: Planner, problem: Problem) -> Bool {
   planner.sensors == problem.sensors
     and planner.horizon == problem.horizon
     and planner.window == problem.window
@@ -225,6 +225,7 @@ proof fn replay_is_valid(run: Processor, planner: Planner) {
   require planner.is_complete(), planner.free.forgotten >= planner.horizon
   claim every rank, reading in run.readings {
     reading.ticks_needed == 0
+      and reading.history == planner.booked[rank]
       and is_kept_fresh(
         reading.history,
         reading.lifetime,
@@ -243,6 +244,7 @@ proof fn replay_is_valid(run: Processor, planner: Planner) {
   same_timeline(run, planner)
   prove every rank, reading in run.readings {
     reading.ticks_needed == 0
+      and reading.history == planner.booked[rank]
       and is_kept_fresh(
         reading.history,
         reading.lifetime,
