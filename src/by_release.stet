@@ -91,9 +91,9 @@ fn each_fixed<E>(
   var releases = FixedReleases.new(problem.sensors, slots, run.now, problem.ending)
   var listed: Listed = proof_only([])
   while releases.next() is some(release) {
-    invariant releases.sensors == problem.sensors and releases.slots == slots
-    invariant releases.horizon == run.now and releases.ending == problem.ending
     invariant releases_of(listed) == releases.handed_out
+
+    // Each update so far had the replay's finish, and was later than the one before.
     invariant if is_sound { is_part_of(listed, run) }
 
     booking = Booking { release, finish: fixed_finish(run, slots, release) }

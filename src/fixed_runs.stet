@@ -145,7 +145,9 @@ pub proof fn takes_its_whole_slot(
   prove is_true_record(run.readings[rank], rank, run.timeline, run.now)
   prove run.releases.has(Release { at, rank })
   finishes_in_its_slot(run, slots, sensors, rank)
-  a_period_apart(at, later.at, slots[rank].period)
+
+  // Whatever preempts it has at most half its period, and a lifetime of under three of those. So if
+  // the run needs this sensor's next update, it needs those too.
   prove every release: Release {
     if is_on_time(release, slots) and release.rank < rank and at < release.at < finish {
       run.releases.has(release)

@@ -149,8 +149,6 @@ fn place_all(sensors: [Sensor], base: Ticks) -> List<Slot> {
   for sensor in sensors {
     // The tiers count and find the ticks that the slots so far leave free.
     invariant stands_for(tiers, slots)
-    invariant has_long_periods(slots, sensors)
-    invariant if slots.size > 0 and is_tried(sensors[0], base) { slots[0].period == base }
     invariant tiers[tiers.size - 1].period == (slots.last()?.period else base)
 
     slot = place(edit tiers, sensor, proof_only(slots)) else break

@@ -21,12 +21,9 @@ proof fn is_whole(listed: [Booking], run: Processor) {
   } by {
     rank = booking.release.rank
     if has_finished(run, booking) {
-      prove was_sampled_at(run.readings[rank], booking.release.at)
-      prove run.releases.has(booking.release)
       twin = listed.first_where(each => each.release == booking.release) else never
       prove is_true_record(run.readings[rank], rank, run.timeline, run.now)
       prove has_finished(run, twin)
-      prove twin.update() == booking.update()
     }
   }
 }
@@ -46,20 +43,16 @@ proof fn comes_next(
 
   (at, rank) = (next.release.at, next.release.rank)
   reading = run.readings[rank]
-  prove was_sampled_at(reading, at)
-  prove is_true_record(reading, rank, run.timeline, run.now)
   update = reading.history.first_where(each => each.sampled_at == at) else never
   last = reading.latest else never
   if last.sampled_at != at {
     later = Release { at: last.sampled_at, rank }
-    prove was_sampled_at(reading, later.at)
     takes_its_whole_slot(run, slots, problem.sensors, problem.ending, rank, update, later)
   }
 
   prove next.update() == update
   if listed.last() is some(previous) {
     prove was_sampled_at(run.readings[previous.release.rank], previous.release.at)
-    prove run.releases.has(previous.release)
     is_released_alone(slots, problem.sensors, previous.release, next.release)
     prove previous.release.at < at
   }
@@ -77,11 +70,7 @@ proof fn plan_is_list_of(listed: [Booking], run: Processor, planner: Planner, pr
   prove every booking: Booking {
     if has_finished(run, booking) { releases_of(listed).has(booking.release) }
   } by {
-    if has_finished(run, booking) {
-      prove planner.has_booked(booking)
-      prove planner.is_booked(booking.release)
-      release_owns_its_tick(planner, booking.release)
-    }
+    if has_finished(run, booking) { release_owns_its_tick(planner, booking.release) }
   }
 
   is_whole(listed, run)
@@ -133,12 +122,9 @@ proof fn same_updates(
   claim in_a == in_b and leaves_the_same(a, b, rank + 1)
 
   same_first_updates(a, b, rank, sensor, in_a, in_b, horizon, ending, min(in_a.size, in_b.size))
-  prove in_a[0] == in_b[0]
-  prove in_a.size == in_b.size
   prove in_a == in_b
 }
 
-// First updates begin together, and later ones finish together.
 proof fn same_first_updates(
   a: Timeline,
   b: Timeline,
@@ -159,8 +145,8 @@ proof fn same_first_updates(
   if count > 0 {
     (x, y) = (in_a[count - 1], in_b[count - 1])
     same_first_updates(a, b, rank, sensor, in_a, in_b, horizon, ending, count - 1)
-    prove a.ran(rank, sensor.cost, x) and a.owner(x.sampled_at) == rank
-    prove b.ran(rank, sensor.cost, y) and b.owner(y.sampled_at) == rank
+
+    // First updates begin together, and later ones finish together.
     prove if count == 1 { x.sampled_at == y.sampled_at } else { x.finished_at == y.finished_at }
     if x.sampled_at <= y.sampled_at and y.finished_at <= x.finished_at {
       same_span(a, b, rank, sensor.cost, x, y)
@@ -177,9 +163,6 @@ proof fn same_span(a: Timeline, b: Timeline, rank: Rank, cost: Int, outer: Updat
   require outer.sampled_at <= inner.sampled_at, inner.finished_at <= outer.finished_at
   claim outer == inner
 
-  same_ticks(a, rank, b, rank, inner.sampled_at, inner.finished_at)
-  split_ticks(a, rank, outer.sampled_at, inner.sampled_at, outer.finished_at)
   split_ticks(a, rank, inner.sampled_at, inner.finished_at, outer.finished_at)
   no_ticks(a, rank, outer.sampled_at, inner.sampled_at)
-  no_ticks(a, rank, inner.finished_at, outer.finished_at)
 }

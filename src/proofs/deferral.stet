@@ -117,8 +117,6 @@ proof fn room_is_beyond_next_edge(planner: Planner, rank: Rank, room: Room) {
   claim if room.found < next.cost { timeline.is_held_for(rank - 1, next.earliest, room.start) }
   claim every tick in next.earliest..max_ticks { timeline.owner(tick) != rank }
 
-  prove planner.is_pending_right(rank) and planner.is_reserved(rank)
-
   next_edge = planner.edges[rank + 1]
   if not timeline.is_held_for(rank - 1, next.earliest, next_edge) {
     reserved_until = min(planner.edges[rank], next.due_by else 0)

@@ -122,8 +122,6 @@ proof fn starts_on_a_free_tick(slots: [Slot], sensors: [Sensor], release: Releas
   claim is_free(slots[..release.rank], release.at) and slot.covers(release.at)
 
   periods = release.at / slot.period
-  prove can_follow(slots[..release.rank], sensors[release.rank], slot)
-  multiples_repeat(slots[..release.rank], slot.period, periods)
   tick_repeats(slots[..release.rank], periods * slot.period, slot.offset)
 }
 
@@ -152,10 +150,7 @@ proof fn gives_way_to_slots(
     if rank < own.rank {
       at = release_in_period(slots[rank], tick)
       prove at % slots[rank].period == slots[rank].offset and at <= tick < at + slots[rank].length()
-      slot_repeats(slots[..rank], sensors[rank], slots[rank], at)
       starts_on_a_free_tick(slots, sensors, own)
-      prove not slots[rank].covers(own.at)
-      prove own.at < at
       slot_is_used(run, slots, sensors, tick)
     }
   }
@@ -176,15 +171,7 @@ proof fn preempts_only_longer_periods(
   claim slot.period >= 2 * other.period
 
   prove can_follow(slots[..own.rank], sensors[own.rank], slot)
-  prove can_follow(slots[..urgent.rank], sensors[urgent.rank], other)
-  prove slot.period % other.period == 0
   none_free(slots[..urgent.rank], 0, other.offset)
-  prove is_free(slots[..urgent.rank], slot.offset)
-  prove other.offset <= slot.offset
-  slot_repeats(slots[..own.rank], sensors[own.rank], slot, own.at)
-  prove slot.covers(urgent.at)
-  if urgent.at % slot.period == slot.offset { a_period_apart(own.at, urgent.at, slot.period) }
-  prove slot.period != other.period
 }
 
 proof fn finishes_in_its_slot(run: Processor, slots: [Slot], sensors: [Sensor], rank: Rank) {

@@ -262,6 +262,4 @@ proof fn gets_as_old(run: Processor, round: Processor, count: Int, rank: Rank, i
   } else if j + 1 < history.size and history[j + 1].sampled_at < 2 * round.now {
     update_is_a_copy(run, round, round.now, rank, j + 1)
   }
-
-  prove age_in_round(round, rank, i) <= age_reached(history, j, run.now)
 }
