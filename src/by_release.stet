@@ -5,11 +5,11 @@ import ./fixed_releases { FixedReleases }
 import ./fixed_runs { is_released_alone, takes_its_whole_slot }
 import ./processor { Processor, Release, is_true_record, was_sampled_at }
 import ./readings { Update }
-import ./schedule { Choice, Problem, is_all_deferred, is_fixed_run, is_planner_for }
-import ./sensors { Rank, Sensor, Ticks, Time, max_ticks }
 import ./rounds { Ending }
 import ./rules { is_deferred, next_due }
-import ./timeline { Timeline, no_ticks, same_ticks, split_ticks }
+import ./schedule { Choice, Problem, is_all_deferred, is_fixed_run, is_planner_for }
+import ./sensors { Rank, Sensor, Ticks, Time, max_ticks }
+import ./timeline { Timeline, no_ticks, split_ticks }
 import ./timetable { Slot }
 
 part proofs/by_release
