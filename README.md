@@ -114,6 +114,7 @@ released, and the sample is shared when the update finishes.
   expires, or the round ends, that more urgent updates haven't taken.
 - **Fixed periods** (src/periods.stet) are multiples of each other, so updates never drift together.
 - **A replay** (src/processor.stet) runs the chosen releases, and measures what the report shows.
+- **`--by-release`** (src/by_release.stet) works out each finish ahead, so it holds back no lines.
 
 With 300 sensors, ten million updates take about a second and a megabyte. Tens of thousands of
 sensors work too, at 1 to 4 microseconds an update.
@@ -163,24 +164,33 @@ releases for any number of whole rounds, up to the 10^18 ticks that it can count
   fits, the sensor that's named has no slot after the ones before it: no multiple of their periods
   would keep it fresh on the first ticks that they leave.
 
+**Proved of `--by-release`** (src/by_release.stet), by either method, up to where each update is handed
+over to be printed:
+- A list that's printed to its end has exactly the updates of the replay that the report measures,
+  each once and with its true finish. That `--list` prints those same updates is only tested.
+- Each release is later than the one before it.
+
 It's also proved that ranking the sensors loses none and puts shorter lifetimes first, and that if
 either method reports a schedule, the chosen one leaves at least as great a share of free time. A tie
 goes to deferring.
 
 **Checked on every run.** A schedule is still called valid only after it passes the replay. A miss's
 competitors are found by planning again, and the program stops, as a bug, unless that finds the same
-miss.
+miss. `--by-release` plans again too, and stops as a bug unless that reaches the end of the run.
 
 **Only tested,** mostly against a model that goes a tick at a time, on up to 400 sensors:
 - That a modest window is enough, that every larger one is too, and that its size changes no
   release. The proofs would allow a planner that looked further ahead than it had to.
 - That choosing fixed periods and finding a miss's competitors never crash, and that those and the
   replay of fixed periods come to an end.
+- That `--by-release` never crashes, and comes to an end.
 - The report's count of the most bookings held.
-- Reading the input, the order among equal lifetimes, the report, `--list` and the exit codes.
+- Reading the input, the order among equal lifetimes, the report, `--list`, the text of each line
+  and the exit codes.
 
 Time and memory in bytes were measured by hand. With 300 sensors, `--repeat --list` took a megabyte
-for a round of a million ticks, and for one of four billion.
+for a round of a million ticks, and for one of four billion. So did `--by-release`, even for an
+update that's preempted sixty million times under fixed periods.
 
 Neither method finds every schedule that exists. With lifetimes above about 500 ticks only some
 fixed periods are tried, so a very heavy load can fit in milliseconds and not in microseconds.
