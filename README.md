@@ -124,6 +124,9 @@ The proofs start from the list of sensors that was read, and end at the numbers 
 given. They hold for any number of sensors and any length of run. `solve` in src/schedule.stet has
 the main claims, and src/rules.stet and src/timetable.stet define their terms.
 
+**"No valid schedule was found" doesn't prove that there is none.** Neither method goes back to move
+a more urgent update, so a sensor's lack of room is proved only with those where they were put.
+
 **Proved of the replay:**
 - Each tick goes to the most urgent update that's waiting, and is free only if none is. The times
   that it records for sampling and finishing are the true ones, even if the update is preempted.
@@ -142,13 +145,14 @@ releases for any number of whole rounds, up to the 10^18 ticks that it can count
 - In the replay, each first update is as early as the more urgent updates allow, and each later one
   is as late. Released a tick later, it couldn't finish before the previous sample expired or the
   round ended.
-- Planning and replaying always come to an end, without a crash, in a schedule that passes the
-  replay, a miss or a full window.
-- A miss is real: the more urgent updates leave fewer ticks than the cost, between the previous
-  update's finish and the expiry. For a last update, that span ends with the round, and begins no
-  sooner than a release that would last long enough. No other miss's span ends earlier. Each
-  competitor's updates, first release and ticks are right, even if it was released before the span,
-  and together they account for every tick that's missing.
+- Planning and replaying always end, without a crash. They give a schedule that passes the replay, a
+  miss (an update with no release) or a full window.
+- A miss is real: in the update's span, the more urgent updates leave fewer ticks than it costs. The
+  span runs from the previous update's finish to the expiry. For a round's last update, it ends with
+  the round, and begins no sooner than a release that would last long enough.
+- No other miss's span ends earlier.
+- Each competing sensor's updates, first release and ticks are right, even if an update was released
+  before the span. Together they account for every tick of the span that isn't left.
 - However long the run or round, the planner holds no more bookings than the window allows, and at
   most one more stretch of free time than it has bookings. So does the one copy that it keeps to
   undo a step.
@@ -159,10 +163,10 @@ releases for any number of whole rounds, up to the 10^18 ticks that it can count
 - Periods that fit keep every reading fresh in a run of any length, and not just the one that was
   named. If no release is left out, the processor does exactly the same in each longest period.
 - They never fail their replay, and leave the free time that's reported.
-- Of the timetables that are built from each shortest period that's tried, the one that's kept
-  leaves the greatest share of free time, and on a tie has the longest shortest period. If none
-  fits, the sensor that's named has no slot after the ones before it: no multiple of their periods
-  would keep it fresh on the first ticks that they leave.
+- Of the timetables that are tried, the one that's kept leaves the greatest share of free time. On a
+  tie, it's the one whose shortest period is longest. Other timetables may do better (see below).
+- If none of those fits, the sensor that's named has no room beside the periods that the more urgent
+  ones were given. No multiple of those would keep it fresh on the first ticks that they leave.
 
 **Proved of `--by-release`** (src/by_release.stet), by either method, up to where each update is handed
 over to be printed:
@@ -184,7 +188,7 @@ miss. `--by-release` plans again too, and stops as a bug unless that reaches the
 - That choosing fixed periods and finding a miss's competitors never crash, and that those and the
   replay of fixed periods come to an end.
 - That `--by-release` never crashes, and comes to an end.
-- The report's count of the most bookings held.
+- The report's count of the most bookings held, and the step that hands it each proved greatest age.
 - Reading the input, the order among equal lifetimes, the report, `--list`, the text of each line
   and the exit codes.
 
@@ -192,5 +196,9 @@ Time and memory in bytes were measured by hand. With 300 sensors, `--repeat --li
 for a round of a million ticks, and for one of four billion. So did `--by-release`, even for an
 update that's preempted sixty million times under fixed periods.
 
-Neither method finds every schedule that exists. With lifetimes above about 500 ticks only some
-fixed periods are tried, so a very heavy load can fit in milliseconds and not in microseconds.
+**Only some fixed periods are tried:**
+- Each shortest period gets one timetable, in which each sensor in turn takes the longest period that
+  it can. That can shut out a later sensor, even with short lifetimes and time to spare. It's bug 1
+  in [REVIEWS.md](REVIEWS.md).
+- With lifetimes above about 500 ticks, some shortest periods are skipped too. So a very heavy load
+  can fit in milliseconds and not in microseconds.
