@@ -12,7 +12,8 @@ One bug: it can find no schedule where fixed periods fit. No schedule that it ca
   found the bug.
 - Odd names and line ends, numbers at and past the limits, a file given twice, a link, a pipe, its
   own output as input, and a closed or full output. Nothing was wrong.
-- Time with 2 to 500,000 sensors, and memory with 300: under a megabyte for 100 million lines.
+- Time and memory. With 300 sensors, 100 million lines took under a megabyte. Far past what the spec
+  asks, 100,000 sensors took 8 seconds, 200,000 took 24, and 500,000 were stopped after 100.
 
 ### Bug 1: "No valid schedule was found", though fixed periods fit with a fifth of the time free
 
