@@ -62,3 +62,64 @@ has already accepted the first three, and they're unchanged.
   default window, and 3 with `--window 131072`.
 - **A sensor whose name begins with `#` is left out without a word,** since its line is a comment.
   `#1-hood 10 2`, `duct 20 3` is valid, with duct alone.
+
+## 2027-01-09, of 00fb091
+A second look, where the first didn't go. One new bug: hundreds of slow sensors overfill the window,
+and that can lose the schedule. Bug 1 is still open. No schedule that was compared was wrong.
+
+### What was tried
+- Fast sensors beside hundreds of slow ones, to see what the window has to hold. That found bug 2.
+- 4,000 drawn inputs of 50 to 800 sensors, many with the same lifetime, from light to overloaded,
+  against a separate planner. Free time, deferred `--by-release` lists and the earliest miss agreed,
+  though one miss at tick 33,133 came out only with a larger window than the default. Each was also
+  run with six windows, with and without `--repeat`, and a larger one was always enough too.
+- 3,820 light and middling loads of 10 to 300 sensors with `--repeat`. All got a table.
+- 21,846 inputs of 2 to 4 sensors that fit fixed periods which needn't be multiples of each other.
+- Odd forms of the options and their numbers, odd file names, UTF-16 and Latin-1 input, a slow writer,
+  a slow reader, closed input, and output cut short by a limit on file size. Nothing was wrong.
+- Default runs of up to 145 million updates, holding up to 58,000 bookings. They took 5 to 22 seconds.
+
+### Bug 2: no schedule for 303 sensors that deferring fits with a third of the time free
+
+    { printf 'room 8 1\nduct 34 1\nhood 39 11\n'
+      awk 'BEGIN { for (i = 0; i < 300; i++) print "s" i, 1000000 + 7919 * i, 500 }'
+    } | tmp/main
+
+**What it did,** with or without `--repeat`: "No valid schedule was found", "Deferring outgrows the
+window of 65536 bookings", "Fixed periods find no release for hood", and exit code 1. The only
+competitors that it names are room and duct, though those three alone get a deferred schedule.
+
+**The right answer** is "Valid for 336778100 ticks, with deferred updates", leaving 109533772 ticks
+(32.52%). The program prints that with `--window 200000`, and says that it held 98,968 bookings.
+
+**Why.** SPEC.md asks for hundreds of sensors and "only a short window of future bookings". The owner
+has settled that deferring fails if it outgrows its window, but this load has no need to. README.md
+says that the window has to hold the updates that may preempt a long one, and those of sensors that
+fall due together. Here both are few:
+- With just one of the slow sensors, the program holds 495 bookings.
+- After the first updates, the schedule's longest stretch without a free tick has 2,644 updates.
+- The first updates need little too. With every slow lifetime and `--ticks` at 1000000, it holds 744.
+- A separate planner, which checked that it never went back on a release that it had handed out,
+  printed the same 71,455,103 lines as `--by-release --window 200000`, and held at most 3,479.
+
+**More cases:**
+- Each slow sensor adds about 300 bookings, however far apart they fall due. The first 200 of those
+  above get a schedule, and the first 210 outgrow the window.
+- Where fixed periods fit, it loses free time. `hood 20 3`, `duct 33 4`, `room 50 6` and 300 sensors
+  with lifetimes of 2000000 + 7919 * i and a cost of 1000 get fixed periods that leave 29.01%.
+  Deferring leaves 44.18%, and the separate planner held 2,858 bookings for it.
+
+### More on bug 1
+It doesn't take a heavy load. `fast 100 5`, `b 10000 1`, `c 10001 200` with `--window 0` gets "Fixed
+periods find no release for c". Periods 95, 9690 and 9690 leave 92.66% free, and it finds them if b's
+lifetime is cut to 9700.
+
+### For the owner to decide
+These behave as README.md describes, but could hurt a user. The first review's four still stand.
+- **Fixed periods are only ever multiples of each other, which can lose a table.** `a 5 1`, `b 17 1`,
+  `c 39 12` with `--repeat` gets no schedule, and no such periods fit. Periods 4, 15 and 20, all from
+  tick 0, hold for ever and leave 5 ticks in 60. `--ticks 60` finds a deferred round, but the report
+  doesn't suggest another length. Of the 21,846 inputs above, 64 got no table, some through bug 1.
+  All got a schedule without `--repeat`.
+- **A form feed doesn't end a comment.** `# page`, a form feed and `hood 10 2` are one line, so hood
+  is left out without a word, and the rest is valid. NOTES.md lists the line ends, and that isn't one.
