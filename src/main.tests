@@ -550,3 +550,10 @@ test "with no schedule or bad input, --by-release does as --list does" with scen
     expect run_command("--by-release", input: "") == refused("there are no sensors")
   })
 }
+
+test "a sensor can't hide behind a form feed in a comment" with scenarios {
+  with_tool(() => {
+    expect run_command("", input: "duct 20 3\n# page\u{c}hood 10 2\n")
+      == refused("line 2: the comment goes on after a form feed or a vertical tab")
+  })
+}
