@@ -32,6 +32,37 @@ test "every line is read and counted, however it ends" (lines: List<(LineKind, u
   expect parse(input + "last 9") fails :bad_line(number, :wrong_fields) and number == lines.size + 1
 }
 
+type Piece = word | space | tab | hash | form_feed | vertical_tab
+
+// A terminal moves down a row at a form feed or a vertical tab.
+test "a comment is refused just if a terminal shows some of it on a later row" (
+  pieces: List<Piece>,
+) {
+  var comment = "#", row = 0, last_row_with_ink = 0
+  for piece in pieces {
+    comment.add(match piece {
+      :word => "hood 10 2"
+      :space => " "
+      :tab => "\t"
+      :hash => "#"
+      :form_feed => "\u{c}"
+      :vertical_tab => "\u{b}"
+    })
+
+    if piece is :form_feed | :vertical_tab { row += 1 }
+    if piece is :word | :hash { last_row_with_ink = row }
+  }
+
+  for (before, names) in [("", "a z"), ("\u{c}", "a z"), ("b 9 1 ", "a b z")] {
+    input = "a 9 1\r\n{before}{comment}\r\nz 9 1"
+    if last_row_with_ink > 0 {
+      expect parse(input) fails :bad_line(2, _)
+    } else {
+      expect names_in(input) == names
+    }
+  }
+}
+
 test "orders by lifetime, then by greater cost, then as given" {
   expect names_in("slow 30 9\nz 10 1\na 10 1\ncostly 10 2") == "costly z a slow"
 }
