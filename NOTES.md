@@ -59,6 +59,8 @@ None.
 - Names are printable and unique. Case counts, but invisible characters, spaces at either end and
   the way that an accent is encoded don't make a name different.
 - A line ends at LF, CR LF, a lone CR, U+0085, U+2028 or U+2029. It may begin with a byte-order mark.
+- The white space that may follow a form feed or a vertical tab in a comment is spaces, tabs and more
+  of those two. A no-break space or another `#` there is refused.
 - A cost that's too large for its own lifetime is a sensor with no release, and not bad input.
 - Without `--ticks`, a run of more than about 10^8 updates or 10^18 ticks is refused with a request
   for `--ticks`.

@@ -7,7 +7,12 @@ reading stays within its lifetime. It falls back to fixed periods when they work
     tmp/main lab.txt
 
 The input, a file or standard input, has a line for each sensor: its name, the ticks for which a
-sample can be trusted, and the ticks of processor time that an update costs. `#` starts a comment.
+sample can be trusted, and the ticks of processor time that an update costs.
+
+`#` always starts a comment, so no name can hold one, and `#1-hood 10 2` is skipped. A comment is
+refused if it has anything but white space after a form feed or a vertical tab, since that would look
+like a line of its own.
+
 For [lab.txt](lab.txt), the report is:
 
     Valid for 17000 ticks, with deferred updates.

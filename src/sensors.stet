@@ -23,6 +23,7 @@ pub table Mistake | message: Str {
   repeated_name   | "an earlier sensor has the same name"
   bad_lifetime    | "the lifetime must be a whole number of ticks from 1 to 10^18"
   bad_cost        | "the cost must be a whole number of ticks from 1 to 10^18"
+  split_comment   | "the comment goes on after a form feed or a vertical tab"
 }
 
 pub type InputError = no_sensors | bad_line(Int, Mistake)
@@ -36,7 +37,11 @@ pub fn parse(input: [u8]) -> Sensors {
     line_number += 1
 
     // Any line may have been the first of its file, and so have a byte-order mark.
-    (content, _) = (line.strip_prefix("\u{feff}") else line).cut('#')
+    (content, comment) = (line.strip_prefix("\u{feff}") else line).cut('#')
+    if comment is some(text) and is_split(text) {
+      fail InputError.bad_line(line_number, :split_comment)
+    }
+
     if content.trim().is_empty() { continue }
 
     sensor = parse_sensor(content) catch mistake { fail InputError.bad_line(line_number, mistake) }
@@ -52,6 +57,15 @@ fn with_plain_line_ends(input: [u8]) -> List<u8> {
   var plain = input.replace("\r\n", "\n")
   for end in ["\r", "\u{85}", "\u{2028}", "\u{2029}"] { plain = plain.replace(end, "\n") }
   plain
+}
+
+const row_breaks = ascii_set("\u{b}\u{c}")
+const white_space = ascii_set(" \t\u{b}\u{c}")
+
+// Whether a terminal would show some of the comment on a later row, where it could pass for a
+// sensor.
+fn is_split(comment: [u8]) -> Bool {
+  comment.find_in(row_breaks) is some(at) and comment.skip(at, white_space) < comment.size
 }
 
 // A shorter lifetime is more urgent. Among equals, the costlier update has less room to move, so it
