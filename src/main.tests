@@ -557,3 +557,138 @@ test "a sensor can't hide behind a form feed in a comment" with scenarios {
       == refused("line 2: the comment goes on after a form feed or a vertical tab")
   })
 }
+
+test "a sensor takes a shorter period so that a later one fits" with scenarios {
+  output = """
+    Valid for ever, with fixed periods that repeat every 77 ticks.
+
+    sensor  lifetime  cost  updates  greatest age  offset  period
+    hood           8     1       11             8       0       7
+    duct         101    13        1            92       1      77
+    room         107     9        1            87      16      77
+    filter       115    28        1           110      26      77
+
+    Every reading has its first sample by tick 59.
+    Left for other work: 16 ticks in 77 (20.77%).
+
+    Deferring finds no release for filter.
+    Its next update needs 28 ticks between 733 and 790, and can have only 27.
+
+    competing sensor  updates  first released  ticks taken
+    hood                    8             735            8
+    duct                    1             773           13
+    room                    1             762            9
+
+    Fixed periods leave 16 ticks in 77 (20.77%).
+
+    """
+
+  input = "hood 8 1\nduct 101 13\nroom 107 9\nfilter 115 28\n"
+  with_tool(() => {
+    expect run_command("--repeat", input: input) == CommandResult { stdout: output }
+  })
+}
+
+test "lists fixed periods that deferring can't match, from a file with page breaks" with scenarios {
+  output = """
+    hood 0 1
+    duct 1 3
+    hood 3 4
+    room 4 9
+    hood 6 7
+    hood 9 10
+    duct 10 12
+    hood 12 13
+    room 13 18
+    hood 15 16
+    hood 18 19
+    duct 19 21
+    hood 21 22
+    room 22 27
+    hood 24 25
+    hood 27 28
+    duct 28 30
+    hood 30 31
+    hood 33 34
+
+    """
+
+  input = "# page 1\u{c}\nhood 4 1\n#spare 10 2\nduct 15 2\n\u{c}# page 2\nroom 16 4\n"
+  with_tool(() => {
+    expect run_command("--ticks 36 --by-release", input: input) == CommandResult { stdout: output }
+  })
+}
+
+test "a shorter period in the middle leaves more free time" with scenarios {
+  output = """
+    Valid for ever, with fixed periods that repeat every 60 ticks.
+
+    sensor  lifetime  cost  updates  greatest age  offset  period
+    a              7     1       12             6       0       5
+    b             32     6        3            27       1      20
+    c            111    28        1           110       8      60
+
+    Every reading has its first sample by tick 58.
+    Left for other work: 2 ticks in 60 (3.33%).
+
+    Deferring finds no release for c.
+    Its last update needs 28 ticks between 11068 and 11100, and can have only 15.
+    That sample has to last until tick 48 of the next round.
+
+    competing sensor  updates  first released  ticks taken
+    a                       5           11070            5
+    b                       2           11069           12
+
+    Fixed periods leave 2 ticks in 60 (3.33%).
+
+    """
+
+  input = "a 7 1\nb 32 6\nc 111 28\n"
+  with_tool(() => {
+    expect run_command("--repeat", input: input) == CommandResult { stdout: output }
+  })
+}
+
+test "a shorter period lets a later one be longer" with scenarios {
+  output = """
+    Valid for ever, with fixed periods that repeat every 32 ticks.
+
+    sensor  lifetime  cost  updates  greatest age  offset  period
+    hood           5     1        8             5       0       4
+    duct          25     1        2            17       1      16
+    room          44     6        1            40       2      32
+
+    Every reading has its first sample by tick 10.
+    Left for other work: 16 ticks in 32 (50.00%).
+
+    Deferring outgrows the window of 0 bookings.
+    Fixed periods leave 16 ticks in 32 (50.00%).
+
+    """
+
+  input = "hood 5 1\nduct 25 1\nroom 44 6\n"
+  with_tool(() => {
+    expect run_command("--repeat --window 0", input: input) == CommandResult { stdout: output }
+  })
+}
+
+test "if no periods fit, the longest that place the most sensors are reported" with scenarios {
+  output = """
+    No valid schedule was found.
+
+    Deferring outgrows the window of 0 bookings.
+    Fixed periods find no release for filter.
+
+    competing sensor  cost  offset  period
+    hood                 1       0       4
+    duct                 2       1      12
+    room                 4       3      12
+
+    """
+
+  input = "hood 5 1\nduct 18 2\nroom 19 4\nfilter 21 5\n"
+  with_tool(() => {
+    expect run_command("--repeat --window 0", input: input)
+      == CommandResult { exit_code: 1, stdout: output }
+  })
+}

@@ -136,3 +136,11 @@ test "of two rounds with the same share, the one with the longer shortest period
   expect fit(sensors_of([(5, 1), (7, 1)]), each(7, 700), :repeats)
     == :fits(slots: slots_of([(0, 1, 4), (1, 2, 4)]), free: Share { ticks: 2, length: 4 })
 }
+
+test "fits long lifetimes and hundreds of sensors that need a shorter period" {
+  ending = each(Ending.all)
+  expect fit(sensors_of([(100, 5), (10_000, 1), (10_001, 200)]), 1_000_100, ending) is :fits(_, _)
+
+  hundreds = sensors_of([(100, 5)] + List.filled(300, (8000, 12)) + [(8200, 2000)])
+  expect fit(hundreds, 820_000, ending) is :fits(_, _)
+}
