@@ -68,28 +68,72 @@ pub fn deferred(sensors: [Sensor], horizon: Size, ending: Ending = :stops) -> Sc
   schedule
 }
 
-// The (offset, finish, period) of each sensor that fits, if every period is a multiple of `base`
-// and of the one before. Each takes the first free ticks, and the longest period that keeps it
-// fresh.
-pub fn fixed(sensors: [Sensor], base: Int) -> List<(Int, Int, Int)> {
-  var slots = List<(Int, Int, Int)>(), is_busy = List.filled(base, false)
-  for sensor in sensors {
-    var ticks = List<Int>()
-    for tick in 0..sensor.lifetime {
-      if ticks.size < sensor.cost and not is_busy[tick % is_busy.size] { ticks.push(tick) }
-    }
+// The (offset, finish, period) of each sensor that's placed, and which ticks they take in the last
+// period.
+pub data Timetable { slots: List<(Int, Int, Int)>, is_busy: List<Bool> }
 
-    if ticks.size < sensor.cost { break }
-    (offset, finish) = (ticks[0], ticks[ticks.size - 1] + 1)
-    var period = 0
-    while period + is_busy.size + finish <= offset + sensor.lifetime { period += is_busy.size }
-    if period < finish { break }
-
-    is_busy = List.filled_by(period, tick => is_busy[tick % is_busy.size] or ticks.has(tick))
-    slots.push((offset, finish, period))
+// Each way to give the sensor the first free ticks and a multiple of the last period that keeps it
+// fresh, with the longest period first.
+fn Timetable.each_with(self, sensor: Sensor) -> List<Timetable> {
+  var ticks = List<Int>(), longer = List<Timetable>()
+  for tick in 0..sensor.lifetime {
+    if ticks.size < sensor.cost and not @is_busy[tick % @is_busy.size] { ticks.push(tick) }
   }
 
-  slots
+  if ticks.size < sensor.cost { return [] }
+  (offset, finish) = (ticks[0], ticks[ticks.size - 1] + 1)
+  for period in @is_busy.size..=sensor.lifetime by @is_busy.size {
+    if period < finish or period + finish > offset + sensor.lifetime { continue }
+
+    var is_busy = List.filled_by(period, tick => @is_busy[tick % @is_busy.size])
+    for tick in ticks { is_busy[tick] = true }
+    longer.push(Timetable { slots: @slots + [(offset, finish, period)], is_busy })
+  }
+
+  longer.reversed()
+}
+
+// The slots if every period is a multiple of `base`, and each sensor takes the longest that it can.
+pub fn fixed(sensors: [Sensor], base: Int) -> List<(Int, Int, Int)> {
+  var timetable = Timetable { slots: [], is_busy: List.filled(base, false) }
+  for sensor in sensors { timetable = copy timetable.each_with(sensor).first() else break }
+  timetable.slots
+}
+
+// Every timetable that places the most sensors, with the longest first period first, then the
+// longest second, and so on. The first is over half of the longest that its sensor allows.
+pub fn fullest_timetables(sensors: [Sensor]) -> List<Timetable> {
+  empty = Timetable { slots: [], is_busy: [false] }
+  longest = sensors[0].lifetime - sensors[0].cost
+  var fullest = empty.each_with(sensors[0]).filter(each => 2 * each.is_busy.size > longest)
+  if fullest.is_empty() { return [empty] }
+
+  for sensor in sensors[1..] {
+    fuller = fullest.flat_map(each => each.each_with(sensor))
+    if fuller.is_empty() { break }
+    fullest = fuller
+  }
+
+  fullest
+}
+
+// Of those, the first that leaves the greatest share of its run free, or just the first if they
+// leave a sensor out.
+pub fn best_fixed(sensors: [Sensor], horizon: Int, ending: Ending) -> List<(Int, Int, Int)> {
+  timetables = fullest_timetables(sensors)
+  var best = copy timetables[0].slots, most = (0, 1)
+  if best.size < sensors.size { return best }
+
+  for timetable in timetables {
+    share = match ending {
+      :stops => (left_by_fixed(sensors, timetable.slots, horizon), horizon)
+      :repeats => (timetable.is_busy.count(is_busy => not is_busy), timetable.is_busy.size)
+    }
+
+    if share.0 * most.1 > most.0 * share.1 { (best, most) = (timetable.slots, share) }
+  }
+
+  best
 }
 
 // The ticks that are left if each sensor is updated in its slot until a sample outlasts the run.
@@ -118,23 +162,10 @@ pub fn fixed_round(sensors: [Sensor], slots: [(Int, Int, Int)]) -> Schedule {
   dispatched(sensors, releases, length)
 }
 
-// The slots whose round has the greatest free share, and then the longest shortest period. That
-// period is over half of the longest that the first sensor allows.
+// The best slots for a round, if any place every sensor.
 pub fn best_round(sensors: [Sensor]) -> List<(Int, Int, Int)>? {
-  var best: List<(Int, Int, Int)>? = none, most = (0, 1)
-  longest = sensors[0].lifetime - sensors[0].cost
-  for base in max(longest, 0) / 2 + 1..=longest {
-    slots = fixed(sensors, base)
-    if slots.size < sensors.size { continue }
-
-    share = fixed_round(sensors, slots).free_share()
-    if share.0 * most.1 >= most.0 * share.1 {
-      best = slots
-      most = share
-    }
-  }
-
-  best
+  best = best_fixed(sensors, 0, :repeats)
+  if best.size == sensors.size { best } else { none }
 }
 
 // The free ticks, and all the ticks.
@@ -218,6 +249,21 @@ pub fn random_sensors(seed: u64, most: Int) -> Sensors {
   spread = 1 + rng.below(4 * shortest)
   pairs = List.filled_by(count, _ => (shortest + rng.below(spread), 1 + rng.below(top_cost)))
   sensors_of(pairs.sorted_by(pair => (pair.0, -pair.1)))
+}
+
+// Up to 8 sensors with lifetimes up to 250. The first is fast, so the others have many periods to
+// choose from, and some are costly enough to need a short one.
+pub fn sensors_with_choices(seed: u64) -> Sensors {
+  var rng = random.new(seed)
+  count = 2 + rng.below(6)
+  shortest = 15 + rng.below(110)
+  spread = 1 + rng.below(251 - shortest)
+  slow = List.filled_by(count, _ => {
+    lifetime = shortest + rng.below(spread)
+    (lifetime, 1 + rng.below(1 + lifetime / (count + rng.below(3 * count))))
+  })
+
+  sensors_of([(4 + rng.below(11), 1)] + slow.sorted_by(pair => (pair.0, -pair.1)))
 }
 
 // 200 to 400 sensors in order of urgency, whose updates would take about `percent` of the processor

@@ -27,6 +27,15 @@ pub fn fit(sensors: Sensors, horizon: Ticks, ending: Ending) -> Fit {
   require sensors.all(sensor => sensor.lifetime <= horizon)
   claim is_right(result, sensors, horizon, ending)
 
+  // For a small input, no timetable at all does better, if its shortest period is tried.
+  claim if is_small(sensors) {
+    every other: List<Slot> {
+      if is_timetable(other, sensors) and other.size > 0 and is_tried(sensors[0], other[0].period) {
+        is_no_worse(result, other, sensors, horizon, ending)
+      }
+    }
+  }
+
   // None of those that are tried does better.
   claim every base: Ticks {
     if is_tried(sensors[0], base) and place_all(sensors, base) returns slots {
@@ -73,6 +82,10 @@ pub fn fit(sensors: Sensors, horizon: Ticks, ending: Ending) -> Fit {
   }
 
   best
+}
+
+pub fn is_small(sensors: [Sensor]) -> Bool {
+  sensors.size <= 8 and sensors.all(sensor => sensor.lifetime <= 250)
 }
 
 // How long a run of this timetable is. A round is its longest period.

@@ -76,33 +76,40 @@ test "a timetable from the shortest run repeats exactly, long after that run" {
   expect owners[cycle..] == owners[..owners.size - cycle]
 }
 
-// The model's best over these bases: the most sensors placed, and then the most free ticks.
-fn check_is_best(sensors: Sensors, horizon: Ticks, bases: [Int]) {
-  timetables = bases.map(base => model.fixed(sensors, base))
-  complete = timetables.filter(slots => slots.size == sensors.size)
-  match fit(sensors, horizon, :stops) {
-    :fits(slots, free) => {
-      expect complete.map(each => model.left_by_fixed(sensors, each, horizon)).max() == free.ticks
-      expect complete.any(each => slots_of(each) == slots)
-    }
-    :no_room(slots) => {
-      expect timetables.map(each => each.size).max() == slots.size
-      expect timetables.any(each => slots_of(each) == slots)
-    }
+// Compares it with the best of all the model's timetables.
+fn check_is_best(sensors: Sensors, horizon: Ticks, ending: Ending) {
+  best = model.best_fixed(sensors, horizon, ending)
+  if best.size < sensors.size {
+    expect fit(sensors, horizon, ending) == :no_room(slots: slots_of(best))
+    return
+  }
+
+  (ticks, length) = match ending {
+    :stops => (model.left_by_fixed(sensors, best, horizon), Int(horizon))
+    :repeats => model.fixed_round(sensors, best).free_share()
+  }
+
+  expect fit(sensors, horizon, ending)
+    == :fits(slots: slots_of(best), free: Share { ticks, length })
+}
+
+test "with short lifetimes, no timetable does better" (seed: u64, extra_ticks: u8) {
+  for sensors in [random_sensors(seed, 8), model.sensors_with_choices(seed)] {
+    horizon = sensors[sensors.size - 1].lifetime + 8 * Int(extra_ticks)
+    for ending in Ending.all { check_is_best(sensors, horizon, ending) }
   }
 }
 
-test "with short lifetimes, no shortest period at all does better" (seed: u64, extra_ticks: u8) {
-  sensors = random_sensors(seed, 8)
-  horizon = sensors[sensors.size - 1].lifetime + 8 * Int(extra_ticks)
-  check_is_best(sensors, horizon, List.filled_by(sensors[0].lifetime, i => i + 1))
+test "nor in the shortest run, where many tie" {
+  sensors = model.sensors_with_choices(u64(each(0..200)))
+  check_is_best(sensors, sensors[sensors.size - 1].lifetime, :stops)
 }
 
 test "the longest period that fits needn't leave the most time" {
   lab = sensors_of([(20, 3), (33, 4), (50, 6), (170, 9)])
   expect model.left_by_fixed(lab, model.fixed(lab, 17), 17_000) < 6190
   expect fit(lab, 17_000, :stops) is :fits(_, Share { ticks: 6190, length: 17_000 })
-  check_is_best(lab, 17_000, List.filled_by(20, i => i + 1))
+  check_is_best(lab, 17_000, :stops)
 }
 
 test "tries each of 256 shortest periods" {
@@ -116,7 +123,14 @@ test "spreads the 256 evenly when there are more to choose from" {
   // The shortest period could be anything from 2560 down to 1281.
   lifetime = each(2700, 3333, 4321)
   sensors = sensors_of([(2561, 1), (lifetime, 100)])
-  check_is_best(sensors, 1_000_000, List.filled_by(256, i => 2560 - 5 * i))
+  tried = List.filled_by(256, i => model.fixed(sensors, 2560 - 5 * i))
+  best = tried
+      .filter(slots => slots.size == 2)
+      .min_by(slots => -model.left_by_fixed(sensors, slots, 1_000_000))
+    else panic("expected a fit")
+  expect fit(sensors, 1_000_000, :stops) is :fits(slots, free)
+    and slots == slots_of(best)
+    and free.ticks == model.left_by_fixed(sensors, best, 1_000_000)
 }
 
 test "a round has the greatest free share, and then the longest shortest period" {

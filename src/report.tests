@@ -55,13 +55,11 @@ test "the report has the model's names and numbers" {
       or report.contains(expected_measurements(problem, deferred))
   }
 
-  timetables = List.filled_by(sensors[0].lifetime, i => model.fixed(sensors, i + 1))
-  placed = timetables.map(slots => slots.size).max() else 0
-  if placed < sensors.size {
-    expect report.contains("Fixed periods find no release for {sensors[placed].name}.")
+  slots = model.best_fixed(sensors, horizon, :stops)
+  if slots.size < sensors.size {
+    expect report.contains("Fixed periods find no release for {sensors[slots.size].name}.")
   } else {
-    complete = timetables.filter(slots => slots.size == placed)
-    left = complete.map(slots => model.left_by_fixed(sensors, slots, horizon)).max() else 0
+    left = model.left_by_fixed(sensors, slots, horizon)
     expect report.contains("Fixed periods leave {ticks(left)} (")
   }
 }
