@@ -10,7 +10,7 @@ import ./rules { is_deferred, next_due }
 import ./schedule { Choice, Problem, is_all_deferred, is_fixed_run, is_planner_for }
 import ./sensors { Rank, Sensor, Ticks, Time, max_ticks }
 import ./timeline { Timeline, no_ticks, split_ticks }
-import ./timetable { Slot }
+import ./timetable { Slot, a_period_apart }
 
 part proofs/by_release
 
@@ -105,11 +105,13 @@ fn each_fixed<E>(
   listed
 }
 
-// An update takes its whole slot, unless it's the sensor's last. A run that stops can leave out
-// updates that would have preempted that one, so its finish comes from the replay.
+// An update takes its whole slot, unless it's one of the sensor's last two. A run that stops can
+// leave out updates that would have preempted those, so their finishes come from the replay.
 fn fixed_finish(run: Processor, slots: [Slot], release: Release) -> Time {
-  if run.readings[release.rank].latest is some(last) and last.sampled_at == release.at {
-    return last.finished_at
+  reading = run.readings[release.rank]
+  if reading.latest is some(last) and last.sampled_at == release.at { return last.finished_at }
+  if reading.previous is some(update) and update.sampled_at == release.at {
+    return update.finished_at
   }
 
   slot = slots[release.rank]

@@ -62,3 +62,23 @@ test "fixed periods finish as in the replay, wherever the run stops" {
 test "with no schedule there are no updates" {
   expect checked_list(Problem { sensors: sensors_of([(3, 2)]), horizon: 9, window: 9 }).is_empty()
 }
+
+test "the update before the last finishes early too, if a period is far below its lifetime" {
+  sensors = sensors_of([(11, 1), (64, 1), (65, 20)])
+  slots = [(0, 1, 10), (1, 2, 10), (2, 26, 40)].map(((offset, finish, period)) => {
+    Slot { offset, finish, period }
+  })
+
+  // The second sensor's sample from 11 outlasts the run, so it isn't updated at 21.
+  problem = Problem { sensors, horizon: 70, window: 0 }
+  var run = Processor.new(sensors), releases = FixedReleases.new(sensors, slots, 70, :stops)
+  while releases.next() is some(release) {
+    run.release(release, (_, _) => {})
+  }
+
+  run.run_until(70, (_, _) => {})
+
+  var listed = List<(Rank, Update)>()
+  _ = each_fixed(problem, run, slots, (rank, update) => listed.push((rank, update)))
+  expect times_of(listed, 2) == [(2, 25), (42, 64)]
+}

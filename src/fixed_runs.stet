@@ -4,12 +4,11 @@ import ./processor {
 }
 import ./readings { Update, is_kept_fresh }
 import ./rounds { Ending }
-import ./sensors { Rank, Sensor, Time }
+import ./sensors { Rank, Sensor, Time, is_ranked }
 import ./timeline { Timeline, idle, split_ticks }
 import ./timetable {
-  Slot, a_period_apart, can_follow, free_in, has_long_periods, is_free, is_timetable,
-  multiples_repeat, needed_ticks, needed_updates, none_free, remainder_repeats, split_free,
-  tick_repeats,
+  Slot, a_period_apart, can_follow, free_in, is_free, is_timetable, multiples_repeat, needed_ticks,
+  needed_updates, none_free, remainder_repeats, split_free, tick_repeats,
 }
 
 part proofs/fixed_runs
@@ -124,7 +123,7 @@ pub spec fn has_needed_releases(
   }
 }
 
-// Only a sensor's last update can finish before its slot is over.
+// Only a sensor's last two updates can finish before their slots are over.
 pub proof fn takes_its_whole_slot(
   run: Processor,
   slots: [Slot],
@@ -134,10 +133,11 @@ pub proof fn takes_its_whole_slot(
   update: Update,
   later: Release,
 ) {
-  require follows(run, slots, sensors), has_long_periods(slots, sensors)
+  require follows(run, slots, sensors), is_ranked(sensors)
   require has_needed_releases(run, slots, sensors, ending)
   require rank < slots.size, run.readings[rank].history.has(update)
-  require run.releases.has(later), later.rank == rank, later.at > update.sampled_at
+  require run.releases.has(later), later.rank == rank
+  require later.at >= update.sampled_at + 2 * slots[rank].period
   claim update.finished_at == update.sampled_at + slots[rank].length()
 
   (at, finish, urgent) = (update.sampled_at, update.finished_at, slots[..rank])
@@ -146,14 +146,12 @@ pub proof fn takes_its_whole_slot(
   prove run.releases.has(Release { at, rank })
   finishes_in_its_slot(run, slots, sensors, rank)
 
-  // Whatever preempts it has at most half its period, and a lifetime of under three of those. So if
-  // the run needs this sensor's next update, it needs those too.
+  // Whatever preempts it comes before its next update, and has no longer a lifetime. So if the run
+  // needs the update after that one, it needs those too.
   prove every release: Release {
     if is_on_time(release, slots) and release.rank < rank and at < release.at < finish {
       run.releases.has(release)
     }
-  } by {
-    preempts_only_longer_periods(slots, sensors, Release { at, rank }, release)
   }
 
   gives_way_to_slots(run, slots, sensors, Release { at, rank }, finish)

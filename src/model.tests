@@ -96,7 +96,10 @@ fn Timetable.each_with(self, sensor: Sensor) -> List<Timetable> {
 // The slots if every period is a multiple of `base`, and each sensor takes the longest that it can.
 pub fn fixed(sensors: [Sensor], base: Int) -> List<(Int, Int, Int)> {
   var timetable = Timetable { slots: [], is_busy: List.filled(base, false) }
-  for sensor in sensors { timetable = copy timetable.each_with(sensor).first() else break }
+  for sensor in sensors {
+    timetable = copy timetable.each_with(sensor).first() else break
+  }
+
   timetable.slots
 }
 

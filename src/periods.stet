@@ -4,9 +4,8 @@
 import ./rounds { Ending, Share }
 import ./sensors { Sensor, Sensors, Ticks, Time }
 import ./timetable {
-  Slot, can_follow, free_in, free_in_periods, free_repeats, free_tick_counts, has_long_periods,
-  is_free, is_timetable, needed_ticks, none_free, repeats_after, run_length, same_free, split_free,
-  tick_repeats,
+  Slot, can_follow, free_in, free_in_periods, free_repeats, free_tick_counts, is_free, is_timetable,
+  needed_ticks, none_free, repeats_after, run_length, same_free, split_free, tick_repeats,
 }
 
 part proofs/periods
@@ -109,7 +108,6 @@ pub spec fn is_right(fit: Fit, sensors: [Sensor], horizon: Ticks, ending: Ending
     :fits(slots, free) => {
       slots.size == sensors.size
         and is_timetable(slots, sensors)
-        and has_long_periods(slots, sensors)
         and free.length == run_length(slots, horizon, ending)
         and free.ticks == free.length - needed_ticks(slots, sensors, free.length, ending)
     }
@@ -151,7 +149,7 @@ fn Fit.is_better_than(self, best: Fit) -> Bool {
 
 // Places sensors until one has no room. Every period is a multiple of `base`.
 fn place_all(sensors: [Sensor], base: Ticks) -> List<Slot> {
-  claim is_timetable(result, sensors) and has_long_periods(result, sensors)
+  claim is_timetable(result, sensors)
   claim if result.size > 0 and is_tried(sensors[0], base) { result[0].period == base }
   claim result.size == sensors.size or every slot: Slot {
     not (can_follow(result, sensors[result.size], slot)
@@ -178,7 +176,6 @@ fn place(edit tiers: List<Tier>, sensor: Sensor, slots: ProofOnly<List<Slot>>) -
   claim if result is some(slot) {
     can_follow(slots, sensor, slot)
       and slot.period % shortest == 0
-      and sensor.lifetime < 3 * slot.period
       and stands_for(tiers, slots + [slot])
   }
 

@@ -17,6 +17,9 @@ pub type Reading {
   pub readonly first_ready_at: Time? = none,
   pub readonly latest: Update? = none,
 
+  // The update before the latest.
+  pub readonly previous: Update? = none,
+
   pub readonly greatest_age: Time = 0,
   pub readonly update_count: Time = 0,
 
@@ -31,6 +34,7 @@ pub type Reading {
   pub readonly history: ProofOnly<List<Update>> = proof_only([]),
 }
   claim @history.size == @update_count and @latest == @history.last()
+  claim @previous == @history.get(@history.size - 2)
   claim @first_ready_at == @history.first()?.finished_at
   claim @ticks_used + @ticks_needed == (@update_count + Int(@ticks_needed > 0)) * @cost
 
@@ -98,8 +102,9 @@ pub fn Reading.work(edit self, from: Time, until: Time) {
   if @ticks_needed > 0 { return }
 
   update = Update { sampled_at: @next_sampled_at, finished_at: until }
-  if @latest is some(previous) {
-    @greatest_age = max(@greatest_age, until - previous.sampled_at)
+  @previous = @latest
+  if @previous is some(replaced) {
+    @greatest_age = max(@greatest_age, until - replaced.sampled_at)
   } else {
     @first_ready_at = until
   }

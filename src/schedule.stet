@@ -11,15 +11,17 @@ import ./processor {
 import ./readings { Update, is_kept_fresh }
 import ./rounds { Ending, Share }
 import ./rules { has_run, is_deferred, next_due, under_way_at }
-import ./sensors { Rank, Sensor, Sensors, Ticks, Time, longest_lifetime, max_ticks, update_rate }
+import ./sensors {
+  Rank, Sensor, Sensors, Ticks, Time, is_ranked, longest_lifetime, max_ticks, update_rate,
+}
 import ./timeline { Timeline, idle, all_ticks, same_ticks, split_ticks }
-import ./timetable { Slot, has_long_periods, is_timetable, needed_ticks, run_length }
+import ./timetable { Slot, is_timetable, needed_ticks, run_length }
 
 part proofs/schedule
 
 // A run covers the ticks before `horizon`, and holds at most `window` bookings at once.
 pub data Problem { sensors: Sensors, horizon: Ticks, window: Size, ending: Ending = :stops }
-  where longest_lifetime(sensors) <= horizon
+  where longest_lifetime(sensors) <= horizon and is_ranked(sensors)
 
 // What came of deferring. A valid schedule comes with the processor that ran it.
 pub type Deferred = valid(run: Processor, most_held: Size) | missed(Conflict) | window_full
@@ -299,7 +301,6 @@ pub spec fn is_all_deferred(run: Processor, problem: Problem) -> Bool {
 // Whether the processor ran all that the timetable needs, and finished it.
 pub spec fn is_fixed_run(run: Processor, slots: [Slot], problem: Problem) -> Bool {
   follows(run, slots, problem.sensors)
-    and has_long_periods(slots, problem.sensors)
     and has_needed_releases(run, slots, problem.sensors, problem.ending)
     and every reading in run.readings { reading.ticks_needed == 0 }
 }

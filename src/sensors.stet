@@ -77,6 +77,18 @@ pub fn by_urgency(sensors: [Sensor]) -> List<Sensor> {
   sensors.sorted_by(sensor => (sensor.lifetime, -sensor.cost))
 }
 
+pub fn is_ranked(sensors: [Sensor]) -> Bool {
+  claim result == every j in 0..sensors.size {
+    every i in 0..j { sensors[i].lifetime <= sensors[j].lifetime }
+  }
+
+  for i in 1..sensors.size {
+    if sensors[i - 1].lifetime > sensors[i].lifetime { return false }
+  }
+
+  true
+}
+
 fn parse_sensor(line: [u8]) -> Sensor {
   text = line.utf8() else fail Mistake.not_utf8
   [name, lifetime, cost] = text.words().list() else fail Mistake.wrong_fields

@@ -49,12 +49,6 @@ pub spec fn is_timetable(slots: [Slot], sensors: [Sensor]) -> Bool {
     and every rank, slot in slots { can_follow(slots[..rank], sensors[rank], slot) }
 }
 
-// Whether each period is over a third of its sensor's lifetime, as the longest that fits always is.
-pub spec fn has_long_periods(slots: [Slot], sensors: [Sensor]) -> Bool {
-  slots.size <= sensors.size
-    and every rank, slot in slots { sensors[rank].lifetime < 3 * slot.period }
-}
-
 // A round is the last slot's period, which is a multiple of all the others.
 pub spec fn run_length(slots: [Slot], horizon: Ticks, ending: Ending) -> Ticks {
   if ending is :repeats and slots.last() is some(last) { last.period } else { horizon }

@@ -45,8 +45,13 @@ proof fn comes_next(
   reading = run.readings[rank]
   update = reading.history.first_where(each => each.sampled_at == at) else never
   last = reading.latest else never
-  if last.sampled_at != at {
+  if last.sampled_at != at and reading.previous is some(previous) and previous.sampled_at != at {
     later = Release { at: last.sampled_at, rank }
+    prove is_true_record(reading, rank, run.timeline, run.now)
+    prove run.releases.has(Release { at: previous.sampled_at, rank }) and run.releases.has(later)
+    prove at < previous.sampled_at < last.sampled_at
+    a_period_apart(at, previous.sampled_at, slots[rank].period)
+    a_period_apart(previous.sampled_at, last.sampled_at, slots[rank].period)
     takes_its_whole_slot(run, slots, problem.sensors, problem.ending, rank, update, later)
   }
 

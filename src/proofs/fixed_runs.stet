@@ -156,24 +156,6 @@ proof fn gives_way_to_slots(
   }
 }
 
-// Sensors that share a period have their slots one after the other.
-proof fn preempts_only_longer_periods(
-  slots: [Slot],
-  sensors: [Sensor],
-  own: Release,
-  urgent: Release,
-) {
-  require is_timetable(slots, sensors), is_on_time(own, slots), is_on_time(urgent, slots)
-  require urgent.rank < own.rank, own.at < urgent.at < own.at + slots[own.rank].length()
-
-  spec slot = slots[own.rank]
-  spec other = slots[urgent.rank]
-  claim slot.period >= 2 * other.period
-
-  prove can_follow(slots[..own.rank], sensors[own.rank], slot)
-  none_free(slots[..urgent.rank], 0, other.offset)
-}
-
 proof fn finishes_in_its_slot(run: Processor, slots: [Slot], sensors: [Sensor], rank: Rank) {
   require follows(run, slots, sensors), rank < slots.size
 
