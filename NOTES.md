@@ -21,6 +21,12 @@ None.
     free ticks reported.
 11. `--by-release` gives me exactly the lines that `--list` gives, each once, and the same exit code.
 12. With `--by-release`, each line's release is later than the one before it.
+13. With up to 8 sensors and lifetimes up to 250, if any timetable fits, I get a schedule that leaves
+    at least as great a share of free time. In a timetable, each period is a multiple of the one
+    before, each sensor takes the first ticks that more urgent ones leave, and the shortest period is
+    one of those that are tried.
+14. The limit on a larger search never leaves out a timetable in which each sensor after the first
+    takes its longest period.
 
 ## Other rules
 ### Settled by the owner
@@ -49,8 +55,8 @@ None.
 - All last updates fall due together, so the window has to hold them all at once.
 - A round of fixed periods is the longest period, whatever `--ticks` is, and has every release in
   it. `--ticks` still has to be within its limits.
-- Free shares are compared exactly, and not as the percentages that are printed. Among timetables
-  that tie, the one whose shortest period is longest is kept. Between methods, deferring wins a tie.
+- Free shares are compared exactly, and not as the percentages that are printed. Between methods,
+  deferring wins a tie.
 
 ### In general
 - Among equal lifetimes the costlier sensor is more urgent, and then the one that's listed first.
@@ -71,7 +77,9 @@ None.
 - The planner books ahead in batches, so the bookings that it held are no minimum: a smaller
   `--window` may do. If a window is enough, so is every larger one, and its size never changes a
   deferred release.
-- Of the fixed periods that are tried, those with the most free time are kept.
+- Of the timetables that are tried, the one with the most free time is kept. If none fits, the one
+  that places the most sensors is reported, whatever time it leaves. Either way, a tie goes to the
+  longest first period, then the longest second, and so on.
 - Percentages are rounded down.
 - With `--list` or `--by-release` and no schedule, the report goes to standard error.
 - Giving both `--list` and `--by-release`, in either order, is the same as `--by-release` alone.

@@ -168,9 +168,12 @@ releases for any number of whole rounds, up to the 10^18 ticks that it can count
 - Periods that fit keep every reading fresh in a run of any length, and not just the one that was
   named. If no release is left out, the processor does exactly the same in each longest period.
 - They never fail their replay, and leave the free time that's reported.
-- Of the timetables that are tried, the one that's kept leaves the greatest share of free time. On a
-  tie, it's the one whose shortest period is longest. Other timetables may do better (see below).
-- If none of those fits, the sensor that's named has no room beside the periods that the more urgent
+- With up to 8 sensors and lifetimes up to 250, no timetable whose shortest period is tried (see
+  below) leaves a greater share of free time than the one that's kept. If none fits, none places more
+  sensors. A tie goes to the longest first period, then the longest second, and so on.
+- For a larger input, the same holds against each timetable in which every sensor after the first
+  takes its longest period. That the search finds others is only tested.
+- If none is found that fits, the sensor that's named has no room beside the periods that the more urgent
   ones were given. No multiple of those would keep it fresh on the first ticks that they leave.
 
 **Proved of `--by-release`** (src/by_release.stet), by either method, up to where each update is handed
@@ -201,9 +204,15 @@ Time and memory in bytes were measured by hand. With 300 sensors, `--repeat --li
 for a round of a million ticks, and for one of four billion. So did `--by-release`, even for an
 update that's preempted sixty million times under fixed periods.
 
-**Only some fixed periods are tried:**
-- Each shortest period gets one timetable, in which each sensor in turn takes the longest period that
-  it can. That can shut out a later sensor, even with short lifetimes and time to spare. It's bug 1
-  in [REVIEWS.md](REVIEWS.md).
-- With lifetimes above about 500 ticks, some shortest periods are skipped too. So a very heavy load
-  can fit in milliseconds and not in microseconds.
+## Which fixed periods are tried
+- **Each period is a multiple of the one before,** and each sensor takes the first ticks that more
+  urgent ones leave. So `a 5 1`, `b 17 1`, `c 39 12` gets a table only with a `--ticks` that suits
+  it, such as 60, although periods of 4, 15 and 20 would hold for ever.
+- **The shortest period is over half of the longest that the most urgent sensor allows.** At most 256
+  are tried, evenly spaced, so with lifetimes above about 500 ticks some are skipped. A very heavy
+  load can then fit in milliseconds and not in microseconds.
+- **With up to 8 sensors and lifetimes up to 250, every such timetable is tried.**
+- **A larger input has a limit.** Each shortest period first gets the timetable in which every later
+  sensor takes its longest period. Then 4,000,000 ÷ the number of sensors more are tried, shared
+  equally among the shortest periods. They're tried with the longest periods first, shortening the
+  least urgent sensor's before the others. That takes up to about a quarter of a second.

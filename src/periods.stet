@@ -2,13 +2,14 @@
 // an update meets the same preemptions every time, and can be given the same ticks in each period.
 // That can fit a load that deferring can't, since deferred updates drift into each other's way.
 import ./rounds { Ending, Share }
-import ./sensors { Sensor, Sensors, Ticks, Time }
+import ./sensors { Sensor, Sensors, Ticks, Time, max_ticks }
 import ./timetable {
   Slot, can_follow, free_in, free_in_periods, free_repeats, free_tick_counts, is_free, is_timetable,
-  needed_ticks, none_free, repeats_after, run_length, same_free, split_free, tick_repeats,
+  has_longest_periods, first_difference, leads, needed_ticks, none_free, repeats_after, run_length,
+  same_free, split_free, tick_repeats,
 }
 
-part proofs/periods
+part proofs/periods, proofs/period_search
 
 // `slots` is in order of rank. A failure has the slots of the sensors before the one with no room.
 pub type Fit = fits(slots: List<Slot>, free: Share) | no_room(slots: List<Slot>)
@@ -19,71 +20,134 @@ data Tier { period: Ticks, used: Time, free: Time }
 
 const most_bases = 256
 
-// Tries a range of shortest periods, and keeps the one that leaves the greatest share of its run
-// free. A round's length doesn't depend on `horizon`. If none fits, it keeps the one that got
-// furthest.
+// The limit on the search for an input that isn't small. Each timetable counts as placing every
+// sensor, and each shortest period gets an equal part.
+const most_placements = 4_000_000
+
+// Tries timetables for a range of shortest periods, and keeps the one that leaves the greatest
+// share of its run free. A round's length doesn't depend on `horizon`. If none fits, it keeps the
+// one that got furthest.
 pub fn fit(sensors: Sensors, horizon: Ticks, ending: Ending) -> Fit {
   require sensors.all(sensor => sensor.lifetime <= horizon)
   claim is_right(result, sensors, horizon, ending)
-
-  // For a small input, no timetable at all does better, if its shortest period is tried.
-  claim if is_small(sensors) {
-    every other: List<Slot> {
-      if is_timetable(other, sensors) and other.size > 0 and is_tried(sensors[0], other[0].period) {
-        is_no_worse(result, other, sensors, horizon, ending)
-      }
-    }
+  claim every other: List<Slot> {
+    if is_always_tried(other, sensors) { is_no_worse(result, other, sensors, horizon, ending) }
   }
 
-  // None of those that are tried does better.
-  claim every base: Ticks {
-    if is_tried(sensors[0], base) and place_all(sensors, base) returns slots {
-      is_no_worse(result, slots, sensors, horizon, ending)
-    }
-  }
-
-  // Anything under half of the longest would just be doubled.
-  longest = sensors[0].lifetime - sensors[0].cost
-  choices = max(longest, 0).ceil_div(2)
-  step = max(choices.ceil_div(most_bases), 1)
-
-  proof first_slot_fits_alone(sensors[0])
+  first = sensors[0]
+  longest = first.lifetime - first.cost
+  proof first_slot_fits_alone(first)
   var best = Fit.no_room(slots: [])
+  if longest < first.cost { return best }
+
+  choices = longest.ceil_div(2)
+  step = choices.ceil_div(most_bases)
+  most_retries: Size? = if is_small(sensors) {
+    none
+  } else {
+    most_placements / sensors.size / choices.ceil_div(step)
+  }
+
   for shortening in 0..choices by step {
-    invariant shortening == 0 or is_right(best, sensors, horizon, ending)
-    invariant if best is :fits(slots, _) { (slots.first()?.period else 0) > longest - shortening }
-    invariant shortening > 0 or best == :no_room(slots: [])
-    invariant every base: Ticks {
-      if is_tried(sensors[0], base)
-          and base > longest - shortening
-          and place_all(sensors, base) returns slots {
-        is_no_worse(best, slots, sensors, horizon, ending)
-      }
-    }
-
-    proof nothing_is_skipped(sensors[0], step, shortening)
-    slots = place_all(sensors, longest - shortening)
-    candidate: Fit = if slots.size < sensors.size {
-      :no_room(slots: slots)
+    invariant if shortening == 0 {
+      best == :no_room(slots: [])
     } else {
-      length = length_of(slots, horizon, ending)
-      free = Share { ticks: length - busy_ticks(sensors, slots, length, ending), length }
-      :fits(slots: slots, free: free)
+      is_right(best, sensors, horizon, ending) and best.base() > longest - shortening
     }
 
-    if candidate.is_better_than(best) {
-      proof if best is :fits(_, _) {
-        better_is_no_worse(candidate, best, sensors, horizon, ending)
+    invariant every other: List<Slot> {
+      if is_always_tried(other, sensors) and other[0].period > longest - shortening {
+        is_no_worse(best, other, sensors, horizon, ending)
       }
-
-      best = candidate
     }
+
+    proof nothing_is_skipped(first, step, shortening)
+    base = longest - shortening
+    if base < first.cost { break }
+
+    slot = Slot { offset: 0, finish: first.cost, period: base }
+    candidate = best_from(slot, sensors, most_retries, horizon, ending)
+    proof either_is_no_worse(best, candidate, sensors, horizon, ending)
+    if candidate.is_better_than(best) { best = candidate }
   }
 
   best
 }
 
+// The best timetable that begins with this slot. It tries the longest periods first, so the first
+// of several that tie is the one to keep.
+fn best_from(
+  first: Slot,
+  sensors: Sensors,
+  most_retries: Size?,
+  horizon: Ticks,
+  ending: Ending,
+) -> Fit {
+  proved require can_follow([], sensors[0], first)
+  claim is_right(result, sensors, horizon, ending) and result.base() == first.period
+  claim every other: List<Slot> {
+    if begins_with(other, first, sensors)
+        and (most_retries is none or has_longest_periods(other, sensors, 1)) {
+      is_no_worse(result, other, sensors, horizon, ending)
+    }
+  }
+
+  var slots = place_all(sensors, [first]), retries = 0
+  var best = measure(slots, sensors, horizon, ending)
+  proof first_try_is_done(best, first, sensors, horizon, ending)
+  while retries != most_retries and next_start(slots, proof_only(sensors)) is some(start) {
+    invariant begins_with(slots, first, sensors) and best.base() == first.period
+    invariant is_right(best, sensors, horizon, ending)
+    invariant has_tried_as_far_as(slots, best, sensors, horizon, ending)
+
+    spec before = slots
+    slots = place_all(sensors, start)
+    candidate = measure(slots, sensors, horizon, ending)
+    proof next_try_is_done(before, start, best, candidate, sensors, horizon, ending)
+    if candidate.is_better_than(best) { best = candidate }
+    retries += 1
+  }
+
+  proof if retries != most_retries { last_try_is_done(slots, first, sensors) }
+  best
+}
+
+// How the next timetable begins. The last sensor that can, other than the first, takes its next
+// shorter period, and those after it are left to be placed again.
+fn next_start(slots: [Slot], sensors: ProofOnly<List<Sensor>>) -> List<Slot>? {
+  proved require is_timetable(slots, sensors) and slots.size > 0
+  claim if result is some(start) {
+    is_next_start(start, slots, sensors)
+  } else {
+    has_shortest_periods(slots, sensors, 1)
+  }
+
+  for rank in reverse 1..slots.size {
+    invariant has_shortest_periods(slots, sensors, rank)
+
+    period = slots[rank].period - slots[rank - 1].period
+    proof next_shorter_period(slots, sensors, rank)
+    if period >= slots[rank].finish { return slots[..rank] + [Slot { ..slots[rank], period }] }
+  }
+
+  none
+}
+
+fn measure(slots: [Slot], sensors: Sensors, horizon: Ticks, ending: Ending) -> Fit {
+  proved require is_full(slots, sensors)
+  claim is_right(result, sensors, horizon, ending) and result.slots() == slots
+
+  if slots.size < sensors.size { return :no_room(slots: slots) }
+
+  length = length_of(slots, horizon, ending)
+  free = Share { ticks: length - busy_ticks(sensors, slots, length, ending), length }
+  :fits(slots: slots, free: free)
+}
+
+// Whether every timetable has to be tried, however many there are.
 pub fn is_small(sensors: [Sensor]) -> Bool {
+  claim result == (sensors.size <= 8 and every sensor in sensors { sensor.lifetime <= 250 })
+
   sensors.size <= 8 and sensors.all(sensor => sensor.lifetime <= 250)
 }
 
@@ -100,6 +164,15 @@ pub fn length_of(slots: [Slot], horizon: Ticks, ending: Ending) -> Ticks {
 pub spec fn is_tried(first: Sensor, base: Int) -> Bool {
   longest = first.lifetime - first.cost
   longest < 2 * base <= 2 * longest and (longest - base) % max((longest + 511) / 512, 1) == 0
+}
+
+// Whether no limit may leave this timetable out. For a small input, that's every one whose shortest
+// period is tried. For any input, it's those where each later sensor has its longest period.
+pub spec fn is_always_tried(slots: [Slot], sensors: Sensors) -> Bool {
+  is_timetable(slots, sensors)
+    and slots.size > 0
+    and is_tried(sensors[0], slots[0].period)
+    and (is_small(sensors) or has_longest_periods(slots, sensors, 1))
 }
 
 // Whether its slots keep their sensors fresh, and any sensor that it gives up on has no slot left.
@@ -119,7 +192,8 @@ pub spec fn is_right(fit: Fit, sensors: [Sensor], horizon: Ticks, ending: Ending
   }
 }
 
-// Of two that leave the same share, the one whose shortest period is longer is better.
+// Of two that leave the same share, or give up on the same sensor, the one with the longer first
+// period is better, then the longer second, and so on.
 pub spec fn is_no_worse(
   fit: Fit,
   other: [Slot],
@@ -133,10 +207,9 @@ pub spec fn is_no_worse(
       left = length - needed_ticks(other, sensors, length, ending)
       other.size < sensors.size
         or free.ticks * length > left * free.length
-        or (free.ticks * length == left * free.length
-          and (slots.first()?.period else 0) >= (other.first()?.period else 0))
+        or (free.ticks * length == left * free.length and leads(slots, other))
     }
-    :no_room(slots) => slots.size >= other.size
+    :no_room(slots) => slots.size > other.size or (slots.size == other.size and leads(slots, other))
   }
 }
 
@@ -147,42 +220,52 @@ fn Fit.is_better_than(self, best: Fit) -> Bool {
   }
 }
 
-// Places sensors until one has no room. Every period is a multiple of `base`.
-fn place_all(sensors: [Sensor], base: Ticks) -> List<Slot> {
-  claim is_timetable(result, sensors)
-  claim if result.size > 0 and is_tried(sensors[0], base) { result[0].period == base }
-  claim result.size == sensors.size or every slot: Slot {
-    not (can_follow(result, sensors[result.size], slot)
-      and slot.period % (result.last()?.period else base) == 0)
-  }
+// Gives the sensors after `start` their longest periods, until one has no room.
+fn place_all(sensors: [Sensor], start: [Slot]) -> List<Slot> {
+  proved require is_timetable(start, sensors) and start.size > 0
+  claim is_completion(result, start, sensors)
 
+  base = start[0].period
   var tiers: List<Tier> = [Tier { period: base, used: 0, free: base }], slots = List<Slot>()
-  for sensor in sensors {
+  for rank, sensor in sensors {
     // The tiers count and find the ticks that the slots so far leave free.
-    invariant stands_for(tiers, slots)
+    invariant stands_for(tiers, slots) and slots.size == rank and is_timetable(slots, sensors)
     invariant tiers[tiers.size - 1].period == (slots.last()?.period else base)
+    invariant slots[..min(rank, start.size)] == start[..min(rank, start.size)]
+    invariant has_longest_periods(slots, sensors, start.size)
 
-    slot = place(edit tiers, sensor, proof_only(slots)) else break
+    longest = start.get(rank)?.period else max_ticks
+    proof if rank < start.size { prove can_follow(slots, sensor, start[rank]) }
+    slot = place(edit tiers, sensor, longest, proof_only(slots)) else break
     slots.push(slot)
   }
 
   slots
 }
 
-// Gives the sensor the first ticks that are still free, and the longest period that keeps it fresh.
-fn place(edit tiers: List<Tier>, sensor: Sensor, slots: ProofOnly<List<Slot>>) -> Slot? {
+// Gives the sensor the first ticks that are still free, and the longest period that keeps it fresh,
+// up to `longest`.
+fn place(
+  edit tiers: List<Tier>,
+  sensor: Sensor,
+  longest: Ticks,
+  slots: ProofOnly<List<Slot>>,
+) -> Slot? {
   proved require stands_for(tiers, slots)
   spec shortest = (old tiers)[old tiers.size - 1].period
   claim if result is some(slot) {
     can_follow(slots, sensor, slot)
       and slot.period % shortest == 0
+      and slot.period <= longest
       and stands_for(tiers, slots + [slot])
   }
 
-  // If any slot would do, it finds one, with at least as long a period.
+  // If any slot would do, it finds that one, or the same with a longer period.
   claim every other: Slot {
-    if can_follow(slots, sensor, other) and other.period % shortest == 0 {
-      result is some(slot) and slot.period >= other.period
+    if can_follow(slots, sensor, other)
+        and other.period % shortest == 0
+        and other.period <= longest {
+      result is some(slot) and (slot == other or slot.period > other.period)
     }
   }
 
@@ -202,7 +285,7 @@ fn place(edit tiers: List<Tier>, sensor: Sensor, slots: ProofOnly<List<Slot>>) -
   finish = nth_free_tick(tiers, sensor.cost - 1) + 1
 
   // A sample has to last for a whole period, and then until the next update finishes.
-  multiple = (sensor.lifetime - (finish - offset)) / last.period
+  multiple = min(sensor.lifetime - (finish - offset), longest) / last.period
   period = multiple * last.period
   if finish > period { return none }
 

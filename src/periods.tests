@@ -133,7 +133,7 @@ test "spreads the 256 evenly when there are more to choose from" {
     and free.ticks == model.left_by_fixed(sensors, best, 1_000_000)
 }
 
-test "a round has the greatest free share, and then the longest shortest period" {
+test "a round has the greatest free share, and then the longest periods" {
   seed = each(0..400)
   sensors = random_sensors(u64(seed), 6)
   found = fit(sensors, 300 + seed, :repeats)
@@ -157,4 +157,13 @@ test "fits long lifetimes and hundreds of sensors that need a shorter period" {
 
   hundreds = sensors_of([(100, 5)] + List.filled(300, (8000, 12)) + [(8200, 2000)])
   expect fit(hundreds, 820_000, ending) is :fits(_, _)
+}
+
+test "a search that's cut short keeps the best so far" {
+  // The second sensor has to go from a period of 84 down to 77 for the last to fit.
+  sensors = sensors_of([(8, 1), (101, 13), (107, 9), (115, 28)])
+  first = Slot { offset: 0, finish: 1, period: 7 }
+  expect best_from(first, sensors, 0, 115, :repeats)
+    == :no_room(slots: slots_of(model.fixed(sensors, 7)))
+  expect best_from(first, sensors, 1, 115, :repeats) is :fits(_, Share { ticks: 16, length: 77 })
 }

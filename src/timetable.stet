@@ -49,6 +49,32 @@ pub spec fn is_timetable(slots: [Slot], sensors: [Sensor]) -> Bool {
     and every rank, slot in slots { can_follow(slots[..rank], sensors[rank], slot) }
 }
 
+// Whether each sensor from this rank on has the longest period that the more urgent slots allow.
+pub spec fn has_longest_periods(slots: [Slot], sensors: [Sensor], from: Int) -> Bool {
+  slots.size <= sensors.size and every rank, slot in slots {
+    every other: Slot {
+      if rank >= from and can_follow(slots[..rank], sensors[rank], other) {
+        other.period <= slot.period
+      }
+    }
+  }
+}
+
+pub spec fn first_difference(a: [Slot], b: [Slot]) -> Int? {
+  opaque
+
+  claim if result is some(rank) { 0 <= rank < min(a.size, b.size) and a[rank] != b[rank] }
+  claim every rank in 0..(result else min(a.size, b.size)) { a[rank] == b[rank] }
+
+  range_list(0, min(a.size, b.size)).first_where(rank => a[rank] != b[rank])
+}
+
+// Whether `a` has the longer period where they first differ, if they do.
+pub spec fn leads(a: [Slot], b: [Slot]) -> Bool {
+  rank = first_difference(a, b) else return true
+  a[rank].period > b[rank].period
+}
+
 // A round is the last slot's period, which is a multiple of all the others.
 pub spec fn run_length(slots: [Slot], horizon: Ticks, ending: Ending) -> Ticks {
   if ending is :repeats and slots.last() is some(last) { last.period } else { horizon }

@@ -117,6 +117,13 @@ printf 'fast 3 1\nslow 2000000 300000\n' > long
 "$PROGRAM" long --ticks 2000000 --window 0 --list > list
 check_by_release long --ticks 2000000 --window 0
 
+# There are far too many timetables to try here, and none fits, so only the limit ends the search.
+printf 'a 1000 1\nb 100000000000000000 1\nc 1000000000000000000 1000000000000000000\n' > endless
+code=0
+"$PROGRAM" endless --ticks 1000000000000000000 --window 0 > report || code=$?
+[ "$code" = 1 ]
+grep -qx 'Fixed periods find no release for c.' report
+
 # This load holds for two million ticks before its updates drift together.
 sensors 480 > overloaded
 code=0

@@ -151,42 +151,3 @@ proof fn tiers_after_slot(
     nth_after_slot(slots, sensor, slot, n, nth_free(lower, last.used + n))
   }
 }
-
-// The first sensor has a slot at the longest period, if it has one at all.
-proof fn first_slot_fits_alone(first: Sensor) {
-  claim if 2 * first.cost <= first.lifetime {
-    can_follow([], first, Slot {
-      offset: 0,
-      finish: first.cost,
-      period: first.lifetime - first.cost,
-    })
-  } else {
-    every slot: Slot { not can_follow([], first, slot) }
-  }
-}
-
-proof fn nothing_is_skipped(first: Sensor, step: Int, shortening: Int) {
-  spec longest = first.lifetime - first.cost
-
-  require step == max((longest + 511) / 512, 1), 0 <= shortening, shortening % step == 0
-
-  spec base = longest - shortening
-  claim every skipped: Ticks {
-    if base - step < skipped < base { not is_tried(first, skipped) }
-  }
-}
-
-proof fn better_is_no_worse(
-  better: Fit,
-  best: Fit,
-  sensors: [Sensor],
-  horizon: Ticks,
-  ending: Ending,
-) {
-  require better.is_better_than(best), best is :fits(_, _)
-  claim every other: List<Slot> {
-    if is_no_worse(best, other, sensors, horizon, ending) {
-      is_no_worse(better, other, sensors, horizon, ending)
-    }
-  }
-}
