@@ -692,3 +692,31 @@ test "if no periods fit, the longest that place the most sensors are reported" w
       == CommandResult { exit_code: 1, stdout: output }
   })
 }
+
+fn with_slow_sensors(count: Size, lifetime: Int, spacing: Int, cost: Int) -> Text {
+  slow = List.filled_by(count, i => "s{i} {lifetime + spacing * i} {cost}\n")
+  "hood 9 1\nduct 52 12\nroom 90 19\n" + slow.join("")
+}
+
+test "slow sensors that fall due far apart fit in a short window" with scenarios {
+  input = with_slow_sensors(60, 50_000, 797, 60)
+  with_tool(() => {
+    result = run_command("--repeat --ticks 120000 --window 2000", input: input)
+    expect result.stdout.contains("Deferring leaves 19924 ticks in 120000 (16.60%).")
+    expect result == run_command("--repeat --ticks 120000 --window 1000000", input: input)
+  })
+}
+
+test "hundreds of them fit in the default window" with scenarios {
+  with_tool(() => {
+    input = with_slow_sensors(300, 1_000_000, 7919, 500)
+    expect run_command("--repeat --ticks 5000000", input: input).stdout.ends_with("""
+      Every reading has its first sample by tick 644775.
+      Left for other work: 709178 ticks in 5000000 (14.18%).
+
+      Deferring leaves 709178 ticks in 5000000 (14.18%).
+      Fixed periods find no release for room.
+
+      """)
+  })
+}

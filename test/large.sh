@@ -112,6 +112,14 @@ check_schedule 'deferred updates' 200000000 many
 "$PROGRAM" many --repeat --ticks 200000000 > report
 grep -q 'with deferred updates that repeat' report
 
+# Three fast sensors, and 300 slow ones that fall due far apart.
+printf 'room 8 1\nduct 34 1\nhood 39 11\n' > mixed
+awk 'BEGIN { for (i = 0; i < 300; i++) print "s" i, 1000000 + 7919 * i, 500 }' >> mixed
+"$PROGRAM" mixed --window 20000 > report
+grep -qx 'Valid for 336778100 ticks, with deferred updates.' report
+grep -qx 'Left for other work: 109533772 ticks (32.52%).' report
+check_schedule 'deferred updates' 4000000 mixed --window 20000
+
 # One update is preempted about 300,000 times, with no window to hold any of those.
 printf 'fast 3 1\nslow 2000000 300000\n' > long
 "$PROGRAM" long --ticks 2000000 --window 0 --list > list
