@@ -1,3 +1,4 @@
+import ./by_release
 import ./model { random_sensors }
 
 // Replays the round on the model's processor, and compares what `run` measured in just one.
@@ -171,4 +172,45 @@ test "so is the round for new sensors" (seed: u64, extra_ticks: u8) {
   for window in [0, 10_000] {
     check_chosen_round(random_sensors(seed, 8), extra_ticks, window)
   }
+}
+
+// A few fast sensors of any load, and 150 slow ones that take a tenth of what those leave. It's
+// none if the fast ones leave under a twentieth.
+fn with_slow_sensors(seed: u64) -> Sensors? {
+  fast = random_sensors(seed, 4)
+  :valid(run, _) = defer(Problem { sensors: fast, horizon: 3000, window: 3000 }) else return none
+  if run.free_ticks < 150 { return none }
+
+  cost = 4 + Int(seed % 5)
+  spacing = 10 * cost * 3000 / run.free_ticks
+  pairs = fast.map(sensor => (Int(sensor.lifetime), Int(sensor.cost)))
+  model.sensors_of(pairs + List.filled_by(150, i => ((100 + i) * spacing, cost)))
+}
+
+// The most updates in a stretch without a free tick, after the stretch that has the first updates.
+fn busiest_stretch(problem: Problem, choice: Choice) -> Int {
+  var stretches: List<Int> = [0], busy_until = 0
+  _ = by_release.each_update(problem, choice, (_, update) => {
+    if update.sampled_at > busy_until { stretches.push(0) }
+    stretches[stretches.size - 1] += 1
+    busy_until = max(busy_until, update.finished_at)
+  })
+
+  stretches[1..].max() else panic("expected a free tick")
+}
+
+test "a window of a few busy stretches is enough, however many slow sensors there are" {
+  sensors = with_slow_sensors(u64(each(0..40))) else return
+  problem = Problem {
+    sensors,
+    horizon: 2 * longest_lifetime(sensors),
+    window: 1_000_000,
+    ending: each(Ending.all),
+  }
+
+  roomy = solve(problem)
+  :deferred(expected) = roomy.choice else return
+  window = 3 * busiest_stretch(problem, roomy.choice)
+  expect defer(Problem { ..problem, window }) is :valid(run, _)
+    and run.free_ticks == expected.free_ticks
 }
