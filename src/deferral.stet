@@ -8,6 +8,11 @@
 // Its next update is still unbooked, and at worst will take the last `cost` free ticks before that
 // edge, so the next sensor may book only up to where those begin, and so on down. Nothing can
 // change before the last sensor's edge, so the releases there are handed out and forgotten.
+//
+// That worst case adds up over hundreds of slow sensors, even if none is due for a long time, and
+// only planning that far could rule it out. So a planner may be given a reach. It then counts on
+// each sensor with a longer lifetime never to miss, nor to be released further ahead of its due
+// time than that. It checks this as it books each update, and gives up if it was wrong.
 import ./free_time { FreeTime, Room }
 import ./processor { Release }
 import ./readings { Update }
@@ -44,7 +49,11 @@ pub spec fn releases_of(bookings: [Booking]) -> [Release] {
   bookings.map(booking => booking.release)
 }
 
-pub type Outcome = planned(most_held: Size) | missed(Miss) | window_full
+// After `overreached` or `window_full`, the bookings that were handed out can't be relied on.
+pub type Outcome = planned(most_held: Size) | missed(Miss) | window_full | overreached
+
+// No lifetime is longer, so a planner with this reach counts on nothing.
+pub const full_reach = max_ticks
 
 // A sensor's next update, which has to run in `earliest..due_by`.
 data Pending {
@@ -57,6 +66,15 @@ data Pending {
 }
 
 fn Pending.is_first(self) -> Bool { @earliest == 0 }
+
+// The earliest release that the planner looks for.
+fn Pending.first_in_reach(self, reach: Ticks) -> Time {
+  if @lifetime > reach and not @is_first() and @due_by is some(due_by) {
+    max(@earliest, due_by - reach)
+  } else {
+    @earliest
+  }
+}
 
 // Moves on to the update after this one, which has just been booked.
 inline fn Pending.follow(edit self, update: Update, horizon: Ticks, ending: Ending) {
@@ -80,6 +98,7 @@ pub type Planner {
   pub readonly horizon: Ticks,
   pub readonly window: Size,
   pub readonly ending: Ending,
+  pub readonly reach: Ticks,
   updates_per_tick: F64,
   pending: List<Pending>,
   pub readonly free: FreeTime,
@@ -87,6 +106,10 @@ pub type Planner {
   most_held: Size = 0,
   pub readonly held: List<Booking> = [],
   first_miss: Miss? = none,
+
+  // The ticks that stayed idle between the earliest miss and `counted_until`.
+  idle_since_miss: Time = 0,
+  counted_until: Time = 0,
 
   // The sensors, and every update that each has booked.
   pub readonly sensors: ProofOnly<List<Sensor>>,
@@ -99,7 +122,7 @@ pub type Planner {
   // nothing after it. There's one more for the end of the list.
   edges: ProofOnly<List<Time>>,
 }
-  claim @free.horizon == @horizon
+  claim @free.horizon == @horizon and @idle_since_miss <= @counted_until
   claim @pending.size == @sensors.size == @booked.size == @edges.size - 1
 
   // What it keeps is bounded by the window, however long the run. Each gap but the last ends at a
@@ -135,6 +158,7 @@ pub type Planner {
       and @horizon == old @horizon
       and @window == old @window
       and @ending == old @ending
+      and @reach == old @reach
   }
 
   // No booking is ever changed.
@@ -189,12 +213,18 @@ pub spec fn Planner.is_complete(self) -> Bool {
   }
 }
 
-type WindowFull {}
+type Setback = window_full | overreached
 
-pub fn Planner.new(sensors: Sensors, horizon: Ticks, window: Size, ending: Ending) -> Planner {
+pub fn Planner.new(
+  sensors: Sensors,
+  horizon: Ticks,
+  window: Size,
+  ending: Ending,
+  reach: Ticks,
+) -> Planner {
   require sensors.all(sensor => sensor.lifetime <= horizon)
   claim result.sensors == sensors and result.horizon == horizon and result.window == window
-  claim result.ending == ending and result.handed_out.is_empty()
+  claim result.ending == ending and result.reach == reach and result.handed_out.is_empty()
 
   pending = sensors.map(sensor => Pending {
     lifetime: sensor.lifetime,
@@ -207,6 +237,7 @@ pub fn Planner.new(sensors: Sensors, horizon: Ticks, window: Size, ending: Endin
     horizon,
     window,
     ending,
+    reach,
     updates_per_tick: update_rate(sensors),
     pending,
     free: FreeTime.new(horizon),
@@ -220,7 +251,7 @@ pub fn Planner.new(sensors: Sensors, horizon: Ticks, window: Size, ending: Endin
 // there are more to come.
 //
 // A sensor that misses books nothing more. The miss that was due first is the one returned, as
-// soon as it's known, along with the booked releases before it was due.
+// soon as it's certain, and by then the booked releases before it was due have been handed out.
 pub fn Planner.advance(edit self, edit due: List<Booking>) -> Outcome? {
   claim @handed_out == old @handed_out + releases_of(due) and due.size <= @window
   claim every booking in due { @has_booked(booking) }
@@ -229,35 +260,49 @@ pub fn Planner.advance(edit self, edit due: List<Booking>) -> Outcome? {
     @is_true_miss(miss) and @is_earliest_miss(miss) and @free.forgotten >= miss.due_by
   }
 
-  // It doesn't plan on past a miss that it knows to be the earliest.
-  claim if result is none and @first_miss is some(miss) { not @is_earliest_miss(miss) }
+  // It doesn't plan on past a miss that it knows to be the earliest, and certain.
+  claim if result is none and @first_miss is some(miss) and @is_earliest_miss(miss) {
+    @reach < miss.due_by and not @is_certain(miss)
+  }
 
   // It gives up only when one more tick overfills the window, and it comes to an end.
   claim if result is some(:window_full) { @held.size == @window < @horizon }
   claim if result is some(:window_full) { @edge <= old @edge + 1 }
+  claim if result is some(:overreached) { @reach < full_reach }
   claim if result is none { old @edge < @edge < @horizon }
   claim terminates
 
   due.clear()
-  var settled = @book_stride() catch WindowFull { return :window_full }
-  if @first_miss is some(miss) and @is_nothing_due_before(miss) { settled = @stop_booking() }
-  @most_held = max(@most_held, @held.size)
+  var settled = @book_stride() catch setback {
+    return if setback is :window_full { :window_full } else { :overreached }
+  }
 
-  end = @first_miss?.due_by else @horizon
+  var end: Time = @horizon
+  if @first_miss is some(miss) and @is_nothing_due_before(miss) {
+    @count_idle_ticks(miss.due_by, settled)
+    if settled == @horizon or @is_certain(miss) {
+      settled = @stop_booking()
+      end = miss.due_by
+    }
+  }
+
+  @most_held = max(@most_held, @held.size)
   @take_releases_before(min(settled, end), edit due)
   if settled < end { return none }
   if @first_miss is some(miss) { :missed(miss) } else { :planned(@most_held) }
 }
 
 // Books one stride. Its length is a guess, and updates come in bursts, so a stride that overfills
-// the window is undone and halved.
+// the window is undone and halved. So is one that overreaches, or its length could decide which of
+// the two happens first.
 fn Planner.book_stride(edit self) -> Time {
   claim @handed_out == old @handed_out
   claim if succeeds {
     result == @edges[@pending.size] and (old @edge < @edge < @horizon or result == @horizon)
   }
 
-  claim if fails { @held.size == @window < @horizon and @edge <= old @edge + 1 }
+  claim if fails :window_full { @held.size == @window < @horizon and @edge <= old @edge + 1 }
+  claim if fails :overreached { @reach < full_reach }
 
   before = copy self
   var length = min(@stride(), @horizon - @edge)
@@ -265,8 +310,8 @@ fn Planner.book_stride(edit self) -> Time {
     invariant identical(self, before) and (length > 0 or @edge == @horizon)
     decreases length
 
-    return @book_until(@edge + length) catch WindowFull {
-      if length <= 1 { fail WindowFull {} }
+    return @book_until(@edge + length) catch setback {
+      if length <= 1 { fail setback }
       self = before
       length /= 2
       continue
@@ -291,7 +336,8 @@ fn Planner.book_until(edit self, edge: Time) -> Time {
     result == @edges[@pending.size] and (edge < @horizon or result == edge)
   }
 
-  claim if fails { @held.size == @window < @horizon }
+  claim if fails :window_full { @held.size == @window < @horizon }
+  claim if fails :overreached { @reach < full_reach }
 
   @edge = edge
   @edges = proof_only(@edges.with_item_at(0, edge))
@@ -326,7 +372,7 @@ inline fn Planner.reserve(edit self, rank: Rank, settled: Time) -> Time {
   next = @pending[rank]
   var edge = settled
   if next.due_by is not none {
-    room = @free.latest_room(next.earliest, settled, next.cost)
+    room = @free.latest_room(next.first_in_reach(@reach), settled, next.cost)
     proof room_is_beyond_next_edge(self, rank, room)
     proof if next.earliest == 0 { split_ticks(@free.timeline, idle, 0, room.start, settled) }
     edge = room.start
@@ -357,12 +403,15 @@ fn Planner.book(edit self, rank: Rank, deadline: Time) {
     @pending[rank].due_by is none or @pending[rank].earliest > old @pending[rank].earliest
   }
 
-  claim if fails { @held.size == @window < @horizon }
+  claim if fails :window_full { @held.size == @window < @horizon }
+  claim if fails :overreached { @reach < full_reach }
 
   spec before = self
   edit next = @pending[rank]
-  room = @free.latest_room(next.earliest, deadline, next.cost)
+  room = @free.latest_room(next.first_in_reach(@reach), deadline, next.cost)
   if room.found < next.cost {
+    if next.lifetime > @reach { fail Setback.overreached }
+
     proof miss_is_true(before, rank, room)
     next.due_by = none
     is_last = @ending is :repeats and deadline == @horizon and not next.is_first()
@@ -380,7 +429,7 @@ fn Planner.book(edit self, rank: Rank, deadline: Time) {
   }
 
   proof room_for_another(before, room.start)
-  if @held.size >= @window { fail WindowFull {} }
+  if @held.size >= @window { fail Setback.window_full }
   finish = @free.book(room, proof_only(rank))
   @held.push(Booking { release: Release { at: room.start, rank }, finish })
   update = Update { sampled_at: room.start, finished_at: finish }
@@ -399,6 +448,37 @@ fn Planner.is_nothing_due_before(self, miss: Miss) -> Bool {
 
   for rank, next in @pending {
     if next.due_by is some(due_by) and (due_by, rank) < (miss.due_by, miss.rank) { return false }
+  }
+
+  true
+}
+
+fn Planner.count_idle_ticks(edit self, since: Time, settled: Time) {
+  proved require settled <= @horizon
+  claim identical(self, Planner {
+    ..old self,
+    idle_since_miss: @idle_since_miss,
+    counted_until: @counted_until,
+  })
+
+  from = max(since, @counted_until)
+  if from < settled {
+    @idle_since_miss += @free.latest_room(from, settled, max_ticks).found
+    @counted_until = settled
+  }
+}
+
+// Whether the earliest miss would stand even if an update that isn't booked yet overreached. Each
+// sensor could then disturb only as many more idle ticks as it costs, working back from those that
+// were counted. One whose lifetime is longer than the run so far has no bearing on the miss.
+fn Planner.is_certain(self, miss: Miss) -> Bool {
+  claim if @reach >= miss.due_by { result }
+
+  var spare = @idle_since_miss
+  for next in @pending {
+    if not (@reach < next.lifetime <= miss.due_by) { continue }
+    if next.cost > spare { return false }
+    spare -= next.cost
   }
 
   true

@@ -7,8 +7,9 @@ fn planned(
   horizon: Ticks,
   window: Size,
   ending: Ending = :stops,
+  reach: Ticks = full_reach,
 ) -> (Outcome, List<Booking>) {
-  var planner = Planner.new(sensors, horizon, window, ending)
+  var planner = Planner.new(sensors, horizon, window, ending, reach)
   var bookings = List<Booking>(), due = List<Booking>(), most_held = 0
   loop {
     outcome = planner.advance(edit due)
@@ -37,15 +38,27 @@ fn needed(bookings: [Booking], sensors: Sensors, outcome: Outcome) -> List<Booki
   kept
 }
 
+fn miss_of(short: model.Shortfall) -> Miss {
+  Miss {
+    rank: short.rank,
+    earliest: short.earliest,
+    due_by: short.due_by,
+    free_ticks: short.free_ticks,
+    previous_finish: short.previous_finish,
+    lasts_until: short.lasts_until.map(tick => Time(tick)),
+  }
+}
+
+fn booking_of(booking: model.Booking) -> Booking {
+  Booking { release: Release { at: booking.release, rank: booking.rank }, finish: booking.finish }
+}
+
 // Returns false if the window was too short to finish. What came out until then must still be
 // right.
 fn check_against_model(sensors: Sensors, horizon: Ticks, window: Size, ending: Ending) -> Bool {
   schedule = model.deferred(sensors, horizon, ending)
   end = schedule.shortfall?.due_by else horizon
-  expected = schedule.bookings.filter(booking => booking.release < end).map(booking => Booking {
-    release: Release { at: booking.release, rank: booking.rank },
-    finish: booking.finish,
-  })
+  expected = schedule.bookings.filter(booking => booking.release < end).map(booking_of)
 
   (outcome, bookings) = planned(sensors, horizon, window, ending)
   if outcome is :window_full {
@@ -58,14 +71,7 @@ fn check_against_model(sensors: Sensors, horizon: Ticks, window: Size, ending: E
   expect bookings == expected.filter(booking => handed_out.has(booking))
   expect needed(bookings, sensors, outcome) == needed(expected, sensors, outcome)
   if schedule.shortfall is some(short) {
-    expect outcome == :missed(Miss {
-      rank: short.rank,
-      earliest: short.earliest,
-      due_by: short.due_by,
-      free_ticks: short.free_ticks,
-      previous_finish: short.previous_finish,
-      lasts_until: short.lasts_until.map(tick => Time(tick)),
-    })
+    expect outcome == :missed(miss_of(short))
   } else {
     expect outcome is :planned(most_held) and most_held <= window
   }
@@ -110,9 +116,9 @@ test "matches the model on hundreds of sensors, in long strides and short ones" 
 
 // The most bookings that are held if the edge only ever moves by a tick.
 fn least_window(sensors: Sensors, horizon: Ticks, ending: Ending) -> Size {
-  var planner = Planner.new(sensors, horizon, roomy, ending), most_held = 0
+  var planner = Planner.new(sensors, horizon, roomy, ending, full_reach), most_held = 0
   for edge in 1..=horizon {
-    settled = planner.book_until(edge) catch WindowFull { panic("the window is roomy") }
+    settled = planner.book_until(edge) catch _ { panic("the window is roomy") }
     most_held = max(most_held, planner.held.size)
     if planner.first_miss is some(miss) and planner.is_nothing_due_before(miss) { break }
 
@@ -220,4 +226,63 @@ test "a first update that takes a whole lifetime leaves no ticks for the last" {
     previous_finish: 3,
     lasts_until: 3,
   })
+}
+
+// Whether each sensor with a longer lifetime than `reach` has every update after its first released
+// within that many ticks of when it's due.
+fn is_within_reach(schedule: model.Schedule, sensors: Sensors, reach: Ticks) -> Bool {
+  var due_by = List<Int?>.filled(sensors.size, none)
+  for booking in schedule.bookings {
+    lifetime = sensors[booking.rank].lifetime
+    if lifetime > reach and due_by[booking.rank] is some(due) and due - booking.release > reach {
+      return false
+    }
+
+    due_by[booking.rank] = min(booking.release + lifetime, schedule.owners.size)
+  }
+
+  true
+}
+
+fn check_each_reach(sensors: Sensors, horizon: Ticks, ending: Ending) {
+  schedule = model.deferred(sensors, horizon, ending)
+  end = schedule.shortfall?.due_by else horizon
+  expected = schedule.bookings.map(booking_of).filter(booking => booking.release.at < end)
+  for reach in 1..=sensors[sensors.size - 1].lifetime {
+    (outcome, bookings) = planned(sensors, horizon, roomy, ending, reach)
+    if schedule.shortfall is none {
+      expect (outcome is :planned(_)) == is_within_reach(schedule, sensors, reach)
+    }
+
+    if outcome is :overreached { continue }
+    if schedule.shortfall is some(short) { expect outcome == :missed(miss_of(short)) }
+    expect needed(bookings.filter(booking => booking.release.at < end), sensors, outcome)
+      == needed(expected, sensors, outcome)
+  }
+}
+
+test "a reach changes no release or miss, and fails only if it's too short" (seed: u64) {
+  for sensors in [random_sensors(seed, 8), model.sensors_with_choices(seed)] {
+    for ending in Ending.all { check_each_reach(sensors, 400, ending) }
+  }
+}
+
+test "with any reach, a window that's enough gives the same outcome as every larger one" {
+  (seed, ending) = (each(0..100), each(Ending.all))
+  sensors = random_sensors(u64(seed), 8)
+  for reach in [3, 6, 12, 24] {
+    outcomes = List.filled_by(30, window => planned(sensors, 300, window, ending, reach).0)
+    last = outcomes[outcomes.size - 1]
+    for outcome in outcomes[outcomes.count(outcome => outcome is :window_full)..] {
+      expect outcome == last or (outcome, last) is (:planned(_), :planned(_))
+    }
+  }
+}
+
+test "a miss isn't returned while an update that overreaches could cause an earlier one" {
+  // The fourth sensor misses at 101. But before that the last has no room, because the fifth's
+  // update that's due later takes its ticks.
+  sensors = sensors_of([(13, 2), (17, 4), (21, 3), (29, 3), (89, 7), (92, 2)])
+  expect planned(sensors, 1000, roomy).0 is :missed(Miss { rank: 5, due_by: 92, .. })
+  expect planned(sensors, 1000, each(0..40), :stops, 29).0 is :window_full | :overreached
 }

@@ -1,6 +1,6 @@
 // Plans with both methods, chooses between them, and replays the schedule to measure it.
 import ./conflict { Conflict, Observer, is_in_the_way }
-import ./deferral { Booking, Miss, Outcome, Planner, release_owns_its_tick, releases_of }
+import ./deferral { Booking, Miss, Outcome, Planner, full_reach, release_owns_its_tick, releases_of }
 import ./fixed_releases { FixedReleases }
 import ./fixed_runs { follows, has_needed_releases, is_ready_on_time, stays_fresh }
 import ./periods { Fit, is_right }
@@ -126,7 +126,7 @@ fn defer(problem: Problem) -> Deferred {
   match outcome {
     :planned(most_held) => :valid(run: run, most_held: most_held)
     :missed(miss) => :missed(explain_miss(problem, miss))
-    :window_full => :window_full
+    :window_full | :overreached => :window_full
   }
 }
 
@@ -147,7 +147,7 @@ fn run_deferred<E>(problem: Problem, on_finish: fn(Rank, Update) fails E) -> (Ou
   claim if succeeds and result.0 is :window_full { problem.window < problem.horizon }
 
   var run = Processor.new(problem.sensors)
-  var planner = Planner.new(problem.sensors, problem.horizon, problem.window, problem.ending)
+  var planner = Planner.new(problem.sensors, problem.horizon, problem.window, problem.ending, full_reach)
   var due = List<Booking>()
   loop {
     invariant is_planner_for(planner, problem) and run.is_for(problem.sensors)
@@ -247,7 +247,7 @@ fn explain_miss(problem: Problem, miss: Miss) -> Conflict {
   claim is_true_conflict(result, problem)
 
   var observer = Observer.new(problem.sensors, miss)
-  var planner = Planner.new(problem.sensors, problem.horizon, problem.window, problem.ending)
+  var planner = Planner.new(problem.sensors, problem.horizon, problem.window, problem.ending, full_reach)
   var outcome: Outcome? = none, due = List<Booking>()
   while outcome is none {
     invariant is_planner_for(planner, problem) and has_come_to(planner, outcome)

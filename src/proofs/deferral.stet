@@ -47,7 +47,7 @@ spec fn Planner.is_pending_right(self, rank: Int) -> Bool {
 }
 
 // The sensor's next update can't reach back past the next edge. Either there's nothing there for
-// it, or there's enough for it later.
+// it within its reach, or there's enough for it later.
 spec fn Planner.is_reserved(self, rank: Int) -> Bool {
   if not @has_rank(rank) { return false }
 
@@ -55,7 +55,7 @@ spec fn Planner.is_reserved(self, rank: Int) -> Bool {
   due_by = next.due_by else return true
   next_edge = @edges[rank + 1]
   next_edge < due_by
-    and (@free.timeline.is_held_for(rank - 1, next.earliest, next_edge)
+    and (@free.timeline.is_held_for(rank - 1, next.first_in_reach(@reach), next_edge)
       or (0 < next.earliest <= next_edge
         and @free.timeline.ticks_of(idle, next_edge, min(@edges[rank], due_by)) >= next.cost))
 }
@@ -90,15 +90,16 @@ spec fn Planner.is_room_for(self, rank: Int, room: Room) -> Bool {
   if not @has_rank(rank) { return false }
 
   (next, timeline) = (@pending[rank], @free.timeline)
+  from = next.first_in_reach(@reach)
   room.found <= next.cost
     and room.found == timeline.ticks_of(idle, room.start, room.until)
     and (if room.found == 0 {
       room.start == room.until
     } else {
-      next.earliest <= room.start < room.until and timeline.owner(room.start) == idle
+      from <= room.start < room.until and timeline.owner(room.start) == idle
     })
     and if room.found < next.cost {
-      every tick in max(next.earliest, @free.forgotten)..room.start { timeline.owner(tick) != idle }
+      every tick in max(from, @free.forgotten)..room.start { timeline.owner(tick) != idle }
     }
 }
 
@@ -109,16 +110,17 @@ proof fn room_is_beyond_next_edge(planner: Planner, rank: Rank, room: Room) {
 
   spec next = planner.pending[rank]
   spec timeline = planner.free.timeline
+  spec from = next.first_in_reach(planner.reach)
   claim room.start >= planner.edges[rank + 1]
   claim every tick in room.start..room.until {
     timeline.owner(tick) == idle or timeline.owner(tick) < rank
   }
 
-  claim if room.found < next.cost { timeline.is_held_for(rank - 1, next.earliest, room.start) }
+  claim if room.found < next.cost { timeline.is_held_for(rank - 1, from, room.start) }
   claim every tick in next.earliest..max_ticks { timeline.owner(tick) != rank }
 
   next_edge = planner.edges[rank + 1]
-  if not timeline.is_held_for(rank - 1, next.earliest, next_edge) {
+  if not timeline.is_held_for(rank - 1, from, next_edge) {
     reserved_until = min(planner.edges[rank], next.due_by else 0)
     split_ticks(timeline, idle, next_edge, reserved_until, room.until)
     if room.start < next_edge {
@@ -136,7 +138,7 @@ proof fn miss_is_true(planner: Planner, rank: Rank, room: Room) {
   spec next = planner.pending[rank]
   spec timeline = planner.free.timeline
 
-  require room.found < next.cost
+  require room.found < next.cost, next.lifetime <= planner.reach
 
   claim next.due_by == room.until
   claim room.found == timeline.ticks_left_for(rank, next.earliest, room.until)

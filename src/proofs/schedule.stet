@@ -19,6 +19,7 @@ spec fn has_come_to(planner: Planner, outcome: Outcome?) -> Bool {
         and planner.free.forgotten >= miss.due_by
     }
     :window_full => planner.window < planner.horizon
+    :overreached => planner.reach < full_reach
   }
 }
 
