@@ -1,6 +1,6 @@
 // The chosen schedule's updates, in order of release. One update can be preempted for most of a
 // run, so sorting the replay's would keep most of them. Instead, each finish is worked out ahead.
-import ./deferral { Booking, Planner, full_reach, is_rising, release_owns_its_tick, releases_of }
+import ./deferral { Booking, Planner, is_rising, release_owns_its_tick, releases_of }
 import ./fixed_releases { FixedReleases }
 import ./fixed_runs { is_released_alone, takes_its_whole_slot }
 import ./processor { Processor, Release, is_true_record, was_sampled_at }
@@ -36,7 +36,7 @@ pub fn each_update<E>(
   on_release: fn(Rank, Update) fails E,
 ) -> Listed {
   // `solve` claims these conditions of whatever it chooses.
-  claim if succeeds and choice is :deferred(run) and is_all_deferred(run, problem) {
+  claim if succeeds and choice is :deferred(run, _) and is_all_deferred(run, problem) {
     is_list_of(result, run)
   }
 
@@ -45,7 +45,7 @@ pub fn each_update<E>(
   }
 
   match choice {
-    :deferred(run) => each_deferred(problem, proof_only(run), on_release)
+    :deferred(run, reach) => each_deferred(problem, reach, proof_only(run), on_release)
     :fixed(run, slots) => each_fixed(problem, run, slots, on_release)
     :neither => proof_only([])
   }
@@ -53,12 +53,13 @@ pub fn each_update<E>(
 
 fn each_deferred<E>(
   problem: Problem,
+  reach: Ticks,
   run: ProofOnly<Processor>,
   on_release: fn(Rank, Update) fails E,
 ) -> Listed {
   claim if succeeds and is_all_deferred(run, problem) { is_list_of(result, run) }
 
-  var planner = Planner.new(problem.sensors, problem.horizon, problem.window, problem.ending, full_reach)
+  var planner = Planner.new(problem.sensors, problem.horizon, problem.window, problem.ending, reach)
   var due = List<Booking>(), listed: Listed = proof_only([])
   loop {
     invariant is_planner_for(planner, problem) and releases_of(listed) == planner.handed_out

@@ -10,7 +10,7 @@ import ./timetable { Slot }
 // The verdict and its measurements come first, and then what became of each method.
 pub fn text(problem: Problem, solution: Solution) -> Text {
   verdict = match solution.choice {
-    :deferred(run) => measurements(problem, "deferred updates", run, none)
+    :deferred(run, _) => measurements(problem, "deferred updates", run, none)
     :fixed(run, slots) => measurements(problem, "fixed periods", run, slots)
     :neither => "No valid schedule was found.\n"
   }
@@ -59,7 +59,7 @@ fn measurements(problem: Problem, method: Str, run: Processor, slots: [Slot]?) -
 
 fn deferral_outcome(problem: Problem, deferred: Deferred) -> Text {
   match deferred {
-    :valid(run, most_held) => {
+    :valid(run, most_held, _) => {
       leaves = "Deferring leaves {share(run.free_share(), problem.ending)}"
       match problem.ending {
         :stops => "{leaves}, and holds at most {counted(most_held, "booking")} at once.\n"

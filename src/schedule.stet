@@ -1,6 +1,8 @@
 // Plans with both methods, chooses between them, and replays the schedule to measure it.
 import ./conflict { Conflict, Observer, is_in_the_way }
-import ./deferral { Booking, Miss, Outcome, Planner, full_reach, release_owns_its_tick, releases_of }
+import ./deferral {
+  Booking, Miss, Outcome, Planner, full_reach, release_owns_its_tick, releases_of,
+}
 import ./fixed_releases { FixedReleases }
 import ./fixed_runs { follows, has_needed_releases, is_ready_on_time, stays_fresh }
 import ./periods { Fit, is_right }
@@ -12,7 +14,8 @@ import ./readings { Update, is_kept_fresh }
 import ./rounds { Ending, Share }
 import ./rules { has_run, is_deferred, next_due, under_way_at }
 import ./sensors {
-  Rank, Sensor, Sensors, Ticks, Time, is_ranked, longest_lifetime, max_ticks, update_rate,
+  Rank, Sensor, Sensors, Ticks, Time, greatest_cost, is_ranked, longest_lifetime, max_ticks,
+  update_rate,
 }
 import ./timeline { Timeline, idle, all_ticks, same_ticks, split_ticks }
 import ./timetable { Slot, is_timetable, needed_ticks, run_length }
@@ -23,10 +26,17 @@ part proofs/schedule
 pub data Problem { sensors: Sensors, horizon: Ticks, window: Size, ending: Ending = :stops }
   where longest_lifetime(sensors) <= horizon and is_ranked(sensors)
 
-// What came of deferring. A valid schedule comes with the processor that ran it.
-pub type Deferred = valid(run: Processor, most_held: Size) | missed(Conflict) | window_full
+// What came of deferring. A valid schedule comes with the processor that ran it, and the reach
+// to plan it again with.
+pub type Deferred =
+  | valid(run: Processor, most_held: Size, reach: Ticks)
+  | missed(Conflict)
+  | window_full
 
-pub type Choice = deferred(Processor) | fixed(run: Processor, slots: List<Slot>) | neither
+pub type Choice =
+  | deferred(run: Processor, reach: Ticks)
+  | fixed(run: Processor, slots: List<Slot>)
+  | neither
 
 // The choice, and what each method came to.
 pub data Solution { choice: Choice, deferred: Deferred, fit: Fit }
@@ -50,15 +60,15 @@ pub fn solve(problem: Problem) -> Solution {
   }
 
   // Only a round of fixed periods has a length of its own.
-  claim if result.choice is :deferred(run) { run.now == problem.horizon }
-  claim if result.deferred is :valid(run, _) { run.now == problem.horizon }
+  claim if result.choice is :deferred(run, _) { run.now == problem.horizon }
+  claim if result.deferred is :valid(run, _, _) { run.now == problem.horizon }
   claim if result.choice is :fixed(run, slots) {
     run.now == run_length(slots, problem.horizon, problem.ending)
   }
 
   // In the replay of a deferred schedule, every update is as late as the more urgent ones allow.
-  claim if result.deferred is :valid(run, _) { is_all_deferred(run, problem) }
-  claim if result.choice is :deferred(run) { is_all_deferred(run, problem) }
+  claim if result.deferred is :valid(run, _, _) { is_all_deferred(run, problem) }
+  claim if result.choice is :deferred(run, _) { is_all_deferred(run, problem) }
 
   // Deferring gives up only if an update really has no room, or the window could be too short.
   claim if result.deferred is :missed(found) { is_true_conflict(found, problem) }
@@ -69,7 +79,7 @@ pub fn solve(problem: Problem) -> Solution {
   claim if result.choice is :fixed(run, slots) { is_fixed_run(run, slots, problem) }
 
   // If a method worked, there's a schedule, and at least as great a share of it is free.
-  claim if result.deferred is :valid(other, _) {
+  claim if result.deferred is :valid(other, _, _) {
     result.choice.run() is some(run) and run.free_ticks * other.now >= other.free_ticks * run.now
   }
 
@@ -78,7 +88,7 @@ pub fn solve(problem: Problem) -> Solution {
   }
 
   // A tie goes to deferring.
-  claim if result.deferred is :valid(other, _) and result.choice is :fixed(run, _) {
+  claim if result.deferred is :valid(other, _, _) and result.choice is :fixed(run, _) {
     run.free_ticks * other.now > other.free_ticks * run.now
   }
 
@@ -89,7 +99,12 @@ pub fn solve(problem: Problem) -> Solution {
     return Solution { choice: :fixed(run: run, slots: slots), deferred, fit }
   }
 
-  choice: Choice = if deferred is :valid(run, _) { :deferred(run) } else { :neither }
+  choice: Choice = if deferred is :valid(run, _, reach) {
+    :deferred(run: run, reach: reach)
+  } else {
+    :neither
+  }
+
   Solution { choice, deferred, fit }
 }
 
@@ -97,7 +112,7 @@ pub fn solve(problem: Problem) -> Solution {
 // this runs the schedule again.
 pub fn each_update<E>(problem: Problem, choice: Choice, on_finish: fn(Rank, Update) fails E) {
   match choice {
-    :deferred(_) => _ = run_deferred(problem, on_finish)
+    :deferred(_, reach) => _ = run_deferred(problem, reach, on_finish)
     :fixed(_, slots) => _ = run_fixed(problem, slots, on_finish)
     :neither => {}
   }
@@ -105,53 +120,97 @@ pub fn each_update<E>(problem: Problem, choice: Choice, on_finish: fn(Rank, Upda
 
 pub fn Choice.run(self) -> read Processor? {
   match self {
-    :deferred(run) | :fixed(run, _) => run
+    :deferred(run, _) | :fixed(run, _) => run
     :neither => none
   }
 }
 
 fn Deferred.leaves_at_least(self, free: Share) -> Bool {
-  self is :valid(run, _) and run.free_share().is_at_least(free)
+  self is :valid(run, _, _) and run.free_share().is_at_least(free)
 }
 
+// Any reach that doesn't fail gives the same releases or miss. The order of trying them never
+// depends on the window, so if one window is enough, a larger one is too.
 fn defer(problem: Problem) -> Deferred {
-  claim if result is :valid(run, _) {
-    is_complete(run, problem, problem.horizon) and is_all_deferred(run, problem)
+  claim is_true_of(result, problem)
+
+  longest = longest_lifetime(problem.sensors)
+  likely = likely_reach(problem)
+  if likely < longest and defer_with(problem, likely) is some(found) and found is not :window_full {
+    return found
   }
 
-  claim if result is :missed(found) { is_true_conflict(found, problem) }
-  claim if result is :window_full { problem.window < problem.horizon }
+  if defer_with(problem, full_reach) is some(found) and found is not :window_full { return found }
 
-  (outcome, run) = try_deferring(problem)
+  // The window is tight, so look for the shortest reach that will do.
+  var reach: Int = greatest_cost(problem.sensors)
+  while reach < longest {
+    if defer_with(problem, reach) is some(found) { return found }
+    reach *= 2
+  }
+
+  :window_full
+}
+
+// Long enough that planning seldom has to start again. It allows for a pile of costly updates, for
+// a few updates of each sensor, and for a round's last updates, which all fall due together.
+fn likely_reach(problem: Problem) -> Ticks {
+  sensors = problem.sensors
+  var reach = 64.0 * F64(greatest_cost(sensors)) + 4.0 * F64(sensors.size) / update_rate(sensors)
+  if problem.ending is :repeats { reach += sensors.sum(sensor => F64(sensor.cost)) }
+  reach.to_int_clamped(1, max_ticks)
+}
+
+// Returns none if the reach is too short.
+fn defer_with(problem: Problem, reach: Ticks) -> Deferred? {
+  claim if result is some(found) { is_true_of(found, problem) } else { reach < full_reach }
+
+  (outcome, run) = try_deferring(problem, reach)
   match outcome {
-    :planned(most_held) => :valid(run: run, most_held: most_held)
-    :missed(miss) => :missed(explain_miss(problem, miss))
-    :window_full | :overreached => :window_full
+    :planned(most_held) => :valid(run: run, most_held: most_held, reach: reach)
+    :missed(miss) => :missed(explain_miss(problem, reach, miss))
+    :window_full => :window_full
+    :overreached => none
   }
 }
 
-// Deferring always comes to an answer, and its schedule never fails the replay. These claims can't
+spec fn is_true_of(deferred: Deferred, problem: Problem) -> Bool {
+  match deferred {
+    :valid(run, _, _) =>
+      is_complete(run, problem, problem.horizon) and is_all_deferred(run, problem)
+    :missed(found) => is_true_conflict(found, problem)
+    :window_full => problem.window < problem.horizon
+  }
+}
+
+// Planning always comes to an end, and its schedule never fails the replay. These claims can't
 // go on `run_deferred`, where they'd have to hold of printing a list too.
-fn try_deferring(problem: Problem) -> (Outcome, Processor) {
+fn try_deferring(problem: Problem, reach: Ticks) -> (Outcome, Processor) {
   claim never panics
   claim terminates
 
-  run_deferred(problem, (_, _) => {})
+  run_deferred(problem, reach, (_, _) => {})
 }
 
-fn run_deferred<E>(problem: Problem, on_finish: fn(Rank, Update) fails E) -> (Outcome, Processor) {
+fn run_deferred<E>(
+  problem: Problem,
+  reach: Ticks,
+  on_finish: fn(Rank, Update) fails E,
+) -> (Outcome, Processor) {
   claim if succeeds and result is (:planned(_), run) {
     is_complete(run, problem, problem.horizon) and is_all_deferred(run, problem)
   }
 
   claim if succeeds and result.0 is :window_full { problem.window < problem.horizon }
+  claim if succeeds and result.0 is :overreached { reach < full_reach }
 
   var run = Processor.new(problem.sensors)
-  var planner = Planner.new(problem.sensors, problem.horizon, problem.window, problem.ending, full_reach)
+  var planner = Planner.new(problem.sensors, problem.horizon, problem.window, problem.ending, reach)
   var due = List<Booking>()
   loop {
     invariant is_planner_for(planner, problem) and run.is_for(problem.sensors)
     invariant run.releases == planner.handed_out and is_at_last_release(run)
+    invariant planner.reach == reach
     decreases max_ticks - planner.edge
 
     progress = planner.advance(edit due)
@@ -243,11 +302,11 @@ fn run_fixed<E>(problem: Problem, slots: [Slot], on_finish: fn(Rank, Update) fai
   checked(run, problem, length)
 }
 
-fn explain_miss(problem: Problem, miss: Miss) -> Conflict {
+fn explain_miss(problem: Problem, reach: Ticks, miss: Miss) -> Conflict {
   claim is_true_conflict(result, problem)
 
   var observer = Observer.new(problem.sensors, miss)
-  var planner = Planner.new(problem.sensors, problem.horizon, problem.window, problem.ending, full_reach)
+  var planner = Planner.new(problem.sensors, problem.horizon, problem.window, problem.ending, reach)
   var outcome: Outcome? = none, due = List<Booking>()
   while outcome is none {
     invariant is_planner_for(planner, problem) and has_come_to(planner, outcome)

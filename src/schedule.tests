@@ -19,7 +19,7 @@ fn check_against_model(problem: Problem) -> Bool {
   expected = model.deferred(problem.sensors, problem.horizon, problem.ending)
 
   var updates = List<model.Booking>()
-  _ = run_deferred(problem, (rank, update) => {
+  _ = run_deferred(problem, full_reach, (rank, update) => {
     updates.push(model.Booking { rank, release: update.sampled_at, finish: update.finished_at })
   })
 
@@ -32,7 +32,7 @@ fn check_against_model(problem: Problem) -> Bool {
     expect found.competitors.map(c => (Int(c.rank), c.updates, Int(c.first_release), Int(c.ticks)))
       == expected.competitors(short)
   } else {
-    :valid(run, _) = deferred else panic("expected a valid schedule")
+    :valid(run, _, _) = deferred else panic("expected a valid schedule")
     expect updates == expected.bookings.sorted_by(booking => booking.finish)
     expect run.free_ticks == expected.owners.count(owner => owner is none)
     for rank, reading in run.readings {
@@ -42,7 +42,7 @@ fn check_against_model(problem: Problem) -> Bool {
     if problem.ending is :repeats { check_three_rounds(problem.sensors, expected, run) }
   }
 
-  deferred is :valid(_, _)
+  deferred is :valid(_, _, _)
 }
 
 test "the measurements and the competitors are the model's" {
@@ -91,7 +91,7 @@ test "and for a round of hundreds of sensors" {
 
 fn method_for(pairs: [(Int, Int)]) -> Str {
   match solve(Problem { sensors: model.sensors_of(pairs), horizon: 3000, window: 1000 }).choice {
-    :deferred(_) => "deferred"
+    :deferred(_, _) => "deferred"
     :fixed(_, _) => "fixed"
     :neither => "neither"
   }
@@ -111,7 +111,7 @@ test "whatever is chosen passes its replay" (seed: u64, extra_ticks: u8, window:
   problem = Problem { sensors, horizon: longest_lifetime(sensors) + 8 * Int(extra_ticks), window }
   solution = solve(problem)
   expect (solution.choice is :neither)
-    == (solution.deferred is not :valid(_, _) and solution.fit is :no_room(_))
+    == (solution.deferred is not :valid(_, _, _) and solution.fit is :no_room(_))
 }
 
 test "fixed periods for hundreds of sensors last far beyond the run that chose them" {
@@ -178,7 +178,7 @@ test "so is the round for new sensors" (seed: u64, extra_ticks: u8) {
 // none if the fast ones leave under a twentieth.
 fn with_slow_sensors(seed: u64) -> Sensors? {
   fast = random_sensors(seed, 4)
-  :valid(run, _) = defer(Problem { sensors: fast, horizon: 3000, window: 3000 }) else return none
+  :valid(run, _, _) = defer(Problem { sensors: fast, horizon: 3000, window: 3000 }) else return none
   if run.free_ticks < 150 { return none }
 
   cost = 4 + Int(seed % 5)
@@ -209,8 +209,49 @@ test "a window of a few busy stretches is enough, however many slow sensors ther
   }
 
   roomy = solve(problem)
-  :deferred(expected) = roomy.choice else return
+  :deferred(expected, _) = roomy.choice else return
   window = 3 * busiest_stretch(problem, roomy.choice)
-  expect defer(Problem { ..problem, window }) is :valid(run, _)
+  expect defer(Problem { ..problem, window }) is :valid(run, _, _)
     and run.free_ticks == expected.free_ticks
+}
+
+// What deferring came to, without the count of bookings held or the reach.
+fn gist(problem: Problem) -> (List<(Rank, Update)>, Conflict?)? {
+  var updates = List<(Rank, Update)>()
+  match defer(problem) {
+    :valid(run, _, reach) => {
+      each_update(problem, :deferred(run: run, reach: reach), (rank, update) => {
+        updates.push((rank, update))
+      })
+
+      (updates, none)
+    }
+    :missed(found) => (updates, found)
+    :window_full => none
+  }
+}
+
+test "a window that's enough gives what every larger one does, whichever reach it takes" (
+  seed: u64,
+) {
+  sensors = model.sensors_with_choices(seed)
+  for ending in Ending.all {
+    roomy = gist(Problem { sensors, horizon: 600, window: 600, ending })
+    var was_enough = false
+    for window in 0..50 {
+      problem = Problem { sensors, horizon: 600, window, ending }
+      was_enough = was_enough or defer_with(problem, full_reach) is not some(:window_full)
+      found = gist(problem)
+      if was_enough or found is not none { expect found == roomy }
+      was_enough = found is not none
+    }
+  }
+}
+
+test "a miss among the fast sensors needs no more window for each slow one" {
+  // These alone need a window of 15.
+  fast = [(8, 1), (101, 13), (107, 9), (115, 28)]
+  slow = List.filled_by(each(0, 10, 50, 200), i => (400 + 30 * i, 2))
+  problem = Problem { sensors: model.sensors_of(fast + slow), horizon: 100_000, window: 45 }
+  expect defer(problem) is :missed(found) and (found.rank, found.from, found.until) == (3, 733, 790)
 }

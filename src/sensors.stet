@@ -118,6 +118,10 @@ pub fn longest_lifetime(sensors: Sensors) -> Ticks {
   sensors.map(sensor => sensor.lifetime).max() else panic("there's always a sensor")
 }
 
+pub fn greatest_cost(sensors: Sensors) -> Ticks {
+  sensors.map(sensor => sensor.cost).max() else panic("there's always a sensor")
+}
+
 // The updates per tick if each took no time. Real schedules have up to about twice as many.
 pub fn update_rate(sensors: [Sensor]) -> F64 {
   var rate = 0.0
