@@ -27,6 +27,8 @@ None.
     one of those that are tried.
 14. The limit on a larger search never leaves out a timetable in which each sensor after the first
     takes its longest period.
+15. Slow sensors that fall due far apart don't each use up more of the window.
+16. A window's size changes no deferred release or miss. If one is enough, so is every larger one.
 
 ## Other rules
 ### Settled by the owner
@@ -75,8 +77,8 @@ None.
 - A sample that's in use when the run ends counts toward the greatest age.
 - Of several misses, the one whose span ends first is reported, and then the most urgent.
 - The planner books ahead in batches, so the bookings that it held are no minimum: a smaller
-  `--window` may do. If a window is enough, so is every larger one, and its size never changes a
-  deferred release.
+  `--window` may do. Deferring outgrows a window only after it has planned again with less held
+  back, so a tight window can take several runs' time.
 - Of the timetables that are tried, the one with the most free time is kept. If none fits, the one
   that places the most sensors is reported, whatever time it leaves. Either way, a tie goes to the
   longest first period, then the longest second, and so on.

@@ -63,9 +63,10 @@ a controller that keeps going has less, by an update or two of each sensor. Fixe
 every tick can still show a few as left.
 
 **Leave the window some room.** It has to hold all the updates that may preempt a long one, and
-those of sensors that fall due together, as a round's last updates do. One that's only just enough
-gives the same schedule, but can take minutes in place of seconds. If a run is slow, double
-`--window`.
+those of sensors that fall due together, as a round's last updates do. Slow sensors that fall due far
+apart don't add up: a window of a few times the updates in the longest stretch without a free tick
+will usually do. One that's only just enough gives the same schedule, but can take minutes in place
+of seconds. If a run is slow, double `--window`.
 
 ## A table that repeats for ever
 With `--repeat`, the schedule is one round, and every update finishes within it. Updates are counted
@@ -116,7 +117,9 @@ A shorter lifetime is more urgent, and preempts a longer one. A sensor is sample
 released, and the sample is shared when the update finishes.
 
 - **Deferring** (src/deferral.stet) gives each update the last ticks before the previous sample
-  expires, or the round ends, that more urgent updates haven't taken.
+  expires, or the round ends, that more urgent updates haven't taken. To keep the window short, it
+  counts on a slow sensor's update being released within some *reach* of when it's due. It checks
+  that for each update, and starts again with another reach if it was wrong or the window overfills.
 - **Fixed periods** (src/periods.stet) are multiples of each other, so updates never drift together.
 - **A replay** (src/processor.stet) runs the chosen releases, and measures what the report shows.
 - **`--by-release`** (src/by_release.stet) works out each finish ahead, so it holds back no lines.
@@ -150,19 +153,21 @@ releases for any number of whole rounds, up to the 10^18 ticks that it can count
 - In the replay, each first update is as early as the more urgent updates allow, and each later one
   is as late. Released a tick later, it couldn't finish before the previous sample expired or the
   round ended.
-- Planning and replaying always end, without a crash. They give a schedule that passes the replay, a
-  miss (an update with no release) or a full window.
+- With any reach, planning and replaying end, without a crash. They give a schedule that passes the
+  replay, a miss (an update with no release) or a full window, or find that the reach is too short.
 - A miss is real: in the update's span, the more urgent updates leave fewer ticks than it costs. The
   span runs from the previous update's finish to the expiry. For a round's last update, it ends with
   the round, and begins no sooner than a release that would last long enough.
-- No other miss's span ends earlier.
+- In that plan, no other miss's span ends earlier. That the updates which weren't planned yet
+  couldn't cause one is only tested.
 - Each competing sensor's updates, first release and ticks are right, even if an update was released
   before the span. Together they account for every tick of the span that isn't left.
 - However long the run or round, the planner holds no more bookings than the window allows, and at
   most one more stretch of free time than it has bookings. So does the one copy that it keeps to
   undo a step.
-- It gives up only when looking one more tick ahead would overfill the window, and it takes no
-  further step once it knows the earliest miss.
+- It calls the window full only when looking one more tick ahead would overfill it. It plans on past
+  the earliest miss only if its reach is shorter than the run so far, and then only until it has
+  counted enough free ticks.
 
 **Proved of fixed periods:**
 - Periods that fit keep every reading fresh in a run of any length, and not just the one that was
@@ -191,10 +196,11 @@ competitors are found by planning again, and the program stops, as a bug, unless
 miss. `--by-release` plans again too, and stops as a bug unless that reaches the end of the run.
 
 **Only tested,** mostly against a model that goes a tick at a time, on up to 400 sensors:
-- That a modest window is enough, that every larger one is too, and that its size changes no
-  release. The proofs would allow a planner that looked further ahead than it had to.
-- That choosing fixed periods and finding a miss's competitors never crash, and that those and the
-  replay of fixed periods come to an end.
+- That a modest window is enough, however many slow sensors there are, that every larger one is too,
+  and that its size changes no release or miss. The proofs would allow a planner that looked further
+  ahead than it had to.
+- That choosing a reach or fixed periods and finding a miss's competitors never crash, and that those
+  and the replay of fixed periods come to an end.
 - That `--by-release` never crashes, and comes to an end.
 - The report's count of the most bookings held, and the step that hands it each proved greatest age.
 - Reading the input, the order among equal lifetimes, the report, `--list`, the text of each line

@@ -1,4 +1,6 @@
 # Reviews
+Bugs 1 and 2 have since been fixed, and a comment that goes on after a form feed is now refused. The
+owner has kept the other limits, which README.md gives.
 
 ## 2027-01-09, of faebba6
 One bug: it can find no schedule where fixed periods fit. No schedule that it called valid was wrong.
