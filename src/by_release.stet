@@ -10,7 +10,7 @@ import ./rules { is_deferred, next_due }
 import ./schedule { Choice, Problem, is_all_deferred, is_fixed_run, is_planner_for }
 import ./sensors { Rank, Sensor, Ticks, Time, max_ticks }
 import ./timeline { Timeline, no_ticks, split_ticks }
-import ./timetable { Slot, a_period_apart }
+import ./timetable { Slot }
 
 part proofs/by_release
 

@@ -143,7 +143,6 @@ pub proof fn takes_its_whole_slot(
   (at, finish, urgent) = (update.sampled_at, update.finished_at, slots[..rank])
   end = at + slots[rank].length()
   prove is_true_record(run.readings[rank], rank, run.timeline, run.now)
-  prove run.releases.has(Release { at, rank })
   finishes_in_its_slot(run, slots, sensors, rank)
 
   // Whatever preempts it comes before its next update, and has no longer a lifetime. So if the run

@@ -210,7 +210,6 @@ fn run_deferred<E>(
   loop {
     invariant is_planner_for(planner, problem) and run.is_for(problem.sensors)
     invariant run.releases == planner.handed_out and is_at_last_release(run)
-    invariant planner.reach == reach
     decreases max_ticks - planner.edge
 
     progress = planner.advance(edit due)

@@ -19,10 +19,8 @@ proof fn is_whole(listed: [Booking], run: Processor) {
   prove every booking: Booking {
     if has_finished(run, booking) { listed.has(booking) }
   } by {
-    rank = booking.release.rank
     if has_finished(run, booking) {
       twin = listed.first_where(each => each.release == booking.release) else never
-      prove is_true_record(run.readings[rank], rank, run.timeline, run.now)
       prove has_finished(run, twin)
     }
   }
@@ -47,17 +45,13 @@ proof fn comes_next(
   last = reading.latest else never
   if last.sampled_at != at and reading.previous is some(previous) and previous.sampled_at != at {
     later = Release { at: last.sampled_at, rank }
-    prove is_true_record(reading, rank, run.timeline, run.now)
     prove run.releases.has(Release { at: previous.sampled_at, rank }) and run.releases.has(later)
     prove at < previous.sampled_at < last.sampled_at
-    a_period_apart(at, previous.sampled_at, slots[rank].period)
-    a_period_apart(previous.sampled_at, last.sampled_at, slots[rank].period)
     takes_its_whole_slot(run, slots, problem.sensors, problem.ending, rank, update, later)
   }
 
   prove next.update() == update
   if listed.last() is some(previous) {
-    prove was_sampled_at(run.readings[previous.release.rank], previous.release.at)
     is_released_alone(slots, problem.sensors, previous.release, next.release)
     prove previous.release.at < at
   }

@@ -116,13 +116,10 @@ proof fn has_same_ticks(urgent: [Slot], sensor: Sensor, a: Slot, b: Slot) {
 
   free_tick_counts(urgent, a.offset, b.offset)
   free_tick_counts(urgent, b.offset, a.offset)
-  prove a.offset == b.offset
   split_free(urgent, 0, a.offset, a.finish)
   split_free(urgent, 0, b.offset, b.finish)
   free_tick_counts(urgent, a.finish - 1, b.finish)
   free_tick_counts(urgent, b.finish - 1, a.finish)
-  free_tick_counts(urgent, a.finish - 1, b.finish - 1)
-  free_tick_counts(urgent, b.finish - 1, a.finish - 1)
 }
 
 proof fn next_shorter_period(slots: [Slot], sensors: [Sensor], rank: Int) {
@@ -152,31 +149,11 @@ proof fn differs_in_period(a: [Slot], b: [Slot], sensors: [Sensor]) {
   }
 
   if first_difference(a, b) is some(rank) {
-    prove a[..rank] == b[..rank]
     has_same_ticks(a[..rank], sensors[rank], a[rank], b[rank])
   }
 }
 
-// The better of two is no worse than whatever either of them beats.
-proof fn better_is_no_worse(
-  best: Fit,
-  next: Fit,
-  other: [Slot],
-  sensors: [Sensor],
-  horizon: Ticks,
-  ending: Ending,
-) {
-  require is_right(next, sensors, horizon, ending)
-  require best is :fits(_, _) or best.slots().size < sensors.size
-  claim if next.is_better_than(best) {
-    if is_no_worse(best, other, sensors, horizon, ending) {
-      is_no_worse(next, other, sensors, horizon, ending)
-    }
-  } else if is_no_worse(next, other, sensors, horizon, ending) and leads(best.slots(), other) {
-    is_no_worse(best, other, sensors, horizon, ending)
-  }
-}
-
+// The one that's kept is no worse than whatever either of them beats.
 proof fn either_is_no_worse(
   best: Fit,
   next: Fit,
@@ -195,9 +172,6 @@ proof fn either_is_no_worse(
           and other.first()?.period == next.base()) {
       is_no_worse(kept, other, sensors, horizon, ending)
     }
-  } by {
-    if other.first()?.period == next.base() { prove leads(best.slots(), other) }
-    better_is_no_worse(best, next, other, sensors, horizon, ending)
   }
 }
 
@@ -219,11 +193,8 @@ proof fn completion_is_first(
   claim comes_after(other, slots) or is_no_worse(fit, other, sensors, horizon, ending)
 
   differs_in_period(slots, other, sensors)
-  if first_difference(slots, other) is some(rank) {
-    if rank < start.size { prove first_difference(start, other) == rank }
-  } else if other.size >= slots.size {
+  if first_difference(slots, other) is none and other.size >= slots.size {
     prove other[..slots.size] == slots
-    prove other == slots
   }
 }
 
@@ -257,12 +228,9 @@ proof fn nothing_is_between(slots: [Slot], start: [Slot], other: [Slot], sensors
   claim leads(start, other)
 
   differs_in_period(slots, other, sensors)
-  differs_in_period(start, other, sensors)
-  rank = first_difference(slots, other) else never
-  prove rank < start.size
-  if first_difference(start, other) is some(at) { prove at == rank }
 }
 
+// What comes after the next timetable came after the previous one too.
 proof fn order_is_kept(
   before: [Slot],
   start: [Slot],
@@ -273,17 +241,6 @@ proof fn order_is_kept(
   require is_next_start(start, before, sensors), is_completion(slots, start, sensors)
   require comes_after(other, slots)
   claim comes_after(other, before)
-
-  rank = first_difference(slots, other) else never
-  at = min(rank, start.size - 1)
-  prove every i in 0..at {
-    before[i] == start[i] and start[i] == slots[i] and slots[i] == other[i]
-  }
-
-  prove slots[at] == start[at] and slots[at].period >= other[at].period
-  prove if at < start.size - 1 { before[at] == start[at] }
-  prove before[at].period > other[at].period
-  prove first_difference(before, other) == at
 }
 
 proof fn next_try_is_done(
@@ -304,14 +261,11 @@ proof fn next_try_is_done(
 
   claim has_tried_as_far_as(slots, kept, sensors, horizon, ending)
 
-  prove slots[0] == before[0]
   prove every other: List<Slot> {
     if begins_with(other, slots[0], sensors) {
       is_settled(other, slots, kept, sensors, horizon, ending)
     }
   } by {
-    prove is_settled(other, before, best, sensors, horizon, ending)
-    better_is_no_worse(best, next, other, sensors, horizon, ending)
     if comes_after(other, slots) { order_is_kept(before, start, slots, other, sensors) }
     if comes_after(other, before) {
       nothing_is_between(before, start, other, sensors)
@@ -324,7 +278,5 @@ proof fn last_try_is_done(slots: [Slot], first: Slot, sensors: [Sensor]) {
   require begins_with(slots, first, sensors), has_shortest_periods(slots, sensors, 1)
   claim every other: List<Slot> {
     if begins_with(other, first, sensors) { not comes_after(other, slots) }
-  } by {
-    differs_in_period(slots, other, sensors)
   }
 }
