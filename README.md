@@ -66,7 +66,8 @@ every tick can still show a few as left.
 those of sensors that fall due together, as a round's last updates do. Slow sensors that fall due far
 apart don't add up: a window of a few times the updates in the longest stretch without a free tick
 will usually do. One that's only just enough gives the same schedule, but can take minutes in place
-of seconds. If a run is slow, double `--window`.
+of seconds. If a run is slow, double `--window`. For example, `a 3 1`, `b 400000 65400` takes over a
+minute, and 3 seconds with `--window 131072`.
 
 ## A table that repeats for ever
 With `--repeat`, the schedule is one round, and every update finishes within it. Updates are counted
@@ -216,7 +217,8 @@ update that's preempted sixty million times under fixed periods.
   it, such as 60, although periods of 4, 15 and 20 would hold for ever.
 - **The shortest period is over half of the longest that the most urgent sensor allows.** At most 256
   are tried, evenly spaced, so with lifetimes above about 500 ticks some are skipped. A very heavy
-  load can then fit in milliseconds and not in microseconds.
+  load can then fit in milliseconds and not in microseconds: `a 9 2`, `b 10 4` has a schedule, and
+  `a 9000 2000`, `b 10000 4000` has none.
 - **With up to 8 sensors and lifetimes up to 250, every such timetable is tried.**
 - **A larger input has a limit.** Each shortest period first gets the timetable in which every later
   sensor takes its longest period. Then 4,000,000 ÷ the number of sensors more are tried, shared
