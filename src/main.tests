@@ -1,5 +1,5 @@
 // These tests run the real main on a simulated machine.
-import server/scenarios { CommandResult, run_command, start_command }
+import server/scenarios { CommandResult, run_command, start_command, write_file }
 
 fn with_tool(scene: fn()) {
   files = [("lab", "# name lifetime cost\nhood 5 1\nduct 10 2\nroom 20 2\n")]
@@ -718,5 +718,139 @@ test "hundreds of them fit in the default window" with scenarios {
       Fixed periods find no release for room.
 
       """)
+  })
+}
+
+test "reports a file's sensors in order of urgency" with scenarios {
+  output = """
+    Valid for 40 ticks, with deferred updates.
+
+    sensor  lifetime  cost  updates  greatest age
+    hood           7     1        7             7
+    duct          12     2        4            12
+    room          25     3        2            25
+
+    Every reading has its first sample by tick 6.
+    Left for other work: 19 ticks (47.50%).
+
+    Deferring leaves 19 ticks (47.50%), and holds at most 13 bookings at once.
+    Fixed periods leave 18 ticks (45.00%).
+
+    """
+
+  with_tool(() => {
+    write_file("unsorted", "room 25 3\nhood 7 1\nduct 12 2\n")
+    expect run_command("unsorted --ticks 40") == CommandResult { stdout: output }
+  })
+}
+
+test "lists sensors that tie by cost and then as given, whatever their line ends" with scenarios {
+  output = """
+    hood 0 1
+    costly 1 4
+    z 4 5
+    hood 5 6
+    a 6 7
+    hood 10 11
+    costly 9 13
+    z 14 15
+    hood 15 16
+    a 16 17
+    costly 17 20
+    hood 20 21
+
+    """
+
+  input = "\u{feff}# ties\r\nz 12 1\ra\t12 1 # as listed\r\n\r\ncostly 12 3\nhood 6 1"
+  with_tool(() => {
+    expect run_command("- --ticks 24 --list", input: input) == CommandResult { stdout: output }
+  })
+}
+
+test "long lifetimes get fixed periods that are below their longest" with scenarios {
+  output = """
+    Valid for 1000100 ticks, with fixed periods.
+
+    sensor  lifetime  cost  updates  greatest age  offset  period
+    fast         100     5    10528           100       0      95
+    b          10000     1      103          9786       5    9785
+    c          10001   200      103          9995       6    9785
+
+    Every reading has its first sample by tick 216.
+    Left for other work: 926757 ticks (92.66%).
+
+    Deferring outgrows the window of 0 bookings.
+    Fixed periods leave 926757 ticks (92.66%).
+
+    """
+
+  input = "fast 100 5\nb 10000 1\nc 10001 200\n"
+  with_tool(() => {
+    expect run_command("--window 0", input: input) == CommandResult { stdout: output }
+  })
+}
+
+test "a first update's miss names every sensor that took its ticks" with scenarios {
+  output = """
+    No valid schedule was found.
+
+    Deferring finds no release for stack.
+    Its first update needs 8 ticks between 0 and 141, and can have only 7.
+
+    competing sensor  updates  first released  ticks taken
+    hood                    8               0           15
+    duct                    7               2           21
+    room                    9               5           54
+    damper                  7              11           35
+    filter                  2              16            9
+
+    Fixed periods find no release for stack.
+
+    """
+
+  input = "damper 30 5\nduct 23 3\nroom 24 6\nhood 22 2\nfilter 138 8\nstack 141 8\n"
+  with_tool(() => {
+    expect run_command("--ticks 1000 --window 20", input: input)
+      == CommandResult { exit_code: 1, stdout: output }
+  })
+}
+
+test "a cost above its lifetime is a first update's miss" with scenarios {
+  output = """
+    No valid schedule was found.
+
+    Deferring finds no release for hood.
+    Its first update needs 4 ticks between 0 and 3, and can have only 3.
+    No other update is in its way.
+
+    Fixed periods find no release for hood.
+
+    """
+
+  input = "hood 3 4\nduct 20 2\n"
+  with_tool(() => {
+    expect run_command("", input: input) == CommandResult { exit_code: 1, stdout: output }
+  })
+}
+
+test "a run that's too short for a sensor isn't listed" with scenarios {
+  with_tool(() => {
+    expect run_command("--ticks 19 --list", input: "hood 5 1\nroom 20 2\n")
+      == refused("--ticks is below the longest lifetime, 20")
+  })
+}
+
+test "a name that only looks like an earlier one is refused with its line" with scenarios {
+  with_tool(() => {
+    expect run_command("", input: "düse 20 3\nDüse 20 3\ndu\u{308}s\u{200b}e 30 3\n")
+      == refused("line 3: an earlier sensor has the same name")
+  })
+}
+
+test "only white space may follow a vertical tab in a comment" with scenarios {
+  rest = each("# spare", "\u{a0}")
+  with_tool(() => {
+    expect run_command("", input: "hood 10 2 # fume hood\u{b} \t\nduct 20 3 # main\u{b}{rest}\n")
+      == refused("line 2: the comment goes on after a form feed or a vertical tab")
   })
 }
