@@ -207,7 +207,7 @@ pub spec fn Planner.is_earliest_miss(self, miss: Miss) -> Bool {
 }
 
 // Whether every sensor's last sample lasts as long as it's needed.
-pub spec fn Planner.is_complete(self) -> Bool {
+pub spec fn Planner.needs_no_more(self) -> Bool {
   @sensors.size == @booked.size and every rank, sensor in @sensors {
     next_due(sensor, @booked[rank], @horizon, @ending) is none
   }
@@ -255,7 +255,7 @@ pub fn Planner.new(
 pub fn Planner.advance(edit self, edit due: List<Booking>) -> Outcome? {
   claim @handed_out == old @handed_out + releases_of(due) and due.size <= @window
   claim every booking in due { @has_booked(booking) }
-  claim if result is some(:planned(_)) { @is_complete() and @free.forgotten >= @horizon }
+  claim if result is some(:planned(_)) { @needs_no_more() and @free.forgotten >= @horizon }
   claim if result is some(:missed(miss)) {
     @is_true_miss(miss) and @is_earliest_miss(miss) and @free.forgotten >= miss.due_by
   }

@@ -45,6 +45,18 @@ pub spec fn latest_needed(slot: Slot, sensor: Sensor, horizon: Int, ending: Endi
   if ending is :repeats { horizon - 1 } else { horizon + slot.period - sensor.lifetime }
 }
 
+// Whether the processor was given just the releases that a run of its length needs.
+pub spec fn has_needed_releases(
+  run: Processor,
+  slots: [Slot],
+  sensors: [Sensor],
+  ending: Ending,
+) -> Bool {
+  every release: Release {
+    run.releases.has(release) == is_needed(release, slots, sensors, run.now, ending)
+  }
+}
+
 // A run that stops has to try every sensor, and a round is a whole number of each period.
 pub spec fn can_end_at(slot: Slot, sensor: Sensor, end: Int, ending: Ending) -> Bool {
   if ending is :repeats { end > 0 and end % slot.period == 0 } else { sensor.lifetime <= end }
@@ -77,9 +89,7 @@ pub spec fn slot_at(slots: [Slot], tick: Int) -> Int {
 pub proof fn stays_fresh(run: Processor, slots: [Slot], sensors: [Sensor], ending: Ending) {
   require follows(run, slots, sensors)
   require every rank, slot in slots { can_end_at(slot, sensors[rank], run.now, ending) }
-  require every release: Release {
-    run.releases.has(release) == is_needed(release, slots, sensors, run.now, ending)
-  }
+  require has_needed_releases(run, slots, sensors, ending)
 
   claim every reading in run.readings {
     reading.ticks_needed == 0
@@ -108,18 +118,6 @@ pub proof fn is_ready_on_time(run: Processor, slots: [Slot], sensors: [Sensor], 
   finishes_in_its_slot(run, slots, sensors, release.rank)
   if reading.ticks_needed > 0 {
     a_period_apart(reading.next_sampled_at, release.at, slot.period)
-  }
-}
-
-// Whether the processor was given just the releases that a run of its length needs.
-pub spec fn has_needed_releases(
-  run: Processor,
-  slots: [Slot],
-  sensors: [Sensor],
-  ending: Ending,
-) -> Bool {
-  every release: Release {
-    run.releases.has(release) == is_needed(release, slots, sensors, run.now, ending)
   }
 }
 

@@ -273,7 +273,7 @@ fn place(
   spec before = tiers
   prove every other: Slot {
     if can_follow(slots, sensor, other) and other.period % shortest == 0 {
-      is_within_reach(tiers, sensor, other)
+      is_found_or_shorter(tiers, sensor, other)
     }
   } by {
     only_the_period_can_vary(tiers, slots, sensor, other)

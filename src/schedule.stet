@@ -95,7 +95,7 @@ pub fn solve(problem: Problem) -> Solution {
   deferred = defer(problem)
   fit = periods.fit(problem.sensors, problem.horizon, problem.ending)
   if fit is :fits(slots, free) and not deferred.leaves_at_least(free) {
-    run = confirm_fit(problem, slots, free)
+    run = measure_timetable(problem, slots, free)
     return Solution { choice: :fixed(run: run, slots: slots), deferred, fit }
   }
 
@@ -112,8 +112,8 @@ pub fn solve(problem: Problem) -> Solution {
 // this runs the schedule again.
 pub fn each_update<E>(problem: Problem, choice: Choice, on_finish: fn(Rank, Update) fails E) {
   match choice {
-    :deferred(_, reach) => _ = run_deferred(problem, reach, on_finish)
-    :fixed(_, slots) => _ = run_fixed(problem, slots, on_finish)
+    :deferred(_, reach) => _ = replay_plan(problem, reach, on_finish)
+    :fixed(_, slots) => _ = replay_timetable(problem, slots, on_finish)
     :neither => {}
   }
 }
@@ -136,16 +136,20 @@ fn defer(problem: Problem) -> Deferred {
 
   longest = longest_lifetime(problem.sensors)
   likely = likely_reach(problem)
-  if likely < longest and defer_with(problem, likely) is some(found) and found is not :window_full {
+  if likely < longest
+      and defer_with_reach(problem, likely) is some(found)
+      and found is not :window_full {
     return found
   }
 
-  if defer_with(problem, full_reach) is some(found) and found is not :window_full { return found }
+  if defer_with_reach(problem, full_reach) is some(found) and found is not :window_full {
+    return found
+  }
 
   // The window is tight, so look for the shortest reach that will do.
   var reach: Int = greatest_cost(problem.sensors)
   while reach < longest {
-    if defer_with(problem, reach) is some(found) { return found }
+    if defer_with_reach(problem, reach) is some(found) { return found }
     reach *= 2
   }
 
@@ -162,10 +166,10 @@ fn likely_reach(problem: Problem) -> Ticks {
 }
 
 // Returns none if the reach is too short.
-fn defer_with(problem: Problem, reach: Ticks) -> Deferred? {
+fn defer_with_reach(problem: Problem, reach: Ticks) -> Deferred? {
   claim if result is some(found) { is_true_of(found, problem) } else { reach < full_reach }
 
-  (outcome, run) = try_deferring(problem, reach)
+  (outcome, run) = measure_plan(problem, reach)
   match outcome {
     :planned(most_held) => :valid(run: run, most_held: most_held, reach: reach)
     :missed(miss) => :missed(explain_miss(problem, reach, miss))
@@ -177,28 +181,28 @@ fn defer_with(problem: Problem, reach: Ticks) -> Deferred? {
 spec fn is_true_of(deferred: Deferred, problem: Problem) -> Bool {
   match deferred {
     :valid(run, _, _) =>
-      is_complete(run, problem, problem.horizon) and is_all_deferred(run, problem)
+      is_valid_run(run, problem, problem.horizon) and is_all_deferred(run, problem)
     :missed(found) => is_true_conflict(found, problem)
     :window_full => problem.window < problem.horizon
   }
 }
 
 // Planning always comes to an end, and its schedule never fails the replay. These claims can't
-// go on `run_deferred`, where they'd have to hold of printing a list too.
-fn try_deferring(problem: Problem, reach: Ticks) -> (Outcome, Processor) {
+// go on `replay_plan`, where they'd have to hold of printing a list too.
+fn measure_plan(problem: Problem, reach: Ticks) -> (Outcome, Processor) {
   claim never panics
   claim terminates
 
-  run_deferred(problem, reach, (_, _) => {})
+  replay_plan(problem, reach, (_, _) => {})
 }
 
-fn run_deferred<E>(
+fn replay_plan<E>(
   problem: Problem,
   reach: Ticks,
   on_finish: fn(Rank, Update) fails E,
 ) -> (Outcome, Processor) {
   claim if succeeds and result is (:planned(_), run) {
-    is_complete(run, problem, problem.horizon) and is_all_deferred(run, problem)
+    is_valid_run(run, problem, problem.horizon) and is_all_deferred(run, problem)
   }
 
   claim if succeeds and result.0 is :window_full { problem.window < problem.horizon }
@@ -251,7 +255,7 @@ fn replay<E>(
 }
 
 // Fixed periods that fit never fail the replay, and leave the time that was worked out for them.
-fn confirm_fit(problem: Problem, slots: List<Slot>, free: Share) -> Processor {
+fn measure_timetable(problem: Problem, slots: List<Slot>, free: Share) -> Processor {
   proved require is_right(
     :fits(slots: slots, free: free),
     problem.sensors,
@@ -259,20 +263,24 @@ fn confirm_fit(problem: Problem, slots: List<Slot>, free: Share) -> Processor {
     problem.ending,
   )
   claim never panics
-  claim is_complete(result, problem, free.length) and follows(result, slots, problem.sensors)
+  claim is_valid_run(result, problem, free.length) and follows(result, slots, problem.sensors)
   claim has_needed_releases(result, slots, problem.sensors, problem.ending)
   claim result.free_ticks == free.ticks
 
   prove is_timetable(slots, problem.sensors)
-  run = run_fixed(problem, slots, (_, _) => {})
+  run = replay_timetable(problem, slots, (_, _) => {})
   if run.free_ticks != free.ticks { panic("the fixed periods' free time was miscounted") }
   run
 }
 
-fn run_fixed<E>(problem: Problem, slots: [Slot], on_finish: fn(Rank, Update) fails E) -> Processor {
+fn replay_timetable<E>(
+  problem: Problem,
+  slots: [Slot],
+  on_finish: fn(Rank, Update) fails E,
+) -> Processor {
   spec is_sound = is_timetable(slots, problem.sensors)
   claim if succeeds {
-    is_complete(result, problem, run_length(slots, problem.horizon, problem.ending))
+    is_valid_run(result, problem, run_length(slots, problem.horizon, problem.ending))
   }
 
   claim if succeeds and is_sound {
@@ -333,14 +341,14 @@ fn explain_miss(problem: Problem, reach: Ticks, miss: Miss) -> Conflict {
 
 // Every schedule has to pass this check before it's called valid.
 fn checked(take run: Processor, problem: Problem, length: Ticks) -> Processor {
-  claim identical(result, old run) and is_complete(result, problem, length)
+  claim identical(result, old run) and is_valid_run(result, problem, length)
 
-  if not is_complete(run, problem, length) { panic("the planned schedule failed its replay") }
+  if not is_valid_run(run, problem, length) { panic("the planned schedule failed its replay") }
   run
 }
 
 // Whether the run kept these very sensors fresh, for its whole length and across any join.
-fn is_complete(run: Processor, problem: Problem, length: Ticks) -> Bool {
+fn is_valid_run(run: Processor, problem: Problem, length: Ticks) -> Bool {
   run.now == length
     and run.is_for(problem.sensors)
     and run.is_valid()

@@ -19,7 +19,7 @@ fn check_against_model(problem: Problem) -> Bool {
   expected = model.deferred(problem.sensors, problem.horizon, problem.ending)
 
   var updates = List<model.Booking>()
-  _ = run_deferred(problem, full_reach, (rank, update) => {
+  _ = replay_plan(problem, full_reach, (rank, update) => {
     updates.push(model.Booking { rank, release: update.sampled_at, finish: update.finished_at })
   })
 
@@ -124,7 +124,7 @@ test "fixed periods for hundreds of sensors last far beyond the run that chose t
 
   var lengths = List<Int?>.filled(sensors.size, none)
   horizon = 200 * longest
-  run = run_fixed(Problem { sensors, horizon, window: 0 }, slots, (rank, update) => {
+  run = replay_timetable(Problem { sensors, horizon, window: 0 }, slots, (rank, update) => {
     length = update.finished_at - update.sampled_at
     if lengths[rank] is none { lengths[rank] = length }
     expect lengths[rank] == length or update.finished_at > horizon - longest
@@ -240,7 +240,7 @@ test "a window that's enough gives what every larger one does, whichever reach i
     var was_enough = false
     for window in 0..50 {
       problem = Problem { sensors, horizon: 600, window, ending }
-      was_enough = was_enough or defer_with(problem, full_reach) is not some(:window_full)
+      was_enough = was_enough or defer_with_reach(problem, full_reach) is not some(:window_full)
       found = gist(problem)
       if was_enough or found is not none { expect found == roomy }
       was_enough = found is not none

@@ -71,8 +71,7 @@ fn is_split(comment: [u8]) -> Bool {
 // A shorter lifetime is more urgent. Among equals, the costlier update has less room to move, so it
 // comes first. Any tie that's left keeps its order.
 pub fn by_urgency(sensors: [Sensor]) -> List<Sensor> {
-  claim is_permutation(result, sensors)
-  claim every i in 1..result.size { result[i - 1].lifetime <= result[i].lifetime }
+  claim is_permutation(result, sensors) and is_ranked(result)
 
   sensors.sorted_by(sensor => (sensor.lifetime, -sensor.cost))
 }

@@ -60,7 +60,7 @@ proof fn comes_next(
 // Planning again gives the updates that were replayed, since the rules allow no others.
 proof fn plan_is_list_of(listed: [Booking], run: Processor, planner: Planner, problem: Problem) {
   require is_all_deferred(run, problem), is_planner_for(planner, problem)
-  require planner.is_complete(), planner.free.forgotten >= planner.horizon
+  require planner.needs_no_more(), planner.free.forgotten >= planner.horizon
   require releases_of(listed) == planner.handed_out
   require every booking in listed { planner.has_booked(booking) }
   claim is_list_of(listed, run)
@@ -81,7 +81,7 @@ spec fn leaves_the_same(a: Timeline, b: Timeline, rank: Int) -> Bool {
 }
 
 proof fn same_plan(run: Processor, planner: Planner, problem: Problem, count: Rank) {
-  require is_all_deferred(run, problem), is_planner_for(planner, problem), planner.is_complete()
+  require is_all_deferred(run, problem), is_planner_for(planner, problem), planner.needs_no_more()
   require count <= problem.sensors.size
   decreases count
   claim every rank in 0..count { run.readings[rank].history == planner.booked[rank] }

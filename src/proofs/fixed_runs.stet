@@ -229,9 +229,7 @@ proof fn reading_stays_fresh(
 ) {
   require follows(run, slots, sensors), rank < slots.size
   require can_end_at(slots[rank], sensors[rank], run.now, ending)
-  require every release: Release {
-    run.releases.has(release) == is_needed(release, slots, sensors, run.now, ending)
-  }
+  require has_needed_releases(run, slots, sensors, ending)
 
   spec reading = run.readings[rank]
   claim reading.ticks_needed == 0

@@ -44,7 +44,7 @@ proof fn finds_nth_free(tiers: [Tier], slots: [Slot], n: Int) {
 }
 
 // Whether the slot has the ticks that `place` finds, and no longer a period.
-spec fn is_within_reach(tiers: [Tier], sensor: Sensor, slot: Slot) -> Bool {
+spec fn is_found_or_shorter(tiers: [Tier], sensor: Sensor, slot: Slot) -> Bool {
   last = tiers.last() else return false
   sensor.cost <= sensor.lifetime / last.period * last.free
     and slot.offset == nth_free(tiers, 0)
@@ -59,7 +59,7 @@ proof fn only_the_period_can_vary(tiers: [Tier], slots: [Slot], sensor: Sensor, 
 
   require other.period % last.period == 0
 
-  claim is_within_reach(tiers, sensor, other)
+  claim is_found_or_shorter(tiers, sensor, other)
 
   multiple = other.period / last.period
   free_in_periods(slots, last.period, multiple)

@@ -87,7 +87,7 @@ proof fn same_owners(run: Processor, round: Processor, start: Time, until: Time)
 }
 
 // A finished update was released, and had its whole cost.
-proof fn has_finished(run: Processor, rank: Rank, i: Int) {
+proof fn had_its_whole_cost(run: Processor, rank: Rank, i: Int) {
   require rank < run.readings.size, 0 <= i < run.readings[rank].history.size
 
   spec update = run.readings[rank].history[i]
@@ -106,7 +106,7 @@ proof fn ends_with_its_round(run: Processor, round: Processor, start: Time, rele
   } else {
     history = round.readings[rank].history
     i = history.find_where(update => update.sampled_at == at) else never
-    has_finished(round, rank, i)
+    had_its_whole_cost(round, rank, i)
     split_ticks(round.timeline, rank, at, history[i].finished_at, round.now)
     same_owners(run, round, start, round.now)
     shifted_ticks(run.timeline, round.timeline, start, rank, at, round.now)
@@ -169,7 +169,7 @@ proof fn update_recurs(run: Processor, round: Processor, start: Time, rank: Rank
   claim any later in run.readings[rank].history { is_copy(later, update, start) }
 
   (at, finish) = (update.sampled_at, update.finished_at)
-  has_finished(round, rank, i)
+  had_its_whole_cost(round, rank, i)
   same_owners(run, round, start, round.now)
   shifted_ticks(run.timeline, round.timeline, start, rank, at, finish)
   is_recorded(run, rank, Update { sampled_at: start + at, finished_at: start + finish })
@@ -186,7 +186,7 @@ proof fn update_is_a_copy(run: Processor, round: Processor, start: Time, rank: R
   claim any update in round.readings[rank].history { is_copy(later, update, start) }
 
   at = later.sampled_at - start
-  has_finished(run, rank, j)
+  had_its_whole_cost(run, rank, j)
   i = round.readings[rank].history.find_where(update => update.sampled_at == at) else never
   update_recurs(run, round, start, rank, i)
   updates_are_in_order(run, rank)

@@ -12,7 +12,7 @@ pub spec fn is_planner_for(planner: Planner, problem: Problem) -> Bool {
 spec fn has_come_to(planner: Planner, outcome: Outcome?) -> Bool {
   last = outcome else return true
   match last {
-    :planned(_) => planner.is_complete() and planner.free.forgotten >= planner.horizon
+    :planned(_) => planner.needs_no_more() and planner.free.forgotten >= planner.horizon
     :missed(miss) => {
       planner.is_true_miss(miss)
         and planner.is_earliest_miss(miss)
@@ -180,7 +180,7 @@ proof fn same_finish(a: Timeline, b: Timeline, rank: Rank, cost: Int, x: Update,
   split_ticks(a, rank, x.sampled_at, sooner, later)
 }
 
-proof fn same_updates(run: Processor, planner: Planner, rank: Rank) {
+proof fn runs_booked_updates(run: Processor, planner: Planner, rank: Rank) {
   require is_whole_replay(run, planner), rank < run.readings.size
 
   spec reading = run.readings[rank]
@@ -223,7 +223,7 @@ proof fn deferred_in_both(
 proof fn replay_is_valid(run: Processor, planner: Planner) {
   require has_first_sensors(run, planner), run.readings.size == planner.sensors.size
   require run.releases == planner.handed_out, run.now == planner.horizon
-  require planner.is_complete(), planner.free.forgotten >= planner.horizon
+  require planner.needs_no_more(), planner.free.forgotten >= planner.horizon
   claim every rank, reading in run.readings {
     reading.ticks_needed == 0
       and reading.history == planner.booked[rank]
@@ -261,7 +261,7 @@ proof fn replay_is_valid(run: Processor, planner: Planner) {
       )
   } by {
     (plan, sensor) = (planner.free.timeline, planner.sensors[rank])
-    same_updates(run, planner, rank)
+    runs_booked_updates(run, planner, rank)
     deferred_in_both(
       plan, run.timeline, rank, sensor, reading.history, planner.horizon, planner.ending,
     )
