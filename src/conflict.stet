@@ -1,28 +1,14 @@
 // Finds out which updates took the time that a sensor needed.
-import ./deferral { Miss }
+import ./misses { Miss }
 import ./processor { Processor, Release, has_same_sensors }
 import ./sensors { Rank, Sensors, Ticks, Time }
 
-// A more urgent sensor, with its updates that ran in the interval and the ticks that they had
+// A more urgent sensor, with its updates that ran in the span and the ticks that they had
 // there.
 pub data Competitor { rank: Rank, updates: Int, first_release: Time, ticks: Time }
 
-// The sensor's update had to run in `from..until`, where too few ticks were left.
-pub data Conflict {
-  rank: Rank,
-  from: Time,
-  until: Time,
-  competitors: List<Competitor>,
-
-  // For a last update, the tick of the next round that its sample had to last until.
-  lasts_until: Time?,
-}
-
-pub fn Conflict.free_ticks(self) -> Int {
-  claim result + @competitors.sum(competitor => competitor.ticks) == @until - @from
-
-  @until - @from - @competitors.sum(competitor => competitor.ticks)
-}
+// A miss, and the sensors that had the rest of its span.
+pub data Conflict { miss: Miss, competitors: List<Competitor> }
 
 // The window keeps no past bookings, so the planner runs again and shows its releases to one of
 // these.
@@ -113,7 +99,7 @@ pub fn Observer.see(edit self, release: Release) {
   }
 }
 
-// Runs to the end of the interval, and says what each competitor had of it.
+// Runs to the end of the span, and says what each competitor had of it.
 pub fn Observer.conflict(edit self) -> Conflict {
   claim @run.now == @miss.due_by and @run.releases == old @run.releases
   claim @lead_in.now == @miss.earliest and @lead_in.releases == old @lead_in.releases
@@ -134,13 +120,7 @@ pub fn Observer.conflict(edit self) -> Conflict {
     if ticks != 0 { competitors.push(@competitor(rank, ticks)) }
   }
 
-  Conflict {
-    rank: @miss.rank,
-    from: @miss.earliest,
-    until: @miss.due_by,
-    competitors,
-    lasts_until: @miss.lasts_until,
-  }
+  Conflict { miss: @miss, competitors }
 }
 
 // An update that's under way as the span begins competes too, though it was released before.
@@ -161,14 +141,10 @@ pub spec fn Observer.has_seen(self, competitor: Competitor) -> Bool {
     and competitor.is_summary_of(before.under_way_since(), @run.releases, @miss.earliest)
 }
 
-pub spec fn Conflict.is_about(self, miss: Miss) -> Bool {
-  (@rank, @from, @until, @lasts_until) == (miss.rank, miss.earliest, miss.due_by, miss.lasts_until)
-}
-
 // Whether the competitors are the observer's, and had all the ticks that were used in the span.
 pub spec fn Conflict.is_summary_of(self, observer: Observer) -> Bool {
   (run, lead_in) = (observer.run, observer.lead_in)
-  @is_about(observer.miss)
+  @miss == observer.miss
     and @competitors.sum(competitor => competitor.ticks)
       == (run.now - run.free_ticks) - (lead_in.now - lead_in.free_ticks)
     and @competitors.all_distinct(competitor => competitor.rank)

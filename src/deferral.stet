@@ -14,29 +14,15 @@
 // each sensor with a longer lifetime never to miss, nor to be released further ahead of its due
 // time than that. It checks this as it books each update, and gives up if it was wrong.
 import ./free_time { FreeTime, Room }
+import ./misses { Miss, UpdateKind }
 import ./processor { Release }
 import ./readings { Update }
 import ./rounds { Ending }
-import ./rules { earliest_release, first_finish, is_deferred, is_last_next, last_finish, next_due }
+import ./rules { earliest_release, first_finish, is_deferred, last_finish, next_due, next_kind }
 import ./sensors { Rank, Sensor, Sensors, Ticks, Time, max_ticks, update_rate }
 import ./timeline { idle, no_ticks, same_ticks, split_ticks }
 
 part proofs/deferral
-
-// Of the ticks in `earliest..due_by`, only `free_ticks` were left, which is less than the update's
-// cost. For a first update, that span is the first lifetime.
-pub data Miss {
-  rank: Rank,
-  earliest: Time,
-  due_by: Time,
-  free_ticks: Time,
-
-  // This is `earliest`, unless a last update had to be later for its sample to last.
-  previous_finish: Time = 0,
-
-  // For a last update, the tick of the next round that its sample had to last until.
-  lasts_until: Time? = none,
-}
 
 // A planned update. No later booking can preempt it, so its finish is already known.
 pub data Booking { release: Release, finish: Time }
@@ -191,8 +177,7 @@ pub spec fn Planner.is_true_miss(self, miss: Miss) -> Bool {
   miss.earliest == earliest_release(sensor, updates, @horizon, @ending)
     and next_due(sensor, updates, @horizon, @ending) == Int(miss.due_by)
     and miss.previous_finish == last_finish(updates)
-    and (miss.lasts_until is not none) == is_last_next(sensor, updates, @horizon, @ending)
-    and (if miss.lasts_until is some(tick) { tick == first_finish(updates) })
+    and miss.kind == next_kind(sensor, updates, @horizon, @ending)
     and miss.free_ticks == @free.timeline.ticks_left_for(miss.rank, miss.earliest, miss.due_by)
     and miss.free_ticks < sensor.cost
 }
@@ -374,7 +359,7 @@ inline fn Planner.reserve(edit self, rank: Rank, settled: Time) -> Time {
   if next.due_by is not none {
     room = @free.latest_room(next.first_in_reach(@reach), settled, next.cost)
     proof room_is_beyond_next_edge(self, rank, room)
-    proof if next.earliest == 0 { split_ticks(@free.timeline, idle, 0, room.start, settled) }
+    proof if next.is_first() { split_ticks(@free.timeline, idle, 0, room.start, settled) }
     edge = room.start
   }
 
@@ -414,14 +399,21 @@ fn Planner.book(edit self, rank: Rank, deadline: Time) {
 
     proof miss_is_true(before, rank, room)
     next.due_by = none
-    is_last = @ending is :repeats and deadline == @horizon and not next.is_first()
+    kind: UpdateKind = if next.is_first() {
+      :first
+    } else if @ending is :repeats and deadline == @horizon {
+      :last(lasts_until: next.first_finish)
+    } else {
+      :next
+    }
+
     miss = Miss {
       rank,
+      kind,
       earliest: next.earliest,
       due_by: deadline,
       free_ticks: room.found,
       previous_finish: next.previous_finish,
-      lasts_until: if is_last { next.first_finish } else { none },
     }
 
     @first_miss = earlier(@first_miss, miss)

@@ -1,3 +1,4 @@
+import ./helpers { miss_of }
 import ./model { random_sensors, sensors_of }
 
 const roomy = 1_000_000
@@ -36,17 +37,6 @@ fn needed(bookings: [Booking], sensors: Sensors, outcome: Outcome) -> List<Booki
   }
 
   kept
-}
-
-fn miss_of(short: model.Shortfall) -> Miss {
-  Miss {
-    rank: short.rank,
-    earliest: short.earliest,
-    due_by: short.due_by,
-    free_ticks: short.free_ticks,
-    previous_finish: short.previous_finish,
-    lasts_until: short.lasts_until.map(tick => Time(tick)),
-  }
 }
 
 fn booking_of(booking: model.Booking) -> Booking {
@@ -157,12 +147,12 @@ test "the least window is still enough when ticks are far shorter" {
 
 test "an update that costs more than its lifetime misses at once" {
   expect planned(sensors_of([(3, 4)]), 100, roomy).0
-    == :missed(Miss { rank: 0, earliest: 0, due_by: 3, free_ticks: 3 })
+    == :missed(Miss { rank: 0, kind: :first, earliest: 0, due_by: 3, free_ticks: 3 })
 }
 
 test "a starved sensor is a miss, and doesn't fill the window" {
   expect planned(sensors_of([(2, 1), (5000, 2)]), 10_000, 16).0
-    == :missed(Miss { rank: 1, earliest: 0, due_by: 5000, free_ticks: 0 })
+    == :missed(Miss { rank: 1, kind: :first, earliest: 0, due_by: 5000, free_ticks: 0 })
 }
 
 test "a miss is found just the same with a slow sensor added" (seed: u64, share: u8) {
@@ -214,17 +204,17 @@ test "a sample that lasts just long enough gets no last update" {
 
 test "a first update isn't a last one, even if it's due at the round's end" {
   expect planned(sensors_of([(3, 4)]), 3, roomy, :repeats).0
-    == :missed(Miss { rank: 0, earliest: 0, due_by: 3, free_ticks: 3 })
+    == :missed(Miss { rank: 0, kind: :first, earliest: 0, due_by: 3, free_ticks: 3 })
 }
 
 test "a first update that takes a whole lifetime leaves no ticks for the last" {
   expect planned(sensors_of([(3, 3)]), 3, roomy, :repeats).0 == :missed(Miss {
     rank: 0,
+    kind: :last(lasts_until: 3),
     earliest: 3,
     due_by: 3,
     free_ticks: 0,
     previous_finish: 3,
-    lasts_until: 3,
   })
 }
 

@@ -8,6 +8,7 @@ pub data Booking { rank: Int, release: Int, finish: Int }
 pub data Shortfall {
   due_by: Int,
   rank: Int,
+  is_first: Bool,
   earliest: Int,
   free_ticks: Int,
   previous_finish: Int,
@@ -40,10 +41,12 @@ pub fn deferred(sensors: [Sensor], horizon: Size, ending: Ending = :stops) -> Sc
         if schedule.owners[tick] is none { free.push(tick) }
       }
 
+      is_first = not schedule.bookings.any(booking => booking.rank == rank)
       if free.size < sensor.cost {
         shortfalls.push(Shortfall {
           due_by,
           rank,
+          is_first,
           earliest,
           free_ticks: free.size,
           previous_finish,
@@ -53,7 +56,6 @@ pub fn deferred(sensors: [Sensor], horizon: Size, ending: Ending = :stops) -> Sc
         break
       }
 
-      is_first = not schedule.bookings.any(booking => booking.rank == rank)
       ticks = if is_first { free.first_items(sensor.cost) } else { free.last_items(sensor.cost) }
       for tick in ticks { schedule.owners[tick] = rank }
       previous_finish = ticks[ticks.size - 1] + 1

@@ -79,19 +79,18 @@ fn fit_outcome(problem: Problem, fit: Fit) -> Text {
 }
 
 fn no_release(problem: Problem, found: Conflict) -> Text {
-  sensor = problem.sensors[found.rank]
-  update = if found.from == 0 {
-    "first"
-  } else if found.lasts_until is none {
-    "next"
-  } else {
-    "last"
+  miss = found.miss
+  sensor = problem.sensors[miss.rank]
+  update = match miss.kind {
+    :first => "first"
+    :next => "next"
+    :last(_) => "last"
   }
 
   var summary = "no release for {sensor.name}.\n"
-    + "Its {update} update needs {ticks(sensor.cost)} between {found.from} and {found.until}, "
-    + "and can have only {found.free_ticks()}.\n"
-  if found.lasts_until is some(tick) {
+    + "Its {update} update needs {ticks(sensor.cost)} between {miss.earliest} and {miss.due_by}, "
+    + "and can have only {miss.free_ticks}.\n"
+  if miss.kind is :last(tick) {
     summary.add("That sample has to last until tick {tick} of the next round.\n")
   }
 

@@ -6,7 +6,7 @@ fn lines_of(report: Str) -> List<Text> { report.lines().map(line => line.words()
 
 fn expected_miss(problem: Problem, plan: model.Schedule, short: model.Shortfall) -> Text {
   sensor = problem.sensors[short.rank]
-  update = if plan.bookings.any(booking => booking.rank == short.rank) { "next" } else { "first" }
+  update = if short.is_first { "first" } else { "next" }
   var expected = "Deferring finds no release for {sensor.name}.\n"
     + "Its {update} update needs {ticks(sensor.cost)} between {short.earliest} and {short.due_by}, "
     + "and can have only {short.free_ticks}.\n"

@@ -1,5 +1,6 @@
 // What deferring has to come to, in terms of who has each tick. Only claims use this, and it knows
 // nothing of strides, gaps or windows.
+import ./misses { UpdateKind }
 import ./readings { Update }
 import ./rounds { Ending }
 import ./sensors { Rank, Sensor, Ticks, Time, max_ticks }
@@ -12,7 +13,7 @@ pub spec fn next_expiry(sensor: Sensor, updates: [Update]) -> Int {
 
 pub spec fn last_finish(updates: [Update]) -> Int { updates.last()?.finished_at else 0 }
 
-pub spec fn first_finish(updates: [Update]) -> Int { updates.first()?.finished_at else 0 }
+pub spec fn first_finish(updates: [Update]) -> Time { updates.first()?.finished_at else 0 }
 
 // The last sample has to outlast a run that stops. In a round, it has to last until the first
 // update finishes again.
@@ -30,6 +31,17 @@ pub spec fn next_due(sensor: Sensor, updates: [Update], horizon: Int, ending: En
 // Whether the sensor's next update, if it needs one, is the last of a round.
 pub spec fn is_last_next(sensor: Sensor, updates: [Update], horizon: Int, ending: Ending) -> Bool {
   ending is :repeats and updates.size > 0 and next_expiry(sensor, updates) >= horizon
+}
+
+pub spec fn next_kind(
+  sensor: Sensor,
+  updates: [Update],
+  horizon: Int,
+  ending: Ending,
+) -> UpdateKind {
+  if updates.is_empty() { return :first }
+  if not is_last_next(sensor, updates, horizon, ending) { return :next }
+  :last(lasts_until: first_finish(updates))
 }
 
 // An update comes after the previous one, and a last update's sample has to last long enough.

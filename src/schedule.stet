@@ -1,10 +1,9 @@
 // Plans with both methods, chooses between them, and replays the schedule to measure it.
 import ./conflict { Conflict, Observer, is_in_the_way }
-import ./deferral {
-  Booking, Miss, Outcome, Planner, full_reach, release_owns_its_tick, releases_of,
-}
+import ./deferral { Booking, Outcome, Planner, full_reach, release_owns_its_tick, releases_of }
 import ./fixed_releases { FixedReleases }
 import ./fixed_runs { follows, has_needed_releases, is_ready_on_time, stays_fresh }
+import ./misses { Miss }
 import ./periods { Fit, is_right }
 import ./processor {
   Processor, Release, has_same_sensors, is_true_record, runs_only_what_waits, runs_the_most_urgent,
@@ -378,20 +377,18 @@ pub spec fn is_true_conflict(conflict: Conflict, problem: Problem) -> Bool {
     planner.sensors == problem.sensors
       and planner.horizon == problem.horizon
       and planner.ending == problem.ending
-      and any miss: Miss {
-        planner.is_true_miss(miss)
-          and planner.is_earliest_miss(miss)
-          and describes(conflict, miss, planner)
-      }
+      and planner.is_true_miss(conflict.miss)
+      and planner.is_earliest_miss(conflict.miss)
+      and describes(conflict, planner)
   }
 }
 
 // Whether the competitors had the ticks that are given, and those are all that the update lacked.
-pub spec fn describes(conflict: Conflict, miss: Miss, planner: Planner) -> Bool {
+pub spec fn describes(conflict: Conflict, planner: Planner) -> Bool {
+  miss = conflict.miss
   (rank, from, until) = (miss.rank, miss.earliest, miss.due_by)
   in_the_way = planner.handed_out.filter(release => is_in_the_way(release, miss, until))
-  conflict.is_about(miss)
-    and rank < planner.booked.size
+  rank < planner.booked.size
     and planner.free.forgotten >= until
     and until - from - conflict.competitors.sum(competitor => competitor.ticks) == miss.free_ticks
     and conflict.competitors.all_distinct(competitor => competitor.rank)

@@ -1,4 +1,5 @@
 import ./by_release
+import ./helpers { miss_of }
 import ./model { random_sensors }
 
 // Replays the round on the model's processor, and compares what `run` measured in just one.
@@ -26,9 +27,7 @@ fn check_against_model(problem: Problem) -> Bool {
   deferred = defer(problem)
   if expected.shortfall is some(short) {
     :missed(found) = deferred else panic("expected a miss")
-    expect (found.rank, found.from, found.until) == (short.rank, short.earliest, short.due_by)
-    expect found.free_ticks() == short.free_ticks
-    expect found.lasts_until.map(tick => Int(tick)) == short.lasts_until
+    expect found.miss == miss_of(short)
     expect found.competitors.map(c => (Int(c.rank), c.updates, Int(c.first_release), Int(c.ticks)))
       == expected.competitors(short)
   } else {
@@ -67,7 +66,7 @@ test "they're the model's for every length of a short round" (seed: u64) {
 test "an update that was released before a last update's span still competes" {
   sensors = model.sensors_of([(11, 3), (13, 3), (19, 3)])
   expect defer(Problem { sensors, horizon: 24, window: 100, ending: :repeats }) is :missed(found)
-    and (found.from, found.until, found.lasts_until) == (17, 24, 12)
+    and found.miss is Miss { kind: :last(12), earliest: 17, due_by: 24, .. }
     and found.competitors == [
       conflict.Competitor { rank: 0, updates: 1, first_release: 16, ticks: 2 },
       conflict.Competitor { rank: 1, updates: 1, first_release: 21, ticks: 3 },
@@ -253,5 +252,6 @@ test "a miss among the fast sensors needs no more window for each slow one" {
   fast = [(8, 1), (101, 13), (107, 9), (115, 28)]
   slow = List.filled_by(each(0, 10, 50, 200), i => (400 + 30 * i, 2))
   problem = Problem { sensors: model.sensors_of(fast + slow), horizon: 100_000, window: 45 }
-  expect defer(problem) is :missed(found) and (found.rank, found.from, found.until) == (3, 733, 790)
+  expect defer(problem) is :missed(found)
+    and found.miss is Miss { rank: 3, earliest: 733, due_by: 790, .. }
 }

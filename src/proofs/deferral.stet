@@ -56,7 +56,8 @@ spec fn Planner.is_reserved(self, rank: Int) -> Bool {
   next_edge = @edges[rank + 1]
   next_edge < due_by
     and (@free.timeline.is_held_for(rank - 1, next.first_in_reach(@reach), next_edge)
-      or (0 < next.earliest <= next_edge
+      or (not next.is_first()
+        and next.earliest <= next_edge
         and @free.timeline.ticks_of(idle, next_edge, min(@edges[rank], due_by)) >= next.cost))
 }
 
@@ -67,7 +68,7 @@ spec fn Planner.is_waiting(self, rank: Int) -> Bool {
   next = @pending[rank]
   due_by = next.due_by else return true
   due_by > @edges[rank]
-    and (next.earliest > 0 or @free.timeline.ticks_of(idle, 0, @edges[rank]) < next.cost)
+    and (not next.is_first() or @free.timeline.ticks_of(idle, 0, @edges[rank]) < next.cost)
 }
 
 // They do decide it, and it's to be booked back from `deadline`.
@@ -78,7 +79,7 @@ spec fn Planner.is_due(self, rank: Int, deadline: Int) -> Bool {
   due_by = next.due_by else return false
   found = @free.timeline.ticks_of(idle, 0, deadline)
   deadline <= min(@edges[rank], due_by)
-    and if next.earliest == 0 and found >= next.cost {
+    and if next.is_first() and found >= next.cost {
       found == next.cost and @free.timeline.owner(deadline - 1) == idle
     } else {
       deadline == due_by
@@ -169,7 +170,7 @@ proof fn booking_is_deferred(planner: Planner, rank: Rank, room: Room, finish: T
   no_ticks(before, idle, finish, room.until)
   split_ticks(before, idle, room.start, finish, room.until)
   same_ticks(before, idle, after, rank, room.start, finish)
-  if next.earliest == 0 {
+  if next.is_first() {
     split_ticks(before, idle, 0, room.start, room.until)
     no_ticks(before, idle, 0, room.start)
   }

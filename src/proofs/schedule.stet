@@ -342,7 +342,7 @@ proof fn conflict_is_true(conflict: Conflict, observer: Observer, planner: Plann
   require has_first_sensors(observer.run, planner), observer.run.now == miss.due_by
   require has_first_sensors(observer.lead_in, planner), observer.lead_in.now == miss.earliest
   require conflict.is_summary_of(observer)
-  claim describes(conflict, miss, planner)
+  claim describes(conflict, planner)
 
   (run, lead_in, plan) = (observer.run, observer.lead_in, planner.free.timeline)
   (start, from, until) = (miss.previous_finish, miss.earliest, miss.due_by)
