@@ -2,12 +2,14 @@
 // run, so sorting the replay's would keep most of them. Instead, each finish is worked out ahead.
 import ./deferral { Booking, Planner, is_rising, release_owns_its_tick, releases_of }
 import ./fixed_releases { FixedReleases }
+import ./fixed_replay { is_fixed_run }
 import ./fixed_runs { is_released_alone, takes_its_whole_slot }
-import ./processor { Processor, Release, is_true_record, was_sampled_at }
+import ./problems { Problem }
+import ./processor { Processor, Release }
 import ./readings { Update }
 import ./rounds { Ending }
 import ./rules { is_deferred, next_due }
-import ./schedule { Choice, Problem, is_all_deferred, is_fixed_run, is_planner_for }
+import ./schedule { Choice, is_all_deferred, is_planner_for }
 import ./sensors { Rank, Sensor, Ticks, Time, max_ticks }
 import ./timeline { Timeline, no_ticks, split_ticks }
 import ./timetable { Slot }

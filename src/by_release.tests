@@ -1,6 +1,4 @@
 import ./model { random_sensors, sensors_of }
-import ./rounds { Ending }
-import ./schedule
 import ./sensors { longest_lifetime }
 
 // Compares the list with the one that the replay gives, and returns it.

@@ -8,7 +8,7 @@ import ./sensors { Rank, Sensor, Time, is_ranked }
 import ./timeline { Timeline, idle, split_ticks }
 import ./timetable {
   Slot, a_period_apart, can_follow, free_in, is_free, is_timetable, multiples_repeat, needed_ticks,
-  needed_updates, none_free, remainder_repeats, split_free, tick_repeats,
+  needed_updates, remainder_repeats, split_free, tick_repeats,
 }
 
 part proofs/fixed_runs

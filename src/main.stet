@@ -5,10 +5,11 @@ import cli
 import io
 import system
 import ./by_release
+import ./problems { Problem }
 import ./readings { Update }
 import ./report
 import ./rounds { Ending }
-import ./schedule { Problem, Solution }
+import ./schedule { Solution }
 import ./sensors { Sensor, Sensors, Ticks }
 
 const exit_no_schedule: u8 = 1
@@ -43,7 +44,7 @@ fn read_sensors(file: cli.FileOrDash?) -> Sensors {
 fn read_problem(options: Options) -> Problem {
   by_rank = read_sensors(options.file)
   horizon = options.ticks
-    else schedule.default_horizon(by_rank)
+    else problems.default_horizon(by_rank)
     else fail Failure.bad_input(
       "100 of the longest lifetime is too long a run; choose one with --ticks"
     )

@@ -1,7 +1,6 @@
 import random
 import ./fixed_releases { FixedReleases }
 import ./model { random_sensors, sensors_of }
-import ./sensors { max_ticks }
 
 fn slots_of(triples: [(Int, Int, Int)]) -> List<Slot> {
   triples.map(((offset, finish, period)) => Slot { offset, finish, period })

@@ -128,6 +128,10 @@ inline fn Processor.work_on(edit self, rank: Rank, stop: Time) {
   proof every_record_after_work(before, rank, stop, @readings[rank])
 }
 
+pub spec fn is_at_last_release(run: Processor) -> Bool {
+  run.now == (run.releases.last()?.at else 0)
+}
+
 pub spec fn has_same_sensors(a: [Reading], b: [Reading]) -> Bool {
   a.size == b.size
     and every i in 0..a.size { a[i].lifetime == b[i].lifetime and a[i].cost == b[i].cost }

@@ -1,7 +1,6 @@
 // What the processor does with a table's releases, round after round. This is all proof.
 import ./processor {
   Processor, Release, has_same_sensors, is_true_record, runs_only_what_waits, runs_the_most_urgent,
-  was_sampled_at,
 }
 import ./readings { Update, age_reached, is_kept_fresh }
 import ./sensors { Rank, Time }

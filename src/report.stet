@@ -2,9 +2,10 @@
 import unicode
 import ./conflict { Conflict }
 import ./periods { Fit }
+import ./problems { Problem }
 import ./processor { Processor }
 import ./rounds { Ending, Share }
-import ./schedule { Deferred, Problem, Solution }
+import ./schedule { Deferred, Solution }
 import ./timetable { Slot }
 
 // The verdict and its measurements come first, and then what became of each method.

@@ -1,29 +1,24 @@
 // Plans with both methods, chooses between them, and replays the schedule to measure it.
 import ./conflict { Conflict, Observer, is_in_the_way }
 import ./deferral { Booking, Outcome, Planner, full_reach, release_owns_its_tick, releases_of }
-import ./fixed_releases { FixedReleases }
-import ./fixed_runs { follows, has_needed_releases, is_ready_on_time, stays_fresh }
+import ./fixed_replay { is_fixed_run, measure_timetable, replay_timetable }
 import ./misses { Miss }
 import ./periods { Fit, is_right }
+import ./problems { Problem, checked, is_valid_run }
 import ./processor {
-  Processor, Release, has_same_sensors, is_true_record, runs_only_what_waits, runs_the_most_urgent,
-  was_sampled_at,
+  Processor, Release, has_same_sensors, is_at_last_release, is_true_record, runs_only_what_waits,
+  runs_the_most_urgent, was_sampled_at,
 }
 import ./readings { Update, is_kept_fresh }
 import ./rounds { Ending, Share }
 import ./rules { has_run, is_deferred, next_due, under_way_at }
 import ./sensors {
-  Rank, Sensor, Sensors, Ticks, Time, greatest_cost, is_ranked, longest_lifetime, max_ticks,
-  update_rate,
+  Rank, Sensor, Ticks, Time, greatest_cost, longest_lifetime, max_ticks, update_rate,
 }
-import ./timeline { Timeline, idle, all_ticks, same_ticks, split_ticks }
-import ./timetable { Slot, is_timetable, needed_ticks, run_length }
+import ./timeline { Timeline, all_ticks, idle, same_ticks, split_ticks }
+import ./timetable { Slot, run_length }
 
 part proofs/schedule
-
-// A run covers the ticks before `horizon`, and holds at most `window` bookings at once.
-pub data Problem { sensors: Sensors, horizon: Ticks, window: Size, ending: Ending = :stops }
-  where longest_lifetime(sensors) <= horizon and is_ranked(sensors)
 
 // What came of deferring. A valid schedule comes with the processor that ran it, and the reach
 // to plan it again with.
@@ -39,16 +34,6 @@ pub type Choice =
 
 // The choice, and what each method came to.
 pub data Solution { choice: Choice, deferred: Deferred, fit: Fit }
-
-const default_lifetimes = 100
-const most_default_updates = 1e8
-
-// A hundred of the longest lifetime. It's none if that would keep the user waiting, which should
-// be their choice.
-pub fn default_horizon(sensors: Sensors) -> Ticks? {
-  horizon = try Ticks.of(try longest_lifetime(sensors).checked_mul(default_lifetimes))
-  if F64(horizon) * update_rate(sensors) > most_default_updates { none } else { horizon }
-}
 
 pub fn solve(problem: Problem) -> Solution {
   // Whichever schedule is chosen has passed its replay, and a round holds across the join too.
@@ -253,61 +238,6 @@ fn replay<E>(
   }
 }
 
-// Fixed periods that fit never fail the replay, and leave the time that was worked out for them.
-fn measure_timetable(problem: Problem, slots: List<Slot>, free: Share) -> Processor {
-  proved require is_right(
-    :fits(slots: slots, free: free),
-    problem.sensors,
-    problem.horizon,
-    problem.ending,
-  )
-  claim never panics
-  claim is_valid_run(result, problem, free.length) and follows(result, slots, problem.sensors)
-  claim has_needed_releases(result, slots, problem.sensors, problem.ending)
-  claim result.free_ticks == free.ticks
-
-  prove is_timetable(slots, problem.sensors)
-  run = replay_timetable(problem, slots, (_, _) => {})
-  if run.free_ticks != free.ticks { panic("the fixed periods' free time was miscounted") }
-  run
-}
-
-fn replay_timetable<E>(
-  problem: Problem,
-  slots: [Slot],
-  on_finish: fn(Rank, Update) fails E,
-) -> Processor {
-  spec is_sound = is_timetable(slots, problem.sensors)
-  claim if succeeds {
-    is_valid_run(result, problem, run_length(slots, problem.horizon, problem.ending))
-  }
-
-  claim if succeeds and is_sound {
-    follows(result, slots, problem.sensors)
-      and has_needed_releases(result, slots, problem.sensors, problem.ending)
-      and result.free_ticks
-        == result.now - needed_ticks(slots, problem.sensors, result.now, problem.ending)
-  }
-
-  length = periods.length_of(slots, problem.horizon, problem.ending)
-  var run = Processor.new(problem.sensors)
-  var releases = FixedReleases.new(problem.sensors, slots, length, problem.ending)
-  while releases.next() is some(release) {
-    invariant releases.sensors == problem.sensors and releases.slots == slots
-    invariant releases.horizon == length and releases.ending == problem.ending
-    invariant run.is_for(problem.sensors)
-    invariant run.releases == releases.handed_out and is_at_last_release(run)
-
-    run.run_until(release.at, on_finish)
-    proof if is_sound { is_ready_on_time(run, slots, problem.sensors, release) }
-    run.start(release.rank)
-  }
-
-  run.run_until(length, on_finish)
-  proof if is_sound { stays_fresh(run, slots, problem.sensors, problem.ending) }
-  checked(run, problem, length)
-}
-
 fn explain_miss(problem: Problem, reach: Ticks, miss: Miss) -> Conflict {
   claim is_true_conflict(result, problem)
 
@@ -338,22 +268,6 @@ fn explain_miss(problem: Problem, reach: Ticks, miss: Miss) -> Conflict {
   conflict
 }
 
-// Every schedule has to pass this check before it's called valid.
-fn checked(take run: Processor, problem: Problem, length: Ticks) -> Processor {
-  claim identical(result, old run) and is_valid_run(result, problem, length)
-
-  if not is_valid_run(run, problem, length) { panic("the planned schedule failed its replay") }
-  run
-}
-
-// Whether the run kept these very sensors fresh, for its whole length and across any join.
-fn is_valid_run(run: Processor, problem: Problem, length: Ticks) -> Bool {
-  run.now == length
-    and run.is_for(problem.sensors)
-    and run.is_valid()
-    and (problem.ending is :stops or run.can_repeat())
-}
-
 // Whether each sensor's updates are as late as they can be, and it needs no more.
 pub spec fn is_all_deferred(run: Processor, problem: Problem) -> Bool {
   run.readings.size == problem.sensors.size and every rank, sensor in problem.sensors {
@@ -361,13 +275,6 @@ pub spec fn is_all_deferred(run: Processor, problem: Problem) -> Bool {
     is_deferred(run.timeline, rank, sensor, updates, problem.horizon, problem.ending)
       and next_due(sensor, updates, problem.horizon, problem.ending) is none
   }
-}
-
-// Whether the processor ran all that the timetable needs, and finished it.
-pub spec fn is_fixed_run(run: Processor, slots: [Slot], problem: Problem) -> Bool {
-  follows(run, slots, problem.sensors)
-    and has_needed_releases(run, slots, problem.sensors, problem.ending)
-    and every reading in run.readings { reading.ticks_needed == 0 }
 }
 
 // Whether it describes the earliest miss in a plan for this problem. A Planner's own claims say

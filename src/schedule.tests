@@ -1,6 +1,7 @@
 import ./by_release
 import ./helpers { miss_of }
 import ./model { random_sensors }
+import ./sensors { Sensors }
 
 // Replays the round on the model's processor, and compares what `run` measured in just one.
 fn check_three_rounds(sensors: Sensors, round: model.Schedule, run: Processor) {

@@ -23,8 +23,6 @@ spec fn has_come_to(planner: Planner, outcome: Outcome?) -> Bool {
   }
 }
 
-spec fn is_at_last_release(run: Processor) -> Bool { run.now == (run.releases.last()?.at else 0) }
-
 // Whether the processor's sensors are the planner's, or the most urgent of them.
 spec fn has_first_sensors(run: Processor, planner: Planner) -> Bool {
   run.readings.size <= planner.sensors.size and every rank, reading in run.readings {
