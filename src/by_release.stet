@@ -1,5 +1,6 @@
 // The chosen schedule's updates, in order of release. One update can be preempted for most of a
 // run, so sorting the replay's would keep most of them. Instead, each finish is worked out ahead.
+import ./bookings { Bookings }
 import ./deferral { Booking, Planner, is_rising, release_owns_its_tick, releases_of }
 import ./fixed_releases { FixedReleases }
 import ./fixed_replay { is_fixed_run }
@@ -9,7 +10,7 @@ import ./processor { Processor, Release }
 import ./readings { Update }
 import ./rounds { Ending }
 import ./rules { is_deferred, next_due }
-import ./schedule { Choice, is_all_deferred, is_planner_for }
+import ./schedule { Choice, is_all_deferred }
 import ./sensors { Rank, Sensor, Ticks, Time, max_ticks }
 import ./timeline { Timeline, no_ticks, split_ticks }
 import ./timetable { Slot }
@@ -61,25 +62,16 @@ fn each_deferred<E>(
 ) -> Listed {
   claim if succeeds and is_all_deferred(run, problem) { is_list_of(result, run) }
 
-  var planner = Planner.new(problem.sensors, problem.horizon, problem.window, problem.ending, reach)
-  var due = List<Booking>(), listed: Listed = proof_only([])
-  loop {
-    invariant is_planner_for(planner, problem) and releases_of(listed) == planner.handed_out
-    invariant every booking in listed { planner.has_booked(booking) }
+  var bookings = Bookings.new(problem, reach), listed: Listed = proof_only([])
+  while bookings.next() is some(booking) {
+    invariant bookings.planner.is_for(problem) and listed == bookings.given
 
-    spec earlier = listed
-    progress = planner.advance(edit due)
-    for i, booking in due {
-      invariant listed == earlier + due[..i]
-
-      pass_on(booking, on_release, edit listed)
-    }
-
-    outcome = progress else continue
-    if outcome is not :planned(_) { panic("planning again didn't find the same schedule") }
-    proof if is_all_deferred(run, problem) { plan_is_list_of(listed, run, planner, problem) }
-    return listed
+    pass_on(booking, on_release, edit listed)
   }
+
+  if bookings.outcome() is not :planned(_) { panic("planning again didn't find the same schedule") }
+  proof if is_all_deferred(run, problem) { plan_is_list_of(listed, run, bookings.planner, problem) }
+  listed
 }
 
 fn each_fixed<E>(

@@ -15,11 +15,12 @@
 // time than that. It checks this as it books each update, and gives up if it was wrong.
 import ./free_time { FreeTime, Room }
 import ./misses { Miss, UpdateKind }
+import ./problems { Problem }
 import ./processor { Release }
 import ./readings { Update }
 import ./rounds { Ending }
 import ./rules { earliest_release, first_finish, is_deferred, last_finish, next_due, next_kind }
-import ./sensors { Rank, Sensor, Sensors, Ticks, Time, max_ticks, update_rate }
+import ./sensors { Rank, Sensor, Ticks, Time, max_ticks, update_rate }
 import ./timeline { idle, no_ticks, same_ticks, split_ticks }
 
 part proofs/deferral
@@ -154,6 +155,13 @@ pub type Planner {
     }
   }
 
+pub spec fn Planner.is_for(self, problem: Problem) -> Bool {
+  @sensors == problem.sensors
+    and @horizon == problem.horizon
+    and @window == problem.window
+    and @ending == problem.ending
+}
+
 pub spec fn Planner.is_booked(self, release: Release) -> Bool {
   release.rank < @booked.size
     and any update in @booked[release.rank] { update.sampled_at == release.at }
@@ -198,19 +206,23 @@ pub spec fn Planner.needs_no_more(self) -> Bool {
   }
 }
 
+// Whether the outcome is true of this plan, and all the releases before its end were handed out.
+pub spec fn Planner.has_come_to(self, outcome: Outcome) -> Bool {
+  match outcome {
+    :planned(_) => @needs_no_more() and @free.forgotten >= @horizon
+    :missed(miss) =>
+      @is_true_miss(miss) and @is_earliest_miss(miss) and @free.forgotten >= miss.due_by
+    :window_full => @held.size == @window < @horizon
+    :overreached => @reach < full_reach
+  }
+}
+
 type Setback = window_full | overreached
 
-pub fn Planner.new(
-  sensors: Sensors,
-  horizon: Ticks,
-  window: Size,
-  ending: Ending,
-  reach: Ticks,
-) -> Planner {
-  require sensors.all(sensor => sensor.lifetime <= horizon)
-  claim result.sensors == sensors and result.horizon == horizon and result.window == window
-  claim result.ending == ending and result.reach == reach and result.handed_out.is_empty()
+pub fn Planner.new(problem: Problem, reach: Ticks) -> Planner {
+  claim result.is_for(problem) and result.reach == reach and result.handed_out.is_empty()
 
+  sensors = problem.sensors
   pending = sensors.map(sensor => Pending {
     lifetime: sensor.lifetime,
     cost: sensor.cost,
@@ -219,13 +231,13 @@ pub fn Planner.new(
   })
 
   Planner {
-    horizon,
-    window,
-    ending,
+    horizon: problem.horizon,
+    window: problem.window,
+    ending: problem.ending,
     reach,
     updates_per_tick: update_rate(sensors),
     pending,
-    free: FreeTime.new(horizon),
+    free: FreeTime.new(problem.horizon),
     sensors: proof_only(sensors),
     booked: proof_only(sensors.map(_ => List<Update>())),
     edges: proof_only(sensors.map(_ => Time(0)) + [0]),
@@ -240,10 +252,7 @@ pub fn Planner.new(
 pub fn Planner.advance(edit self, edit due: List<Booking>) -> Outcome? {
   claim @handed_out == old @handed_out + releases_of(due) and due.size <= @window
   claim every booking in due { @has_booked(booking) }
-  claim if result is some(:planned(_)) { @needs_no_more() and @free.forgotten >= @horizon }
-  claim if result is some(:missed(miss)) {
-    @is_true_miss(miss) and @is_earliest_miss(miss) and @free.forgotten >= miss.due_by
-  }
+  claim if result is some(outcome) { @has_come_to(outcome) }
 
   // It doesn't plan on past a miss that it knows to be the earliest, and certain.
   claim if result is none and @first_miss is some(miss) and @is_earliest_miss(miss) {
@@ -251,9 +260,7 @@ pub fn Planner.advance(edit self, edit due: List<Booking>) -> Outcome? {
   }
 
   // It gives up only when one more tick overfills the window, and it comes to an end.
-  claim if result is some(:window_full) { @held.size == @window < @horizon }
   claim if result is some(:window_full) { @edge <= old @edge + 1 }
-  claim if result is some(:overreached) { @reach < full_reach }
   claim if result is none { old @edge < @edge < @horizon }
   claim terminates
 

@@ -1,5 +1,6 @@
 import ./helpers { miss_of }
 import ./model { random_sensors, sensors_of }
+import ./sensors { Sensors }
 
 const roomy = 1_000_000
 
@@ -10,7 +11,7 @@ fn planned(
   ending: Ending = :stops,
   reach: Ticks = full_reach,
 ) -> (Outcome, List<Booking>) {
-  var planner = Planner.new(sensors, horizon, window, ending, reach)
+  var planner = Planner.new(Problem { sensors, horizon, window, ending }, reach)
   var bookings = List<Booking>(), due = List<Booking>(), most_held = 0
   loop {
     outcome = planner.advance(edit due)
@@ -106,7 +107,8 @@ test "matches the model on hundreds of sensors, in long strides and short ones" 
 
 // The most bookings that are held if the edge only ever moves by a tick.
 fn least_window(sensors: Sensors, horizon: Ticks, ending: Ending) -> Size {
-  var planner = Planner.new(sensors, horizon, roomy, ending, full_reach), most_held = 0
+  var planner = Planner.new(Problem { sensors, horizon, window: roomy, ending }, full_reach)
+  var most_held = 0
   for edge in 1..=horizon {
     settled = planner.book_until(edge) catch _ { panic("the window is roomy") }
     most_held = max(most_held, planner.held.size)

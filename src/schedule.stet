@@ -1,12 +1,13 @@
 // Plans with both methods, chooses between them, and replays the schedule to measure it.
+import ./bookings { Bookings }
 import ./conflict { Conflict, Observer, is_in_the_way }
-import ./deferral { Booking, Outcome, Planner, full_reach, release_owns_its_tick, releases_of }
+import ./deferral { Outcome, Planner, full_reach, release_owns_its_tick, releases_of }
 import ./fixed_replay { is_fixed_run, measure_timetable, replay_timetable }
 import ./misses { Miss }
 import ./periods { Fit, is_right }
 import ./problems { Problem, checked, is_valid_run }
 import ./processor {
-  Processor, Release, has_same_sensors, is_at_last_release, is_true_record, runs_only_what_waits,
+  Processor, Release, is_at_last_release, is_true_record, runs_only_what_waits,
   runs_the_most_urgent, was_sampled_at,
 }
 import ./readings { Update, is_kept_fresh }
@@ -192,79 +193,45 @@ fn replay_plan<E>(
   claim if succeeds and result.0 is :window_full { problem.window < problem.horizon }
   claim if succeeds and result.0 is :overreached { reach < full_reach }
 
-  var run = Processor.new(problem.sensors)
-  var planner = Planner.new(problem.sensors, problem.horizon, problem.window, problem.ending, reach)
-  var due = List<Booking>()
-  loop {
-    invariant is_planner_for(planner, problem) and run.is_for(problem.sensors)
-    invariant run.releases == planner.handed_out and is_at_last_release(run)
-    decreases max_ticks - planner.edge
+  var run = Processor.new(problem.sensors), bookings = Bookings.new(problem, reach)
+  while bookings.next() is some(booking) {
+    invariant bookings.planner.is_for(problem) and run.is_for(problem.sensors)
+    invariant run.releases == releases_of(bookings.given) and is_at_last_release(run)
+    decreases max_ticks + 1 - (run.releases.last()?.at else -1)
 
-    progress = planner.advance(edit due)
-    replay(edit run, due, on_finish, proof_only(planner))
-    outcome = progress else continue
-    if outcome is not :planned(_) { return (outcome, run) }
-
-    proof if run.releases.last() is some(last) { release_owns_its_tick(planner, last) }
-    run.run_until(problem.horizon, on_finish)
-    proof replay_is_valid(run, planner)
-    return (outcome, checked(run, problem, problem.horizon))
-  }
-}
-
-// Runs the releases that the planner has just handed out.
-fn replay<E>(
-  edit run: Processor,
-  due: [Booking],
-  on_finish: fn(Rank, Update) fails E,
-  planner: ProofOnly<Planner>,
-) {
-  proved require run.releases + releases_of(due) == planner.handed_out and is_at_last_release(run)
-  proved require has_first_sensors(run, planner) and run.readings.size == planner.sensors.size
-  claim has_same_sensors(run.readings, old run.readings)
-  claim if succeeds {
-    run.releases == planner.handed_out and is_at_last_release(run)
+    prove booking.release == bookings.planner.handed_out[run.releases.size]
+    run.run_until(booking.release.at, on_finish)
+    proof ready_for_next_release(run, bookings.planner)
+    run.start(booking.release.rank)
   }
 
-  for i, booking in due {
-    invariant run.releases == old run.releases + releases_of(due[..i]) and is_at_last_release(run)
-    invariant has_same_sensors(run.readings, old run.readings)
+  outcome = bookings.outcome()
+  if outcome is not :planned(_) { return (outcome, run) }
 
-    release = booking.release
-    prove release == planner.handed_out[run.releases.size]
-    run.run_until(release.at, on_finish)
-    proof ready_for_next_release(run, planner)
-    run.start(release.rank)
-  }
+  prove run.releases == bookings.planner.handed_out
+  prove bookings.planner.needs_no_more() and bookings.planner.free.forgotten >= problem.horizon
+  proof if run.releases.last() is some(last) { release_owns_its_tick(bookings.planner, last) }
+  run.run_until(problem.horizon, on_finish)
+  proof replay_is_valid(run, bookings.planner)
+  (outcome, checked(run, problem, problem.horizon))
 }
 
 fn explain_miss(problem: Problem, reach: Ticks, miss: Miss) -> Conflict {
   claim is_true_conflict(result, problem)
 
-  var observer = Observer.new(problem.sensors, miss)
-  var planner = Planner.new(problem.sensors, problem.horizon, problem.window, problem.ending, reach)
-  var outcome: Outcome? = none, due = List<Booking>()
-  while outcome is none {
-    invariant is_planner_for(planner, problem) and has_come_to(planner, outcome)
-    invariant is_observer_of(observer, miss, planner.handed_out)
-    invariant has_first_sensors(observer.run, planner)
-      and has_first_sensors(observer.lead_in, planner)
-    decreases if outcome is none { max_ticks + 1 - planner.edge } else { 0 }
+  var observer = Observer.new(problem.sensors, miss), bookings = Bookings.new(problem, reach)
+  while bookings.next() is some(booking) {
+    invariant bookings.planner.is_for(problem)
+    invariant is_observer_of(observer, miss, releases_of(bookings.given))
+    invariant has_first_sensors(observer.run, bookings.planner)
+      and has_first_sensors(observer.lead_in, bookings.planner)
 
-    spec seen = planner.handed_out
-    outcome = planner.advance(edit due)
-    for i, booking in due {
-      invariant is_observer_of(observer, miss, seen + releases_of(due[..i]))
-      invariant has_first_sensors(observer.run, planner)
-        and has_first_sensors(observer.lead_in, planner)
-
-      observer.see(booking.release)
-    }
+    observer.see(booking.release)
   }
 
-  if outcome != :missed(miss) { panic("planning again didn't find the same miss") }
+  if bookings.outcome() != :missed(miss) { panic("planning again didn't find the same miss") }
   conflict = observer.conflict()
-  proof conflict_is_true(conflict, observer, planner, miss)
+  proof conflict_is_true(conflict, observer, bookings.planner, miss)
   conflict
 }
 

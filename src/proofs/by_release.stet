@@ -59,7 +59,7 @@ proof fn comes_next(
 
 // Planning again gives the updates that were replayed, since the rules allow no others.
 proof fn plan_is_list_of(listed: [Booking], run: Processor, planner: Planner, problem: Problem) {
-  require is_all_deferred(run, problem), is_planner_for(planner, problem)
+  require is_all_deferred(run, problem), planner.is_for(problem)
   require planner.needs_no_more(), planner.free.forgotten >= planner.horizon
   require releases_of(listed) == planner.handed_out
   require every booking in listed { planner.has_booked(booking) }
@@ -81,7 +81,7 @@ spec fn leaves_the_same(a: Timeline, b: Timeline, rank: Int) -> Bool {
 }
 
 proof fn same_plan(run: Processor, planner: Planner, problem: Problem, count: Rank) {
-  require is_all_deferred(run, problem), is_planner_for(planner, problem), planner.needs_no_more()
+  require is_all_deferred(run, problem), planner.is_for(problem), planner.needs_no_more()
   require count <= problem.sensors.size
   decreases count
   claim every rank in 0..count { run.readings[rank].history == planner.booked[rank] }

@@ -1,28 +1,6 @@
 // Why the processor, given only the releases, does in each tick what the planner booked.
 part of schedule
 
-pub spec fn is_planner_for(planner: Planner, problem: Problem) -> Bool {
-  planner.sensors == problem.sensors
-    and planner.horizon == problem.horizon
-    and planner.window == problem.window
-    and planner.ending == problem.ending
-}
-
-// What `advance` says of its result.
-spec fn has_come_to(planner: Planner, outcome: Outcome?) -> Bool {
-  last = outcome else return true
-  match last {
-    :planned(_) => planner.needs_no_more() and planner.free.forgotten >= planner.horizon
-    :missed(miss) => {
-      planner.is_true_miss(miss)
-        and planner.is_earliest_miss(miss)
-        and planner.free.forgotten >= miss.due_by
-    }
-    :window_full => planner.window < planner.horizon
-    :overreached => planner.reach < full_reach
-  }
-}
-
 // Whether the processor's sensors are the planner's, or the most urgent of them.
 spec fn has_first_sensors(run: Processor, planner: Planner) -> Bool {
   run.readings.size <= planner.sensors.size and every rank, reading in run.readings {
@@ -336,7 +314,7 @@ proof fn is_under_way_as_booked(run: Processor, planner: Planner, from: Time, ra
 }
 
 proof fn conflict_is_true(conflict: Conflict, observer: Observer, planner: Planner, miss: Miss) {
-  require has_come_to(planner, :missed(miss)), is_observer_of(observer, miss, planner.handed_out)
+  require planner.has_come_to(:missed(miss)), is_observer_of(observer, miss, planner.handed_out)
   require has_first_sensors(observer.run, planner), observer.run.now == miss.due_by
   require has_first_sensors(observer.lead_in, planner), observer.lead_in.now == miss.earliest
   require conflict.is_summary_of(observer)
