@@ -2,6 +2,7 @@
 // run, so sorting the replay's would keep most of them. Instead, each finish is worked out ahead.
 import ./bookings { Bookings }
 import ./deferral { Booking, Planner, is_rising, release_owns_its_tick, releases_of }
+import ./deferred_replay { is_all_deferred }
 import ./fixed_releases { FixedReleases }
 import ./fixed_replay { is_fixed_run }
 import ./fixed_runs { is_released_alone, takes_its_whole_slot }
@@ -10,7 +11,7 @@ import ./processor { Processor, Release }
 import ./readings { Update }
 import ./rounds { Ending }
 import ./rules { is_deferred, next_due }
-import ./schedule { Choice, is_all_deferred }
+import ./schedule { Choice }
 import ./sensors { Rank, Sensor, Ticks, Time, max_ticks }
 import ./timeline { Timeline, no_ticks, split_ticks }
 import ./timetable { Slot }

@@ -1,7 +1,17 @@
 // Finds out which updates took the time that a sensor needed.
+import ./bookings { Bookings }
+import ./deferral { Planner, releases_of }
+import ./deferred_runs { finishes_as_booked, has_first_sensors, is_replay_of, replay_agrees }
 import ./misses { Miss }
-import ./processor { Processor, Release, has_same_sensors }
+import ./problems { Problem }
+import ./processor {
+  Processor, Release, has_same_sensors, is_true_record, runs_only_what_waits, was_sampled_at,
+}
+import ./rules { has_run, under_way_at }
 import ./sensors { Rank, Sensors, Ticks, Time }
+import ./timeline { all_ticks, idle, same_ticks, split_ticks }
+
+part proofs/conflict
 
 // A more urgent sensor, with its updates that ran in the span and the ticks that they had
 // there.
@@ -10,15 +20,67 @@ pub data Competitor { rank: Rank, updates: Int, first_release: Time, ticks: Time
 // A miss, and the sensors that had the rest of its span.
 pub data Conflict { miss: Miss, competitors: List<Competitor> }
 
-// The window keeps no past bookings, so the planner runs again and shows its releases to one of
-// these.
-pub type Observer {
-  pub readonly miss: Miss,
+// The window keeps no past bookings, so this plans again and watches the span go by.
+pub fn explain_miss(problem: Problem, reach: Ticks, miss: Miss) -> Conflict {
+  claim is_true_conflict(result, problem)
+
+  var observer = Observer.new(problem.sensors, miss), bookings = Bookings.new(problem, reach)
+  while bookings.next() is some(booking) {
+    invariant bookings.planner.is_for(problem)
+    invariant is_observer_of(observer, miss, releases_of(bookings.given))
+    invariant has_first_sensors(observer.run, bookings.planner)
+      and has_first_sensors(observer.lead_in, bookings.planner)
+
+    observer.see(booking.release)
+  }
+
+  if bookings.outcome() != :missed(miss) { panic("planning again didn't find the same miss") }
+  conflict = observer.conflict()
+  proof conflict_is_true(conflict, observer, bookings.planner, miss)
+  conflict
+}
+
+// Whether it describes the earliest miss in a plan for this problem. A Planner's own claims say
+// that all its bookings are as late as they can be.
+pub spec fn is_true_conflict(conflict: Conflict, problem: Problem) -> Bool {
+  any planner: Planner {
+    planner.sensors == problem.sensors
+      and planner.horizon == problem.horizon
+      and planner.ending == problem.ending
+      and planner.is_true_miss(conflict.miss)
+      and planner.is_earliest_miss(conflict.miss)
+      and describes(conflict, planner)
+  }
+}
+
+// Whether the competitors had the ticks that are given, and those are all that the update lacked.
+pub spec fn describes(conflict: Conflict, planner: Planner) -> Bool {
+  miss = conflict.miss
+  (rank, from, until) = (miss.rank, miss.earliest, miss.due_by)
+  in_the_way = planner.handed_out.filter(release => is_in_the_way(release, miss, until))
+  rank < planner.booked.size
+    and planner.free.forgotten >= until
+    and until - from - conflict.competitors.sum(competitor => competitor.ticks) == miss.free_ticks
+    and conflict.competitors.all_distinct(competitor => competitor.rank)
+    and every competitor in conflict.competitors {
+      competitor.rank < rank
+        and competitor.ticks == planner.free.timeline.ticks_of(competitor.rank, from, until)
+        and competitor.is_summary_of(
+          under_way_at(planner.booked[competitor.rank], from),
+          in_the_way,
+          from,
+        )
+    }
+}
+
+// Runs the more urgent sensors' releases through a miss's span.
+type Observer {
+  miss: Miss,
 
   // Both start as the sensor's previous update finishes, when no more urgent one is under way.
   // `run` stops where the miss's span ends, and `lead_in` where it begins.
-  pub readonly run: Processor,
-  pub readonly lead_in: Processor,
+  run: Processor,
+  lead_in: Processor,
 
   // These count only the releases within the span.
   competitors: List<Competitor?>,
@@ -53,7 +115,7 @@ pub spec fn is_in_the_way(release: Release, miss: Miss, until: Int) -> Bool {
   release.rank < miss.rank and miss.previous_finish <= release.at < until
 }
 
-pub fn Observer.new(sensors: Sensors, miss: Miss) -> Observer {
+fn Observer.new(sensors: Sensors, miss: Miss) -> Observer {
   claim result.miss == miss and identical(result.lead_in, result.run)
   claim result.run.now == 0
     and result.run.releases.is_empty()
@@ -63,7 +125,7 @@ pub fn Observer.new(sensors: Sensors, miss: Miss) -> Observer {
   Observer { miss, run, lead_in: run, competitors: List.filled(miss.rank, none) }
 }
 
-pub fn Observer.see(edit self, release: Release) {
+fn Observer.see(edit self, release: Release) {
   claim if is_in_the_way(release, @miss, @miss.due_by) {
     @run.releases == old @run.releases + [release] and @run.now == release.at
   } else {
@@ -100,7 +162,7 @@ pub fn Observer.see(edit self, release: Release) {
 }
 
 // Runs to the end of the span, and says what each competitor had of it.
-pub fn Observer.conflict(edit self) -> Conflict {
+fn Observer.conflict(edit self) -> Conflict {
   claim @run.now == @miss.due_by and @run.releases == old @run.releases
   claim @lead_in.now == @miss.earliest and @lead_in.releases == old @lead_in.releases
   claim result.is_summary_of(self)
@@ -134,7 +196,7 @@ fn Observer.competitor(self, rank: Rank, ticks: Ticks) -> Competitor {
   Competitor { ..released, ticks }
 }
 
-pub spec fn Observer.has_seen(self, competitor: Competitor) -> Bool {
+spec fn Observer.has_seen(self, competitor: Competitor) -> Bool {
   before = @lead_in.readings.get(competitor.rank) else return false
   after = @run.readings.get(competitor.rank) else return false
   competitor.ticks == after.ticks_used - before.ticks_used
@@ -142,7 +204,7 @@ pub spec fn Observer.has_seen(self, competitor: Competitor) -> Bool {
 }
 
 // Whether the competitors are the observer's, and had all the ticks that were used in the span.
-pub spec fn Conflict.is_summary_of(self, observer: Observer) -> Bool {
+spec fn Conflict.is_summary_of(self, observer: Observer) -> Bool {
   (run, lead_in) = (observer.run, observer.lead_in)
   @miss == observer.miss
     and @competitors.sum(competitor => competitor.ticks)

@@ -1,25 +1,15 @@
 // Plans with both methods, chooses between them, and replays the schedule to measure it.
-import ./bookings { Bookings }
-import ./conflict { Conflict, Observer, is_in_the_way }
-import ./deferral { Outcome, Planner, full_reach, release_owns_its_tick, releases_of }
+import ./conflict { Conflict, explain_miss, is_true_conflict }
+import ./deferral { full_reach }
+import ./deferred_replay { is_all_deferred, measure_plan, replay_plan }
 import ./fixed_replay { is_fixed_run, measure_timetable, replay_timetable }
-import ./misses { Miss }
 import ./periods { Fit, is_right }
-import ./problems { Problem, checked, is_valid_run }
-import ./processor {
-  Processor, Release, is_at_last_release, is_true_record, runs_only_what_waits,
-  runs_the_most_urgent, was_sampled_at,
-}
-import ./readings { Update, is_kept_fresh }
-import ./rounds { Ending, Share }
-import ./rules { has_run, is_deferred, next_due, under_way_at }
-import ./sensors {
-  Rank, Sensor, Ticks, Time, greatest_cost, longest_lifetime, max_ticks, update_rate,
-}
-import ./timeline { Timeline, all_ticks, idle, same_ticks, split_ticks }
+import ./problems { Problem, is_valid_run }
+import ./processor { Processor }
+import ./readings { Update }
+import ./rounds { Share }
+import ./sensors { Rank, Ticks, greatest_cost, longest_lifetime, max_ticks, update_rate }
 import ./timetable { Slot, run_length }
-
-part proofs/schedule
 
 // What came of deferring. A valid schedule comes with the processor that ran it, and the reach
 // to plan it again with.
@@ -170,109 +160,4 @@ spec fn is_true_of(deferred: Deferred, problem: Problem) -> Bool {
     :missed(found) => is_true_conflict(found, problem)
     :window_full => problem.window < problem.horizon
   }
-}
-
-// Planning always comes to an end, and its schedule never fails the replay. These claims can't
-// go on `replay_plan`, where they'd have to hold of printing a list too.
-fn measure_plan(problem: Problem, reach: Ticks) -> (Outcome, Processor) {
-  claim never panics
-  claim terminates
-
-  replay_plan(problem, reach, (_, _) => {})
-}
-
-fn replay_plan<E>(
-  problem: Problem,
-  reach: Ticks,
-  on_finish: fn(Rank, Update) fails E,
-) -> (Outcome, Processor) {
-  claim if succeeds and result is (:planned(_), run) {
-    is_valid_run(run, problem, problem.horizon) and is_all_deferred(run, problem)
-  }
-
-  claim if succeeds and result.0 is :window_full { problem.window < problem.horizon }
-  claim if succeeds and result.0 is :overreached { reach < full_reach }
-
-  var run = Processor.new(problem.sensors), bookings = Bookings.new(problem, reach)
-  while bookings.next() is some(booking) {
-    invariant bookings.planner.is_for(problem) and run.is_for(problem.sensors)
-    invariant run.releases == releases_of(bookings.given) and is_at_last_release(run)
-    decreases max_ticks + 1 - (run.releases.last()?.at else -1)
-
-    prove booking.release == bookings.planner.handed_out[run.releases.size]
-    run.run_until(booking.release.at, on_finish)
-    proof ready_for_next_release(run, bookings.planner)
-    run.start(booking.release.rank)
-  }
-
-  outcome = bookings.outcome()
-  if outcome is not :planned(_) { return (outcome, run) }
-
-  prove run.releases == bookings.planner.handed_out
-  prove bookings.planner.needs_no_more() and bookings.planner.free.forgotten >= problem.horizon
-  proof if run.releases.last() is some(last) { release_owns_its_tick(bookings.planner, last) }
-  run.run_until(problem.horizon, on_finish)
-  proof replay_is_valid(run, bookings.planner)
-  (outcome, checked(run, problem, problem.horizon))
-}
-
-fn explain_miss(problem: Problem, reach: Ticks, miss: Miss) -> Conflict {
-  claim is_true_conflict(result, problem)
-
-  var observer = Observer.new(problem.sensors, miss), bookings = Bookings.new(problem, reach)
-  while bookings.next() is some(booking) {
-    invariant bookings.planner.is_for(problem)
-    invariant is_observer_of(observer, miss, releases_of(bookings.given))
-    invariant has_first_sensors(observer.run, bookings.planner)
-      and has_first_sensors(observer.lead_in, bookings.planner)
-
-    observer.see(booking.release)
-  }
-
-  if bookings.outcome() != :missed(miss) { panic("planning again didn't find the same miss") }
-  conflict = observer.conflict()
-  proof conflict_is_true(conflict, observer, bookings.planner, miss)
-  conflict
-}
-
-// Whether each sensor's updates are as late as they can be, and it needs no more.
-pub spec fn is_all_deferred(run: Processor, problem: Problem) -> Bool {
-  run.readings.size == problem.sensors.size and every rank, sensor in problem.sensors {
-    updates = run.readings[rank].history
-    is_deferred(run.timeline, rank, sensor, updates, problem.horizon, problem.ending)
-      and next_due(sensor, updates, problem.horizon, problem.ending) is none
-  }
-}
-
-// Whether it describes the earliest miss in a plan for this problem. A Planner's own claims say
-// that all its bookings are as late as they can be.
-pub spec fn is_true_conflict(conflict: Conflict, problem: Problem) -> Bool {
-  any planner: Planner {
-    planner.sensors == problem.sensors
-      and planner.horizon == problem.horizon
-      and planner.ending == problem.ending
-      and planner.is_true_miss(conflict.miss)
-      and planner.is_earliest_miss(conflict.miss)
-      and describes(conflict, planner)
-  }
-}
-
-// Whether the competitors had the ticks that are given, and those are all that the update lacked.
-pub spec fn describes(conflict: Conflict, planner: Planner) -> Bool {
-  miss = conflict.miss
-  (rank, from, until) = (miss.rank, miss.earliest, miss.due_by)
-  in_the_way = planner.handed_out.filter(release => is_in_the_way(release, miss, until))
-  rank < planner.booked.size
-    and planner.free.forgotten >= until
-    and until - from - conflict.competitors.sum(competitor => competitor.ticks) == miss.free_ticks
-    and conflict.competitors.all_distinct(competitor => competitor.rank)
-    and every competitor in conflict.competitors {
-      competitor.rank < rank
-        and competitor.ticks == planner.free.timeline.ticks_of(competitor.rank, from, until)
-        and competitor.is_summary_of(
-          under_way_at(planner.booked[competitor.rank], from),
-          in_the_way,
-          from,
-        )
-    }
 }

@@ -1,6 +1,8 @@
 import ./by_release
 import ./helpers { miss_of }
+import ./misses { Miss }
 import ./model { random_sensors }
+import ./rounds { Ending }
 import ./sensors { Sensors }
 
 // Replays the round on the model's processor, and compares what `run` measured in just one.
