@@ -1,6 +1,5 @@
 // The chosen schedule's updates, in order of release. One update can be preempted for most of a
 // run, so sorting the replay's would keep most of them. Instead, each finish is worked out ahead.
-import ./bookings { Bookings }
 import ./deferral { Booking, Planner, is_rising, release_owns_its_tick, releases_of }
 import ./deferred_replay { is_all_deferred }
 import ./fixed_releases { FixedReleases }
@@ -8,6 +7,7 @@ import ./fixed_replay { is_fixed_run }
 import ./fixed_runs { is_released_alone, takes_its_whole_slot }
 import ./problems { Problem }
 import ./processor { Processor, Release }
+import ./reach_search { DeferredSchedule }
 import ./readings { Update }
 import ./rounds { Ending }
 import ./rules { is_deferred, next_due }
@@ -40,8 +40,8 @@ pub fn each_update<E>(
   on_release: fn(Rank, Update) fails E,
 ) -> Listed {
   // `solve` claims these conditions of whatever it chooses.
-  claim if succeeds and choice is :deferred(run, _) and is_all_deferred(run, problem) {
-    is_list_of(result, run)
+  claim if succeeds and choice is :deferred(chosen) and is_all_deferred(chosen.run, problem) {
+    is_list_of(result, chosen.run)
   }
 
   claim if succeeds and choice is :fixed(run, slots) and is_fixed_run(run, slots, problem) {
@@ -49,7 +49,7 @@ pub fn each_update<E>(
   }
 
   match choice {
-    :deferred(run, reach) => each_deferred(problem, reach, proof_only(run), on_release)
+    :deferred(chosen) => each_deferred(problem, chosen, on_release)
     :fixed(run, slots) => each_fixed(problem, run, slots, on_release)
     :neither => proof_only([])
   }
@@ -57,13 +57,13 @@ pub fn each_update<E>(
 
 fn each_deferred<E>(
   problem: Problem,
-  reach: Ticks,
-  run: ProofOnly<Processor>,
+  chosen: DeferredSchedule,
   on_release: fn(Rank, Update) fails E,
 ) -> Listed {
+  spec run = chosen.run
   claim if succeeds and is_all_deferred(run, problem) { is_list_of(result, run) }
 
-  var bookings = Bookings.new(problem, reach), listed: Listed = proof_only([])
+  var bookings = chosen.bookings(problem), listed: Listed = proof_only([])
   while bookings.next() is some(booking) {
     invariant bookings.planner.is_for(problem) and listed == bookings.given
 

@@ -4,14 +4,15 @@ import ./conflict { Conflict }
 import ./periods { Fit }
 import ./problems { Problem }
 import ./processor { Processor }
+import ./reach_search { Deferred }
 import ./rounds { Ending, Share }
-import ./schedule { Deferred, Solution }
+import ./schedule { Solution }
 import ./timetable { Slot }
 
 // The verdict and its measurements come first, and then what became of each method.
 pub fn text(problem: Problem, solution: Solution) -> Text {
   verdict = match solution.choice {
-    :deferred(run, _) => measurements(problem, "deferred updates", run, none)
+    :deferred(chosen) => measurements(problem, "deferred updates", chosen.run, none)
     :fixed(run, slots) => measurements(problem, "fixed periods", run, slots)
     :neither => "No valid schedule was found.\n"
   }
@@ -60,10 +61,10 @@ fn measurements(problem: Problem, method: Str, run: Processor, slots: [Slot]?) -
 
 fn deferral_outcome(problem: Problem, deferred: Deferred) -> Text {
   match deferred {
-    :valid(run, most_held, _) => {
-      leaves = "Deferring leaves {share(run.free_share(), problem.ending)}"
+    :valid(found) => {
+      leaves = "Deferring leaves {share(found.run.free_share(), problem.ending)}"
       match problem.ending {
-        :stops => "{leaves}, and holds at most {counted(most_held, "booking")} at once.\n"
+        :stops => "{leaves}, and holds at most {counted(found.most_held, "booking")} at once.\n"
         :repeats => "{leaves}.\n"
       }
     }
