@@ -14,7 +14,8 @@
 // each sensor with a longer lifetime never to miss, nor to be released further ahead of its due
 // time than that. It checks this as it books each update, and gives up if it was wrong.
 import ./free_time { FreeTime, Room }
-import ./misses { Miss, UpdateKind }
+import ./misses { Miss }
+import ./pending { Pending }
 import ./problems { Problem }
 import ./processor { Release }
 import ./readings { Update }
@@ -36,48 +37,13 @@ pub spec fn releases_of(bookings: [Booking]) -> [Release] {
   bookings.map(booking => booking.release)
 }
 
-// After `overreached` or `window_full`, the bookings that were handed out can't be relied on.
-pub type Outcome = planned(most_held: Size) | missed(Miss) | window_full | overreached
+pub type Setback = window_full | overreached
+
+// If it gave up, the bookings that were handed out can't be relied on.
+pub type Outcome = planned(most_held: Size) | missed(Miss) | gave_up(Setback)
 
 // No lifetime is longer, so a planner with this reach counts on nothing.
 pub const full_reach = max_ticks
-
-// A sensor's next update, which has to run in `earliest..due_by`.
-data Pending {
-  lifetime: Ticks,
-  cost: Ticks,
-  earliest: Time,
-  due_by: Time?,  // It's none if there's nothing more to book.
-  first_finish: Time = 0,
-  previous_finish: Time = 0,
-}
-
-fn Pending.is_first(self) -> Bool { @earliest == 0 }
-
-// The earliest release that the planner looks for.
-fn Pending.first_in_reach(self, reach: Ticks) -> Time {
-  if @lifetime > reach and not @is_first() and @due_by is some(due_by) {
-    max(@earliest, due_by - reach)
-  } else {
-    @earliest
-  }
-}
-
-// Moves on to the update after this one, which has just been booked.
-inline fn Pending.follow(edit self, update: Update, horizon: Ticks, ending: Ending) {
-  if @is_first() { @first_finish = update.finished_at }
-  @previous_finish = update.finished_at
-  @earliest = update.finished_at
-
-  expiry = update.sampled_at + @lifetime
-  replaced_at = horizon + @first_finish
-  if ending is :repeats and horizon <= expiry < replaced_at {
-    @earliest = max(@earliest, replaced_at - @lifetime)
-    @due_by = horizon
-  } else {
-    @due_by = if expiry <= horizon { expiry } else { none }
-  }
-}
 
 // Books each sensor's first update, and one for every sample that expires by `horizon`, or before
 // the next round would replace it. At most `window` of them are held at once.
@@ -212,31 +178,22 @@ pub spec fn Planner.has_come_to(self, outcome: Outcome) -> Bool {
     :planned(_) => @needs_no_more() and @free.forgotten >= @horizon
     :missed(miss) =>
       @is_true_miss(miss) and @is_earliest_miss(miss) and @free.forgotten >= miss.due_by
-    :window_full => @held.size == @window < @horizon
-    :overreached => @reach < full_reach
+    :gave_up(:window_full) => @held.size == @window < @horizon
+    :gave_up(:overreached) => @reach < full_reach
   }
 }
-
-type Setback = window_full | overreached
 
 pub fn Planner.new(problem: Problem, reach: Ticks) -> Planner {
   claim result.is_for(problem) and result.reach == reach and result.handed_out.is_empty()
 
   sensors = problem.sensors
-  pending = sensors.map(sensor => Pending {
-    lifetime: sensor.lifetime,
-    cost: sensor.cost,
-    earliest: 0,
-    due_by: sensor.lifetime,
-  })
-
   Planner {
     horizon: problem.horizon,
     window: problem.window,
     ending: problem.ending,
     reach,
     updates_per_tick: update_rate(sensors),
-    pending,
+    pending: sensors.map(Pending.first),
     free: FreeTime.new(problem.horizon),
     sensors: proof_only(sensors),
     booked: proof_only(sensors.map(_ => List<Update>())),
@@ -260,14 +217,12 @@ pub fn Planner.advance(edit self, edit due: List<Booking>) -> Outcome? {
   }
 
   // It gives up only when one more tick overfills the window, and it comes to an end.
-  claim if result is some(:window_full) { @edge <= old @edge + 1 }
+  claim if result is some(:gave_up(:window_full)) { @edge <= old @edge + 1 }
   claim if result is none { old @edge < @edge < @horizon }
   claim terminates
 
   due.clear()
-  var settled = @book_stride() catch setback {
-    return if setback is :window_full { :window_full } else { :overreached }
-  }
+  var settled = @book_stride() catch setback { return :gave_up(setback) }
 
   var end: Time = @horizon
   if @first_miss is some(miss) and @is_nothing_due_before(miss) {
@@ -346,7 +301,7 @@ fn Planner.book_until(edit self, edge: Time) -> Time {
         max_ticks + 1 - @pending[rank].earliest
       }
 
-      @book(rank, deadline)
+      @decide(rank, deadline)
     }
 
     settled = @reserve(rank, settled)
@@ -388,7 +343,8 @@ fn Planner.deadline_within(self, rank: Rank, settled: Time) -> Time? {
   if due_by <= settled { due_by } else { none }
 }
 
-fn Planner.book(edit self, rank: Rank, deadline: Time) {
+// Books the sensor's next update back from `deadline`, or finds that it misses.
+inline fn Planner.decide(edit self, rank: Rank, deadline: Time) {
   proved require rank < @pending.size and @is_due(rank, deadline)
   claim @edges == old @edges and @handed_out == old @handed_out
   claim if succeeds {
@@ -398,47 +354,58 @@ fn Planner.book(edit self, rank: Rank, deadline: Time) {
   claim if fails :window_full { @held.size == @window < @horizon }
   claim if fails :overreached { @reach < full_reach }
 
-  spec before = self
-  edit next = @pending[rank]
+  next = @pending[rank]
   room = @free.latest_room(next.first_in_reach(@reach), deadline, next.cost)
   if room.found < next.cost {
-    if next.lifetime > @reach { fail Setback.overreached }
-
-    proof miss_is_true(before, rank, room)
-    next.due_by = none
-    kind: UpdateKind = if next.is_first() {
-      :first
-    } else if @ending is :repeats and deadline == @horizon {
-      :last(lasts_until: next.first_finish)
-    } else {
-      :next
-    }
-
-    miss = Miss {
-      rank,
-      kind,
-      earliest: next.earliest,
-      due_by: deadline,
-      free_ticks: room.found,
-      previous_finish: next.previous_finish,
-    }
-
-    @first_miss = earlier(@first_miss, miss)
-    return
+    if next.is_slow(@reach) { fail Setback.overreached }
+    @record_miss(rank, room)
+  } else {
+    proof room_for_another(self, room.start)
+    if @held.size >= @window { fail Setback.window_full }
+    @book(rank, room)
   }
+}
 
+fn Planner.book(edit self, rank: Rank, room: Room) {
+  proved require @is_due(rank, room.until) and @is_room_for(rank, room) and @free.can_book(room)
+  proved require room.found == @pending[rank].cost and @held.size < @window
+  claim @edges == old @edges and @handed_out == old @handed_out
+  claim @pending[rank].earliest > old @pending[rank].earliest
+
+  spec before = self
   proof room_for_another(before, room.start)
-  if @held.size >= @window { fail Setback.window_full }
   finish = @free.book(room, proof_only(rank))
   @held.push(Booking { release: Release { at: room.start, rank }, finish })
   update = Update { sampled_at: room.start, finished_at: finish }
-  next.follow(update, @horizon, @ending)
+  @pending[rank].follow(update, @horizon, @ending)
 
   @booked = proof_only(@booked.with_item_at(rank, @booked[rank] + [update]))
   proof {
     booking_is_deferred(before, rank, room, finish)
     booking_spares_others(before, rank, room)
   }
+}
+
+// A sensor that misses books nothing more.
+fn Planner.record_miss(edit self, rank: Rank, room: Room) {
+  proved require @is_due(rank, room.until) and @is_room_for(rank, room)
+  proved require room.found < @pending[rank].cost and not @pending[rank].is_slow(@reach)
+  claim @edges == old @edges and @handed_out == old @handed_out
+  claim @pending[rank].due_by is none
+
+  proof miss_is_true(self, rank, room)
+  edit next = @pending[rank]
+  miss = Miss {
+    rank,
+    kind: next.kind(@horizon, @ending),
+    earliest: next.earliest,
+    due_by: room.until,
+    free_ticks: room.found,
+    previous_finish: next.previous_finish,
+  }
+
+  next.due_by = none
+  @first_miss = earlier(@first_miss, miss)
 }
 
 fn Planner.is_nothing_due_before(self, miss: Miss) -> Bool {

@@ -52,7 +52,7 @@ fn check_against_model(sensors: Sensors, horizon: Ticks, window: Size, ending: E
   expected = schedule.bookings.filter(booking => booking.release < end).map(booking_of)
 
   (outcome, bookings) = planned(sensors, horizon, window, ending)
-  if outcome is :window_full {
+  if outcome is :gave_up(:window_full) {
     expect bookings == expected.first_items(bookings.size)
     expect schedule.bookings.size > window
     return false
@@ -177,7 +177,7 @@ test "a short window is enough for a long run" {
 
 test "a long update needs a window for all that may preempt it" {
   sensors = sensors_of([(3, 1), (400, 50)])
-  expect planned(sensors, 1000, 40).0 == :window_full
+  expect planned(sensors, 1000, 40).0 == :gave_up(:window_full)
   expect planned(sensors, 1000, 60).0 is :planned(_)
 }
 
@@ -246,7 +246,7 @@ fn check_each_reach(sensors: Sensors, horizon: Ticks, ending: Ending) {
       expect (outcome is :planned(_)) == is_within_reach(schedule, sensors, reach)
     }
 
-    if outcome is :overreached { continue }
+    if outcome is :gave_up(:overreached) { continue }
     if schedule.shortfall is some(short) { expect outcome == :missed(miss_of(short)) }
     expect needed(bookings.filter(booking => booking.release.at < end), sensors, outcome)
       == needed(expected, sensors, outcome)
@@ -265,7 +265,7 @@ test "with any reach, a window that's enough gives the same outcome as every lar
   for reach in [3, 6, 12, 24] {
     outcomes = List.filled_by(30, window => planned(sensors, 300, window, ending, reach).0)
     last = outcomes[outcomes.size - 1]
-    for outcome in outcomes[outcomes.count(outcome => outcome is :window_full)..] {
+    for outcome in outcomes[outcomes.count(outcome => outcome is :gave_up(:window_full))..] {
       expect outcome == last or (outcome, last) is (:planned(_), :planned(_))
     }
   }
@@ -276,5 +276,5 @@ test "a miss isn't returned while an update that overreaches could cause an earl
   // update that's due later takes its ticks.
   sensors = sensors_of([(13, 2), (17, 4), (21, 3), (29, 3), (89, 7), (92, 2)])
   expect planned(sensors, 1000, roomy).0 is :missed(Miss { rank: 5, due_by: 92, .. })
-  expect planned(sensors, 1000, each(0..40), :stops, 29).0 is :window_full | :overreached
+  expect planned(sensors, 1000, each(0..40), :stops, 29).0 is :gave_up(_)
 }

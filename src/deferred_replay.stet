@@ -26,8 +26,8 @@ pub fn replay_plan<E>(
     is_valid_run(run, problem, problem.horizon) and is_all_deferred(run, problem)
   }
 
-  claim if succeeds and result.0 is :window_full { problem.window < problem.horizon }
-  claim if succeeds and result.0 is :overreached { reach < full_reach }
+  claim if succeeds and result.0 is :gave_up(:window_full) { problem.window < problem.horizon }
+  claim if succeeds and result.0 is :gave_up(:overreached) { reach < full_reach }
 
   var run = Processor.new(problem.sensors), bookings = Bookings.new(problem, reach)
   while bookings.next() is some(booking) {

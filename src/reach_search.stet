@@ -70,8 +70,8 @@ fn defer_with_reach(problem: Problem, reach: Ticks) -> Deferred? {
   match outcome {
     :planned(most_held) => :valid(DeferredSchedule { run, most_held, reach })
     :missed(miss) => :missed(explain_miss(problem, reach, miss))
-    :window_full => :window_full
-    :overreached => none
+    :gave_up(:window_full) => :window_full
+    :gave_up(:overreached) => none
   }
 }
 

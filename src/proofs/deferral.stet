@@ -139,7 +139,7 @@ proof fn miss_is_true(planner: Planner, rank: Rank, room: Room) {
   spec next = planner.pending[rank]
   spec timeline = planner.free.timeline
 
-  require room.found < next.cost, next.lifetime <= planner.reach
+  require room.found < next.cost, not next.is_slow(planner.reach)
 
   claim next.due_by == room.until
   claim room.found == timeline.ticks_left_for(rank, next.earliest, room.until)
