@@ -13,6 +13,7 @@
 // only planning that far could rule it out. So a planner may be given a reach. It then counts on
 // each sensor with a longer lifetime never to miss, nor to be released further ahead of its due
 // time than that. It checks this as it books each update, and gives up if it was wrong.
+import ./earliest_miss { EarliestMiss, earlier, ticks_at_stake }
 import ./free_time { FreeTime, Room }
 import ./misses { Miss }
 import ./pending { Pending }
@@ -58,11 +59,7 @@ pub type Planner {
   pub readonly edge: Time = 0,
   most_held: Size = 0,
   pub readonly held: List<Booking> = [],
-  first_miss: Miss? = none,
-
-  // The ticks that stayed idle between the earliest miss and `counted_until`.
-  idle_since_miss: Time = 0,
-  counted_until: Time = 0,
+  first_miss: EarliestMiss? = none,
 
   // The sensors, and every update that each has booked.
   pub readonly sensors: ProofOnly<List<Sensor>>,
@@ -75,7 +72,7 @@ pub type Planner {
   // nothing after it. There's one more for the end of the list.
   edges: ProofOnly<List<Time>>,
 }
-  claim @free.horizon == @horizon and @idle_since_miss <= @counted_until
+  claim @free.horizon == @horizon
   claim @pending.size == @sensors.size == @booked.size == @edges.size - 1
 
   // What it keeps is bounded by the window, however long the run. Each gap but the last ends at a
@@ -89,7 +86,9 @@ pub type Planner {
   claim every rank, sensor in @sensors {
     is_deferred(@free.timeline, rank, sensor, @booked[rank], @horizon, @ending)
   }
-  claim if @first_miss is some(miss) { @is_true_miss(miss) }
+  claim if @first_miss is some(first) {
+    @is_true_miss(first.miss) and first.idle_ticks <= first.counted_until
+  }
 
   // No booking is lost or handed out twice, and they're handed out in order of time.
   claim every release: Release {
@@ -205,15 +204,15 @@ pub fn Planner.new(problem: Problem, reach: Ticks) -> Planner {
 // there are more to come.
 //
 // A sensor that misses books nothing more. The miss that was due first is the one returned, as
-// soon as it's certain, and by then the booked releases before it was due have been handed out.
+// soon as it's final, and by then the booked releases before it was due have been handed out.
 pub fn Planner.advance(edit self, edit due: List<Booking>) -> Outcome? {
   claim @handed_out == old @handed_out + releases_of(due) and due.size <= @window
   claim every booking in due { @has_booked(booking) }
   claim if result is some(outcome) { @has_come_to(outcome) }
 
-  // It doesn't plan on past a miss that it knows to be the earliest, and certain.
-  claim if result is none and @first_miss is some(miss) and @is_earliest_miss(miss) {
-    @reach < miss.due_by and not @is_certain(miss)
+  // It plans on past the earliest miss only until it has counted enough idle ticks.
+  claim if result is none and @first_miss is some(first) and @is_earliest_miss(first.miss) {
+    @reach < first.miss.due_by and first.idle_ticks < ticks_at_stake(@pending, @reach, first.miss)
   }
 
   // It gives up only when one more tick overfills the window, and it comes to an end.
@@ -222,21 +221,16 @@ pub fn Planner.advance(edit self, edit due: List<Booking>) -> Outcome? {
   claim terminates
 
   due.clear()
-  var settled = @book_stride() catch setback { return :gave_up(setback) }
-
-  var end: Time = @horizon
-  if @first_miss is some(miss) and @is_nothing_due_before(miss) {
-    @count_idle_ticks(miss.due_by, settled)
-    if settled == @horizon or @is_certain(miss) {
-      settled = @stop_booking()
-      end = miss.due_by
-    }
+  settled = @book_stride() catch setback { return :gave_up(setback) }
+  @most_held = max(@most_held, @held.size)
+  if @final_miss(settled) is some(miss) {
+    @stop_booking()
+    @take_releases_before(miss.due_by, edit due)
+    return :missed(miss)
   }
 
-  @most_held = max(@most_held, @held.size)
-  @take_releases_before(min(settled, end), edit due)
-  if settled < end { return none }
-  if @first_miss is some(miss) { :missed(miss) } else { :planned(@most_held) }
+  @take_releases_before(settled, edit due)
+  if settled == @horizon { :planned(@most_held) } else { none }
 }
 
 // Books one stride. Its length is a guess, and updates come in bursts, so a stride that overfills
@@ -408,67 +402,32 @@ fn Planner.record_miss(edit self, rank: Rank, room: Room) {
   @first_miss = earlier(@first_miss, miss)
 }
 
-fn Planner.is_nothing_due_before(self, miss: Miss) -> Bool {
-  proved require @first_miss == miss
-  claim result == @is_earliest_miss(miss)
-
-  for rank, next in @pending {
-    if next.due_by is some(due_by) and (due_by, rank) < (miss.due_by, miss.rank) { return false }
+// Returns the earliest miss, once planning on couldn't find an earlier one.
+fn Planner.final_miss(edit self, settled: Time) -> Miss? {
+  proved require settled == @edges[@pending.size]
+  claim identical(self, Planner { ..old self, first_miss: @first_miss })
+  claim if result is some(miss) {
+    @first_miss?.miss == miss and @is_earliest_miss(miss)
+  } else if @first_miss is some(first) {
+    settled < @horizon
+      and if @is_earliest_miss(first.miss) {
+        first.idle_ticks < ticks_at_stake(@pending, @reach, first.miss)
+      }
   }
 
-  true
-}
-
-fn Planner.count_idle_ticks(edit self, since: Time, settled: Time) {
-  proved require settled <= @horizon
-  claim identical(self, Planner {
-    ..old self,
-    idle_since_miss: @idle_since_miss,
-    counted_until: @counted_until,
-  })
-
-  from = max(since, @counted_until)
-  if from < settled {
-    @idle_since_miss += @free.latest_room(from, settled, max_ticks).found
-    @counted_until = settled
-  }
-}
-
-// Whether the earliest miss would stand even if an update that isn't booked yet overreached. Each
-// sensor could then disturb only as many more idle ticks as it costs, working back from those that
-// were counted. One whose lifetime is longer than the run so far has no bearing on the miss.
-fn Planner.is_certain(self, miss: Miss) -> Bool {
-  claim if @reach >= miss.due_by { result }
-
-  var spare = @idle_since_miss
-  for next in @pending {
-    if not (@reach < next.lifetime <= miss.due_by) { continue }
-    if next.cost > spare { return false }
-    spare -= next.cost
-  }
-
-  true
+  first = (try @first_miss).counted_to(settled, @free)
+  @first_miss = first
+  if settled == @horizon or first.is_final(@pending, @reach) { first.miss } else { none }
 }
 
 // Drops the updates that are due after the earliest miss, so that they hold back no releases.
-// Returns the time before which no later booking can reach.
-fn Planner.stop_booking(edit self) -> Time {
-  proved require @first_miss is some(miss) and @is_earliest_miss(miss)
-  claim result == @edges[@pending.size] == @edge == old @edge
-  claim @first_miss == old @first_miss and @booked == old @booked
-  claim @handed_out == old @handed_out
+fn Planner.stop_booking(edit self) {
+  proved require @first_miss is some(first) and @is_earliest_miss(first.miss)
+  claim @edges[@pending.size] == @edge == old @edge
+  claim @first_miss == old @first_miss and @booked == old @booked and @handed_out == old @handed_out
 
   @pending = @pending.map(next => Pending { ..next, due_by: none })
   @edges = proof_only(@edges.map(_ => @edge))
-  @edge
-}
-
-fn earlier(first: Miss?, miss: Miss) -> Miss {
-  if first is some(known) and (known.due_by, known.rank) < (miss.due_by, miss.rank) {
-    known
-  } else {
-    miss
-  }
 }
 
 // Moves the bookings that are released before `time` from the window to `due`, in order of time.

@@ -112,9 +112,9 @@ fn least_window(sensors: Sensors, horizon: Ticks, ending: Ending) -> Size {
   for edge in 1..=horizon {
     settled = planner.book_until(edge) catch _ { panic("the window is roomy") }
     most_held = max(most_held, planner.held.size)
-    if planner.first_miss is some(miss) and planner.is_nothing_due_before(miss) { break }
+    if planner.final_miss(settled) is not none { break }
 
-    end = planner.first_miss?.due_by else horizon
+    end = planner.first_miss?.miss.due_by else horizon
     var due = List<Booking>()
     planner.take_releases_before(min(settled, end), edit due)
     if settled >= end { break }

@@ -17,3 +17,8 @@ pub data Miss {
   // This is `earliest`, unless a last update had to be later for its sample to last.
   previous_finish: Time = 0,
 }
+
+// Whether the miss would be reported ahead of one by that sensor at that time.
+pub fn Miss.comes_before(self, due_by: Time, rank: Rank) -> Bool {
+  (@due_by, @rank) < (due_by, rank)
+}

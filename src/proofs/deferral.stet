@@ -14,7 +14,7 @@ spec fn Planner.has_sound_edges(self) -> Bool {
       owner = @free.timeline.owner(tick)
       owner == idle or (0 <= owner < @pending.size and tick < @edges[owner])
     })
-    and if @first_miss is some(miss) {
+    and if @first_miss?.miss is some(miss) {
       miss.rank < @pending.size
         and @pending[miss.rank].due_by is none
         and miss.due_by <= @edges[miss.rank]
@@ -39,7 +39,7 @@ spec fn Planner.is_pending_right(self, rank: Int) -> Bool {
     and if next.due_by is some(time) {
       due == Int(time)
     } else if due is some(time) {
-      @first_miss is some(miss)
+      @first_miss?.miss is some(miss)
         and (miss.due_by < time or (miss.due_by == time and miss.rank <= rank))
     } else {
       true
@@ -188,7 +188,7 @@ proof fn booking_spares_others(planner: Planner, rank: Rank, room: Room) {
     }
   }
 
-  claim if planner.first_miss is some(miss) {
+  claim if planner.first_miss?.miss is some(miss) {
     miss.free_ticks == after.ticks_left_for(miss.rank, miss.earliest, miss.due_by)
   }
 }
