@@ -5,15 +5,13 @@ import ./deferred_replay { is_all_deferred }
 import ./fixed_releases { FixedReleases }
 import ./fixed_replay { is_fixed_run }
 import ./fixed_runs { is_released_alone, takes_its_whole_slot }
+import ./plans { Plan, agree, agree_where_done }
 import ./problems { Problem }
 import ./processor { Processor, Release }
 import ./reach_search { DeferredSchedule }
 import ./readings { Update }
-import ./rounds { Ending }
-import ./rules { is_deferred, next_due }
 import ./schedule { Choice }
-import ./sensors { Rank, Sensor, Ticks, Time, max_ticks }
-import ./timeline { Timeline, no_ticks, split_ticks }
+import ./sensors { Rank, Time, max_ticks }
 import ./timetable { Slot }
 
 part proofs/by_release

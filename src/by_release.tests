@@ -1,4 +1,5 @@
 import ./model { random_sensors, sensors_of }
+import ./rounds { Ending }
 import ./sensors { longest_lifetime }
 
 // Compares the list with the one that the replay gives, and returns it.

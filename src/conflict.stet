@@ -47,8 +47,8 @@ pub spec fn is_true_conflict(conflict: Conflict, problem: Problem) -> Bool {
     planner.sensors == problem.sensors
       and planner.horizon == problem.horizon
       and planner.ending == problem.ending
-      and planner.is_true_miss(conflict.miss)
-      and planner.is_earliest_miss(conflict.miss)
+      and planner.plan().has_miss(conflict.miss)
+      and planner.plan().has_nothing_due_before(conflict.miss)
       and describes(conflict, planner)
   }
 }

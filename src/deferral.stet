@@ -17,11 +17,12 @@ import ./earliest_miss { EarliestMiss, earlier, ticks_at_stake }
 import ./free_time { FreeTime, Room }
 import ./misses { Miss }
 import ./pending { Pending }
+import ./plans { Plan }
 import ./problems { Problem }
 import ./processor { Release }
 import ./readings { Update }
 import ./rounds { Ending }
-import ./rules { earliest_release, first_finish, is_deferred, last_finish, next_due, next_kind }
+import ./rules { earliest_release, first_finish, is_deferred, last_finish, next_due }
 import ./sensors { Rank, Sensor, Ticks, Time, max_ticks, update_rate }
 import ./timeline { idle, no_ticks, same_ticks, split_ticks }
 
@@ -87,7 +88,7 @@ pub type Planner {
     is_deferred(@free.timeline, rank, sensor, @booked[rank], @horizon, @ending)
   }
   claim if @first_miss is some(first) {
-    @is_true_miss(first.miss) and first.idle_ticks <= first.counted_until
+    @plan().has_miss(first.miss) and first.idle_ticks <= first.counted_until
   }
 
   // No booking is lost or handed out twice, and they're handed out in order of time.
@@ -127,6 +128,16 @@ pub spec fn Planner.is_for(self, problem: Problem) -> Bool {
     and @ending == problem.ending
 }
 
+pub spec fn Planner.plan(self) -> Plan {
+  Plan {
+    sensors: @sensors,
+    horizon: @horizon,
+    ending: @ending,
+    timeline: @free.timeline,
+    updates: @booked,
+  }
+}
+
 pub spec fn Planner.is_booked(self, release: Release) -> Bool {
   release.rank < @booked.size
     and any update in @booked[release.rank] { update.sampled_at == release.at }
@@ -142,28 +153,6 @@ pub spec fn is_rising(releases: [Release]) -> Bool {
   }
 }
 
-// Whether the more urgent sensors left too few ticks for the update after the last one booked.
-pub spec fn Planner.is_true_miss(self, miss: Miss) -> Bool {
-  if miss.rank >= @sensors.size or miss.rank >= @booked.size { return false }
-
-  (sensor, updates) = (@sensors[miss.rank], @booked[miss.rank])
-  miss.earliest == earliest_release(sensor, updates, @horizon, @ending)
-    and next_due(sensor, updates, @horizon, @ending) == Int(miss.due_by)
-    and miss.previous_finish == last_finish(updates)
-    and miss.kind == next_kind(sensor, updates, @horizon, @ending)
-    and miss.free_ticks == @free.timeline.ticks_left_for(miss.rank, miss.earliest, miss.due_by)
-    and miss.free_ticks < sensor.cost
-}
-
-// Whether no sensor lacks an update that's due before this miss's, or as soon and more urgent.
-pub spec fn Planner.is_earliest_miss(self, miss: Miss) -> Bool {
-  @sensors.size == @booked.size and every rank, sensor in @sensors {
-    if next_due(sensor, @booked[rank], @horizon, @ending) is some(due_by) {
-      miss.due_by < due_by or (miss.due_by == due_by and miss.rank <= rank)
-    }
-  }
-}
-
 // Whether every sensor's last sample lasts as long as it's needed.
 pub spec fn Planner.needs_no_more(self) -> Bool {
   @sensors.size == @booked.size and every rank, sensor in @sensors {
@@ -175,8 +164,9 @@ pub spec fn Planner.needs_no_more(self) -> Bool {
 pub spec fn Planner.has_come_to(self, outcome: Outcome) -> Bool {
   match outcome {
     :planned(_) => @needs_no_more() and @free.forgotten >= @horizon
-    :missed(miss) =>
-      @is_true_miss(miss) and @is_earliest_miss(miss) and @free.forgotten >= miss.due_by
+    :missed(miss) => @plan().has_miss(miss)
+      and @plan().has_nothing_due_before(miss)
+      and @free.forgotten >= miss.due_by
     :gave_up(:window_full) => @held.size == @window < @horizon
     :gave_up(:overreached) => @reach < full_reach
   }
@@ -211,7 +201,9 @@ pub fn Planner.advance(edit self, edit due: List<Booking>) -> Outcome? {
   claim if result is some(outcome) { @has_come_to(outcome) }
 
   // It plans on past the earliest miss only until it has counted enough idle ticks.
-  claim if result is none and @first_miss is some(first) and @is_earliest_miss(first.miss) {
+  claim if result is none
+      and @first_miss is some(first)
+      and @plan().has_nothing_due_before(first.miss) {
     @reach < first.miss.due_by and first.idle_ticks < ticks_at_stake(@pending, @reach, first.miss)
   }
 
@@ -407,10 +399,10 @@ fn Planner.final_miss(edit self, settled: Time) -> Miss? {
   proved require settled == @edges[@pending.size]
   claim identical(self, Planner { ..old self, first_miss: @first_miss })
   claim if result is some(miss) {
-    @first_miss?.miss == miss and @is_earliest_miss(miss)
+    @first_miss?.miss == miss and @plan().has_nothing_due_before(miss)
   } else if @first_miss is some(first) {
     settled < @horizon
-      and if @is_earliest_miss(first.miss) {
+      and if @plan().has_nothing_due_before(first.miss) {
         first.idle_ticks < ticks_at_stake(@pending, @reach, first.miss)
       }
   }
@@ -422,7 +414,7 @@ fn Planner.final_miss(edit self, settled: Time) -> Miss? {
 
 // Drops the updates that are due after the earliest miss, so that they hold back no releases.
 fn Planner.stop_booking(edit self) {
-  proved require @first_miss is some(first) and @is_earliest_miss(first.miss)
+  proved require @first_miss is some(first) and @plan().has_nothing_due_before(first.miss)
   claim @edges[@pending.size] == @edge == old @edge
   claim @first_miss == old @first_miss and @booked == old @booked and @handed_out == old @handed_out
 

@@ -73,7 +73,7 @@ pub spec fn has_run(timeline: Timeline, rank: Int, sensor: Sensor, updates: [Upd
 
 // Whether the first update is as early, and each later one as late, as the more urgent sensors
 // allow. They have every tick before the first, and every tick from a finish to the expiry, or
-// to the end of the round if that comes first.
+// to the end of the round if that comes first. A round's last sample lasts as long as it's needed.
 pub spec fn is_deferred(
   timeline: Timeline,
   rank: Int,
@@ -90,6 +90,9 @@ pub spec fn is_deferred(
       expiry < needed_until(updates, horizon, ending)
         and update.finished_at <= min(expiry, horizon)
         and timeline.is_held_for(rank - 1, update.finished_at, min(expiry, horizon))
+        and if ending is :repeats and expiry >= horizon {
+          update.sampled_at + sensor.lifetime >= needed_until(updates, horizon, ending)
+        }
     }
   }
 }

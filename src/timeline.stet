@@ -42,6 +42,7 @@ pub spec fn Timeline.ticks_left_for(self, rank: Int, from: Int, until: Int) -> I
   opaque
 
   decreases until - from
+  claim 0 <= result <= max(until - from, 0)
 
   if until <= from { return 0 }
   @ticks_left_for(rank, from, until - 1) + Int(@owner(until - 1) >= rank)
@@ -124,6 +125,23 @@ pub proof fn only_ticks_left(timeline: Timeline, rank: Int, owner: Int, from: In
   claim timeline.ticks_left_for(rank, from, until) == timeline.ticks_of(owner, from, until)
 
   if from < until { only_ticks_left(timeline, rank, owner, from, until - 1) }
+}
+
+pub proof fn split_ticks_left(timeline: Timeline, rank: Int, from: Int, middle: Int, until: Int) {
+  require from <= middle <= until
+  decreases until - middle
+  claim timeline.ticks_left_for(rank, from, until)
+    == timeline.ticks_left_for(rank, from, middle) + timeline.ticks_left_for(rank, middle, until)
+
+  if middle < until { split_ticks_left(timeline, rank, from, middle, until - 1) }
+}
+
+pub proof fn are_ticks_left(timeline: Timeline, rank: Int, owner: Int, from: Int, until: Int) {
+  require owner >= rank
+  decreases until - from
+  claim timeline.ticks_of(owner, from, until) <= timeline.ticks_left_for(rank, from, until)
+
+  if from < until { are_ticks_left(timeline, rank, owner, from, until - 1) }
 }
 
 // Giving out ticks doesn't change how many any other sensor has.

@@ -65,7 +65,8 @@ proof fn plan_is_list_of(listed: [Booking], run: Processor, planner: Planner, pr
   require every booking in listed { planner.has_booked(booking) }
   claim is_list_of(listed, run)
 
-  same_plan(run, planner, problem, problem.sensors.size)
+  same_plan(plan_of(run, problem), planner.plan(), problem.sensors.size)
+  prove every rank, reading in run.readings { reading.history == planner.booked[rank] }
   prove every booking: Booking {
     if has_finished(run, booking) { releases_of(listed).has(booking.release) }
   } by {
@@ -75,93 +76,28 @@ proof fn plan_is_list_of(listed: [Booking], run: Processor, planner: Planner, pr
   is_whole(listed, run)
 }
 
-// Whether the sensors that are more urgent than `rank` have the same ticks between them in both.
-spec fn leaves_the_same(a: Timeline, b: Timeline, rank: Int) -> Bool {
-  every tick in 0..max_ticks { (a.owner(tick) < rank) == (b.owner(tick) < rank) }
+spec fn plan_of(run: Processor, problem: Problem) -> Plan {
+  Plan {
+    sensors: problem.sensors,
+    horizon: problem.horizon,
+    ending: problem.ending,
+    timeline: run.timeline,
+    updates: run.readings.map(reading => reading.history),
+  }
 }
 
-proof fn same_plan(run: Processor, planner: Planner, problem: Problem, count: Rank) {
-  require is_all_deferred(run, problem), planner.is_for(problem), planner.needs_no_more()
-  require count <= problem.sensors.size
+proof fn same_plan(a: Plan, b: Plan, count: Rank) {
+  require a.is_whole(), b.is_whole(), b.is_for(a.sensors, a.horizon, a.ending)
+  require count <= a.sensors.size,
+    every rank in 0..count { a.due(rank) is none and b.due(rank) is none }
   decreases count
-  claim every rank in 0..count { run.readings[rank].history == planner.booked[rank] }
-  claim leaves_the_same(run.timeline, planner.free.timeline, count)
+  claim agree(a, b, count, max_ticks)
+    and every rank in 0..count { a.updates[rank] == b.updates[rank] }
 
   if count > 0 {
     rank = count - 1
-    same_plan(run, planner, problem, rank)
-    same_updates(
-      run.timeline,
-      planner.free.timeline,
-      rank,
-      problem.sensors[rank],
-      run.readings[rank].history,
-      planner.booked[rank],
-      problem.horizon,
-      problem.ending,
-    )
+    same_plan(a, b, rank)
+    agree_where_done(a, b, rank, max_ticks, max_ticks)
+    agree_where_done(b, a, rank, max_ticks, max_ticks)
   }
-}
-
-proof fn same_updates(
-  a: Timeline,
-  b: Timeline,
-  rank: Rank,
-  sensor: Sensor,
-  in_a: [Update],
-  in_b: [Update],
-  horizon: Ticks,
-  ending: Ending,
-) {
-  require leaves_the_same(a, b, rank)
-  require is_deferred(a, rank, sensor, in_a, horizon, ending),
-    next_due(sensor, in_a, horizon, ending) is none
-  require is_deferred(b, rank, sensor, in_b, horizon, ending),
-    next_due(sensor, in_b, horizon, ending) is none
-  claim in_a == in_b and leaves_the_same(a, b, rank + 1)
-
-  same_first_updates(a, b, rank, sensor, in_a, in_b, horizon, ending, min(in_a.size, in_b.size))
-  prove in_a == in_b
-}
-
-proof fn same_first_updates(
-  a: Timeline,
-  b: Timeline,
-  rank: Rank,
-  sensor: Sensor,
-  in_a: [Update],
-  in_b: [Update],
-  horizon: Ticks,
-  ending: Ending,
-  count: Int,
-) {
-  require leaves_the_same(a, b, rank), 0 <= count <= min(in_a.size, in_b.size)
-  require is_deferred(a, rank, sensor, in_a, horizon, ending)
-  require is_deferred(b, rank, sensor, in_b, horizon, ending)
-  decreases count
-  claim every i in 0..count { in_a[i] == in_b[i] }
-
-  if count > 0 {
-    (x, y) = (in_a[count - 1], in_b[count - 1])
-    same_first_updates(a, b, rank, sensor, in_a, in_b, horizon, ending, count - 1)
-
-    // First updates begin together, and later ones finish together.
-    prove if count == 1 { x.sampled_at == y.sampled_at } else { x.finished_at == y.finished_at }
-    if x.sampled_at <= y.sampled_at and y.finished_at <= x.finished_at {
-      same_span(a, b, rank, sensor.cost, x, y)
-    } else {
-      same_span(b, a, rank, sensor.cost, y, x)
-    }
-  }
-}
-
-// The inner update has the whole cost, which leaves no tick for the outer one to be longer by.
-proof fn same_span(a: Timeline, b: Timeline, rank: Rank, cost: Int, outer: Update, inner: Update) {
-  require leaves_the_same(a, b, rank), a.ran(rank, cost, outer), b.ran(rank, cost, inner)
-  require a.owner(outer.sampled_at) == rank
-  require outer.sampled_at <= inner.sampled_at, inner.finished_at <= outer.finished_at
-  claim outer == inner
-
-  split_ticks(a, rank, inner.sampled_at, inner.finished_at, outer.finished_at)
-  no_ticks(a, rank, outer.sampled_at, inner.sampled_at)
 }

@@ -10,7 +10,7 @@ spec fn is_observer_of(observer: Observer, miss: Miss, seen: [Release]) -> Bool 
 
 // The observer begins as the sensor's own update finishes, so nothing more urgent is under way.
 proof fn span_starts_clear(planner: Planner, miss: Miss) {
-  require planner.is_true_miss(miss)
+  require planner.plan().has_miss(miss)
   claim miss.previous_finish <= miss.earliest <= miss.due_by
   claim miss.previous_finish == 0
     or planner.free.timeline.owner(miss.previous_finish - 1) == miss.rank
