@@ -21,7 +21,11 @@ pub type Bookings {
   claim releases_of(@given) + releases_of(@due[@taken..]) == @planner.handed_out
   claim every booking in @given { @planner.has_booked(booking) }
   claim every booking in @due { @planner.has_booked(booking) }
-  claim if @ended_with is some(outcome) { @planner.has_come_to(outcome) }
+  claim if @ended_with is some(outcome) {
+    @planner.has_come_to(outcome)
+  } else {
+    not @planner.has_stopped
+  }
 
   claim every method {
     @planner.sensors == old @planner.sensors

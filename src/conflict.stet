@@ -3,6 +3,7 @@ import ./bookings { Bookings }
 import ./deferral { Planner, releases_of }
 import ./deferred_runs { finishes_as_booked, has_first_sensors, is_replay_of, replay_agrees }
 import ./misses { Miss }
+import ./plans { is_first_miss }
 import ./problems { Problem }
 import ./processor {
   Processor, Release, has_same_sensors, is_true_record, runs_only_what_waits, was_sampled_at,
@@ -23,6 +24,7 @@ pub data Conflict { miss: Miss, competitors: List<Competitor> }
 // The window keeps no past bookings, so this plans again and watches the span go by.
 pub fn explain_miss(problem: Problem, reach: Ticks, miss: Miss) -> Conflict {
   claim is_true_conflict(result, problem)
+  claim is_first_miss(result.miss, problem.sensors, problem.horizon, problem.ending)
 
   var observer = Observer.new(problem.sensors, miss), bookings = Bookings.new(problem, reach)
   while bookings.next() is some(booking) {

@@ -17,16 +17,19 @@ import ./earliest_miss { EarliestMiss, earlier, ticks_at_stake }
 import ./free_time { FreeTime, Room }
 import ./misses { Miss }
 import ./pending { Pending }
-import ./plans { Plan }
+import ./plans {
+  Plan, agree, agree_behind_spare_ticks, agree_where_done, goes_on_from, is_due_no_sooner,
+  is_first_miss, keeps_the_miss, misses_in_both,
+}
 import ./problems { Problem }
 import ./processor { Release }
 import ./readings { Update }
 import ./rounds { Ending }
 import ./rules { earliest_release, first_finish, is_deferred, last_finish, next_due }
 import ./sensors { Rank, Sensor, Ticks, Time, max_ticks, update_rate }
-import ./timeline { idle, no_ticks, same_ticks, split_ticks }
+import ./timeline { Timeline, are_ticks_left, idle, no_ticks, same_ticks, split_ticks }
 
-part proofs/deferral
+part proofs/deferral, proofs/first_miss
 
 // A planned update. No later booking can preempt it, so its finish is already known.
 pub data Booking { release: Release, finish: Time }
@@ -72,6 +75,9 @@ pub type Planner {
   // The more urgent sensors will book nothing more before `edges[rank]`, and `rank` has booked
   // nothing after it. There's one more for the end of the list.
   edges: ProofOnly<List<Time>>,
+
+  // Whether it has returned a miss, and so dropped the updates that were pending.
+  pub readonly has_stopped: ProofOnly<Bool> = proof_only(false),
 }
   claim @free.horizon == @horizon
   claim @pending.size == @sensors.size == @booked.size == @edges.size - 1
@@ -88,7 +94,7 @@ pub type Planner {
     is_deferred(@free.timeline, rank, sensor, @booked[rank], @horizon, @ending)
   }
   claim if @first_miss is some(first) {
-    @plan().has_miss(first.miss) and first.idle_ticks <= first.counted_until
+    @plan().has_miss(first.miss) and first.has_counted(@free.timeline)
   }
 
   // No booking is lost or handed out twice, and they're handed out in order of time.
@@ -104,7 +110,14 @@ pub type Planner {
   // Why no later booking can undo those.
   claim @has_sound_edges()
   claim every rank in 0..@pending.size { @is_pending_right(rank) }
-  claim every rank in 0..@pending.size { @is_reserved(rank) }
+  claim every rank in 0..@pending.size { @is_reserved(@free.timeline, rank) }
+
+  // Why no later booking can bring an earlier miss.
+  claim every j in 0..@sensors.size {
+    every i in 0..j { @sensors[i].lifetime <= @sensors[j].lifetime }
+  }
+  claim every rank in 0..@pending.size { @is_decided(rank) }
+  claim @has_stopped or every rank in 0..@pending.size { @has_stopped_rightly(rank) }
 
   claim every method {
     @sensors == old @sensors
@@ -166,6 +179,7 @@ pub spec fn Planner.has_come_to(self, outcome: Outcome) -> Bool {
     :planned(_) => @needs_no_more() and @free.forgotten >= @horizon
     :missed(miss) => @plan().has_miss(miss)
       and @plan().has_nothing_due_before(miss)
+      and is_first_miss(miss, @sensors, @horizon, @ending)
       and @free.forgotten >= miss.due_by
     :gave_up(:window_full) => @held.size == @window < @horizon
     :gave_up(:overreached) => @reach < full_reach
@@ -174,6 +188,7 @@ pub spec fn Planner.has_come_to(self, outcome: Outcome) -> Bool {
 
 pub fn Planner.new(problem: Problem, reach: Ticks) -> Planner {
   claim result.is_for(problem) and result.reach == reach and result.handed_out.is_empty()
+  claim not result.has_stopped
 
   sensors = problem.sensors
   Planner {
@@ -196,6 +211,8 @@ pub fn Planner.new(problem: Problem, reach: Ticks) -> Planner {
 // A sensor that misses books nothing more. The miss that was due first is the one returned, as
 // soon as it's final, and by then the booked releases before it was due have been handed out.
 pub fn Planner.advance(edit self, edit due: List<Booking>) -> Outcome? {
+  proved require not @has_stopped
+  claim if result is none { not @has_stopped }
   claim @handed_out == old @handed_out + releases_of(due) and due.size <= @window
   claim every booking in due { @has_booked(booking) }
   claim if result is some(outcome) { @has_come_to(outcome) }
@@ -216,6 +233,7 @@ pub fn Planner.advance(edit self, edit due: List<Booking>) -> Outcome? {
   settled = @book_stride() catch setback { return :gave_up(setback) }
   @most_held = max(@most_held, @held.size)
   if @final_miss(settled) is some(miss) {
+    proof final_miss_is_first(self, miss)
     @stop_booking()
     @take_releases_before(miss.due_by, edit due)
     return :missed(miss)
@@ -369,6 +387,14 @@ fn Planner.book(edit self, rank: Rank, room: Room) {
   proof {
     booking_is_deferred(before, rank, room, finish)
     booking_spares_others(before, rank, room)
+    prove @is_reserved(@free.timeline, rank)
+
+    // This release is the only new one, in both lists.
+    added = Release { at: room.start, rank }
+    prove releases_of(@held) == releases_of(before.held) + [added]
+    prove every release: Release {
+      @is_booked(release) == (before.is_booked(release) or release == added)
+    }
   }
 }
 
@@ -399,7 +425,7 @@ fn Planner.final_miss(edit self, settled: Time) -> Miss? {
   proved require settled == @edges[@pending.size]
   claim identical(self, Planner { ..old self, first_miss: @first_miss })
   claim if result is some(miss) {
-    @first_miss?.miss == miss and @plan().has_nothing_due_before(miss)
+    @first_miss?.miss == miss and @has_final_miss()
   } else if @first_miss is some(first) {
     settled < @horizon
       and if @plan().has_nothing_due_before(first.miss) {
@@ -420,6 +446,7 @@ fn Planner.stop_booking(edit self) {
 
   @pending = @pending.map(next => Pending { ..next, due_by: none })
   @edges = proof_only(@edges.map(_ => @edge))
+  @has_stopped = proof_only(true)
 }
 
 // Moves the bookings that are released before `time` from the window to `due`, in order of time.

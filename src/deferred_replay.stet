@@ -38,6 +38,7 @@ pub fn replay_plan<E>(
     prove booking.release == bookings.planner.handed_out[run.releases.size]
     run.run_until(booking.release.at, on_finish)
     proof ready_for_next_release(run, bookings.planner)
+    prove run.readings[booking.release.rank].ticks_needed == 0
     run.start(booking.release.rank)
   }
 
@@ -49,6 +50,9 @@ pub fn replay_plan<E>(
   proof if run.releases.last() is some(last) { release_owns_its_tick(bookings.planner, last) }
   run.run_until(problem.horizon, on_finish)
   proof replay_is_valid(run, bookings.planner)
+  prove run.is_for(problem.sensors) and run.now == problem.horizon
+  prove run.is_valid()
+  prove problem.ending is :stops or run.can_repeat()
   (outcome, checked(run, problem, problem.horizon))
 }
 

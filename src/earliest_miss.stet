@@ -9,9 +9,15 @@ import ./free_time { FreeTime }
 import ./misses { Miss }
 import ./pending { Pending }
 import ./sensors { Ticks, Time, max_ticks }
+import ./timeline { Timeline, idle, split_ticks }
 
 // There are `idle_ticks` that stayed idle between the miss and `counted_until`.
 pub data EarliestMiss { miss: Miss, idle_ticks: Time, counted_until: Time }
+
+pub spec fn EarliestMiss.has_counted(self, timeline: Timeline) -> Bool {
+  @miss.due_by <= @counted_until
+    and @idle_ticks <= timeline.ticks_of(idle, @miss.due_by, @counted_until)
+}
 
 // The earlier of the one that's known, if there is one, and a miss that has just been found.
 pub fn earlier(known: EarliestMiss?, found: Miss) -> EarliestMiss {
@@ -21,13 +27,19 @@ pub fn earlier(known: EarliestMiss?, found: Miss) -> EarliestMiss {
 
 // Counts on as far as `settled`, before which nothing more will be booked.
 pub fn EarliestMiss.counted_to(self, settled: Time, free: FreeTime) -> EarliestMiss {
-  proved require settled <= free.horizon and @idle_ticks <= @counted_until
-  claim result.miss == @miss and result.idle_ticks <= result.counted_until
+  proved require settled <= free.horizon and @has_counted(free.timeline)
+  claim result.miss == @miss and result.has_counted(free.timeline)
+  claim result.counted_until == max(@counted_until, settled)
 
   if settled <= @counted_until { return self }
 
-  found = free.latest_room(@counted_until, settled, max_ticks).found
-  EarliestMiss { miss: @miss, idle_ticks: @idle_ticks + found, counted_until: settled }
+  room = free.latest_room(@counted_until, settled, max_ticks)
+  proof {
+    split_ticks(free.timeline, idle, @miss.due_by, @counted_until, settled)
+    split_ticks(free.timeline, idle, @counted_until, room.start, settled)
+  }
+
+  EarliestMiss { miss: @miss, idle_ticks: @idle_ticks + room.found, counted_until: settled }
 }
 
 // Whether it would still be the earliest, whatever became of these updates and the ones after them.

@@ -80,6 +80,17 @@ pub spec fn Plan.has_nothing_due_before(self, miss: Miss) -> Bool {
   every rank in 0..@sensors.size { not @is_due_before(rank, miss) }
 }
 
+// Whether planning every sensor in full would find this miss, and no earlier one.
+pub spec fn is_first_miss(miss: Miss, sensors: [Sensor], horizon: Ticks, ending: Ending) -> Bool {
+  opaque
+
+  every plan: Plan {
+    if plan.is_for(sensors, horizon, ending) and plan.is_whole() {
+      plan.has_miss(miss) and plan.has_nothing_due_before(miss)
+    }
+  }
+}
+
 // Whether the sensors that are more urgent than `rank` have the same ticks between them in both, as
 // far as `until`.
 pub spec fn agree(a: Plan, b: Plan, rank: Int, until: Int) -> Bool {
@@ -150,4 +161,69 @@ pub spec fn goes_on_from(longer: Plan, plan: Plan, rank: Int) -> Bool {
     and plan.has_rank(rank)
     and plan.updates[rank].size <= longer.updates[rank].size
     and every i, update in plan.updates[rank] { longer.updates[rank][i] == update }
+}
+
+// Whatever the sensor's later updates do, they can't reach back past as many ticks as it costs.
+pub proof fn agree_behind_spare_ticks(a: Plan, b: Plan, rank: Rank, sooner: Int, until: Int) {
+  require agree(a, b, rank, until), a.is_planned_to(rank, until), b.is_planned_to(rank, until)
+  require 0 <= sooner <= until, a.sensors[rank].lifetime <= until
+  require a.timeline.ticks_left_for(rank, sooner, until) >= a.sensors[rank].cost
+  claim agree(a, b, rank + 1, sooner)
+
+  same_ticks_left(a, b, rank, sooner, until)
+  has_early_ticks_in_both(a, b, rank, sooner, until)
+  has_early_ticks_in_both(b, a, rank, sooner, until)
+}
+
+// If a whole plan has a miss by `until`, the other plan lacks that update too.
+pub proof fn misses_in_both(plan: Plan, whole: Plan, rank: Rank, until: Int) {
+  require agree(plan, whole, rank, until), plan.is_planned_to(rank, until), whole.is_whole()
+  claim if whole.due(rank) is some(due_by) and due_by <= until { plan.due(rank) == due_by }
+
+  prove whole.keeps_the_rules(rank)
+
+  if whole.due(rank) is some(due_by) and due_by <= until {
+    count = whole.updates[rank].size
+    if count > 0 {
+      decided_before_due(whole, rank, count - 1)
+      is_in_both(whole, plan, rank, until, count - 1)
+    }
+
+    prove goes_on_from(plan, whole, rank)
+    if count < plan.updates[rank].size {
+      is_next_update(whole, plan, rank)
+      leaves_room(whole, plan, rank, until)
+    }
+
+    prove plan.updates[rank] == whole.updates[rank]
+  }
+}
+
+// More updates only put off the time when the next is due.
+pub proof fn is_due_no_sooner(plan: Plan, longer: Plan, rank: Rank) {
+  require goes_on_from(longer, plan, rank), longer.keeps_the_rules(rank)
+  claim if longer.due(rank) is some(later) { plan.due(rank) is some(due_by) and due_by <= later }
+
+  count = plan.updates[rank].size
+  if count < longer.updates[rank].size {
+    is_next_update(plan, longer, rank)
+    decided_before_due(longer, rank, count)
+  } else {
+    prove plan.updates[rank] == longer.updates[rank]
+  }
+}
+
+// No plan can go on from a miss, if the more urgent sensors have the same ticks in its span.
+pub proof fn keeps_the_miss(plan: Plan, longer: Plan, miss: Miss) {
+  require plan.has_miss(miss), agree(plan, longer, miss.rank, miss.due_by)
+  require goes_on_from(longer, plan, miss.rank), longer.keeps_the_rules(miss.rank)
+  claim longer.has_miss(miss)
+
+  if plan.updates[miss.rank].size < longer.updates[miss.rank].size {
+    is_next_update(plan, longer, miss.rank)
+    leaves_room(plan, longer, miss.rank, miss.due_by)
+  }
+
+  prove plan.updates[miss.rank] == longer.updates[miss.rank]
+  same_ticks_left(plan, longer, miss.rank, miss.earliest, miss.due_by)
 }

@@ -3,6 +3,7 @@ import ./bookings { Bookings }
 import ./conflict { Conflict, explain_miss, is_true_conflict }
 import ./deferral { full_reach }
 import ./deferred_replay { is_all_deferred, measure_plan, replay_plan }
+import ./plans { is_first_miss }
 import ./problems { Problem, is_valid_run }
 import ./processor { Processor }
 import ./readings { Update }
@@ -80,6 +81,7 @@ pub spec fn is_true_of(deferred: Deferred, problem: Problem) -> Bool {
     :valid(schedule) => is_valid_run(schedule.run, problem, problem.horizon)
       and is_all_deferred(schedule.run, problem)
     :missed(found) => is_true_conflict(found, problem)
+      and is_first_miss(found.miss, problem.sensors, problem.horizon, problem.ending)
     :window_full => problem.window < problem.horizon
   }
 }

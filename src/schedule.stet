@@ -3,6 +3,7 @@ import ./conflict { is_true_conflict }
 import ./deferred_replay { is_all_deferred }
 import ./fixed_replay { is_fixed_run, measure_timetable, replay_timetable }
 import ./periods { Fit, is_right }
+import ./plans { is_first_miss }
 import ./problems { Problem }
 import ./processor { Processor }
 import ./reach_search { Deferred, DeferredSchedule, defer }
@@ -38,6 +39,11 @@ pub fn solve(problem: Problem) -> Solution {
   // Deferring gives up only if an update really has no room, or the window could be too short.
   claim if result.deferred is :missed(found) { is_true_conflict(found, problem) }
   claim if result.deferred is :window_full { problem.window < problem.horizon }
+
+  // However far it had planned, and with whatever reach, planning in full finds no earlier miss.
+  claim if result.deferred is :missed(found) {
+    is_first_miss(found.miss, problem.sensors, problem.horizon, problem.ending)
+  }
 
   // Fixed periods are a timetable, which holds for a run of any length.
   claim is_right(result.fit, problem.sensors, problem.horizon, problem.ending)

@@ -14,10 +14,14 @@ spec fn Planner.has_sound_edges(self) -> Bool {
       owner = @free.timeline.owner(tick)
       owner == idle or (0 <= owner < @pending.size and tick < @edges[owner])
     })
+    and (if @first_miss is some(first) and first.counted_until > first.miss.due_by {
+      first.counted_until <= @edges[@pending.size]
+    })
     and if @first_miss?.miss is some(miss) {
       miss.rank < @pending.size
         and @pending[miss.rank].due_by is none
         and miss.due_by <= @edges[miss.rank]
+        and not @pending[miss.rank].is_slow(@reach)
     }
 }
 
@@ -46,19 +50,33 @@ spec fn Planner.is_pending_right(self, rank: Int) -> Bool {
     }
 }
 
+// The ticks before the sensor's edge decided every update that it has booked.
+spec fn Planner.is_decided(self, rank: Int) -> Bool {
+  @has_rank(rank)
+    and every i in 0..@booked[rank].size { @plan().decided_at(rank, i) <= @edges[rank] }
+}
+
+// If a sensor that needs another update has none pending, those ticks had no room for it.
+spec fn Planner.has_stopped_rightly(self, rank: Int) -> Bool {
+  @has_rank(rank)
+    and if @pending[rank].due_by is none and @plan().due(rank) is some(due_by) {
+      @plan().is_stuck(rank) and due_by <= @edges[rank]
+    }
+}
+
 // The sensor's next update can't reach back past the next edge. Either there's nothing there for
 // it within its reach, or there's enough for it later.
-spec fn Planner.is_reserved(self, rank: Int) -> Bool {
+spec fn Planner.is_reserved(self, timeline: Timeline, rank: Int) -> Bool {
   if not @has_rank(rank) { return false }
 
   next = @pending[rank]
   due_by = next.due_by else return true
   next_edge = @edges[rank + 1]
   next_edge < due_by
-    and (@free.timeline.is_held_for(rank - 1, next.first_in_reach(@reach), next_edge)
+    and (timeline.is_held_for(rank - 1, next.first_in_reach(@reach), next_edge)
       or (not next.is_first()
         and next.earliest <= next_edge
-        and @free.timeline.ticks_of(idle, next_edge, min(@edges[rank], due_by)) >= next.cost))
+        and timeline.ticks_of(idle, next_edge, min(@edges[rank], due_by)) >= next.cost))
 }
 
 // The ticks before the sensor's edge don't yet decide its next update.
@@ -164,7 +182,7 @@ proof fn booking_is_deferred(planner: Planner, rank: Rank, room: Room, finish: T
   claim is_deferred(after, rank, sensor, updates + [update], planner.horizon, planner.ending)
   claim room.start >= planner.edges[rank + 1]
 
-  prove planner.is_pending_right(rank) and planner.is_reserved(rank)
+  prove planner.is_pending_right(rank) and planner.is_reserved(planner.free.timeline, rank)
   prove is_deferred(before, rank, sensor, updates, planner.horizon, planner.ending)
   room_is_beyond_next_edge(planner, rank, room)
   no_ticks(before, idle, finish, room.until)
@@ -186,6 +204,13 @@ proof fn booking_spares_others(planner: Planner, rank: Rank, room: Room) {
     if other != rank {
       is_deferred(after, other, sensor, planner.booked[other], planner.horizon, planner.ending)
     }
+  }
+
+  claim every other in 0..planner.pending.size {
+    if other != rank { planner.is_reserved(after, other) }
+  } by {
+    prove planner.is_reserved(before, other)
+    prove room.until <= planner.edges[other + 1] or planner.edges[other] <= room.start
   }
 
   claim if planner.first_miss?.miss is some(miss) {

@@ -51,6 +51,13 @@ proof fn same_first_updates(a: Plan, b: Plan, rank: Rank, until: Int, count: Int
   }
 }
 
+proof fn decided_before_due(plan: Plan, rank: Rank, i: Int) {
+  require plan.keeps_the_rules(rank), 0 <= i < plan.updates[rank].size
+  claim if plan.due(rank) is some(due_by) {
+    plan.decided_at(rank, i) <= due_by and plan.sensors[rank].lifetime <= due_by
+  }
+}
+
 // The update that one plan lacks is in its span in a plan that has it.
 proof fn is_next_update(plan: Plan, longer: Plan, rank: Rank) {
   require goes_on_from(longer, plan, rank), longer.keeps_the_rules(rank)
@@ -163,4 +170,19 @@ proof fn goes_on_later(plan: Plan, longer: Plan, rank: Rank, sooner: Int, until:
   }
 
   prove start >= sooner
+}
+
+proof fn has_early_ticks_in_both(a: Plan, b: Plan, rank: Rank, sooner: Int, until: Int) {
+  require agree(a, b, rank, until), a.keeps_the_rules(rank), b.is_planned_to(rank, until)
+  require sooner <= until, a.sensors[rank].lifetime <= until
+  require a.timeline.ticks_left_for(rank, sooner, until) >= a.sensors[rank].cost
+  claim every tick in 0..sooner {
+    if a.timeline.owner(tick) == rank { b.timeline.owner(tick) == rank }
+  } by {
+    i = update_at(a, rank, tick)
+    prove 0 <= i < a.updates[rank].size
+    if i > 0 and a.decided_at(rank, i) > until { is_released_late(a, rank, i, sooner, until) }
+    is_in_both(a, b, rank, until, i)
+    tick_is_in_both(a, b, rank, until, i, tick)
+  }
 }
