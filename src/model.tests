@@ -95,9 +95,10 @@ fn Timetable.each_with(self, sensor: Sensor) -> List<Timetable> {
   longer.reversed()
 }
 
-// The slots if every period is a multiple of `base`, and each sensor takes the longest that it can.
-pub fn fixed(sensors: [Sensor], base: Int) -> List<(Int, Int, Int)> {
-  var timetable = Timetable { slots: [], is_busy: List.filled(base, false) }
+// The slots if every period is a multiple of `shortest`, and each sensor takes the longest that it
+// can.
+pub fn fixed(sensors: [Sensor], shortest: Int) -> List<(Int, Int, Int)> {
+  var timetable = Timetable { slots: [], is_busy: List.filled(shortest, false) }
   for sensor in sensors {
     timetable = copy timetable.each_with(sensor).first() else break
   }

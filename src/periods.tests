@@ -1,6 +1,7 @@
 import random
 import ./fixed_releases { FixedReleases }
 import ./model { random_sensors, sensors_of }
+import ./sensors { max_ticks }
 
 fn slots_of(triples: [(Int, Int, Int)]) -> List<Slot> {
   triples.map(((offset, finish, period)) => Slot { offset, finish, period })
@@ -112,10 +113,11 @@ test "the longest period that fits needn't leave the most time" {
 }
 
 test "tries each of 256 shortest periods" {
-  // The second sensor is costly, and can skip every other period only if that's at most `base`.
-  base = each(260, 261, 300, 385, 511)
-  expect fit(sensors_of([(513, 1), (2 * base + 100, 100)]), 1_000_000, :stops) is :fits(slots, _)
-    and slots == slots_of([(0, 1, base), (1, 101, 2 * base)])
+  // The second sensor is costly, and can skip every other period only if that's at most `shortest`.
+  shortest = each(260, 261, 300, 385, 511)
+  expect fit(sensors_of([(513, 1), (2 * shortest + 100, 100)]), 1_000_000, :stops)
+      is :fits(slots, _)
+    and slots == slots_of([(0, 1, shortest), (1, 101, 2 * shortest)])
 }
 
 test "spreads the 256 evenly when there are more to choose from" {
@@ -162,7 +164,8 @@ test "a search that's cut short keeps the best so far" {
   // The second sensor has to go from a period of 84 down to 77 for the last to fit.
   sensors = sensors_of([(8, 1), (101, 13), (107, 9), (115, 28)])
   first = Slot { offset: 0, finish: 1, period: 7 }
-  expect best_from(first, sensors, 0, 115, :repeats)
+  expect best_from(first, sensors, :at_most(0), 115, :repeats)
     == :no_room(slots: slots_of(model.fixed(sensors, 7)))
-  expect best_from(first, sensors, 1, 115, :repeats) is :fits(_, Share { ticks: 16, length: 77 })
+  expect best_from(first, sensors, :at_most(1), 115, :repeats)
+    is :fits(_, Share { ticks: 16, length: 77 })
 }
