@@ -1,6 +1,6 @@
-import ./helpers { miss_of }
+import ./helpers { miss_of, pairs_of }
 import ./model { random_sensors, sensors_of }
-import ./sensors { Sensors }
+import ./sensors { Sensors, longest_lifetime }
 
 const roomy = 1_000_000
 
@@ -22,7 +22,7 @@ fn planned(
   }
 }
 
-fn times_of(bookings: [Booking], rank: Rank) -> List<Time> {
+fn release_times(bookings: [Booking], rank: Rank) -> List<Time> {
   bookings.filter(booking => booking.release.rank == rank).map(booking => booking.release.at)
 }
 
@@ -44,9 +44,9 @@ fn booking_of(booking: model.Booking) -> Booking {
   Booking { release: Release { at: booking.release, rank: booking.rank }, finish: booking.finish }
 }
 
-// Returns false if the window was too short to finish. What came out until then must still be
-// right.
-fn check_against_model(sensors: Sensors, horizon: Ticks, window: Size, ending: Ending) -> Bool {
+// Compares the planner's bookings with the model's. Returns false if the window was too short to
+// finish, though what came out until then must still be right.
+fn check_plan(sensors: Sensors, horizon: Ticks, window: Size, ending: Ending) -> Bool {
   schedule = model.deferred(sensors, horizon, ending)
   end = schedule.shortfall?.due_by else horizon
   expected = schedule.bookings.filter(booking => booking.release < end).map(booking_of)
@@ -73,36 +73,36 @@ fn check_against_model(sensors: Sensors, horizon: Ticks, window: Size, ending: E
 test "works backward from each expiry, around the more urgent updates" {
   (outcome, bookings) = planned(sensors_of([(5, 1), (10, 2), (20, 2)]), 30, roomy)
   expect outcome is :planned(_)
-  expect times_of(bookings, 0) == [0, 4, 8, 12, 16, 20, 24, 28]
-  expect times_of(bookings, 1) == [1, 9, 17, 25]
-  expect times_of(bookings, 2) == [3, 21]  // The first is preempted at 4.
+  expect release_times(bookings, 0) == [0, 4, 8, 12, 16, 20, 24, 28]
+  expect release_times(bookings, 1) == [1, 9, 17, 25]
+  expect release_times(bookings, 2) == [3, 21]  // The first is preempted at 4.
   expect bookings[2] == Booking { release: Release { at: 3, rank: 2 }, finish: 6 }
 }
 
-test "matches the model, however the window cuts the run into strides" {
+test "the plan matches the model, however the window cuts the run into strides" {
   (seed, ending) = (each(0..150), each(Ending.all))
   sensors = random_sensors(u64(seed), 8)
-  expect check_against_model(sensors, 300 + seed, roomy, ending)
-  for window in [0, 3, 8, 20, 50] { _ = check_against_model(sensors, 300 + seed, window, ending) }
+  expect check_plan(sensors, 300 + seed, roomy, ending)
+  for window in [0, 3, 8, 20, 50] { _ = check_plan(sensors, 300 + seed, window, ending) }
 }
 
-test "matches the model on new sensors" (seed: u64, horizon: u8, window: u8) {
+test "the plan matches the model on new sensors" (seed: u64, horizon: u8, window: u8) {
   sensors = random_sensors(seed, 20)
-  ticks = sensors[sensors.size - 1].lifetime + 4 * Int(horizon)
+  ticks = longest_lifetime(sensors) + 4 * Int(horizon)
   for ending in Ending.all {
-    expect check_against_model(sensors, ticks, roomy, ending)
-    _ = check_against_model(sensors, ticks, window, ending)
+    expect check_plan(sensors, ticks, roomy, ending)
+    _ = check_plan(sensors, ticks, window, ending)
   }
 }
 
-test "matches the model on hundreds of sensors, in long strides and short ones" {
+test "the plan matches the model on hundreds of sensors, in long strides and short ones" {
   percent = each(30, 75, 93, 96, 110)
   sensors = model.controller_sensors(u64(percent), percent)
-  horizon = 6 * sensors[sensors.size - 1].lifetime
+  horizon = 6 * longest_lifetime(sensors)
   ending = each(Ending.all)
-  expect check_against_model(sensors, horizon, roomy, ending)
-  expect check_against_model(sensors, horizon, least_window(sensors, horizon, ending), ending)
-  _ = check_against_model(sensors, horizon, each(1, 2) * sensors.size, ending)
+  expect check_plan(sensors, horizon, roomy, ending)
+  expect check_plan(sensors, horizon, least_window(sensors, horizon, ending), ending)
+  _ = check_plan(sensors, horizon, each(1, 2) * sensors.size, ending)
 }
 
 // The most bookings that are held if the edge only ever moves by a tick.
@@ -125,18 +125,18 @@ fn least_window(sensors: Sensors, horizon: Ticks, ending: Ending) -> Size {
 
 test "any window is enough that would be for a tick at a time" (seed: u64, spare: u8) {
   sensors = random_sensors(seed, 20)
-  horizon = 3 * sensors[sensors.size - 1].lifetime
+  horizon = 3 * longest_lifetime(sensors)
   for ending in Ending.all {
     least = least_window(sensors, horizon, ending)
     for window in [least, least + 1, least + 2, least + spare] {
-      expect check_against_model(sensors, horizon, window, ending)
+      expect check_plan(sensors, horizon, window, ending)
     }
   }
 }
 
 test "the least window is still enough when ticks are far shorter" {
   sensors = random_sensors(u64(each(0..30)), 8)
-  horizon = 3 * sensors[sensors.size - 1].lifetime
+  horizon = 3 * longest_lifetime(sensors)
   scale = 1_000_000_000_000_003
   finer = sensors_of(sensors.map(sensor => (sensor.lifetime * scale, sensor.cost * scale)))
   ending = each(Ending.all)
@@ -165,8 +165,7 @@ test "a miss is found just the same with a slow sensor added" (seed: u64, share:
   // The slow sensor's first update holds back every release, so leave room for those before the
   // miss.
   window = miss.due_by + 300
-  pairs = sensors.map(sensor => (Int(sensor.lifetime), Int(sensor.cost)))
-  with_slow = sensors_of(pairs + [(horizon, 1 + 50 * Int(share))])
+  with_slow = sensors_of(pairs_of(sensors) + [(horizon, 1 + 50 * Int(share))])
   expect planned(with_slow, horizon, window).0 == :missed(miss)
 }
 
@@ -185,23 +184,25 @@ test "times stay exact at the largest size" {
   half = max_ticks / 2
   (outcome, bookings) = planned(sensors_of([(half, 1), (max_ticks - 1, 3)]), max_ticks, roomy)
   expect outcome is :planned(_)
-  expect times_of(bookings, 0) == [0, half - 1, max_ticks - 2]
-  expect times_of(bookings, 1) == [1, max_ticks - 4]
+  expect release_times(bookings, 0) == [0, half - 1, max_ticks - 2]
+  expect release_times(bookings, 1) == [1, max_ticks - 4]
 }
 
 test "a round's last update takes its last ticks, and less urgent ones work around it" {
   (outcome, bookings) = planned(sensors_of([(11, 2), (13, 3), (18, 3)]), 24, roomy, :repeats)
   expect outcome is :planned(_)
-  expect times_of(bookings, 0) == [0, 9, 18]
-  expect times_of(bookings, 1) == [2, 12, 21]  // The sample from 12 would expire at 25, before 29.
-  expect times_of(bookings, 2) == [5, 16]
+  expect release_times(bookings, 0) == [0, 9, 18]
+
+  // The sample from 12 would expire at 25, before 29.
+  expect release_times(bookings, 1) == [2, 12, 21]
+  expect release_times(bookings, 2) == [5, 16]
 }
 
 test "a sample that lasts just long enough gets no last update" {
   sensors = sensors_of([(10, 2)])
-  expect times_of(planned(sensors, 16, roomy, :repeats).1, 0) == [0, 8]
-  expect times_of(planned(sensors, 17, roomy, :repeats).1, 0) == [0, 8, 15]
-  expect times_of(planned(sensors, 18, roomy, :repeats).1, 0) == [0, 8, 16]
+  expect release_times(planned(sensors, 16, roomy, :repeats).1, 0) == [0, 8]
+  expect release_times(planned(sensors, 17, roomy, :repeats).1, 0) == [0, 8, 15]
+  expect release_times(planned(sensors, 18, roomy, :repeats).1, 0) == [0, 8, 16]
 }
 
 test "a first update isn't a last one, even if it's due at the round's end" {
@@ -240,7 +241,7 @@ fn check_each_reach(sensors: Sensors, horizon: Ticks, ending: Ending) {
   schedule = model.deferred(sensors, horizon, ending)
   end = schedule.shortfall?.due_by else horizon
   expected = schedule.bookings.map(booking_of).filter(booking => booking.release.at < end)
-  for reach in 1..=sensors[sensors.size - 1].lifetime {
+  for reach in 1..=longest_lifetime(sensors) {
     (outcome, bookings) = planned(sensors, horizon, roomy, ending, reach)
     if schedule.shortfall is none {
       expect (outcome is :planned(_)) == is_within_reach(schedule, sensors, reach)

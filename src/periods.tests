@@ -1,11 +1,8 @@
 import random
 import ./fixed_releases { FixedReleases }
+import ./helpers { slots_of }
 import ./model { random_sensors, sensors_of }
-import ./sensors { max_ticks }
-
-fn slots_of(triples: [(Int, Int, Int)]) -> List<Slot> {
-  triples.map(((offset, finish, period)) => Slot { offset, finish, period })
-}
+import ./sensors { longest_lifetime, max_ticks }
 
 test "fills the processor when the periods allow it" {
   expect fit(sensors_of([(3, 1), (5, 1), (5, 1)]), 8, :stops)
@@ -67,7 +64,7 @@ test "a timetable from the shortest run repeats exactly, long after that run" {
     (low + rng.below(low / 4), 1 + rng.below(low / 10 + 1))
   }))
 
-  longest = sensors[sensors.size - 1].lifetime
+  longest = longest_lifetime(sensors)
   :fits(slots, _) = fit(sensors, longest, :stops) else panic("expected a fit")
 
   // A run's last lifetime leaves out the updates that it doesn't need.
@@ -95,14 +92,19 @@ fn check_is_best(sensors: Sensors, horizon: Ticks, ending: Ending) {
 
 test "with short lifetimes, no timetable does better" (seed: u64, extra_ticks: u8) {
   for sensors in [random_sensors(seed, 8), model.sensors_with_choices(seed)] {
-    horizon = sensors[sensors.size - 1].lifetime + 8 * Int(extra_ticks)
+    horizon = longest_lifetime(sensors) + 8 * Int(extra_ticks)
     for ending in Ending.all { check_is_best(sensors, horizon, ending) }
   }
 }
 
-test "nor in the shortest run, where many tie" {
+test "no timetable does better in the shortest run, where many tie" {
   sensors = model.sensors_with_choices(u64(each(0..200)))
-  check_is_best(sensors, sensors[sensors.size - 1].lifetime, :stops)
+  check_is_best(sensors, longest_lifetime(sensors), :stops)
+}
+
+test "no timetable does better in a run or a round of a few hundred ticks" {
+  seed = each(0..400)
+  check_is_best(random_sensors(u64(seed), 6), 300 + seed, each(Ending.all))
 }
 
 test "the longest period that fits needn't leave the most time" {
@@ -110,6 +112,12 @@ test "the longest period that fits needn't leave the most time" {
   expect model.left_by_fixed(lab, model.fixed(lab, 17), 17_000) < 6190
   expect fit(lab, 17_000, :stops) is :fits(_, Share { ticks: 6190, length: 17_000 })
   check_is_best(lab, 17_000, :stops)
+}
+
+test "of two rounds with the same share, the one with the longer shortest period is kept" {
+  // Periods of 4 and 4 leave half of the ticks, and so do 3 and 6.
+  expect fit(sensors_of([(5, 1), (7, 1)]), each(7, 700), :repeats)
+    == :fits(slots: slots_of([(0, 1, 4), (1, 2, 4)]), free: Share { ticks: 2, length: 4 })
 }
 
 test "tries each of 256 shortest periods" {
@@ -120,7 +128,7 @@ test "tries each of 256 shortest periods" {
     and slots == slots_of([(0, 1, shortest), (1, 101, 2 * shortest)])
 }
 
-test "spreads the 256 evenly when there are more to choose from" {
+test "spreads 256 shortest periods evenly when there are more to choose from" {
   // The shortest period could be anything from 2560 down to 1281.
   lifetime = each(2700, 3333, 4321)
   sensors = sensors_of([(2561, 1), (lifetime, 100)])
@@ -132,24 +140,6 @@ test "spreads the 256 evenly when there are more to choose from" {
   expect fit(sensors, 1_000_000, :stops) is :fits(slots, free)
     and slots == slots_of(best)
     and free.ticks == model.left_by_fixed(sensors, best, 1_000_000)
-}
-
-test "a round has the greatest free share, and then the longest periods" {
-  seed = each(0..400)
-  sensors = random_sensors(u64(seed), 6)
-  found = fit(sensors, 300 + seed, :repeats)
-  if model.best_round(sensors) is some(best) {
-    (ticks, length) = model.fixed_round(sensors, best).free_share()
-    expect found == :fits(slots: slots_of(best), free: Share { ticks, length })
-  } else {
-    expect found is :no_room(_) and found == fit(sensors, 300 + seed, :stops)
-  }
-}
-
-test "of two rounds with the same share, the one with the longer shortest period is kept" {
-  // Periods of 4 and 4 leave half of the ticks, and so do 3 and 6.
-  expect fit(sensors_of([(5, 1), (7, 1)]), each(7, 700), :repeats)
-    == :fits(slots: slots_of([(0, 1, 4), (1, 2, 4)]), free: Share { ticks: 2, length: 4 })
 }
 
 test "fits long lifetimes and hundreds of sensors that need a shorter period" {

@@ -1,4 +1,5 @@
 import ./by_release
+import ./helpers { collect_updates, pairs_of }
 import ./misses { Miss }
 import ./model { random_sensors }
 import ./rounds { Ending }
@@ -7,15 +8,14 @@ import ./sensors { Sensors }
 
 // A few fast sensors of any load, and 150 slow ones that take a tenth of what those leave. It's
 // none if the fast ones leave under a twentieth.
-fn with_slow_sensors(seed: u64) -> Sensors? {
+fn fast_and_slow_sensors(seed: u64) -> Sensors? {
   fast = random_sensors(seed, 4)
   :valid(alone) = defer(Problem { sensors: fast, horizon: 3000, window: 3000 }) else return none
   if alone.run.free_ticks < 150 { return none }
 
   cost = 4 + Int(seed % 5)
   spacing = 10 * cost * 3000 / alone.run.free_ticks
-  pairs = fast.map(sensor => (Int(sensor.lifetime), Int(sensor.cost)))
-  model.sensors_of(pairs + List.filled_by(150, i => ((100 + i) * spacing, cost)))
+  model.sensors_of(pairs_of(fast) + List.filled_by(150, i => ((100 + i) * spacing, cost)))
 }
 
 // The most updates in a stretch without a free tick, after the stretch that has the first updates.
@@ -31,7 +31,7 @@ fn busiest_stretch(problem: Problem, choice: Choice) -> Int {
 }
 
 test "a window of a few busy stretches is enough, however many slow sensors there are" {
-  sensors = with_slow_sensors(u64(each(0..40))) else return
+  sensors = fast_and_slow_sensors(u64(each(0..40))) else return
   problem = Problem {
     sensors,
     horizon: 2 * longest_lifetime(sensors),
@@ -47,14 +47,10 @@ test "a window of a few busy stretches is enough, however many slow sensors ther
 }
 
 // What deferring came to, without the count of bookings held or the reach.
-fn gist(problem: Problem) -> (List<(Rank, Update)>, Conflict?)? {
-  var updates = List<(Rank, Update)>()
+fn gist(problem: Problem) -> (List<model.Booking>, Conflict?)? {
   match defer(problem) {
-    :valid(found) => {
-      found.replay(problem, (rank, update) => updates.push((rank, update)))
-      (updates, none)
-    }
-    :missed(found) => (updates, found)
+    :valid(found) => (collect_updates(add => found.replay(problem, add)), none)
+    :missed(found) => ([], found)
     :window_full => none
   }
 }

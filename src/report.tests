@@ -1,5 +1,6 @@
 // The proofs stop where the report begins, so these compare what it prints with the model.
 import ./model { random_sensors }
+import ./sensors { longest_lifetime }
 
 // The lines, without the padding that lines up a table.
 fn lines_of(report: Str) -> List<Text> { report.lines().map(line => line.words().list().join(" ")) }
@@ -39,7 +40,7 @@ fn expected_measurements(problem: Problem, plan: model.Schedule) -> Text {
 test "the report has the model's names and numbers" {
   seed = each(0..200)
   sensors = random_sensors(u64(seed), 8)
-  horizon = sensors[sensors.size - 1].lifetime + 3 * seed
+  horizon = longest_lifetime(sensors) + 3 * seed
   problem = Problem { sensors, horizon, window: 10_000 }
   solution = schedule.solve(problem)
   report = lines_of(text(problem, solution)).join("\n")
