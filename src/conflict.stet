@@ -1,9 +1,11 @@
 // Finds out which updates took the time that a sensor needed.
 import ./bookings { Bookings }
 import ./deferral { Planner, releases_of }
-import ./deferred_runs { finishes_as_booked, has_first_sensors, is_replay_of, replay_agrees }
+import ./deferred_runs {
+  finishes_as_booked, has_first_sensors, is_replay_of, replay_runs_as_booked,
+}
 import ./misses { Miss }
-import ./plans { is_first_miss }
+import ./plans { is_earliest_miss }
 import ./problems { Problem }
 import ./processor {
   Processor, Release, has_same_sensors, is_true_record, runs_only_what_waits, was_sampled_at,
@@ -14,8 +16,7 @@ import ./timeline { all_ticks, idle, same_ticks, split_ticks }
 
 part proofs/conflict
 
-// A more urgent sensor, with its updates that ran in the span and the ticks that they had
-// there.
+// A more urgent sensor, with its updates that ran in the span and the ticks that they had there.
 pub data Competitor { rank: Rank, updates: Int, first_release: Time, ticks: Time }
 
 // A miss, and the sensors that had the rest of its span.
@@ -24,7 +25,7 @@ pub data Conflict { miss: Miss, competitors: List<Competitor> }
 // The window keeps no past bookings, so this plans again and watches the span go by.
 pub fn explain_miss(problem: Problem, reach: Ticks, miss: Miss) -> Conflict {
   claim is_true_conflict(result, problem)
-  claim is_first_miss(result.miss, problem.sensors, problem.horizon, problem.ending)
+  claim is_earliest_miss(result.miss, problem.sensors, problem.horizon, problem.ending)
 
   var observer = Observer.new(problem.sensors, miss), bookings = Bookings.new(problem, reach)
   while bookings.next() is some(booking) {

@@ -13,13 +13,14 @@
 // only planning that far could rule it out. So a planner may be given a reach. It then counts on
 // each sensor with a longer lifetime never to miss, nor to be released further ahead of its due
 // time than that. It checks this as it books each update, and gives up if it was wrong.
+// reach_search.stet chooses the reach, and earliest_miss.stet says when a miss can be relied on.
 import ./earliest_miss { EarliestMiss, earlier, ticks_at_stake }
 import ./free_time { FreeTime, Room }
 import ./misses { Miss }
 import ./pending { Pending }
 import ./plans {
   Plan, agree, agree_behind_spare_ticks, agree_where_done, goes_on_from, is_due_no_sooner,
-  is_first_miss, keeps_the_miss, misses_in_both,
+  is_earliest_miss, keeps_the_miss, misses_in_both,
 }
 import ./problems { Problem }
 import ./processor { Release }
@@ -29,7 +30,7 @@ import ./rules { earliest_release, first_finish, is_deferred, last_finish, next_
 import ./sensors { Rank, Sensor, Ticks, Time, max_ticks, update_rate }
 import ./timeline { Timeline, are_ticks_left, idle, no_ticks, same_ticks, split_ticks }
 
-part proofs/deferral, proofs/first_miss
+part proofs/deferral, proofs/final_miss
 
 // A planned update. No later booking can preempt it, so its finish is already known.
 pub data Booking { release: Release, finish: Time }
@@ -63,7 +64,7 @@ pub type Planner {
   pub readonly edge: Time = 0,
   most_held: Size = 0,
   pub readonly held: List<Booking> = [],
-  first_miss: EarliestMiss? = none,
+  earliest_miss: EarliestMiss? = none,
 
   // The sensors, and every update that each has booked.
   pub readonly sensors: ProofOnly<List<Sensor>>,
@@ -93,8 +94,8 @@ pub type Planner {
   claim every rank, sensor in @sensors {
     is_deferred(@free.timeline, rank, sensor, @booked[rank], @horizon, @ending)
   }
-  claim if @first_miss is some(first) {
-    @plan().has_miss(first.miss) and first.has_counted(@free.timeline)
+  claim if @earliest_miss is some(known) {
+    @plan().has_miss(known.miss) and known.has_counted(@free.timeline)
   }
 
   // No booking is lost or handed out twice, and they're handed out in order of time.
@@ -179,7 +180,7 @@ pub spec fn Planner.has_come_to(self, outcome: Outcome) -> Bool {
     :planned(_) => @needs_no_more() and @free.forgotten >= @horizon
     :missed(miss) => @plan().has_miss(miss)
       and @plan().has_nothing_due_before(miss)
-      and is_first_miss(miss, @sensors, @horizon, @ending)
+      and is_earliest_miss(miss, @sensors, @horizon, @ending)
       and @free.forgotten >= miss.due_by
     :gave_up(:window_full) => @held.size == @window < @horizon
     :gave_up(:overreached) => @reach < full_reach
@@ -219,9 +220,9 @@ pub fn Planner.advance(edit self, edit due: List<Booking>) -> Outcome? {
 
   // It plans on past the earliest miss only until it has counted enough idle ticks.
   claim if result is none
-      and @first_miss is some(first)
-      and @plan().has_nothing_due_before(first.miss) {
-    @reach < first.miss.due_by and first.idle_ticks < ticks_at_stake(@pending, @reach, first.miss)
+      and @earliest_miss is some(known)
+      and @plan().has_nothing_due_before(known.miss) {
+    @reach < known.miss.due_by and known.idle_ticks < ticks_at_stake(@pending, @reach, known.miss)
   }
 
   // It gives up only when one more tick overfills the window, and it comes to an end.
@@ -233,7 +234,7 @@ pub fn Planner.advance(edit self, edit due: List<Booking>) -> Outcome? {
   settled = @book_stride() catch setback { return :gave_up(setback) }
   @most_held = max(@most_held, @held.size)
   if @final_miss(settled) is some(miss) {
-    proof final_miss_is_first(self, miss)
+    proof final_miss_is_earliest(self, miss)
     @stop_booking()
     @take_releases_before(miss.due_by, edit due)
     return :missed(miss)
@@ -417,32 +418,34 @@ fn Planner.record_miss(edit self, rank: Rank, room: Room) {
   }
 
   next.due_by = none
-  @first_miss = earlier(@first_miss, miss)
+  @earliest_miss = earlier(@earliest_miss, miss)
 }
 
 // Returns the earliest miss, once planning on couldn't find an earlier one.
 fn Planner.final_miss(edit self, settled: Time) -> Miss? {
   proved require settled == @edges[@pending.size]
-  claim identical(self, Planner { ..old self, first_miss: @first_miss })
+  claim identical(self, Planner { ..old self, earliest_miss: @earliest_miss })
   claim if result is some(miss) {
-    @first_miss?.miss == miss and @has_final_miss()
-  } else if @first_miss is some(first) {
+    @earliest_miss?.miss == miss and @has_final_miss()
+  } else if @earliest_miss is some(known) {
     settled < @horizon
-      and if @plan().has_nothing_due_before(first.miss) {
-        first.idle_ticks < ticks_at_stake(@pending, @reach, first.miss)
+      and if @plan().has_nothing_due_before(known.miss) {
+        known.idle_ticks < ticks_at_stake(@pending, @reach, known.miss)
       }
   }
 
-  first = (try @first_miss).counted_to(settled, @free)
-  @first_miss = first
-  if settled == @horizon or first.is_final(@pending, @reach) { first.miss } else { none }
+  known = (try @earliest_miss).counted_to(settled, @free)
+  @earliest_miss = known
+  if settled == @horizon or known.is_final(@pending, @reach) { known.miss } else { none }
 }
 
 // Drops the updates that are due after the earliest miss, so that they hold back no releases.
 fn Planner.stop_booking(edit self) {
-  proved require @first_miss is some(first) and @plan().has_nothing_due_before(first.miss)
+  proved require @earliest_miss is some(known) and @plan().has_nothing_due_before(known.miss)
   claim @edges[@pending.size] == @edge == old @edge
-  claim @first_miss == old @first_miss and @booked == old @booked and @handed_out == old @handed_out
+  claim @earliest_miss == old @earliest_miss
+    and @booked == old @booked
+    and @handed_out == old @handed_out
 
   @pending = @pending.map(next => Pending { ..next, due_by: none })
   @edges = proof_only(@edges.map(_ => @edge))
@@ -453,7 +456,7 @@ fn Planner.stop_booking(edit self) {
 fn Planner.take_releases_before(edit self, time: Time, edit due: List<Booking>) {
   proved require due.is_empty() and time <= @edges[@pending.size]
   claim due.size <= @window
-  claim @edges == old @edges and @first_miss == old @first_miss
+  claim @edges == old @edges and @earliest_miss == old @earliest_miss
   claim @handed_out == old @handed_out + releases_of(due) and @free.forgotten >= time
   claim every booking in due { @has_booked(booking) }
 

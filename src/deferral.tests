@@ -114,7 +114,7 @@ fn least_window(sensors: Sensors, horizon: Ticks, ending: Ending) -> Size {
     most_held = max(most_held, planner.held.size)
     if planner.final_miss(settled) is not none { break }
 
-    end = planner.first_miss?.miss.due_by else horizon
+    end = planner.earliest_miss?.miss.due_by else horizon
     var due = List<Booking>()
     planner.take_releases_before(min(settled, end), edit due)
     if settled >= end { break }

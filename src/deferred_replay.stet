@@ -17,6 +17,8 @@ pub fn measure_plan(problem: Problem, reach: Ticks) -> (Outcome, Processor) {
   replay_plan(problem, reach, (_, _) => {})
 }
 
+// Passes each update to `on_finish`, as it finishes. The run is whole only if the outcome is
+// `planned`.
 pub fn replay_plan<E>(
   problem: Problem,
   reach: Ticks,

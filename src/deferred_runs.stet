@@ -32,7 +32,7 @@ pub spec fn is_replay_of(run: Processor, planner: Planner, from: Int) -> Bool {
     }
 }
 
-pub spec fn agrees(run: Processor, planner: Planner, from: Int, until: Int) -> Bool {
+pub spec fn runs_as_booked(run: Processor, planner: Planner, from: Int, until: Int) -> Bool {
   every tick in from..until {
     owner = planner.free.timeline.owner(tick)
     run.timeline.owner(tick) == if owner < run.readings.size { owner } else { idle }
@@ -41,7 +41,9 @@ pub spec fn agrees(run: Processor, planner: Planner, from: Int, until: Int) -> B
 
 // An update that the processor runs is still booked to run, so nothing less urgent is.
 proof fn plan_has_what_runs(run: Processor, planner: Planner, from: Time, tick: Time) {
-  require is_replay_of(run, planner, from), agrees(run, planner, from, tick), from <= tick < run.now
+  require is_replay_of(run, planner, from),
+    runs_as_booked(run, planner, from, tick),
+    from <= tick < run.now
 
   spec rank = run.timeline.owner(tick)
 
@@ -63,7 +65,9 @@ proof fn plan_has_what_runs(run: Processor, planner: Planner, from: Time, tick: 
 
 // An update that's booked to run is waiting on the processor, so nothing less urgent runs.
 proof fn runs_what_plan_has(run: Processor, planner: Planner, from: Time, tick: Time) {
-  require is_replay_of(run, planner, from), agrees(run, planner, from, tick), from <= tick < run.now
+  require is_replay_of(run, planner, from),
+    runs_as_booked(run, planner, from, tick),
+    from <= tick < run.now
 
   spec rank = planner.free.timeline.owner(tick)
 
@@ -81,14 +85,14 @@ proof fn runs_what_plan_has(run: Processor, planner: Planner, from: Time, tick: 
   runs_the_most_urgent(run, release, tick)
 }
 
-pub proof fn replay_agrees(run: Processor, planner: Planner, from: Time, until: Time) {
+pub proof fn replay_runs_as_booked(run: Processor, planner: Planner, from: Time, until: Time) {
   require is_replay_of(run, planner, from), until <= run.now
   decreases until
-  claim agrees(run, planner, from, until)
+  claim runs_as_booked(run, planner, from, until)
 
   if from < until {
     tick = until - 1
-    replay_agrees(run, planner, from, tick)
+    replay_runs_as_booked(run, planner, from, tick)
     if run.timeline.owner(tick) != idle { plan_has_what_runs(run, planner, from, tick) }
     if planner.free.timeline.owner(tick) < run.readings.size {
       runs_what_plan_has(run, planner, from, tick)
@@ -110,7 +114,7 @@ pub proof fn finishes_as_booked(run: Processor, planner: Planner, from: Time, ra
     prove has_run(plan, rank, planner.sensors[rank], planner.booked[rank])
     prove run.releases.has(Release { at: start, rank })
     update = planner.booked[rank].first_where(each => each.sampled_at == start) else never
-    replay_agrees(run, planner, from, run.now)
+    replay_runs_as_booked(run, planner, from, run.now)
     if update.finished_at <= run.now { split_ticks(plan, rank, start, update.finished_at, run.now) }
   }
 }
@@ -152,7 +156,7 @@ proof fn same_timeline(run: Processor, planner: Planner) {
     run.timeline.owner(tick) == planner.free.timeline.owner(tick)
   }
 
-  replay_agrees(run, planner, 0, run.now)
+  replay_runs_as_booked(run, planner, 0, run.now)
 }
 
 // Two updates that start together in the same timeline also finish together.

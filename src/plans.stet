@@ -81,7 +81,12 @@ pub spec fn Plan.has_nothing_due_before(self, miss: Miss) -> Bool {
 }
 
 // Whether planning every sensor in full would find this miss, and no earlier one.
-pub spec fn is_first_miss(miss: Miss, sensors: [Sensor], horizon: Ticks, ending: Ending) -> Bool {
+pub spec fn is_earliest_miss(
+  miss: Miss,
+  sensors: [Sensor],
+  horizon: Ticks,
+  ending: Ending,
+) -> Bool {
   opaque
 
   every plan: Plan {

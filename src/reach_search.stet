@@ -3,7 +3,7 @@ import ./bookings { Bookings }
 import ./conflict { Conflict, explain_miss, is_true_conflict }
 import ./deferral { full_reach }
 import ./deferred_replay { is_all_deferred, measure_plan, replay_plan }
-import ./plans { is_first_miss }
+import ./plans { is_earliest_miss }
 import ./problems { Problem, is_valid_run }
 import ./processor { Processor }
 import ./readings { Update }
@@ -46,9 +46,10 @@ pub fn defer(problem: Problem) -> Deferred {
   :window_full
 }
 
-// These two are rules of thumb, and follow from nothing. Too low, and planning often starts again.
-// Too high, and it holds more bookings than it needs to. Other values would give the same releases
-// and misses, but would change the report's count of bookings, and maybe which windows are enough.
+// These two are rules of thumb, which no claim depends on. If they're too low, planning often
+// starts again, and if they're too high, it holds more bookings than it needs to. Other values give
+// the same releases and misses, but can change the report's count of bookings held, and which
+// windows are enough.
 const costly_updates_in_a_pile = 64.0
 const updates_of_each_sensor = 4.0
 
@@ -81,7 +82,7 @@ pub spec fn is_true_of(deferred: Deferred, problem: Problem) -> Bool {
     :valid(schedule) => is_valid_run(schedule.run, problem, problem.horizon)
       and is_all_deferred(schedule.run, problem)
     :missed(found) => is_true_conflict(found, problem)
-      and is_first_miss(found.miss, problem.sensors, problem.horizon, problem.ending)
+      and is_earliest_miss(found.miss, problem.sensors, problem.horizon, problem.ending)
     :window_full => problem.window < problem.horizon
   }
 }

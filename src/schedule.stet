@@ -3,7 +3,7 @@ import ./conflict { is_true_conflict }
 import ./deferred_replay { is_all_deferred }
 import ./fixed_replay { is_fixed_run, measure_timetable, replay_timetable }
 import ./periods { Fit, is_right }
-import ./plans { is_first_miss }
+import ./plans { is_earliest_miss }
 import ./problems { Problem }
 import ./processor { Processor }
 import ./reach_search { Deferred, DeferredSchedule, defer }
@@ -42,7 +42,7 @@ pub fn solve(problem: Problem) -> Solution {
 
   // However far it had planned, and with whatever reach, planning in full finds no earlier miss.
   claim if result.deferred is :missed(found) {
-    is_first_miss(found.miss, problem.sensors, problem.horizon, problem.ending)
+    is_earliest_miss(found.miss, problem.sensors, problem.horizon, problem.ending)
   }
 
   // Fixed periods are a timetable, which holds for a run of any length.

@@ -36,7 +36,7 @@ proof fn uses_booked_ticks(run: Processor, planner: Planner, from: Time) {
 
   claim run.free_ticks == from + plan.ticks_left_for(run.readings.size, from, run.now)
 
-  replay_agrees(run, planner, from, run.now)
+  replay_runs_as_booked(run, planner, from, run.now)
   idle_before_first_release(run, from)
   all_ticks(run.timeline, idle, 0, from)
   prove every rank, reading in run.readings {
@@ -64,7 +64,7 @@ proof fn is_under_way_as_booked(run: Processor, planner: Planner, from: Time, ra
     prove was_sampled_at(reading, start)
     prove is_true_record(reading, rank, run.timeline, run.now)
     done = reading.history.first_where(each => each.sampled_at == start) else never
-    replay_agrees(run, planner, from, run.now)
+    replay_runs_as_booked(run, planner, from, run.now)
     same_ticks(run.timeline, rank, plan, rank, start, done.finished_at)
     split_ticks(plan, rank, start, done.finished_at, update.finished_at)
   }

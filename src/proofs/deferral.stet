@@ -14,10 +14,10 @@ spec fn Planner.has_sound_edges(self) -> Bool {
       owner = @free.timeline.owner(tick)
       owner == idle or (0 <= owner < @pending.size and tick < @edges[owner])
     })
-    and (if @first_miss is some(first) and first.counted_until > first.miss.due_by {
-      first.counted_until <= @edges[@pending.size]
+    and (if @earliest_miss is some(known) and known.counted_until > known.miss.due_by {
+      known.counted_until <= @edges[@pending.size]
     })
-    and if @first_miss?.miss is some(miss) {
+    and if @earliest_miss?.miss is some(miss) {
       miss.rank < @pending.size
         and @pending[miss.rank].due_by is none
         and miss.due_by <= @edges[miss.rank]
@@ -43,7 +43,7 @@ spec fn Planner.is_pending_right(self, rank: Int) -> Bool {
     and if next.due_by is some(time) {
       due == Int(time)
     } else if due is some(time) {
-      @first_miss?.miss is some(miss)
+      @earliest_miss?.miss is some(miss)
         and (miss.due_by < time or (miss.due_by == time and miss.rank <= rank))
     } else {
       true
@@ -213,7 +213,7 @@ proof fn booking_spares_others(planner: Planner, rank: Rank, room: Room) {
     prove room.until <= planner.edges[other + 1] or planner.edges[other] <= room.start
   }
 
-  claim if planner.first_miss?.miss is some(miss) {
+  claim if planner.earliest_miss?.miss is some(miss) {
     miss.free_ticks == after.ticks_left_for(miss.rank, miss.earliest, miss.due_by)
   }
 }

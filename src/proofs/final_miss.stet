@@ -1,13 +1,14 @@
-// Why a miss that the planner calls final is the first in a whole plan. The two agree for each
-// sensor that isn't slow, as far as its edge. Each slow one then agrees but for as many idle ticks
-// as it costs, and enough of those were counted that they still agree up to the miss.
+// Why a miss that the planner calls final is the earliest in a whole plan. The two plans agree for
+// each sensor that isn't slow, as far as its edge. Each slow one then shortens the time that they
+// agree for by at most as many idle ticks as it costs. Enough of those were counted that they still
+// agree up to the miss.
 part of deferral
 
 spec fn Planner.has_final_miss(self) -> Bool {
-  first = @first_miss else return false
-  @plan().has_nothing_due_before(first.miss)
+  known = @earliest_miss else return false
+  @plan().has_nothing_due_before(known.miss)
     and (@edges[@pending.size] == @horizon
-      or first.idle_ticks >= ticks_at_stake(@pending, @reach, first.miss))
+      or known.idle_ticks >= ticks_at_stake(@pending, @reach, known.miss))
 }
 
 // Whether the planner has made no guess about the sensor's next update.
@@ -19,7 +20,7 @@ spec fn Planner.can_compare(self, whole: Plan) -> Bool {
   not @has_stopped and whole.is_for(@sensors, @horizon, @ending) and whole.is_whole()
 }
 
-// So there are such plans to compare with.
+// The rules for a whole plan can be met, so `is_earliest_miss` has plans to speak of.
 pub proof fn plan_to_the_end_is_whole(planner: Planner) {
   require not planner.has_stopped, planner.edges[planner.pending.size] == planner.horizon
   claim planner.plan().is_whole()
@@ -65,6 +66,7 @@ spec fn start_of_idle_ticks(timeline: Timeline, from: Int, until: Int, count: In
   start_of_idle_ticks(timeline, from, until - 1, count - Int(timeline.owner(until - 1) == idle))
 }
 
+// While they agree as far as the miss, a slow sensor has no miss before it that the planner lacks.
 proof fn slow_sensors_miss_no_sooner(
   planner: Planner,
   whole: Plan,
@@ -98,11 +100,11 @@ proof fn slow_sensors_miss_no_sooner(
   }
 }
 
-proof fn whole_plan_has_final_miss(planner: Planner, whole: Plan, first: EarliestMiss) {
-  require planner.can_compare(whole), planner.first_miss == first, planner.has_final_miss()
-  claim whole.has_miss(first.miss) and whole.has_nothing_due_before(first.miss)
+proof fn whole_plan_has_final_miss(planner: Planner, whole: Plan, known: EarliestMiss) {
+  require planner.can_compare(whole), planner.earliest_miss == known, planner.has_final_miss()
+  claim whole.has_miss(known.miss) and whole.has_nothing_due_before(known.miss)
 
-  (plan, miss, size) = (planner.plan(), first.miss, planner.pending.size)
+  (plan, miss, size) = (planner.plan(), known.miss, planner.pending.size)
   prove every rank in 0..size {
     planner.is_pending_right(rank) and planner.is_reserved(planner.free.timeline, rank)
   }
@@ -123,19 +125,19 @@ proof fn whole_plan_has_final_miss(planner: Planner, whole: Plan, first: Earlies
     prove ticks_at_stake(planner.pending, planner.reach, miss)
       >= ticks_at_stake(planner.pending[sure..], planner.reach, miss)
       > 0
-    slow_sensors_miss_no_sooner(planner, whole, miss, sure, first.counted_until)
+    slow_sensors_miss_no_sooner(planner, whole, miss, sure, known.counted_until)
   }
 }
 
-proof fn final_miss_is_first(planner: Planner, miss: Miss) {
-  require not planner.has_stopped, planner.first_miss?.miss == miss, planner.has_final_miss()
-  claim is_first_miss(miss, planner.sensors, planner.horizon, planner.ending)
+proof fn final_miss_is_earliest(planner: Planner, miss: Miss) {
+  require not planner.has_stopped, planner.earliest_miss?.miss == miss, planner.has_final_miss()
+  claim is_earliest_miss(miss, planner.sensors, planner.horizon, planner.ending)
 
   prove every whole: Plan {
     if whole.is_for(planner.sensors, planner.horizon, planner.ending) and whole.is_whole() {
       whole.has_miss(miss) and whole.has_nothing_due_before(miss)
     }
   } by {
-    whole_plan_has_final_miss(planner, whole, planner.first_miss else never)
+    whole_plan_has_final_miss(planner, whole, planner.earliest_miss else never)
   }
 }
