@@ -48,9 +48,6 @@ pub fn EarliestMiss.is_final(self, pending: [Pending], reach: Ticks) -> Bool {
 
   var spare = @idle_ticks
   for rank, next in pending {
-    invariant spare == @idle_ticks - ticks_at_stake(pending[..rank], reach, @miss)
-    invariant @is_ahead_of(pending[..rank])
-
     if next.due_by is some(due_by) and not @miss.comes_before(due_by, rank) { return false }
     if not next.is_slow(reach) or next.lifetime > @miss.due_by { continue }
     if next.cost > spare { return false }

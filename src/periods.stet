@@ -104,8 +104,9 @@ fn best_from(
   var best = measure(slots, sensors, horizon, ending)
   proof first_try_is_done(best, first, sensors, horizon, ending)
   while retries.allows_another(done) and next_start(slots, proof_only(sensors)) is some(start) {
-    // No timetable that comes before `slots` was skipped, and `best` is the best of those.
     invariant begins_with(slots, first, sensors) and best.shortest_period() == first.period
+
+    // No timetable that comes before `slots` was skipped, and `best` is the best of those.
     invariant is_right(best, sensors, horizon, ending)
     invariant has_tried_as_far_as(slots, best, sensors, horizon, ending)
 

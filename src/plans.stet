@@ -142,9 +142,7 @@ pub proof fn agree_where_done(plan: Plan, whole: Plan, rank: Rank, sooner: Int, 
   claim goes_on_from(whole, plan, rank) and agree(plan, whole, rank + 1, sooner)
 
   count = plan.updates[rank].size
-  prove whole.is_planned_to(rank, until)
   if count > 0 { is_in_both(plan, whole, rank, until, count - 1) }
-  prove goes_on_from(whole, plan, rank)
   if count < whole.updates[rank].size { goes_on_later(plan, whole, rank, sooner, until) }
 
   prove every tick in 0..sooner {
@@ -175,7 +173,6 @@ pub proof fn agree_behind_spare_ticks(a: Plan, b: Plan, rank: Rank, sooner: Int,
   require a.timeline.ticks_left_for(rank, sooner, until) >= a.sensors[rank].cost
   claim agree(a, b, rank + 1, sooner)
 
-  same_ticks_left(a, b, rank, sooner, until)
   has_early_ticks_in_both(a, b, rank, sooner, until)
   has_early_ticks_in_both(b, a, rank, sooner, until)
 }
@@ -185,22 +182,11 @@ pub proof fn misses_in_both(plan: Plan, whole: Plan, rank: Rank, until: Int) {
   require agree(plan, whole, rank, until), plan.is_planned_to(rank, until), whole.is_whole()
   claim if whole.due(rank) is some(due_by) and due_by <= until { plan.due(rank) == due_by }
 
-  prove whole.keeps_the_rules(rank)
-
   if whole.due(rank) is some(due_by) and due_by <= until {
     count = whole.updates[rank].size
-    if count > 0 {
-      decided_before_due(whole, rank, count - 1)
-      is_in_both(whole, plan, rank, until, count - 1)
-    }
+    if count > 0 { is_in_both(whole, plan, rank, until, count - 1) }
 
-    prove goes_on_from(plan, whole, rank)
-    if count < plan.updates[rank].size {
-      is_next_update(whole, plan, rank)
-      leaves_room(whole, plan, rank, until)
-    }
-
-    prove plan.updates[rank] == whole.updates[rank]
+    if count < plan.updates[rank].size { leaves_room(whole, plan, rank, until) }
   }
 }
 
@@ -208,14 +194,6 @@ pub proof fn misses_in_both(plan: Plan, whole: Plan, rank: Rank, until: Int) {
 pub proof fn is_due_no_sooner(plan: Plan, longer: Plan, rank: Rank) {
   require goes_on_from(longer, plan, rank), longer.keeps_the_rules(rank)
   claim if longer.due(rank) is some(later) { plan.due(rank) is some(due_by) and due_by <= later }
-
-  count = plan.updates[rank].size
-  if count < longer.updates[rank].size {
-    is_next_update(plan, longer, rank)
-    decided_before_due(longer, rank, count)
-  } else {
-    prove plan.updates[rank] == longer.updates[rank]
-  }
 }
 
 // No plan can go on from a miss, if the more urgent sensors have the same ticks in its span.
@@ -225,10 +203,6 @@ pub proof fn keeps_the_miss(plan: Plan, longer: Plan, miss: Miss) {
   claim longer.has_miss(miss)
 
   if plan.updates[miss.rank].size < longer.updates[miss.rank].size {
-    is_next_update(plan, longer, miss.rank)
     leaves_room(plan, longer, miss.rank, miss.due_by)
   }
-
-  prove plan.updates[miss.rank] == longer.updates[miss.rank]
-  same_ticks_left(plan, longer, miss.rank, miss.earliest, miss.due_by)
 }

@@ -216,14 +216,6 @@ pub spec fn Processor.is_waiting(self, release: Release, tick: Int) -> Bool {
 pub proof fn runs_the_most_urgent(run: Processor, release: Release, tick: Time) {
   require run.is_waiting(release, tick), tick < run.now
   claim run.timeline.owner(tick) <= release.rank
-
-  reading = run.readings[release.rank]
-  prove is_true_record(reading, release.rank, run.timeline, run.now)
-  if reading.history.first_where(update => update.sampled_at == release.at) is some(update) {
-    if update.finished_at <= tick {
-      split_ticks(run.timeline, release.rank, release.at, update.finished_at, tick)
-    }
-  }
 }
 
 // And a tick only goes to an update that's waiting.
@@ -234,7 +226,6 @@ pub proof fn runs_only_what_waits(run: Processor, tick: Time) {
   claim any release in run.releases { release.rank == rank and run.is_waiting(release, tick) }
 
   reading = run.readings[rank]
-  prove is_true_record(reading, rank, run.timeline, run.now)
   under_way = Update { sampled_at: reading.next_sampled_at, finished_at: run.now }
   update =
     reading.history.first_where(each => each.sampled_at <= tick < each.finished_at) else under_way

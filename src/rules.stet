@@ -120,7 +120,6 @@ pub proof fn no_later_release_would_do(
   only_ticks_left(timeline, rank, rank, later, due_by)
   if later <= due_by {
     no_ticks(timeline, rank, start, later)
-    split_ticks(timeline, rank, start, finish, due_by)
     split_ticks(timeline, rank, start, later, due_by)
   }
 }

@@ -97,6 +97,8 @@ proof fn same_plan(a: Plan, b: Plan, count: Rank) {
   if count > 0 {
     rank = count - 1
     same_plan(a, b, rank)
+
+    // Each plan begins with all of the other's updates.
     agree_where_done(a, b, rank, max_ticks, max_ticks)
     agree_where_done(b, a, rank, max_ticks, max_ticks)
   }

@@ -41,8 +41,6 @@ proof fn uses_booked_ticks(run: Processor, planner: Planner, from: Time) {
   all_ticks(run.timeline, idle, 0, from)
   prove every rank, reading in run.readings {
     reading.ticks_used == plan.ticks_of(rank, from, run.now)
-  } by {
-    same_ticks(run.timeline, rank, plan, rank, from, run.now)
   }
 }
 

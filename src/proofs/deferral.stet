@@ -208,9 +208,6 @@ proof fn booking_spares_others(planner: Planner, rank: Rank, room: Room) {
 
   claim every other in 0..planner.pending.size {
     if other != rank { planner.is_reserved(after, other) }
-  } by {
-    prove planner.is_reserved(before, other)
-    prove room.until <= planner.edges[other + 1] or planner.edges[other] <= room.start
   }
 
   claim if planner.earliest_miss?.miss is some(miss) {

@@ -30,9 +30,6 @@ proof fn is_done_before_next_edge(planner: Planner, rank: Rank) {
   require not planner.has_stopped, planner.is_sure_of(rank)
   claim planner.plan().is_done_before(rank, planner.edges[rank + 1], planner.edges[rank])
 
-  prove planner.is_pending_right(rank) and planner.is_reserved(planner.free.timeline, rank)
-  prove planner.is_decided(rank) and planner.has_stopped_rightly(rank)
-
   if planner.pending[rank].due_by is some(due_by) {
     until = min(planner.edges[rank], due_by)
     are_ticks_left(planner.free.timeline, rank, idle, planner.edges[rank + 1], until)
@@ -86,15 +83,11 @@ proof fn slow_sensors_miss_no_sooner(
   if rank < planner.pending.size and planner.sensors[rank].lifetime <= miss.due_by {
     (plan, cost) = (planner.plan(), planner.sensors[rank].cost)
     prove planner.is_pending_right(rank) and planner.is_reserved(planner.free.timeline, rank)
-    prove planner.has_stopped_rightly(rank) and plan.is_planned_to(rank, until)
     misses_in_both(plan, whole, rank, until)
-    prove not plan.is_due_before(rank, miss) and not whole.is_due_before(rank, miss)
 
-    rest = ticks_at_stake(planner.pending[rank + 1..], planner.reach, miss)
-    prove rest >= 0 and ticks_at_stake(planner.pending[rank..], planner.reach, miss) == cost + rest
+    // The next sensor agrees up to here, and the idle ticks that are left cover all the others.
     sooner = start_of_idle_ticks(plan.timeline, miss.due_by, until, cost)
     split_ticks(plan.timeline, idle, miss.due_by, sooner, until)
-    are_ticks_left(plan.timeline, rank, idle, sooner, until)
     agree_behind_spare_ticks(plan, whole, rank, sooner, until)
     slow_sensors_miss_no_sooner(planner, whole, miss, rank + 1, sooner)
   }
@@ -118,7 +111,6 @@ proof fn whole_plan_has_final_miss(planner: Planner, whole: Plan, known: Earlies
   keeps_the_miss(plan, whole, miss)
   prove every rank in 0..sure { not whole.is_due_before(rank, miss) } by {
     is_due_no_sooner(plan, whole, rank)
-    prove not plan.is_due_before(rank, miss)
   }
 
   if sure < size and planner.sensors[sure].lifetime <= miss.due_by {

@@ -148,8 +148,6 @@ proof fn gives_way_to_slots(
     rank = slot_at(slots, tick)
     gives_way_to_slots(run, slots, sensors, own, tick)
     if rank < own.rank {
-      at = release_in_period(slots[rank], tick)
-      prove at % slots[rank].period == slots[rank].offset and at <= tick < at + slots[rank].length()
       starts_on_a_free_tick(slots, sensors, own)
       slot_is_used(run, slots, sensors, tick)
     }

@@ -254,6 +254,7 @@ proof fn next_try_is_done(
   } by {
     if comes_after(other, slots) { order_is_kept(before, start, slots, other, sensors) }
     if comes_after(other, before) {
+      // So it comes no sooner than the timetable that has just been tried.
       nothing_is_between(before, start, other, sensors)
       completion_is_first(next, start, other, sensors, horizon, ending)
     }

@@ -16,16 +16,8 @@ proof fn same_span(a: Plan, b: Plan, rank: Rank, cost: Int, outer: Update, inner
   require outer.sampled_at <= inner.sampled_at, inner.finished_at <= outer.finished_at
   claim outer == inner
 
-  same_ticks(a.timeline, rank, b.timeline, rank, inner.sampled_at, inner.finished_at)
-  split_ticks(a.timeline, rank, outer.sampled_at, inner.sampled_at, outer.finished_at)
   split_ticks(a.timeline, rank, inner.sampled_at, inner.finished_at, outer.finished_at)
   no_ticks(a.timeline, rank, outer.sampled_at, inner.sampled_at)
-  no_ticks(a.timeline, rank, inner.finished_at, outer.finished_at)
-}
-
-proof fn decided_in_order(plan: Plan, rank: Rank, i: Int, j: Int) {
-  require plan.keeps_the_rules(rank), 0 <= i <= j < plan.updates[rank].size
-  claim plan.updates[rank][i].finished_at <= plan.decided_at(rank, i) <= plan.decided_at(rank, j)
 }
 
 // Where the more urgent sensors agree, so do the first `count` updates.
@@ -38,7 +30,6 @@ proof fn same_first_updates(a: Plan, b: Plan, rank: Rank, until: Int, count: Int
 
   if count > 0 {
     (x, y) = (a.updates[rank][count - 1], b.updates[rank][count - 1])
-    if count > 1 { decided_in_order(a, rank, count - 2, count - 1) }
     same_first_updates(a, b, rank, until, count - 1)
 
     // First updates begin together, and later ones finish together.
@@ -48,13 +39,6 @@ proof fn same_first_updates(a: Plan, b: Plan, rank: Rank, until: Int, count: Int
     } else {
       same_span(b, a, rank, a.sensors[rank].cost, y, x)
     }
-  }
-}
-
-proof fn decided_before_due(plan: Plan, rank: Rank, i: Int) {
-  require plan.keeps_the_rules(rank), 0 <= i < plan.updates[rank].size
-  claim if plan.due(rank) is some(due_by) {
-    plan.decided_at(rank, i) <= due_by and plan.sensors[rank].lifetime <= due_by
   }
 }
 
@@ -74,7 +58,7 @@ proof fn is_next_update(plan: Plan, longer: Plan, rank: Rank) {
       == if count == 0 { plan.sensors[rank].lifetime } else { longer.decided_at(rank, count) }
 }
 
-// So the sensor isn't stuck.
+// A sensor isn't stuck if another plan, whose more urgent sensors agree, has its next update.
 proof fn leaves_room(plan: Plan, longer: Plan, rank: Rank, until: Int) {
   require goes_on_from(longer, plan, rank), longer.keeps_the_rules(rank)
 
@@ -93,7 +77,6 @@ proof fn leaves_room(plan: Plan, longer: Plan, rank: Rank, until: Int) {
   are_ticks_left(longer.timeline, rank, rank, start, finish)
   same_ticks_left(plan, longer, rank, start, finish)
   split_ticks_left(plan.timeline, rank, plan.earliest(rank), start, due_by)
-  split_ticks_left(plan.timeline, rank, start, finish, due_by)
 }
 
 // If the ticks before `until` decided update i of one plan, the other has it too.
@@ -104,10 +87,7 @@ proof fn is_in_both(a: Plan, b: Plan, rank: Rank, until: Int, i: Int) {
 
   count = b.updates[rank].size
   if count <= i {
-    if count > 0 { decided_in_order(a, rank, count - 1, i) }
-    decided_in_order(a, rank, count, i)
     same_first_updates(a, b, rank, until, count)
-    is_next_update(b, a, rank)
     leaves_room(b, a, rank, until)
   }
 
@@ -141,8 +121,6 @@ proof fn is_released_late(plan: Plan, rank: Rank, i: Int, sooner: Int, until: In
     only_ticks_left(timeline, rank, rank, start, due_by)
     no_ticks(timeline, rank, update.finished_at, due_by)
     split_ticks(timeline, rank, start, update.finished_at, due_by)
-    are_ticks_left(timeline, rank, rank, start, sooner)
-    no_ticks(timeline, rank, start, sooner)
     split_ticks_left(timeline, rank, start, sooner, due_by)
     split_ticks_left(timeline, rank, sooner, until, due_by)
   }
@@ -158,18 +136,12 @@ proof fn goes_on_later(plan: Plan, longer: Plan, rank: Rank, sooner: Int, until:
 
   claim every i in count..longer.updates[rank].size { longer.updates[rank][i].sampled_at >= sooner }
 
-  is_next_update(plan, longer, rank)
   due_by = plan.due(rank) else never
-  start = longer.updates[rank][count].sampled_at
-  prove longer.timeline.owner(start) == rank
   if plan.is_stuck(rank) and due_by <= until {
     leaves_room(plan, longer, rank, until)
   } else if not plan.timeline.is_held_for(rank - 1, plan.earliest(rank), sooner) {
-    same_ticks_left(plan, longer, rank, sooner, min(until, due_by))
     is_released_late(longer, rank, count, sooner, min(until, due_by))
   }
-
-  prove start >= sooner
 }
 
 proof fn has_early_ticks_in_both(a: Plan, b: Plan, rank: Rank, sooner: Int, until: Int) {
@@ -180,9 +152,7 @@ proof fn has_early_ticks_in_both(a: Plan, b: Plan, rank: Rank, sooner: Int, unti
     if a.timeline.owner(tick) == rank { b.timeline.owner(tick) == rank }
   } by {
     i = update_at(a, rank, tick)
-    prove 0 <= i < a.updates[rank].size
     if i > 0 and a.decided_at(rank, i) > until { is_released_late(a, rank, i, sooner, until) }
     is_in_both(a, b, rank, until, i)
-    tick_is_in_both(a, b, rank, until, i, tick)
   }
 }

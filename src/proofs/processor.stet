@@ -25,7 +25,6 @@ proof fn record_after_waiting(
   claim is_true_record(reading, rank, after, until)
 
   since = if reading.ticks_needed > 0 { reading.next_sampled_at } else { now }
-  same_ticks(before, rank, after, rank, 0, now)
   split_ticks(after, rank, since, now, until)
   prove every update in reading.history { after.ran(rank, reading.cost, update) }
 }
