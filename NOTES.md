@@ -19,8 +19,10 @@ None.
    no deferred release or miss, and if one size is enough, so is every larger one. Slow sensors that
    fall due far apart don't each use up more of it.
 6. **The better method is chosen.** If only one of deferring and fixed periods works, it's that one.
-   If both do, it's the one that leaves the greater share of its own run or round free. If any
-   timetable fits that README.md says is always tried, the schedule leaves at least as great a share.
+   If both do, it's the one that leaves the greater share of its own run or round free. With up to 8
+   sensors and lifetimes up to 250, it leaves at least as great a share as any timetable whose
+   shortest period is tried. The limit on a larger search never leaves out a timetable in which each
+   sensor after the first takes its longest period.
 7. **`--by-release` gives exactly the lines and the exit code of `--list`.** Each line comes once,
    and its release is later than the one before it.
 
@@ -57,7 +59,7 @@ None.
   `--window` may do.
 - Deferring outgrows a window only after it has planned again with less held back, so a tight window
   can take several runs' time.
-- If no timetable fits, the one that places the most sensors is reported, whatever time it leaves.
-  Among timetables, a tie always goes to the longest first period, then the longest second, and so on.
 - With `--list` or `--by-release` and no schedule, the report goes to standard error.
+- If no timetable fits, the one that's reported is chosen by the sensors that it places, whatever
+  time it leaves.
 - Giving both `--list` and `--by-release`, in either order, is the same as `--by-release` alone.
