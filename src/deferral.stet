@@ -248,7 +248,7 @@ pub fn Planner.advance(edit self, edit due: List<Booking>) -> Outcome? {
 // the window is undone and halved. So is one that overreaches, or its length could decide which of
 // the two happens first.
 fn Planner.book_stride(edit self) -> Time {
-  claim @handed_out == old @handed_out
+  claim @handed_out == old @handed_out and @has_stopped == old @has_stopped
   claim if succeeds {
     result == @edges[@pending.size] and (old @edge < @edge < @horizon or result == @horizon)
   }
@@ -388,7 +388,13 @@ fn Planner.book(edit self, rank: Rank, room: Room) {
   proof {
     booking_is_deferred(before, rank, room, finish)
     booking_spares_others(before, rank, room)
-    prove @is_reserved(@free.timeline, rank)
+    prove @is_reserved(@free.timeline, rank) and @has_stopped_rightly(rank)
+
+    // The ticks that it took are all before its own edge.
+    prove room.until <= @edges[rank] and every tick in 0..max_ticks {
+      @free.timeline.owner(tick) == before.free.timeline.owner(tick)
+        or (@free.timeline.owner(tick) == rank and tick < room.until)
+    }
 
     // This release is the only new one, in both lists.
     added = Release { at: room.start, rank }

@@ -210,6 +210,21 @@ proof fn booking_spares_others(planner: Planner, rank: Rank, room: Room) {
     if other != rank { planner.is_reserved(after, other) }
   }
 
+  claim every other in 0..planner.pending.size {
+    if other != rank and not planner.has_stopped and planner.pending[other].due_by is none {
+      planner.plan().due(other) is none
+        or Plan { ..planner.plan(), timeline: after }.is_stuck(other)
+    }
+  } by {
+    prove planner.has_stopped_rightly(other)
+    if planner.plan().due(other) is some(due_by) {
+      from = planner.plan().earliest(other)
+      prove other < rank or due_by <= room.start
+      prove after.ticks_left_for(other, from, due_by) == before.ticks_left_for(other, from, due_by)
+    }
+  }
+
+  claim if planner.earliest_miss is some(known) { known.has_counted(after) }
   claim if planner.earliest_miss?.miss is some(miss) {
     miss.free_ticks == after.ticks_left_for(miss.rank, miss.earliest, miss.due_by)
   }
