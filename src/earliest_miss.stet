@@ -34,10 +34,6 @@ pub fn EarliestMiss.counted_to(self, settled: Time, free: FreeTime) -> EarliestM
   if settled <= @counted_until { return self }
 
   room = free.latest_room(@counted_until, settled, max_ticks)
-  proof {
-    split_ticks(free.timeline, idle, @miss.due_by, @counted_until, settled)
-    split_ticks(free.timeline, idle, @counted_until, room.start, settled)
-  }
 
   EarliestMiss { miss: @miss, idle_ticks: @idle_ticks + room.found, counted_until: settled }
 }

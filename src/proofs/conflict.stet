@@ -39,9 +39,6 @@ proof fn uses_booked_ticks(run: Processor, planner: Planner, from: Time) {
   replay_runs_as_booked(run, planner, from, run.now)
   idle_before_first_release(run, from)
   all_ticks(run.timeline, idle, 0, from)
-  prove every rank, reading in run.readings {
-    reading.ticks_used == plan.ticks_of(rank, from, run.now)
-  }
 }
 
 proof fn is_under_way_as_booked(run: Processor, planner: Planner, from: Time, rank: Rank) {

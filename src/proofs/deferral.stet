@@ -217,11 +217,6 @@ proof fn booking_spares_others(planner: Planner, rank: Rank, room: Room) {
     }
   } by {
     prove planner.has_stopped_rightly(other)
-    if planner.plan().due(other) is some(due_by) {
-      from = planner.plan().earliest(other)
-      prove other < rank or due_by <= room.start
-      prove after.ticks_left_for(other, from, due_by) == before.ticks_left_for(other, from, due_by)
-    }
   }
 
   claim if planner.earliest_miss is some(known) { known.has_counted(after) }

@@ -82,12 +82,10 @@ proof fn slow_sensors_miss_no_sooner(
 
   if rank < planner.pending.size and planner.sensors[rank].lifetime <= miss.due_by {
     (plan, cost) = (planner.plan(), planner.sensors[rank].cost)
-    prove planner.is_pending_right(rank) and planner.is_reserved(planner.free.timeline, rank)
     misses_in_both(plan, whole, rank, until)
 
     // The next sensor agrees up to here, and the idle ticks that are left cover all the others.
     sooner = start_of_idle_ticks(plan.timeline, miss.due_by, until, cost)
-    split_ticks(plan.timeline, idle, miss.due_by, sooner, until)
     agree_behind_spare_ticks(plan, whole, rank, sooner, until)
     slow_sensors_miss_no_sooner(planner, whole, miss, rank + 1, sooner)
   }

@@ -103,7 +103,6 @@ proof fn has_same_ticks(urgent: [Slot], sensor: Sensor, a: Slot, b: Slot) {
   free_tick_counts(urgent, a.offset, b.offset)
   free_tick_counts(urgent, b.offset, a.offset)
   split_free(urgent, 0, a.offset, a.finish)
-  split_free(urgent, 0, b.offset, b.finish)
   free_tick_counts(urgent, a.finish - 1, b.finish)
   free_tick_counts(urgent, b.finish - 1, a.finish)
 }
